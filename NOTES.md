@@ -1,0 +1,30 @@
+# Notes
+
+## Open questions
+The brief is silent on these, so the app takes the answer that follows each.
+- **What is "agreed" while an open stoppage overlaps an accepted one?** Only the minutes that are the ship's whether each open stoppage stands or falls. An accepted closed hatch under disputed rain isn't agreed yet.
+- **Does an unanswered stoppage hang on a dispute?** No, it's shown apart, as awaiting an answer. A minute hangs on disputes if it would still be in doubt once every unanswered stoppage was accepted.
+- **May a foreman raise the agreed charge by shortening or withdrawing the rain?** No. An accepted stoppage of the ship's that loses such cover goes back to the agent too.
+- **What does idle time cost?** Each ship has an hourly rate for the whole crew. Only the ship's minutes are charged.
+
+## Rules that always hold
+Who may do what:
+- An agent sees only their own ships, and can't tell what's on anyone else's.
+- Foremen and managers see every ship. Only they add or change a ship, record, edit or withdraw a stoppage, and close a sheet.
+- Only a ship's own agent accepts or disputes its stoppages. Nobody at the terminal can, not even a manager.
+- Only a manager gives out roles, or reopens a closed sheet.
+
+Who pays:
+- Each idle minute is counted once, however many stoppages cover it.
+- A minute with any weather in it is free.
+- Any other idle minute belongs to the stoppage that began earliest, of those still running. If the ship's and the terminal's began together, it's the terminal's.
+- However the open stoppages stand or fall, the ship pays at least the agreed charge, and at most that plus what's shown as open.
+
+What can change:
+- Editing a stoppage cancels its acceptance.
+- A new rate, currency or agent cancels every acceptance on that ship.
+- Nobody but the ship's agent can make the agreed charge go up.
+- Nobody accepts, disputes, withdraws or closes something that has changed since they saw it.
+- A stoppage ends after it starts, and neither time is in the future. It can't be answered until it has ended.
+- A sheet closes only when every stoppage is accepted or withdrawn, and a closed sheet doesn't change.
+- Every change to a sheet is in its history, and the history is never rewritten.
