@@ -1,0 +1,22 @@
+// A ship on one day's call at the terminal, and the terms that its idle time is charged on.
+import time
+
+pub type ShipName = Text
+  where not it.is_blank() and it.char_count() <= 80, "Enter a name of up to 80 characters."
+
+pub type Berth = Text where it.char_count() <= 40, "Keep the berth to 40 characters."
+
+pub type Money = Decimal(2)
+pub type HourlyRate = Money where 0 <= it <= 1_000_000, "Enter a rate from 0 to 1,000,000."
+pub type Currency = usd | eur | gbp | cad | aud | nzd | sgd
+
+// `zone` is the name of the quay's time zone. Both sides read every time by that clock.
+pub data Ship {
+  name: ShipName,
+  berth: Berth,
+  day: time.Date,
+  zone: Text,
+  agent_id: Text?,
+  rate: HourlyRate,
+  currency: Currency,
+}
