@@ -105,6 +105,13 @@ pub fn cut(spans: [Span]) -> List<Period> {
 // How many minutes, of all that there are, pass a test.
 pub spec fn count_minutes(test: fn(Int) -> Bool) -> Int { range_list(0, last_minute).count(test) }
 
+pub proof fn counts_no_more(end: Int, narrow: fn(Int) -> Bool, wide: fn(Int) -> Bool) {
+  require every minute in 0..end { wide(minute) or not narrow(minute) }
+  claim range_list(0, end).count(narrow) <= range_list(0, end).count(wide)
+
+  if end > 0 { counts_no_more(end - 1, narrow, wide) }
+}
+
 // Adding up whole periods gives the same answer as counting their minutes one at a time.
 pub proof fn periods_add_up(
   periods: [Period],
