@@ -1,21 +1,21 @@
 // Why loading can stop, and who answers for each cause.
 
 pub table Party | label: Str {
-  ship     | "Ship"
-  terminal | "Terminal"
-  nobody   | "Nobody"
+  ship          | "Ship"
+  terminal      | "Terminal"
+  nobody        | "Nobody"
 }
 
-pub table Cause | label: Str | party: Party {
-  weather         | "Weather" | :nobody
-  closed_hatch    | "Closed hatch" | :ship
-  hold_backed_up  | "Hold backed up" | :ship
-  no_ship_crew    | "No ship's crew" | :ship
+pub table Cause   | label: Str        | party: Party {
+  weather         | "Weather"         | :nobody
+  closed_hatch    | "Closed hatch"    | :ship
+  hold_backed_up  | "Hold backed up"  | :ship
+  no_ship_crew    | "No ship's crew"  | :ship
   other_ship      | "Other, on board" | :ship
-  broken_belt     | "Broken belt" | :terminal
-  forklift_down   | "Forklift down" | :terminal
+  broken_belt     | "Broken belt"     | :terminal
+  forklift_down   | "Forklift down"   | :terminal
   screening_delay | "Screening delay" | :terminal
-  other_terminal  | "Other, ashore" | :terminal
+  other_terminal  | "Other, ashore"   | :terminal
 }
 
 // Weather is free, and nothing else is.

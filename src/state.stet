@@ -1,5 +1,7 @@
 // What the server saves, and the rules that it follows. Rows are held in memory, and each change is
 // synced to a log on disk before the reply is sent.
+import time
+import unicode
 import server/members
 import server/private_rows { Private }
 import server/saved_state
@@ -11,10 +13,14 @@ import ./sheet { Sheet }
 pub type UserName = Text
   where not it.is_blank() and it.char_count() <= 100, "Enter a name of up to 100 characters."
 
-pub data SheetIndexes { agent: store.Index<Text> }
+pub data SheetIndexes { agent: store.Index<Text>, call: store.Index<(time.Date, Text)> }
 
 pub SheetIndexes is store.Indexes<Text, Private<Sheet>> {
-  fn add_keys(edit self, _id: Text, stored: Private<Sheet>) { @agent.add(stored.owner) }
+  fn add_keys(edit self, _id: Text, stored: Private<Sheet>) {
+    saved = stored.read_for_index(@call)
+    @agent.add(stored.owner)
+    @call.add_unique((saved.ship.day, unicode.name_key(saved.ship.name)))
+  }
 }
 
 pub type State {

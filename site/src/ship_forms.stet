@@ -1,0 +1,97 @@
+// The dialogs that add a ship and change its details.
+import editing { Draft }
+import locale
+import text_search
+import widgets/combobox { Option, SelectField }
+import widgets/dialog
+import ../../src/people
+import ../../src/ship { Currency }
+import ../../src/ships { Details }
+import ./layout { Field }
+
+pub view NewShipDialog(on.close) {
+  var today = locale.local_date(Clock.now())
+  var zone = locale.zone_name()
+  var draft = Draft<Details>.blank().preset((edit new) => {
+    if @today is some(today) { new.day.set(today) }
+    new.zone.set(@zone)
+  })
+
+  <dialog.AlertDialog aria-label="New ship" on.close={on.close()}>
+    <form
+      edits={edit @draft}
+      key={1}
+      on.submit={
+        _ = await Server.ships.add(form)
+        on.close()
+      }
+    >
+      <h2>"New ship"</h2>
+      <ShipFields details={edit @draft}/>
+      <footer>
+        <button class="primary">"Add the ship"</button>
+        <button type="button" on.click={on.close()}>"Cancel"</button>
+      </footer>
+    </form>
+  </dialog.AlertDialog>
+}
+
+view ShipFields(edit details: Draft<Details>) {
+  live everyone = Server.people.list()
+  live zones = Server.ships.time_zones()
+
+  // Anyone can join under any name, so the confirmed address is shown too.
+  live agents = (@everyone else [])
+    .filter(
+      person => (person.role == :agent and not person.is_disabled)
+        or person.id == @details.agent_id.text()
+    )
+    .map(person => Option { value: person.id, label: "{person.name} ({person.email})" })
+
+  <Field label="Ship's name" value={edit @details.name} required autofocus autocomplete="off"/>
+  <div class="pair">
+    <Field label="Loading day" type="date" value={edit @details.day} required/>
+    <Field label="Berth" value={edit @details.berth}/>
+  </div>
+  <Picker
+    label="Ship's agent"
+    placeholder="Nobody yet"
+    value={edit @details.agent_id}
+    options={@agents}
+  />
+  <div class="pair">
+    <Field label="Rate per idle hour" inputmode="decimal" value={edit @details.rate} required/>
+    <label>
+      "Currency"
+      <select value={edit @details.currency}>
+        for currency in Currency.all {
+          <option value={currency.name}>{currency.name.upper_ascii()}</option>
+        }
+      </select>
+    </label>
+  </div>
+  <Picker
+    label="Quay's time zone"
+    placeholder="Type a city"
+    value={edit @details.zone}
+    options={(@zones else []).map(zone => Option { value: zone, label: zone.replace("_", " ") })}
+  />
+}
+
+view Picker(label: Str, placeholder: Str, edit value: Draft<Text?>, options: List<Option>) {
+  var search = ""
+
+  <div>
+    <label>
+      {label}
+      <SelectField
+        value={edit @value}
+        options={options.filter(option => text_search.contains(option.label, @search))}
+        saved={options.first_where(option => option.value == @value.text())}
+        placeholder={placeholder}
+        mode={:auto_highlight}
+        on.search={@search = value}
+      />
+    </label>
+  </div>
+}

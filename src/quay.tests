@@ -1,0 +1,28 @@
+// The people and the ship that most scenes begin with. A scene starts on 2027-03-01, just after
+// 09:00 UTC, which is 17:00 on this quay.
+import time
+import server/scenarios { TestClient }
+import ./people { invited }
+import ./ships { Details }
+
+pub data Quay { foreman: TestClient, agent: TestClient, agent_id: Text, id: Text }
+
+pub fn march(day: Int) -> time.Date { time.Date.of(2027, 3, day) else panic("not in March") }
+
+// Its idle time costs $10 a minute.
+pub fn aurora(agent_id: Text?) -> Details {
+  Details {
+    name: "Aurora",
+    berth: "Berth 2",
+    day: march(1),
+    zone: "Asia/Singapore",
+    agent_id,
+    rate: 600,
+  }
+}
+
+pub fn Quay.new() -> Quay {
+  ((foreman, _), (agent, agent_id)) = (invited("fay", :foreman), invited("ann"))
+  id = foreman.send(Server.ships.add(aurora(agent_id)))
+  Quay { foreman, agent, agent_id, id }
+}

@@ -1,0 +1,51 @@
+import test_tabs { css }
+import server/scenarios
+import ./main { play }
+import ./overview
+import ./people { invited }
+import ./quay { aurora, march, Quay }
+
+with scenarios
+
+test "a foreman adds a ship, and only its own agent has it listed" with test_tabs {
+  play(() => {
+    ((ann, _), (bo, _)) = (invited("ann"), invited("bo"))
+    tab = invited("fay", :foreman).0.open_tab("/")
+    tab.click("Add a ship")
+    tab.type("Ship's name", "Aurora")
+    tab.type("Ship's agent", "ann (ann@example.com)")
+    tab.type("Rate per idle hour", "-5")
+    tab.click("Add the ship")
+    expect tab.is_visible("Enter a rate from 0 to 1,000,000.")
+    tab.type("Rate per idle hour", "600")
+    tab.click("Add the ship")
+
+    agents_tab = ann.open_tab("/")
+    expect agents_tab.has_text(css("tbody"), "Aurora") and not agents_tab.is_visible("Add a ship")
+    expect bo.send(Server.overview.open_ships()).is_empty()
+  })
+}
+
+test "a ship needs a real zone and a real agent, and an agent can't add one" {
+  play(() => {
+    Quay { foreman, agent, agent_id, .. } = Quay()
+    next = Details { ..aurora(agent_id), day: march(8) }
+    expect agent.send(Server.ships.add(next)) fails e and e.kind is :forbidden
+    expect foreman.send(Server.ships.add(Details { ..next, zone: "Atlantis" })) fails e
+      and e.message == "Choose the quay's time zone."
+    for wrong in [invited("flo", :foreman).1, "nobody", ""] {
+      expect foreman.send(Server.ships.add(Details { ..next, agent_id: wrong })) fails e
+        and e.message.contains("isn't one of the agents")
+    }
+
+    _ = foreman.send(Server.ships.add(Details { ..next, agent_id: none }))
+  })
+}
+
+test "a ship has one sheet for a day, however its name is typed" {
+  play(() => {
+    again = Details { ..aurora(none), name: " AURORA " }
+    expect Quay().foreman.send(Server.ships.add(again)) fails e
+      and e.message == "That ship already has a sheet for that day."
+  })
+}
