@@ -12,3 +12,7 @@
 fieldset[name=code] { display: contents }
 
 .pair { display: grid; grid-template-columns: repeat(2, minmax(0, 1fr)); gap: 1rem; align-items: start }
+.particulars { display: flex; flex-wrap: wrap; gap: 0.25rem 1.25rem }
+.particulars span { display: inline-flex; align-items: center; gap: 0.375rem }
+
+@media print { .no-print { display: none } }

@@ -1,10 +1,51 @@
 // Who may see and do what. Queries and mutations get their rows from these functions, and don't
 // test the user themselves.
+import calls
 import server/backend { User }
 import server/private_rows { Private }
-import ./roles
+import ./roles { Role }
 import ./sheet { Sheet }
-import ./state { State }
+import ./state { Event, State }
+
+// To `keep` a sheet is to do the foreman's part, such as recording a stoppage.
+pub type Action = read | remark | keep
+
+// Why someone who can see a sheet may not do this to it, or none if they may.
+table refusal(action: Action, role: Role) -> Str? {
+  :keep | :agent => "Only the terminal's foremen can do that."
+  _     | _      => none
+}
+
+// The page offers only these, so it doesn't test roles itself.
+pub fn allowed(user: User) -> List<Action> {
+  Action.all.filter(action => refusal(action, roles.with_rank(user.role)) is none)
+}
+
+// Returns the sheet if the user may do `action` to it. Another agent's looks as if it isn't there.
+pub fn sheet(db: State, user: User, id: Str, action: Action) -> Sheet {
+  claim if succeeds { may_see(db, user, id) }
+
+  stored = db.sheets.get(id) else fail no_such_ship()
+  found = read_sheet(user, stored) else fail no_such_ship()
+  if refusal(action, roles.with_rank(user.role)) is some(reason) { fail calls.forbidden(reason) }
+  found
+}
+
+// A sheet's history, oldest first.
+pub fn events(db: State, user: User, id: Str) -> List<Event> {
+  claim if succeeds { may_see(db, user, id) }
+
+  _ = sheet(db, user, id, :read)
+  reader = private_rows.read_as(id)
+  db.events.all().under(id).values().filter_map(stored => copy stored.read(reader))
+}
+
+spec fn may_see(db: State, user: User, id: Str) -> Bool {
+  db.sheets.get(id) is some(stored)
+    and (user.role >= Role.foreman.rank() or stored.owner == user.id)
+}
+
+fn no_such_ship() -> calls.CallError { calls.not_found("That ship isn't on your list.") }
 
 // Returns none if the user is an agent, and this isn't their ship.
 pub fn read_sheet(user: User, stored: Private<Sheet>) -> Sheet? {

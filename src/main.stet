@@ -17,8 +17,8 @@ import ./people
 import ./routes
 import ./state { database }
 
-// Only these can look inside a saved sheet. This doesn't cover a copy that they've given out.
-claim never uses private_rows.read_as except [access.read_sheet]
+// Only these can look inside a saved sheet or its history. This doesn't cover a copy.
+claim never uses private_rows.read_as except [access.read_sheet, access.events]
 
 fn main() {
   system.private_file_modes()  // so that this machine's other users can't read what it saves

@@ -1,5 +1,6 @@
 // The people and the ship that most scenes begin with. A scene starts on 2027-03-01, just after
 // 09:00 UTC, which is 17:00 on this quay.
+import test_tabs { BrowserTab }
 import time
 import server/scenarios { TestClient }
 import ./people { invited }
@@ -26,3 +27,6 @@ pub fn Quay.new() -> Quay {
   id = foreman.send(Server.ships.add(aurora(agent_id)))
   Quay { foreman, agent, agent_id, id }
 }
+
+pub fn Quay.foremans_tab(self) -> BrowserTab { @foreman.open_tab("/ships/{@id}") }
+pub fn Quay.agents_tab(self) -> BrowserTab { @agent.open_tab("/ships/{@id}") }

@@ -1,10 +1,12 @@
 // Adding a ship, and changing its details.
-import calls
+import calls { Edit }
 import time
 import tzdata
 import unicode
-import server/backend { Staff, Tx }
-import server/private_rows { Private }
+import server/backend { Staff, Tx, User }
+import ./access
+import ./account
+import ./history
 import ./roles
 import ./sheet { Sheet }
 import ./ship { Berth, Currency, HourlyRate, Ship, ShipName }
@@ -19,6 +21,11 @@ pub data Details {
   agent_id: Text?,
   rate: HourlyRate,
   currency: Currency = :usd,
+}
+
+pub fn Details.new(saved: Ship) -> Details {
+  Ship { name, berth, day, zone, agent_id, rate, currency } = saved
+  Details { name, berth, day, zone, agent_id, rate, currency }
 }
 
 fn Details.ship(self) -> Ship {
@@ -45,8 +52,51 @@ export mutation add(_: Staff, edit db: State, edit tx: Tx, details: Details) -> 
   (id, added) = (tx.new_id(), details.ship())
   check_agent(tx, added.agent_id)
   check_not_listed(db, id, added)
-  db.sheets.insert(id, Private(added.agent_id else "", Sheet { ship: added }))
+  history.save(edit db, tx, id, Sheet { ship: added }, "opened the sheet.")
   id
+}
+
+export mutation update(
+  user: User,
+  edit db: State,
+  edit tx: Tx,
+  id: Text,
+  change: Edit<Details>,
+) -> Details {
+  var saved = access.sheet(db, user, id, :keep)
+  edited = change.over(Details(saved.ship)).ship()
+  if edited != saved.ship {
+    if edited.agent_id != saved.ship.agent_id { check_agent(tx, edited.agent_id) }
+    check_not_listed(db, id, edited)
+    description = describe_change(db, saved.ship, edited)
+    saved.ship = edited
+    history.save(edit db, tx, id, saved, description)
+  }
+
+  Details(edited)
+}
+
+fn describe_change(db: State, was: Ship, now: Ship) -> Text {
+  (before, after) = (in_words(db, was), in_words(db, now))
+  var changes = List<Text>()
+  for i, (label, old_value) in before {
+    new_value = after[i].1
+    if new_value != old_value { changes.push("the {label} from {old_value} to {new_value}") }
+  }
+
+  // The words can only be alike if two agents have the same name.
+  if changes.is_empty() { "changed the agent." } else { "changed {changes.join(", and ")}." }
+}
+
+fn in_words(db: State, saved: Ship) -> List<(Text, Text)> {
+  [
+    ("name", "“{saved.name}”"),
+    ("berth", "“{saved.berth}”"),
+    ("loading day", "{saved.day}"),
+    ("time zone", saved.zone),
+    ("agent", saved.agent_id.map(id => account.name_of(db, id)) else "nobody"),
+    ("hourly rate", "{saved.rate} {saved.currency.name.upper_ascii()}"),
+  ]
 }
 
 fn check_agent(tx: Tx, agent_id: Text?) {

@@ -1,5 +1,5 @@
 import test_tabs { css }
-import server/scenarios
+import server/scenarios { wait }
 import ./main { play }
 import ./overview
 import ./people { invited }
@@ -47,5 +47,31 @@ test "a ship has one sheet for a day, however its name is typed" {
     again = Details { ..aurora(none), name: " AURORA " }
     expect Quay().foreman.send(Server.ships.add(again)) fails e
       and e.message == "That ship already has a sheet for that day."
+  })
+}
+
+test "a ship that's given to another agent leaves the first one's screen" with test_tabs {
+  play(() => {
+    (quay, (bo, _)) = (Quay(), invited("bo"))
+    (pier, office) = (quay.foremans_tab(), quay.agents_tab())
+    expect office.texts(css(".particulars span"))
+      == ["Mar 1, 2027", "Berth 2", "ann", "$600.00 per idle hour"]
+    pier.click("Ship's details")
+    pier.type("Ship's agent", "bo (bo@example.com)")
+    pier.click("Save")
+    expect pier.is_visible("fay changed the agent from ann to bo.")
+    wait(5s)
+    expect office.is_visible("That ship isn't on your list.")
+    expect quay.agent.send(Server.overview.open_ships()).is_empty()
+    expect bo.send(Server.overview.open_ships()).size == 1
+  })
+}
+
+test "an agent can't change their ship's rate" with test_tabs {
+  play(() => {
+    quay = Quay()
+    free = Edit.of(aurora(quay.agent_id), Details { ..aurora(quay.agent_id), rate: 0 })
+    expect quay.agent.send(Server.ships.update(quay.id, free)) fails e and e.kind is :forbidden
+    expect not quay.agents_tab().is_visible("Ship's details")
   })
 }

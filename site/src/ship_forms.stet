@@ -1,6 +1,7 @@
 // The dialogs that add a ship and change its details.
 import editing { Draft }
 import locale
+import router
 import text_search
 import widgets/combobox { Option, SelectField }
 import widgets/dialog
@@ -22,14 +23,36 @@ pub view NewShipDialog(on.close) {
       edits={edit @draft}
       key={1}
       on.submit={
-        _ = await Server.ships.add(form)
-        on.close()
+        id = await Server.ships.add(form)
+        router.push("/ships/{id}")
       }
     >
       <h2>"New ship"</h2>
       <ShipFields details={edit @draft}/>
       <footer>
         <button class="primary">"Add the ship"</button>
+        <button type="button" on.click={on.close()}>"Cancel"</button>
+      </footer>
+    </form>
+  </dialog.AlertDialog>
+}
+
+pub view EditShipDialog(id: Text, details: Details, on.close) {
+  var draft = Draft.of(details)
+
+  <dialog.AlertDialog aria-label="Edit the ship" on.close={on.close()}>
+    <form
+      edits={edit @draft}
+      key={id}
+      on.submit={
+        await Server.ships.update(id, form)
+        on.close()
+      }
+    >
+      <h2>"Edit the ship"</h2>
+      <ShipFields details={edit @draft}/>
+      <footer>
+        <button class="primary">"Save"</button>
         <button type="button" on.click={on.close()}>"Cancel"</button>
       </footer>
     </form>

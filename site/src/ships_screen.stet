@@ -28,6 +28,13 @@ view ShipsScreen() at "/" in Shell {
       table={@table}
       label="Ships"
       empty="When the terminal names you as a ship's agent, it's listed here."
-    />
+    >
+      view cell(ship, field) {
+        match field {
+          "name" => <a class="row-link" href="/ships/{ship.id}">{ship.name}</a>
+          else => "{@table.cell_text(ship, field)}"
+        }
+      }
+    </DataTable>
   </main>
 }

@@ -1,0 +1,50 @@
+// One ship's sheet. Both sides get the same screen, and only its buttons differ.
+import icons { Icon }
+import locale
+import ../../src/history
+import ../../src/statement { Statement }
+import ./history_list { History }
+import ./layout { Shell }
+import ./ship_forms { EditShipDialog }
+import ./words { money }
+
+view SheetScreen(id: Text) at "/ships/{id}" in Shell {
+  live sheet = await Server.statement.get(id)
+  live lines = await Server.history.lines(id)
+
+  <title>"{@sheet.ship.name}, {locale.date(@sheet.ship.day)}"</title>
+  <main class="flow">
+    <Heading sheet={@sheet}/>
+    <History id={id} lines={@lines}/>
+  </main>
+}
+
+view Heading(sheet: Statement) {
+  var is_editing = false
+
+  <header>
+    <hgroup>
+      <h1>{sheet.ship.name}</h1>
+      <p class="particulars">
+        <span><Icon name={icons.calendar}/>{locale.date(sheet.ship.day)}</span>
+        if not sheet.ship.berth.is_blank() {
+          <span><Icon name={icons.map_pin}/>{sheet.ship.berth}</span>
+        }
+        <span><Icon name={icons.user}/>{sheet.agent else "No agent yet"}</span>
+        <span>
+          <Icon name={icons.banknote}/>"{money(sheet.ship.rate, sheet.ship.currency)} per idle hour"
+        </span>
+      </p>
+    </hgroup>
+    <div class="row no-print">
+      if sheet.allowed.has(:keep) {
+        <button class="ghost" on.click={@is_editing = true}>
+          <Icon name={icons.pencil}/>"Ship's details"
+        </button>
+      }
+    </div>
+  </header>
+  if @is_editing {
+    <EditShipDialog id={sheet.id} details={sheet.ship} on.close={@is_editing = false}/>
+  }
+}

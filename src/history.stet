@@ -1,0 +1,47 @@
+// Each sheet's record of who did what, which both sides read and can add a remark to.
+import server/backend { Tx, User }
+import server/private_rows { Private }
+import ./access
+import ./account
+import ./quay_clock { current_minute, QuayClock }
+import ./sheet { Sheet }
+import ./state { Event, State }
+
+// Mutations save a sheet only through this, so each change gets its line in the history.
+pub fn save(edit db: State, tx: Tx, id: Str, take changed: Sheet, description: Str) {
+  owner: Text = changed.ship.agent_id else ""
+  db.sheets.put(id, Private(owner, changed))
+  add_event(edit db, tx, id, description)
+}
+
+fn add_event(edit db: State, tx: Tx, id: Str, description: Str) {
+  event = Event { minute: current_minute(tx.now), user_id: tx.user_id, description }
+  db.events.insert((id, db.events.count_under(id)), Private(id, event))
+}
+
+pub data Line { key number: Int, time: Text, person: Text, description: Text }
+
+// Gives the newest first.
+export query lines(user: User, db: State, id: Text) -> List<Line> {
+  clock = QuayClock(access.sheet(db, user, id, :read).ship)
+  var found = List<Line>()
+  for number, event in access.events(db, user, id) {
+    person = account.name_of(db, event.user_id)
+    found.push(Line {
+      number,
+      time: clock.label(event.minute),
+      person,
+      description: event.description,
+    })
+  }
+
+  found.reversed()
+}
+
+pub type Remark = Text
+  where not it.is_blank() and it.char_count() <= 500, "Write a remark of up to 500 characters."
+
+export mutation remark(user: User, edit db: State, edit tx: Tx, id: Text, text: Remark) {
+  _ = access.sheet(db, user, id, :remark)
+  add_event(edit db, tx, id, "wrote: “{text}”")
+}

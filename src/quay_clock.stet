@@ -1,0 +1,32 @@
+// The clock on the quay. The server reads and writes every time by it, so a foreman on the pier and
+// an agent abroad see the same sheet.
+import time
+import tzdata
+import zone { LocalTime, Zone }
+import ../share/minutes { Minute }
+import ./ship { Ship }
+
+pub fn minute_of(moment: Moment) -> Minute? { Minute.of(moment.ms().floor_div(60_000)) }
+
+pub fn current_minute(now: Moment) -> Minute {
+  minute_of(now) else panic("the server's clock is wrong")
+}
+
+fn moment_of(minute: Minute) -> Moment { Moment.from_ms(minute * 60_000) }
+
+pub type QuayClock { zone: Zone, loading_day: time.Date }
+
+pub fn QuayClock.new(ship: Ship) -> QuayClock {
+  QuayClock {
+    zone: tzdata.load(ship.zone) else panic("only known zones are saved"),
+    loading_day: ship.day,
+  }
+}
+
+pub fn QuayClock.local(self, minute: Minute) -> LocalTime { @zone.to_local(moment_of(minute)) }
+
+// Gives "09:40" on the loading day, and "2 Mar 00:15" on any other.
+pub fn QuayClock.label(self, minute: Minute) -> Text {
+  pattern = if @local(minute).date == @loading_day { "%H:%M" } else { "%-d %b %H:%M" }
+  @zone.format(pattern, moment_of(minute))
+}
