@@ -15,4 +15,22 @@ fieldset[name=code] { display: contents }
 .particulars { display: flex; flex-wrap: wrap; gap: 0.25rem 1.25rem }
 .particulars span { display: inline-flex; align-items: center; gap: 0.375rem }
 
+/* Each party has one color, wherever its minutes are shown. */
+.party-ship { --tone: light-dark(#1f62a8, #6aa9e9) }
+.party-terminal { --tone: light-dark(#b8560f, #f0a057) }
+.party-nobody { --tone: light-dark(#4f7a72, #8fb8af) }
+
+/* A swatch before some words, as in a legend. */
+.keyed::before {
+  content: "";
+  display: inline-block;
+  width: 0.75em;
+  height: 0.75em;
+  margin-inline-end: 0.45em;
+  border-radius: 2px;
+  background: var(--fill, var(--tone));
+  box-shadow: inset 0 0 0 1px var(--tone);
+  print-color-adjust: exact;
+}
+
 @media print { .no-print { display: none } }

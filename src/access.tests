@@ -2,10 +2,12 @@ import server/access_test { Customer }
 import server/scenarios { anonymous }
 import server/two_worlds
 import ./account { joined, signed_in }
+import ./entry { Entry }
 import ./main { play }
 import ./people { invited }
-import ./quay { aurora }
+import ./quay { aurora, written }
 import ./ships { Details }
+import ./stoppages
 
 // This fails if a user can see or change what's another's, or use what's only for staff. It finds
 // each export by itself.
@@ -45,11 +47,13 @@ fn set_up_users(name: Str) -> Customer {
   expect signed_out.post("/_calls/sign_out", "").status() == 204
   ((foreman, _), (leaver, leaver_id)) =
     (invited("foreman-{name}", :foreman), invited("left-{name}", :foreman))
-  _ = admin.send(Server.ships.add(Details { ..aurora(user_id), name: "MS {name}" }))
+  id = admin.send(Server.ships.add(Details { ..aurora(user_id), name: "MS {name}" }))
+  hatch = Entry { ..written(:closed_hatch, "10:00", "11:00"), note: "Seen by {name}" }
+  admin.send(Server.stoppages.record(id, hatch))
   Customer {
     people: [user],
     staff: [copy admin, copy foreman],  // They may see every user's data.
-    staff_only: ["/_calls/people/*", "/_calls/ships/*"],
+    staff_only: ["/_calls/people/*", "/_calls/ships/*", "/_calls/stoppages/*"],
     refused: [(signed_out, "/_calls/account/me"), (foreman, only_for_managers)],
     leavers: [(leaver, admin.new_call(Server.people.set_disabled(leaver_id, true)))],
   }

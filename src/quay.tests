@@ -3,8 +3,11 @@
 import test_tabs { BrowserTab }
 import time
 import server/scenarios { TestClient }
+import ../share/causes { Cause }
+import ./entry { Entry }
 import ./people { invited }
 import ./ships { Details }
+import ./stoppages
 
 pub data Quay { foreman: TestClient, agent: TestClient, agent_id: Text, id: Text }
 
@@ -30,3 +33,16 @@ pub fn Quay.new() -> Quay {
 
 pub fn Quay.foremans_tab(self) -> BrowserTab { @foreman.open_tab("/ships/{@id}") }
 pub fn Quay.agents_tab(self) -> BrowserTab { @agent.open_tab("/ships/{@id}") }
+
+pub fn clock_time(text: Str) -> time.TimeOfDay {
+  time.TimeOfDay.parse(text) else panic("not a time")
+}
+
+// With "" for its end, it's still running.
+pub fn written(cause: Cause, start: Str, end: Str) -> Entry {
+  Entry { cause, day: march(1), start: clock_time(start), end: time.TimeOfDay.parse(end) }
+}
+
+pub fn Quay.record(self, cause: Cause, start: Str, end: Str) {
+  @foreman.send(Server.stoppages.record(@id, written(cause, start, end)))
+}

@@ -10,6 +10,7 @@ import ./reset
 import ./ships
 import ./state { database }
 import ./statement
+import ./stoppages
 
 pub fn config() -> http.Config {
   http.Config {
@@ -26,6 +27,7 @@ pub fn add(edit router: backend.Router) {
   reset.add_routes(edit router)
   ships.add_routes(edit router)
   statement.add_routes(edit router)
+  stoppages.add_routes(edit router)
   backend.add_sign_out(edit router, database)
   router.background(() => account_mail.send_codes(database))
   router.background(() => account_mail.send_links(database))

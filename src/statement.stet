@@ -1,18 +1,28 @@
 // A sheet as both sides are shown it.
-import server/backend { User }
+import server/backend { Now, User }
 import ./access { Action }
 import ./account
+import ./quay_clock { current_minute, QuayClock }
 import ./ships { Details }
 import ./state { State }
+import ./stoppage_rows { StoppageRow }
 
-pub data Statement { id: Text, ship: Details, agent: Text?, allowed: List<Action> }
+pub data Statement {
+  id: Text,
+  ship: Details,
+  agent: Text?,
+  allowed: List<Action>,
+  rows: List<StoppageRow>,
+}
 
-export query get(user: User, db: State, id: Text) -> Statement {
+export query get(user: User, db: State, now: Now, id: Text) -> Statement {
   sheet = access.sheet(db, user, id, :read)
+  (clock, minute) = (QuayClock(sheet.ship), current_minute(now))
   Statement {
     id,
     ship: Details(sheet.ship),
     agent: sheet.ship.agent_id.map(agent_id => account.name_of(db, agent_id)),
     allowed: access.allowed(user),
+    rows: stoppage_rows.of(sheet, clock, minute),
   }
 }

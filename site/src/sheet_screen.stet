@@ -6,6 +6,8 @@ import ../../src/statement { Statement }
 import ./history_list { History }
 import ./layout { Shell }
 import ./ship_forms { EditShipDialog }
+import ./stoppage_forms { RecordDialog }
+import ./stoppage_table { StoppageTable }
 import ./words { money }
 
 view SheetScreen(id: Text) at "/ships/{id}" in Shell {
@@ -15,6 +17,7 @@ view SheetScreen(id: Text) at "/ships/{id}" in Shell {
   <title>"{@sheet.ship.name}, {locale.date(@sheet.ship.day)}"</title>
   <main class="flow">
     <Heading sheet={@sheet}/>
+    <Stoppages sheet={@sheet}/>
     <History id={id} lines={@lines}/>
   </main>
 }
@@ -46,5 +49,24 @@ view Heading(sheet: Statement) {
   </header>
   if @is_editing {
     <EditShipDialog id={sheet.id} details={sheet.ship} on.close={@is_editing = false}/>
+  }
+}
+
+view Stoppages(sheet: Statement) {
+  var is_recording = false
+
+  <section>
+    <header>
+      <h2>"Stoppages"</h2>
+      if sheet.allowed.has(:keep) {
+        <button class="primary no-print" on.click={@is_recording = true}>
+          <Icon name={icons.plus}/>"Record a stoppage"
+        </button>
+      }
+    </header>
+    <StoppageTable sheet={sheet}/>
+  </section>
+  if @is_recording {
+    <RecordDialog id={sheet.id} day={sheet.ship.day} on.close={@is_recording = false}/>
   }
 }

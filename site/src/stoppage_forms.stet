@@ -1,0 +1,59 @@
+// The dialogs that record a stoppage and correct one.
+import editing { Draft }
+import time
+import widgets/dialog
+import ../../share/causes { Cause, Party }
+import ../../src/entry { Entry }
+import ../../src/stoppages
+import ./layout { Field }
+import ./words
+
+pub view RecordDialog(id: Text, day: time.Date, on.close) {
+  var draft = Draft<Entry>.blank().preset((edit new) => new.day.set(day))
+
+  <dialog.AlertDialog aria-label="New stoppage" on.close={on.close()}>
+    <form
+      edits={edit @draft}
+      key={id}
+      on.submit={
+        await Server.stoppages.record(id, form)
+        on.close()
+      }
+    >
+      <h2>"New stoppage"</h2>
+      <EntryFields entry={edit @draft}/>
+      <footer>
+        <button class="primary">"Record"</button>
+        <button type="button" on.click={on.close()}>"Cancel"</button>
+      </footer>
+    </form>
+  </dialog.AlertDialog>
+}
+
+view EntryFields(edit entry: Draft<Entry>) {
+  <div>
+    <label>
+      "What stopped the work"
+      <select value={edit @entry.cause} required>
+        <option value="">"Choose a cause"</option>
+        for party in Party.all {
+          <optgroup label={words.whose(party)}>
+            for cause in Cause.all if cause.party == party {
+              <option value={cause.name}>{cause.label}</option>
+            }
+          </optgroup>
+        }
+      </select>
+    </label>
+  </div>
+  <div class="pair">
+    <Field label="Start" type="time" value={edit @entry.start} required/>
+    <Field label="End" type="time" value={edit @entry.end}/>
+    <Field label="Day" type="date" value={edit @entry.day} required/>
+    <Field label="End day, if later" type="date" value={edit @entry.end_day}/>
+  </div>
+  <small class="muted">
+    "Go by the quay's clock. Leave the end blank if the crew is still stopped."
+  </small>
+  <Field label="Note" value={edit @entry.note} autocomplete="off"/>
+}

@@ -1,0 +1,5 @@
+.cell { display: grid; justify-items: start; gap: 0.125rem; max-width: 20rem; text-align: start }
+.cell small { overflow-wrap: anywhere }
+.cause { font-weight: 600 }
+.struck { color: var(--muted-foreground); text-decoration: line-through }
+.times { font-variant-numeric: tabular-nums }

@@ -1,0 +1,69 @@
+// The table of a sheet's stoppages.
+import extra/data_table { column, Query }
+import ../../src/statement { Statement }
+import ../../src/stoppage_rows { StoppageRow }
+
+pub view StoppageTable(sheet: Statement) {
+  var query = Query { page_size: 100 }  // A full sheet fits on one page.
+  live columns = [
+    column("number", "Stoppage", cell_class: "wrap"),
+    column("start", "When"),
+    column("lasted", "Lasted"),
+    column("counted", "Counted"),
+    column("status", "Agent's answer", cell_class: "wrap"),
+  ]
+  live table = data_table.table(
+    sheet.rows,
+    row => "{row.number}",
+    @columns,
+    @query,
+    default_sort: "start",
+    on.query: @query = value,
+  )
+
+  <data_table.Table table={@table} label="Stoppages" empty="Nothing has held up this ship.">
+    view cell(row, field) {
+      match field {
+        "number" => <Title row={row}/>
+        "start" => <span class="times">{row.times}</span>
+        "lasted" => <span class="lasted">"{row.lasted} min"</span>
+        "counted" => <Counted row={row}/>
+        else => <Answer row={row}/>
+      }
+    }
+  </data_table.Table>
+}
+
+view Title(row: StoppageRow) {
+  <div class="cell">
+    <b class="cause" class.struck={row.status is :withdrawn}>
+      "#{row.number} {row.entry.cause.label}"
+    </b>
+    if not row.entry.note.is_blank() { <small class="muted">{row.entry.note}</small> }
+  </div>
+}
+
+view Counted(row: StoppageRow) {
+  party = row.entry.cause.party
+
+  if row.counted == 0 {
+    <span class="counted muted">"None"</span>
+  } else {
+    <span class="counted keyed party-{party.name}">"{row.counted} min, {party.name}"</span>
+  }
+}
+
+view Answer(row: StoppageRow) {
+  <div class="cell answer">
+    match row.status {
+      :waiting if row.entry.end is none => <span class="badge warning">"Still running"</span>
+      :waiting => <span class="badge">"Awaiting answer"</span>
+      :accepted => <span class="badge success">"Accepted"</span>
+      :withdrawn => <span class="badge">"Withdrawn"</span>
+      :disputed(reason) => {
+        <span class="badge danger">"Disputed"</span>
+        <small>"“{reason}”"</small>
+      }
+    }
+  </div>
+}

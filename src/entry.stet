@@ -1,0 +1,72 @@
+// A stoppage as the foreman writes it down, by the quay's clock.
+import calls
+import time { Date, TimeOfDay }
+import zone { LocalTime }
+import ../share/causes { Cause }
+import ../share/minutes { Minute }
+import ./quay_clock { QuayClock }
+import ./stoppage { Facts, Note }
+
+// `end_day` is only for a stoppage that ran past midnight.
+pub data Entry {
+  cause: Cause,
+  day: Date,
+  start: TimeOfDay,
+  end: TimeOfDay?,
+  end_day: Date? = none,
+  note: Note = "",
+}
+
+pub fn Entry.new(facts: Facts, clock: QuayClock) -> Entry {
+  start = clock.local(facts.start)
+  end = facts.end.map(minute => clock.local(minute))
+  Entry {
+    cause: facts.cause,
+    day: start.date,
+    start: start.time,
+    end: end?.time,
+    end_day: if end?.date == start.date { none } else { end?.date },
+    note: facts.note,
+  }
+}
+
+// Refuses times that can't be right. `saved` is what's being edited, if anything.
+pub fn Entry.facts(self, clock: QuayClock, now: Minute, saved: Facts? = none) -> Facts {
+  if not clock.is_near_loading_day(@day) {
+    fail calls.invalid("That's more than two days from this ship's loading day.", field: "day")
+  }
+
+  starts = readings(clock, LocalTime { date: @day, time: @start }, "start")
+  start = choose(starts.filter(it => it <= now), saved?.start)
+    else fail calls.invalid(not_yet(clock, now), field: "start")
+  end_time = @end else return Facts { cause: @cause, start, end: none, note: @note }
+
+  ends = readings(clock, LocalTime { date: @end_day else @day, time: end_time }, "end")
+  if ends.all(it => it <= start) {
+    fail calls.invalid("The end has to be after the start.", field: "end")
+  }
+
+  end = choose(ends.filter(it => start < it <= now), saved?.end)
+    else fail calls.invalid(not_yet(clock, now), field: "end")
+  Facts { cause: @cause, start, end, note: @note }
+}
+
+fn readings(clock: QuayClock, written: LocalTime, field: Str) -> List<Minute> {
+  found = clock.minutes_showing(written)
+  if found.is_empty() {
+    fail calls.invalid("The quay's clock skipped that time.", field: field)
+  }
+
+  found
+}
+
+// When the clocks go back, a time comes twice. It's the first, unless the second is what's saved.
+fn choose(candidates: [Minute], saved: Minute?) -> Minute? {
+  claim if result is some(chosen) { candidates.has(chosen) }
+
+  if saved is some(minute) and candidates.has(minute) { minute } else { candidates.first() }
+}
+
+fn not_yet(clock: QuayClock, now: Minute) -> Text {
+  "That's still to come. It's {clock.label(now)} on the quay."
+}

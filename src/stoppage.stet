@@ -1,0 +1,39 @@
+// One stoppage, as it's saved.
+import ../share/causes { Cause }
+import ../share/minutes { Minute }
+import ./division { Answer, Span }
+
+pub type Note = Text where it.char_count() <= 300, "Keep the note to 300 characters."
+
+pub type Reason = Text
+  where not it.is_blank() and it.char_count() <= 300, "Say what's wrong, in up to 300 characters."
+
+// What the foreman says happened. There's no `end` while the crew is still stopped.
+pub data Facts { cause: Cause, start: Minute, end: Minute?, note: Note }
+  where (end else start + 1) > start
+
+// A withdrawn stoppage stays on the sheet, and counts for nothing.
+pub type Status = waiting | accepted | disputed(Reason) | withdrawn
+
+pub fn Status.is_answer(self) -> Bool { self is :accepted | :disputed(_) }
+
+pub data Stoppage { number: Int, facts: Facts, status: Status = :waiting }
+  where facts.end is not none or not status.is_answer()
+
+// A running stoppage counts up to `now`, and a withdrawn one covers no minutes.
+pub fn Stoppage.span(self, now: Minute) -> Span {
+  Facts { cause, start, end, .. } = @facts
+  answer: Answer = match @status {
+    :accepted => :accepted
+    :disputed(_) => :disputed
+    :waiting | :withdrawn => :waiting
+  }
+
+  Span {
+    number: @number,
+    start,
+    end: if @status is :withdrawn { start } else { end else now },
+    party: cause.party,
+    answer,
+  }
+}

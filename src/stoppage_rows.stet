@@ -1,0 +1,44 @@
+// The lines of a sheet's table of stoppages.
+import fields
+import ../share/minutes { Minute }
+import ./division { Span }
+import ./entry { Entry }
+import ./quay_clock { QuayClock }
+import ./sheet { Sheet }
+import ./stoppage { Status }
+
+// `counted` is how many of its minutes belong to it, and not to another that overlaps it.
+pub data StoppageRow {
+  key number: Int,
+  entry: Entry,
+  status: Status,
+  start: Int,
+  times: Text,
+  lasted: Int,
+  counted: Int,
+}
+
+pub StoppageRow is fields.Fields
+
+pub fn of(sheet: Sheet, clock: QuayClock, now: Minute) -> List<StoppageRow> {
+  counted = minutes_by_number(sheet.spans(now))
+  sheet.stoppages.map(it => StoppageRow {
+    number: it.number,
+    entry: Entry(it.facts, clock),
+    status: it.status,
+    start: it.facts.start,
+    times: clock.range(it.facts.start, it.facts.end),
+    lasted: (it.facts.end else max(now, it.facts.start)) - it.facts.start,
+    counted: counted.get(it.number) else 0,
+  })
+}
+
+fn minutes_by_number(spans: [Span]) -> Map<Int, Int> {
+  var counted = Map<Int, Int>()
+  for period in division.cut(spans) {
+    holder = division.holder(spans, period.from) else continue
+    counted.get_or_insert(holder.number, 0) += period.length()
+  }
+
+  counted
+}

@@ -1,0 +1,68 @@
+import test_tabs { css }
+import server/scenarios
+import ./account { joined }
+import ./main { play }
+import ./quay { march, Quay, written }
+
+with scenarios
+
+test "a foreman records a stoppage, and is told which time is wrong" with test_tabs {
+  play(() => {
+    tab = Quay().foremans_tab()
+    expect tab.is_visible("Nothing has held up this ship.")
+    tab.click("Record a stoppage")
+    tab.type("What stopped the work", "Closed hatch")
+    tab.type("Start", "10:30")
+    tab.type("End", "10:15")
+    tab.click("Record")
+    expect tab.is_visible("The end has to be after the start.")
+    tab.type("End", "17:01")
+    tab.click("Record")
+    expect tab.is_visible("That's still to come. It's 17:00 on the quay.")
+    tab.type("End", "11:15")
+    tab.click("Record")
+    expect tab.texts(css(".cause, .times, .lasted, .answer"))
+      == ["#1 Closed hatch", "10:30–11:15", "45 min", "Awaiting answer"]
+    expect tab.is_visible("fay recorded #1: Closed hatch, 10:30–11:15.")
+  })
+}
+
+test "the table is in order of time, and shows what's counted of each stoppage" with test_tabs {
+  play(() => {
+    quay = Quay()
+    quay.record(:weather, "10:20", "10:35")
+    quay.record(:broken_belt, "10:10", "11:20")
+    quay.record(:closed_hatch, "10:00", "11:00")
+    quay.record(:no_ship_crew, "11:05", "11:10")
+    tab = quay.agents_tab()
+    expect tab.texts(css(".cause"))
+      == ["#3 Closed hatch", "#2 Broken belt", "#1 Weather", "#4 No ship's crew"]
+    expect tab.texts(css(".lasted")) == ["60 min", "70 min", "15 min", "5 min"]
+    expect tab.texts(css(".counted"))
+      == ["45 min, ship", "20 min, terminal", "15 min, nobody", "None"]
+  })
+}
+
+test "a stoppage can run past midnight, but can't be in another week" with test_tabs {
+  play(() => {
+    quay = Quay()
+    eve = march(1).plus_days(-1) else never
+    overnight = Entry { ..written(:weather, "23:40", "00:25"), day: eve, end_day: march(1) }
+    quay.foreman.send(Server.stoppages.record(quay.id, overnight))
+    expect quay.agents_tab().texts(css(".times, .lasted")) == ["28 Feb 23:40–1 Mar 00:25", "45 min"]
+
+    long_ago = Entry { ..overnight, day: march(1).plus_days(-3) else never }
+    expect quay.foreman.send(Server.stoppages.record(quay.id, long_ago)) fails e
+      and e.message.contains("more than two days")
+  })
+}
+
+test "no agent can record a stoppage" with test_tabs {
+  play(() => {
+    quay = Quay()
+    rain = Server.stoppages.record(quay.id, written(:weather, "08:00", "16:00"))
+    expect quay.agent.send(rain) fails e and e.message == "Only the terminal's foremen can do that."
+    expect joined("mal").send(rain) fails e and e.kind is :not_found
+    expect not quay.agents_tab().is_visible("Record a stoppage")
+  })
+}
