@@ -22,7 +22,7 @@ Who pays:
 
 What can change:
 - Editing a stoppage cancels its acceptance.
-- A new rate, currency or agent cancels every acceptance on that ship.
+- A new rate, currency, time zone or agent cancels every acceptance on that ship.
 - Nobody but the ship's agent can make the agreed charge go up.
 - Nobody accepts, disputes, withdraws or closes something that has changed since they saw it.
 - A stoppage ends after it starts, and neither time is in the future. It can't be answered until it has ended.

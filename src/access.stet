@@ -8,12 +8,13 @@ import ./sheet { Sheet }
 import ./state { Event, State }
 
 // To `keep` a sheet is to do the foreman's part, such as recording a stoppage.
-pub type Action = read | remark | keep
+pub type Action = read | remark | keep | answer
 
 // Why someone who can see a sheet may not do this to it, or none if they may.
 table refusal(action: Action, role: Role) -> Str? {
-  :keep | :agent => "Only the terminal's foremen can do that."
-  _     | _      => none
+  :keep   | :agent               => "Only the terminal's foremen can do that."
+  :answer | :foreman or :manager => "Only the ship's agent can accept or dispute a stoppage."
+  _       | _                    => none
 }
 
 // The page offers only these, so it doesn't test roles itself.

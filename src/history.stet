@@ -14,6 +14,18 @@ pub fn save(edit db: State, tx: Tx, id: Str, take changed: Sheet, description: S
   add_event(edit db, tx, id, description)
 }
 
+// A sentence to follow a change's description, if the change canceled any acceptances.
+pub fn cancellations(before: Sheet, after: Sheet) -> Text {
+  var titles = List<Text>()
+  for i, now in after.stoppages {
+    if before.stoppages.get(i)?.status == :accepted and now.status == :waiting {
+      titles.push(now.title())
+    }
+  }
+
+  if titles.is_empty() { "" } else { " That canceled the acceptance of {titles.join(", ")}." }
+}
+
 fn add_event(edit db: State, tx: Tx, id: Str, description: Str) {
   event = Event { minute: current_minute(tx.now), user_id: tx.user_id, description }
   db.events.insert((id, db.events.count_under(id)), Private(id, event))

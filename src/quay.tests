@@ -1,12 +1,17 @@
 // The people and the ship that most scenes begin with. A scene starts on 2027-03-01, just after
 // 09:00 UTC, which is 17:00 on this quay.
+import calls { Seen }
 import test_tabs { BrowserTab }
 import time
 import server/scenarios { TestClient }
 import ../share/causes { Cause }
+import ./answers
+import ./decision { Shown }
 import ./entry { Entry }
 import ./people { invited }
 import ./ships { Details }
+import ./statement { Statement }
+import ./stoppage { Status }
 import ./stoppages
 
 pub data Quay { foreman: TestClient, agent: TestClient, agent_id: Text, id: Text }
@@ -45,4 +50,13 @@ pub fn written(cause: Cause, start: Str, end: Str) -> Entry {
 
 pub fn Quay.record(self, cause: Cause, start: Str, end: Str) {
   @foreman.send(Server.stoppages.record(@id, written(cause, start, end)))
+}
+
+pub fn Quay.sheet(self) -> Statement { @foreman.send(Server.statement.get(@id)) }
+pub fn Quay.statuses(self) -> List<Status> { @sheet().rows.map(row => row.status) }
+pub fn Quay.seen(self, number: Int) -> Seen<Shown> { Seen.of(@sheet().rows[number - 1].shown) }
+pub fn Quay.accept(self, number: Int) { @agent.send(Server.answers.accept(@seen(number))) }
+
+pub fn Quay.dispute(self, number: Int) {
+  @agent.send(Server.answers.dispute(@seen(number), "Not so"))
 }

@@ -20,3 +20,7 @@ pub data Ship {
   rate: HourlyRate,
   currency: Currency,
 }
+
+pub fn Ship.terms(self) -> (Text?, HourlyRate, Currency, Text) {
+  (@agent_id, @rate, @currency, @zone)
+}

@@ -63,14 +63,15 @@ export mutation update(
   id: Text,
   change: Edit<Details>,
 ) -> Details {
-  var saved = access.sheet(db, user, id, :keep)
+  saved = access.sheet(db, user, id, :keep)
   edited = change.over(Details(saved.ship)).ship()
   if edited != saved.ship {
     if edited.agent_id != saved.ship.agent_id { check_agent(tx, edited.agent_id) }
     check_not_listed(db, id, edited)
-    description = describe_change(db, saved.ship, edited)
-    saved.ship = edited
-    history.save(edit db, tx, id, saved, description)
+    var sheet = copy saved
+    sheet.set_ship(edited)
+    description = describe_change(db, saved.ship, edited) + history.cancellations(saved, sheet)
+    history.save(edit db, tx, id, sheet, description)
   }
 
   Details(edited)

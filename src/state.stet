@@ -9,6 +9,7 @@ import server/store
 import ../share/minutes { Minute }
 import ./roles { Role }
 import ./sheet { Sheet }
+import ./sheet_rules
 
 // A form shows the message that follows each `where`.
 pub type UserName = Text
@@ -61,21 +62,59 @@ pub State is saved_state.Stored {
   // nothing is saved.
   fn rules(before: State, after: State, edit tx: saved_state.Tx) {
     State { names, sheets, events } = after
+    is_staff = roles.is_staff(tx.role)
 
     only_own_name = names.all_changes(before.names, (member_id, _, _) => member_id == tx.user_id)
-    tx.guard_rule(
-      "only staff can set someone else's name",
-      only_own_name or roles.is_staff(tx.role),
-    )
+    tx.guard_rule("only staff can set someone else's name", only_own_name or is_staff)
 
     none_removed = sheets.all_changes(before.sheets, (_, _, stored) => stored is not none)
-    tx.guard_rule("a sheet is never removed", none_removed)
+      and all_sheets(before, after, (was, now) => now.stoppages.size >= was.stoppages.size)
+    tx.guard_rule("a sheet or a stoppage is never removed", none_removed)
 
     is_recorded = sheets.all_changes(
       before.sheets,
       (id, _, _) => events.count_under(id) > before.events.count_under(id),
     )
     tx.guard_rule("every change to a sheet is in its history", is_recorded)
-    tx.guard_rule("the history is never rewritten", events.all_old_rows(before.events, _ => false))
+
+    history_is_fixed = events.all_old_rows(before.events, _ => false)
+    tx.guard_rule("the history is never rewritten", history_is_fixed)
+
+    is_filed_right = sheets.all_changes(before.sheets, (_, _, row) => {
+      stored = row else return true
+      stored.owner == (unwrap(stored).ship.agent_id else "")
+    })
+
+    tx.guard_rule("a sheet is filed under its own agent", is_filed_right)
+
+    staff_keep_sheets = is_staff
+      or (sheets.all_changes(before.sheets, (_, was, _) => was is not none)
+        and all_sheets(before, after, sheet_rules.changes_only_answers))
+    tx.guard_rule("only staff change anything but an answer", staff_keep_sheets)
+
+    agent_answers = all_sheets(before, after, (was, now) => {
+      (was.ship.agent_id == tx.user_id and not is_staff) or sheet_rules.gives_no_answer(was, now)
+    })
+
+    tx.guard_rule("only the ship's agent accepts or disputes", agent_answers)
+
+    edits_cancel = all_sheets(before, after, sheet_rules.edits_cancel_acceptance)
+    tx.guard_rule("editing a stoppage cancels its acceptance", edits_cancel)
+
+    terms_cancel = all_sheets(before, after, sheet_rules.new_terms_cancel_acceptances)
+    tx.guard_rule("new terms cancel every acceptance", terms_cancel)
   }
+}
+
+// Tests each sheet that has changed, as it was and as it is. A new one is compared with a blank.
+fn all_sheets(before: State, after: State, test: fn(Sheet, Sheet) -> Bool) -> Bool {
+  after.sheets.all_changes(before.sheets, (_, old_row, new_row) => {
+    now = unwrap(new_row else return true)
+    was = if old_row is some(stored) { unwrap(stored) } else { Sheet { ship: now.ship } }
+    test(was, now)
+  })
+}
+
+fn unwrap(stored: Private<Sheet>) -> Sheet {
+  stored.read(private_rows.read_as(stored.owner)) else panic("a row's owner can read it")
 }

@@ -1,17 +1,115 @@
 // These tests break each rule in `State.rules` on purpose. The mutations never do, so nothing else
-// would notice if a rule were weakened or removed. The same works for a rule that you add.
+// would notice if a rule were weakened or removed.
+import ../share/causes { Cause }
+import ./quay { march }
+import ./ship { Ship }
+import ./stoppage { Facts, Status, Stoppage }
 
-// Returns whether the rules let `user_id` make this edit.
-fn is_allowed(user_id: Str, role: Int = 0, make_edit: fn(edit State)) -> Bool {
-  before = State {}
-  var after = copy before, tx = saved_state.fake_tx(user_id, Moment.epoch(), role)
+fn stoppage(number: Int, cause: Cause, start: Minute, status: Status) -> Stoppage {
+  Stoppage { number, facts: Facts { cause, start, end: start + 30, note: "" }, status }
+}
+
+// Ann has accepted a closed hatch and the rain that overlaps it, and hasn't answered a broken belt.
+fn sample_sheet() -> Sheet {
+  Sheet {
+    ship: Ship {
+      name: "Aurora",
+      berth: "",
+      day: march(1),
+      zone: "UTC",
+      agent_id: "ann",
+      rate: 60,
+      currency: :usd,
+    },
+    stoppages: [
+      stoppage(1, :closed_hatch, 100, :accepted),
+      stoppage(2, :weather, 110, :accepted),
+      stoppage(3, :broken_belt, 200, :waiting),
+    ],
+  }
+}
+
+fn put(edit db: State, id: Str, sheet: Sheet) {
+  db.sheets.put(id, Private(sheet.ship.agent_id else "", sheet))
+  db.events.put((id, db.events.count_under(id)), Private(id, Event {
+    minute: 0,
+    user_id: "",
+    description: "",
+  }))
+}
+
+// Returns the name of the rule that this edit breaks, or "". It's made at minute 1,000.
+fn broken_by_edit(user_id: Str, make_edit: fn(edit State)) -> Text {
+  role: Role = match user_id {
+    "fay" => :foreman
+    "max" => :manager
+    else => :agent
+  }
+
+  var before = State {}
+  put(edit before, "1", sample_sheet())
+  var after = copy before, tx = saved_state.fake_tx(user_id, Moment.epoch() + 1000m, role.rank())
   make_edit(edit after)
   saved_state.run_rules(before, after, edit tx)
-  tx.broken_rule is none  // It's an Error, whose text() is the rule's message, or else its name.
+  if tx.broken_rule is some(rule) { "{rule.text()}" } else { "" }
+}
+
+fn broken_by(user_id: Str, change: fn(edit Sheet)) -> Text {
+  var sheet = sample_sheet()
+  change(edit sheet)
+  broken_by_edit(user_id, db => put(edit db, "1", sheet))
 }
 
 test "only staff can set someone else's name" {
-  expect is_allowed("ann", current => current.names.put("ann", "Ann"))
-  expect not is_allowed("bo", current => current.names.put("ann", "Ann"))
-  expect is_allowed("bo", Role.foreman.rank(), current => current.names.put("ann", "Ann"))
+  expect broken_by_edit(each("ann", "fay"), db => db.names.put("ann", "Ann")) == ""
+  expect broken_by_edit("bo", db => db.names.put("ann", "Ann")).contains("someone else's name")
+}
+
+test "only staff keep the sheets" {
+  rule = "only staff"
+  expect broken_by_edit("fay", db => put(edit db, "2", Sheet {
+    ship: Ship { ..sample_sheet().ship, name: "Iona" },
+  })) == ""
+
+  expect broken_by_edit("ann", db => put(edit db, "2", Sheet {
+    ship: Ship { ..sample_sheet().ship, name: "Iona" },
+  })).contains(rule)
+
+  expect broken_by("ann", it => { it.ship.berth = "9" }).contains(rule)
+  expect broken_by("ann", it => { it.stoppages[2].facts.note = "Mine" }).contains(rule)
+  expect broken_by("ann", it => { it.stoppages[0].status = :withdrawn }).contains(rule)
+  expect broken_by("ann", it => it.stoppages.push(stoppage(4, :weather, 0, :waiting)))
+    .contains(rule)
+}
+
+test "only the ship's agent answers" {
+  answer: Status = each(:accepted, :disputed("No"))
+  expect broken_by("ann", it => { it.stoppages[2].status = answer }) == ""
+  expect broken_by(each("bo", "fay", "max"), it => { it.stoppages[2].status = answer })
+    .contains("only the ship's agent")
+}
+
+test "an edit or new terms cancel an acceptance" {
+  expect broken_by("fay", it => { it.stoppages[2].facts.note = "Belt 2" }) == ""
+  expect broken_by("fay", it => { it.stoppages[0].facts.note = "Aft" })
+    .contains("editing a stoppage")
+  expect broken_by("fay", it => { it.ship.rate = 61 }).contains("new terms")
+  expect broken_by("fay", it => { it.ship.currency = :gbp }).contains("new terms")
+  expect broken_by("fay", it => { it.ship.agent_id = "bo" }).contains("new terms")
+}
+
+test "a sheet is filed under its own agent" {
+  expect broken_by_edit("fay", db => {
+    put(edit db, "1", sample_sheet())
+    db.sheets.put("1", Private("bo", sample_sheet()))
+  }).contains("filed under")
+}
+
+test "nothing goes without a trace" {
+  moved = Sheet { ..sample_sheet(), ship: Ship { ..sample_sheet().ship, berth: "9" } }
+  expect broken_by_edit("max", db => db.sheets.put("1", Private("ann", moved)))
+    .contains("in its history")
+  expect broken_by_edit("max", db => db.events.remove(("1", 0))).contains("never rewritten")
+  expect broken_by_edit("max", db => db.sheets.remove("1")).contains("never removed")
+  expect broken_by("max", it => it.stoppages.truncate(2)).contains("never removed")
 }

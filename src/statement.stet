@@ -23,6 +23,6 @@ export query get(user: User, db: State, now: Now, id: Text) -> Statement {
     ship: Details(sheet.ship),
     agent: sheet.ship.agent_id.map(agent_id => account.name_of(db, agent_id)),
     allowed: access.allowed(user),
-    rows: stoppage_rows.of(sheet, clock, minute),
+    rows: stoppage_rows.of(id, sheet, clock, minute),
   }
 }

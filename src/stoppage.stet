@@ -18,7 +18,9 @@ pub type Status = waiting | accepted | disputed(Reason) | withdrawn
 pub fn Status.is_answer(self) -> Bool { self is :accepted | :disputed(_) }
 
 pub data Stoppage { number: Int, facts: Facts, status: Status = :waiting }
-  where facts.end is not none or not status.is_answer()
+  where facts.end is not none or status is :waiting | :withdrawn
+
+pub fn Stoppage.title(self) -> Text { "#{@number} {@facts.cause.label}" }
 
 // A running stoppage counts up to `now`, and a withdrawn one covers no minutes.
 pub fn Stoppage.span(self, now: Minute) -> Span {

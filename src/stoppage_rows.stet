@@ -1,6 +1,7 @@
 // The lines of a sheet's table of stoppages.
 import fields
 import ../share/minutes { Minute }
+import ./decision { Shown }
 import ./division { Span }
 import ./entry { Entry }
 import ./quay_clock { QuayClock }
@@ -10,6 +11,7 @@ import ./stoppage { Status }
 // `counted` is how many of its minutes belong to it, and not to another that overlaps it.
 pub data StoppageRow {
   key number: Int,
+  shown: Shown,
   entry: Entry,
   status: Status,
   start: Int,
@@ -20,10 +22,11 @@ pub data StoppageRow {
 
 pub StoppageRow is fields.Fields
 
-pub fn of(sheet: Sheet, clock: QuayClock, now: Minute) -> List<StoppageRow> {
+pub fn of(id: Str, sheet: Sheet, clock: QuayClock, now: Minute) -> List<StoppageRow> {
   counted = minutes_by_number(sheet.spans(now))
   sheet.stoppages.map(it => StoppageRow {
     number: it.number,
+    shown: Shown(id, sheet, it),
     entry: Entry(it.facts, clock),
     status: it.status,
     start: it.facts.start,

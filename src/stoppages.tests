@@ -22,7 +22,7 @@ test "a foreman records a stoppage, and is told which time is wrong" with test_t
     tab.type("End", "11:15")
     tab.click("Record")
     expect tab.texts(css(".cause, .times, .lasted, .answer"))
-      == ["#1 Closed hatch", "10:30–11:15", "45 min", "Awaiting answer"]
+      == ["#1 Closed hatch", "10:30–11:15", "45 min", "Awaiting answer Up to $450.00 for the ship"]
     expect tab.is_visible("fay recorded #1: Closed hatch, 10:30–11:15.")
   })
 }

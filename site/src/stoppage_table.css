@@ -3,3 +3,7 @@
 .cause { font-weight: 600 }
 .struck { color: var(--muted-foreground); text-decoration: line-through }
 .times { font-variant-numeric: tabular-nums }
+.buttons { display: flex; justify-content: end; gap: 0.375rem }
+
+/* A dialog that a row opens would otherwise take on the cell's styles. */
+.buttons :global(dialog) { text-align: start; white-space: normal }

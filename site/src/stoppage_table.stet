@@ -2,6 +2,8 @@
 import extra/data_table { column, Query }
 import ../../src/statement { Statement }
 import ../../src/stoppage_rows { StoppageRow }
+import ./answer_buttons { AnswerButtons }
+import ./words { money }
 
 pub view StoppageTable(sheet: Statement) {
   var query = Query { page_size: 100 }  // A full sheet fits on one page.
@@ -11,6 +13,7 @@ pub view StoppageTable(sheet: Statement) {
     column("lasted", "Lasted"),
     column("counted", "Counted"),
     column("status", "Agent's answer", cell_class: "wrap"),
+    data_table.actions_column("Actions", width: 216),
   ]
   live table = data_table.table(
     sheet.rows,
@@ -28,7 +31,8 @@ pub view StoppageTable(sheet: Statement) {
         "start" => <span class="times">{row.times}</span>
         "lasted" => <span class="lasted">"{row.lasted} min"</span>
         "counted" => <Counted row={row}/>
-        else => <Answer row={row}/>
+        "status" => <Answer row={row}/>
+        else => <Buttons sheet={sheet} row={row}/>
       }
     }
   </data_table.Table>
@@ -64,6 +68,20 @@ view Answer(row: StoppageRow) {
         <span class="badge danger">"Disputed"</span>
         <small>"“{reason}”"</small>
       }
+    }
+    if row.status != :accepted and row.shown.at_stake > 0 {
+      <small class="stake muted">
+        "Up to {money(row.shown.at_stake, row.shown.currency)} for the ship"
+      </small>
+    }
+  </div>
+}
+
+view Buttons(sheet: Statement, row: StoppageRow) {
+  if row.status is :withdrawn { return }
+  <div class="buttons no-print">
+    if sheet.allowed.has(:answer) and row.entry.end is not none {
+      <AnswerButtons shown={row.shown} times={row.times}/>
     }
   </div>
 }

@@ -1,0 +1,31 @@
+// What an agent does to their ship's stoppages. They can change an answer until the sheet is
+// closed.
+import calls { Seen }
+import server/backend { Tx, User }
+import ./access
+import ./decision { Shown }
+import ./history
+import ./state { State }
+import ./stoppage { Reason }
+
+export mutation accept(user: User, edit db: State, edit tx: Tx, seen: Seen<Shown>) {
+  id = seen.value.id
+  var sheet = access.sheet(db, user, id, :answer)
+  saved = decision.confirm(seen, sheet)
+  sheet.answer(saved.number, :accepted)
+  history.save(edit db, tx, id, sheet, "accepted {saved.title()}.")
+}
+
+export mutation dispute(
+  user: User,
+  edit db: State,
+  edit tx: Tx,
+  seen: Seen<Shown>,
+  reason: Reason,
+) {
+  id = seen.value.id
+  var sheet = access.sheet(db, user, id, :answer)
+  saved = decision.confirm(seen, sheet)
+  sheet.answer(saved.number, :disputed(reason))
+  history.save(edit db, tx, id, sheet, "disputed {saved.title()}: “{reason}”")
+}

@@ -1,0 +1,47 @@
+// Comparisons of a sheet before and after a change, for `State.rules`. They share no code with the
+// changes in sheet.stet, so one slip can't be in both.
+import ./sheet { Sheet }
+import ./stoppage { Stoppage }
+
+// Tests each stoppage beside what it was before, which is none for a new one.
+fn all_stoppages(before: Sheet, after: Sheet, test: fn(Stoppage?, Stoppage) -> Bool) -> Bool {
+  claim result == every i, stoppage in after.stoppages { test(before.stoppages.get(i), stoppage) }
+
+  for i, stoppage in after.stoppages {
+    if not test(before.stoppages.get(i), stoppage) { return false }
+  }
+
+  true
+}
+
+pub fn changes_only_answers(before: Sheet, after: Sheet) -> Bool {
+  after.ship == before.ship
+    and after.stoppages.size == before.stoppages.size
+    and all_stoppages(
+      before,
+      after,
+      (was, now) => was?.facts == now.facts
+        and (was?.status == :withdrawn) == (now.status == :withdrawn),
+    )
+}
+
+pub fn gives_no_answer(before: Sheet, after: Sheet) -> Bool {
+  all_stoppages(
+    before,
+    after,
+    (was, now) => not now.status.is_answer() or was?.status == now.status,
+  )
+}
+
+pub fn edits_cancel_acceptance(before: Sheet, after: Sheet) -> Bool {
+  all_stoppages(before, after, (was, now) => now.status != :accepted or was?.facts == now.facts)
+}
+
+pub fn new_terms_cancel_acceptances(before: Sheet, after: Sheet) -> Bool {
+  (was, now) = (before.ship, after.ship)
+  (was.rate == now.rate
+      and was.currency == now.currency
+      and was.agent_id == now.agent_id
+      and was.zone == now.zone)
+    or after.stoppages.all(it => it.status != :accepted)
+}
