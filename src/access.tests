@@ -1,3 +1,4 @@
+import calls { Edit }
 import server/access_test { Customer }
 import server/scenarios { anonymous }
 import server/two_worlds
@@ -50,6 +51,11 @@ fn set_up_users(name: Str) -> Customer {
   id = admin.send(Server.ships.add(Details { ..aurora(user_id), name: "MS {name}" }))
   hatch = Entry { ..written(:closed_hatch, "10:00", "11:00"), note: "Seen by {name}" }
   admin.send(Server.stoppages.record(id, hatch))
+  _ = admin.send(Server.stoppages.correct(id, 1, Edit.of(hatch, Entry {
+    ..hatch,
+    cause: :other_ship,
+  })))
+
   Customer {
     people: [user],
     staff: [copy admin, copy foreman],  // They may see every user's data.

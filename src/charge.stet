@@ -3,7 +3,7 @@
 // An open stoppage may yet stand or fall. Counting only the accepted ones would be wrong, since
 // disputed rain may still make an accepted closed hatch free. So a minute is agreed only if it's
 // the ship's in the outcome that's best for the ship.
-import ../share/minutes { last_minute }
+import ../share/minutes { last_minute, Period }
 import ./division { belongs_to, count_minutes, payer, Span }
 import ./ship { HourlyRate, Money }
 
@@ -63,6 +63,13 @@ proof fn standings_add_up(spans: [Span], end: Int) {
       + range_list(0, end).count(minute => standing(spans, minute) == :waiting)
 
   if end > 0 { standings_add_up(spans, end - 1) }
+}
+
+// The periods that are agreed to be the ship's in `after`, and weren't in `before`.
+pub fn newly_agreed(before: List<Span>, after: List<Span>) -> List<Period> {
+  division.cut(before + after).filter(
+    period => standing(after, period.from) == :agreed and standing(before, period.from) != :agreed
+  )
 }
 
 // Half a cent rounds up.

@@ -1,6 +1,6 @@
 // The people and the ship that most scenes begin with. A scene starts on 2027-03-01, just after
 // 09:00 UTC, which is 17:00 on this quay.
-import calls { Seen }
+import calls { Edit, ExportCall, Seen }
 import test_tabs { BrowserTab }
 import time
 import server/scenarios { TestClient }
@@ -59,4 +59,9 @@ pub fn Quay.accept(self, number: Int) { @agent.send(Server.answers.accept(@seen(
 
 pub fn Quay.dispute(self, number: Int) {
   @agent.send(Server.answers.dispute(@seen(number), "Not so"))
+}
+
+// The call that edits a stoppage, beginning from what it is now.
+pub fn Quay.correction(self, number: Int, changed: Entry) -> ExportCall<Entry> {
+  Server.stoppages.correct(@id, number, Edit.of(@sheet().rows[number - 1].entry, changed))
 }

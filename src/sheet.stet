@@ -1,6 +1,7 @@
 // A ship's stoppage sheet, and the changes that can be made to it.
 import calls
 import ../share/minutes { Minute }
+import ./charge
 import ./division { Span }
 import ./ship { Ship }
 import ./stoppage { Facts, Status, Stoppage }
@@ -43,6 +44,28 @@ pub fn Sheet.answer(edit self, number: Int, answer: Status) {
   }
 
   @stoppages[number - 1].status = answer
+}
+
+// A corrected stoppage goes back to the agent, whatever they'd answered.
+pub fn Sheet.correct(edit self, number: Int, facts: Facts, now: Minute) {
+  if facts != @stoppage(number).facts {
+    @replace(Stoppage { number, facts, status: :waiting }, now)
+  }
+}
+
+pub fn Sheet.withdraw(edit self, number: Int, now: Minute) {
+  @replace(Stoppage { number, facts: @stoppage(number).facts, status: :withdrawn }, now)
+}
+
+// An agent may have accepted a closed hatch because rain made it free. If the rain is then cut
+// short, the hatch goes back to them, and doesn't become a charge that they never agreed to.
+fn Sheet.replace(edit self, changed: Stoppage, now: Minute) {
+  before = @spans(now)
+  @stoppages[changed.number - 1] = changed
+  uncovered = charge.newly_agreed(before, @spans(now))
+  @cancel_acceptances(
+    it => it.facts.cause.party == :ship and uncovered.any(period => it.span(now).overlaps(period))
+  )
 }
 
 // An acceptance is one agent's word on certain times at a certain price, so it lapses if any of

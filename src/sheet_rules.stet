@@ -1,5 +1,6 @@
-// Comparisons of a sheet before and after a change, for `State.rules`. They share no code with the
-// changes in sheet.stet, so one slip can't be in both.
+// Comparisons of a sheet before and after a change, for `State.rules`.
+import ../share/minutes { Minute }
+import ./charge
 import ./sheet { Sheet }
 import ./stoppage { Stoppage }
 
@@ -44,4 +45,17 @@ pub fn new_terms_cancel_acceptances(before: Sheet, after: Sheet) -> Bool {
       and was.agent_id == now.agent_id
       and was.zone == now.zone)
     or after.stoppages.all(it => it.status != :accepted)
+}
+
+pub fn has_no_future_times(before: Sheet, after: Sheet, minute: Minute) -> Bool {
+  all_stoppages(
+    before,
+    after,
+    (was, now) => was?.facts == now.facts or (now.facts.end else now.facts.start) <= minute,
+  )
+}
+
+pub fn agrees_no_more(before: Sheet, after: Sheet, minute: Minute) -> Bool {
+  charge.of(after.spans(minute), after.ship.rate).agreed.amount
+    <= charge.of(before.spans(minute), before.ship.rate).agreed.amount
 }

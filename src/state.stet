@@ -7,6 +7,7 @@ import server/private_rows { Private }
 import server/saved_state
 import server/store
 import ../share/minutes { Minute }
+import ./quay_clock { current_minute }
 import ./roles { Role }
 import ./sheet { Sheet }
 import ./sheet_rules
@@ -103,6 +104,15 @@ pub State is saved_state.Stored {
 
     terms_cancel = all_sheets(before, after, sheet_rules.new_terms_cancel_acceptances)
     tx.guard_rule("new terms cancel every acceptance", terms_cancel)
+
+    minute = current_minute(tx.now)
+    times_are_past =
+      all_sheets(before, after, (was, now) => sheet_rules.has_no_future_times(was, now, minute))
+    tx.guard_rule("no time is in the future", times_are_past)
+
+    only_agent_raises = not is_staff
+      or all_sheets(before, after, (was, now) => sheet_rules.agrees_no_more(was, now, minute))
+    tx.guard_rule("the terminal can't raise the agreed charge", only_agent_raises)
   }
 }
 

@@ -113,3 +113,13 @@ test "nothing goes without a trace" {
   expect broken_by_edit("max", db => db.sheets.remove("1")).contains("never removed")
   expect broken_by("max", it => it.stoppages.truncate(2)).contains("never removed")
 }
+
+test "no time is in the future" {
+  expect broken_by("fay", it => { it.stoppages[2].facts.end = 1000 }) == ""
+  expect broken_by("fay", it => { it.stoppages[2].facts.end = 1001 }).contains("future")
+}
+
+test "the terminal can't raise the agreed charge" {
+  expect broken_by("fay", it => { it.stoppages[0].status = :withdrawn }) == ""
+  expect broken_by("fay", it => { it.stoppages[1].status = :withdrawn }).contains("can't raise")
+}

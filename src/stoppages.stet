@@ -1,6 +1,8 @@
 // What a foreman does to a sheet's stoppages.
+import calls { Edit, Seen }
 import server/backend { Tx, User }
 import ./access
+import ./decision { Shown }
 import ./entry { Entry }
 import ./history
 import ./quay_clock { current_minute, QuayClock }
@@ -13,6 +15,43 @@ export mutation record(user: User, edit db: State, edit tx: Tx, id: Text, entry:
   facts = entry.facts(clock, current_minute(tx.now))
   number = sheet.record(facts)
   history.save(edit db, tx, id, sheet, "recorded #{number}: {describe(facts, clock)}.")
+}
+
+export mutation correct(
+  user: User,
+  edit db: State,
+  edit tx: Tx,
+  id: Text,
+  number: Int,
+  change: Edit<Entry>,
+) -> Entry {
+  saved = access.sheet(db, user, id, :keep)
+  (clock, now) = (QuayClock(saved.ship), current_minute(tx.now))
+  was = saved.stoppage(number).facts
+  facts = change.over(Entry(was, clock)).facts(clock, now, was)
+  if facts != was {
+    var sheet = copy saved
+    sheet.correct(number, facts, now)
+    description: Text = "changed #{number} from {describe(was, clock)} to {describe(facts, clock)}."
+    history.save(edit db, tx, id, sheet, description + history.cancellations(saved, sheet))
+  }
+
+  Entry(facts, clock)
+}
+
+export mutation withdraw(user: User, edit db: State, edit tx: Tx, seen: Seen<Shown>) {
+  id = seen.value.id
+  saved = access.sheet(db, user, id, :keep)
+  withdrawn = decision.confirm(seen, saved)
+  var sheet = copy saved
+  sheet.withdraw(withdrawn.number, current_minute(tx.now))
+  history.save(
+    edit db,
+    tx,
+    id,
+    sheet,
+    "withdrew {withdrawn.title()}.{history.cancellations(saved, sheet)}",
+  )
 }
 
 fn describe(facts: Facts, clock: QuayClock) -> Text {

@@ -1,6 +1,6 @@
 import test_tabs { css }
-import server/scenarios
-import ./account { joined }
+import server/scenarios { wait }
+import ./account { joined, signed_in }
 import ./main { play }
 import ./quay { march, Quay, written }
 
@@ -64,5 +64,79 @@ test "no agent can record a stoppage" with test_tabs {
     expect quay.agent.send(rain) fails e and e.message == "Only the terminal's foremen can do that."
     expect joined("mal").send(rain) fails e and e.kind is :not_found
     expect not quay.agents_tab().is_visible("Record a stoppage")
+  })
+}
+
+test "editing a stoppage cancels its acceptance, and saving it unchanged doesn't" with test_tabs {
+  play(() => {
+    quay = Quay()
+    quay.record(:closed_hatch, "10:00", "11:00")
+    quay.accept(1)
+    tab = quay.foremans_tab()
+    tab.click("Edit #1")
+    expect tab.is_visible("The agent has accepted this. Any change cancels that.")
+    tab.click("Save")
+    expect quay.statuses() == [:accepted]
+
+    tab.click("Edit #1")
+    (field, text) =
+      each(("End", "10:59"), ("Note", "Aft door"), ("What stopped the work", "Weather"))
+    tab.type(field, text)
+    tab.click("Save")
+    expect tab.texts(css(".answer .badge")) == ["Awaiting answer"]
+    expect tab.has_text(css(".history"), "That canceled the acceptance of #1")
+  })
+}
+
+test "withdrawing the rain sends the hatch that it covered back to the agent" with test_tabs {
+  play(() => {
+    quay = Quay()
+    quay.record(:closed_hatch, "10:00", "11:00")
+    quay.record(:weather, "10:20", "11:00")
+    quay.accept(1)
+    tab = quay.foremans_tab()
+    tab.click("Withdraw #2")
+    tab.click("Withdraw it")
+    expect tab.texts(css(".answer .badge")) == ["Awaiting answer", "Withdrawn"]
+    expect tab.texts(css(".counted")) == ["60 min, ship", "None"]
+    expect tab.is_visible(
+      "fay withdrew #2 Weather. That canceled the acceptance of #1 Closed hatch."
+    )
+  })
+}
+
+test "an acceptance that an edit overtakes is refused" with test_tabs {
+  play(() => {
+    quay = Quay()
+    quay.record(:closed_hatch, "10:00", "10:10")
+    tab = quay.agents_tab()
+    tab.set_network(:late_request(2s))
+    tab.click("Accept #1")
+    _ = quay.foreman.send(quay.correction(1, written(:closed_hatch, "10:00", "16:00")))
+    wait(10s)
+    expect tab.screen().contains("changed since") and quay.statuses() == [:waiting]
+  })
+}
+
+test "one foreman's edit doesn't undo another's" {
+  play(() => {
+    quay = Quay()
+    quay.record(:closed_hatch, "10:00", "10:10")
+    late = quay.correction(1, written(:closed_hatch, "10:00", "10:30"))
+    _ = signed_in("admin").send(quay.correction(1, written(:closed_hatch, "10:00", "10:20")))
+    expect quay.foreman.send(late) fails e and e.code == "changed_elsewhere"
+    expect quay.sheet().rows[0].lasted == 20
+  })
+}
+
+test "an agent can't edit or withdraw a stoppage" with test_tabs {
+  play(() => {
+    quay = Quay()
+    quay.record(:closed_hatch, "10:00", "11:00")
+    expect quay.agent.send(quay.correction(1, written(:weather, "10:00", "11:00"))) fails e
+      and e.kind is :forbidden
+    expect quay.agent.send(Server.stoppages.withdraw(quay.seen(1))) fails e and e.kind is :forbidden
+    tab = quay.agents_tab()
+    expect not tab.is_visible("Edit #1") and not tab.is_visible("Withdraw #1")
   })
 }

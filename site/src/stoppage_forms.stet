@@ -4,6 +4,7 @@ import time
 import widgets/dialog
 import ../../share/causes { Cause, Party }
 import ../../src/entry { Entry }
+import ../../src/stoppage_rows { StoppageRow }
 import ../../src/stoppages
 import ./layout { Field }
 import ./words
@@ -24,6 +25,35 @@ pub view RecordDialog(id: Text, day: time.Date, on.close) {
       <EntryFields entry={edit @draft}/>
       <footer>
         <button class="primary">"Record"</button>
+        <button type="button" on.click={on.close()}>"Cancel"</button>
+      </footer>
+    </form>
+  </dialog.AlertDialog>
+}
+
+pub view EditDialog(row: StoppageRow, on.close) {
+  var draft = Draft.of(row.entry)
+
+  <dialog.AlertDialog aria-label="Edit a stoppage" on.close={on.close()}>
+    <form
+      edits={edit @draft}
+      key={row.number}
+      on.submit={
+        await Server.stoppages.correct(row.shown.id, row.number, form)
+        on.close()
+      }
+    >
+      <h2>"Edit stoppage #{row.number}"</h2>
+      match row.status {
+        :accepted => <p class="alert warning">
+          "The agent has accepted this. Any change cancels that."
+        </p>
+        :disputed(reason) => <p class="alert">"The agent says: “{reason}”"</p>
+        else => {}
+      }
+      <EntryFields entry={edit @draft}/>
+      <footer>
+        <button class="primary">"Save"</button>
         <button type="button" on.click={on.close()}>"Cancel"</button>
       </footer>
     </form>

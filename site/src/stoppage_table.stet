@@ -3,6 +3,7 @@ import extra/data_table { column, Query }
 import ../../src/statement { Statement }
 import ../../src/stoppage_rows { StoppageRow }
 import ./answer_buttons { AnswerButtons }
+import ./foreman_buttons { ForemanButtons }
 import ./words { money }
 
 pub view StoppageTable(sheet: Statement) {
@@ -80,6 +81,7 @@ view Answer(row: StoppageRow) {
 view Buttons(sheet: Statement, row: StoppageRow) {
   if row.status is :withdrawn { return }
   <div class="buttons no-print">
+    if sheet.allowed.has(:keep) { <ForemanButtons row={row}/> }
     if sheet.allowed.has(:answer) and row.entry.end is not none {
       <AnswerButtons shown={row.shown} times={row.times}/>
     }

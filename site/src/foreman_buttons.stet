@@ -1,0 +1,32 @@
+// The foreman's buttons for one stoppage.
+import calls
+import icons { Icon }
+import widgets/dialog
+import ../../src/stoppage_rows { StoppageRow }
+import ../../src/stoppages
+import ./stoppage_forms { EditDialog }
+
+pub view ForemanButtons(row: StoppageRow) {
+  live choice = calls.deciding_on(row.shown)
+  var is_editing = false
+
+  action withdraw() {
+    skip if running
+
+    is_sure = await dialog.confirm(
+      "Withdraw #{row.number} {row.entry.cause.label}?",
+      detail: "It stays on the sheet, struck out, and counts for nothing. This can't be undone.",
+      accept: "Withdraw it",
+      is_destructive: true,
+    )
+    if is_sure { await Server.stoppages.withdraw(@choice.seen) }
+  }
+
+  <button class="small ghost" aria-label="Edit #{row.number}" on.click={@is_editing = true}>
+    <Icon name={icons.pencil}/>"Edit"
+  </button>
+  <button class="small ghost" aria-label="Withdraw #{row.number}" on.click={withdraw()}>
+    <Icon name={icons.undo_2}/>"Withdraw"
+  </button>
+  if @is_editing { <EditDialog row={row} on.close={@is_editing = false}/> }
+}

@@ -1,0 +1,95 @@
+import ../share/causes { Cause }
+import ./division { Few }
+import ./quay { march }
+import ./sheet_rules
+
+const now: Minute = 100
+
+fn facts(cause: Cause, start: Minute, end: Minute?) -> Facts {
+  Facts { cause, start, end, note: "" }
+}
+
+// A sheet at $1 a minute, on which the agent has accepted everything.
+fn accepted(all: [Facts]) -> Sheet {
+  var sheet = Sheet {
+    ship: Ship {
+      name: "Aurora",
+      berth: "",
+      day: march(1),
+      zone: "UTC",
+      agent_id: "ann",
+      rate: 60,
+      currency: :usd,
+    },
+  }
+
+  for each_one in all {
+    number = sheet.record(each_one)
+    sheet.answer(number, :accepted)
+  }
+
+  sheet
+}
+
+fn Sheet.statuses(self) -> List<Status> { @stoppages.map(it => it.status) }
+fn Sheet.agreed_minutes(self) -> Int { charge.of(@spans(now), @ship.rate).agreed.minutes }
+
+test "shorter rain sends back only the ship's stoppage that it uncovers" {
+  var sheet = accepted([
+    facts(:weather, 0, 60), facts(:closed_hatch, 10, 30), facts(:closed_hatch, 40, 70),
+    facts(:broken_belt, 50, 55),
+  ])
+  sheet.correct(1, facts(:weather, 0, 30), now)
+  expect sheet.statuses() == [:waiting, :accepted, :waiting, :accepted]
+}
+
+test "moving a belt out of a tie sends the ship's stoppage back" {
+  var sheet = accepted([facts(:broken_belt, 10, 60), facts(:closed_hatch, 10, 30)])
+  sheet.correct(1, facts(:broken_belt, 11, 60), now)
+  expect sheet.statuses() == [:waiting, :waiting]
+}
+
+test "withdrawing rain that was recorded twice sends nothing back" {
+  var sheet =
+    accepted([facts(:weather, 0, 60), facts(:weather, 0, 60), facts(:closed_hatch, 10, 70)])
+  sheet.withdraw(2, now)
+  expect sheet.statuses() == [:accepted, :withdrawn, :accepted]
+  expect sheet.correct(2, facts(:weather, 0, 5), now) fails e and e.message.contains("withdrawn")
+  expect sheet.answer(2, :accepted) fails e and e.message.contains("withdrawn")
+  expect sheet.withdraw(each(0, 4, Int.min_value()), now) fails e and e.kind is :not_found
+}
+
+test "a full sheet takes no more" {
+  var sheet = accepted(List.filled(100, facts(:weather, 0, 1)))
+  expect sheet.record(facts(:weather, 0, 1)) fails e and e.message.contains("full")
+}
+
+data DrawnFacts { cause: Cause, start: Few, length: Few? }
+type Step = record(DrawnFacts) | correct(u8, DrawnFacts) | withdraw(u8) | dispute(u8) | accept_all
+
+fn DrawnFacts.facts(self) -> Facts {
+  facts(@cause, @start, @length.map(length => Minute(@start + length + 1)))
+}
+
+fn Sheet.apply(edit self, step: Step) {
+  count = max(@stoppages.size, 1)
+  match step {
+    :record(drawn) => _ = @record(drawn.facts())
+    :correct(pick, drawn) => @correct(Int(pick) % count + 1, drawn.facts(), now)
+    :withdraw(pick) => @withdraw(Int(pick) % count + 1, now)
+    :dispute(pick) => @answer(Int(pick) % count + 1, :disputed("No"))
+    :accept_all => for number in 1..=count {
+      @answer(number, :accepted) catch _ {}
+    }
+  }
+}
+
+test "nothing but an acceptance raises the agreed charge" (steps: List<Step>) {
+  var sheet = accepted([])
+  for step in steps {
+    before = copy sheet
+    sheet.apply(step) catch _ { expect sheet == before }
+    expect step is :accept_all or sheet.agreed_minutes() <= before.agreed_minutes()
+    expect sheet_rules.edits_cancel_acceptance(before, sheet)
+  }
+}
