@@ -1,7 +1,9 @@
 @import "stet/look";
 
-/* The build works out the page's colors from this one. `stet doc PAGE-PARTS.look` has the other settings, and the classes. */
+/* The build works out the page's colors from this one. */
 @palette { color: #14507a }
+
+:root { --navy: #12365a; --dispute: light-dark(#b3261e, #ff8f87) }
 
 .sign-in { width: 100%; max-width: 24rem; margin-inline: auto }
 .signed-out { visibility: hidden }
@@ -12,6 +14,7 @@
 fieldset[name=code] { display: contents }
 
 .pair { display: grid; grid-template-columns: repeat(2, minmax(0, 1fr)); gap: 1rem; align-items: start }
+.badges { display: flex; flex-wrap: wrap; gap: 0.25rem }
 .particulars { display: flex; flex-wrap: wrap; gap: 0.25rem 1.25rem }
 .particulars span { display: inline-flex; align-items: center; gap: 0.375rem }
 

@@ -1,18 +1,64 @@
-// The list of ships.
+// The list of ships, with where each one's sheet stands.
 import fields
 import time
-import server/backend { User }
+import server/backend { Now, User }
+import ../share/minutes { Minute }
 import ./access
+import ./account
+import ./charge
+import ./quay_clock { current_minute }
+import ./sheet { Sheet }
+import ./ship { Currency, Money }
 import ./state { State }
 
-pub data ShipRow { id: Text, name: Text, berth: Text, day: time.Date }
+// How many of a sheet's stoppages are still open, by what each is waiting for.
+pub data Outstanding { running: Int = 0, waiting: Int = 0, disputed: Int = 0 }
+
+pub data ShipRow {
+  id: Text,
+  name: Text,
+  berth: Text,
+  day: time.Date,
+  agent: Text,
+  outstanding: Outstanding,
+  currency: Currency,
+  agreed: Money,
+  disputed: Money,
+  waiting: Money,
+}
+
 pub ShipRow is fields.Fields
 
-export query open_ships(user: User, db: State) -> List<ShipRow> {
-  access.sheets(db, user).map(((id, sheet)) => ShipRow {
+export query open_ships(user: User, db: State, now: Now) -> List<ShipRow> {
+  access.sheets(db, user).map(((id, sheet)) => summarize(db, id, sheet, current_minute(now)))
+}
+
+fn summarize(db: State, id: Str, sheet: Sheet, now: Minute) -> ShipRow {
+  owed = charge.of(sheet.spans(now), sheet.ship.rate)
+  ShipRow {
     id,
     name: sheet.ship.name,
     berth: sheet.ship.berth,
     day: sheet.ship.day,
-  })
+    agent: account.name_of(db, sheet.ship.agent_id else ""),
+    outstanding: outstanding(sheet),
+    currency: sheet.ship.currency,
+    agreed: owed.agreed.amount,
+    disputed: owed.disputed.amount,
+    waiting: owed.waiting.amount,
+  }
+}
+
+fn outstanding(sheet: Sheet) -> Outstanding {
+  var counts = Outstanding {}
+  for stoppage in sheet.stoppages {
+    match stoppage.status {
+      :waiting if stoppage.facts.end is none => counts.running += 1
+      :waiting => counts.waiting += 1
+      :disputed(_) => counts.disputed += 1
+      :accepted | :withdrawn => {}
+    }
+  }
+
+  counts
 }

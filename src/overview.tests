@@ -1,7 +1,9 @@
-import test_tabs { open_tab }
+import test_tabs { css, open_tab }
 import server/scenarios
 import ./account { join_by_form }
 import ./main { play }
+import ./quay { aurora, march, Quay }
+import ./ships { Details }
 
 test "someone who joins has no ships, and a sign-out clears every tab" with scenarios, test_tabs {
   play(() => {
@@ -12,5 +14,29 @@ test "someone who joins has no ships, and a sign-out clears every tab" with scen
     other.click("Your account")
     other.click("Sign out")
     expect tab.is_visible("Sign in")
+  })
+}
+
+test "the list has each ship's figures, in its own currency, newest first"
+    with scenarios, test_tabs {
+  play(() => {
+    quay = Quay.after_a_bad_day()
+    quay.record(:weather, "16:00", "")
+    iona = Details { ..aurora(none), name: "Iona", berth: "", day: march(2), currency: :eur }
+    _ = quay.foreman.send(Server.ships.add(iona))
+
+    auroras: List<Text> = [
+      "Aurora Berth 2",
+      "Mar 1, 2027",
+      "ann",
+      "Stopped now 1 disputed 1 to answer",
+      "$250.00",
+      "$150.00",
+      "$200.00",
+    ]
+    expect quay.agent.open_tab("/").texts(css("tbody tr > *")) == auroras
+    cells = quay.foreman.open_tab("/").texts(css("tbody tr > *"))
+    expect cells[..7] == ["Iona", "Mar 2, 2027", "", "Nothing open", "€0.00", "€0.00", "€0.00"]
+    expect cells[7..] == auroras
   })
 }

@@ -36,6 +36,25 @@ pub fn Quay.new() -> Quay {
   Quay { foreman, agent, agent_id, id }
 }
 
+// By hand, with everything standing:
+//   10:00–10:20  the ship's (#1), and agreed
+//   10:20–10:35  free, but the ship's if the disputed rain (#3) falls
+//   10:35–10:40  the ship's (#1), and agreed
+//   10:40–11:00  the terminal's (#2)
+//   11:30–11:40  the terminal's (#5), by a tie
+//   11:40–12:00  the ship's (#4), and unanswered
+pub fn Quay.after_a_bad_day() -> Quay {
+  quay = Quay()
+  quay.record(:closed_hatch, "10:00", "10:40")
+  quay.record(:broken_belt, "10:10", "11:00")
+  quay.record(:weather, "10:20", "10:35")
+  quay.record(:hold_backed_up, "11:30", "12:00")
+  quay.record(:forklift_down, "11:30", "11:40")
+  for number in [1, 2, 5] { quay.accept(number) }
+  quay.dispute(3)
+  quay
+}
+
 pub fn Quay.foremans_tab(self) -> BrowserTab { @foreman.open_tab("/ships/{@id}") }
 pub fn Quay.agents_tab(self) -> BrowserTab { @agent.open_tab("/ships/{@id}") }
 

@@ -2,6 +2,7 @@
 import server/backend { Now, User }
 import ./access { Action }
 import ./account
+import ./charge { Charge }
 import ./quay_clock { current_minute, QuayClock }
 import ./ships { Details }
 import ./state { State }
@@ -13,6 +14,7 @@ pub data Statement {
   agent: Text?,
   allowed: List<Action>,
   rows: List<StoppageRow>,
+  charge: Charge,
 }
 
 export query get(user: User, db: State, now: Now, id: Text) -> Statement {
@@ -24,5 +26,6 @@ export query get(user: User, db: State, now: Now, id: Text) -> Statement {
     agent: sheet.ship.agent_id.map(agent_id => account.name_of(db, agent_id)),
     allowed: access.allowed(user),
     rows: stoppage_rows.of(id, sheet, clock, minute),
+    charge: charge.of(sheet.spans(minute), sheet.ship.rate),
   }
 }

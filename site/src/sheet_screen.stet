@@ -3,6 +3,7 @@ import icons { Icon }
 import locale
 import ../../src/history
 import ../../src/statement { Statement }
+import ./charge_panel { ChargePanel }
 import ./history_list { History }
 import ./layout { Shell }
 import ./ship_forms { EditShipDialog }
@@ -17,6 +18,7 @@ view SheetScreen(id: Text) at "/ships/{id}" in Shell {
   <title>"{@sheet.ship.name}, {locale.date(@sheet.ship.day)}"</title>
   <main class="flow">
     <Heading sheet={@sheet}/>
+    <ChargePanel charge={@sheet.charge} currency={@sheet.ship.currency}/>
     <Stoppages sheet={@sheet}/>
     <History id={id} lines={@lines}/>
   </main>

@@ -1,40 +1,88 @@
 // The first screen lists the ships that this person may see.
 import icons { Icon }
-import extra/data_table { DataTable }
+import locale
+import extra/data_table { column, DataTable }
+import ../../src/account
+import ../../src/overview { Outstanding, ShipRow }
+import ../../src/ship { Currency, Money }
 import ./layout { Shell }
 import ./ship_forms { NewShipDialog }
-import ../../src/overview
-import ../../src/account
+import ./words { money }
 
 view ShipsScreen() at "/" in Shell {
   live me = await Server.account.me()
   live ships = await Server.overview.open_ships()
-  live columns = [data_table.column("name", "Ship"), data_table.column("day", "Loading day")]
-  live table = data_table.table(@ships, ship => ship.id, @columns)
+  live empty = if @me.is_staff {
+    "Add a ship to start its stoppage sheet."
+  } else {
+    "When the terminal names you as a ship's agent, it's listed here."
+  }
+
   var is_adding = false
 
   <title>"Ships"</title>
   <main class="flow">
     <header>
-      <h1>"Ships"</h1>
+      <hgroup>
+        <h1>
+          if @me.is_staff { "Ships" } else { "Your ships" }
+        </h1>
+        <p>"What each owes for the baggage crew's idle time."</p>
+      </hgroup>
       if @me.is_staff {
         <button class="primary" on.click={@is_adding = true}>
           <Icon name={icons.plus}/>"Add a ship"
         </button>
       }
     </header>
-    if @is_adding { <NewShipDialog on.close={@is_adding = false}/> }
-    <DataTable
-      table={@table}
-      label="Ships"
-      empty="When the terminal names you as a ship's agent, it's listed here."
-    >
-      view cell(ship, field) {
-        match field {
-          "name" => <a class="row-link" href="/ships/{ship.id}">{ship.name}</a>
-          else => "{@table.cell_text(ship, field)}"
-        }
-      }
-    </DataTable>
+    <ShipTable ships={@ships} empty={@empty}/>
   </main>
+  if @is_adding { <NewShipDialog on.close={@is_adding = false}/> }
+}
+
+view ShipTable(ships: List<ShipRow>?, empty: Str) {
+  live columns = [
+    column("name", "Ship", cell_class: "wrap", also_shows: ["berth"]),
+    column("day", "Loading day"),
+    column("agent", "Agent", cell_class: "wrap"),
+    column("state", "Stoppages", has_data: false),
+    column("agreed", "Agreed"),
+    column("disputed", "On disputes"),
+    column("waiting", "Unanswered"),
+  ]
+  live table = data_table.table(ships, ship => ship.id, @columns, default_sort: "-day")
+
+  <DataTable table={@table} label="Ships" empty={empty}>
+    view cell(ship, field) {
+      match field {
+        "name" => <ShipLink ship={ship}/>
+        "day" => "{locale.date(ship.day)}"
+        "state" => <Badges counts={ship.outstanding}/>
+        "agreed" => <b>{money(ship.agreed, ship.currency)}</b>
+        "disputed" => <OpenAmount amount={ship.disputed} currency={ship.currency}/>
+        "waiting" => <OpenAmount amount={ship.waiting} currency={ship.currency}/>
+        else => "{@table.cell_text(ship, field)}"
+      }
+    }
+  </DataTable>
+}
+
+view ShipLink(ship: ShipRow) {
+  <a class="row-link" href="/ships/{ship.id}"><b>{ship.name}</b></a>
+  <div><small class="muted">{ship.berth}</small></div>
+}
+
+view OpenAmount(amount: Money, currency: Currency) {
+  <span class.muted={amount == 0}>{money(amount, currency)}</span>
+}
+
+view Badges(counts: Outstanding) {
+  <div class="badges">
+    if counts.running > 0 { <span class="badge warning">"Stopped now"</span> }
+    if counts.disputed > 0 {
+      <span class="badge danger">"{counts.disputed} disputed"</span>
+    }
+    if counts.waiting > 0 { <span class="badge">"{counts.waiting} to answer"</span> }
+    if counts == Outstanding {} { <span class="badge success">"Nothing open"</span> }
+  </div>
 }
