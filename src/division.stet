@@ -9,7 +9,9 @@ pub data Span { number: Int, start: Minute, end: Minute, party: Party, answer: A
 
 pub fn Span.covers(self, minute: Int) -> Bool { @start <= minute < @end }
 
-pub fn Span.overlaps(self, period: Period) -> Bool { @start < period.to and period.from < @end }
+pub fn Span.overlaps(self, period: Period) -> Bool {
+  max(@start, period.from) < min(@end, period.to)
+}
 
 // Whether this takes a minute that both cover from `other`.
 pub fn Span.outranks(self, other: Span) -> Bool {

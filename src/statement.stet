@@ -2,9 +2,12 @@
 import server/backend { Now, User }
 import ./access { Action }
 import ./account
+import ./axis { Axis }
 import ./charge { Charge }
+import ./division { Shares }
 import ./quay_clock { current_minute, QuayClock }
 import ./ships { Details }
+import ./slices { IdleSlice }
 import ./state { State }
 import ./stoppage_rows { StoppageRow }
 
@@ -15,17 +18,25 @@ pub data Statement {
   allowed: List<Action>,
   rows: List<StoppageRow>,
   charge: Charge,
+  shares: Shares,
+  slices: List<IdleSlice>,
+  axis: Axis?,
 }
 
 export query get(user: User, db: State, now: Now, id: Text) -> Statement {
   sheet = access.sheet(db, user, id, :read)
   (clock, minute) = (QuayClock(sheet.ship), current_minute(now))
+  spans = sheet.spans(minute)
+  standing = sheet.stoppages.filter(it => it.status != :withdrawn)
   Statement {
     id,
     ship: Details(sheet.ship),
     agent: sheet.ship.agent_id.map(agent_id => account.name_of(db, agent_id)),
     allowed: access.allowed(user),
     rows: stoppage_rows.of(id, sheet, clock, minute),
-    charge: charge.of(sheet.spans(minute), sheet.ship.rate),
+    charge: charge.of(spans, sheet.ship.rate),
+    shares: division.shares(spans),
+    slices: slices.of(spans, clock),
+    axis: axis.around(standing.map(it => it.facts.period(minute)), clock),
   }
 }

@@ -1,6 +1,6 @@
 // One stoppage, as it's saved.
 import ../share/causes { Cause }
-import ../share/minutes { Minute }
+import ../share/minutes { Minute, Period }
 import ./division { Answer, Span }
 
 pub type Note = Text where it.char_count() <= 300, "Keep the note to 300 characters."
@@ -12,6 +12,11 @@ pub type Reason = Text
 pub data Facts { cause: Cause, start: Minute, end: Minute?, note: Note }
   where (end else start + 1) > start
 
+// A running stoppage counts up to `now`.
+pub fn Facts.period(self, now: Minute) -> Period {
+  Period { from: @start, to: @end else max(@start, now) }
+}
+
 // A withdrawn stoppage stays on the sheet, and counts for nothing.
 pub type Status = waiting | accepted | disputed(Reason) | withdrawn
 
@@ -22,9 +27,9 @@ pub data Stoppage { number: Int, facts: Facts, status: Status = :waiting }
 
 pub fn Stoppage.title(self) -> Text { "#{@number} {@facts.cause.label}" }
 
-// A running stoppage counts up to `now`, and a withdrawn one covers no minutes.
+// A withdrawn stoppage covers no minutes.
 pub fn Stoppage.span(self, now: Minute) -> Span {
-  Facts { cause, start, end, .. } = @facts
+  Period { from, to } = @facts.period(now)
   answer: Answer = match @status {
     :accepted => :accepted
     :disputed(_) => :disputed
@@ -33,9 +38,9 @@ pub fn Stoppage.span(self, now: Minute) -> Span {
 
   Span {
     number: @number,
-    start,
-    end: if @status is :withdrawn { start } else { end else now },
-    party: cause.party,
+    start: from,
+    end: if @status is :withdrawn { from } else { to },
+    party: @facts.cause.party,
     answer,
   }
 }

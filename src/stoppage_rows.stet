@@ -1,6 +1,6 @@
 // The lines of a sheet's table of stoppages.
 import fields
-import ../share/minutes { Minute }
+import ../share/minutes { Minute, Period }
 import ./decision { Shown }
 import ./division { Span }
 import ./entry { Entry }
@@ -14,7 +14,7 @@ pub data StoppageRow {
   shown: Shown,
   entry: Entry,
   status: Status,
-  start: Int,
+  period: Period,
   times: Text,
   lasted: Int,
   counted: Int,
@@ -29,9 +29,9 @@ pub fn of(id: Str, sheet: Sheet, clock: QuayClock, now: Minute) -> List<Stoppage
     shown: Shown(id, sheet, it),
     entry: Entry(it.facts, clock),
     status: it.status,
-    start: it.facts.start,
+    period: it.facts.period(now),
     times: clock.range(it.facts.start, it.facts.end),
-    lasted: (it.facts.end else max(now, it.facts.start)) - it.facts.start,
+    lasted: it.facts.period(now).length(),
     counted: counted.get(it.number) else 0,
   })
 }

@@ -7,8 +7,10 @@ import ./charge_panel { ChargePanel }
 import ./history_list { History }
 import ./layout { Shell }
 import ./ship_forms { EditShipDialog }
+import ./slice_table { SliceTable }
 import ./stoppage_forms { RecordDialog }
 import ./stoppage_table { StoppageTable }
+import ./timeline { Timeline }
 import ./words { money }
 
 view SheetScreen(id: Text) at "/ships/{id}" in Shell {
@@ -19,8 +21,12 @@ view SheetScreen(id: Text) at "/ships/{id}" in Shell {
   <main class="flow">
     <Heading sheet={@sheet}/>
     <ChargePanel charge={@sheet.charge} currency={@sheet.ship.currency}/>
+    if @sheet.axis is some(axis) { <Timeline sheet={@sheet} axis={axis}/> }
     <Stoppages sheet={@sheet}/>
-    <History id={id} lines={@lines}/>
+    <div class="columns">
+      <SliceTable slices={@sheet.slices}/>
+      <History id={id} lines={@lines}/>
+    </div>
   </main>
 }
 

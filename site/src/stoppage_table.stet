@@ -10,7 +10,7 @@ pub view StoppageTable(sheet: Statement) {
   var query = Query { page_size: 100 }  // A full sheet fits on one page.
   live columns = [
     column("number", "Stoppage", cell_class: "wrap"),
-    column("start", "When"),
+    column("period.from", "When"),
     column("lasted", "Lasted"),
     column("counted", "Counted"),
     column("status", "Agent's answer", cell_class: "wrap"),
@@ -21,7 +21,7 @@ pub view StoppageTable(sheet: Statement) {
     row => "{row.number}",
     @columns,
     @query,
-    default_sort: "start",
+    default_sort: "period.from",
     on.query: @query = value,
   )
 
@@ -29,7 +29,7 @@ pub view StoppageTable(sheet: Statement) {
     view cell(row, field) {
       match field {
         "number" => <Title row={row}/>
-        "start" => <span class="times">{row.times}</span>
+        "period.from" => <span class="times">{row.times}</span>
         "lasted" => <span class="lasted">"{row.lasted} min"</span>
         "counted" => <Counted row={row}/>
         "status" => <Answer row={row}/>
