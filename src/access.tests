@@ -59,7 +59,9 @@ fn set_up_users(name: Str) -> Customer {
   Customer {
     people: [user],
     staff: [copy admin, copy foreman],  // They may see every user's data.
-    staff_only: ["/_calls/people/*", "/_calls/ships/*", "/_calls/stoppages/*"],
+    staff_only: [
+      "/_calls/people/*", "/_calls/ships/*", "/_calls/stoppages/*", "/_calls/stopwatch/*",
+    ],
     refused: [(signed_out, "/_calls/account/me"), (foreman, only_for_managers)],
     leavers: [(leaver, admin.new_call(Server.people.set_disabled(leaver_id, true)))],
   }

@@ -53,7 +53,7 @@ fn outstanding(sheet: Sheet) -> Outstanding {
   var counts = Outstanding {}
   for stoppage in sheet.stoppages {
     match stoppage.status {
-      :waiting if stoppage.facts.end is none => counts.running += 1
+      :waiting if stoppage.is_running() => counts.running += 1
       :waiting => counts.waiting += 1
       :disputed(_) => counts.disputed += 1
       :accepted | :withdrawn => {}

@@ -12,6 +12,7 @@ import ./ships
 import ./state { database }
 import ./statement
 import ./stoppages
+import ./stopwatch
 
 pub fn config() -> http.Config {
   http.Config {
@@ -30,6 +31,7 @@ pub fn add(edit router: backend.Router) {
   ships.add_routes(edit router)
   statement.add_routes(edit router)
   stoppages.add_routes(edit router)
+  stopwatch.add_routes(edit router)
   backend.add_sign_out(edit router, database)
   router.background(() => account_mail.send_codes(database))
   router.background(() => account_mail.send_links(database))

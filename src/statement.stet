@@ -16,6 +16,7 @@ pub data Statement {
   ship: Details,
   agent: Text?,
   allowed: List<Action>,
+  is_near_loading_day: Bool,
   rows: List<StoppageRow>,
   charge: Charge,
   shares: Shares,
@@ -33,6 +34,7 @@ export query get(user: User, db: State, now: Now, id: Text) -> Statement {
     ship: Details(sheet.ship),
     agent: sheet.ship.agent_id.map(agent_id => account.name_of(db, agent_id)),
     allowed: access.allowed(user),
+    is_near_loading_day: clock.is_near_loading_day(clock.local(minute).date),
     rows: stoppage_rows.of(id, sheet, clock, minute),
     charge: charge.of(spans, sheet.ship.rate),
     shares: division.shares(spans),

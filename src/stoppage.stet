@@ -25,6 +25,8 @@ pub fn Status.is_answer(self) -> Bool { self is :accepted | :disputed(_) }
 pub data Stoppage { number: Int, facts: Facts, status: Status = :waiting }
   where facts.end is not none or status is :waiting | :withdrawn
 
+pub fn Stoppage.is_running(self) -> Bool { @facts.end is none and @status != :withdrawn }
+
 pub fn Stoppage.title(self) -> Text { "#{@number} {@facts.cause.label}" }
 
 // A withdrawn stoppage covers no minutes.

@@ -14,6 +14,7 @@ pub data StoppageRow {
   shown: Shown,
   entry: Entry,
   status: Status,
+  is_running: Bool,
   period: Period,
   times: Text,
   lasted: Int,
@@ -29,6 +30,7 @@ pub fn of(id: Str, sheet: Sheet, clock: QuayClock, now: Minute) -> List<Stoppage
     shown: Shown(id, sheet, it),
     entry: Entry(it.facts, clock),
     status: it.status,
+    is_running: it.is_running(),
     period: it.facts.period(now),
     times: clock.range(it.facts.start, it.facts.end),
     lasted: it.facts.period(now).length(),

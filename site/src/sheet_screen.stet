@@ -10,6 +10,7 @@ import ./ship_forms { EditShipDialog }
 import ./slice_table { SliceTable }
 import ./stoppage_forms { RecordDialog }
 import ./stoppage_table { StoppageTable }
+import ./stopwatch_pad { StopwatchPad }
 import ./timeline { Timeline }
 import ./words { money }
 
@@ -21,6 +22,7 @@ view SheetScreen(id: Text) at "/ships/{id}" in Shell {
   <main class="flow">
     <Heading sheet={@sheet}/>
     <ChargePanel charge={@sheet.charge} currency={@sheet.ship.currency}/>
+    if @sheet.allowed.has(:keep) { <StopwatchPad sheet={@sheet}/> }
     if @sheet.axis is some(axis) { <Timeline sheet={@sheet} axis={axis}/> }
     <Stoppages sheet={@sheet}/>
     <div class="columns">

@@ -61,7 +61,7 @@ view Counted(row: StoppageRow) {
 view Answer(row: StoppageRow) {
   <div class="cell answer">
     match row.status {
-      :waiting if row.entry.end is none => <span class="badge warning">"Still running"</span>
+      :waiting if row.is_running => <span class="badge warning">"Still running"</span>
       :waiting => <span class="badge">"Awaiting answer"</span>
       :accepted => <span class="badge success">"Accepted"</span>
       :withdrawn => <span class="badge">"Withdrawn"</span>
@@ -82,7 +82,7 @@ view Buttons(sheet: Statement, row: StoppageRow) {
   if row.status is :withdrawn { return }
   <div class="buttons no-print">
     if sheet.allowed.has(:keep) { <ForemanButtons row={row}/> }
-    if sheet.allowed.has(:answer) and row.entry.end is not none {
+    if sheet.allowed.has(:answer) and not row.is_running {
       <AnswerButtons shown={row.shown} times={row.times}/>
     }
   </div>

@@ -65,7 +65,7 @@ view StoppageLane(row: StoppageRow, counted: List<IdleSlice>, axis: Axis) {
         period={row.period}
         axis={axis}
         class="whole pale"
-        class.running={row.entry.end is none}
+        class.running={row.is_running}
         data-tip="{row.entry.cause.label}, {row.times}"
       />
       for slice in counted key slice.period.from {

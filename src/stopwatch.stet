@@ -1,0 +1,39 @@
+// Starting and ending a stoppage as it happens, by the server's clock.
+import calls { Seen }
+import server/backend { Tx, User }
+import ../share/causes { Cause }
+import ./access
+import ./decision { Shown }
+import ./history
+import ./quay_clock { current_minute, QuayClock }
+import ./state { State }
+import ./stoppage { Facts }
+
+export mutation start(user: User, edit db: State, edit tx: Tx, id: Text, cause: Cause) {
+  var sheet = access.sheet(db, user, id, :keep)
+  (clock, now) = (QuayClock(sheet.ship), current_minute(tx.now))
+  if not clock.is_near_loading_day(clock.local(now).date) {
+    fail calls.invalid("Today is more than two days from this ship's loading day.")
+  }
+
+  // Two foremen who see the same belt stop will both reach for the button.
+  if sheet.stoppages.first_where(it => it.is_running() and it.facts.cause == cause) is some(same) {
+    fail calls.invalid("{same.title()} is already running.")
+  }
+
+  number = sheet.record(Facts { cause, start: now, end: none, note: "" })
+  history.save(edit db, tx, id, sheet, "started #{number} {cause.label}.")
+}
+
+export mutation end(user: User, edit db: State, edit tx: Tx, seen: Seen<Shown>) {
+  (id, now) = (seen.value.id, current_minute(tx.now))
+  var sheet = access.sheet(db, user, id, :keep)
+  saved = decision.confirm(seen, sheet)
+  if not saved.is_running() { fail calls.invalid("{saved.title()} has already ended.") }
+  if now <= saved.facts.start {
+    fail calls.invalid("It began less than a minute ago. If that was a slip, withdraw it.")
+  }
+
+  sheet.correct(saved.number, Facts { ..saved.facts, end: now }, now)
+  history.save(edit db, tx, id, sheet, "ended {saved.title()}.")
+}
