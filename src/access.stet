@@ -8,18 +8,23 @@ import ./sheet { Sheet }
 import ./state { Event, State }
 
 // To `keep` a sheet is to do the foreman's part, such as recording a stoppage.
-pub type Action = read | remark | keep | answer
+pub type Action = read | remark | keep | answer | reopen
 
 // Why someone who can see a sheet may not do this to it, or none if they may.
-table refusal(action: Action, role: Role) -> Str? {
-  :keep   | :agent               => "Only the terminal's foremen can do that."
-  :answer | :foreman or :manager => "Only the ship's agent can accept or dispute a stoppage."
-  _       | _                    => none
+table refusal(action: Action, role: Role, is_closed: Bool) -> Str? {
+  :read or :remark | _                    | _     => none
+  :keep            | :agent               | _     => "Only the terminal's foremen can do that."
+  :answer          | :foreman or :manager | _     => "Only the ship's agent can answer that."
+  :keep or :answer | _                    | true  => "This sheet has been closed."
+  :keep or :answer | _                    | false => none
+  :reopen          | :agent or :foreman   | _     => "Only a manager can reopen a sheet."
+  :reopen          | :manager             | false => "This sheet is already open."
+  :reopen          | :manager             | true  => none
 }
 
 // The page offers only these, so it doesn't test roles itself.
-pub fn allowed(user: User) -> List<Action> {
-  Action.all.filter(action => refusal(action, roles.with_rank(user.role)) is none)
+pub fn allowed(user: User, seen: Sheet) -> List<Action> {
+  Action.all.filter(action => refusal(action, roles.with_rank(user.role), seen.is_closed) is none)
 }
 
 // Returns the sheet if the user may do `action` to it. Another agent's looks as if it isn't there.
@@ -28,7 +33,10 @@ pub fn sheet(db: State, user: User, id: Str, action: Action) -> Sheet {
 
   stored = db.sheets.get(id) else fail no_such_ship()
   found = read_sheet(user, stored) else fail no_such_ship()
-  if refusal(action, roles.with_rank(user.role)) is some(reason) { fail calls.forbidden(reason) }
+  if refusal(action, roles.with_rank(user.role), found.is_closed) is some(reason) {
+    fail calls.forbidden(reason)
+  }
+
   found
 }
 
@@ -56,12 +64,12 @@ pub fn read_sheet(user: User, stored: Private<Sheet>) -> Sheet? {
   stored.read(private_rows.read_as(owner))
 }
 
-// Every sheet that the user may see, with its id.
-pub fn sheets(db: State, user: User) -> List<(Text, Sheet)> {
+// The open sheets that the user may see, or else the closed ones, with their ids.
+pub fn sheets(db: State, user: User, is_closed: Bool) -> List<(Text, Sheet)> {
   ids = if roles.is_staff(user.role) {
-    db.sheets.all().keys()
+    db.sheets.all_with_key(it => it.closed, Int(is_closed)).keys()
   } else {
-    db.sheets.all_with_key(it => it.agent, user.id).keys()
+    db.sheets.all_with_key(it => it.agent, (user.id, Int(is_closed))).keys()
   }
 
   ids.filter_map(id => (id, try read_sheet(user, try db.sheets.get(id))))

@@ -2,7 +2,7 @@
 import fields
 import time
 import server/backend { Now, User }
-import ../share/minutes { Minute }
+import ../share/minutes { last_minute, Minute }
 import ./access
 import ./account
 import ./charge
@@ -30,7 +30,15 @@ pub data ShipRow {
 pub ShipRow is fields.Fields
 
 export query open_ships(user: User, db: State, now: Now) -> List<ShipRow> {
-  access.sheets(db, user).map(((id, sheet)) => summarize(db, id, sheet, current_minute(now)))
+  minute = current_minute(now)
+  access.sheets(db, user, is_closed: false).map(((id, sheet)) => summarize(db, id, sheet, minute))
+}
+
+// Nothing is running on a closed sheet, so the time makes no difference. Without `now`, this long
+// list is only worked out again when something changes.
+export query closed_ships(user: User, db: State) -> List<ShipRow> {
+  access.sheets(db, user, is_closed: true)
+    .map(((id, sheet)) => summarize(db, id, sheet, last_minute))
 }
 
 fn summarize(db: State, id: Str, sheet: Sheet, now: Minute) -> ShipRow {

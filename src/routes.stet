@@ -4,6 +4,7 @@ import server/http
 import ./account
 import ./account_mail
 import ./answers
+import ./closing
 import ./history
 import ./overview
 import ./people
@@ -24,6 +25,7 @@ pub fn config() -> http.Config {
 pub fn add(edit router: backend.Router) {
   account.add_routes(edit router)
   answers.add_routes(edit router)
+  closing.add_routes(edit router)
   history.add_routes(edit router)
   overview.add_routes(edit router)
   people.add_routes(edit router)

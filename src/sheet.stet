@@ -10,9 +10,11 @@ import ./stoppage { Facts, Status, Stoppage }
 const max_stoppages = 100
 
 // The stoppages are in the order that they were recorded, and are numbered from 1.
-pub data Sheet { ship: Ship, stoppages: List<Stoppage> = [] }
+pub data Sheet { ship: Ship, stoppages: List<Stoppage> = [], is_closed: Bool = false }
 
 pub fn Sheet.spans(self, now: Minute) -> List<Span> { @stoppages.map(it => it.span(now)) }
+
+pub fn Sheet.is_settled(self) -> Bool { @stoppages.all(it => it.status is :accepted | :withdrawn) }
 
 // Refuses a stoppage that has been withdrawn, since nothing more can be done to it.
 pub fn Sheet.stoppage(self, number: Int) -> Stoppage {
@@ -81,4 +83,12 @@ fn Sheet.cancel_acceptances(edit self, is_affected: fn(Stoppage) -> Bool) {
   } else {
     it
   })
+}
+
+pub fn Sheet.close(edit self) {
+  if not @is_settled() {
+    fail calls.invalid("Every stoppage has to be accepted or withdrawn first.")
+  }
+
+  @is_closed = true
 }

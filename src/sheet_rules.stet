@@ -17,6 +17,7 @@ fn all_stoppages(before: Sheet, after: Sheet, test: fn(Stoppage?, Stoppage) -> B
 
 pub fn changes_only_answers(before: Sheet, after: Sheet) -> Bool {
   after.ship == before.ship
+    and after.is_closed == before.is_closed
     and after.stoppages.size == before.stoppages.size
     and all_stoppages(
       before,

@@ -19,12 +19,18 @@ pub type UserName = Text
 // `description` follows the user's name, as in "opened the sheet."
 pub data Event { minute: Minute, user_id: Text, description: Text }
 
-pub data SheetIndexes { agent: store.Index<Text>, call: store.Index<(time.Date, Text)> }
+// In `closed`, and beside the agent's id, 1 stands for a closed sheet and 0 for an open one.
+pub data SheetIndexes {
+  closed: store.Index<Int>,
+  agent: store.Index<(Text, Int)>,
+  call: store.Index<(time.Date, Text)>,
+}
 
 pub SheetIndexes is store.Indexes<Text, Private<Sheet>> {
   fn add_keys(edit self, _id: Text, stored: Private<Sheet>) {
     saved = stored.read_for_index(@call)
-    @agent.add(stored.owner)
+    @closed.add(Int(saved.is_closed))
+    @agent.add((stored.owner, Int(saved.is_closed)))
     @call.add_unique((saved.ship.day, unicode.name_key(saved.ship.name)))
   }
 }
@@ -104,6 +110,15 @@ pub State is saved_state.Stored {
 
     terms_cancel = all_sheets(before, after, sheet_rules.new_terms_cancel_acceptances)
     tx.guard_rule("new terms cancel every acceptance", terms_cancel)
+
+    closes_settled = all_sheets(before, after, (_, now) => not now.is_closed or now.is_settled())
+    tx.guard_rule("a sheet closes only when nothing on it is open", closes_settled)
+
+    stays_closed = all_sheets(before, after, (was, now) => {
+      not was.is_closed or (roles.is_manager(tx.role) and now == Sheet { ..was, is_closed: false })
+    })
+
+    tx.guard_rule("a closed sheet can only be reopened, and by a manager", stays_closed)
 
     minute = current_minute(tx.now)
     times_are_past =

@@ -39,7 +39,7 @@ fn put(edit db: State, id: Str, sheet: Sheet) {
 }
 
 // Returns the name of the rule that this edit breaks, or "". It's made at minute 1,000.
-fn broken_by_edit(user_id: Str, make_edit: fn(edit State)) -> Text {
+fn broken_by_edit(user_id: Str, saved: Sheet = sample_sheet(), make_edit: fn(edit State)) -> Text {
   role: Role = match user_id {
     "fay" => :foreman
     "max" => :manager
@@ -47,17 +47,17 @@ fn broken_by_edit(user_id: Str, make_edit: fn(edit State)) -> Text {
   }
 
   var before = State {}
-  put(edit before, "1", sample_sheet())
+  put(edit before, "1", saved)
   var after = copy before, tx = saved_state.fake_tx(user_id, Moment.epoch() + 1000m, role.rank())
   make_edit(edit after)
   saved_state.run_rules(before, after, edit tx)
   if tx.broken_rule is some(rule) { "{rule.text()}" } else { "" }
 }
 
-fn broken_by(user_id: Str, change: fn(edit Sheet)) -> Text {
-  var sheet = sample_sheet()
+fn broken_by(user_id: Str, saved: Sheet = sample_sheet(), change: fn(edit Sheet)) -> Text {
+  var sheet = copy saved
   change(edit sheet)
-  broken_by_edit(user_id, db => put(edit db, "1", sheet))
+  broken_by_edit(user_id, saved, db => put(edit db, "1", sheet))
 }
 
 test "only staff can set someone else's name" {
@@ -122,4 +122,17 @@ test "no time is in the future" {
 test "the terminal can't raise the agreed charge" {
   expect broken_by("fay", it => { it.stoppages[0].status = :withdrawn }) == ""
   expect broken_by("fay", it => { it.stoppages[1].status = :withdrawn }).contains("can't raise")
+}
+
+test "a sheet closes when it's settled, and then stays as it is" {
+  var sheet = sample_sheet()
+  expect broken_by("fay", sheet, it => { it.is_closed = true }).contains("nothing on it is open")
+  sheet.stoppages[2].status = :withdrawn
+  expect broken_by("fay", sheet, it => { it.is_closed = true }) == ""
+  expect broken_by("ann", sheet, it => { it.is_closed = true }).contains("only staff")
+
+  sheet.is_closed = true
+  expect broken_by("max", sheet, it => { it.is_closed = false }) == ""
+  expect broken_by("fay", sheet, it => { it.is_closed = false }).contains("a closed sheet")
+  expect broken_by("max", sheet, it => { it.ship.berth = "9" }).contains("a closed sheet")
 }

@@ -4,6 +4,7 @@ import ./access { Action }
 import ./account
 import ./axis { Axis }
 import ./charge { Charge }
+import ./closing { Version }
 import ./division { Shares }
 import ./quay_clock { current_minute, QuayClock }
 import ./ships { Details }
@@ -13,9 +14,12 @@ import ./stoppage_rows { StoppageRow }
 
 pub data Statement {
   id: Text,
+  version: Version,
   ship: Details,
   agent: Text?,
   allowed: List<Action>,
+  is_settled: Bool,
+  is_closed: Bool,
   is_near_loading_day: Bool,
   rows: List<StoppageRow>,
   charge: Charge,
@@ -31,9 +35,12 @@ export query get(user: User, db: State, now: Now, id: Text) -> Statement {
   standing = sheet.stoppages.filter(it => it.status != :withdrawn)
   Statement {
     id,
+    version: Version(db, id),
     ship: Details(sheet.ship),
     agent: sheet.ship.agent_id.map(agent_id => account.name_of(db, agent_id)),
-    allowed: access.allowed(user),
+    allowed: access.allowed(user, sheet),
+    is_settled: sheet.is_settled(),
+    is_closed: sheet.is_closed,
     is_near_loading_day: clock.is_near_loading_day(clock.local(minute).date),
     rows: stoppage_rows.of(id, sheet, clock, minute),
     charge: charge.of(spans, sheet.ship.rate),

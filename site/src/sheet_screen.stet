@@ -6,6 +6,7 @@ import ../../src/statement { Statement }
 import ./charge_panel { ChargePanel }
 import ./history_list { History }
 import ./layout { Shell }
+import ./next_step { NextStep }
 import ./ship_forms { EditShipDialog }
 import ./slice_table { SliceTable }
 import ./stoppage_forms { RecordDialog }
@@ -22,6 +23,7 @@ view SheetScreen(id: Text) at "/ships/{id}" in Shell {
   <main class="flow">
     <Heading sheet={@sheet}/>
     <ChargePanel charge={@sheet.charge} currency={@sheet.ship.currency}/>
+    <NextStep sheet={@sheet}/>
     if @sheet.allowed.has(:keep) { <StopwatchPad sheet={@sheet}/> }
     if @sheet.axis is some(axis) { <Timeline sheet={@sheet} axis={axis}/> }
     <Stoppages sheet={@sheet}/>

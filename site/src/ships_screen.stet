@@ -2,6 +2,7 @@
 import icons { Icon }
 import locale
 import extra/data_table { column, DataTable }
+import widgets/tabs
 import ../../src/account
 import ../../src/overview { Outstanding, ShipRow }
 import ../../src/ship { Currency, Money }
@@ -9,7 +10,12 @@ import ./layout { Shell }
 import ./ship_forms { NewShipDialog }
 import ./words { money }
 
-view ShipsScreen() at "/" in Shell {
+table Shelf | label: Str {
+  open      | "Open"
+  closed    | "Closed"
+}
+
+view ShipsScreen(edit sheets: Shelf = :open) at "/" in Shell {
   live me = await Server.account.me()
   live ships = await Server.overview.open_ships()
   live empty = if @me.is_staff {
@@ -35,9 +41,29 @@ view ShipsScreen() at "/" in Shell {
         </button>
       }
     </header>
-    <ShipTable ships={@ships} empty={@empty}/>
+    <tabs.Tabs
+      id="sheets"
+      aria-label="Sheets"
+      items={Shelf.all}
+      selected={@sheets}
+      on.select={@sheets = value}
+    >
+      view label(shelf) { {shelf.label} }
+    </tabs.Tabs>
+    <tabs.Panel id="sheets">
+      match @sheets {
+        :open => <ShipTable ships={@ships} empty={@empty}/>
+        :closed => <ClosedShips/>
+      }
+    </tabs.Panel>
   </main>
   if @is_adding { <NewShipDialog on.close={@is_adding = false}/> }
+}
+
+view ClosedShips() {
+  live ships = Server.overview.closed_ships()
+
+  <ShipTable ships={@ships} empty="No sheet has been closed yet."/>
 }
 
 view ShipTable(ships: List<ShipRow>?, empty: Str) {
