@@ -1,14 +1,17 @@
-import calls { Edit }
+import calls { Edit, Seen }
 import server/access_test { Customer }
-import server/scenarios { anonymous }
+import server/scenarios { TestClient, anonymous }
 import server/two_worlds
 import ./account { joined, signed_in }
+import ./closing { Version }
 import ./entry { Entry }
 import ./main { play }
 import ./people { invited }
-import ./quay { aurora, written }
+import ./quay { aurora, Quay, written }
 import ./ships { Details }
 import ./stoppages
+import ./statement
+import ./stopwatch
 
 // This fails if a user can see or change what's another's, or use what's only for staff. It finds
 // each export by itself.
@@ -32,7 +35,33 @@ test "only staff can tell what an agent's email address is" with scenarios {
       () => admin.post_call(Server.people.invite("Ann", "ann@example.com", :agent)),
       () => admin.post_call(Server.people.invite("Ann", "amy@example.com", :agent)),
     )
+    try_forms([bo, anonymous()], "no-sheet")
   })
+}
+
+test "another agent can't tell what's on a sheet" with scenarios {
+  set_time_limit(5m)
+  two_worlds.run(play, worlds => {
+    (quay, (rival, rival_id)) = (Quay(), invited("bo"))
+    _ = quay.foreman.send(Server.ships.add(Details { ..aurora(rival_id), name: "Iona" }))
+    recording = Server.stoppages.record(quay.id, written(:closed_hatch, "10:00", "11:00"))
+    _ = worlds.secretly(
+      owner: quay.foreman,
+      outsiders: [rival, anonymous()],
+      () => quay.foreman.post_call(recording),
+    )
+    try_forms([rival, anonymous()], quay.id)
+  })
+}
+
+// Makes the calls whose arguments two_worlds can't make up.
+fn try_forms(outsiders: [TestClient], id: Str) {
+  hatch = written(:closed_hatch, "10:00", "11:00")
+  for outsider in outsiders {
+    _ = outsider.post_call(Server.ships.add(aurora(none)))
+    _ = outsider.post_call(Server.stoppages.record(id, hatch))
+    _ = outsider.post_call(Server.stoppages.correct(id, 1, Edit.of(hatch, hatch)))
+  }
 }
 
 // List what a lower role may use after `except`, so that a route that's added later is refused too.
@@ -41,28 +70,43 @@ const only_for_managers = """
   /_calls/people/set_disabled
   """
 
-// This is called for each of two users, on one server. If the test can't make an export work, it
-// prints a line to add here, and a release waits for that.
+// This is called for each of two agents, on one server.
 fn set_up_users(name: Str) -> Customer {
-  ((user, user_id), signed_out, admin) = (invited(name), joined("old-{name}"), signed_in("admin"))
+  ((agent, agent_id), signed_out, admin) = (invited(name), joined("old-{name}"), signed_in("admin"))
   expect signed_out.post("/_calls/sign_out", "").status() == 204
   ((foreman, _), (leaver, leaver_id)) =
     (invited("foreman-{name}", :foreman), invited("left-{name}", :foreman))
-  id = admin.send(Server.ships.add(Details { ..aurora(user_id), name: "MS {name}" }))
-  hatch = Entry { ..written(:closed_hatch, "10:00", "11:00"), note: "Seen by {name}" }
-  admin.send(Server.stoppages.record(id, hatch))
-  _ = admin.send(Server.stoppages.correct(id, 1, Edit.of(hatch, Entry {
-    ..hatch,
-    cause: :other_ship,
-  })))
-
+  add_open_sheet(admin, agent_id, name)
+  add_closed_sheet(admin, agent_id, name)
   Customer {
-    people: [user],
-    staff: [copy admin, copy foreman],  // They may see every user's data.
+    people: [agent],
+    staff: [copy admin, copy foreman],  // They may see every agent's ships.
     staff_only: [
       "/_calls/people/*", "/_calls/ships/*", "/_calls/stoppages/*", "/_calls/stopwatch/*",
+      "/_calls/closing/*",
     ],
     refused: [(signed_out, "/_calls/account/me"), (foreman, only_for_managers)],
     leavers: [(leaver, admin.new_call(Server.people.set_disabled(leaver_id, true)))],
   }
+}
+
+fn add_open_sheet(staff: TestClient, agent_id: Text, name: Str) {
+  id = staff.send(Server.ships.add(Details { ..aurora(agent_id), name: "MS {name}" }))
+  hatch = Entry { ..written(:closed_hatch, "10:00", "11:00"), note: "Seen by {name}" }
+  staff.send(Server.stoppages.record(id, hatch))
+  change = Edit.of(hatch, Entry { ..hatch, cause: :other_ship })
+  _ = staff.send(Server.stoppages.correct(id, 1, change))
+
+  staff.send(Server.stoppages.record(id, written(:weather, "16:00", "")))
+  running = staff.send(Server.statement.get(id)).rows[1].shown
+  staff.send(Server.stopwatch.end(Seen.of(running)))
+  ended = staff.send(Server.statement.get(id)).rows[1].shown
+  staff.send(Server.stoppages.withdraw(Seen.of(ended)))
+}
+
+fn add_closed_sheet(manager: TestClient, agent_id: Text, name: Str) {
+  id = manager.send(Server.ships.add(Details { ..aurora(agent_id), name: "SS {name}" }))
+  manager.send(Server.closing.close(Seen.of(Version { id, history_length: 1 })))
+  manager.send(Server.closing.reopen(Seen.of(Version { id, history_length: 2 })))
+  manager.send(Server.closing.close(Seen.of(Version { id, history_length: 3 })))
 }

@@ -1,6 +1,8 @@
 // Scenes run the real main on a simulated network, disk and clock.
-import server/scenarios
-import ./quay { Quay }  // so that stet eval has it
+import test_tabs { css }
+import server/scenarios { kill, start, wait }
+import ./history
+import ./quay { Quay, written }
 
 // Starts the server and runs a scene.
 pub fn play(scene: fn()) {
@@ -13,4 +15,67 @@ pub fn play(scene: fn()) {
   ]
 
   scenarios.run(main, settings: settings, scene)
+}
+
+test "a stoppage is recorded once, whatever the network does" with scenarios, test_tabs {
+  play(() => {
+    tab = Quay().foremans_tab()
+    tab.click("Record a stoppage")
+    tab.type("What stopped the work", "Weather")
+    tab.type("Start", "10:00")
+    tab.set_network(each(:lost_request(1), :lost_reply(1), :repeat(5s)))
+    tab.click("Record")
+    wait(45s)
+    expect tab.texts(css(".cause")) == ["#1 Weather"] and not tab.is_visible("New stoppage")
+  })
+}
+
+test "a sheet is the same after a restart" with scenarios {
+  play(() => {
+    quay = Quay.after_a_bad_day()
+    before = quay.sheet()
+    kill()
+    start([])
+    expect quay.sheet() == before
+  })
+}
+
+test "a crash never leaves an edit accepted, or out of the history" with scenarios {
+  set_time_limit(3m)
+  play(() => {
+    quay = Quay()
+    quay.record(:closed_hatch, "10:00", "10:10")
+    quay.accept(1)
+    longer = quay.correction(1, written(:closed_hatch, "10:00", "11:00"))
+    reply = simulate(() => quay.foreman.post_call(longer))
+
+    saved = (
+      quay.sheet().rows[0].lasted,
+      quay.statuses()[0],
+      quay.agent.send(Server.history.lines(quay.id)).size,
+    )
+    expect saved == (60, :waiting, 4)
+      or (reply.end is not :status(200) and saved == (10, :accepted, 3))
+  })
+}
+
+test "a full sheet of overlapping stoppages adds up, and is all shown" with scenarios, test_tabs {
+  set_time_limit(3m)
+  play(() => {
+    quay = Quay()
+
+    // Each lasts two hours and starts a minute after the last, so all but the first get one minute.
+    for i in 0..100 {
+      (hour, minute) = (10 + i / 60, (i % 60).zero_pad(2))
+      quay.record(
+        if i % 2 == 0 { :closed_hatch } else { :broken_belt },
+        "{hour}:{minute}",
+        "{hour + 2}:{minute}",
+      )
+    }
+
+    tab = quay.agents_tab()
+    expect tab.texts(css(".totals b")) == ["219 min", "169 min", "50 min", "0 min"]
+    expect tab.count(css(".cause")) == 100 and tab.count(css(".slices tbody tr")) == 100
+  })
 }
