@@ -14,9 +14,12 @@
 fieldset[name=code] { display: contents }
 
 .pair { display: grid; grid-template-columns: repeat(2, minmax(0, 1fr)); gap: 1rem; align-items: start }
+.picker input { width: 100% }
 .badges { display: flex; flex-wrap: wrap; gap: 0.25rem }
-.particulars { display: flex; flex-wrap: wrap; gap: 0.25rem 1.25rem }
+.particulars { display: flex; flex-wrap: wrap; gap: 0.25rem 1.25rem; max-width: none }
 .particulars span { display: inline-flex; align-items: center; gap: 0.375rem }
+
+@media screen and (min-width: 64rem) { .columns.two-to-one { display: grid; grid-template-columns: minmax(0, 2fr) minmax(0, 1fr) } }
 
 /* Each party has one color, wherever its minutes are shown. */
 .party-ship { --tone: light-dark(#1f62a8, #6aa9e9) }
@@ -36,4 +39,6 @@ fieldset[name=code] { display: contents }
   print-color-adjust: exact;
 }
 
-@media print { .no-print { display: none } }
+@media print {
+  .no-print, .stoppages tr > :last-child:not(:only-child) { display: none !important }
+}

@@ -19,7 +19,7 @@ pub view History(id: Text, lines: List<Line>) {
         <input
           name="text"
           aria-label="Remark"
-          placeholder="A remark, for both sides to see"
+          placeholder="A remark for both sides"
           required
           autocomplete="off"
         />

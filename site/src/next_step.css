@@ -10,5 +10,5 @@
   background: color-mix(in srgb, var(--primary) 9%, var(--background));
 }
 
-p { flex: 1 1 14rem; margin: 0 }
+p { flex: 1 1 14rem; max-width: none; margin: 0 }
 button { border: 1px solid var(--border); background: var(--background) }

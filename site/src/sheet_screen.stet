@@ -27,7 +27,7 @@ view SheetScreen(id: Text) at "/ships/{id}" in Shell {
     if @sheet.allowed.has(:keep) { <StopwatchPad sheet={@sheet}/> }
     if @sheet.axis is some(axis) { <Timeline sheet={@sheet} axis={axis}/> }
     <Stoppages sheet={@sheet}/>
-    <div class="columns">
+    <div class="columns two-to-one">
       <SliceTable slices={@sheet.slices}/>
       <History id={id} lines={@lines}/>
     </div>
@@ -49,9 +49,13 @@ view Heading(sheet: Statement) {
         <span>
           <Icon name={icons.banknote}/>"{money(sheet.ship.rate, sheet.ship.currency)} per idle hour"
         </span>
+        if sheet.ship.zone is some(zone) {
+          <span><Icon name={icons.clock}/>"{zone.replace("_", " ")} time"</span>
+        }
       </p>
     </hgroup>
     <div class="row no-print">
+      <button class="ghost" on.click={Window.print()}><Icon name={icons.printer}/>"Print"</button>
       if sheet.allowed.has(:keep) {
         <button class="ghost" on.click={@is_editing = true}>
           <Icon name={icons.pencil}/>"Ship's details"
@@ -67,7 +71,7 @@ view Heading(sheet: Statement) {
 view Stoppages(sheet: Statement) {
   var is_recording = false
 
-  <section>
+  <section class="stoppages">
     <header>
       <h2>"Stoppages"</h2>
       if sheet.allowed.has(:keep) {

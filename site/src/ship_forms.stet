@@ -50,6 +50,7 @@ pub view EditShipDialog(id: Text, details: Details, on.close) {
       }
     >
       <h2>"Edit the ship"</h2>
+      <p class="alert">"A new agent, rate, currency or time zone cancels every acceptance."</p>
       <ShipFields details={edit @draft}/>
       <footer>
         <button class="primary">"Save"</button>
@@ -104,7 +105,7 @@ view ShipFields(edit details: Draft<Details>) {
 view Picker(label: Str, placeholder: Str, edit value: Draft<Text?>, options: List<Option>) {
   var search = ""
 
-  <div>
+  <div class="picker">
     <label>
       {label}
       <SelectField

@@ -9,29 +9,28 @@ import ./words { money }
 pub view StoppageTable(sheet: Statement) {
   var query = Query { page_size: 100 }  // A full sheet fits on one page.
   live columns = [
-    column("number", "Stoppage", cell_class: "wrap"),
-    column("period.from", "When"),
-    column("lasted", "Lasted"),
-    column("counted", "Counted"),
-    column("status", "Agent's answer", cell_class: "wrap"),
+    column("entry.cause", "Stoppage", sortable: false, cell_class: "wrap"),
+    column("times", "When", sortable: false),
+    column("lasted", "Lasted", sortable: false),
+    column("share", "Counted", has_data: false),
+    column("status", "Agent's answer", sortable: false, cell_class: "wrap"),
     data_table.actions_column("Actions", width: 216),
   ]
   live table = data_table.table(
-    sheet.rows,
+    sheet.rows.sorted_by(row => row.period.from),
     row => "{row.number}",
     @columns,
     @query,
-    default_sort: "period.from",
     on.query: @query = value,
   )
 
   <data_table.Table table={@table} label="Stoppages" empty="Nothing has held up this ship.">
     view cell(row, field) {
       match field {
-        "number" => <Title row={row}/>
-        "period.from" => <span class="times">{row.times}</span>
+        "entry.cause" => <Title row={row}/>
+        "times" => <span class="times">{row.times}</span>
         "lasted" => <span class="lasted">"{row.lasted} min"</span>
-        "counted" => <Counted row={row}/>
+        "share" => <Counted row={row}/>
         "status" => <Answer row={row}/>
         else => <Buttons sheet={sheet} row={row}/>
       }
@@ -70,7 +69,7 @@ view Answer(row: StoppageRow) {
         <small>"“{reason}”"</small>
       }
     }
-    if row.status != :accepted and row.shown.at_stake > 0 {
+    if row.status is :waiting | :disputed(_) and row.shown.at_stake > 0 {
       <small class="stake muted">
         "Up to {money(row.shown.at_stake, row.shown.currency)} for the ship"
       </small>

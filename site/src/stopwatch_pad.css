@@ -1,4 +1,5 @@
-.pad { display: grid; gap: 0.5rem }
+.pad { display: grid; gap: 0.5rem; margin-top: 1.75rem }
+.pad p { margin: 0 }
 .tiles { display: grid; grid-template-columns: repeat(9, minmax(0, 1fr)); gap: 0.5rem }
 
 .tile {
