@@ -30,6 +30,15 @@ pub fn allowed(user: User, seen: Sheet) -> List<Action> {
 // Returns the sheet if the user may do `action` to it. Another agent's looks as if it isn't there.
 pub fn sheet(db: State, user: User, id: Str, action: Action) -> Sheet {
   claim if succeeds { may_see(db, user, id) }
+  claim if succeeds and action == :keep {
+    user.role >= Role.foreman.rank() and not result.is_closed
+  }
+
+  claim if succeeds and action == :answer {
+    user.role < Role.foreman.rank() and not result.is_closed
+  }
+
+  claim if succeeds and action == :reopen { user.role >= Role.manager.rank() }
 
   stored = db.sheets.get(id) else fail no_such_ship()
   found = read_sheet(user, stored) else fail no_such_ship()

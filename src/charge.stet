@@ -42,10 +42,25 @@ pub fn standing(spans: [Span], minute: Int) -> Standing {
   if turns_on_disputes(spans, minute) { :disputed } else { :waiting }
 }
 
+proof fn stands_alike(spans: [Span], period: Period) {
+  require division.is_unbroken(spans, period.from, period.to)
+  claim every minute in period.from..period.to {
+    standing(spans, minute) == standing(spans, period.from)
+  }
+}
+
 fn minutes_that_are(spans: [Span], wanted: Standing) -> Int {
   claim result == count_minutes(minute => standing(spans, minute) == wanted)
 
   periods = division.cut(spans)
+  prove every period in periods {
+    every minute in period.from..period.to {
+      standing(spans, minute) == standing(spans, period.from)
+    }
+  } by {
+    stands_alike(spans, period)
+  }
+
   proof division.periods_add_up(
     periods,
     last_minute,
@@ -67,9 +82,53 @@ proof fn standings_add_up(spans: [Span], end: Int) {
 
 // The periods that are agreed to be the ship's in `after`, and weren't in `before`.
 pub fn newly_agreed(before: List<Span>, after: List<Span>) -> List<Period> {
-  division.cut(before + after).filter(
+  claim every minute in 0..last_minute {
+    if standing(after, minute) == :agreed and standing(before, minute) != :agreed {
+      any period in result { period.from <= minute < period.to }
+    }
+  }
+
+  periods = division.cut(before + after)
+  prove every period in periods {
+    division.is_unbroken(before, period.from, period.to)
+      and division.is_unbroken(after, period.from, period.to)
+  }
+
+  prove every period in periods {
+    every minute in period.from..period.to {
+      standing(before, minute) == standing(before, period.from)
+        and standing(after, minute) == standing(after, period.from)
+    }
+  } by {
+    stands_alike(before, period)
+    stands_alike(after, period)
+  }
+
+  periods.filter(
     period => standing(after, period.from) == :agreed and standing(before, period.from) != :agreed
   )
+}
+
+// If some of the ship's acceptances are taken back, a minute is only agreed if it already was, and
+// one of those that are left covers it.
+pub proof fn fewer_acceptances(before: [Span], after: [Span], minute: Int) {
+  require after.size == before.size
+  require every i, span in before {
+    after[i] == span or (span.party == :ship and after[i] == Span { ..span, answer: :waiting })
+  }
+
+  claim if standing(after, minute) == :agreed {
+    standing(before, minute) == :agreed and any span in after {
+      span.party == :ship and span.answer == :accepted and span.covers(minute)
+    }
+  }
+
+  prove every i, span in before { span.party == :ship or after[i] == span }
+  prove every span in before { span.party == :ship or after.has(span) }
+  prove every i, span in after { span.answer != :accepted or before[i] == span }
+  prove every span in after { span.answer != :accepted or before.has(span) }
+  prove every span in best_case(before) { span.party == :ship or best_case(after).has(span) }
+  prove every span in best_case(after) { span.party != :ship or best_case(before).has(span) }
 }
 
 // Half a cent rounds up.

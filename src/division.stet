@@ -91,11 +91,19 @@ pub spec fn are_end_to_end(periods: [Period], end: Int) -> Bool {
 // Cuts all of time wherever a stoppage starts or ends.
 pub fn cut(spans: [Span]) -> List<Period> {
   claim are_end_to_end(result, last_minute)
+  claim every minute in 0..last_minute {
+    any period in result { period.from <= minute < period.to }
+  }
+
   claim every period in result { is_unbroken(spans, period.from, period.to) }
 
   var periods = List<Period>(), from: Minute = 0
   while from < last_minute {
     invariant are_end_to_end(periods, from)
+    invariant every minute in 0..from {
+      any period in periods { period.from <= minute < period.to }
+    }
+
     invariant every period in periods { is_unbroken(spans, period.from, period.to) }
 
     to = next_change(spans, from)

@@ -18,6 +18,8 @@ pub data Entry {
 }
 
 pub fn Entry.new(facts: Facts, clock: QuayClock) -> Entry {
+  claim result.cause == facts.cause and (result.end is none) == (facts.end is none)
+
   start = clock.local(facts.start)
   end = facts.end.map(minute => clock.local(minute))
   Entry {
@@ -32,6 +34,10 @@ pub fn Entry.new(facts: Facts, clock: QuayClock) -> Entry {
 
 // Refuses times that can't be right. `saved` is what's being edited, if anything.
 pub fn Entry.facts(self, clock: QuayClock, now: Minute, saved: Facts? = none) -> Facts {
+  claim if succeeds {
+    result.cause == @cause and (result.end else result.start) <= now
+  }
+
   if not clock.is_near_loading_day(@day) {
     fail calls.invalid("That's more than two days from this ship's loading day.", field: "day")
   }

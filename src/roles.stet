@@ -12,7 +12,7 @@ pub table Role.rank(self) -> Int {
 }
 
 pub fn with_rank(rank: Int) -> Role {
-  Role.all.filter(role => role.rank() <= rank).max_by(role => role.rank()) else :agent
+  if is_manager(rank) { :manager } else if is_staff(rank) { :foreman } else { :agent }
 }
 
 pub fn is_staff(rank: Int) -> Bool { rank >= Role.foreman.rank() }

@@ -82,10 +82,12 @@ pub State is saved_state.Stored {
       before.sheets,
       (id, _, _) => events.count_under(id) > before.events.count_under(id),
     )
-    tx.guard_rule("every change to a sheet is in its history", is_recorded)
+    kept_is_recorded = tx.keeps_rule("every change to a sheet is in its history", is_recorded)
+    proved require kept_is_recorded
 
     history_is_fixed = events.all_old_rows(before.events, _ => false)
-    tx.guard_rule("the history is never rewritten", history_is_fixed)
+    kept_history_is_fixed = tx.keeps_rule("the history is never rewritten", history_is_fixed)
+    proved require kept_history_is_fixed
 
     is_filed_right = sheets.all_changes(before.sheets, (_, _, row) => {
       stored = row else return true
