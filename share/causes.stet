@@ -20,3 +20,6 @@ pub table Cause   | label: Str        | party: Party {
 
 // Weather is free, and nothing else is.
 claim every cause: Cause { (cause.party == :nobody) == (cause == :weather) }
+
+expect Cause.all.filter(cause => cause.party == :ship)
+  == [:closed_hatch, :hold_backed_up, :no_ship_crew, :other_ship]

@@ -78,6 +78,8 @@ test "new terms cancel acceptances but not disputes, and a new berth cancels nei
     )
     _ = quay.foreman.send(Server.ships.update(quay.id, Edit.of(moved, changed)))
     expect quay.statuses() == [:waiting, :disputed("Not so")]
+    lines = quay.foreman.send(Server.history.lines(quay.id))
+    expect lines[0].description.ends_with("That canceled the acceptance of #1 Closed hatch.")
   })
 }
 

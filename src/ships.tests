@@ -75,3 +75,13 @@ test "an agent can't change their ship's rate" with test_tabs {
     expect not quay.agents_tab().is_visible("Ship's details")
   })
 }
+
+test "a ship can't be moved onto a day that it already has a sheet for" {
+  play(() => {
+    foreman = Quay().foreman
+    next = Details { ..aurora(none), day: march(8) }
+    id = foreman.send(Server.ships.add(next))
+    expect foreman.send(Server.ships.update(id, Edit.of(next, aurora(none)))) fails e
+      and e.message == "That ship already has a sheet for that day."
+  })
+}

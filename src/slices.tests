@@ -63,3 +63,17 @@ test "a withdrawn stoppage is left off the timeline, and out of the reasons" wit
       == ["10:02–10:41 39 Ship Only #2 was running. Unanswered"]
   })
 }
+
+test "one stoppage's minutes are split where they stop being agreed" {
+  play(() => {
+    quay = Quay()
+    quay.record(:closed_hatch, "10:00", "11:00")
+    quay.record(:no_ship_crew, "10:00", "10:20")
+    quay.accept(2)
+    found = quay.sheet().slices.map(it => "{it.times} {it.standing.name}: {it.reason}")
+    expect found == [
+      "10:00–10:20 agreed: #1 was the earliest still running.",
+      "10:20–11:00 waiting: Only #1 was running.",
+    ]
+  })
+}
