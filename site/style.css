@@ -19,7 +19,18 @@ fieldset[name=code] { display: contents }
 .particulars { display: flex; flex-wrap: wrap; gap: 0.25rem 1.25rem; max-width: none }
 .particulars span { display: inline-flex; align-items: center; gap: 0.375rem }
 
-@media screen and (min-width: 64rem) { .columns.two-to-one { display: grid; grid-template-columns: minmax(0, 2fr) minmax(0, 1fr) } }
+.columns.two-to-one { display: grid; grid-template-columns: minmax(0, 1fr) }
+
+@media screen and (min-width: 64rem) {
+  .columns.two-to-one { grid-template-columns: minmax(0, 2fr) minmax(0, 1fr) }
+}
+
+/* On a tablet, a stoppage's buttons are stacked and its length is hidden, so that nothing is cut off. */
+@media screen and (40rem < width < 60rem) {
+  .stoppages tr > :last-child { width: 7.5rem !important; min-width: 7.5rem !important }
+  .stoppages tr .buttons { flex-direction: column; align-items: start; gap: 0.125rem; padding-block: 0.375rem }
+  .stoppages tr > :nth-child(3) { display: none }
+}
 
 /* Each party has one color, wherever its minutes are shown. */
 .party-ship { --tone: light-dark(#1f62a8, #6aa9e9) }

@@ -20,7 +20,7 @@ pub view SliceTable(slices: List<IdleSlice>) {
     on.query: @query = value,
   )
 
-  <section class="wide slices">
+  <section class="slices">
     <h2>"Minute by minute"</h2>
     <data_table.Table table={@table} label="Minute by minute" empty="There are no idle minutes.">
       view cell(slice, field) {
