@@ -6,6 +6,7 @@ The brief is silent on these, so the app takes the answer that follows each.
 - **Does an unanswered stoppage hang on a dispute?** No, it's shown apart, as awaiting an answer. A minute hangs on disputes if it would still be in doubt once every unanswered stoppage was accepted.
 - **May a foreman raise the agreed charge by shortening or withdrawing the rain?** No. An accepted stoppage of the ship's that loses such cover goes back to the agent too.
 - **What does idle time cost?** Each ship has an hourly rate for the whole crew. Only the ship's minutes are charged.
+- **Who decides which account is a ship's agent?** The terminal. The history shows each change of agent and who gave each answer, but the app can't tell whether an account really belongs to the cruise line.
 
 ## Rules that always hold
 Who may do what:
@@ -27,4 +28,19 @@ What can change:
 - Nobody accepts, disputes, withdraws or closes something that has changed since they saw it.
 - A stoppage ends after it starts, and neither time is in the future. It can't be answered until it has ended.
 - A sheet closes only when every stoppage is accepted or withdrawn, and a closed sheet doesn't change.
+- A ship has one sheet for a day. No sheet or stoppage is ever deleted.
 - Every change to a sheet is in its history, and the history is never rewritten.
+
+## Other rules
+- The cause decides whose a stoppage is. A closed hatch, a backed-up hold, no ship's crew and "Other, on board" are the ship's. A broken belt, a forklift, screening and "Other, ashore" are the terminal's.
+- Times are whole minutes by the quay's clock, whose zone is set for each ship. A stoppage includes its first minute, and not the one that it ends at.
+- A time that the clocks skip is refused. One that they repeat is the first that fits, unless the second is already saved.
+- A stoppage has to start within two days of the loading day. A sheet holds at most 100, counting withdrawn ones.
+- A running stoppage counts as unanswered up to the present minute, so "at most" grows with it.
+- The stopwatch won't start a cause that's already running, or end a stoppage in the minute that it began.
+- The timeline shows the sheet as recorded, with unanswered and disputed stoppages standing.
+- Minutes are priced on their total, and half a cent rounds up.
+- A dispute needs a reason. Editing a disputed stoppage sends it back for a new answer, and saving one unchanged does nothing.
+- An agent can change an answer until the sheet is closed. A withdrawal can't be undone.
+- A ship may have no agent yet. One who is named later sees its whole history.
+- Both sides can add a remark, even to a closed sheet.
