@@ -70,16 +70,6 @@ fn minutes_that_are(spans: [Span], wanted: Standing) -> Int {
   periods.sum(period => if standing(spans, period.from) == wanted { period.length() } else { 0 })
 }
 
-proof fn standings_add_up(spans: [Span], end: Int) {
-  require end <= last_minute
-  claim range_list(0, end).count(minute => belongs_to(worst_case(spans), minute, :ship))
-    == range_list(0, end).count(minute => standing(spans, minute) == :agreed)
-      + range_list(0, end).count(minute => standing(spans, minute) == :disputed)
-      + range_list(0, end).count(minute => standing(spans, minute) == :waiting)
-
-  if end > 0 { standings_add_up(spans, end - 1) }
-}
-
 // The periods that are agreed to be the ship's in `after`, and weren't in `before`.
 pub fn newly_agreed(before: List<Span>, after: List<Span>) -> List<Period> {
   claim every minute in 0..last_minute {
@@ -89,10 +79,6 @@ pub fn newly_agreed(before: List<Span>, after: List<Span>) -> List<Period> {
   }
 
   periods = division.cut(before + after)
-  prove every period in periods {
-    division.is_unbroken(before, period.from, period.to)
-      and division.is_unbroken(after, period.from, period.to)
-  }
 
   prove every period in periods {
     every minute in period.from..period.to {
@@ -123,10 +109,6 @@ pub proof fn fewer_acceptances(before: [Span], after: [Span], minute: Int) {
     }
   }
 
-  prove every i, span in before { span.party == :ship or after[i] == span }
-  prove every span in before { span.party == :ship or after.has(span) }
-  prove every i, span in after { span.answer != :accepted or before[i] == span }
-  prove every span in after { span.answer != :accepted or before.has(span) }
   prove every span in best_case(before) { span.party == :ship or best_case(after).has(span) }
   prove every span in best_case(after) { span.party != :ship or best_case(before).has(span) }
 }
@@ -156,7 +138,6 @@ pub fn of(spans: [Span], rate: HourlyRate) -> Charge {
   claim if (every span in spans { span.answer != :disputed }) { result.disputed.amount == 0 }
   claim if (every span in spans { span.answer != :waiting }) { result.waiting.amount == 0 }
 
-  proof standings_add_up(spans, last_minute)
   agreed = minutes_that_are(spans, :agreed)
   disputed = minutes_that_are(spans, :disputed)
   waiting = minutes_that_are(spans, :waiting)

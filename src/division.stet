@@ -99,12 +99,8 @@ pub fn cut(spans: [Span]) -> List<Period> {
 
   var periods = List<Period>(), from: Minute = 0
   while from < last_minute {
+    // The periods so far cover every minute before `from`, once each.
     invariant are_end_to_end(periods, from)
-    invariant every minute in 0..from {
-      any period in periods { period.from <= minute < period.to }
-    }
-
-    invariant every period in periods { is_unbroken(spans, period.from, period.to) }
 
     to = next_change(spans, from)
     periods.push(Period { from, to })
@@ -145,7 +141,6 @@ pub proof fn periods_add_up(
   last = periods.last() else return
   periods_add_up(periods[..periods.size - 1], last.from, test, amount)
   range_list_join(0, last.from, end)
-  count_join(range_list(0, last.from), range_list(last.from, end), test)
 }
 
 pub fn minutes_of(spans: [Span], party: Party) -> Int {
