@@ -26,7 +26,7 @@ fieldset[name=code] { display: contents }
 }
 
 /* On a tablet, a stoppage's buttons are stacked and its length is hidden, so that nothing is cut off. */
-@media screen and (40rem < width < 60rem) {
+@media screen and (48rem < width < 60rem) {
   .stoppages tr > :last-child { width: 7.5rem !important; min-width: 7.5rem !important }
   .stoppages tr .buttons { flex-direction: column; align-items: start; gap: 0.125rem; padding-block: 0.375rem }
   .stoppages tr > :nth-child(3) { display: none }
