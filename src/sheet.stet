@@ -53,8 +53,15 @@ pub fn Sheet.answer(edit self, number: Int, answer: Status) {
   @stoppages[number - 1].status = answer
 }
 
+spec fn agrees_nothing_new(before: [Span], after: [Span]) -> Bool {
+  every minute in 0..last_minute {
+    if charge.standing(after, minute) == :agreed { charge.standing(before, minute) == :agreed }
+  }
+}
+
 // A corrected stoppage goes back to the agent, whatever they'd answered.
 pub fn Sheet.correct(edit self, number: Int, facts: Facts, now: Minute) {
+  claim agrees_nothing_new((old self).spans(now), @spans(now))
   claim if succeeds { @stoppages[number - 1].facts == facts }
   claim @ship == old @ship
     and @is_closed == old @is_closed
@@ -69,6 +76,8 @@ pub fn Sheet.correct(edit self, number: Int, facts: Facts, now: Minute) {
 }
 
 pub fn Sheet.withdraw(edit self, number: Int, now: Minute) {
+  claim agrees_nothing_new((old self).spans(now), @spans(now))
+
   @replace(Stoppage { number, facts: @stoppage(number).facts, status: :withdrawn }, now)
 }
 
@@ -83,11 +92,7 @@ fn Sheet.replace(edit self, changed: Stoppage, now: Minute) {
       and (stoppage.status == source.status or stoppage.status == :waiting)
   }
 
-  claim every minute in 0..last_minute {
-    if charge.standing(@spans(now), minute) == :agreed {
-      charge.standing((old self).spans(now), minute) == :agreed
-    }
-  }
+  claim agrees_nothing_new((old self).spans(now), @spans(now))
 
   before = @spans(now)
   @stoppages[changed.number - 1] = changed
