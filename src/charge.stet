@@ -4,7 +4,7 @@
 // disputed rain may still make an accepted closed hatch free. So a minute is agreed only if it's
 // the ship's in the outcome that's best for the ship.
 import ../share/minutes { last_minute, Period }
-import ./division { belongs_to, count_minutes, payer, Span }
+import ./division { Answer, belongs_to, count_minutes, payer, Span }
 import ./ship { HourlyRate, Money }
 
 pub type Standing = agreed | disputed | waiting | not_charged
@@ -40,6 +40,61 @@ pub fn standing(spans: [Span], minute: Int) -> Standing {
   if payer(best_case(spans), minute) == :ship { return :agreed }
   if payer(worst_case(spans), minute) != :ship { return :not_charged }
   if turns_on_disputes(spans, minute) { :disputed } else { :waiting }
+}
+
+// Whether the stoppages can stand or fall so that the ship pays for a minute, or so that it
+// doesn't. Only those whose answer is in `open` may fall.
+spec fn can_turn_out(spans: [Span], open: [Answer], minute: Int, ship_pays: Bool) -> Bool {
+  opaque
+
+  any outcome: List<Span> {
+    is_outcome(spans, open, outcome) and belongs_to(outcome, minute, :ship) == ship_pays
+  }
+}
+
+spec fn is_outcome(spans: [Span], open: [Answer], outcome: [Span]) -> Bool {
+  (every span in outcome { spans.has(span) })
+    and (every span in spans { open.has(span.answer) or outcome.has(span) })
+}
+
+// What each standing means, in terms of every outcome, and not just the four that `standing` tries.
+pub proof fn standing_follows_the_outcomes(spans: [Span], minute: Int) {
+  spec may_pay = can_turn_out(spans, [:disputed, :waiting], minute, true)
+  spec may_be_spared = can_turn_out(spans, [:disputed, :waiting], minute, false)
+
+  // It would still be in doubt once every unanswered stoppage was accepted.
+  spec hangs_on_disputes = can_turn_out(spans, [:disputed], minute, true)
+    and can_turn_out(spans, [:disputed], minute, false)
+
+  claim (standing(spans, minute) == :agreed) == not may_be_spared
+  claim (standing(spans, minute) == :not_charged) == not may_pay
+  claim (standing(spans, minute) == :disputed) == hangs_on_disputes
+  claim (standing(spans, minute) == :waiting)
+    == (may_pay and may_be_spared and not hangs_on_disputes)
+
+  extremes_decide(spans, [:disputed, :waiting], best_case(spans), worst_case(spans), minute)
+  extremes_decide(
+    spans,
+    [:disputed],
+    spans.filter(span => span.answer != :disputed or span.party != :ship),
+    spans.filter(span => span.answer != :disputed or span.party == :ship),
+    minute,
+  )
+}
+
+// If any outcome spares the ship, its best one does, and if any makes it pay, its worst one does.
+proof fn extremes_decide(spans: [Span], open: [Answer], best: [Span], worst: [Span], minute: Int) {
+  require is_outcome(spans, open, best) and is_outcome(spans, open, worst)
+  require every span in spans {
+    if open.has(span.answer) {
+      best.has(span) == (span.party != :ship) and worst.has(span) == (span.party == :ship)
+    }
+  }
+
+  require best.size <= spans.size and worst.size <= spans.size
+
+  claim can_turn_out(spans, open, minute, false) == not belongs_to(best, minute, :ship)
+  claim can_turn_out(spans, open, minute, true) == belongs_to(worst, minute, :ship)
 }
 
 proof fn stands_alike(spans: [Span], period: Period) {
@@ -129,7 +184,12 @@ pub fn of(spans: [Span], rate: HourlyRate) -> Charge {
     == count_minutes(minute => belongs_to(best_case(spans), minute, :ship))
   claim result.at_most.minutes
     == count_minutes(minute => belongs_to(worst_case(spans), minute, :ship))
+  claim result.agreed.minutes == count_minutes(minute => standing(spans, minute) == :agreed)
+  claim result.disputed.minutes == count_minutes(minute => standing(spans, minute) == :disputed)
+  claim result.waiting.minutes == count_minutes(minute => standing(spans, minute) == :waiting)
   claim result.agreed.amount == price(result.agreed.minutes, rate)
+  claim result.agreed.amount + result.disputed.amount
+    == price(result.agreed.minutes + result.disputed.minutes, rate)
   claim result.at_most.amount == price(result.at_most.minutes, rate)
   claim result.agreed.minutes + result.disputed.minutes + result.waiting.minutes
     == result.at_most.minutes
@@ -137,6 +197,10 @@ pub fn of(spans: [Span], rate: HourlyRate) -> Charge {
     == result.at_most.amount
   claim if (every span in spans { span.answer != :disputed }) { result.disputed.amount == 0 }
   claim if (every span in spans { span.answer != :waiting }) { result.waiting.amount == 0 }
+
+  // Making the parts add up never moves an open amount by a whole cent.
+  claim -60 < result.disputed.amount.units * 60 - result.disputed.minutes * rate.units < 60
+  claim -60 < result.waiting.amount.units * 60 - result.waiting.minutes * rate.units < 60
 
   agreed = minutes_that_are(spans, :agreed)
   disputed = minutes_that_are(spans, :disputed)

@@ -49,3 +49,13 @@ test "the range is just what trying every outcome gives" (drawn: [Drawn; 5]) {
   found = of(spans, 60)
   expect bills.min() == found.agreed.minutes and bills.max() == found.at_most.minutes
 }
+
+test "what hangs on disputes is all that's open once the unanswered are accepted" (
+  drawn: List<Drawn>,
+) {
+  spans = drawn.map(it => it.span())
+  answered =
+    spans.map(it => if it.answer == :waiting { Span { ..it, answer: :accepted } } else { it })
+  left = of(answered, 60)
+  expect of(spans, 60).disputed.minutes == left.at_most.minutes - left.agreed.minutes
+}
