@@ -128,9 +128,8 @@ fn minutes_that_are(spans: [Span], wanted: Standing) -> Int {
 // The periods that are agreed to be the ship's in `after`, and weren't in `before`.
 pub fn newly_agreed(before: List<Span>, after: List<Span>) -> List<Period> {
   claim every minute in 0..last_minute {
-    if standing(after, minute) == :agreed and standing(before, minute) != :agreed {
-      any period in result { period.from <= minute < period.to }
-    }
+    (standing(after, minute) == :agreed and standing(before, minute) != :agreed)
+      == any period in result { period.from <= minute < period.to }
   }
 
   periods = division.cut(before + after)

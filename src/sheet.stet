@@ -14,10 +14,22 @@ pub data Sheet { ship: Ship, stoppages: List<Stoppage> = [], is_closed: Bool = f
 
 pub fn Sheet.spans(self, now: Minute) -> List<Span> { @stoppages.map(it => it.span(now)) }
 
-pub fn Sheet.is_settled(self) -> Bool { @stoppages.all(it => it.status is :accepted | :withdrawn) }
+pub fn Sheet.is_settled(self) -> Bool {
+  claim result == every stoppage in @stoppages { stoppage.status is :accepted | :withdrawn }
+
+  @stoppages.all(it => it.status is :accepted | :withdrawn)
+}
+
+// Whether it has this stoppage, and that hasn't been withdrawn.
+pub spec fn Sheet.has_live(self, number: Int) -> Bool {
+  1 <= number <= @stoppages.size and @stoppages[number - 1].status != :withdrawn
+}
 
 // Refuses a stoppage that has been withdrawn, since nothing more can be done to it.
 pub fn Sheet.stoppage(self, number: Int) -> Stoppage {
+  claim succeeds == @has_live(number)
+  claim if succeeds { identical(result, @stoppages[number - 1]) }
+
   if not (1 <= number <= @stoppages.size) {
     fail calls.not_found("That stoppage isn't on this sheet.")
   }
@@ -29,7 +41,9 @@ pub fn Sheet.stoppage(self, number: Int) -> Stoppage {
 
 // Returns the new stoppage's number.
 pub fn Sheet.record(edit self, facts: Facts) -> Int {
+  claim succeeds == (old @stoppages.size < 100)
   claim @ship == old @ship and @is_closed == old @is_closed
+  claim if succeeds { result == @stoppages.size }
   claim if succeeds {
     identical(@stoppages, old @stoppages + [Stoppage { number: result, facts, status: :waiting }])
   }
@@ -45,6 +59,13 @@ pub fn Sheet.record(edit self, facts: Facts) -> Int {
 
 pub fn Sheet.answer(edit self, number: Int, answer: Status) {
   require answer.is_answer()
+  claim succeeds
+    == ((old self).has_live(number) and (old @stoppages)[number - 1].facts.end is not none)
+  claim keeps_all_but_stoppages(old self, self)
+  claim every i, was in old @stoppages {
+    @stoppages[i].facts == was.facts
+      and @stoppages[i].status == (if succeeds and i == number - 1 { answer } else { was.status })
+  }
 
   if @stoppage(number).facts.end is none {
     fail calls.invalid("That stoppage is still running. Answer it once it has ended.")
@@ -53,19 +74,57 @@ pub fn Sheet.answer(edit self, number: Int, answer: Status) {
   @stoppages[number - 1].status = answer
 }
 
+spec fn keeps_all_but_stoppages(before: Sheet, after: Sheet) -> Bool {
+  identical(after.ship, before.ship)
+    and after.is_closed == before.is_closed
+    and after.stoppages.size == before.stoppages.size
+}
+
 spec fn agrees_nothing_new(before: [Span], after: [Span]) -> Bool {
   every minute in 0..last_minute {
     if charge.standing(after, minute) == :agreed { charge.standing(before, minute) == :agreed }
   }
 }
 
+// Whether a stoppage of the ship's has a minute that `changed` would turn into an agreed charge.
+spec fn is_uncovered(before: Sheet, stoppage: Stoppage, changed: Stoppage, now: Minute) -> Bool {
+  spans = before.spans(now)
+  edited = spans.with_item_at(changed.number - 1, changed.span(now))
+  stoppage.facts.cause.party == :ship and any minute in 0..last_minute {
+    stoppage.span(now).covers(minute)
+      and charge.standing(edited, minute) == :agreed
+      and charge.standing(spans, minute) != :agreed
+  }
+}
+
+// Whether `changed` has taken the place of the stoppage with its number, the acceptances that it
+// uncovers have been canceled, and nothing else is different.
+spec fn is_replaced(before: Sheet, after: Sheet, changed: Stoppage, now: Minute) -> Bool {
+  1 <= changed.number <= before.stoppages.size
+    and keeps_all_but_stoppages(before, after)
+    and every i, was in before.stoppages {
+      if i == changed.number - 1 {
+        after.stoppages[i] == changed
+      } else if was.status == :accepted and is_uncovered(before, was, changed, now) {
+        after.stoppages[i] == Stoppage { ..was, status: :waiting }
+      } else {
+        after.stoppages[i] == was
+      }
+    }
+}
+
 // A corrected stoppage goes back to the agent, whatever they'd answered.
 pub fn Sheet.correct(edit self, number: Int, facts: Facts, now: Minute) {
+  claim succeeds == (old self).has_live(number)
+  claim if succeeds and facts != (old @stoppages)[number - 1].facts {
+    is_replaced(old self, self, Stoppage { number, facts, status: :waiting }, now)
+  } else {
+    identical(self, old self)
+  }
+
   claim agrees_nothing_new((old self).spans(now), @spans(now))
   claim if succeeds { @stoppages[number - 1].facts == facts }
-  claim @ship == old @ship
-    and @is_closed == old @is_closed
-    and @stoppages.size == old @stoppages.size
+  claim keeps_all_but_stoppages(old self, self)
   claim every i, stoppage in @stoppages {
     stoppage.status != :accepted or stoppage.facts == (old @stoppages)[i].facts
   }
@@ -76,6 +135,18 @@ pub fn Sheet.correct(edit self, number: Int, facts: Facts, now: Minute) {
 }
 
 pub fn Sheet.withdraw(edit self, number: Int, now: Minute) {
+  claim succeeds == (old self).has_live(number)
+  claim if succeeds {
+    is_replaced(
+      old self,
+      self,
+      Stoppage { ..(old @stoppages)[number - 1], number, status: :withdrawn },
+      now,
+    )
+  } else {
+    identical(self, old self)
+  }
+
   claim agrees_nothing_new((old self).spans(now), @spans(now))
 
   @replace(Stoppage { number, facts: @stoppage(number).facts, status: :withdrawn }, now)
@@ -84,19 +155,14 @@ pub fn Sheet.withdraw(edit self, number: Int, now: Minute) {
 // An agent may have accepted a closed hatch because rain made it free. If the rain is then cut
 // short, the hatch goes back to them, and doesn't become a charge that they never agreed to.
 fn Sheet.replace(edit self, changed: Stoppage, now: Minute) {
-  claim identical(self, Sheet { ..old self, stoppages: @stoppages })
-    and @stoppages.size == old @stoppages.size
-  claim every i, stoppage in @stoppages {
-    source = if i == changed.number - 1 { changed } else { (old @stoppages)[i] }
-    stoppage.facts == source.facts
-      and (stoppage.status == source.status or stoppage.status == :waiting)
-  }
-
+  require changed.status != :accepted
+  claim is_replaced(old self, self, changed, now)
   claim agrees_nothing_new((old self).spans(now), @spans(now))
 
   before = @spans(now)
   @stoppages[changed.number - 1] = changed
   edited = @spans(now)
+  prove edited == before.with_item_at(changed.number - 1, changed.span(now))
   uncovered = charge.newly_agreed(before, edited)
   @cancel_acceptances(
     it => it.facts.cause.party == :ship and uncovered.any(period => it.span(now).overlaps(period))
@@ -119,9 +185,18 @@ fn Sheet.replace(edit self, changed: Stoppage, now: Minute) {
 // An acceptance is one agent's word on certain times at a certain price, so it lapses if any of
 // those change.
 pub fn Sheet.set_ship(edit self, ship: Ship) {
-  claim @ship == ship and @stoppages.size == old @stoppages.size
-  claim if ship.terms() != (old @ship).terms() {
-    every stoppage in @stoppages { stoppage.status != :accepted }
+  spec has_new_terms = ship.rate != old @ship.rate
+    or ship.currency != old @ship.currency
+    or ship.zone != old @ship.zone
+    or ship.agent_id != old @ship.agent_id
+  claim @ship == ship and @is_closed == old @is_closed and @stoppages.size == old @stoppages.size
+  claim every i, was in old @stoppages {
+    @stoppages[i]
+      == if has_new_terms and was.status == :accepted {
+        Stoppage { ..was, status: :waiting }
+      } else {
+        was
+      }
   }
 
   if ship.terms() != @ship.terms() { @cancel_acceptances(_ => true) }
@@ -129,8 +204,7 @@ pub fn Sheet.set_ship(edit self, ship: Ship) {
 }
 
 fn Sheet.cancel_acceptances(edit self, is_affected: fn(Stoppage) -> Bool) {
-  claim identical(self, Sheet { ..old self, stoppages: @stoppages })
-    and @stoppages.size == old @stoppages.size
+  claim keeps_all_but_stoppages(old self, self)
   claim every i, was in old @stoppages {
     identical(
       @stoppages[i],
@@ -150,6 +224,9 @@ fn Sheet.cancel_acceptances(edit self, is_affected: fn(Stoppage) -> Bool) {
 }
 
 pub fn Sheet.close(edit self) {
+  claim succeeds == (old self).is_settled()
+  claim if succeeds { identical(self, Sheet { ..old self, is_closed: true }) }
+
   if not @is_settled() {
     fail calls.invalid("Every stoppage has to be accepted or withdrawn first.")
   }
