@@ -29,13 +29,16 @@ pub fn allowed(user: User, seen: Sheet) -> List<Action> {
 
 // Returns the sheet if the user may do `action` to it. Another agent's looks as if it isn't there.
 pub fn sheet(db: State, user: User, id: Str, action: Action) -> Sheet {
-  claim if succeeds { may_see(db, user, id) }
+  claim if succeeds {
+    may_see(db, user, id) and identical(db.saved_sheet(id), some(result))
+  }
+
   claim if succeeds and action == :keep {
     user.role >= Role.foreman.rank() and not result.is_closed
   }
 
   claim if succeeds and action == :answer {
-    user.role < Role.foreman.rank() and not result.is_closed
+    user.role < Role.foreman.rank() and result.ship.agent_id == user.id and not result.is_closed
   }
 
   claim if succeeds and action == :reopen { user.role >= Role.manager.rank() }
@@ -46,6 +49,8 @@ pub fn sheet(db: State, user: User, id: Str, action: Action) -> Sheet {
     fail calls.forbidden(reason)
   }
 
+  // An answer binds the ship, so it doesn't rest on how the sheet was filed.
+  if action == :answer and found.ship.agent_id != user.id { fail no_such_ship() }
   found
 }
 

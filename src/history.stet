@@ -9,6 +9,10 @@ import ./state { Event, State }
 
 // Mutations save a sheet only through this, so each change gets its line in the history.
 pub fn save(edit db: State, tx: Tx, id: Str, take changed: Sheet, description: Str) {
+  claim identical(db.saved_sheet(id), some(old changed))
+  claim db.sheets.row(id)?.owner == (old changed.ship.agent_id else "")
+  claim db.sheets.differs_only_at(old db.sheets, id)
+
   owner: Text = changed.ship.agent_id else ""
   db.sheets.put(id, Private(owner, changed))
   add_event(edit db, tx, id, description)

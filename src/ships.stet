@@ -50,6 +50,7 @@ export query time_zones(_: Staff) -> List<Text> { tzdata.names() }
 // Returns the id of the ship's new sheet.
 export mutation add(_: Staff, edit db: State, edit tx: Tx, details: Details) -> Text {
   (id, added) = (tx.new_id(), details.ship())
+  if db.sheets.has(id) { panic("a new id is never in use") }
   check_agent(tx, added.agent_id)
   check_not_listed(db, id, added)
   history.save(edit db, tx, id, Sheet { ship: added }, "opened the sheet.")

@@ -48,6 +48,9 @@ pub type State {
 
 pub State is store.Tables
 
+// The sheet that's saved under an id, for claims to compare with what the code reads and shows.
+pub spec fn State.saved_sheet(self, id: Str) -> Sheet? { unwrap(try @sheets.row(id)) }
+
 pub const database = saved_state.Database<State>.new()
 
 // Users sign in with an email address that they've shown is theirs. Their session is in a cookie.
@@ -72,11 +75,14 @@ pub State is saved_state.Stored {
     is_staff = roles.is_staff(tx.role)
 
     only_own_name = names.all_changes(before.names, (member_id, _, _) => member_id == tx.user_id)
-    tx.guard_rule("only staff can set someone else's name", only_own_name or is_staff)
+    kept_own_name =
+      tx.keeps_rule("only staff can set someone else's name", only_own_name or is_staff)
+    proved require kept_own_name
 
     none_removed = sheets.all_changes(before.sheets, (_, _, stored) => stored is not none)
       and all_sheets(before, after, (was, now) => now.stoppages.size >= was.stoppages.size)
-    tx.guard_rule("a sheet or a stoppage is never removed", none_removed)
+    kept_none_removed = tx.keeps_rule("a sheet or a stoppage is never removed", none_removed)
+    proved require kept_none_removed
 
     is_recorded = sheets.all_changes(
       before.sheets,
@@ -94,38 +100,49 @@ pub State is saved_state.Stored {
       stored.owner == (unwrap(stored).ship.agent_id else "")
     })
 
-    tx.guard_rule("a sheet is filed under its own agent", is_filed_right)
+    kept_is_filed_right = tx.keeps_rule("a sheet is filed under its own agent", is_filed_right)
+    proved require kept_is_filed_right
 
     staff_keep_sheets = is_staff
       or (sheets.all_changes(before.sheets, (_, was, _) => was is not none)
         and all_sheets(before, after, sheet_rules.changes_only_answers))
-    tx.guard_rule("only staff change anything but an answer", staff_keep_sheets)
+    kept_staff_keep_sheets =
+      tx.keeps_rule("only staff change anything but an answer", staff_keep_sheets)
+    proved require kept_staff_keep_sheets
 
     agent_answers = all_sheets(before, after, (was, now) => {
       (was.ship.agent_id == tx.user_id and not is_staff) or sheet_rules.gives_no_answer(was, now)
     })
 
-    tx.guard_rule("only the ship's agent accepts or disputes", agent_answers)
+    kept_agent_answers = tx.keeps_rule("only the ship's agent accepts or disputes", agent_answers)
+    proved require kept_agent_answers
 
     edits_cancel = all_sheets(before, after, sheet_rules.edits_cancel_acceptance)
-    tx.guard_rule("editing a stoppage cancels its acceptance", edits_cancel)
+    kept_edits_cancel = tx.keeps_rule("editing a stoppage cancels its acceptance", edits_cancel)
+    proved require kept_edits_cancel
 
     terms_cancel = all_sheets(before, after, sheet_rules.new_terms_cancel_acceptances)
-    tx.guard_rule("new terms cancel every acceptance", terms_cancel)
+    kept_terms_cancel = tx.keeps_rule("new terms cancel every acceptance", terms_cancel)
+    proved require kept_terms_cancel
 
     closes_settled = all_sheets(before, after, (_, now) => not now.is_closed or now.is_settled())
-    tx.guard_rule("a sheet closes only when nothing on it is open", closes_settled)
+    kept_closes_settled =
+      tx.keeps_rule("a sheet closes only when nothing on it is open", closes_settled)
+    proved require kept_closes_settled
 
     stays_closed = all_sheets(before, after, (was, now) => {
       not was.is_closed or (roles.is_manager(tx.role) and now == Sheet { ..was, is_closed: false })
     })
 
-    tx.guard_rule("a closed sheet can only be reopened, and by a manager", stays_closed)
+    kept_stays_closed =
+      tx.keeps_rule("a closed sheet can only be reopened, and by a manager", stays_closed)
+    proved require kept_stays_closed
 
     minute = current_minute(tx.now)
     times_are_past =
       all_sheets(before, after, (was, now) => sheet_rules.has_no_future_times(was, now, minute))
-    tx.guard_rule("no time is in the future", times_are_past)
+    kept_times_are_past = tx.keeps_rule("no time is in the future", times_are_past)
+    proved require kept_times_are_past
 
     only_agent_raises = not is_staff
       or all_sheets(before, after, (was, now) => sheet_rules.agrees_no_more(was, now, minute))
