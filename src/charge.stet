@@ -194,6 +194,7 @@ pub fn of(spans: [Span], rate: HourlyRate) -> Charge {
     == result.at_most.minutes
   claim result.agreed.amount + result.disputed.amount + result.waiting.amount
     == result.at_most.amount
+  claim if (every span in spans { span.answer != :accepted }) { result.agreed.amount == 0 }
   claim if (every span in spans { span.answer != :disputed }) { result.disputed.amount == 0 }
   claim if (every span in spans { span.answer != :waiting }) { result.waiting.amount == 0 }
 
@@ -234,5 +235,22 @@ pub proof fn every_outcome_is_in_range(spans: [Span], outcome: [Span], rate: Hou
     last_minute,
     minute => belongs_to(outcome, minute, :ship),
     minute => belongs_to(worst_case(spans), minute, :ship),
+  )
+}
+
+pub spec fn agrees_nothing_new(before: [Span], after: [Span]) -> Bool {
+  every minute in 0..last_minute {
+    if standing(after, minute) == :agreed { standing(before, minute) == :agreed }
+  }
+}
+
+pub proof fn costs_no_more(before: [Span], after: [Span], rate: HourlyRate) {
+  require agrees_nothing_new(before, after)
+  claim of(after, rate).agreed.amount <= of(before, rate).agreed.amount
+
+  division.counts_no_more(
+    last_minute,
+    minute => standing(after, minute) == :agreed,
+    minute => standing(before, minute) == :agreed,
   )
 }

@@ -1,9 +1,10 @@
 // A ship's stoppage sheet, and the changes that can be made to it.
 import calls
 import ../share/minutes { last_minute, Minute }
-import ./charge
+import ./charge { agrees_nothing_new }
 import ./division { Span }
 import ./ship { Ship }
+import ./sheet_rules { agrees_no_more }
 import ./stoppage { Facts, Status, Stoppage }
 
 // A bad day has a dozen. The limit keeps a sheet quick to work out.
@@ -48,6 +49,10 @@ pub fn Sheet.record(edit self, facts: Facts) -> Int {
     identical(@stoppages, old @stoppages + [Stoppage { number: result, facts, status: :waiting }])
   }
 
+  claim every now: Minute { agrees_no_more(old self, self, now) } by {
+    charge.costs_no_more((old self).spans(now), @spans(now), @ship.rate)
+  }
+
   if @stoppages.size >= max_stoppages {
     fail calls.invalid("This sheet is full, since it has {max_stoppages} stoppages.")
   }
@@ -78,12 +83,6 @@ spec fn keeps_all_but_stoppages(before: Sheet, after: Sheet) -> Bool {
   identical(after.ship, before.ship)
     and after.is_closed == before.is_closed
     and after.stoppages.size == before.stoppages.size
-}
-
-spec fn agrees_nothing_new(before: [Span], after: [Span]) -> Bool {
-  every minute in 0..last_minute {
-    if charge.standing(after, minute) == :agreed { charge.standing(before, minute) == :agreed }
-  }
 }
 
 // Whether a stoppage of the ship's has a minute that `changed` would turn into an agreed charge.
@@ -123,6 +122,7 @@ pub fn Sheet.correct(edit self, number: Int, facts: Facts, now: Minute) {
   }
 
   claim agrees_nothing_new((old self).spans(now), @spans(now))
+  claim agrees_no_more(old self, self, now)
   claim if succeeds { @stoppages[number - 1].facts == facts }
   claim keeps_all_but_stoppages(old self, self)
   claim every i, stoppage in @stoppages {
@@ -148,6 +148,7 @@ pub fn Sheet.withdraw(edit self, number: Int, now: Minute) {
   }
 
   claim agrees_nothing_new((old self).spans(now), @spans(now))
+  claim agrees_no_more(old self, self, now)
 
   @replace(Stoppage { number, facts: @stoppage(number).facts, status: :withdrawn }, now)
 }
@@ -158,6 +159,7 @@ fn Sheet.replace(edit self, changed: Stoppage, now: Minute) {
   require changed.status != :accepted
   claim is_replaced(old self, self, changed, now)
   claim agrees_nothing_new((old self).spans(now), @spans(now))
+  claim agrees_no_more(old self, self, now)
 
   before = @spans(now)
   @stoppages[changed.number - 1] = changed
@@ -180,6 +182,8 @@ fn Sheet.replace(edit self, changed: Stoppage, now: Minute) {
   } by {
     charge.fewer_acceptances(edited, after, minute)
   }
+
+  proof charge.costs_no_more(before, after, @ship.rate)
 }
 
 // An acceptance is one agent's word on certain times at a certain price, so it lapses if any of
@@ -198,6 +202,8 @@ pub fn Sheet.set_ship(edit self, ship: Ship) {
         was
       }
   }
+
+  claim every now: Minute { agrees_no_more(old self, self, now) }
 
   if ship.terms() != @ship.terms() { @cancel_acceptances(_ => true) }
   @ship = ship

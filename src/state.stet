@@ -146,7 +146,9 @@ pub State is saved_state.Stored {
 
     only_agent_raises = not is_staff
       or all_sheets(before, after, (was, now) => sheet_rules.agrees_no_more(was, now, minute))
-    tx.guard_rule("the terminal can't raise the agreed charge", only_agent_raises)
+    kept_only_agent_raises =
+      tx.keeps_rule("the terminal can't raise the agreed charge", only_agent_raises)
+    proved require kept_only_agent_raises
   }
 }
 
