@@ -15,6 +15,10 @@ pub data Sheet { ship: Ship, stoppages: List<Stoppage> = [], is_closed: Bool = f
 
 pub fn Sheet.spans(self, now: Minute) -> List<Span> { @stoppages.map(it => it.span(now)) }
 
+pub fn Sheet.is_numbered(self) -> Bool {
+  every i, stoppage in @stoppages { stoppage.number == i + 1 }
+}
+
 pub fn Sheet.is_settled(self) -> Bool {
   claim result == every stoppage in @stoppages { stoppage.status is :accepted | :withdrawn }
 

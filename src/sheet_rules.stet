@@ -39,6 +39,10 @@ pub fn edits_cancel_acceptance(before: Sheet, after: Sheet) -> Bool {
   all_stoppages(before, after, (was, now) => now.status != :accepted or was?.facts == now.facts)
 }
 
+pub fn keeps_withdrawals(before: Sheet, after: Sheet) -> Bool {
+  all_stoppages(before, after, (was, now) => was?.status != :withdrawn or was == now)
+}
+
 pub fn new_terms_cancel_acceptances(before: Sheet, after: Sheet) -> Bool {
   (was, now) = (before.ship, after.ship)
   (was.rate == now.rate

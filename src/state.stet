@@ -121,6 +121,10 @@ pub State is saved_state.Stored {
     kept_edits_cancel = tx.keeps_rule("editing a stoppage cancels its acceptance", edits_cancel)
     proved require kept_edits_cancel
 
+    stays_withdrawn = all_sheets(before, after, sheet_rules.keeps_withdrawals)
+    kept_stays_withdrawn = tx.keeps_rule("a withdrawn stoppage never changes", stays_withdrawn)
+    proved require kept_stays_withdrawn
+
     terms_cancel = all_sheets(before, after, sheet_rules.new_terms_cancel_acceptances)
     kept_terms_cancel = tx.keeps_rule("new terms cancel every acceptance", terms_cancel)
     proved require kept_terms_cancel
@@ -149,6 +153,15 @@ pub State is saved_state.Stored {
     kept_only_agent_raises =
       tx.keeps_rule("the terminal can't raise the agreed charge", only_agent_raises)
     proved require kept_only_agent_raises
+  }
+
+  // A release also tests this on the rows that it starts with, which all count as new. An answer
+  // and a count of minutes find their stoppage by its number.
+  fn invariants(before: State, after: State, edit checks: saved_state.Checks) {
+    is_numbered =
+      all_sheets(before, after, (was, now) => now.is_numbered() or not was.is_numbered())
+    kept_is_numbered = checks.keeps_rule("a sheet's stoppages are numbered in order", is_numbered)
+    proved require kept_is_numbered
   }
 }
 

@@ -95,6 +95,7 @@ test "an edit or new terms cancel an acceptance" {
     .contains("editing a stoppage")
   expect broken_by("fay", it => { it.ship.rate = 61 }).contains("new terms")
   expect broken_by("fay", it => { it.ship.currency = :gbp }).contains("new terms")
+  expect broken_by("fay", it => { it.ship.zone = "Asia/Tokyo" }).contains("new terms")
   expect broken_by("fay", it => { it.ship.agent_id = "bo" }).contains("new terms")
 }
 
@@ -112,6 +113,21 @@ test "nothing goes without a trace" {
   expect broken_by_edit("max", db => db.events.remove(("1", 0))).contains("never rewritten")
   expect broken_by_edit("max", db => db.sheets.remove("1")).contains("never removed")
   expect broken_by("max", it => it.stoppages.truncate(2)).contains("never removed")
+}
+
+test "a withdrawal can't be undone" {
+  var sheet = sample_sheet()
+  sheet.stoppages[2].status = :withdrawn
+  rule = "a withdrawn stoppage"
+  expect broken_by("max", sheet, it => { it.ship.berth = "9" }) == ""
+  expect broken_by("max", sheet, it => { it.stoppages[2].status = :waiting }).contains(rule)
+  expect broken_by("max", sheet, it => { it.stoppages[2].facts.note = "Aft" }).contains(rule)
+}
+
+test "stoppages are numbered in order" {
+  expect broken_by("fay", it => it.stoppages.push(stoppage(4, :weather, 0, :waiting))) == ""
+  misnumbered = stoppage(each(3, 5), :weather, 0, :waiting)
+  expect broken_by("fay", it => it.stoppages.push(misnumbered)).contains("numbered in order")
 }
 
 test "no time is in the future" {
