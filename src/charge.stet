@@ -254,3 +254,58 @@ pub proof fn costs_no_more(before: [Span], after: [Span], rate: HourlyRate) {
     minute => standing(before, minute) == :agreed,
   )
 }
+
+// Nothing becomes agreed unless one of the ship's is accepted, or something else stops covering it.
+pub proof fn same_cover_costs_no_more(before: [Span], after: [Span], rate: HourlyRate) {
+  require after.size >= before.size
+  require every i, span in after {
+    if span.party == :ship and span.answer == :accepted { before.get(i) == span }
+  }
+
+  require every i, span in before {
+    after[i].party == span.party and after[i].start == span.start and after[i].end >= span.end
+  }
+
+  claim of(after, rate).agreed.amount <= of(before, rate).agreed.amount
+
+  prove every i, span in before { span.party == :ship or best_case(after).has(after[i]) }
+  prove every span in best_case(after) { span.party != :ship or best_case(before).has(span) }
+
+  costs_no_more(before, after, rate)
+}
+
+pub proof fn only_what_covers_it_matters(all: [Span], fewer: [Span], minute: Int) {
+  require every span in fewer { all.has(span) }
+  require every span in all { fewer.has(span) or not span.covers(minute) }
+  claim standing(all, minute) == standing(fewer, minute)
+
+  filters_alike(all, fewer, minute, span => span.answer == :accepted or span.party != :ship)
+  filters_alike(all, fewer, minute, span => span.answer == :accepted or span.party == :ship)
+  filters_alike(all, fewer, minute, span => span.answer != :disputed or span.party != :ship)
+  filters_alike(all, fewer, minute, span => span.answer != :disputed or span.party == :ship)
+}
+
+proof fn filters_alike(all: [Span], fewer: [Span], minute: Int, stands: fn(Span) -> Bool) {
+  require every span in fewer { all.has(span) }
+  require every span in all { fewer.has(span) or not span.covers(minute) }
+  claim belongs_to(all.filter(stands), minute, :ship)
+    == belongs_to(fewer.filter(stands), minute, :ship)
+
+  prove every span in fewer.filter(stands) { all.filter(stands).has(span) }
+  prove every span in all.filter(stands) {
+    fewer.filter(stands).has(span) or not span.covers(minute)
+  }
+}
+
+pub proof fn nothing_open_leaves_one_bill(spans: [Span], rate: HourlyRate) {
+  require every span in spans { span.answer == :accepted or span.end <= span.start }
+  claim of(spans, rate).at_most.amount == of(spans, rate).agreed.amount
+  claim of(spans, rate).agreed.amount == price(division.shares(spans).ship, rate)
+
+  every_outcome_is_in_range(spans, spans, rate)
+  division.counts_no_more(
+    last_minute,
+    minute => belongs_to(worst_case(spans), minute, :ship),
+    minute => belongs_to(best_case(spans), minute, :ship),
+  )
+}

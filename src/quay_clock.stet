@@ -9,6 +9,8 @@ import ./ship { Ship }
 pub fn minute_of(moment: Moment) -> Minute? { Minute.of(moment.ms().floor_div(60_000)) }
 
 pub fn current_minute(now: Moment) -> Minute {
+  claim 0 <= now.ms() - result * 60_000 < 60_000
+
   minute_of(now) else panic("the server's clock is wrong")
 }
 

@@ -1,4 +1,6 @@
 // A ship's stoppage sheet, and the changes that can be made to it.
+part sheet_promises
+
 import calls
 import ../share/minutes { last_minute, Minute }
 import ./charge { agrees_nothing_new }
@@ -13,7 +15,12 @@ const max_stoppages = 100
 // The stoppages are in the order that they were recorded, and are numbered from 1.
 pub data Sheet { ship: Ship, stoppages: List<Stoppage> = [], is_closed: Bool = false }
 
-pub fn Sheet.spans(self, now: Minute) -> List<Span> { @stoppages.map(it => it.span(now)) }
+pub fn Sheet.spans(self, now: Minute) -> List<Span> {
+  claim result.size == @stoppages.size
+  claim every i, stoppage in @stoppages { stoppage.is_told_by(result[i], now) }
+
+  @stoppages.map(it => it.span(now))
+}
 
 pub fn Sheet.is_numbered(self) -> Bool {
   every i, stoppage in @stoppages { stoppage.number == i + 1 }
@@ -54,7 +61,7 @@ pub fn Sheet.record(edit self, facts: Facts) -> Int {
   }
 
   claim every now: Minute { agrees_no_more(old self, self, now) } by {
-    charge.costs_no_more((old self).spans(now), @spans(now), @ship.rate)
+    charge.same_cover_costs_no_more((old self).spans(now), @spans(now), @ship.rate)
   }
 
   if @stoppages.size >= max_stoppages {
@@ -170,6 +177,12 @@ fn Sheet.replace(edit self, changed: Stoppage, now: Minute) {
   edited = @spans(now)
   prove edited == before.with_item_at(changed.number - 1, changed.span(now))
   uncovered = charge.newly_agreed(before, edited)
+  prove every it in @stoppages {
+    is_uncovered(old self, it, changed, now)
+      == (it.facts.cause.party == :ship
+        and any period in uncovered { it.span(now).overlaps(period) })
+  }
+
   @cancel_acceptances(
     it => it.facts.cause.party == :ship and uncovered.any(period => it.span(now).overlaps(period))
   )

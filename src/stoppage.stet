@@ -29,8 +29,27 @@ pub fn Stoppage.is_running(self) -> Bool { @facts.end is none and @status != :wi
 
 pub fn Stoppage.title(self) -> Text { "#{@number} {@facts.cause.label}" }
 
+// Whether it has kept the crew idle in a minute. A running one has, up to `now`.
+pub spec fn Stoppage.stops_work(self, minute: Int, now: Minute) -> Bool {
+  @status != :withdrawn and @facts.start <= minute < (@facts.end else now)
+}
+
+// Whether a span tells the sums the truth about this stoppage.
+pub spec fn Stoppage.is_told_by(self, span: Span, now: Minute) -> Bool {
+  span.number == @number
+    and span.start == @facts.start
+    and span.party == @facts.cause.party
+    and (span.answer == :accepted) == (@status is :accepted)
+    and (span.answer == :disputed) == (@status is :disputed(_))
+    and every minute: Int {
+      (span.start <= minute < span.end) == @stops_work(minute, now)
+    }
+}
+
 // A withdrawn stoppage covers no minutes.
 pub fn Stoppage.span(self, now: Minute) -> Span {
+  claim @is_told_by(result, now)
+
   Period { from, to } = @facts.period(now)
   answer: Answer = match @status {
     :accepted => :accepted

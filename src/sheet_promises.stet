@@ -1,0 +1,42 @@
+// What both sides can count on from a saved sheet's figures. Nothing here runs.
+part of sheet
+
+// The shares add up to the minutes in which a saved stoppage kept the crew idle.
+pub proof fn idle_time_is_counted_once(sheet: Sheet, now: Minute) {
+  spec shares = division.shares(sheet.spans(now))
+  claim shares.ship + shares.terminal + shares.nobody
+    == division.count_minutes(minute => any stoppage in sheet.stoppages {
+      stoppage.stops_work(minute, now)
+    })
+}
+
+// Each minute goes just as it would if the withdrawn stoppages had never been recorded.
+pub proof fn withdrawn_stoppages_count_for_nothing(sheet: Sheet, now: Minute, minute: Minute) {
+  spec spans = sheet.spans(now)
+  spec others = sheet.stoppages.filter(it => it.status != :withdrawn).map(it => it.span(now))
+  claim division.payer(spans, minute) == division.payer(others, minute)
+  claim charge.standing(spans, minute) == charge.standing(others, minute)
+
+  charge.only_what_covers_it_matters(spans, others, minute)
+}
+
+// A stopwatch that's left running never adds to the agreed charge.
+pub proof fn waiting_agrees_nothing(sheet: Sheet, now: Minute, later: Minute) {
+  require now <= later
+  claim charge.of(sheet.spans(later), sheet.ship.rate).agreed.amount
+    <= charge.of(sheet.spans(now), sheet.ship.rate).agreed.amount
+
+  charge.same_cover_costs_no_more(sheet.spans(now), sheet.spans(later), sheet.ship.rate)
+}
+
+// Once nothing is open, the agreed charge is the price of all the ship's minutes, at any time.
+pub proof fn settled_charge_is_final(sheet: Sheet, now: Minute, other_time: Minute) {
+  require sheet.is_settled()
+
+  spec owed = charge.of(sheet.spans(now), sheet.ship.rate)
+  claim sheet.spans(now) == sheet.spans(other_time)
+  claim owed.agreed.amount == charge.price(division.shares(sheet.spans(now)).ship, sheet.ship.rate)
+  claim owed.at_most.amount == owed.agreed.amount
+
+  charge.nothing_open_leaves_one_bill(sheet.spans(now), sheet.ship.rate)
+}
