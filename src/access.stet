@@ -63,7 +63,7 @@ pub fn events(db: State, user: User, id: Str) -> List<Event> {
   db.events.all().under(id).values().filter_map(stored => copy stored.read(reader))
 }
 
-spec fn may_see(db: State, user: User, id: Str) -> Bool {
+pub spec fn may_see(db: State, user: User, id: Str) -> Bool {
   db.sheets.get(id) is some(stored)
     and (user.role >= Role.foreman.rank() or stored.owner == user.id)
 }
@@ -80,10 +80,27 @@ pub fn read_sheet(user: User, stored: Private<Sheet>) -> Sheet? {
 
 // The open sheets that the user may see, or else the closed ones, with their ids.
 pub fn sheets(db: State, user: User, is_closed: Bool) -> List<(Text, Sheet)> {
+  claim every (id, found) in result {
+    may_see(db, user, id)
+      and identical(db.saved_sheet(id), some(found))
+      and found.is_closed == is_closed
+  }
+
+  claim every id: Text {
+    if may_see(db, user, id) and db.saved_sheet(id)?.is_closed == is_closed {
+      any (listed, _) in result { listed == id }
+    }
+  }
+
   ids = if roles.is_staff(user.role) {
     db.sheets.all_with_key(it => it.closed, Int(is_closed)).keys()
   } else {
     db.sheets.all_with_key(it => it.agent, (user.id, Int(is_closed))).keys()
+  }
+
+  prove every id in ids { db.saved_sheet(id)?.is_closed == is_closed }
+  prove every id: Text {
+    if may_see(db, user, id) and db.saved_sheet(id)?.is_closed == is_closed { ids.has(id) }
   }
 
   ids.filter_map(id => (id, try read_sheet(user, try db.sheets.get(id))))

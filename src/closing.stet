@@ -1,10 +1,13 @@
 // Closing a sheet, which makes its charge final, and reopening one.
 import calls { Seen }
 import server/backend { Tx, User }
+import ../share/minutes { Minute }
 import ./access
 import ./charge
+import ./division
 import ./history
 import ./quay_clock { current_minute }
+import ./sheet { settled_charge_is_final, Sheet }
 import ./state { State }
 
 // Every change and every remark adds to a sheet's history, so its length shows whether someone has
@@ -15,11 +18,30 @@ pub fn Version.new(db: State, id: Str) -> Version {
   Version { id, history_length: db.events.count_under(id) }
 }
 
+// The price of all the minutes that are the ship's by the brief's rule.
+spec fn closing_line(saved: Sheet, now: Minute) -> [u8] {
+  bill = charge.price(division.shares(saved.spans(now)).ship, saved.ship.rate)
+  "closed the sheet at {bill} {saved.ship.currency.name.upper_ascii()}."
+}
+
 export mutation close(user: User, edit db: State, edit tx: Tx, seen: Seen<Version>) {
+  claim if succeeds {
+    (old db).saved_sheet(seen.value.id) is some(saved)
+      and db.saved_sheet(seen.value.id) == Sheet { ..saved, is_closed: true }
+      and history.has_new_line(
+        old db,
+        db,
+        tx,
+        seen.value.id,
+        closing_line(saved, current_minute(tx.now)),
+      )
+  }
+
   id = seen.value.id
   var sheet = access.sheet(db, user, id, :keep)
   seen.check_unchanged(Version(db, id))
   sheet.close()
+  proof settled_charge_is_final(sheet, current_minute(tx.now), 0)
   owed = charge.of(sheet.spans(current_minute(tx.now)), sheet.ship.rate).agreed.amount
   description: Text = "closed the sheet at {owed} {sheet.ship.currency.name.upper_ascii()}."
   history.save(edit db, tx, id, sheet, description)

@@ -12,10 +12,19 @@ pub fn save(edit db: State, tx: Tx, id: Str, take changed: Sheet, description: S
   claim identical(db.saved_sheet(id), some(old changed))
   claim db.sheets.row(id)?.owner == (old changed.ship.agent_id else "")
   claim db.sheets.differs_only_at(old db.sheets, id)
+  claim has_new_line(old db, db, tx, id, description)
 
   owner: Text = changed.ship.agent_id else ""
   db.sheets.put(id, Private(owner, changed))
   add_event(edit db, tx, id, description)
+}
+
+// Whether the next line of a sheet's history has this text, and the author and time of the change.
+pub spec fn has_new_line(before: State, after: State, tx: Tx, id: Str, text: [u8]) -> Bool {
+  after.saved_event(id, before.events.count_under(id)) is some(event)
+    and event.description == text
+    and event.user_id == tx.user_id
+    and event.minute == current_minute(tx.now)
 }
 
 // A sentence to follow a change's description, if the change canceled any acceptances.

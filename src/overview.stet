@@ -29,7 +29,23 @@ pub data ShipRow {
 
 pub ShipRow is fields.Fields
 
+// Whether a row has the figures that its sheet has.
+spec fn ShipRow.shows(self, saved: Sheet, now: Minute) -> Bool {
+  owed = charge.of(saved.spans(now), saved.ship.rate)
+  @name == saved.ship.name
+    and @currency == saved.ship.currency
+    and @agreed == owed.agreed.amount
+    and @disputed == owed.disputed.amount
+    and @waiting == owed.waiting.amount
+}
+
 export query open_ships(user: User, db: State, now: Now) -> List<ShipRow> {
+  claim succeeds
+    and result.map(row => row.id) == access.sheets(db, user, is_closed: false).map(it => it.0)
+  claim succeeds and every row in result {
+    db.saved_sheet(row.id) is some(saved) and row.shows(saved, current_minute(now))
+  }
+
   minute = current_minute(now)
   access.sheets(db, user, is_closed: false).map(((id, sheet)) => summarize(db, id, sheet, minute))
 }
@@ -37,11 +53,19 @@ export query open_ships(user: User, db: State, now: Now) -> List<ShipRow> {
 // Nothing is running on a closed sheet, so the time makes no difference. Without `now`, this long
 // list is only worked out again when something changes.
 export query closed_ships(user: User, db: State) -> List<ShipRow> {
+  claim succeeds
+    and result.map(row => row.id) == access.sheets(db, user, is_closed: true).map(it => it.0)
+  claim succeeds and every row in result {
+    db.saved_sheet(row.id) is some(saved) and row.shows(saved, last_minute)
+  }
+
   access.sheets(db, user, is_closed: true)
     .map(((id, sheet)) => summarize(db, id, sheet, last_minute))
 }
 
 fn summarize(db: State, id: Str, sheet: Sheet, now: Minute) -> ShipRow {
+  claim result.id == id and result.shows(sheet, now)
+
   owed = charge.of(sheet.spans(now), sheet.ship.rate)
   ShipRow {
     id,
@@ -58,6 +82,12 @@ fn summarize(db: State, id: Str, sheet: Sheet, now: Minute) -> ShipRow {
 }
 
 fn outstanding(sheet: Sheet) -> Outstanding {
+  claim result.running
+    == sheet.stoppages.count(it => it.status is :waiting and it.facts.end is none)
+  claim result.waiting
+    == sheet.stoppages.count(it => it.status is :waiting and it.facts.end is not none)
+  claim result.disputed == sheet.stoppages.count(it => it.status is :disputed(_))
+
   var counts = Outstanding {}
   for stoppage in sheet.stoppages {
     match stoppage.status {

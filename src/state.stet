@@ -48,8 +48,12 @@ pub type State {
 
 pub State is store.Tables
 
-// The sheet that's saved under an id, for claims to compare with what the code reads and shows.
+// What's saved under a key, for claims to compare with what the code reads and shows.
 pub spec fn State.saved_sheet(self, id: Str) -> Sheet? { unwrap(try @sheets.row(id)) }
+
+pub spec fn State.saved_event(self, id: Str, number: Int) -> Event? {
+  unwrap(try @events.row((id, number)))
+}
 
 pub const database = saved_state.Database<State>.new()
 
@@ -174,6 +178,6 @@ fn all_sheets(before: State, after: State, test: fn(Sheet, Sheet) -> Bool) -> Bo
   })
 }
 
-fn unwrap(stored: Private<Sheet>) -> Sheet {
+fn unwrap<T: Copy>(stored: Private<T>) -> T {
   stored.read(private_rows.read_as(stored.owner)) else panic("a row's owner can read it")
 }

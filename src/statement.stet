@@ -1,5 +1,6 @@
 // A sheet as both sides are shown it.
 import server/backend { Now, User }
+import ../share/minutes { Minute }
 import ./access { Action }
 import ./account
 import ./axis { Axis }
@@ -7,6 +8,7 @@ import ./charge { Charge }
 import ./closing { Version }
 import ./division { Shares }
 import ./quay_clock { current_minute, QuayClock }
+import ./sheet { Sheet }
 import ./ships { Details }
 import ./slices { IdleSlice }
 import ./state { State }
@@ -28,7 +30,21 @@ pub data Statement {
   axis: Axis?,
 }
 
+// Whether these are a saved sheet's figures. They don't depend on who is looking.
+spec fn Statement.shows(self, id: Str, saved: Sheet, now: Minute) -> Bool {
+  @id == id
+    and @ship.rate == saved.ship.rate
+    and @ship.currency == saved.ship.currency
+    and @charge == charge.of(saved.spans(now), saved.ship.rate)
+    and @shares == division.shares(saved.spans(now))
+}
+
 export query get(user: User, db: State, now: Now, id: Text) -> Statement {
+  claim succeeds == access.may_see(db, user, id)
+  claim if succeeds {
+    db.saved_sheet(id) is some(saved) and result.shows(id, saved, current_minute(now))
+  }
+
   sheet = access.sheet(db, user, id, :read)
   (clock, minute) = (QuayClock(sheet.ship), current_minute(now))
   spans = sheet.spans(minute)
