@@ -30,14 +30,31 @@ pub fn holder(spans: [Span], minute: Int) -> Span? {
     every span in spans { not span.covers(minute) }
   }
 
+  claim if result is some(found) {
+    belongs_to(spans, minute, found.party) and every span in spans {
+      if span.party == found.party and span.start <= minute < span.end { found.start <= span.start }
+    }
+  }
+
+  claim if result is some(found) { is_first_of_its_rank(spans, minute, found) }
+
   var best: Span? = none
-  for span in spans {
+  for at, span in spans {
+    invariant if best is some(found) { is_first_of_its_rank(spans[..at], minute, found) }
+
     if not span.covers(minute) { continue }
     if best is some(rival) and not span.outranks(rival) { continue }
     best = span
   }
 
   best
+}
+
+// Of two that rank alike, the one that was recorded first takes the minute.
+spec fn is_first_of_its_rank(spans: [Span], minute: Int, found: Span) -> Bool {
+  any i, span in spans {
+    span == found and every j in 0..i { found.outranks(spans[j]) or not spans[j].covers(minute) }
+  }
 }
 
 // The brief's rule for one minute, written without any of the code that it checks.
@@ -66,6 +83,13 @@ pub fn payer(spans: [Span], minute: Int) -> Party? {
 // Whether nothing starts or ends inside a period, so that all its minutes are alike.
 pub spec fn is_unbroken(spans: [Span], from: Int, to: Int) -> Bool {
   every span in spans { not (from < span.start < to) and not (from < span.end < to) }
+}
+
+pub proof fn is_held_alike(spans: [Span], period: Period) {
+  require is_unbroken(spans, period.from, period.to)
+  claim every minute in period.from..period.to {
+    holder(spans, minute) == holder(spans, period.from)
+  }
 }
 
 fn next_change(spans: [Span], after: Minute) -> Minute {

@@ -37,6 +37,7 @@ spec fn Statement.shows(self, id: Str, saved: Sheet, now: Minute) -> Bool {
     and @ship.currency == saved.ship.currency
     and @charge == charge.of(saved.spans(now), saved.ship.rate)
     and @shares == division.shares(saved.spans(now))
+    and @rows == stoppage_rows.of(id, saved, QuayClock(saved.ship), now)
 }
 
 export query get(user: User, db: State, now: Now, id: Text) -> Statement {

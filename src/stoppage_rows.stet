@@ -1,8 +1,9 @@
 // The lines of a sheet's table of stoppages.
 import fields
-import ../share/minutes { Minute, Period }
+import ../share/causes { Party }
+import ../share/minutes { last_minute, Minute, Period }
 import ./decision { Shown }
-import ./division { Span }
+import ./division { belongs_to, count_minutes, Span }
 import ./entry { Entry }
 import ./quay_clock { QuayClock }
 import ./sheet { Sheet }
@@ -23,7 +24,31 @@ pub data StoppageRow {
 
 pub StoppageRow is fields.Fields
 
+spec fn minutes_held(spans: [Span], number: Int) -> Int {
+  count_minutes(minute => division.holder(spans, minute)?.number == number)
+}
+
 pub fn of(id: Str, sheet: Sheet, clock: QuayClock, now: Minute) -> List<StoppageRow> {
+  claim result.size == sheet.stoppages.size
+  claim every i, row in result {
+    saved = sheet.stoppages[i]
+    row.number == saved.number
+      and row.status == saved.status
+      and row.entry.cause == saved.facts.cause
+      and row.shown == Shown(id, sheet, saved)
+      and row.counted == minutes_held(sheet.spans(now), saved.number)
+  }
+
+  // Each party's rows add up to its share.
+  claim every party: Party {
+    if sheet.is_numbered() {
+      result.sum(row => if row.entry.cause.party == party { row.counted } else { 0 })
+        == count_minutes(minute => belongs_to(sheet.spans(now), minute, party))
+    }
+  } by {
+    if sheet.is_numbered() { rows_add_up(sheet.spans(now), result, party) }
+  }
+
   counted = minutes_by_number(sheet.spans(now))
   sheet.stoppages.map(it => StoppageRow {
     number: it.number,
@@ -39,11 +64,62 @@ pub fn of(id: Str, sheet: Sheet, clock: QuayClock, now: Minute) -> List<Stoppage
 }
 
 fn minutes_by_number(spans: [Span]) -> Map<Int, Int> {
+  claim every number: Int { (result.get(number) else 0) == minutes_held(spans, number) } by {
+    periods_held_add_up(spans, division.cut(spans), number)
+  }
+
+  periods = division.cut(spans)
   var counted = Map<Int, Int>()
-  for period in division.cut(spans) {
+  for at, period in periods {
+    invariant every number: Int {
+      (counted.get(number) else 0) == periods[..at].sum(it => length_held(spans, it, number))
+    }
+
     holder = division.holder(spans, period.from) else continue
     counted.get_or_insert(holder.number, 0) += period.length()
   }
 
   counted
+}
+
+spec fn length_held(spans: [Span], period: Period, number: Int) -> Int {
+  if division.holder(spans, period.from)?.number == number { period.length() } else { 0 }
+}
+
+proof fn periods_held_add_up(spans: [Span], periods: [Period], number: Int) {
+  require division.are_end_to_end(periods, last_minute)
+  require every period in periods { division.is_unbroken(spans, period.from, period.to) }
+  claim periods.sum(it => length_held(spans, it, number)) == minutes_held(spans, number)
+
+  prove every period in periods {
+    every minute in period.from..period.to {
+      division.holder(spans, minute) == division.holder(spans, period.from)
+    }
+  } by {
+    division.is_held_alike(spans, period)
+  }
+
+  division.periods_add_up(
+    periods,
+    last_minute,
+    minute => division.holder(spans, minute)?.number == number,
+    it => length_held(spans, it, number),
+  )
+}
+
+// The first rows hold just the minutes that belong to the first stoppages.
+proof fn rows_add_up(spans: [Span], rows: [StoppageRow], party: Party) {
+  require rows.size <= spans.size and every i, span in spans { span.number == i + 1 }
+  require every i, row in rows {
+    row.entry.cause.party == spans[i].party and row.counted == minutes_held(spans, i + 1)
+  }
+
+  claim rows.sum(row => if row.entry.cause.party == party { row.counted } else { 0 })
+    == count_minutes(
+      minute => division.holder(spans, minute) is some(it)
+        and it.party == party
+        and it.number <= rows.size
+    )
+
+  if rows.size > 0 { rows_add_up(spans, rows[..rows.size - 1], party) }
 }
