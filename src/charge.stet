@@ -97,7 +97,7 @@ proof fn extremes_decide(spans: [Span], open: [Answer], best: [Span], worst: [Sp
   claim can_turn_out(spans, open, minute, true) == belongs_to(worst, minute, :ship)
 }
 
-proof fn stands_alike(spans: [Span], period: Period) {
+pub proof fn stands_alike(spans: [Span], period: Period) {
   require division.is_unbroken(spans, period.from, period.to)
   claim every minute in period.from..period.to {
     standing(spans, minute) == standing(spans, period.from)

@@ -1,9 +1,9 @@
 // The idle time, as runs of minutes that went the same way, each with its reason.
 import fields
 import ../share/causes { Party }
-import ../share/minutes { Period }
+import ../share/minutes { last_minute, Period }
 import ./charge { Standing }
-import ./division { Span }
+import ./division { belongs_to, count_minutes, Span }
 import ./quay_clock { QuayClock }
 
 // `number` is the stoppage that these minutes belong to.
@@ -21,6 +21,35 @@ pub IdleSlice is fields.Fields
 data Run { period: Period, holder: Span, standing: Standing }
 
 pub fn of(spans: [Span], clock: QuayClock) -> List<IdleSlice> {
+  // They're in order, and no minute is in two of them.
+  claim every j, later in result {
+    later.period.from < later.period.to
+      and every i in 0..j { result[i].period.to <= later.period.from }
+  }
+
+  // They have all the idle minutes, and no others.
+  claim every minute in 0..last_minute {
+    (any slice in result { slice.period.from <= minute < slice.period.to })
+      == any span in spans { span.start <= minute < span.end }
+  }
+
+  // What a slice says is true of each of its minutes.
+  claim every slice in result {
+    every minute in slice.period.from..slice.period.to {
+      belongs_to(spans, minute, slice.party)
+        and division.holder(spans, minute)?.number == slice.number
+        and charge.standing(spans, minute) == slice.standing
+    }
+  }
+
+  // Each party's slices add up to its share.
+  claim every party: Party {
+    result.sum(slice => if slice.party == party { slice.period.length() } else { 0 })
+      == count_minutes(minute => belongs_to(spans, minute, party))
+  } by {
+    slices_add_up(result, last_minute, party, minute => belongs_to(spans, minute, party))
+  }
+
   runs(spans).map(run => IdleSlice {
     period: run.period,
     number: run.holder.number,
@@ -31,9 +60,38 @@ pub fn of(spans: [Span], clock: QuayClock) -> List<IdleSlice> {
   })
 }
 
+// Whether the runs are in order and apart, and tell the truth about each idle minute before `end`.
+spec fn account_for(found: [Run], spans: [Span], end: Int) -> Bool {
+  are_in_order = every j, later in found {
+    later.period.from < later.period.to <= end
+      and every i in 0..j { found[i].period.to <= later.period.from }
+  }
+
+  are_true = every run in found {
+    every minute in run.period.from..run.period.to {
+      division.holder(spans, minute) == run.holder
+        and charge.standing(spans, minute) == run.standing
+    }
+  }
+
+  are_complete = every minute in 0..end {
+    division.holder(spans, minute) is none
+      or any run in found { run.period.from <= minute < run.period.to }
+  }
+
+  are_in_order and are_true and are_complete
+}
+
 fn runs(spans: [Span]) -> List<Run> {
+  claim account_for(result, spans, last_minute)
+
+  periods = division.cut(spans)
   var found = List<Run>()
-  for period in division.cut(spans) {
+  for at, period in periods {
+    invariant account_for(found, spans, if at == 0 { 0 } else { periods[at - 1].to })
+
+    proof division.is_held_alike(spans, period)
+    proof charge.stands_alike(spans, period)
     holder = division.holder(spans, period.from) else continue
     standing = charge.standing(spans, period.from)
     goes_on = found.last() is some(last)
@@ -62,4 +120,29 @@ fn explain(run: Run, spans: [Span]) -> Text {
   }
 
   "#{holder.number} was the earliest still running."
+}
+
+proof fn slices_add_up(slices: [IdleSlice], end: Int, party: Party, is_theirs: fn(Int) -> Bool) {
+  require end >= 0 and every j, later in slices {
+    later.period.from < later.period.to <= end
+      and every i in 0..j { slices[i].period.to <= later.period.from }
+  }
+
+  require every slice in slices {
+    every minute in slice.period.from..slice.period.to {
+      is_theirs(minute) == (slice.party == party)
+    }
+  }
+
+  require every minute in 0..end {
+    not is_theirs(minute) or any slice in slices { slice.period.from <= minute < slice.period.to }
+  }
+
+  claim slices.sum(slice => if slice.party == party { slice.period.length() } else { 0 })
+    == range_list(0, end).count(is_theirs)
+
+  last = slices.last()?.period else return
+  slices_add_up(slices[..slices.size - 1], last.from, party, is_theirs)
+  range_list_join(0, last.from, last.to)
+  range_list_join(0, last.to, end)
 }

@@ -1,5 +1,6 @@
 import test_tabs { BrowserTab, css }
 import server/scenarios
+import ./division { Drawn }
 import ./main { play }
 import ./quay { Quay }
 import ./stoppages
@@ -76,4 +77,21 @@ test "one stoppage's minutes are split where they stop being agreed" {
       "10:20–11:00 waiting: Only #1 was running.",
     ]
   })
+}
+
+test "each reason is true of its run" (sample: List<Drawn>) {
+  spans = List.filled_by(sample.size, i => Span { ..sample[i].span(), number: i + 1 })
+  for run in runs(spans) {
+    (reason, holder) = (explain(run, spans), run.holder)
+    running = spans.filter(
+      it => it.start < it.end and it.start < run.period.to and run.period.from < it.end
+    )
+    is_free = running.any(it => it.party == :nobody)
+    is_tie = holder.party == :terminal
+      and running.any(it => it.party == :ship and it.start == holder.start)
+    expect reason.contains("#{holder.number}")
+    expect reason.contains("makes it free") == is_free
+    expect reason.contains("Only") == (running.size == 1 and not is_free)
+    expect reason.contains("began together") == is_tie
+  }
 }

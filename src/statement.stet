@@ -38,6 +38,7 @@ spec fn Statement.shows(self, id: Str, saved: Sheet, now: Minute) -> Bool {
     and @charge == charge.of(saved.spans(now), saved.ship.rate)
     and @shares == division.shares(saved.spans(now))
     and @rows == stoppage_rows.of(id, saved, QuayClock(saved.ship), now)
+    and @slices == slices.of(saved.spans(now), QuayClock(saved.ship))
 }
 
 export query get(user: User, db: State, now: Now, id: Text) -> Statement {
