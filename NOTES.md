@@ -40,6 +40,7 @@ What can change:
 - The stopwatch won't start a cause that's already running, or end a stoppage in the minute that it began.
 - The timeline shows the sheet as recorded, with unanswered and disputed stoppages standing.
 - Minutes are priced on their total, and half a cent rounds up.
+- "Up to … for the ship" is what a stoppage would cost if the ship had no others, and all the weather and terminal stoppages stood. Any part of a cent in it rounds up.
 - A dispute needs a reason. Editing a disputed stoppage sends it back for a new answer, and saving one unchanged does nothing.
 - An agent can change an answer until the sheet is closed. A withdrawal can't be undone.
 - A ship may have no agent yet. One who is named later sees its whole history.

@@ -1,9 +1,10 @@
 // A stoppage as someone saw it when they chose to accept, dispute or withdraw it.
 import calls { Seen }
+import ../share/minutes { Minute }
 import ./charge
-import ./division
 import ./sheet { Sheet }
 import ./ship { Currency, HourlyRate, Money, Ship }
+import ./stake
 import ./stoppage { Stoppage }
 
 // The rate and the stake are here so that nobody who is looking at $80 agrees to $800.
@@ -24,8 +25,33 @@ pub fn Shown.new(id: Str, sheet: Sheet, stoppage: Stoppage) -> Shown {
 // What one of the ship's stoppages would cost it, if it had no others.
 fn at_stake(sheet: Sheet, stoppage: Stoppage) -> Money {
   end = stoppage.facts.end else return 0
-  rivals = sheet.spans(end).filter(it => it.party != :ship or it.number == stoppage.number)
-  charge.price(division.minutes_of(rivals, :ship), sheet.ship.rate)
+  stake.of(sheet.spans(end), stoppage.span(end), sheet.ship.rate)
+}
+
+// The amount beside a stoppage is its stake at any time after it ended, and accepting it never adds
+// more than that to the agreed charge.
+pub proof fn up_to_is_true(id: Str, before: Sheet, after: Sheet, at: Int, now: Minute) {
+  require 0 <= at < before.stoppages.size and before.stoppages[at].status != :withdrawn
+
+  spec stoppage = before.stoppages[at]
+  spec rate = before.ship.rate
+  spec up_to = Shown(id, before, stoppage).at_stake
+
+  require stoppage.facts.end is some(end) and end <= now
+  require after.stoppages
+    == before.stoppages.with_item_at(at, Stoppage { ..stoppage, status: :accepted })
+
+  claim up_to == stake.of(before.spans(now), stoppage.span(now), rate)
+    and charge.of(after.spans(now), rate).agreed.amount.units
+      <= charge.of(before.spans(now), rate).agreed.amount.units + up_to.units
+
+  ended = stoppage.facts.end else return
+  prove every minute: Int {
+    stake.is_at_stake(before.spans(now), stoppage.span(now), minute)
+      == stake.is_at_stake(before.spans(ended), stoppage.span(ended), minute)
+  }
+
+  stake.accepting_adds_no_more(before.spans(now), after.spans(now), at, rate)
 }
 
 // Returns the saved stoppage, and refuses if it isn't as it was seen.

@@ -1,7 +1,9 @@
 import ../share/causes { Cause }
+import ./decision { Shown }
 import ./division { Few }
 import ./quay { march }
 import ./sheet_rules
+import ./ship { Money }
 
 const now: Minute = 100
 
@@ -33,6 +35,8 @@ fn accepted(all: [Facts]) -> Sheet {
 
 fn Sheet.statuses(self) -> List<Status> { @stoppages.map(it => it.status) }
 fn Sheet.agreed_minutes(self) -> Int { charge.of(@spans(now), @ship.rate).agreed.minutes }
+fn Sheet.agreed(self) -> Money { charge.of(@spans(now), @ship.rate).agreed.amount }
+fn Sheet.up_to(self, number: Int) -> Money { Shown("", self, @stoppages[number - 1]).at_stake }
 
 test "shorter rain sends back only the ship's stoppage that it uncovers" {
   var sheet = accepted([
@@ -57,6 +61,15 @@ test "withdrawing rain that was recorded twice sends nothing back" {
   expect sheet.correct(2, facts(:weather, 0, 5), now) fails e and e.message.contains("withdrawn")
   expect sheet.answer(2, :accepted) fails e and e.message.contains("withdrawn")
   expect sheet.withdraw(each(0, 4, Int.min_value()), now) fails e and e.kind is :not_found
+}
+
+test "rounding doesn't make an acceptance cost a cent more than was shown" {
+  var sheet = accepted([facts(:closed_hatch, 0, 2)])
+  sheet.ship.rate = 100
+  number = sheet.record(facts(:closed_hatch, 10, 12))
+  expect sheet.agreed() == 3.33 and sheet.up_to(number) == 3.34
+  sheet.answer(number, :accepted)
+  expect sheet.agreed() == 6.67
 }
 
 test "a full sheet takes no more" {
