@@ -4,7 +4,7 @@
 The brief is silent on these, so the app takes the answer that follows each.
 - **What is "agreed" while an open stoppage overlaps an accepted one?** Only the minutes that are the ship's whether each open stoppage stands or falls. An accepted closed hatch under disputed rain isn't agreed yet.
 - **Does an unanswered stoppage hang on a dispute?** No, it's shown apart, as awaiting an answer. A minute hangs on disputes if it would still be in doubt once every unanswered stoppage was accepted.
-- **May a foreman raise the agreed charge by shortening or withdrawing the rain?** No. An accepted stoppage of the ship's that loses such cover goes back to the agent too.
+- **May a foreman raise the agreed charge by shortening or withdrawing the rain?** No. An accepted stoppage of the ship's that loses such cover goes back to the agent too, even if another of the ship's already makes those minutes agreed. Cover is weather, or a terminal stoppage that began no later, and a stoppage that keeps some for each minute that had it stays accepted.
 - **What does idle time cost?** Each ship has an hourly rate for the whole crew. Only the ship's minutes are charged.
 - **Who decides which account is a ship's agent?** The terminal. The history shows each change of agent and who gave each answer, but the app can't tell whether an account really belongs to the cruise line.
 
@@ -25,6 +25,7 @@ What can change:
 - Editing a stoppage cancels its acceptance.
 - A new rate, currency, time zone or agent cancels every acceptance on that ship.
 - Nobody but the ship's agent can make the agreed charge go up.
+- While a stoppage stays accepted, it never costs the ship more than the "Up to" amount that the agent was shown.
 - Nobody accepts, disputes, withdraws or closes something that has changed since they saw it.
 - A stoppage ends after it starts, and neither time is in the future. It can't be answered until it has ended.
 - A sheet closes only when every stoppage is accepted or withdrawn, and a closed sheet doesn't change.

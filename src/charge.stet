@@ -125,48 +125,6 @@ fn minutes_that_are(spans: [Span], wanted: Standing) -> Int {
   periods.sum(period => if standing(spans, period.from) == wanted { period.length() } else { 0 })
 }
 
-// The periods that are agreed to be the ship's in `after`, and weren't in `before`.
-pub fn newly_agreed(before: List<Span>, after: List<Span>) -> List<Period> {
-  claim every minute in 0..last_minute {
-    (standing(after, minute) == :agreed and standing(before, minute) != :agreed)
-      == any period in result { period.from <= minute < period.to }
-  }
-
-  periods = division.cut(before + after)
-
-  prove every period in periods {
-    every minute in period.from..period.to {
-      standing(before, minute) == standing(before, period.from)
-        and standing(after, minute) == standing(after, period.from)
-    }
-  } by {
-    stands_alike(before, period)
-    stands_alike(after, period)
-  }
-
-  periods.filter(
-    period => standing(after, period.from) == :agreed and standing(before, period.from) != :agreed
-  )
-}
-
-// If some of the ship's acceptances are taken back, a minute is only agreed if it already was, and
-// one of those that are left covers it.
-pub proof fn fewer_acceptances(before: [Span], after: [Span], minute: Int) {
-  require after.size == before.size
-  require every i, span in before {
-    after[i] == span or (span.party == :ship and after[i] == Span { ..span, answer: :waiting })
-  }
-
-  claim if standing(after, minute) == :agreed {
-    standing(before, minute) == :agreed and any span in after {
-      span.party == :ship and span.answer == :accepted and span.covers(minute)
-    }
-  }
-
-  prove every span in best_case(before) { span.party == :ship or best_case(after).has(span) }
-  prove every span in best_case(after) { span.party != :ship or best_case(before).has(span) }
-}
-
 // Half a cent rounds up.
 pub fn price(minutes: Int, rate: HourlyRate) -> Money {
   require 0 <= minutes <= last_minute

@@ -6,7 +6,8 @@ import ../share/minutes { last_minute, Minute }
 import ./charge { agrees_nothing_new }
 import ./division { Span }
 import ./ship { Ship }
-import ./sheet_rules { agrees_no_more }
+import ./sheet_rules { agrees_no_more, uncovers_no_acceptance }
+import ./stake
 import ./stoppage { Facts, Status, Stoppage }
 
 // A bad day has a dozen. The limit keeps a sheet quick to work out.
@@ -64,6 +65,10 @@ pub fn Sheet.record(edit self, facts: Facts) -> Int {
     charge.same_cover_costs_no_more((old self).spans(now), @spans(now), @ship.rate)
   }
 
+  claim every now: Minute { uncovers_no_acceptance(old self, self, now) } by {
+    stake.same_cover_adds_no_stake((old self).spans(now), @spans(now))
+  }
+
   if @stoppages.size >= max_stoppages {
     fail calls.invalid("This sheet is full, since it has {max_stoppages} stoppages.")
   }
@@ -83,6 +88,10 @@ pub fn Sheet.answer(edit self, number: Int, answer: Status) {
       and @stoppages[i].status == (if succeeds and i == number - 1 { answer } else { was.status })
   }
 
+  claim every now: Minute { uncovers_no_acceptance(old self, self, now) } by {
+    stake.same_cover_adds_no_stake((old self).spans(now), @spans(now))
+  }
+
   if @stoppage(number).facts.end is none {
     fail calls.invalid("That stoppage is still running. Answer it once it has ended.")
   }
@@ -96,15 +105,10 @@ spec fn keeps_all_but_stoppages(before: Sheet, after: Sheet) -> Bool {
     and after.stoppages.size == before.stoppages.size
 }
 
-// Whether a stoppage of the ship's has a minute that `changed` would turn into an agreed charge.
+// Whether `changed` would put more of a stoppage's minutes at stake.
 spec fn is_uncovered(before: Sheet, stoppage: Stoppage, changed: Stoppage, now: Minute) -> Bool {
   spans = before.spans(now)
-  edited = spans.with_item_at(changed.number - 1, changed.span(now))
-  stoppage.facts.cause.party == :ship and any minute in 0..last_minute {
-    stoppage.span(now).covers(minute)
-      and charge.standing(edited, minute) == :agreed
-      and charge.standing(spans, minute) != :agreed
-  }
+  stake.grows(spans, spans.with_item_at(changed.number - 1, changed.span(now)), stoppage.span(now))
 }
 
 // Whether `changed` has taken the place of the stoppage with its number, the acceptances that it
@@ -134,6 +138,7 @@ pub fn Sheet.correct(edit self, number: Int, facts: Facts, now: Minute) {
 
   claim agrees_nothing_new((old self).spans(now), @spans(now))
   claim agrees_no_more(old self, self, now)
+  claim uncovers_no_acceptance(old self, self, now)
   claim if succeeds { @stoppages[number - 1].facts == facts }
   claim keeps_all_but_stoppages(old self, self)
   claim every i, stoppage in @stoppages {
@@ -160,6 +165,7 @@ pub fn Sheet.withdraw(edit self, number: Int, now: Minute) {
 
   claim agrees_nothing_new((old self).spans(now), @spans(now))
   claim agrees_no_more(old self, self, now)
+  claim uncovers_no_acceptance(old self, self, now)
 
   @replace(Stoppage { number, facts: @stoppage(number).facts, status: :withdrawn }, now)
 }
@@ -171,35 +177,30 @@ fn Sheet.replace(edit self, changed: Stoppage, now: Minute) {
   claim is_replaced(old self, self, changed, now)
   claim agrees_nothing_new((old self).spans(now), @spans(now))
   claim agrees_no_more(old self, self, now)
+  claim uncovers_no_acceptance(old self, self, now)
 
   before = @spans(now)
   @stoppages[changed.number - 1] = changed
   edited = @spans(now)
   prove edited == before.with_item_at(changed.number - 1, changed.span(now))
-  uncovered = charge.newly_agreed(before, edited)
-  prove every it in @stoppages {
-    is_uncovered(old self, it, changed, now)
-      == (it.facts.cause.party == :ship
-        and any period in uncovered { it.span(now).overlaps(period) })
+  uncovered = stake.uncovered(before, edited)
+  prove every i, it in @stoppages {
+    edited[i] == it.span(now)
+      and (it.status != :accepted
+        or is_uncovered(old self, it, changed, now) == uncovered.has(edited[i]))
   }
 
-  @cancel_acceptances(
-    it => it.facts.cause.party == :ship and uncovered.any(period => it.span(now).overlaps(period))
-  )
+  @cancel_acceptances(it => uncovered.has(it.span(now)))
 
   spec after = @spans(now)
-  prove every span in after {
-    if span.party == :ship and span.answer == :accepted {
-      every period in uncovered { not span.overlaps(period) }
+  proof stake.same_cover_adds_no_stake(edited, after)
+  prove every i, own in after {
+    if own.answer == :accepted {
+      own == edited[i] and own == before[i] and not uncovered.has(own)
     }
   }
 
-  prove every minute in 0..last_minute {
-    if charge.standing(after, minute) == :agreed { charge.standing(before, minute) == :agreed }
-  } by {
-    charge.fewer_acceptances(edited, after, minute)
-  }
-
+  proof stake.no_new_risk_is_no_new_charge(before, after)
   proof charge.costs_no_more(before, after, @ship.rate)
 }
 

@@ -63,6 +63,25 @@ test "withdrawing rain that was recorded twice sends nothing back" {
   expect sheet.withdraw(each(0, 4, Int.min_value()), now) fails e and e.kind is :not_found
 }
 
+test "a stoppage that loses its cover goes back, even under another that's agreed" {
+  var sheet = accepted([
+    facts(:no_ship_crew, 0, 60), facts(:broken_belt, 5, 50), facts(:closed_hatch, 10, 60),
+  ])
+  expect sheet.up_to(3) == 10
+  sheet.withdraw(2, now)
+  sheet.withdraw(1, now)
+  expect (sheet.statuses()[2], sheet.agreed(), sheet.up_to(3)) == (:waiting, 0, 50)
+}
+
+test "a stoppage that keeps other cover stays accepted, beside one that goes back" {
+  var sheet = accepted([
+    facts(:no_ship_crew, 0, 60), facts(:broken_belt, 5, 50), facts(:closed_hatch, 10, 50),
+    facts(:weather, 20, 30),
+  ])
+  sheet.withdraw(4, now)
+  expect sheet.statuses() == [:waiting, :accepted, :accepted, :withdrawn] and sheet.agreed() == 0
+}
+
 test "rounding doesn't make an acceptance cost a cent more than was shown" {
   var sheet = accepted([facts(:closed_hatch, 0, 2)])
   sheet.ship.rate = 100
@@ -104,5 +123,8 @@ test "nothing but an acceptance raises the agreed charge" (steps: List<Step>) {
     sheet.apply(step) catch _ { expect sheet == before }
     expect step is :accept_all or sheet.agreed_minutes() <= before.agreed_minutes()
     expect sheet_rules.edits_cancel_acceptance(before, sheet)
+    still_accepted = sheet.stoppages.filter(it => it.status == :accepted)
+    expect still_accepted.all(it => sheet.up_to(it.number) <= before.up_to(it.number))
+    expect sheet.agreed().units <= still_accepted.sum(it => sheet.up_to(it.number).units)
   }
 }

@@ -2,6 +2,7 @@
 import ../share/minutes { Minute }
 import ./charge
 import ./sheet { Sheet }
+import ./stake
 import ./stoppage { Stoppage }
 
 // Tests each stoppage beside what it was before, which is none for a new one.
@@ -58,6 +59,14 @@ pub fn has_no_future_times(before: Sheet, after: Sheet, minute: Minute) -> Bool 
     after,
     (was, now) => was?.facts == now.facts or (now.facts.end else now.facts.start) <= minute,
   )
+}
+
+pub fn uncovers_no_acceptance(before: Sheet, after: Sheet, minute: Minute) -> Bool {
+  claim result == every own in after.spans(minute) {
+    own.answer != :accepted or not stake.grows(before.spans(minute), after.spans(minute), own)
+  }
+
+  stake.uncovered(before.spans(minute), after.spans(minute)).is_empty()
 }
 
 pub fn agrees_no_more(before: Sheet, after: Sheet, minute: Minute) -> Bool {

@@ -157,6 +157,11 @@ pub State is saved_state.Stored {
     kept_only_agent_raises =
       tx.keeps_rule("the terminal can't raise the agreed charge", only_agent_raises)
     proved require kept_only_agent_raises
+
+    stays_covered =
+      all_sheets(before, after, (was, now) => sheet_rules.uncovers_no_acceptance(was, now, minute))
+    kept_stays_covered = tx.keeps_rule("an accepted stoppage's stake never grows", stays_covered)
+    proved require kept_stays_covered
   }
 
   // A release also tests this on the rows that it starts with, which all count as new. An answer

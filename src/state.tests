@@ -140,6 +140,18 @@ test "the terminal can't raise the agreed charge" {
   expect broken_by("fay", it => { it.stoppages[1].status = :withdrawn }).contains("can't raise")
 }
 
+test "an accepted stoppage's stake can't grow, even if the agreed charge doesn't" {
+  var sheet = sample_sheet()
+  sheet.stoppages[1] = stoppage(2, :broken_belt, 95, :accepted)
+  sheet.stoppages[2] = stoppage(3, :no_ship_crew, 90, :accepted)
+  sheet.stoppages[2].facts.end = 130
+  expect broken_by("fay", sheet, it => { it.stoppages[1].status = :withdrawn }).contains("stake")
+  expect broken_by("fay", sheet, it => {
+    it.stoppages[0].status = :waiting
+    it.stoppages[1].status = :withdrawn
+  }) == ""
+}
+
 test "a sheet closes when it's settled, and then stays as it is" {
   var sheet = sample_sheet()
   expect broken_by("fay", sheet, it => { it.is_closed = true }).contains("nothing on it is open")
