@@ -2,12 +2,13 @@ import calls { Edit, Seen }
 import server/access_test { Customer }
 import server/scenarios { TestClient, anonymous }
 import server/two_worlds
+import ../share/causes { Cause }
 import ./account { joined, signed_in }
 import ./closing { Version }
 import ./entry { Entry }
 import ./main { play }
 import ./people { invited }
-import ./quay { aurora, Quay, written }
+import ./quay { aurora, clock_time, Quay, written }
 import ./ships { Details }
 import ./stoppages
 import ./statement
@@ -76,8 +77,8 @@ fn set_up_users(name: Str) -> Customer {
   expect signed_out.post("/_calls/sign_out", "").status() == 204
   ((foreman, _), (leaver, leaver_id)) =
     (invited("foreman-{name}", :foreman), invited("left-{name}", :foreman))
-  add_open_sheet(admin, agent_id, name)
   add_closed_sheet(admin, agent_id, name)
+  add_open_sheet(admin, agent_id, name)
   Customer {
     people: [agent],
     staff: [copy admin, copy foreman],  // They may see every agent's ships.
@@ -94,14 +95,23 @@ fn add_open_sheet(staff: TestClient, agent_id: Text, name: Str) {
   id = staff.send(Server.ships.add(Details { ..aurora(agent_id), name: "MS {name}" }))
   hatch = Entry { ..written(:closed_hatch, "10:00", "11:00"), note: "Seen by {name}" }
   staff.send(Server.stoppages.record(id, hatch))
-  change = Edit.of(hatch, Entry { ..hatch, cause: :other_ship })
-  _ = staff.send(Server.stoppages.correct(id, 1, change))
-
+  staff.send(Server.stoppages.record(id, written(:broken_belt, "15:00", "15:30")))
   staff.send(Server.stoppages.record(id, written(:weather, "16:00", "")))
-  running = staff.send(Server.statement.get(id)).rows[1].shown
-  staff.send(Server.stopwatch.end(Seen.of(running)))
-  ended = staff.send(Server.statement.get(id)).rows[1].shown
-  staff.send(Server.stoppages.withdraw(Seen.of(ended)))
+  for cause in Cause.all {
+    staff.send(Server.stoppages.record(id, written(cause, "12:00", "13:00")))
+  }
+
+  rows = staff.send(Server.statement.get(id)).rows
+
+  // Each of these only works once, so the test has the others try it first. It can only do that
+  // after the last call that mentions the agent.
+  for row in rows[3..] {
+    shorter = Entry { ..row.entry, end: clock_time("12:30"), end_day: row.entry.day }
+    _ = staff.send(Server.stoppages.correct(id, row.number, Edit.of(row.entry, shorter)))
+  }
+
+  staff.send(Server.stoppages.withdraw(Seen.of(rows[1].shown)))
+  staff.send(Server.stopwatch.end(Seen.of(rows[2].shown)))
 }
 
 fn add_closed_sheet(manager: TestClient, agent_id: Text, name: Str) {
