@@ -101,17 +101,3 @@ test "a closed sheet takes remarks, and refuses every change" {
     agent.send(Server.history.remark(id, "Please reopen this."))
   })
 }
-
-test "of a close and a dispute that cross, exactly one is saved" {
-  play(() => {
-    quay = settled()
-    attempts = [
-      (copy quay.foreman, Server.closing.close(version(quay))),
-      (copy quay.agent, Server.answers.dispute(quay.seen(1), "No")),
-    ]
-    replies =
-      simulate(only: [], () => tasks.map_index(2, i => attempts[i].0.post_call(attempts[i].1)))
-    expect replies.count(reply => reply.status() == 200) == 1
-    expect quay.sheet().is_closed == (quay.statuses() == [:accepted])
-  })
-}

@@ -1,9 +1,7 @@
 import tasks
 import test_tabs { css }
 import server/scenarios { wait }
-import ./account { signed_in }
 import ./main { play }
-import ./people { invited }
 import ./quay { Quay }
 
 with scenarios
@@ -23,22 +21,6 @@ test "a foreman times two overlapping stoppages with four taps" with test_tabs {
     tab.click("End Broken belt")
     expect tab.texts(css(".times")) == ["17:00–17:03", "17:02–17:04"]
     expect tab.texts(css(".counted")) == ["3 min, ship", "1 min, terminal"]
-  })
-}
-
-test "three foremen who start the same cause at once make one stoppage" {
-  play(() => {
-    quay = Quay()
-    foremen = [copy quay.foreman, invited("flo", :foreman).0, signed_in("admin")]
-    replies = simulate(
-      only: [],
-      () => tasks.map_index(
-        3,
-        i => foremen[i].post_call(Server.stopwatch.start(quay.id, :weather)),
-      ),
-    )
-    expect replies.count(reply => reply.contains("#1 Weather is already running.")) == 2
-    expect quay.statuses() == [:waiting]
   })
 }
 

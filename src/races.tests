@@ -1,0 +1,111 @@
+// Calls that cross. A simulation of a whole scene only gets about ten orders, so each race is
+// simulated again for each of many head starts.
+import calls { Edit, Seen }
+import tasks
+import server/scenarios { Reply, wait }
+import ./account { signed_in }
+import ./answers
+import ./closing
+import ./main { play }
+import ./people { invited }
+import ./quay { aurora, Quay, written }
+import ./ships { Details }
+import ./stoppages
+import ./stopwatch
+
+with scenarios
+
+// In milliseconds. With the longest, it's certain who wins.
+const head_starts = [-1000, -8, -5, -3, -2, -1, 0, 1, 2, 3, 5, 8, 1000]
+
+// Returns whether each call was saved. One that wasn't has been refused, and hasn't hit a bug.
+fn race(first: concurrent fn() -> Reply, second: concurrent fn() -> Reply) -> (Bool, Bool) {
+  lead = head_starts[each(0..head_starts.size)]
+  (a, b) = simulate(
+    only: [],
+    () => tasks.all(
+      () => {
+        wait(1ms * max(0, -lead))
+        first()
+      },
+      () => {
+        wait(1ms * max(0, lead))
+        second()
+      },
+    ),
+  )
+
+  expect [a, b].all(it => it.status() == 200 or is_overtaken(it))
+  expect (lead < 1000 or a.status() == 200) and (lead > -1000 or b.status() == 200)
+  (a.status() == 200, b.status() == 200)
+}
+
+fn is_overtaken(reply: Reply) -> Bool {
+  ["changed_elsewhere", "has been closed", "isn't on your list"].any(it => reply.contains(it))
+}
+
+fn with_a_closed_hatch() -> Quay {
+  quay = Quay()
+  quay.record(:closed_hatch, "10:00", "11:00")
+  quay
+}
+
+test "of a close and a dispute that cross, exactly one is saved" {
+  play(() => {
+    quay = with_a_closed_hatch()
+    quay.accept(1)
+    close = Server.closing.close(Seen.of(quay.sheet().version))
+    dispute = Server.answers.dispute(quay.seen(1), "No")
+    (is_closed, is_disputed) =
+      race(() => quay.foreman.post_call(close), () => quay.agent.post_call(dispute))
+    expect is_closed != is_disputed and quay.sheet().is_closed == is_closed
+    expect quay.statuses() == [if is_closed { :accepted } else { :disputed("No") }]
+  })
+}
+
+test "of a close and a new stoppage that cross, exactly one is saved" {
+  play(() => {
+    (quay, manager) = (Quay(), signed_in("admin"))
+    close = Server.closing.close(Seen.of(quay.sheet().version))
+    start = Server.stopwatch.start(quay.id, :closed_hatch)
+    (is_closed, is_started) =
+      race(() => manager.post_call(close), () => quay.foreman.post_call(start))
+    expect is_closed != is_started and quay.sheet().is_closed == is_closed
+    expect quay.sheet().rows.size == Int(is_started)
+  })
+}
+
+test "an acceptance never outlasts a change that it crosses" {
+  set_time_limit(3m)
+  play(() => {
+    quay = with_a_closed_hatch()
+    quay.record(:weather, "10:30", "11:00")
+    Quay { foreman, agent, agent_id, id } = quay
+    terms = aurora(agent_id)
+    change = each(
+      foreman.new_call(quay.correction(1, written(:closed_hatch, "09:00", "11:00"))),
+      foreman.new_call(Server.stoppages.withdraw(quay.seen(2))),
+      foreman.new_call(Server.ships.update(id, Edit.of(terms, Details { ..terms, rate: 900 }))),
+      foreman.new_call(Server.ships.update(id, Edit.of(terms, aurora(none)))),
+    )
+    accept = Server.answers.accept(quay.seen(1))
+    (is_changed, _) = race(() => change.send(), () => agent.post_call(accept))
+    expect is_changed and quay.statuses()[0] == :waiting and quay.sheet().charge.agreed.amount == 0
+  })
+}
+
+test "three foremen who start the same cause at once make one stoppage" {
+  play(() => {
+    quay = Quay()
+    foremen = [copy quay.foreman, invited("flo", :foreman).0, signed_in("admin")]
+    lags = [each(0..3), each(0..3), each(0..3)]
+    replies = simulate(only: [], () => tasks.map_index(3, i => {
+      wait(1ms * lags[i])
+      foremen[i].post_call(Server.stopwatch.start(quay.id, :weather))
+    }))
+
+    expect replies.count(reply => reply.status() == 200) == 1
+    expect replies.count(reply => reply.contains("#1 Weather is already running.")) == 2
+    expect quay.statuses() == [:waiting]
+  })
+}
