@@ -6,9 +6,13 @@ import ./access
 import ./decision { Shown }
 import ./history
 import ./state { State }
-import ./stoppage { Reason }
+import ./stoppage { Reason, Stoppage }
 
 export mutation accept(user: User, edit db: State, edit tx: Tx, seen: Seen<Shown>) {
+  claim if succeeds {
+    seen.value.became(Stoppage { ..seen.value.stoppage, status: :accepted }, old db, db)
+  }
+
   id = seen.value.id
   var sheet = access.sheet(db, user, id, :answer)
   saved = decision.confirm(seen, sheet)
@@ -23,6 +27,10 @@ export mutation dispute(
   seen: Seen<Shown>,
   reason: Reason,
 ) {
+  claim if succeeds {
+    seen.value.became(Stoppage { ..seen.value.stoppage, status: :disputed(reason) }, old db, db)
+  }
+
   id = seen.value.id
   var sheet = access.sheet(db, user, id, :answer)
   saved = decision.confirm(seen, sheet)

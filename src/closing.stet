@@ -26,6 +26,10 @@ spec fn closing_line(saved: Sheet, now: Minute) -> [u8] {
 
 export mutation close(user: User, edit db: State, edit tx: Tx, seen: Seen<Version>) {
   claim if succeeds {
+    seen.value.history_length == (old db).events.count_under(seen.value.id)
+  }
+
+  claim if succeeds {
     (old db).saved_sheet(seen.value.id) is some(saved)
       and db.saved_sheet(seen.value.id) == Sheet { ..saved, is_closed: true }
       and history.has_new_line(
@@ -48,6 +52,12 @@ export mutation close(user: User, edit db: State, edit tx: Tx, seen: Seen<Versio
 }
 
 export mutation reopen(user: User, edit db: State, edit tx: Tx, seen: Seen<Version>) {
+  claim if succeeds {
+    seen.value.history_length == (old db).events.count_under(seen.value.id)
+  }
+
+  claim if succeeds { db.saved_sheet(seen.value.id)?.is_closed == false }
+
   id = seen.value.id
   var sheet = access.sheet(db, user, id, :reopen)
   seen.check_unchanged(Version(db, id))

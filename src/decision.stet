@@ -5,6 +5,7 @@ import ./charge
 import ./sheet { Sheet }
 import ./ship { Currency, HourlyRate, Money, Ship }
 import ./stake
+import ./state { State }
 import ./stoppage { Stoppage }
 
 // The rate and the stake are here so that nobody who is looking at $80 agrees to $800.
@@ -54,8 +55,26 @@ pub proof fn up_to_is_true(id: Str, before: Sheet, after: Sheet, at: Int, now: M
   stake.accepting_adds_no_more(before.spans(now), after.spans(now), at, rate)
 }
 
+// Whether what someone saw is what they'd be shown of the saved sheet.
+pub spec fn Shown.is_current(self, saved: Sheet) -> Bool {
+  number = @stoppage.number
+  saved.has_live(number) and self == Shown(@id, saved, saved.stoppages[number - 1])
+}
+
+// Whether a decision was made on what was saved, and has left its stoppage as `decided`.
+pub spec fn Shown.became(self, decided: Stoppage, before: State, after: State) -> Bool {
+  before.saved_sheet(@id) is some(was)
+    and @is_current(was)
+    and after.saved_sheet(@id) is some(now)
+    and now.stoppages.get(@stoppage.number - 1) == decided
+}
+
 // Returns the saved stoppage, and refuses if it isn't as it was seen.
 pub fn confirm(seen: Seen<Shown>, sheet: Sheet) -> Stoppage {
+  claim if succeeds {
+    seen.value.is_current(sheet) and result == seen.value.stoppage
+  }
+
   saved = sheet.stoppage(seen.value.stoppage.number)
   seen.check_unchanged(Shown(seen.value.id, sheet, saved))
   saved

@@ -7,7 +7,7 @@ import ./entry { Entry }
 import ./history
 import ./quay_clock { current_minute, QuayClock }
 import ./state { State }
-import ./stoppage { Facts }
+import ./stoppage { Facts, Stoppage }
 
 export mutation record(user: User, edit db: State, edit tx: Tx, id: Text, entry: Entry) {
   var sheet = access.sheet(db, user, id, :keep)
@@ -40,6 +40,10 @@ export mutation correct(
 }
 
 export mutation withdraw(user: User, edit db: State, edit tx: Tx, seen: Seen<Shown>) {
+  claim if succeeds {
+    seen.value.became(Stoppage { ..seen.value.stoppage, status: :withdrawn }, old db, db)
+  }
+
   id = seen.value.id
   saved = access.sheet(db, user, id, :keep)
   withdrawn = decision.confirm(seen, saved)
