@@ -3,6 +3,7 @@
 import calls
 import server/backend { User }
 import server/private_rows { Private }
+import server/store
 import ./roles { Role }
 import ./sheet { Sheet }
 import ./state { Event, State }
@@ -42,6 +43,7 @@ pub fn sheet(db: State, user: User, id: Str, action: Action) -> Sheet {
   }
 
   claim if succeeds and action == :reopen { user.role >= Role.manager.rank() }
+  claim if not may_see(db, user, id) { fails e and identical(e, no_such_ship()) }
 
   stored = db.sheets.get(id) else fail no_such_ship()
   found = read_sheet(user, stored) else fail no_such_ship()
@@ -58,9 +60,15 @@ pub fn sheet(db: State, user: User, id: Str, action: Action) -> Sheet {
 pub fn events(db: State, user: User, id: Str) -> List<Event> {
   claim if succeeds { may_see(db, user, id) }
 
+  claim if succeeds { identical(result, events_in(db.events, id)) }
+
   _ = sheet(db, user, id, :read)
+  events_in(db.events, id)
+}
+
+fn events_in(table: store.Table<(Text, Int), Private<Event>>, id: Str) -> List<Event> {
   reader = private_rows.read_as(id)
-  db.events.all().under(id).values().filter_map(stored => copy stored.read(reader))
+  table.all().under(id).values().filter_map(stored => copy stored.read(reader))
 }
 
 pub spec fn may_see(db: State, user: User, id: Str) -> Bool {

@@ -13,6 +13,7 @@ import ./ships { Details }
 import ./stoppages
 import ./statement
 import ./stopwatch
+import ./history
 
 // This fails if a user can see or change what's another's, or use what's only for staff. It finds
 // each export by itself.
@@ -51,6 +52,20 @@ test "another agent can't tell what's on a sheet" with scenarios {
       outsiders: [rival, anonymous()],
       () => quay.foreman.post_call(recording),
     )
+    try_forms([rival, anonymous()], quay.id)
+  })
+}
+
+test "another agent can't tell what's been said about a sheet, or that it's closed" with scenarios {
+  set_time_limit(5m)
+  two_worlds.run(play, worlds => {
+    (quay, (rival, rival_id)) = (Quay(), invited("bo"))
+    _ = quay.foreman.send(Server.ships.add(Details { ..aurora(rival_id), name: "Iona" }))
+    _ = worlds.secretly(owner: quay.foreman, outsiders: [rival, anonymous()], () => {
+      quay.foreman.send(Server.history.remark(quay.id, "We sail early"))
+      quay.foreman.post_call(Server.closing.close(Seen.of(quay.sheet().version)))
+    })
+
     try_forms([rival, anonymous()], quay.id)
   })
 }

@@ -1,11 +1,12 @@
 // Each sheet's record of who did what, which both sides read and can add a remark to.
 import server/backend { Tx, User }
 import server/private_rows { Private }
+import server/store
 import ./access
 import ./account
 import ./quay_clock { current_minute, QuayClock }
 import ./sheet { Sheet }
-import ./state { Event, State }
+import ./state { Event, State, UserName }
 
 // Mutations save a sheet only through this, so each change gets its line in the history.
 pub fn save(edit db: State, tx: Tx, id: Str, take changed: Sheet, description: Str) {
@@ -49,9 +50,14 @@ pub data Line { key number: Int, time: Text, person: Text, description: Text }
 // Gives the newest first.
 export query lines(user: User, db: State, id: Text) -> List<Line> {
   clock = QuayClock(access.sheet(db, user, id, :read).ship)
+  in_words(access.events(db, user, id), db.names, clock)
+}
+
+// This isn't given the rest of the State, so that src/privacy.stet can prove what it depends on.
+fn in_words(events: [Event], names: store.Table<Text, UserName>, clock: QuayClock) -> List<Line> {
   var found = List<Line>()
-  for number, event in access.events(db, user, id) {
-    person = account.name_of(db, event.user_id)
+  for number, event in events {
+    person: Text = names.get(event.user_id) else ""
     found.push(Line {
       number,
       time: clock.label(event.minute),
