@@ -45,6 +45,17 @@ pub fn sheet(db: State, user: User, id: Str, action: Action) -> Sheet {
   claim if succeeds and action == :reopen { user.role >= Role.manager.rank() }
   claim if not may_see(db, user, id) { fails e and identical(e, no_such_ship()) }
 
+  // Nobody is refused their own part.
+  claim if may_see(db, user, id) and db.saved_sheet(id) is some(saved) {
+    succeeds == match action {
+      :read | :remark => true
+      :keep => user.role >= Role.foreman.rank() and not saved.is_closed
+      :answer =>
+        user.role < Role.foreman.rank() and saved.ship.agent_id == user.id and not saved.is_closed
+      :reopen => user.role >= Role.manager.rank() and saved.is_closed
+    }
+  }
+
   stored = db.sheets.get(id) else fail no_such_ship()
   found = read_sheet(user, stored) else fail no_such_ship()
   if refusal(action, roles.with_rank(user.role), found.is_closed) is some(reason) {

@@ -63,6 +63,8 @@ data Invitation { name: UserName, email: Text, role: Role }
 
 Invitation is backend.Change {
   fn save(self, staff: Staff, edit db: State, edit tx: Tx) {
+    claim if succeeds { @role == :agent or staff.role >= Role.manager.rank() }
+
     if @role is not :agent { roles.check_may_give_roles(staff.role) }
     member = password_reset.invite(edit tx, @email, members.as_staff(staff), database)
     members.set_role(edit tx, member.id, @role.rank(), members.as_staff(staff), database)
@@ -77,6 +79,8 @@ export mutation withdraw(staff: Staff, edit db: State, edit tx: Tx, id: Text) {
 }
 
 export mutation set_role(staff: Staff, edit _db: State, edit tx: Tx, id: Text, role: Role) {
+  claim if succeeds { staff.role >= Role.manager.rank() }
+
   roles.check_may_give_roles(staff.role)
   members.set_role(edit tx, id, role.rank(), members.as_staff(staff), database)
 }
