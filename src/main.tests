@@ -1,8 +1,17 @@
 // Scenes run the real main on a simulated network, disk and clock.
+import calls { Edit, Seen }
 import test_tabs { css }
+import server/access_test { Customer }
+import server/request_search
 import server/scenarios { kill, start, wait }
+import ./account { signed_in }
+import ./closing
 import ./history
-import ./quay { Quay, written }
+import ./people { invited }
+import ./quay { aurora, Quay, written }
+import ./ships { Details }
+import ./stoppages
+import ./stopwatch
 
 // Starts the server and runs a scene.
 pub fn play(scene: fn()) {
@@ -78,4 +87,31 @@ test "a full sheet of overlapping stoppages adds up, and is all shown" with scen
     expect tab.texts(css(".totals b")) == ["219 min", "169 min", "50 min", "0 min"]
     expect tab.count(css(".cause")) == 100 and tab.count(css(".slices tbody tr")) == 100
   })
+}
+
+// A proof says nothing of a call that panics, so this looks for one. Each seed takes some 20 s.
+test "no request about a sheet gets a 500" with scenarios {
+  set_time_limit(10m)
+  request_search.run(play, request_search.Seed(each(0..8)), take_a_sheet_through_its_life, except: [
+    "/_calls/account/*", "/_calls/people/*", "/_calls/reset/*",
+  ])
+}
+
+fn take_a_sheet_through_its_life(name: Str) -> Customer {
+  (manager, (agent, agent_id)) = (signed_in("admin"), invited(name))
+  id = manager.send(Server.ships.add(Details { ..aurora(agent_id), name: "MS {name}" }))
+  quay = Quay { foreman: manager, agent, agent_id, id }
+  quay.record(:closed_hatch, "15:30", "16:30")
+  quay.record(:weather, "16:00", "")
+  quay.accept(1)
+  manager.send(Server.stopwatch.end(quay.seen(2)))
+  quay.dispute(2)
+  _ = manager.send(quay.correction(2, written(:weather, "16:00", "16:10")))
+  manager.send(Server.stoppages.withdraw(quay.seen(2)))
+  quay.accept(1)
+  manager.send(Server.closing.close(Seen.of(quay.sheet().version)))
+  manager.send(Server.closing.reopen(Seen.of(quay.sheet().version)))
+  was = quay.sheet().ship
+  _ = manager.send(Server.ships.update(id, Edit.of(was, Details { ..was, rate: 100 })))
+  Customer { people: [agent], staff: [manager] }
 }
