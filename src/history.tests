@@ -1,8 +1,14 @@
+import calls { Edit, Seen }
 import test_tabs { css, open_blank_tab }
 import server/scenarios { wait }
-import ./account { joined, sign_in_by_form }
+import ./account { joined, sign_in_by_form, signed_in }
 import ./main { play }
-import ./quay { Quay }
+import ./people { invited }
+import ./quay { aurora, Quay, written }
+import ./ships { Details }
+import ./stopwatch
+import ./stoppages
+import ./closing
 
 with scenarios
 
@@ -43,5 +49,41 @@ test "another agent can't read the history or add to it" {
     (id, stranger) = (Quay().id, joined("mal"))
     expect stranger.send(Server.history.lines(id)) fails e and e.kind is :not_found
     expect stranger.send(Server.history.remark(id, "Hello")) fails e and e.kind is :not_found
+  })
+}
+
+test "an agent who is named later reads who made each kind of change" {
+  play(() => {
+    (quay, (bo, bo_id)) = (Quay(), invited("bo"))
+    Quay { foreman, agent, agent_id, id } = quay
+    foreman.send(Server.stopwatch.start(id, :closed_hatch))
+    wait(2m)
+    foreman.send(Server.stopwatch.end(quay.seen(1)))
+    quay.dispute(1)
+    _ = foreman.send(quay.correction(1, written(:no_ship_crew, "16:50", "17:01")))
+    quay.record(:weather, "16:55", "")
+    foreman.send(Server.stoppages.withdraw(quay.seen(2)))
+    quay.accept(1)
+    foreman.send(Server.closing.close(Seen.of(quay.sheet().version)))
+    signed_in("admin").send(Server.closing.reopen(Seen.of(quay.sheet().version)))
+    handover = Edit.of(aurora(agent_id), Details { ..aurora(bo_id), rate: 700 })
+    _ = foreman.send(Server.ships.update(id, handover))
+
+    expect agent.send(Server.history.lines(id)) fails e and e.kind is :not_found
+    expect bo.send(Server.history.lines(id)).reversed().map(it => "{it.person} {it.description}")
+      == [
+        "fay opened the sheet.",
+        "fay started #1 Closed hatch.",
+        "fay ended #1 Closed hatch.",
+        "ann disputed #1 Closed hatch: “Not so”",
+        "fay changed #1 from Closed hatch, 17:00–17:02 to No ship's crew, 16:50–17:01.",
+        "fay recorded #2: Weather, since 16:55.",
+        "fay withdrew #2 Weather.",
+        "ann accepted #1 No ship's crew.",
+        "fay closed the sheet at 110.00 USD.",
+        "Terminal manager reopened the sheet.",
+        "fay changed the agent from ann to bo, and the hourly rate from 600.00 USD to 700.00 USD."
+          + " That canceled the acceptance of #1 No ship's crew.",
+      ]
   })
 }

@@ -2,7 +2,10 @@ import test_tabs { css }
 import server/scenarios { wait }
 import ./account { joined, signed_in }
 import ./main { play }
-import ./quay { march, Quay, written }
+import ./quay { aurora, march, Quay, written }
+import ./ships { Details }
+import ./stopwatch
+import ./statement
 
 with scenarios
 
@@ -54,6 +57,21 @@ test "a stoppage can run past midnight, but can't be in another week" with test_
     long_ago = Entry { ..overnight, day: march(1).plus_days(-3) else never }
     expect quay.foreman.send(Server.stoppages.record(quay.id, long_ago)) fails e
       and e.message.contains("more than two days")
+  })
+}
+
+test "a stoppage may start two days either side of the loading day, and not three" {
+  play(() => {
+    foreman = signed_in("admin")
+    days = each(-3, -2, 2, 3)
+    loading_day = march(1).plus_days(days) else never
+    id = foreman.send(Server.ships.add(Details { ..aurora(none), day: loading_day }))
+    replies = [
+      foreman.post_call(Server.stoppages.record(id, written(:weather, "10:00", "11:00"))),
+      foreman.post_call(Server.stopwatch.start(id, :closed_hatch)),
+    ]
+    expect replies.all(it => it.contains("more than two days") == (days.abs() == 3))
+    expect foreman.send(Server.statement.get(id)).rows.size == if days.abs() == 3 { 0 } else { 2 }
   })
 }
 
