@@ -93,7 +93,9 @@ test "a full sheet of overlapping stoppages adds up, and is all shown" with scen
 test "no request about a sheet gets a 500" with scenarios {
   set_time_limit(10m)
   request_search.run(play, request_search.Seed(each(0..8)), take_a_sheet_through_its_life, except: [
-    "/_calls/account/*", "/_calls/people/*", "/_calls/reset/*",
+    "POST /_calls/people/set_role",
+    "POST /_calls/people/withdraw",
+    "POST /_calls/reset/set_password",
   ])
 }
 
@@ -113,5 +115,6 @@ fn take_a_sheet_through_its_life(name: Str) -> Customer {
   manager.send(Server.closing.reopen(Seen.of(quay.sheet().version)))
   was = quay.sheet().ship
   _ = manager.send(Server.ships.update(id, Edit.of(was, Details { ..was, rate: 100 })))
+  manager.send(Server.stopwatch.start(id, :broken_belt))
   Customer { people: [agent], staff: [manager] }
 }
