@@ -70,7 +70,6 @@ pub fn sheet(db: State, user: User, id: Str, action: Action) -> Sheet {
 // A sheet's history, oldest first.
 pub fn events(db: State, user: User, id: Str) -> List<Event> {
   claim if succeeds { may_see(db, user, id) }
-
   claim if succeeds { identical(result, events_in(db.events, id)) }
 
   _ = sheet(db, user, id, :read)
