@@ -31,6 +31,10 @@ fn turns_on_disputes(spans: [Span], minute: Int) -> Bool {
 pub fn standing(spans: [Span], minute: Int) -> Standing {
   claim (result == :agreed) == belongs_to(best_case(spans), minute, :ship)
   claim (result != :not_charged) == belongs_to(worst_case(spans), minute, :ship)
+  claim if result == :agreed {
+    any span in spans { span.answer == :accepted }
+  }
+
   claim if result == :disputed {
     any span in spans { span.answer == :disputed }
   }

@@ -39,9 +39,7 @@ pub fn holder(spans: [Span], minute: Int) -> Span? {
   claim if result is some(found) { is_first_of_its_rank(spans, minute, found) }
 
   var best: Span? = none
-  for at, span in spans {
-    invariant if best is some(found) { is_first_of_its_rank(spans[..at], minute, found) }
-
+  for span in spans {
     if not span.covers(minute) { continue }
     if best is some(rival) and not span.outranks(rival) { continue }
     best = span

@@ -46,9 +46,7 @@ pub fn hidden_sheet_changes_no_reply(
     identical(db.saved_sheet(asked_id), (old db).saved_sheet(asked_id))
   }
 
-  prove if not access.may_see(db, agent, asked_id) { identical(sheet_before, sheet_after) }
   prove if not access.may_see(db, agent, asked_id) { identical(history_before, history_after) }
   prove identical(sheet_before, sheet_after)
-  prove identical(history_before, history_after)
   proof_only(identical(sheet_before, sheet_after) and identical(history_before, history_after))
 }

@@ -65,9 +65,7 @@ pub fn Sheet.record(edit self, facts: Facts) -> Int {
     charge.same_cover_costs_no_more((old self).spans(now), @spans(now), @ship.rate)
   }
 
-  claim every now: Minute { uncovers_no_acceptance(old self, self, now) } by {
-    stake.same_cover_adds_no_stake((old self).spans(now), @spans(now))
-  }
+  claim every now: Minute { uncovers_no_acceptance(old self, self, now) }
 
   if @stoppages.size >= max_stoppages {
     fail calls.invalid("This sheet is full, since it has {max_stoppages} stoppages.")
@@ -88,9 +86,7 @@ pub fn Sheet.answer(edit self, number: Int, answer: Status) {
       and @stoppages[i].status == (if succeeds and i == number - 1 { answer } else { was.status })
   }
 
-  claim every now: Minute { uncovers_no_acceptance(old self, self, now) } by {
-    stake.same_cover_adds_no_stake((old self).spans(now), @spans(now))
-  }
+  claim every now: Minute { uncovers_no_acceptance(old self, self, now) }
 
   if @stoppage(number).facts.end is none {
     fail calls.invalid("That stoppage is still running. Answer it once it has ended.")
@@ -184,22 +180,10 @@ fn Sheet.replace(edit self, changed: Stoppage, now: Minute) {
   edited = @spans(now)
   prove edited == before.with_item_at(changed.number - 1, changed.span(now))
   uncovered = stake.uncovered(before, edited)
-  prove every i, it in @stoppages {
-    edited[i] == it.span(now)
-      and (it.status != :accepted
-        or is_uncovered(old self, it, changed, now) == uncovered.has(edited[i]))
-  }
-
   @cancel_acceptances(it => uncovered.has(it.span(now)))
 
   spec after = @spans(now)
   proof stake.same_cover_adds_no_stake(edited, after)
-  prove every i, own in after {
-    if own.answer == :accepted {
-      own == edited[i] and own == before[i] and not uncovered.has(own)
-    }
-  }
-
   proof stake.no_new_risk_is_no_new_charge(before, after)
   proof charge.costs_no_more(before, after, @ship.rate)
 }

@@ -44,17 +44,6 @@ pub fn uncovered(before: List<Span>, after: List<Span>) -> List<Span> {
   }
 
   periods = division.cut(before + after)
-  prove every period in periods {
-    division.is_unbroken(before, period.from, period.to)
-      and division.is_unbroken(after, period.from, period.to)
-  }
-
-  prove every own in after {
-    grows(before, after, own) == any period in periods {
-      is_at_stake(after, own, period.from) and not is_at_stake(before, own, period.from)
-    }
-  }
-
   after.filter(
     own => own.answer == :accepted
       and periods.any(

@@ -16,7 +16,6 @@ pub proof fn no_new_risk_is_no_new_charge(before: [Span], after: [Span]) {
     if charge.standing(after, minute) == :agreed { charge.standing(before, minute) == :agreed }
   } by {
     agreed_minutes_were_at_stake(before, minute)
-    agreed_minutes_were_at_stake(after, minute)
   }
 }
 

@@ -91,14 +91,6 @@ proof fn periods_held_add_up(spans: [Span], periods: [Period], number: Int) {
   require every period in periods { division.is_unbroken(spans, period.from, period.to) }
   claim periods.sum(it => length_held(spans, it, number)) == minutes_held(spans, number)
 
-  prove every period in periods {
-    every minute in period.from..period.to {
-      division.holder(spans, minute) == division.holder(spans, period.from)
-    }
-  } by {
-    division.is_held_alike(spans, period)
-  }
-
   division.periods_add_up(
     periods,
     last_minute,
