@@ -29,7 +29,7 @@ What can change:
 - Nobody accepts, disputes, withdraws or closes something that has changed since they saw it.
 - A stoppage ends after it starts, and neither time is in the future. It can't be answered until it has ended.
 - A sheet closes only when every stoppage is accepted or withdrawn, and a closed sheet doesn't change.
-- A ship has one sheet for a day. No sheet or stoppage is ever deleted.
+- A ship has one sheet for a day. No sheet or stoppage is ever deleted, and a withdrawal can't be undone.
 - Every change to a sheet is in its history, and the history is never rewritten.
 
 ## Other rules
@@ -43,6 +43,6 @@ What can change:
 - Minutes are priced on their total, and half a cent rounds up.
 - "Up to … for the ship" is what a stoppage would cost if the ship had no others, and all the weather and terminal stoppages stood. Any part of a cent in it rounds up.
 - A dispute needs a reason. Editing a disputed stoppage sends it back for a new answer, and saving one unchanged does nothing.
-- An agent can change an answer until the sheet is closed. A withdrawal can't be undone.
+- An agent can change an answer until the sheet is closed.
 - A ship may have no agent yet. One who is named later sees its whole history.
 - Both sides can add a remark, even to a closed sheet.

@@ -9,19 +9,36 @@ Open http://127.0.0.1:8081 and sign in with those, as the terminal's manager. In
 Anyone else can join with a code that's mailed to them, and is an agent with no ships until the terminal gives them one. Foremen can invite and disable agents. Managers give roles, and can demote or disable each other.
 
 ## What's proved and what's tested
-`stet prove --thorough` proves these for all inputs:
-- The minutes of the ship, the terminal and nobody follow the brief's rule, and add up to the idle time, with no minute counted twice or left out.
-- However the open stoppages stand or fall, as they're now written, the ship's bill is between the agreed charge and "at most". The agreed, disputed and unanswered amounts add up to that, to the cent. How the open amount is split between those last two is only tested.
-- Editing or withdrawing a stoppage never makes a minute agreed that wasn't, and a stoppage whose details an edit changed isn't left accepted.
-- src/access.stet gives a sheet or its history only to staff, or to the agent that it's filed under. It never lets an agent do the foreman's part, or staff the agent's. Apart from the store's rules and indexes, no other code can look inside those rows. That each mutation asks for the right permission is only tested.
-- Every mutation that changes a sheet adds to its history, and none rewrites that. What the lines say is only tested.
+`stet prove --thorough` proves these for all inputs, and `stet test --thorough --scripts` runs the tests, some of which need Chromium or Python 3. The proofs stop at the server's replies. They trust Stet's store and sign-in, and say nothing of a call that panics.
 
-The rules about what can change, including that a sheet is filed under its own agent, are checked on every save by `State.rules` or by the rows' types. Tests break each of `State.rules` on purpose.
+**The figures,** from the saved stoppages to the replies:
+- The minutes of the ship, the terminal and nobody follow the brief's rule, and add up to the idle time, with none counted twice or left out. A withdrawn stoppage counts for nothing, and a running one counts up to the present minute.
+- A minute is agreed if it's the ship's however the open stoppages stand or fall, as they're now written. It hangs on disputes if it would still be in doubt once the unanswered ones were accepted. Any other minute that's in doubt awaits an answer.
+- The three amounts price those minutes to within a cent, and add up exactly to "at most". Every outcome's bill is between the agreed charge and that. Time passing never raises the agreed charge.
+- The sheet and the lists of ships have those figures, whoever asks. The closing line has the price of all the ship's minutes.
+- "Counted" and "Minute by minute" give each idle minute to one stoppage, and add up to each party's share. The wording of the reasons is only tested.
+- "Up to … for the ship" prices the minutes that a stoppage would make the ship's by itself. Accepting it adds no more than that to the agreed charge, unless the server's clock has been set back to before its end. No change adds to those minutes while it stays accepted.
 
-Only tested: reading times by the quay's clock, turning saved stoppages into the sums' input, refusing a decision from an out-of-date screen, lost replies and crashes, and all that the page shows. `stet test --thorough --scripts` runs the tests, some of which need Chromium or Python 3.
+**Every mutation,** including any that's added later, keeps the rules in src/state.stet. None skips its proof. They're also checked on every save, and tests break each on purpose.
+- Editing a stoppage cancels its acceptance, and a new rate, currency, zone or agent cancels them all.
+- Only the ship's agent accepts or disputes, and only staff change anything else on a sheet. The terminal can't raise the agreed charge.
+- A sheet closes only when nothing is open. After that, a manager can reopen it, and nothing else can change it.
+- No time is saved that's in the future, no sheet or stoppage is removed, and a withdrawal is final. A sheet is filed under its own agent, and its stoppages stay numbered in order.
+- Each change to a sheet adds to its history, and none rewrites that. What the lines say is only tested, apart from the closing line.
+
+**Each action:**
+- The methods in src/sheet.stet record, answer, edit or withdraw just the stoppage that they're given. An edit or a withdrawal also cancels just the acceptances that lose their cover. They refuse only a full sheet, a missing or withdrawn stoppage, or an answer to a running one.
+- A call that accepts, disputes, withdraws, closes or reopens does that if it succeeds, and only if what the person saw is still what's saved.
+- src/access.stet gives a sheet or its history only to staff, or to the agent that it's filed under. It lets each do their own part, and no other. Apart from the store's rules and indexes, no other code can look inside those rows.
+- The lists have just the ships that the person may see. Adding, changing or removing someone else's sheet changes no sheet or history that an agent asks for, nor the refusal. That nothing leaks from another's history, through a list's order or through a write is only tested.
+- The two mutations that give a role refuse anyone but a manager, except that a foreman may invite an agent.
+
+**Checked at run time,** by the rows' types and an index: a stoppage ends after it starts, a dispute has a reason, and a ship has one sheet for a day.
+
+**Only tested:** which causes are the ship's, reading and writing times by the quay's clock, that a form or the stopwatch saves what was entered, that a whole valid request is accepted, an edit from an out-of-date form, calls that cross, lost replies and crashes, that no request panics, and all that the page shows.
 
 ## The code
-Start at src/division.stet, which divides the minutes, and src/charge.stet, which prices them. src/sheet.stet has the changes to a sheet, src/state.stet the saved data and its rules, and src/access.stet who may do what. The page starts at site/src/app.stet.
+Start at src/division.stet, which divides the minutes, and src/charge.stet, which prices them. src/stake.stet works out what one stoppage can cost. src/sheet.stet has the changes to a sheet, src/state.stet the saved data and its rules, and src/access.stet who may do what. src/sheet_promises.stet, src/privacy.stet and the files of lemmas hold only proofs. The page starts at site/src/app.stet.
 
 The page uses Stet's look, data tables, dialogs, tabs, menus, tooltips, toasts, combobox and icons. The timeline is drawn by hand, since there's no part for charts. It leaves out extra/zoomable, which would scale the labels with the bars, and the table below it has the exact minutes. The history leaves out extra/diff_view, since an edit fits in a sentence. There are no keyboard shortcuts, since the quick work is done on a phone.
 
