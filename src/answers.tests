@@ -4,7 +4,7 @@ import server/scenarios { wait }
 import ./account { joined, signed_in }
 import ./main { play }
 import ./people { invited }
-import ./quay { aurora, Quay }
+import ./quay { aurora, march, Quay }
 import ./ships { Details }
 
 with scenarios
@@ -80,6 +80,20 @@ test "new terms cancel acceptances but not disputes, and a new berth cancels nei
     expect quay.statuses() == [:waiting, :disputed("Not so")]
     lines = quay.foreman.send(Server.history.lines(quay.id))
     expect lines[0].description.ends_with("That canceled the acceptance of #1 Closed hatch.")
+  })
+}
+
+test "an acceptance doesn't follow its sheet to another ship or another day" {
+  play(() => {
+    quay = Quay()
+    quay.record(:closed_hatch, "10:00", "11:00")
+    quay.record(:closed_hatch, "12:00", "13:00")
+    quay.accept(1)
+    (was, late) = (aurora(quay.agent_id), Server.answers.accept(quay.seen(2)))
+    other_call = each(Details { ..was, name: "Iona" }, Details { ..was, day: march(2) })
+    _ = quay.foreman.send(Server.ships.update(quay.id, Edit.of(was, other_call)))
+    expect quay.statuses() == [:waiting, :waiting] and quay.sheet().charge.agreed.amount == 0
+    expect quay.agent.send(late) fails e and e.code == "changed_elsewhere"
   })
 }
 
