@@ -61,6 +61,13 @@ pub spec fn Shown.is_current(self, saved: Sheet) -> Bool {
   saved.has_live(number) and self == Shown(@id, saved, saved.stoppages[number - 1])
 }
 
+// A decision that's on its way is out of date once any of the ship's details changes, apart from
+// the berth. A new agent is left to src/access.stet, which refuses the old one.
+pub proof fn is_for_one_set_of_terms(shown: Shown, seen: Sheet, saved: Sheet) {
+  require shown.is_current(seen) and shown.is_current(saved)
+  claim saved.ship == Ship { ..seen.ship, berth: saved.ship.berth, agent_id: saved.ship.agent_id }
+}
+
 // Whether a decision was made on what was saved, and has left its stoppage as `decided`.
 pub spec fn Shown.became(self, decided: Stoppage, before: State, after: State) -> Bool {
   before.saved_sheet(@id) is some(was)

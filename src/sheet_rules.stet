@@ -2,6 +2,7 @@
 import ../share/minutes { Minute }
 import ./charge
 import ./sheet { Sheet }
+import ./ship { Ship }
 import ./stake
 import ./stoppage { Stoppage }
 
@@ -44,12 +45,9 @@ pub fn keeps_withdrawals(before: Sheet, after: Sheet) -> Bool {
   all_stoppages(before, after, (was, now) => was?.status != :withdrawn or was == now)
 }
 
+// This names the one detail that's harmless, so that any that's added later counts as a term.
 pub fn new_terms_cancel_acceptances(before: Sheet, after: Sheet) -> Bool {
-  (was, now) = (before.ship, after.ship)
-  (was.rate == now.rate
-      and was.currency == now.currency
-      and was.agent_id == now.agent_id
-      and was.zone == now.zone)
+  after.ship == Ship { ..before.ship, berth: after.ship.berth }
     or after.stoppages.all(it => it.status != :accepted)
 }
 

@@ -93,6 +93,8 @@ test "an edit or new terms cancel an acceptance" {
   expect broken_by("fay", it => { it.stoppages[2].facts.note = "Belt 2" }) == ""
   expect broken_by("fay", it => { it.stoppages[0].facts.note = "Aft" })
     .contains("editing a stoppage")
+  expect broken_by("fay", it => { it.ship.name = "Iona" }).contains("new terms")
+  expect broken_by("fay", it => { it.ship.day = march(2) }).contains("new terms")
   expect broken_by("fay", it => { it.ship.rate = 61 }).contains("new terms")
   expect broken_by("fay", it => { it.ship.currency = :gbp }).contains("new terms")
   expect broken_by("fay", it => { it.ship.zone = "Asia/Tokyo" }).contains("new terms")
