@@ -23,7 +23,7 @@ Who pays:
 
 What can change:
 - Editing a stoppage cancels its acceptance.
-- A new rate, currency, time zone or agent cancels every acceptance on that ship.
+- Changing any of a ship's details, apart from its berth, cancels every acceptance on its sheet.
 - Nobody but the ship's agent can make the agreed charge go up.
 - While a stoppage stays accepted, it never costs the ship more than the "Up to" amount that the agent was shown.
 - Nobody accepts, disputes, withdraws or closes something that has changed since they saw it.

@@ -20,7 +20,7 @@ Anyone else can join with a code that's mailed to them, and is an agent with no 
 - "Up to … for the ship" prices the minutes that a stoppage would make the ship's by itself. Accepting it adds no more than that to the agreed charge, unless the server's clock has been set back to before its end. No change adds to those minutes while it stays accepted.
 
 **Every mutation,** including any that's added later, keeps the rules in src/state.stet. None skips its proof. They're also checked on every save, and tests break each on purpose.
-- Editing a stoppage cancels its acceptance, and a new rate, currency, zone or agent cancels them all.
+- Editing a stoppage cancels its acceptance, and changing any of the ship's details but its berth cancels them all.
 - Only the ship's agent accepts or disputes, and only staff change anything else on a sheet. The terminal can't raise the agreed charge.
 - A sheet closes only when nothing is open. After that, a manager can reopen it, and nothing else can change it.
 - No time is saved that's in the future, no sheet or stoppage is removed, and a withdrawal is final. A sheet is filed under its own agent, and its stoppages stay numbered in order.

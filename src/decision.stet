@@ -1,5 +1,6 @@
 // A stoppage as someone saw it when they chose to accept, dispute or withdraw it.
 import calls { Seen }
+import time
 import ../share/minutes { Minute }
 import ./charge
 import ./sheet { Sheet }
@@ -8,10 +9,13 @@ import ./stake
 import ./state { State }
 import ./stoppage { Stoppage }
 
-// The rate and the stake are here so that nobody who is looking at $80 agrees to $800.
+// The terms and the stake are here so that nobody who is looking at $80 for one ship agrees to
+// $800, or to a charge for another.
 pub data Shown {
   id: Text,
   stoppage: Stoppage,
+  name: Text,
+  day: time.Date,
   zone: Text,
   rate: HourlyRate,
   currency: Currency,
@@ -19,8 +23,8 @@ pub data Shown {
 }
 
 pub fn Shown.new(id: Str, sheet: Sheet, stoppage: Stoppage) -> Shown {
-  Ship { zone, rate, currency, .. } = sheet.ship
-  Shown { id, stoppage, zone, rate, currency, at_stake: at_stake(sheet, stoppage) }
+  Ship { name, day, zone, rate, currency, .. } = sheet.ship
+  Shown { id, stoppage, name, day, zone, rate, currency, at_stake: at_stake(sheet, stoppage) }
 }
 
 // What one of the ship's stoppages would cost it, if it had no others.
@@ -58,7 +62,9 @@ pub proof fn up_to_is_true(id: Str, before: Sheet, after: Sheet, at: Int, now: M
 // Whether what someone saw is what they'd be shown of the saved sheet.
 pub spec fn Shown.is_current(self, saved: Sheet) -> Bool {
   number = @stoppage.number
-  saved.has_live(number) and self == Shown(@id, saved, saved.stoppages[number - 1])
+  saved.has_live(number)
+    and Shown(@id, saved, saved.stoppages[number - 1]) returns _
+    and self == Shown(@id, saved, saved.stoppages[number - 1])
 }
 
 // A decision that's on its way is out of date once any of the ship's details changes, apart from

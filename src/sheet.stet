@@ -188,13 +188,10 @@ fn Sheet.replace(edit self, changed: Stoppage, now: Minute) {
   proof charge.costs_no_more(before, after, @ship.rate)
 }
 
-// An acceptance is one agent's word on certain times at a certain price, so it lapses if any of
-// those change.
+// An acceptance is one agent's word on certain times of one ship's call, at a certain price, so it
+// lapses if any of those change.
 pub fn Sheet.set_ship(edit self, ship: Ship) {
-  spec has_new_terms = ship.rate != old @ship.rate
-    or ship.currency != old @ship.currency
-    or ship.zone != old @ship.zone
-    or ship.agent_id != old @ship.agent_id
+  spec has_new_terms = ship != Ship { ..old @ship, berth: ship.berth }
   claim @ship == ship and @is_closed == old @is_closed and @stoppages.size == old @stoppages.size
   claim every i, was in old @stoppages {
     @stoppages[i]

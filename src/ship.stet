@@ -21,6 +21,7 @@ pub data Ship {
   currency: Currency,
 }
 
-pub fn Ship.terms(self) -> (Text?, HourlyRate, Currency, Text) {
-  (@agent_id, @rate, @currency, @zone)
+// Which call an acceptance is for, who gave it, by what clock and at what price.
+pub fn Ship.terms(self) -> (Text, time.Date, Text?, Text, HourlyRate, Currency) {
+  (@name, @day, @agent_id, @zone, @rate, @currency)
 }

@@ -50,7 +50,7 @@ pub view EditShipDialog(id: Text, details: Details, on.close) {
       }
     >
       <h2>"Edit the ship"</h2>
-      <p class="alert">"A new agent, rate, currency or time zone cancels every acceptance."</p>
+      <p class="alert">"Changing anything but the berth cancels every acceptance."</p>
       <ShipFields details={edit @draft}/>
       <footer>
         <button class="primary">"Save"</button>
