@@ -1,6 +1,7 @@
 import tasks
 import test_tabs { css }
-import server/scenarios { wait }
+import server/scenarios { move_clock, wait }
+import ./history
 import ./main { play }
 import ./quay { Quay }
 
@@ -35,6 +36,34 @@ test "days later, a forgotten stoppage can be ended once, and no new one started
       and e.message == "#1 Weather has already ended."
     expect quay.foreman.send(Server.stopwatch.start(quay.id, :weather)) fails e
       and e.message.contains("more than two days")
+  })
+}
+
+// The agent accepts a hatch that's free, since it's still raining. The clock then loses 30 minutes.
+fn after_the_clock_is_set_back() -> Quay {
+  quay = Quay()
+  quay.record(:weather, "16:00", "")
+  quay.record(:closed_hatch, "16:10", "17:00")
+  quay.accept(2)
+  move_clock(-30m)
+  quay
+}
+
+test "a clock that's set back doesn't take away the cover of running rain" {
+  play(() => {
+    sheet = after_the_clock_is_set_back().sheet()
+    expect sheet.charge.agreed.amount == 0
+    expect (sheet.rows[0].lasted, sheet.rows[0].counted) == (60, 60)
+  })
+}
+
+test "rain that's ended by a clock that was set back sends back the hatch that it uncovers" {
+  play(() => {
+    quay = after_the_clock_is_set_back()
+    quay.foreman.send(Server.stopwatch.end(quay.seen(1)))
+    expect quay.statuses() == [:waiting, :waiting] and quay.sheet().charge.agreed.amount == 0
+    expect quay.agent.send(Server.history.lines(quay.id))[0].description
+      == "ended #1 Weather. That canceled the acceptance of #2 Closed hatch."
   })
 }
 
