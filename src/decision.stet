@@ -33,7 +33,7 @@ fn at_stake(sheet: Sheet, stoppage: Stoppage) -> Money {
   stake.of(sheet.spans(end), stoppage.span(end), sheet.ship.rate)
 }
 
-// The amount beside a stoppage is its stake at any time after it ended, and accepting it never adds
+// The amount beside a stoppage is its stake whatever the clock says, and accepting it never adds
 // more than that to the agreed charge.
 pub proof fn up_to_is_true(id: Str, before: Sheet, after: Sheet, at: Int, now: Minute) {
   require 0 <= at < before.stoppages.size and before.stoppages[at].status != :withdrawn
@@ -42,7 +42,7 @@ pub proof fn up_to_is_true(id: Str, before: Sheet, after: Sheet, at: Int, now: M
   spec rate = before.ship.rate
   spec up_to = Shown(id, before, stoppage).at_stake
 
-  require stoppage.facts.end is some(end) and end <= now
+  require stoppage.facts.end is not none
   require after.stoppages
     == before.stoppages.with_item_at(at, Stoppage { ..stoppage, status: :accepted })
 

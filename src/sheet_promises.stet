@@ -20,13 +20,10 @@ pub proof fn withdrawn_stoppages_count_for_nothing(sheet: Sheet, now: Minute, mi
   charge.only_what_covers_it_matters(spans, others, minute)
 }
 
-// A stopwatch that's left running never adds to the agreed charge.
-pub proof fn waiting_agrees_nothing(sheet: Sheet, now: Minute, later: Minute) {
-  require now <= later
-  claim charge.of(sheet.spans(later), sheet.ship.rate).agreed.amount
-    <= charge.of(sheet.spans(now), sheet.ship.rate).agreed.amount
-
-  charge.same_cover_costs_no_more(sheet.spans(now), sheet.spans(later), sheet.ship.rate)
+// The agreed charge is the same whatever the server's clock says, even if that's been set back.
+pub proof fn the_clock_agrees_nothing(sheet: Sheet, now: Minute, other_time: Minute) {
+  claim charge.of(sheet.spans(other_time), sheet.ship.rate).agreed.amount
+    == charge.of(sheet.spans(now), sheet.ship.rate).agreed.amount
 }
 
 // Once nothing is open, the agreed charge is the price of all the ship's minutes, at any time.
