@@ -37,7 +37,7 @@ What can change:
 - Times are whole minutes by the quay's clock, whose zone is set for each ship. A stoppage includes its first minute, and not the one that it ends at.
 - A time that the clocks skip is refused. One that they repeat is the first that fits, unless the second is already saved.
 - A stoppage has to start within two days of the loading day. A sheet holds at most 100, counting withdrawn ones.
-- A running stoppage counts as unanswered up to the present minute, so "at most" grows with it.
+- A running stoppage counts as unanswered up to the present minute, so "at most" grows with it. If the server's clock has been set back, it still counts up to the latest end on its sheet.
 - The stopwatch won't start a cause that's already running, or end a stoppage in the minute that it began.
 - The timeline shows the sheet as recorded, with unanswered and disputed stoppages standing.
 - Minutes are priced on their total, and half a cent rounds up.

@@ -16,11 +16,29 @@ const max_stoppages = 100
 // The stoppages are in the order that they were recorded, and are numbered from 1.
 pub data Sheet { ship: Ship, stoppages: List<Stoppage> = [], is_closed: Bool = false }
 
+// The minute that running stoppages count up to. A clock that has been set back doesn't take it
+// before the end of any other, or running rain would stop covering what the agent has accepted.
+pub fn Sheet.present(self, now: Minute) -> Minute {
+  claim now <= result
+  claim every it in @stoppages { it.status == :withdrawn or (it.facts.end else 0) <= result }
+  claim result == now or any it in @stoppages { it.status != :withdrawn and it.facts.end == result }
+
+  var latest = now
+  for it in @stoppages {
+    if it.status != :withdrawn and it.facts.end is some(end) and end > latest { latest = end }
+  }
+
+  latest
+}
+
+// With `last_minute` for `now`, a running stoppage never ends. Changes are judged that way, so that
+// they don't depend on the clock.
 pub fn Sheet.spans(self, now: Minute) -> List<Span> {
   claim result.size == @stoppages.size
-  claim every i, stoppage in @stoppages { stoppage.is_told_by(result[i], now) }
+  claim every i, stoppage in @stoppages { stoppage.is_told_by(result[i], @present(now)) }
 
-  @stoppages.map(it => it.span(now))
+  present = @present(now)
+  @stoppages.map(it => it.span(present))
 }
 
 pub fn Sheet.is_numbered(self) -> Bool {
@@ -61,11 +79,11 @@ pub fn Sheet.record(edit self, facts: Facts) -> Int {
     identical(@stoppages, old @stoppages + [Stoppage { number: result, facts, status: :waiting }])
   }
 
-  claim every now: Minute { agrees_no_more(old self, self, now) } by {
-    charge.same_cover_costs_no_more((old self).spans(now), @spans(now), @ship.rate)
+  claim agrees_no_more(old self, self) by {
+    charge.same_cover_costs_no_more((old self).spans(last_minute), @spans(last_minute), @ship.rate)
   }
 
-  claim every now: Minute { uncovers_no_acceptance(old self, self, now) }
+  claim uncovers_no_acceptance(old self, self)
 
   if @stoppages.size >= max_stoppages {
     fail calls.invalid("This sheet is full, since it has {max_stoppages} stoppages.")
@@ -86,7 +104,7 @@ pub fn Sheet.answer(edit self, number: Int, answer: Status) {
       and @stoppages[i].status == (if succeeds and i == number - 1 { answer } else { was.status })
   }
 
-  claim every now: Minute { uncovers_no_acceptance(old self, self, now) }
+  claim uncovers_no_acceptance(old self, self)
 
   if @stoppage(number).facts.end is none {
     fail calls.invalid("That stoppage is still running. Answer it once it has ended.")
@@ -102,20 +120,24 @@ spec fn keeps_all_but_stoppages(before: Sheet, after: Sheet) -> Bool {
 }
 
 // Whether `changed` would put more of a stoppage's minutes at stake.
-spec fn is_uncovered(before: Sheet, stoppage: Stoppage, changed: Stoppage, now: Minute) -> Bool {
-  spans = before.spans(now)
-  stake.grows(spans, spans.with_item_at(changed.number - 1, changed.span(now)), stoppage.span(now))
+spec fn is_uncovered(before: Sheet, stoppage: Stoppage, changed: Stoppage) -> Bool {
+  spans = before.spans(last_minute)
+  stake.grows(
+    spans,
+    spans.with_item_at(changed.number - 1, changed.span(last_minute)),
+    stoppage.span(last_minute),
+  )
 }
 
 // Whether `changed` has taken the place of the stoppage with its number, the acceptances that it
 // uncovers have been canceled, and nothing else is different.
-spec fn is_replaced(before: Sheet, after: Sheet, changed: Stoppage, now: Minute) -> Bool {
+spec fn is_replaced(before: Sheet, after: Sheet, changed: Stoppage) -> Bool {
   1 <= changed.number <= before.stoppages.size
     and keeps_all_but_stoppages(before, after)
     and every i, was in before.stoppages {
       if i == changed.number - 1 {
         after.stoppages[i] == changed
-      } else if was.status == :accepted and is_uncovered(before, was, changed, now) {
+      } else if was.status == :accepted and is_uncovered(before, was, changed) {
         after.stoppages[i] == Stoppage { ..was, status: :waiting }
       } else {
         after.stoppages[i] == was
@@ -124,65 +146,62 @@ spec fn is_replaced(before: Sheet, after: Sheet, changed: Stoppage, now: Minute)
 }
 
 // A corrected stoppage goes back to the agent, whatever they'd answered.
-pub fn Sheet.correct(edit self, number: Int, facts: Facts, now: Minute) {
+pub fn Sheet.correct(edit self, number: Int, facts: Facts) {
   claim succeeds == (old self).has_live(number)
   claim if succeeds and facts != (old @stoppages)[number - 1].facts {
-    is_replaced(old self, self, Stoppage { number, facts, status: :waiting }, now)
+    is_replaced(old self, self, Stoppage { number, facts, status: :waiting })
   } else {
     identical(self, old self)
   }
 
-  claim agrees_nothing_new((old self).spans(now), @spans(now))
-  claim agrees_no_more(old self, self, now)
-  claim uncovers_no_acceptance(old self, self, now)
+  claim agrees_nothing_new((old self).spans(last_minute), @spans(last_minute))
+  claim agrees_no_more(old self, self)
+  claim uncovers_no_acceptance(old self, self)
   claim if succeeds { @stoppages[number - 1].facts == facts }
   claim keeps_all_but_stoppages(old self, self)
   claim every i, stoppage in @stoppages {
     stoppage.status != :accepted or stoppage.facts == (old @stoppages)[i].facts
   }
 
-  if facts != @stoppage(number).facts {
-    @replace(Stoppage { number, facts, status: :waiting }, now)
-  }
+  if facts != @stoppage(number).facts { @replace(Stoppage { number, facts, status: :waiting }) }
 }
 
-pub fn Sheet.withdraw(edit self, number: Int, now: Minute) {
+pub fn Sheet.withdraw(edit self, number: Int) {
   claim succeeds == (old self).has_live(number)
   claim if succeeds {
-    is_replaced(
-      old self,
-      self,
-      Stoppage { ..(old @stoppages)[number - 1], number, status: :withdrawn },
-      now,
-    )
+    is_replaced(old self, self, Stoppage {
+      ..(old @stoppages)[number - 1],
+      number,
+      status: :withdrawn,
+    })
   } else {
     identical(self, old self)
   }
 
-  claim agrees_nothing_new((old self).spans(now), @spans(now))
-  claim agrees_no_more(old self, self, now)
-  claim uncovers_no_acceptance(old self, self, now)
+  claim agrees_nothing_new((old self).spans(last_minute), @spans(last_minute))
+  claim agrees_no_more(old self, self)
+  claim uncovers_no_acceptance(old self, self)
 
-  @replace(Stoppage { number, facts: @stoppage(number).facts, status: :withdrawn }, now)
+  @replace(Stoppage { number, facts: @stoppage(number).facts, status: :withdrawn })
 }
 
 // An agent may have accepted a closed hatch because rain made it free. If the rain is then cut
 // short, the hatch goes back to them, and doesn't become a charge that they never agreed to.
-fn Sheet.replace(edit self, changed: Stoppage, now: Minute) {
+fn Sheet.replace(edit self, changed: Stoppage) {
   require changed.status != :accepted
-  claim is_replaced(old self, self, changed, now)
-  claim agrees_nothing_new((old self).spans(now), @spans(now))
-  claim agrees_no_more(old self, self, now)
-  claim uncovers_no_acceptance(old self, self, now)
+  claim is_replaced(old self, self, changed)
+  claim agrees_nothing_new((old self).spans(last_minute), @spans(last_minute))
+  claim agrees_no_more(old self, self)
+  claim uncovers_no_acceptance(old self, self)
 
-  before = @spans(now)
+  before = @spans(last_minute)
   @stoppages[changed.number - 1] = changed
-  edited = @spans(now)
-  prove edited == before.with_item_at(changed.number - 1, changed.span(now))
+  edited = @spans(last_minute)
+  prove edited == before.with_item_at(changed.number - 1, changed.span(last_minute))
   uncovered = stake.uncovered(before, edited)
-  @cancel_acceptances(it => uncovered.has(it.span(now)))
+  @cancel_acceptances(it => uncovered.has(it.span(last_minute)))
 
-  spec after = @spans(now)
+  spec after = @spans(last_minute)
   proof stake.same_cover_adds_no_stake(edited, after)
   proof stake.no_new_risk_is_no_new_charge(before, after)
   proof charge.costs_no_more(before, after, @ship.rate)
@@ -202,7 +221,7 @@ pub fn Sheet.set_ship(edit self, ship: Ship) {
       }
   }
 
-  claim every now: Minute { agrees_no_more(old self, self, now) }
+  claim agrees_no_more(old self, self)
 
   if ship.terms() != @ship.terms() { @cancel_acceptances(_ => true) }
   @ship = ship

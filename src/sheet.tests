@@ -43,24 +43,24 @@ test "shorter rain sends back only the ship's stoppage that it uncovers" {
     facts(:weather, 0, 60), facts(:closed_hatch, 10, 30), facts(:closed_hatch, 40, 70),
     facts(:broken_belt, 50, 55),
   ])
-  sheet.correct(1, facts(:weather, 0, 30), now)
+  sheet.correct(1, facts(:weather, 0, 30))
   expect sheet.statuses() == [:waiting, :accepted, :waiting, :accepted]
 }
 
 test "moving a belt out of a tie sends the ship's stoppage back" {
   var sheet = accepted([facts(:broken_belt, 10, 60), facts(:closed_hatch, 10, 30)])
-  sheet.correct(1, facts(:broken_belt, 11, 60), now)
+  sheet.correct(1, facts(:broken_belt, 11, 60))
   expect sheet.statuses() == [:waiting, :waiting]
 }
 
 test "withdrawing rain that was recorded twice sends nothing back" {
   var sheet =
     accepted([facts(:weather, 0, 60), facts(:weather, 0, 60), facts(:closed_hatch, 10, 70)])
-  sheet.withdraw(2, now)
+  sheet.withdraw(2)
   expect sheet.statuses() == [:accepted, :withdrawn, :accepted]
-  expect sheet.correct(2, facts(:weather, 0, 5), now) fails e and e.message.contains("withdrawn")
+  expect sheet.correct(2, facts(:weather, 0, 5)) fails e and e.message.contains("withdrawn")
   expect sheet.answer(2, :accepted) fails e and e.message.contains("withdrawn")
-  expect sheet.withdraw(each(0, 4, Int.min_value()), now) fails e and e.kind is :not_found
+  expect sheet.withdraw(each(0, 4, Int.min_value())) fails e and e.kind is :not_found
 }
 
 test "a stoppage that loses its cover goes back, even under another that's agreed" {
@@ -68,8 +68,8 @@ test "a stoppage that loses its cover goes back, even under another that's agree
     facts(:no_ship_crew, 0, 60), facts(:broken_belt, 5, 50), facts(:closed_hatch, 10, 60),
   ])
   expect sheet.up_to(3) == 10
-  sheet.withdraw(2, now)
-  sheet.withdraw(1, now)
+  sheet.withdraw(2)
+  sheet.withdraw(1)
   expect (sheet.statuses()[2], sheet.agreed(), sheet.up_to(3)) == (:waiting, 0, 50)
 }
 
@@ -78,7 +78,7 @@ test "a stoppage that keeps other cover stays accepted, beside one that goes bac
     facts(:no_ship_crew, 0, 60), facts(:broken_belt, 5, 50), facts(:closed_hatch, 10, 50),
     facts(:weather, 20, 30),
   ])
-  sheet.withdraw(4, now)
+  sheet.withdraw(4)
   expect sheet.statuses() == [:waiting, :accepted, :accepted, :withdrawn] and sheet.agreed() == 0
 }
 
@@ -107,8 +107,8 @@ fn Sheet.apply(edit self, step: Step) {
   count = max(@stoppages.size, 1)
   match step {
     :record(drawn) => _ = @record(drawn.facts())
-    :correct(pick, drawn) => @correct(Int(pick) % count + 1, drawn.facts(), now)
-    :withdraw(pick) => @withdraw(Int(pick) % count + 1, now)
+    :correct(pick, drawn) => @correct(Int(pick) % count + 1, drawn.facts())
+    :withdraw(pick) => @withdraw(Int(pick) % count + 1)
     :dispute(pick) => @answer(Int(pick) % count + 1, :disputed("No"))
     :accept_all => for number in 1..=count {
       @answer(number, :accepted) catch _ {}

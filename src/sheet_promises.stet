@@ -6,14 +6,15 @@ pub proof fn idle_time_is_counted_once(sheet: Sheet, now: Minute) {
   spec shares = division.shares(sheet.spans(now))
   claim shares.ship + shares.terminal + shares.nobody
     == division.count_minutes(minute => any stoppage in sheet.stoppages {
-      stoppage.stops_work(minute, now)
+      stoppage.stops_work(minute, sheet.present(now))
     })
 }
 
 // Each minute goes just as it would if the withdrawn stoppages had never been recorded.
 pub proof fn withdrawn_stoppages_count_for_nothing(sheet: Sheet, now: Minute, minute: Minute) {
   spec spans = sheet.spans(now)
-  spec others = sheet.stoppages.filter(it => it.status != :withdrawn).map(it => it.span(now))
+  spec others =
+    sheet.stoppages.filter(it => it.status != :withdrawn).map(it => it.span(sheet.present(now)))
   claim division.payer(spans, minute) == division.payer(others, minute)
   claim charge.standing(spans, minute) == charge.standing(others, minute)
 
@@ -24,6 +25,17 @@ pub proof fn withdrawn_stoppages_count_for_nothing(sheet: Sheet, now: Minute, mi
 pub proof fn the_clock_agrees_nothing(sheet: Sheet, now: Minute, other_time: Minute) {
   claim charge.of(sheet.spans(other_time), sheet.ship.rate).agreed.amount
     == charge.of(sheet.spans(now), sheet.ship.rate).agreed.amount
+
+  agreed_by_no_clock(sheet, now, other_time)
+  agreed_by_no_clock(sheet, other_time, now)
+}
+
+proof fn agreed_by_no_clock(sheet: Sheet, now: Minute, other_time: Minute) {
+  claim charge.of(sheet.spans(other_time), sheet.ship.rate).agreed.amount
+    <= charge.of(sheet.spans(now), sheet.ship.rate).agreed.amount
+
+  stake.no_new_risk_is_no_new_charge(sheet.spans(now), sheet.spans(other_time))
+  charge.costs_no_more(sheet.spans(now), sheet.spans(other_time), sheet.ship.rate)
 }
 
 // Once nothing is open, the agreed charge is the price of all the ship's minutes, at any time.

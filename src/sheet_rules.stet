@@ -1,5 +1,5 @@
 // Comparisons of a sheet before and after a change, for `State.rules`.
-import ../share/minutes { Minute }
+import ../share/minutes { last_minute, Minute }
 import ./charge
 import ./sheet { Sheet }
 import ./ship { Ship }
@@ -59,15 +59,16 @@ pub fn has_no_future_times(before: Sheet, after: Sheet, minute: Minute) -> Bool 
   )
 }
 
-pub fn uncovers_no_acceptance(before: Sheet, after: Sheet, minute: Minute) -> Bool {
-  claim result == every own in after.spans(minute) {
-    own.answer != :accepted or not stake.grows(before.spans(minute), after.spans(minute), own)
+pub fn uncovers_no_acceptance(before: Sheet, after: Sheet) -> Bool {
+  claim result == every own in after.spans(last_minute) {
+    own.answer != :accepted or not stake.grows(before.spans(last_minute), after.spans(last_minute), own)
   }
 
-  stake.uncovered(before.spans(minute), after.spans(minute)).is_empty()
+  stake.uncovered(before.spans(last_minute), after.spans(last_minute)).is_empty()
 }
 
-pub fn agrees_no_more(before: Sheet, after: Sheet, minute: Minute) -> Bool {
-  charge.of(after.spans(minute), after.ship.rate).agreed.amount
-    <= charge.of(before.spans(minute), before.ship.rate).agreed.amount
+// Any minute would do, since the clock makes no difference to what's agreed.
+pub fn agrees_no_more(before: Sheet, after: Sheet) -> Bool {
+  charge.of(after.spans(last_minute), after.ship.rate).agreed.amount
+    <= charge.of(before.spans(last_minute), before.ship.rate).agreed.amount
 }

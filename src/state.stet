@@ -152,14 +152,12 @@ pub State is saved_state.Stored {
     kept_times_are_past = tx.keeps_rule("no time is in the future", times_are_past)
     proved require kept_times_are_past
 
-    only_agent_raises = not is_staff
-      or all_sheets(before, after, (was, now) => sheet_rules.agrees_no_more(was, now, minute))
+    only_agent_raises = not is_staff or all_sheets(before, after, sheet_rules.agrees_no_more)
     kept_only_agent_raises =
       tx.keeps_rule("the terminal can't raise the agreed charge", only_agent_raises)
     proved require kept_only_agent_raises
 
-    stays_covered =
-      all_sheets(before, after, (was, now) => sheet_rules.uncovers_no_acceptance(was, now, minute))
+    stays_covered = all_sheets(before, after, sheet_rules.uncovers_no_acceptance)
     kept_stays_covered = tx.keeps_rule("an accepted stoppage's stake never grows", stays_covered)
     proved require kept_stays_covered
   }

@@ -64,6 +64,6 @@ export query get(user: User, db: State, now: Now, id: Text) -> Statement {
     charge: charge.of(spans, sheet.ship.rate),
     shares: division.shares(spans),
     slices: slices.of(spans, clock),
-    axis: axis.around(standing.map(it => it.facts.period(minute)), clock),
+    axis: axis.around(standing.map(it => it.facts.period(sheet.present(minute))), clock),
   }
 }

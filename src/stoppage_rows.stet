@@ -49,16 +49,16 @@ pub fn of(id: Str, sheet: Sheet, clock: QuayClock, now: Minute) -> List<Stoppage
     if sheet.is_numbered() { rows_add_up(sheet.spans(now), result, party) }
   }
 
-  counted = minutes_by_number(sheet.spans(now))
+  (counted, present) = (minutes_by_number(sheet.spans(now)), sheet.present(now))
   sheet.stoppages.map(it => StoppageRow {
     number: it.number,
     shown: Shown(id, sheet, it),
     entry: Entry(it.facts, clock),
     status: it.status,
     is_running: it.is_running(),
-    period: it.facts.period(now),
+    period: it.facts.period(present),
     times: clock.range(it.facts.start, it.facts.end),
-    lasted: it.facts.period(now).length(),
+    lasted: it.facts.period(present).length(),
     counted: counted.get(it.number) else 0,
   })
 }

@@ -31,7 +31,7 @@ export mutation correct(
   facts = change.over(Entry(was, clock)).facts(clock, now, was)
   if facts != was {
     var sheet = copy saved
-    sheet.correct(number, facts, now)
+    sheet.correct(number, facts)
     description: Text = "changed #{number} from {describe(was, clock)} to {describe(facts, clock)}."
     history.save(edit db, tx, id, sheet, description + history.cancellations(saved, sheet))
   }
@@ -48,7 +48,7 @@ export mutation withdraw(user: User, edit db: State, edit tx: Tx, seen: Seen<Sho
   saved = access.sheet(db, user, id, :keep)
   withdrawn = decision.confirm(seen, saved)
   var sheet = copy saved
-  sheet.withdraw(withdrawn.number, current_minute(tx.now))
+  sheet.withdraw(withdrawn.number)
   history.save(
     edit db,
     tx,

@@ -27,13 +27,20 @@ export mutation start(user: User, edit db: State, edit tx: Tx, id: Text, cause: 
 
 export mutation end(user: User, edit db: State, edit tx: Tx, seen: Seen<Shown>) {
   (id, now) = (seen.value.id, current_minute(tx.now))
-  var sheet = access.sheet(db, user, id, :keep)
-  saved = decision.confirm(seen, sheet)
-  if not saved.is_running() { fail calls.invalid("{saved.title()} has already ended.") }
-  if now <= saved.facts.start {
+  saved = access.sheet(db, user, id, :keep)
+  ended = decision.confirm(seen, saved)
+  if not ended.is_running() { fail calls.invalid("{ended.title()} has already ended.") }
+  if now <= ended.facts.start {
     fail calls.invalid("It began less than a minute ago. If that was a slip, withdraw it.")
   }
 
-  sheet.correct(saved.number, Facts { ..saved.facts, end: now }, now)
-  history.save(edit db, tx, id, sheet, "ended {saved.title()}.")
+  var sheet = copy saved
+  sheet.correct(ended.number, Facts { ..ended.facts, end: now })
+  history.save(
+    edit db,
+    tx,
+    id,
+    sheet,
+    "ended {ended.title()}.{history.cancellations(saved, sheet)}",
+  )
 }
