@@ -3,7 +3,9 @@ import server/scenarios { wait }
 import ./main { play }
 import ./overview
 import ./people { invited }
-import ./quay { aurora, march, Quay }
+import ./quay { aurora, march, Quay, written }
+import ./stoppages
+import ./stopwatch
 
 with scenarios
 
@@ -83,5 +85,34 @@ test "a ship can't be moved onto a day that it already has a sheet for" {
     id = foreman.send(Server.ships.add(next))
     expect foreman.send(Server.ships.update(id, Edit.of(next, aurora(none)))) fails e
       and e.message == "That ship already has a sheet for that day."
+  })
+}
+
+test "a ship that stays overnight can't have the same minute on both days' sheets" {
+  play(() => {
+    quay = Quay()
+    Quay { foreman, agent_id, .. } = quay
+    quay.record(:closed_hatch, "10:00", "11:00")
+    quay.record(:weather, "16:00", "")
+    next_day = foreman.send(Server.ships.add(Details { ..aurora(agent_id), day: march(2) }))
+    next = Quay { ..quay, id: next_day }
+    next.record(:closed_hatch, "11:00", "12:00")
+
+    // Another ship may be held up at the same time.
+    iona = Details { ..aurora(agent_id), name: "Iona", day: march(3) }
+    other = Quay { ..quay, id: foreman.send(Server.ships.add(iona)) }
+    other.record(:closed_hatch, "10:00", "11:00")
+
+    replies = [
+      foreman.post_call(Server.stoppages.record(next.id, written(:closed_hatch, "10:00", "11:00"))),
+      foreman.post_call(next.correction(1, written(:closed_hatch, "10:59", "12:00"))),
+      foreman.post_call(Server.stopwatch.start(next.id, :closed_hatch)),
+      foreman.post_call(Server.ships.update(other.id, Edit.of(iona, Details {
+        ..iona,
+        name: "AURORA",
+      }))),
+    ]
+    expect replies.map(it => it.contains("another day's sheet")) == [true, true, true, true]
+    expect next.sheet().rows.map(it => it.times) == ["1 Mar 11:00–12:00"]
   })
 }
