@@ -96,22 +96,22 @@ test "a full sheet takes no more" {
   expect sheet.record(facts(:weather, 0, 1)) fails e and e.message.contains("full")
 }
 
-data DrawnFacts { cause: Cause, start: Few, length: Few? }
-type Step = record(DrawnFacts) | correct(u8, DrawnFacts) | withdraw(u8) | dispute(u8) | accept_all
+pub data DrawnFacts { cause: Cause, start: Few, length: Few? }
+pub type Step = record(DrawnFacts) | correct(u8, DrawnFacts) | withdraw(u8) | dispute(u8) | accept_all
 
 fn DrawnFacts.facts(self) -> Facts {
   facts(@cause, @start, @length.map(length => Minute(@start + length + 1)))
 }
 
-fn Sheet.apply(edit self, step: Step) {
-  count = max(@stoppages.size, 1)
+pub fn apply(edit sheet: Sheet, step: Step) {
+  count = max(sheet.stoppages.size, 1)
   match step {
-    :record(drawn) => _ = @record(drawn.facts())
-    :correct(pick, drawn) => @correct(Int(pick) % count + 1, drawn.facts())
-    :withdraw(pick) => @withdraw(Int(pick) % count + 1)
-    :dispute(pick) => @answer(Int(pick) % count + 1, :disputed("No"))
+    :record(drawn) => _ = sheet.record(drawn.facts())
+    :correct(pick, drawn) => sheet.correct(Int(pick) % count + 1, drawn.facts())
+    :withdraw(pick) => sheet.withdraw(Int(pick) % count + 1)
+    :dispute(pick) => sheet.answer(Int(pick) % count + 1, :disputed("No"))
     :accept_all => for number in 1..=count {
-      @answer(number, :accepted) catch _ {}
+      sheet.answer(number, :accepted) catch _ {}
     }
   }
 }
@@ -120,7 +120,7 @@ test "nothing but an acceptance raises the agreed charge" (steps: List<Step>) {
   var sheet = accepted([])
   for step in steps {
     before = copy sheet
-    sheet.apply(step) catch _ { expect sheet == before }
+    apply(edit sheet, step) catch _ { expect sheet == before }
     expect step is :accept_all or sheet.agreed_minutes() <= before.agreed_minutes()
     expect sheet_rules.edits_cancel_acceptance(before, sheet)
     still_accepted = sheet.stoppages.filter(it => it.status == :accepted)

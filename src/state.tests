@@ -2,6 +2,7 @@
 // would notice if a rule were weakened or removed.
 import ../share/causes { Cause }
 import ./quay { march }
+import ./sheet { apply, Step }
 import ./ship { Ship }
 import ./stoppage { Facts, Status, Stoppage }
 
@@ -39,19 +40,23 @@ fn put(edit db: State, id: Str, sheet: Sheet) {
 }
 
 // Returns the name of the rule that this edit breaks, or "". It's made at minute 1,000.
-fn broken_by_edit(user_id: Str, saved: Sheet = sample_sheet(), make_edit: fn(edit State)) -> Text {
+fn broken_in(before: State, user_id: Str, make_edit: fn(edit State)) -> Text {
   role: Role = match user_id {
     "fay" => :foreman
     "max" => :manager
     else => :agent
   }
 
-  var before = State {}
-  put(edit before, "1", saved)
   var after = copy before, tx = saved_state.fake_tx(user_id, Moment.epoch() + 1000m, role.rank())
   make_edit(edit after)
   saved_state.run_rules(before, after, edit tx)
   if tx.broken_rule is some(rule) { "{rule.text()}" } else { "" }
+}
+
+fn broken_by_edit(user_id: Str, saved: Sheet = sample_sheet(), make_edit: fn(edit State)) -> Text {
+  var before = State {}
+  put(edit before, "1", saved)
+  broken_in(before, user_id, make_edit)
 }
 
 fn broken_by(user_id: Str, saved: Sheet = sample_sheet(), change: fn(edit Sheet)) -> Text {
@@ -165,4 +170,48 @@ test "a sheet closes when it's settled, and then stays as it is" {
   expect broken_by("max", sheet, it => { it.is_closed = false }) == ""
   expect broken_by("fay", sheet, it => { it.is_closed = false }).contains("a closed sheet")
   expect broken_by("max", sheet, it => { it.ship.berth = "9" }).contains("a closed sheet")
+}
+
+fn blank_sheet(name: Str, day: Int) -> Sheet {
+  Sheet { ship: Ship { ..sample_sheet().ship, name, day: march(day) } }
+}
+
+fn is_idle(sheet: Sheet, minute: Int) -> Bool {
+  sheet.stoppages.any(
+    it => it.status != :withdrawn and it.facts.start <= minute < (it.facts.end else 30)
+  )
+}
+
+type Place = Int where 0 <= it <= 2
+type Change = step(Step) | rename(is_aurora: Bool)
+
+test "a change is refused just when it would put a ship's minute on two sheets" (
+  changes: List<(Place, Change)>,
+) {
+  var sheets = [blank_sheet("Aurora", 1), blank_sheet("Aurora", 2), blank_sheet("Iona", 30)]
+  var db = State {}
+  for at, sheet in sheets { put(edit db, "{at}", sheet) }
+  for (at, change) in changes {
+    var after = copy sheets
+    match change {
+      :step(step) => apply(edit after[at], step) catch _ { continue }
+      :rename(is_aurora) => after[at].set_ship(Ship {
+        ..sheets[at].ship,
+        name: if is_aurora { " AURORA" } else { "Iona" },
+      })
+    }
+
+    counts_twice = any minute in 0..30 {
+      any name in ["aurora", "iona"] {
+        after.count(it => it.ship.name.lower_ascii().contains(name) and is_idle(it, minute)) > 1
+      }
+    }
+
+    user_id = if change is :step(:dispute(_) | :accept_all) { "ann" } else { "fay" }
+    expect (broken_in(db, user_id, it => put(edit it, "{at}", after[at])) != "") == counts_twice
+    if not counts_twice {
+      put(edit db, "{at}", after[at])
+      sheets = after
+    }
+  }
 }
