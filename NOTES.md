@@ -16,7 +16,7 @@ Who may do what:
 - Only a manager gives out roles, or reopens a closed sheet.
 
 Who pays:
-- Each idle minute is counted once, however many stoppages cover it.
+- Each idle minute is counted once, however many stoppages cover it. No minute is on two of one ship's sheets.
 - A minute with any weather in it is free.
 - Any other idle minute belongs to the stoppage that began earliest, of those still running. If the ship's and the terminal's began together, it's the terminal's.
 - However the open stoppages stand or fall, the ship pays at least the agreed charge, and at most that plus what's shown as open.
@@ -37,6 +37,7 @@ What can change:
 - Times are whole minutes by the quay's clock, whose zone is set for each ship. A stoppage includes its first minute, and not the one that it ends at.
 - A time that the clocks skip is refused. One that they repeat is the first that fits, unless the second is already saved.
 - A stoppage has to start within two days of the loading day. A sheet holds at most 100, counting withdrawn ones.
+- A stoppage, an edit or a new name is refused if it would overlap a stoppage on another day's sheet for that ship. For this, a running stoppage has no end.
 - A running stoppage counts as unanswered up to the present minute, so "at most" grows with it. If the server's clock has been set back, it still counts up to the latest end on its sheet.
 - The stopwatch won't start a cause that's already running, or end a stoppage in the minute that it began.
 - The timeline shows the sheet as recorded, with unanswered and disputed stoppages standing.

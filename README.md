@@ -19,7 +19,7 @@ Anyone else can join with a code that's mailed to them, and is an agent with no 
 - "Counted" and "Minute by minute" give each idle minute to one stoppage, and add up to each party's share. The wording of the reasons is only tested.
 - "Up to … for the ship" prices the minutes that a stoppage would make the ship's by itself. Accepting it adds no more than that to the agreed charge. No change adds to those minutes while it stays accepted.
 
-**Every mutation,** including any that's added later, keeps the rules in src/state.stet. None skips its proof. They're also checked on every save, and tests break each on purpose.
+**Every mutation,** including any that's added later, keeps these rules from src/state.stet. None skips its proof. They're also checked on every save, and tests break each on purpose.
 - Editing a stoppage cancels its acceptance, and changing any of the ship's details but its berth cancels them all.
 - Only the ship's agent accepts or disputes, and only staff change anything else on a sheet. The terminal can't raise the agreed charge.
 - A sheet closes only when nothing is open. After that, a manager can reopen it, and nothing else can change it.
@@ -33,7 +33,7 @@ Anyone else can join with a code that's mailed to them, and is an agent with no 
 - The lists have just the ships that the person may see. Adding, changing or removing someone else's sheet changes no sheet or history that an agent asks for, nor the refusal. That nothing leaks from another's history, through a list's order or through a write is only tested.
 - The two mutations that give a role refuse anyone but a manager, except that a foreman may invite an agent.
 
-**Checked at run time,** by the rows' types and an index: a stoppage ends after it starts, a dispute has a reason, and a ship has one sheet for a day.
+**Checked on every save,** by the rows' types, an index and the rules that have a message: a stoppage ends after it starts, a dispute has a reason, a ship has one sheet for a day, and no change puts a minute on two of a ship's sheets. That these rules are written right is only tested.
 
 **Only tested:** which causes are the ship's, reading and writing times by the quay's clock, that a form or the stopwatch saves what was entered, that a whole valid request is accepted, an edit from an out-of-date form, calls that cross, lost replies and crashes, that no request panics, and all that the page shows.
 

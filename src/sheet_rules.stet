@@ -1,5 +1,5 @@
 // Comparisons of a sheet before and after a change, for `State.rules`.
-import ../share/minutes { last_minute, Minute }
+import ../share/minutes { last_minute, Minute, Period }
 import ./charge
 import ./sheet { Sheet }
 import ./ship { Ship }
@@ -71,4 +71,13 @@ pub fn uncovers_no_acceptance(before: Sheet, after: Sheet) -> Bool {
 pub fn agrees_no_more(before: Sheet, after: Sheet) -> Bool {
   charge.of(after.spans(last_minute), after.ship.rate).agreed.amount
     <= charge.of(before.spans(last_minute), before.ship.rate).agreed.amount
+}
+
+// The times of the stoppages that are new to this ship, or have grown or moved.
+pub fn added_periods(before: Sheet, after: Sheet) -> List<Period> {
+  is_same_ship = before.ship.name_key() == after.ship.name_key()
+  earlier = before.spans(last_minute)
+  after.spans(last_minute)
+    .filter(span => not (is_same_ship and earlier.any(it => it.start <= span.start and span.end <= it.end)))
+    .map(span => Period { from: span.start, to: span.end })
 }

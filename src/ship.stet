@@ -1,5 +1,6 @@
 // A ship on one day's call at the terminal, and the terms that its idle time is charged on.
 import time
+import unicode
 
 pub type ShipName = Text
   where not it.is_blank() and it.char_count() <= 80, "Enter a name of up to 80 characters."
@@ -20,6 +21,9 @@ pub data Ship {
   rate: HourlyRate,
   currency: Currency,
 }
+
+// Sheets with the same key are one ship's.
+pub fn Ship.name_key(self) -> Text { unicode.name_key(@name) }
 
 // Which call an acceptance is for, who gave it, by what clock and at what price.
 pub fn Ship.terms(self) -> (Text, time.Date, Text?, Text, HourlyRate, Currency) {

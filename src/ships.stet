@@ -2,7 +2,6 @@
 import calls { Edit }
 import time
 import tzdata
-import unicode
 import server/backend { Staff, Tx, User }
 import ./access
 import ./account
@@ -112,10 +111,8 @@ fn check_agent(tx: Tx, agent_id: Text?) {
   fail calls.invalid("That person isn't one of the agents now. Choose another.", field: "agent_id")
 }
 
-// With two sheets for one call, the same minute could be charged on both.
 fn check_not_listed(db: State, id: Str, wanted: Ship) {
-  (other_id, _) =
-    db.sheets.find(it => it.call, (wanted.day, unicode.name_key(wanted.name))) else return
+  (other_id, _) = db.sheets.find(it => it.call, (wanted.name_key(), wanted.day)) else return
   if other_id != id {
     fail calls.invalid("That ship already has a sheet for that day.", field: "name")
   }

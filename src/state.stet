@@ -1,12 +1,11 @@
 // What the server saves, and the rules that it follows. Rows are held in memory, and each change is
 // synced to a log on disk before the reply is sent.
 import time
-import unicode
 import server/members
 import server/private_rows { Private }
 import server/saved_state
 import server/store
-import ../share/minutes { Minute }
+import ../share/minutes { last_minute, Minute }
 import ./quay_clock { current_minute }
 import ./roles { Role }
 import ./sheet { Sheet }
@@ -23,7 +22,7 @@ pub data Event { minute: Minute, user_id: Text, description: Text }
 pub data SheetIndexes {
   closed: store.Index<Int>,
   agent: store.Index<(Text, Int)>,
-  call: store.Index<(time.Date, Text)>,
+  call: store.Index<(Text, time.Date)>,
 }
 
 pub SheetIndexes is store.Indexes<Text, Private<Sheet>> {
@@ -31,7 +30,7 @@ pub SheetIndexes is store.Indexes<Text, Private<Sheet>> {
     saved = stored.read_for_index(@call)
     @closed.add(Int(saved.is_closed))
     @agent.add((stored.owner, Int(saved.is_closed)))
-    @call.add_unique((saved.ship.day, unicode.name_key(saved.ship.name)))
+    @call.add_unique((saved.ship.name_key(), saved.ship.day))
   }
 }
 
@@ -160,6 +159,13 @@ pub State is saved_state.Stored {
     stays_covered = all_sheets(before, after, sheet_rules.uncovers_no_acceptance)
     kept_stays_covered = tx.keeps_rule("an accepted stoppage's stake never grows", stays_covered)
     proved require kept_stays_covered
+
+    // An honest request can break this one, so it has a message and no proof.
+    tx.guard_rule(
+      "a ship's minute is on only one of its sheets",
+      all_sheets(before, after, (was, now) => keeps_clear_of_other_days(after, was, now)),
+      message: "That overlaps a stoppage, perhaps still running, on another day's sheet for this ship. Keep them on one sheet, so that each minute is counted once.",
+    )
   }
 
   // A release also tests this on the rows that it starts with, which all count as new. An answer
@@ -178,6 +184,18 @@ fn all_sheets(before: State, after: State, test: fn(Sheet, Sheet) -> Bool) -> Bo
     now = unwrap(new_row else return true)
     was = if old_row is some(stored) { unwrap(stored) } else { Sheet { ship: now.ship } }
     test(was, now)
+  })
+}
+
+// Each sheet divides its minutes by itself, and a ship that stays overnight has two.
+fn keeps_clear_of_other_days(db: State, was: Sheet, now: Sheet) -> Bool {
+  added = sheet_rules.added_periods(was, now)
+  if added.is_empty() { return true }
+
+  db.sheets.all_by(it => it.call).under(now.ship.name_key()).values().all(stored => {
+    other = unwrap(stored)
+    other.ship.day == now.ship.day
+      or not other.spans(last_minute).any(span => added.any(period => span.overlaps(period)))
   })
 }
 

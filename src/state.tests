@@ -215,3 +215,13 @@ test "a change is refused just when it would put a ship's minute on two sheets" 
     }
   }
 }
+
+test "sheets that were saved with an overlap can still be answered and mended" {
+  var db = State {}, next = sample_sheet()
+  next.ship.day = march(2)
+  put(edit db, "1", sample_sheet())
+  put(edit db, "2", next)
+  user_id = each("ann", "fay")
+  if user_id == "ann" { next.answer(3, :accepted) } else { next.withdraw(each(1, 3)) }
+  expect broken_in(db, user_id, it => put(edit it, "2", next)) == ""
+}
