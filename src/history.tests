@@ -9,6 +9,7 @@ import ./ships { Details }
 import ./stopwatch
 import ./stoppages
 import ./closing
+import ./answers
 
 with scenarios
 
@@ -85,5 +86,26 @@ test "an agent who is named later reads who made each kind of change" {
         "fay changed the agent from ann to bo, and the hourly rate from 600.00 USD to 700.00 USD."
           + " That canceled the acceptance of #1 No ship's crew.",
       ]
+  })
+}
+
+test "an agent can't fill a sheet's history, and can still settle the sheet after trying" {
+  set_time_limit(3m)
+  play(() => {
+    quay = Quay()
+    Quay { foreman, agent, id, .. } = quay
+    quay.record(:closed_hatch, "10:00", "11:00")
+    quay.record(:weather, "10:30", "11:00")
+    quay.accept(1)
+    (remark, again) = (Server.history.remark(id, "Hello"), Server.answers.accept(quay.seen(1)))
+    for _ in 0..499 { agent.send(remark) }
+    for call in [remark, again, Server.answers.dispute(quay.seen(1), "No")] {
+      expect agent.send(call) fails e and e.message.contains("500 lines")
+    }
+
+    foreman.send(remark)
+    quay.dispute(2)
+    quay.accept(2)
+    foreman.send(Server.closing.close(Seen.of(quay.sheet().version)))
   })
 }
