@@ -225,3 +225,35 @@ test "sheets that were saved with an overlap can still be answered and mended" {
   if user_id == "ann" { next.answer(3, :accepted) } else { next.withdraw(each(1, 3)) }
   expect broken_in(db, user_id, it => put(edit it, "2", next)) == ""
 }
+
+// A sheet in whose history Ann has this many lines.
+fn with_lines(count: Int) -> State {
+  var db = State {}
+  put(edit db, "1", sample_sheet())
+  for number in 1..=count {
+    db.events.put(("1", number), Private("1", Event { minute: 0, user_id: "ann", description: "" }))
+  }
+
+  db
+}
+
+// An answer of none stands for a remark.
+test "past 500 lines, whatever an agent adds brings the sheet nearer to settled" (
+  answers: List<(Place, Status?)>,
+) {
+  var db = with_lines(500), sheet = sample_sheet(), added = 0
+  for (at, answer) in answers {
+    var next = copy sheet
+    if answer is some(status) and status.is_answer() { next.answer(at + 1, status) }
+    (was, now) = (sheet.stoppages[at].status, next.stoppages[at].status)
+    is_needed = was != now and (was == :waiting or now == :accepted)
+    expect (broken_in(db, "ann", it => put(edit it, "1", next)) == "") == is_needed
+    if is_needed {
+      put(edit db, "1", next)
+      sheet = next
+      added += 1
+    }
+  }
+
+  expect added <= 2  // The one stoppage that's open can be disputed, and then accepted.
+}
