@@ -47,3 +47,4 @@ What can change:
 - An agent can change an answer until the sheet is closed.
 - A ship may have no agent yet. One who is named later sees its whole history.
 - Both sides can add a remark, even to a closed sheet.
+- Once an agent has 500 lines in a sheet's history, they can only answer a stoppage that awaits an answer, or accept a disputed one. Staff have no such limit.

@@ -33,7 +33,7 @@ Anyone else can join with a code that's mailed to them, and is an agent with no 
 - The lists have just the ships that the person may see. Adding, changing or removing someone else's sheet changes no sheet or history that an agent asks for, nor the refusal. That nothing leaks from another's history, through a list's order or through a write is only tested.
 - The two mutations that give a role refuse anyone but a manager, except that a foreman may invite an agent.
 
-**Checked on every save,** by the rows' types, an index and the rules that have a message: a stoppage ends after it starts, a dispute has a reason, a ship has one sheet for a day, and no change puts a minute on two of a ship's sheets. That these rules are written right is only tested.
+**Checked on every save,** by the rows' types, an index and the rules that have a message: a stoppage ends after it starts, a dispute has a reason, a ship has one sheet for a day, no change puts a minute on two of a ship's sheets, and an agent can't fill a sheet's history. That these rules are written right is only tested.
 
 **Only tested:** which causes are the ship's, reading and writing times by the quay's clock, that a form or the stopwatch saves what was entered, that a whole valid request is accepted, an edit from an out-of-date form, calls that cross, lost replies and crashes, that no request panics, and all that the page shows.
 

@@ -18,6 +18,9 @@ pub type UserName = Text
 // `description` follows the user's name, as in "opened the sheet."
 pub data Event { minute: Minute, user_id: Text, description: Text }
 
+// Disputing and then accepting every stoppage on a full sheet takes 200.
+const max_lines_by_agent = 500
+
 // In `closed`, and beside the agent's id, 1 stands for a closed sheet and 0 for an open one.
 pub data SheetIndexes {
   closed: store.Index<Int>,
@@ -160,11 +163,21 @@ pub State is saved_state.Stored {
     kept_stays_covered = tx.keeps_rule("an accepted stoppage's stake never grows", stays_covered)
     proved require kept_stays_covered
 
-    // An honest request can break this one, so it has a message and no proof.
+    // An honest request can break these two, so they have a message and no proof.
     tx.guard_rule(
       "a ship's minute is on only one of its sheets",
       all_sheets(before, after, (was, now) => keeps_clear_of_other_days(after, was, now)),
       message: "That overlaps a stoppage, perhaps still running, on another day's sheet for this ship. Keep them on one sheet, so that each minute is counted once.",
+    )
+
+    tx.guard_rule(
+      "an agent can't fill a sheet's history",
+      is_staff
+        or events.all_changes(
+          before.events,
+          ((id, _), _, _) => has_room(before, after, id, tx.user_id),
+        ),
+      message: "You've added 500 lines to this sheet's history. You can still answer a stoppage that awaits it, or accept a disputed one.",
     )
   }
 
@@ -196,6 +209,22 @@ fn keeps_clear_of_other_days(db: State, was: Sheet, now: Sheet) -> Bool {
     other = unwrap(stored)
     other.ship.day == now.ship.day
       or not other.spans(last_minute).any(span => added.any(period => span.overlaps(period)))
+  })
+}
+
+// The history is never pruned, and is all sent with its sheet. Past the limit, an agent can only
+// bring the sheet nearer to settled, which takes at most two lines for each stoppage.
+fn has_room(before: State, after: State, id: Str, agent_id: Str) -> Bool {
+  lines = before.events.all().under(id).values().count(it => unwrap(it).user_id == agent_id)
+  lines < max_lines_by_agent or answers_left(after, id) < answers_left(before, id)
+}
+
+fn answers_left(db: State, id: Str) -> Int {
+  stored = db.sheets.get(id) else return 0
+  unwrap(stored).stoppages.sum(it => match it.status {
+    :waiting => 2
+    :disputed(_) => 1
+    :accepted | :withdrawn => 0
   })
 }
 
