@@ -1,5 +1,6 @@
 import test_tabs { css }
 import server/scenarios { wait }
+import ./history
 import ./main { play }
 import ./overview
 import ./people { invited }
@@ -114,5 +115,17 @@ test "a ship that stays overnight can't have the same minute on both days' sheet
     ]
     expect replies.map(it => it.contains("another day's sheet")) == [true, true, true, true]
     expect next.sheet().rows.map(it => it.times) == ["1 Mar 11:00–12:00"]
+  })
+}
+
+test "the history shows a change of agent, even to one with the same name" {
+  play(() => {
+    Quay { foreman, agent_id, id, .. } = Quay()
+    foreman.send(Server.people.invite("ann", "fay-at-home@example.com", :agent))
+    namesake = foreman.send(Server.people.list()).first_where(it => it.is_invited)?.id
+    handover = Edit.of(aurora(agent_id), Details { ..aurora(copy namesake), berth: "Berth 3" })
+    _ = foreman.send(Server.ships.update(id, handover))
+    expect foreman.send(Server.history.lines(id))[0].description
+      == "changed the berth from “Berth 2” to “Berth 3”, and the agent from ann to ann (a different account)."
   })
 }
