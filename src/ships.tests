@@ -129,3 +129,48 @@ test "the history shows a change of agent, even to one with the same name" {
       == "changed the berth from “Berth 2” to “Berth 3”, and the agent from ann to ann (a different account)."
   })
 }
+
+// Each detail has few values, so that two drawn ships share some.
+data DrawnShip {
+  name: Bool,
+  berth: Bool,
+  day: Bool,
+  zone: Bool,
+  agent: Bool?,
+  rate: Bool,
+  currency: Bool,
+}
+
+fn DrawnShip.ship(self) -> Ship {
+  Ship {
+    name: "MS {@name}",
+    berth: "{@berth}",
+    day: march(1 + Int(@day)),
+    zone: if @zone { "UTC" } else { "Asia/Tokyo" },
+    agent_id: @agent.map(id => Text("{id}")),
+    rate: if @rate { 600 } else { 700 },
+    currency: if @currency { :usd } else { :cad },
+  }
+}
+
+test "the history names just the details that changed, whatever the agents are called" (
+  was: DrawnShip,
+  now: DrawnShip,
+) {
+  if was == now { return }  // That saves nothing, and has no line.
+  var db = State {}
+  name = each("ann", "nobody")
+  for id in ["true", "false"] { db.names.put(id, name) }
+  line = describe_change(db, was.ship(), now.ship())
+  expect ["name", "berth", "loading day", "time zone", "agent", "hourly rate"].map(
+    it => line.contains("the {it}")
+  )
+    == [
+      was.name != now.name,
+      was.berth != now.berth,
+      was.day != now.day,
+      was.zone != now.zone,
+      was.agent != now.agent,
+      was.rate != now.rate or was.currency != now.currency,
+    ]
+}
