@@ -82,11 +82,15 @@ fn describe_change(db: State, was: Ship, now: Ship) -> Text {
   var changes = List<Text>()
   for i, (label, old_value) in before {
     new_value = after[i].1
-    if new_value != old_value { changes.push("the {label} from {old_value} to {new_value}") }
+    if new_value != old_value {
+      changes.push("the {label} from {old_value} to {new_value}")
+    } else if label == "agent" and now.agent_id != was.agent_id {
+      // Anyone can join under any name.
+      changes.push("the agent from {old_value} to {new_value} (a different account)")
+    }
   }
 
-  // The words can only be alike if two agents have the same name.
-  if changes.is_empty() { "changed the agent." } else { "changed {changes.join(", and ")}." }
+  "changed {changes.join(", and ")}."
 }
 
 fn in_words(db: State, saved: Ship) -> List<(Text, Text)> {
