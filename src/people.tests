@@ -1,10 +1,13 @@
+import calls { Edit }
 import test_tabs { open_tab }
 import server/scenarios { TestClient, anonymous, checkpoint }
 import ./account { mailed_code, signed_in }
 import ./main { play }
 import ./people
+import ./quay { aurora }
 import ./reset
 import ./roles { Role }
+import ./ships
 
 // Returns someone whom the admin has invited, and their account's id.
 pub fn invited(name: Str, role: Role = :agent) -> (TestClient, Text) {
@@ -56,5 +59,20 @@ test "a manager can disable another, even the first, but not themselves" with sc
     ann.send(Server.people.set_disabled(id_of(ann, "admin"), true))
     expect first.send(Server.people.list()) fails e and e.kind is :signed_out
     expect ann.send(Server.people.set_disabled(ann_id, true)) fails e and e.kind is :forbidden
+  })
+}
+
+test "an invitation can't be deleted while it's for a ship's agent" with scenarios {
+  play(() => {
+    admin = signed_in("admin")
+    admin.send(Server.people.invite("ann", "ann@example.com", :agent))
+    ann_id = id_of(admin, "ann")
+    id = admin.send(Server.ships.add(aurora(ann_id)))
+    expect admin.send(Server.people.withdraw(ann_id)) fails e
+      and e.message.contains("a ship's agent")
+
+    _ = admin.send(Server.ships.update(id, Edit.of(aurora(ann_id), aurora(none))))
+    admin.send(Server.people.withdraw(ann_id))
+    expect admin.send(Server.people.list()).size == 1
   })
 }
