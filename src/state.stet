@@ -50,6 +50,11 @@ pub type State {
 
 pub State is store.Tables
 
+pub fn State.has_ships(self, agent_id: Str) -> Bool {
+  @sheets.count_by(it => it.agent, (agent_id, 0)) > 0
+    or @sheets.count_by(it => it.agent, (agent_id, 1)) > 0
+}
+
 // What's saved under a key, for claims to compare with what the code reads and shows.
 pub spec fn State.saved_sheet(self, id: Str) -> Sheet? { unwrap(try @sheets.row(id)) }
 
@@ -84,6 +89,13 @@ pub State is saved_state.Stored {
     kept_own_name =
       tx.keeps_rule("only staff can set someone else's name", only_own_name or is_staff)
     proved require kept_own_name
+
+    agents_stay = names.all_changes(
+      before.names,
+      (member_id, _, name) => name is not none or not after.has_ships(member_id),
+    )
+    kept_agents_stay = tx.keeps_rule("a ship's agent is never removed", agents_stay)
+    proved require kept_agents_stay
 
     none_removed = sheets.all_changes(before.sheets, (_, _, stored) => stored is not none)
       and all_sheets(before, after, (was, now) => now.stoppages.size >= was.stoppages.size)

@@ -70,6 +70,14 @@ test "only staff can set someone else's name" {
   expect broken_by_edit("bo", db => db.names.put("ann", "Ann")).contains("someone else's name")
 }
 
+test "a ship's agent is never removed, even once the sheet is closed" {
+  var db = State {}
+  put(edit db, "1", Sheet { ..sample_sheet(), is_closed: each(false, true) })
+  for id in ["ann", "bo"] { db.names.put(id, "A name") }
+  expect broken_in(db, "max", it => it.names.remove("bo")) == ""
+  expect broken_in(db, "max", it => it.names.remove("ann")).contains("agent is never removed")
+}
+
 test "only staff keep the sheets" {
   rule = "only staff"
   expect broken_by_edit("fay", db => put(edit db, "2", Sheet {
