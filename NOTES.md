@@ -45,6 +45,6 @@ What can change:
 - "Up to … for the ship" is what a stoppage would cost if the ship had no others, and all the weather and terminal stoppages stood. Any part of a cent in it rounds up.
 - A dispute needs a reason. Editing a disputed stoppage sends it back for a new answer, and saving one unchanged does nothing.
 - An agent can change an answer until the sheet is closed.
-- A ship may have no agent yet. One who is named later sees its whole history.
+- A ship may have no agent yet. One who is named later sees its whole history. An invitation can't be deleted while it's for a ship's agent.
 - Both sides can add a remark, even to a closed sheet.
 - Once an agent has 500 lines in a sheet's history, they can only answer a stoppage that awaits an answer, or accept a disputed one. Staff have no such limit.
