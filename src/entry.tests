@@ -33,6 +33,14 @@ test "saving a stoppage in the repeated hour doesn't move it" {
   expect in_london("2027-10-31", "01:10", "01:30", second) == second
 }
 
+test "moving a time by two minutes in the repeated hour doesn't move it by an hour" {
+  first = in_london("2027-10-31", "01:10", "01:30")
+  second = Facts { ..first, start: first.start + 60, end: first.start + 80 }
+  saved = each(first, second)
+  expect length(in_london("2027-10-31", "01:12", "01:30", saved)) == 18
+  expect in_london("2027-10-31", "01:12", "01:30", saved).start == saved.start + 2
+}
+
 test "seconds are dropped, so a stoppage within one minute is refused" {
   expect in_london("2027-06-01", "10:00:10", "10:00:50") fails e
     and e.message.contains("after the start")
