@@ -35,7 +35,7 @@ What can change:
 ## Other rules
 - The cause decides whose a stoppage is. A closed hatch, a backed-up hold, no ship's crew and "Other, on board" are the ship's. A broken belt, a forklift, screening and "Other, ashore" are the terminal's.
 - Times are whole minutes by the quay's clock, whose zone is set for each ship. A stoppage includes its first minute, and not the one that it ends at.
-- A time that the clocks skip is refused. One that they repeat is the first that fits, unless the second is already saved.
+- A time that the clocks skip is refused. One that they repeat is the first that fits, except that an edit stays on the same side of the change as the saved time.
 - A stoppage has to start within two days of the loading day. A sheet holds at most 100, counting withdrawn ones.
 - A stoppage, an edit or a new name is refused if it would overlap a stoppage on another day's sheet for that ship. For this, a running stoppage has no end.
 - A running stoppage counts as unanswered up to the present minute, so "at most" grows with it. If the server's clock has been set back, it still counts up to the latest end on its sheet.

@@ -43,7 +43,7 @@ pub fn Entry.facts(self, clock: QuayClock, now: Minute, saved: Facts? = none) ->
   }
 
   starts = readings(clock, LocalTime { date: @day, time: @start }, "start")
-  start = choose(starts.filter(it => it <= now), saved?.start)
+  start = choose(clock, starts.filter(it => it <= now), saved?.start)
     else fail calls.invalid(not_yet(clock, now), field: "start")
   end_time = @end else return Facts { cause: @cause, start, end: none, note: @note }
 
@@ -52,7 +52,7 @@ pub fn Entry.facts(self, clock: QuayClock, now: Minute, saved: Facts? = none) ->
     fail calls.invalid("The end has to be after the start.", field: "end")
   }
 
-  end = choose(ends.filter(it => start < it <= now), saved?.end)
+  end = choose(clock, ends.filter(it => start < it <= now), saved?.end)
     else fail calls.invalid(not_yet(clock, now), field: "end")
   Facts { cause: @cause, start, end, note: @note }
 }
@@ -66,11 +66,17 @@ fn readings(clock: QuayClock, written: LocalTime, field: Str) -> List<Minute> {
   found
 }
 
-// When the clocks go back, a time comes twice. It's the first, unless the second is what's saved.
-fn choose(candidates: [Minute], saved: Minute?) -> Minute? {
+// When the clocks go back, a time comes twice. An edit stays on the side of that change that the
+// saved time is on, and any other time is the first.
+fn choose(clock: QuayClock, candidates: [Minute], saved: Minute?) -> Minute? {
   claim if result is some(chosen) { candidates.has(chosen) }
 
-  if saved is some(minute) and candidates.has(minute) { minute } else { candidates.first() }
+  if saved is some(minute)
+      and candidates.first_where(it => clock.offset(it) == clock.offset(minute)) is some(found) {
+    return found
+  }
+
+  candidates.first()
 }
 
 fn not_yet(clock: QuayClock, now: Minute) -> Text {

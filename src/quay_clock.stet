@@ -27,6 +27,9 @@ pub fn QuayClock.new(ship: Ship) -> QuayClock {
 
 pub fn QuayClock.local(self, minute: Minute) -> LocalTime { @zone.to_local(moment_of(minute)) }
 
+// How many seconds the clock is ahead of UTC.
+pub fn QuayClock.offset(self, minute: Minute) -> Int { @zone.offset_at(moment_of(minute)).seconds }
+
 // The minutes at which the clock shows this, earliest first. A change of the clocks makes that none
 // or two.
 pub fn QuayClock.minutes_showing(self, shown: LocalTime) -> List<Minute> {
