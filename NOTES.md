@@ -23,6 +23,7 @@ Who pays:
 
 What can change:
 - Editing a stoppage cancels its acceptance.
+- A dispute stands until the agent changes their answer, or the stoppage is edited or withdrawn.
 - Changing any of a ship's details, apart from its berth, cancels every acceptance on its sheet.
 - Nobody but the ship's agent can make the agreed charge go up.
 - While a stoppage stays accepted, it never costs the ship more than the "Up to" amount that the agent was shown.

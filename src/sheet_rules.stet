@@ -41,6 +41,12 @@ pub fn edits_cancel_acceptance(before: Sheet, after: Sheet) -> Bool {
   all_stoppages(before, after, (was, now) => now.status != :accepted or was?.facts == now.facts)
 }
 
+pub fn keeps_disputes(before: Sheet, after: Sheet) -> Bool {
+  all_stoppages(before, after, (was, now) => {
+    was?.status is not some(:disputed(_)) or was == now or was?.facts != now.facts or now.status == :withdrawn
+  })
+}
+
 pub fn keeps_withdrawals(before: Sheet, after: Sheet) -> Bool {
   all_stoppages(before, after, (was, now) => was?.status != :withdrawn or was == now)
 }

@@ -135,6 +135,20 @@ pub State is saved_state.Stored {
     kept_agent_answers = tx.keeps_rule("only the ship's agent accepts or disputes", agent_answers)
     proved require kept_agent_answers
 
+    // Every change to a sheet adds to its history, so this covers the sheet too.
+    own_ships_only = is_staff
+      or events.all_changes(
+        before.events,
+        ((id, _), _, _) => before.sheets.get(id)?.owner == tx.user_id,
+      )
+    kept_own_ships_only = tx.keeps_rule("an agent writes only to their own ships", own_ships_only)
+    proved require kept_own_ships_only
+
+    disputes_stand = not is_staff or all_sheets(before, after, sheet_rules.keeps_disputes)
+    kept_disputes_stand =
+      tx.keeps_rule("the terminal can't drop a dispute without an edit", disputes_stand)
+    proved require kept_disputes_stand
+
     edits_cancel = all_sheets(before, after, sheet_rules.edits_cancel_acceptance)
     kept_edits_cancel = tx.keeps_rule("editing a stoppage cancels its acceptance", edits_cancel)
     proved require kept_edits_cancel

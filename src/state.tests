@@ -102,6 +102,24 @@ test "only the ship's agent answers" {
     .contains("only the ship's agent")
 }
 
+test "another agent can't clear an answer, or add to the history" {
+  expect broken_by("bo", it => { it.stoppages[0].status = :waiting }).contains("their own ships")
+  expect broken_by("bo", _ => {}).contains("their own ships")
+  expect broken_by("ann", _ => {}) == ""
+}
+
+test "the terminal ends a dispute only by an edit or a withdrawal" {
+  var sheet = sample_sheet()
+  sheet.answer(3, :disputed("No"))
+  expect broken_by("fay", sheet, it => { it.stoppages[2].status = :withdrawn }) == ""
+  expect broken_by("fay", sheet, it => {
+    it.stoppages[2] = stoppage(3, :broken_belt, 190, :waiting)
+  }) == ""
+
+  expect broken_by("fay", sheet, it => { it.stoppages[2].status = :waiting })
+    .contains("drop a dispute")
+}
+
 test "an edit or new terms cancel an acceptance" {
   expect broken_by("fay", it => { it.stoppages[2].facts.note = "Belt 2" }) == ""
   expect broken_by("fay", it => { it.stoppages[0].facts.note = "Aft" })
