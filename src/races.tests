@@ -8,7 +8,7 @@ import ./answers
 import ./closing
 import ./main { play }
 import ./people { invited }
-import ./quay { aurora, Quay, written }
+import ./quay { aurora, march, Quay, written }
 import ./ships { Details }
 import ./stoppages
 import ./stopwatch
@@ -18,8 +18,14 @@ with scenarios
 // In milliseconds. With the longest, it's certain who wins.
 const head_starts = [-1000, -8, -5, -3, -2, -1, 0, 1, 2, 3, 5, 8, 1000]
 
+const overtaken: [Str] = ["changed_elsewhere", "has been closed", "isn't on your list"]
+
 // Returns whether each call was saved. One that wasn't has been refused, and hasn't hit a bug.
-fn race(first: concurrent fn() -> Reply, second: concurrent fn() -> Reply) -> (Bool, Bool) {
+fn race(
+  first: concurrent fn() -> Reply,
+  second: concurrent fn() -> Reply,
+  refusals: [Str] = overtaken,
+) -> (Bool, Bool) {
   lead = head_starts[each(0..head_starts.size)]
   (a, b) = simulate(
     only: [],
@@ -35,13 +41,9 @@ fn race(first: concurrent fn() -> Reply, second: concurrent fn() -> Reply) -> (B
     ),
   )
 
-  expect [a, b].all(it => it.status() == 200 or is_overtaken(it))
+  expect [a, b].all(it => it.status() == 200 or refusals.any(words => it.contains(words)))
   expect (lead < 1000 or a.status() == 200) and (lead > -1000 or b.status() == 200)
   (a.status() == 200, b.status() == 200)
-}
-
-fn is_overtaken(reply: Reply) -> Bool {
-  ["changed_elsewhere", "has been closed", "isn't on your list"].any(it => reply.contains(it))
 }
 
 fn with_a_closed_hatch() -> Quay {
@@ -72,6 +74,20 @@ test "of a close and a new stoppage that cross, exactly one is saved" {
       race(() => manager.post_call(close), () => quay.foreman.post_call(start))
     expect is_closed != is_started and quay.sheet().is_closed == is_closed
     expect quay.sheet().rows.size == Int(is_started)
+  })
+}
+
+test "of two stopwatches that start at once on one ship's two sheets, exactly one is saved" {
+  play(() => {
+    (quay, manager) = (Quay(), signed_in("admin"))
+    next_id = manager.send(Server.ships.add(Details { ..aurora(quay.agent_id), day: march(2) }))
+    (on_first, on_next) = race(
+      () => quay.foreman.post_call(Server.stopwatch.start(quay.id, :closed_hatch)),
+      () => manager.post_call(Server.stopwatch.start(next_id, :closed_hatch)),
+      refusals: ["another day's sheet"],
+    )
+    expect on_first != on_next and quay.sheet().rows.size == Int(on_first)
+    expect Quay { ..quay, id: next_id }.sheet().rows.size == Int(on_next)
   })
 }
 
