@@ -28,9 +28,9 @@ Anyone else can join with a code that's mailed to them, and is an agent with no 
 
 **Each action:**
 - The methods in src/sheet.stet record, answer, edit or withdraw just the stoppage that they're given. An edit or a withdrawal also cancels just the acceptances that lose their cover. They refuse only a full sheet, a missing or withdrawn stoppage, or an answer to a running one.
-- A call that accepts, disputes, withdraws, closes or reopens does that if it succeeds, and only if what the person saw is still what's saved.
+- A call that accepts, disputes, withdraws, closes or reopens does that if it succeeds, and only if what the person saw is still what's saved. For a stoppage, that includes the ship's name, day, zone, rate and currency.
 - src/access.stet gives a sheet or its history only to staff, or to the agent that it's filed under. It lets each do their own part, and no other. Apart from the store's rules and indexes, no other code can look inside those rows.
-- The lists have just the ships that the person may see. Adding, changing or removing someone else's sheet changes no sheet or history that an agent asks for, nor the refusal. That nothing leaks from another's history, through a list's order or through a write is only tested.
+- The lists have just the ships that the person may see. Adding, changing or removing someone else's sheet changes no sheet or history that an agent asks for, nor the refusal. That nothing leaks from another's history, through a list's order or through a write's reply is only tested.
 - The two mutations that give a role refuse anyone but a manager, except that a foreman may invite an agent.
 
 **Checked on every save,** by the rows' types, an index and the rules that have a message: a stoppage ends after it starts, a dispute has a reason, a ship has one sheet for a day, no change puts a minute on two of a ship's sheets, and an agent can't fill a sheet's history. That these rules are written right is only tested.
