@@ -16,7 +16,7 @@ The brief is silent on these, so the app takes the answer that follows each.
 Who may do what:
 - An agent sees only their own ships, and can't tell what's on anyone else's.
 - Foremen and managers see every ship. Only they add or change a ship, record, edit or withdraw a stoppage, and close a sheet.
-- Only a ship's own agent accepts or disputes its stoppages. Nobody at the terminal can, not even a manager.
+- Only a ship's own agent accepts or disputes its stoppages. No foreman's or manager's account can.
 - Only a manager gives out roles, or reopens a closed sheet.
 
 Who pays:

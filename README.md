@@ -23,7 +23,7 @@ Anyone else can join with a code that's mailed to them, and is an agent with no 
 - Editing a stoppage cancels its acceptance, and changing any of the ship's details but its berth cancels them all.
 - Only the ship's agent accepts or disputes, and only staff change anything else on a sheet. An agent writes to no other ship's sheet or history. The terminal can't raise the agreed charge, or end a dispute except by an edit or a withdrawal.
 - A sheet closes only when nothing is open. After that, a manager can reopen it, and nothing else can change it.
-- No time is saved that's in the future, no sheet, stoppage or ship's agent is removed, and a withdrawal is final. A sheet is filed under its own agent, and its stoppages stay numbered in order.
+- No time is saved that's in the future, no sheet or stoppage is removed, and a withdrawal is final. A ship's agent keeps a name, though that their account stays too is only tested. A sheet is filed under its own agent, and its stoppages stay numbered in order.
 - Each change to a sheet adds to its history, and none rewrites that. What the lines say is only tested, apart from the closing line.
 
 **Each action:**

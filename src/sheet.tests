@@ -97,7 +97,13 @@ test "a full sheet takes no more" {
 }
 
 pub data DrawnFacts { cause: Cause, start: Few, length: Few? }
-pub type Step = record(DrawnFacts) | correct(u8, DrawnFacts) | withdraw(u8) | dispute(u8) | accept_all
+
+pub type Step =
+  | record(DrawnFacts)
+  | correct(u8, DrawnFacts)
+  | withdraw(u8)
+  | dispute(u8)
+  | accept_all
 
 fn DrawnFacts.facts(self) -> Facts {
   facts(@cause, @start, @length.map(length => Minute(@start + length + 1)))

@@ -43,7 +43,10 @@ pub fn edits_cancel_acceptance(before: Sheet, after: Sheet) -> Bool {
 
 pub fn keeps_disputes(before: Sheet, after: Sheet) -> Bool {
   all_stoppages(before, after, (was, now) => {
-    was?.status is not some(:disputed(_)) or was == now or was?.facts != now.facts or now.status == :withdrawn
+    was?.status is not some(:disputed(_))
+      or was == now
+      or was?.facts != now.facts
+      or now.status == :withdrawn
   })
 }
 
@@ -67,7 +70,8 @@ pub fn has_no_future_times(before: Sheet, after: Sheet, minute: Minute) -> Bool 
 
 pub fn uncovers_no_acceptance(before: Sheet, after: Sheet) -> Bool {
   claim result == every own in after.spans(last_minute) {
-    own.answer != :accepted or not stake.grows(before.spans(last_minute), after.spans(last_minute), own)
+    own.answer != :accepted
+      or not stake.grows(before.spans(last_minute), after.spans(last_minute), own)
   }
 
   stake.uncovered(before.spans(last_minute), after.spans(last_minute)).is_empty()
@@ -83,7 +87,8 @@ pub fn agrees_no_more(before: Sheet, after: Sheet) -> Bool {
 pub fn added_periods(before: Sheet, after: Sheet) -> List<Period> {
   is_same_ship = before.ship.name_key() == after.ship.name_key()
   earlier = before.spans(last_minute)
-  after.spans(last_minute)
-    .filter(span => not (is_same_ship and earlier.any(it => it.start <= span.start and span.end <= it.end)))
-    .map(span => Period { from: span.start, to: span.end })
+  after.spans(last_minute).filter_map(span => {
+    was_there = earlier.any(it => it.start <= span.start and span.end <= it.end)
+    if is_same_ship and was_there { none } else { Period { from: span.start, to: span.end } }
+  })
 }

@@ -94,7 +94,7 @@ pub State is saved_state.Stored {
       before.names,
       (member_id, _, name) => name is not none or not after.has_ships(member_id),
     )
-    kept_agents_stay = tx.keeps_rule("a ship's agent is never removed", agents_stay)
+    kept_agents_stay = tx.keeps_rule("a ship's agent keeps a name", agents_stay)
     proved require kept_agents_stay
 
     none_removed = sheets.all_changes(before.sheets, (_, _, stored) => stored is not none)

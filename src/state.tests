@@ -70,12 +70,12 @@ test "only staff can set someone else's name" {
   expect broken_by_edit("bo", db => db.names.put("ann", "Ann")).contains("someone else's name")
 }
 
-test "a ship's agent is never removed, even once the sheet is closed" {
+test "a ship's agent keeps a name, even once the sheet is closed" {
   var db = State {}
   put(edit db, "1", Sheet { ..sample_sheet(), is_closed: each(false, true) })
   for id in ["ann", "bo"] { db.names.put(id, "A name") }
   expect broken_in(db, "max", it => it.names.remove("bo")) == ""
-  expect broken_in(db, "max", it => it.names.remove("ann")).contains("agent is never removed")
+  expect broken_in(db, "max", it => it.names.remove("ann")).contains("keeps a name")
 }
 
 test "only staff keep the sheets" {
