@@ -2,15 +2,8 @@
 
 ## Open questions
 The brief is silent on these, so the app takes the answer that follows each.
-- **What is "agreed" while an open stoppage overlaps an accepted one?** Only the minutes that are the ship's whether each open stoppage stands or falls. An accepted closed hatch under disputed rain isn't agreed yet.
-- **Does an unanswered stoppage hang on a dispute?** No, it's shown apart, as awaiting an answer. A minute hangs on disputes if it would still be in doubt once every unanswered stoppage was accepted.
-- **May a foreman raise the agreed charge by shortening or withdrawing the rain?** No. An accepted stoppage of the ship's that loses such cover goes back to the agent too, even if another of the ship's already makes those minutes agreed. Cover is weather, or a terminal stoppage that began no later, and a stoppage that keeps some for each minute that had it stays accepted.
-- **What does idle time cost?** Each ship has an hourly rate for the whole crew. Only the ship's minutes are charged.
 - **Who decides which account is a ship's agent?** Any foreman. So one can invite a second address of their own under the agent's name, give it the ship, accept what the agent disputed, and close the sheet. The history shows the change of account, but the real agent no longer sees the sheet. The alternative is that only a manager replaces an agent, and that a former agent keeps sight of the sheet.
 - **What if an agent is disabled or joins the staff?** Their ships wait for them until a foreman names another, and nothing says so. A closed sheet can only pass to a new agent by being reopened and accepted again.
-- **Does a corrected time zone or loading day move the stoppages?** No, each keeps its instant. So 10:00 that was typed under the wrong zone shows as another hour, and a stoppage may be left more than two days from the new loading day. Their acceptances are canceled, and the foreman edits each. The alternative is to keep the times as typed, which would be wrong for the stopwatch's.
-- **When are two sheets the same ship's?** When their names match, apart from capitals and spaces at the ends. "MS Aurora" and "Aurora" can both be charged for one minute, as can any two ships. The alternative is a register of ships.
-- **Which is meant by a new time in the hour that the clocks repeat?** The first that fits. A stoppage in the second hour is then saved an hour early, unless it's timed by the stopwatch. The alternative is for the form to ask.
 
 ## Rules that always hold
 Who may do what:
@@ -23,6 +16,9 @@ Who pays:
 - Each idle minute is counted once, however many stoppages cover it. No minute is on two of one ship's sheets.
 - A minute with any weather in it is free.
 - Any other idle minute belongs to the stoppage that began earliest, of those still running. If the ship's and the terminal's began together, it's the terminal's.
+- Each ship has an hourly rate for the whole crew, and only the ship's minutes are charged.
+- A minute is agreed only if it's the ship's whether each open stoppage stands or falls. An accepted closed hatch under disputed rain isn't agreed yet.
+- A minute hangs on disputes if it would still be in doubt once every unanswered stoppage was accepted. Any other that's in doubt is shown apart, as awaiting an answer.
 - However the open stoppages stand or fall, the ship pays at least the agreed charge, and at most that plus what's shown as open.
 
 What can change:
@@ -30,6 +26,7 @@ What can change:
 - A dispute stands until the agent changes their answer, or the stoppage is edited or withdrawn.
 - Changing any of a ship's details, apart from its berth, cancels every acceptance on its sheet.
 - Nobody but the ship's agent can make the agreed charge go up.
+- An accepted stoppage of the ship's that loses cover goes back to the agent, even if another of the ship's already makes those minutes agreed. Cover is weather, or a terminal stoppage that began no later. A stoppage that keeps some for each minute that had it stays accepted.
 - While a stoppage stays accepted, it never costs the ship more than the "Up to" amount that the agent was shown.
 - Nobody accepts, disputes, withdraws or closes something that has changed since they saw it.
 - A stoppage ends after it starts, and neither time is in the future. It can't be answered until it has ended.
@@ -40,7 +37,8 @@ What can change:
 ## Other rules
 - The cause decides whose a stoppage is. A closed hatch, a backed-up hold, no ship's crew and "Other, on board" are the ship's. A broken belt, a forklift, screening and "Other, ashore" are the terminal's.
 - Times are whole minutes by the quay's clock, whose zone is set for each ship. A stoppage includes its first minute, and not the one that it ends at.
-- A time that the clocks skip is refused. One that they repeat is the first that fits, except that an edit stays on the same side of the change as the saved time.
+- A time that the clocks skip is refused. One that they repeat is the first that fits, except that an edit stays on the same side of the change as the saved time. So a new stoppage in the second hour is saved an hour early, unless it's timed by the stopwatch.
+- Correcting a ship's time zone or loading day moves no stoppage, since each keeps its instant. So 10:00 that was typed under the wrong zone shows as another hour, and a stoppage may be left more than two days from the new loading day, until the foreman edits it.
 - When it's recorded or edited, a stoppage has to start within two days of the loading day. A sheet holds at most 100, counting withdrawn ones.
 - A stoppage, an edit or a new name is refused if it would overlap a stoppage on another day's sheet for that ship. For this, a running stoppage has no end.
 - A running stoppage counts as unanswered up to the present minute, so "at most" grows with it. If the server's clock has been set back, it still counts up to the latest end on its sheet.

@@ -1,12 +1,15 @@
 # Who Held Up the Ship
 
-A baggage crew's stoppage sheet for a cruise terminal. A foreman records each stoppage in loading, by its times or with a one-tap stopwatch, and the ship's agent accepts or disputes it. Both watch the same timeline, the reason for each idle minute, the agreed charge and what still hangs on disputes. A settled sheet is closed, and can be printed. NOTES.md has the rules, and the questions that the brief left open.
+A baggage crew's stoppage sheet for a cruise terminal. A foreman records each stoppage in loading, by its times or with a one-tap stopwatch, and the ship's agent accepts or disputes it. Both watch the same timeline, the reason for each idle minute, the agreed charge and what still hangs on disputes. A settled sheet is closed, and can be printed. NOTES.md has the rules.
 
     ADMIN_EMAIL=you@example.com ADMIN_PASSWORD=a-long-password stet run --watch
 
 Open http://127.0.0.1:8081 and sign in with those, as the terminal's manager. Invite a foreman and an agent under People, and add a ship. `stet run` prints the mail that it would send. It and the tests need Node 22.15 or later.
 
 Anyone else can join with a code that's mailed to them, and is an agent with no ships until the terminal gives them one. Foremen can invite and disable agents. Managers give roles, and can demote or disable each other.
+
+## What it can't tell
+- **Ships are matched by name alone,** apart from capitals and spaces at the ends. "MS Aurora" and "Aurora" are two ships to it, so both can be charged for the same minute.
 
 ## What's proved and what's tested
 `stet prove --thorough` proves these for all inputs, and `stet test --thorough --scripts` runs the tests, some of which need Chromium or Python 3. The proofs stop at the server's replies. They trust Stet's store and sign-in, and say nothing of a call that panics.
