@@ -17,6 +17,7 @@ import ./stoppages
 pub data Quay { foreman: TestClient, agent: TestClient, agent_id: Text, id: Text }
 
 pub fn march(day: Int) -> time.Date { time.Date.of(2027, 3, day) else panic("not in March") }
+pub fn january(day: Int) -> time.Date { time.Date.of(2027, 1, day) else panic("not in January") }
 
 // Its idle time costs $10 a minute.
 pub fn aurora(agent_id: Text?) -> Details {
@@ -30,11 +31,13 @@ pub fn aurora(agent_id: Text?) -> Details {
   }
 }
 
-pub fn Quay.new() -> Quay {
+pub fn Quay.new(day: time.Date = march(1), zone: Str = "Asia/Singapore") -> Quay {
   ((foreman, _), (agent, agent_id)) = (invited("fay", :foreman), invited("ann"))
-  id = foreman.send(Server.ships.add(aurora(agent_id)))
+  id = foreman.send(Server.ships.add(Details { ..aurora(agent_id), day, zone: Text(zone) }))
   Quay { foreman, agent, agent_id, id }
 }
+
+pub fn Quay.in_january() -> Quay { Quay(day: january(2), zone: "UTC") }
 
 // By hand, with everything standing:
 //   10:00–10:20  the ship's (#1), and agreed
@@ -71,6 +74,13 @@ pub fn Quay.record(self, cause: Cause, start: Str, end: Str) {
   @foreman.send(Server.stoppages.record(@id, written(cause, start, end)))
 }
 
+// The call that records a stoppage on the sheet's own loading day.
+pub fn Quay.recording(self, cause: Cause, start: Str, end: Str) -> ExportCall<()> {
+  Server.stoppages.record(@id, Entry { ..written(cause, start, end), day: @sheet().ship.day })
+}
+
+pub fn Quay.record_hatch(self) { @foreman.send(@recording(:closed_hatch, "10:00", "11:00")) }
+
 pub fn Quay.sheet(self) -> Statement { @foreman.send(Server.statement.get(@id)) }
 pub fn Quay.statuses(self) -> List<Status> { @sheet().rows.map(row => row.status) }
 pub fn Quay.seen(self, number: Int) -> Seen<Shown> { Seen.of(@sheet().rows[number - 1].shown) }
@@ -83,4 +93,16 @@ pub fn Quay.dispute(self, number: Int) {
 // The call that edits a stoppage, beginning from what it is now.
 pub fn Quay.correction(self, number: Int, changed: Entry) -> ExportCall<Entry> {
   Server.stoppages.correct(@id, number, Edit.of(@sheet().rows[number - 1].entry, changed))
+}
+
+// The call that edits the ship's details, beginning from what they are now.
+pub fn Quay.update(self, change: fn(edit Details)) -> ExportCall<Details> {
+  was = @sheet().ship
+  var changed = copy was
+  change(edit changed)
+  Server.ships.update(@id, Edit.of(was, changed))
+}
+
+pub fn Quay.handover(self, agent_id: Text?) -> ExportCall<Details> {
+  @update(it => { it.agent_id = agent_id })
 }

@@ -1,0 +1,95 @@
+// Who may change a sheet's agent.
+import test_tabs { css }
+import server/scenarios { wait }
+import ./account { signed_in }
+import ./history
+import ./main { play }
+import ./people { invited }
+import ./quay { Quay }
+import ./statement
+import ./stoppages
+
+with scenarios
+
+const takes_a_manager = "This sheet has a stoppage, so it takes a manager to change its agent."
+
+test "a foreman can't take a disputed sheet from its agent, and can still change its berth" {
+  play(() => {
+    (quay, (bo, bo_id)) = (Quay.in_january(), invited("bo"))
+    Quay { foreman, agent, id, .. } = quay
+    quay.record_hatch()
+    quay.dispute(1)
+    (before, lines) = (quay.sheet(), agent.send(Server.history.lines(id)))
+    with_berth = quay.update(it => {
+      it.agent_id = bo_id
+      it.berth = "Berth 5"
+    })
+
+    for call in [quay.handover(bo_id), quay.handover(none), with_berth] {
+      expect foreman.send(call) fails e and e.kind is :forbidden and e.message == takes_a_manager
+    }
+
+    expect quay.sheet() == before and agent.send(Server.history.lines(id)) == lines
+    owed = agent.send(Server.statement.get(id)).charge
+    expect owed.agreed.amount == 0 and owed.disputed.amount == 600
+    expect bo.send(Server.statement.get(id)) fails e and e.kind is :not_found
+
+    _ = foreman.send(quay.update(it => { it.berth = "Berth 5" }))
+    expect quay.sheet().ship.berth == "Berth 5"
+  })
+}
+
+test "a foreman chooses the agent until there's one and a stoppage, even a withdrawn one" {
+  play(() => {
+    (quay, (_, bo_id)) = (Quay.in_january(), invited("bo"))
+    Quay { foreman, agent_id, .. } = quay
+    expect foreman.send(quay.handover(bo_id)).agent_id == bo_id
+    expect foreman.send(quay.handover(none)).agent_id is none
+    quay.record_hatch()
+    _ = foreman.send(quay.handover(agent_id))
+    foreman.send(Server.stoppages.withdraw(quay.seen(1)))
+    expect foreman.send(quay.handover(bo_id)) fails e and e.message == takes_a_manager
+    expect quay.sheet().ship.agent_id == agent_id
+  })
+}
+
+test "a change of agent is refused if a stoppage was recorded while the form was open"
+    with test_tabs {
+  play(() => {
+    (quay, (flo, _), _) = (Quay.in_january(), invited("flo", :foreman), invited("bo"))
+    tab = quay.foremans_tab()
+    tab.click("Ship's details")
+    tab.type("Ship's agent", "bo (bo@example.com)")
+    tab.type("Berth", "Berth 5")
+    flo.send(quay.recording(:closed_hatch, "10:00", "11:00"))
+    wait(5s)
+    tab.click("Save")
+    expect tab.is_visible(takes_a_manager)
+    expect quay.sheet().ship.agent_id == quay.agent_id and quay.sheet().ship.berth == "Berth 2"
+
+    // She can put the agent back, and keep the rest of what she typed.
+    tab.type("Ship's agent", "ann (ann@example.com)")
+    tab.click("Save")
+    expect quay.sheet().ship.agent_id == quay.agent_id and quay.sheet().ship.berth == "Berth 5"
+  })
+}
+
+test "the form shows a foreman when the agent isn't theirs to change" with test_tabs {
+  play(() => {
+    quay = Quay.in_january()
+    (has_agent, has_stoppage, is_manager) =
+      (each(true, false), each(true, false), each(true, false))
+    if not has_agent { _ = quay.foreman.send(quay.handover(none)) }
+    if has_stoppage { quay.record_hatch() }
+    tab = signed_in(if is_manager { "admin" } else { "fay" }).open_tab("/ships/{quay.id}")
+    tab.click("Ship's details")
+    is_locked = has_agent and has_stoppage and not is_manager
+    expect tab.is_disabled("Ship's agent") == is_locked
+    expect tab.has_text(css("dialog"), "Only a manager can change the agent") == is_locked
+
+    tab.type("Berth", "Berth 5")
+    tab.click("Save")
+    expect quay.sheet().ship.berth == "Berth 5"
+    expect (quay.sheet().ship.agent_id == quay.agent_id) == has_agent
+  })
+}
