@@ -1,11 +1,14 @@
 // Who may change a sheet's agent.
+import calls { Seen }
 import test_tabs { css }
 import server/scenarios { wait }
 import ./account { signed_in }
+import ./answers
+import ./closing
 import ./history
 import ./main { play }
 import ./people { invited }
-import ./quay { Quay }
+import ./quay { Quay, written }
 import ./statement
 import ./stoppages
 
@@ -91,5 +94,36 @@ test "the form shows a foreman when the agent isn't theirs to change" with test_
     tab.click("Save")
     expect quay.sheet().ship.berth == "Berth 5"
     expect (quay.sheet().ship.agent_id == quay.agent_id) == has_agent
+  })
+}
+
+type Trick = name_self | name_nobody | withdraw | record | edit_hatch | change_rate | accept | close
+
+// This says what must never happen, and not how that's prevented. A scene gets few runs, so each
+// is long.
+test "whatever a foreman does with a second address, the agent keeps the sheet and agrees nothing" (
+  tricks: [Trick; 30],
+) {
+  set_time_limit(3m)
+  play(() => {
+    (quay, (second, second_id)) = (Quay(), invited("fay-at-home"))
+    Quay { foreman, agent, id, .. } = quay
+    quay.record_hatch()
+    for trick in tricks {
+      last = quay.sheet().rows.size
+      _ = match trick {
+        :name_self => foreman.post_call(quay.handover(second_id))
+        :name_nobody => foreman.post_call(quay.handover(none))
+        :withdraw => foreman.post_call(Server.stoppages.withdraw(quay.seen(last)))
+        :record => foreman.post_call(quay.recording(:closed_hatch, "10:00", "11:00"))
+        :edit_hatch =>
+          foreman.post_call(quay.correction(last, written(:closed_hatch, "09:00", "11:00")))
+        :change_rate => foreman.post_call(quay.update(it => { it.rate += 1 }))
+        :accept => second.post_call(Server.answers.accept(quay.seen(last)))
+        :close => foreman.post_call(Server.closing.close(Seen.of(quay.sheet().version)))
+      }
+
+      expect agent.send(Server.statement.get(id)).charge.agreed.amount == 0
+    }
   })
 }

@@ -37,6 +37,12 @@ pub fn gives_no_answer(before: Sheet, after: Sheet) -> Bool {
   )
 }
 
+pub fn keeps_agent(before: Sheet, after: Sheet) -> Bool {
+  before.ship.agent_id is none
+    or before.stoppages.is_empty()
+    or after.ship.agent_id == before.ship.agent_id
+}
+
 pub fn edits_cancel_acceptance(before: Sheet, after: Sheet) -> Bool {
   all_stoppages(before, after, (was, now) => now.status != :accepted or was?.facts == now.facts)
 }

@@ -135,6 +135,11 @@ pub State is saved_state.Stored {
     kept_agent_answers = tx.keeps_rule("only the ship's agent accepts or disputes", agent_answers)
     proved require kept_agent_answers
 
+    agent_is_fixed = roles.is_manager(tx.role) or all_sheets(before, after, sheet_rules.keeps_agent)
+    kept_agent_is_fixed =
+      tx.keeps_rule("only a manager replaces the agent of a sheet with a stoppage", agent_is_fixed)
+    proved require kept_agent_is_fixed
+
     // Every change to a sheet adds to its history, so this covers the sheet too.
     own_ships_only = is_staff
       or events.all_changes(

@@ -102,6 +102,19 @@ test "only the ship's agent answers" {
     .contains("only the ship's agent")
 }
 
+test "only a manager replaces the agent of a sheet with a stoppage" {
+  var sheet = Sheet { ship: sample_sheet().ship }
+  other: Text? = each("bo", none)
+  expect broken_by("fay", sheet, it => { it.ship.agent_id = other }) == ""
+
+  sheet.stoppages.push(stoppage(1, :weather, 0, each(:waiting, :disputed("No"), :withdrawn)))
+  expect broken_by("fay", sheet, it => { it.ship.agent_id = other }).contains("only a manager")
+  expect broken_by("max", sheet, it => { it.ship.agent_id = other }) == ""
+
+  sheet.ship.agent_id = none
+  expect broken_by("fay", sheet, it => { it.ship.agent_id = other }) == ""
+}
+
 test "another agent can't clear an answer, or add to the history" {
   expect broken_by("bo", it => { it.stoppages[0].status = :waiting }).contains("their own ships")
   expect broken_by("bo", _ => {}).contains("their own ships")
@@ -129,7 +142,7 @@ test "an edit or new terms cancel an acceptance" {
   expect broken_by("fay", it => { it.ship.rate = 61 }).contains("new terms")
   expect broken_by("fay", it => { it.ship.currency = :gbp }).contains("new terms")
   expect broken_by("fay", it => { it.ship.zone = "Asia/Tokyo" }).contains("new terms")
-  expect broken_by("fay", it => { it.ship.agent_id = "bo" }).contains("new terms")
+  expect broken_by("max", it => { it.ship.agent_id = "bo" }).contains("new terms")
 }
 
 test "a sheet is filed under its own agent" {
