@@ -2,7 +2,6 @@
 
 ## Open questions
 The brief is silent on these, so the app takes the answer that follows each.
-- **Who decides which account is a ship's agent?** Any foreman. So one can invite a second address of their own under the agent's name, give it the ship, accept what the agent disputed, and close the sheet. The history shows the change of account, but the real agent no longer sees the sheet. The alternative is that only a manager replaces an agent, and that a former agent keeps sight of the sheet.
 - **What if an agent is disabled or joins the staff?** Their ships wait for them until a foreman names another, and nothing says so. A closed sheet can only pass to a new agent by being reopened and accepted again.
 
 ## Rules that always hold
@@ -10,6 +9,7 @@ Who may do what:
 - An agent sees only their own ships, and can't tell what's on anyone else's.
 - Foremen and managers see every ship. Only they add or change a ship, record, edit or withdraw a stoppage, and close a sheet.
 - Only a ship's own agent accepts or disputes its stoppages. No foreman's or manager's account can.
+- Once a sheet has an agent and a stoppage, even a withdrawn one, only a manager can change which account is its agent, or set it to nobody.
 - Only a manager gives out roles, or reopens a closed sheet.
 
 Who pays:
@@ -48,6 +48,7 @@ What can change:
 - "Up to … for the ship" is what a stoppage would cost if the ship had no others, and all the weather and terminal stoppages stood. Any part of a cent in it rounds up.
 - A dispute needs a reason. Editing a disputed stoppage sends it back for a new answer, and saving one unchanged does nothing.
 - An agent can change an answer until the sheet is closed.
-- A ship may have no agent yet. One who is named later sees its whole history. An invitation can't be deleted while it's for a ship's agent.
+- If a foreman's edit changes an agent that only a manager may change, they're told so, and none of it is saved. The form shows that beforehand.
+- A ship may have no agent yet. One who is named later sees its whole history, and one who is replaced no longer sees the sheet. An invitation can't be deleted while it's for a ship's agent.
 - Both sides can add a remark, even to a closed sheet.
 - Once an agent has 500 lines in a sheet's history, they can only answer a stoppage that awaits an answer, or accept a disputed one. Staff have no such limit.

@@ -9,6 +9,7 @@ Open http://127.0.0.1:8081 and sign in with those, as the terminal's manager. In
 Anyone else can join with a code that's mailed to them, and is an agent with no ships until the terminal gives them one. Foremen can invite and disable agents. Managers give roles, and can demote or disable each other.
 
 ## What it can't tell
+- **Who is behind an address.** It takes a manager to replace the agent of a sheet that has a stoppage. But a foreman could still name an address of their own on a new sheet, or on any that has no agent or no stoppage yet, and answer from it.
 - **Ships are matched by name alone,** apart from capitals and spaces at the ends. "MS Aurora" and "Aurora" are two ships to it, so both can be charged for the same minute.
 
 ## What's proved and what's tested
@@ -25,6 +26,7 @@ Anyone else can join with a code that's mailed to them, and is an agent with no 
 **Every mutation,** including any that's added later, keeps these rules from src/state.stet. None skips its proof. They're also checked on every save, and tests break each on purpose.
 - Editing a stoppage cancels its acceptance, and changing any of the ship's details but its berth cancels them all.
 - Only the ship's agent accepts or disputes, and only staff change anything else on a sheet. An agent writes to no other ship's sheet or history. The terminal can't raise the agreed charge, or end a dispute except by an edit or a withdrawal.
+- Once a sheet has an agent and a stoppage, even a withdrawn one, only a manager changes which account is its agent.
 - A sheet closes only when nothing is open. After that, a manager can reopen it, and nothing else can change it.
 - No time is saved that's in the future, no sheet or stoppage is removed, and a withdrawal is final. A ship's agent keeps a name, though that their account stays too is only tested. A sheet is filed under its own agent, and its stoppages stay numbered in order.
 - Each change to a sheet adds to its history, and none rewrites that. What the lines say is only tested, apart from the closing line.

@@ -14,6 +14,7 @@
 fieldset[name=code] { display: contents }
 
 .pair { display: grid; grid-template-columns: repeat(2, minmax(0, 1fr)); gap: 1rem; align-items: start }
+.agent-field { display: grid; gap: 0.375rem; min-width: 0; margin: 0; padding: 0; border: 0 }
 .picker input { width: 100% }
 .badges { display: flex; flex-wrap: wrap; gap: 0.25rem }
 .particulars { display: flex; flex-wrap: wrap; gap: 0.25rem 1.25rem; max-width: none }

@@ -9,23 +9,27 @@ import ./sheet { Sheet }
 import ./state { Event, State }
 
 // To `keep` a sheet is to do the foreman's part, such as recording a stoppage.
-pub type Action = read | remark | keep | answer | reopen
+pub type Action = read | remark | keep | name_agent | answer | reopen
 
 // Why someone who can see a sheet may not do this to it, or none if they may.
-table refusal(action: Action, role: Role, is_closed: Bool) -> Str? {
-  :read or :remark | _                    | _     => none
-  :keep            | :agent               | _     => "Only the terminal's foremen can do that."
-  :answer          | :foreman or :manager | _     => "Only the ship's agent can answer that."
-  :keep or :answer | _                    | true  => "This sheet has been closed."
-  :keep or :answer | _                    | false => none
-  :reopen          | :agent or :foreman   | _     => "Only a manager can reopen a sheet."
-  :reopen          | :manager             | false => "This sheet is already open."
-  :reopen          | :manager             | true  => none
+table refusal(action: Action, role: Role, is_closed: Bool, is_agent_fixed: Bool) -> Str? {
+  :read or :remark                | _                    | _     | _    => none
+  :keep or :name_agent            | :agent               | _     | _    => "Only the terminal's foremen can do that."
+  :answer                         | :foreman or :manager | _     | _    => "Only the ship's agent can answer that."
+  :reopen                         | :agent or :foreman   | _     | _    => "Only a manager can reopen a sheet."
+  :reopen                         | :manager             | false | _    => "This sheet is already open."
+  :reopen                         | :manager             | true  | _    => none
+  _                               | _                    | true  | _    => "This sheet has been closed."
+  :name_agent                     | :foreman             | false | true => takes_a_manager
+  :keep or :name_agent or :answer | _                    | false | _    => none
 }
+
+const takes_a_manager = "This sheet has a stoppage, so it takes a manager to change its agent."
 
 // The page offers only these, so it doesn't test roles itself.
 pub fn allowed(user: User, seen: Sheet) -> List<Action> {
-  Action.all.filter(action => refusal(action, roles.with_rank(user.role), seen.is_closed) is none)
+  role = roles.with_rank(user.role)
+  Action.all.filter(action => refusal(action, role, seen.is_closed, seen.is_agent_fixed()) is none)
 }
 
 // Returns the sheet if the user may do `action` to it. Another agent's looks as if it isn't there.
@@ -50,6 +54,11 @@ pub fn sheet(db: State, user: User, id: Str, action: Action) -> Sheet {
     succeeds == match action {
       :read | :remark => true
       :keep => user.role >= Role.foreman.rank() and not saved.is_closed
+      :name_agent => {
+        is_free = saved.ship.agent_id is none or saved.stoppages.is_empty()
+        user.role >= (if is_free { Role.foreman } else { Role.manager }).rank()
+          and not saved.is_closed
+      }
       :answer =>
         user.role < Role.foreman.rank() and saved.ship.agent_id == user.id and not saved.is_closed
       :reopen => user.role >= Role.manager.rank() and saved.is_closed
@@ -58,7 +67,8 @@ pub fn sheet(db: State, user: User, id: Str, action: Action) -> Sheet {
 
   stored = db.sheets.get(id) else fail no_such_ship()
   found = read_sheet(user, stored) else fail no_such_ship()
-  if refusal(action, roles.with_rank(user.role), found.is_closed) is some(reason) {
+  role = roles.with_rank(user.role)
+  if refusal(action, role, found.is_closed, found.is_agent_fixed()) is some(reason) {
     fail calls.forbidden(reason)
   }
 

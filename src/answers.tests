@@ -76,7 +76,8 @@ test "new terms cancel acceptances but not disputes, and a new berth cancels nei
       Details { ..moved, zone: "Asia/Tokyo" },
       Details { ..moved, agent_id: invited("bo").1 },
     )
-    _ = quay.foreman.send(Server.ships.update(quay.id, Edit.of(moved, changed)))
+    editor = signed_in(if changed.agent_id == moved.agent_id { "fay" } else { "admin" })
+    _ = editor.send(Server.ships.update(quay.id, Edit.of(moved, changed)))
     expect quay.statuses() == [:waiting, :disputed("Not so")]
     lines = quay.foreman.send(Server.history.lines(quay.id))
     expect lines[0].description.ends_with("That canceled the acceptance of #1 Closed hatch.")

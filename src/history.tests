@@ -68,7 +68,7 @@ test "an agent who is named later reads who made each kind of change" {
     foreman.send(Server.closing.close(Seen.of(quay.sheet().version)))
     signed_in("admin").send(Server.closing.reopen(Seen.of(quay.sheet().version)))
     handover = Edit.of(aurora(agent_id), Details { ..aurora(bo_id), rate: 700 })
-    _ = foreman.send(Server.ships.update(id, handover))
+    _ = signed_in("admin").send(Server.ships.update(id, handover))
 
     expect agent.send(Server.history.lines(id)) fails e and e.kind is :not_found
     expect bo.send(Server.history.lines(id)).reversed().map(it => "{it.person} {it.description}")
@@ -83,8 +83,8 @@ test "an agent who is named later reads who made each kind of change" {
         "ann accepted #1 No ship's crew.",
         "fay closed the sheet at 110.00 USD.",
         "Terminal manager reopened the sheet.",
-        "fay changed the agent from ann to bo, and the hourly rate from 600.00 USD to 700.00 USD."
-          + " That canceled the acceptance of #1 No ship's crew.",
+        "Terminal manager changed the agent from ann to bo, and the hourly rate from 600.00 USD to"
+          + " 700.00 USD. That canceled the acceptance of #1 No ship's crew.",
       ]
   })
 }

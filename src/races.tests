@@ -6,6 +6,7 @@ import server/scenarios { Reply, wait }
 import ./account { signed_in }
 import ./answers
 import ./closing
+import ./history
 import ./main { play }
 import ./people { invited }
 import ./quay { aurora, march, Quay, written }
@@ -102,11 +103,27 @@ test "an acceptance never outlasts a change that it crosses" {
       foreman.new_call(quay.correction(1, written(:closed_hatch, "09:00", "11:00"))),
       foreman.new_call(Server.stoppages.withdraw(quay.seen(2))),
       foreman.new_call(Server.ships.update(id, Edit.of(terms, Details { ..terms, rate: 900 }))),
-      foreman.new_call(Server.ships.update(id, Edit.of(terms, aurora(none)))),
+      signed_in("admin").new_call(Server.ships.update(id, Edit.of(terms, aurora(none)))),
     )
     accept = Server.answers.accept(quay.seen(1))
     (is_changed, _) = race(() => change.send(), () => agent.post_call(accept))
     expect is_changed and quay.statuses()[0] == :waiting and quay.sheet().charge.agreed.amount == 0
+  })
+}
+
+test "a foreman's change of agent is never saved after the first stoppage that it crosses" {
+  play(() => {
+    (quay, (flo, _), (_, bo_id)) = (Quay(), invited("flo", :foreman), invited("bo"))
+    (handover, hatch) = (quay.handover(bo_id), quay.recording(:closed_hatch, "10:00", "11:00"))
+    (is_changed, is_recorded) = race(
+      () => quay.foreman.post_call(handover),
+      () => flo.post_call(hatch),
+      refusals: ["takes a manager"],
+    )
+    expect is_recorded
+      and quay.sheet().ship.agent_id == if is_changed { bo_id } else { quay.agent_id }
+    lines = flo.send(Server.history.lines(quay.id))
+    expect lines[0].description.starts_with("recorded #1") and lines.size == 2 + Int(is_changed)
   })
 }
 

@@ -51,6 +51,12 @@ pub fn Sheet.is_settled(self) -> Bool {
   @stoppages.all(it => it.status is :accepted | :withdrawn)
 }
 
+// Whether it takes a manager to replace the agent. A foreman could otherwise name an address of
+// their own, and answer for the ship. A withdrawn stoppage counts, since they can withdraw any.
+pub fn Sheet.is_agent_fixed(self) -> Bool {
+  @ship.agent_id is not none and not @stoppages.is_empty()
+}
+
 // Whether it has this stoppage, and that hasn't been withdrawn.
 pub spec fn Sheet.has_live(self, number: Int) -> Bool {
   1 <= number <= @stoppages.size and @stoppages[number - 1].status != :withdrawn

@@ -66,7 +66,11 @@ export mutation update(
   saved = access.sheet(db, user, id, :keep)
   edited = change.over(Details(saved.ship)).ship()
   if edited != saved.ship {
-    if edited.agent_id != saved.ship.agent_id { check_agent(tx, edited.agent_id) }
+    if edited.agent_id != saved.ship.agent_id {
+      _ = access.sheet(db, user, id, :name_agent)
+      check_agent(tx, edited.agent_id)
+    }
+
     check_not_listed(db, id, edited)
     var sheet = copy saved
     sheet.set_ship(edited)

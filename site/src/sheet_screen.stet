@@ -64,7 +64,12 @@ view Heading(sheet: Statement) {
     </div>
   </header>
   if @is_editing {
-    <EditShipDialog id={sheet.id} details={sheet.ship} on.close={@is_editing = false}/>
+    <EditShipDialog
+      id={sheet.id}
+      details={sheet.ship}
+      may_name_agent={sheet.allowed.has(:name_agent)}
+      on.close={@is_editing = false}
+    />
   }
 }
 

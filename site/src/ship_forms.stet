@@ -37,7 +37,7 @@ pub view NewShipDialog(on.close) {
   </dialog.AlertDialog>
 }
 
-pub view EditShipDialog(id: Text, details: Details, on.close) {
+pub view EditShipDialog(id: Text, details: Details, may_name_agent: Bool, on.close) {
   var draft = Draft.of(details)
 
   <dialog.AlertDialog aria-label="Edit the ship" on.close={on.close()}>
@@ -51,7 +51,10 @@ pub view EditShipDialog(id: Text, details: Details, on.close) {
     >
       <h2>"Edit the ship"</h2>
       <p class="alert">"Changing anything but the berth cancels every acceptance."</p>
-      <ShipFields details={edit @draft}/>
+      <ShipFields
+        details={edit @draft}
+        fixed_agent_id={if may_name_agent { none } else { details.agent_id }}
+      />
       <footer>
         <button class="primary">"Save"</button>
         <button type="button" on.click={on.close()}>"Cancel"</button>
@@ -60,7 +63,8 @@ pub view EditShipDialog(id: Text, details: Details, on.close) {
   </dialog.AlertDialog>
 }
 
-view ShipFields(edit details: Draft<Details>) {
+// `fixed_agent_id` is the saved agent, if this person may not replace them.
+view ShipFields(edit details: Draft<Details>, fixed_agent_id: Text? = none) {
   live everyone = Server.people.list()
   live zones = Server.ships.time_zones()
 
@@ -69,20 +73,31 @@ view ShipFields(edit details: Draft<Details>) {
     .filter(
       person => (person.role == :agent and not person.is_disabled)
         or person.id == @details.agent_id.text()
+        or person.id == fixed_agent_id
     )
     .map(person => Option { value: person.id, label: "{person.name} ({person.email})" })
+
+  // Someone who chose another agent just before the first stoppage can put the saved one back.
+  live is_agent_locked = fixed_agent_id == @details.agent_id.text()
 
   <Field label="Ship's name" value={edit @details.name} required autofocus autocomplete="off"/>
   <div class="pair">
     <Field label="Loading day" type="date" value={edit @details.day} required/>
     <Field label="Berth" value={edit @details.berth}/>
   </div>
-  <Picker
-    label="Ship's agent"
-    placeholder="Nobody yet"
-    value={edit @details.agent_id}
-    options={@agents}
-  />
+  <fieldset class="agent-field" disabled={@is_agent_locked}>
+    <Picker
+      label="Ship's agent"
+      placeholder="Nobody yet"
+      value={edit @details.agent_id}
+      options={@agents}
+    />
+    if fixed_agent_id is not none {
+      <small class="muted">
+        "Only a manager can change the agent, now that there's a stoppage."
+      </small>
+    }
+  </fieldset>
   <div class="pair">
     <Field label="Rate per idle hour" inputmode="decimal" value={edit @details.rate} required/>
     <label>
