@@ -7,6 +7,7 @@ The brief is silent on these, so the app takes the answer that follows each.
 ## Rules that always hold
 Who may do what:
 - An agent sees only their own ships, and can't tell what's on anyone else's.
+- No agent is shown another agent's address, in the history or anywhere else.
 - Foremen and managers see every ship. Only they add or change a ship, record, edit or withdraw a stoppage, and close a sheet.
 - Only a ship's own agent accepts or disputes its stoppages. No foreman's or manager's account can.
 - Once a sheet has an agent and a stoppage, even a withdrawn one, only a manager can change which account is its agent, or set it to nobody.
@@ -49,6 +50,7 @@ What can change:
 - A dispute needs a reason. Editing a disputed stoppage sends it back for a new answer, and saving one unchanged does nothing.
 - An agent can change an answer until the sheet is closed.
 - If a foreman's edit changes an agent that only a manager may change, they're told so, and none of it is saved. The form shows that beforehand.
+- A sheet shows its agent's email address beside their name, on screen and in print.
 - A ship may have no agent yet. One who is named later sees its whole history, and one who is replaced no longer sees the sheet. An invitation can't be deleted while it's for a ship's agent.
 - Both sides can add a remark, even to a closed sheet.
 - Once an agent has 500 lines in a sheet's history, they can only answer a stoppage that awaits an answer, or accept a disputed one. Staff have no such limit.

@@ -70,6 +70,26 @@ test "another agent can't tell what's been said about a sheet, or that it's clos
   })
 }
 
+test "an agent can't tell the address of the one whom they replaced" with scenarios {
+  set_time_limit(5m)
+  two_worlds.run(play, worlds => {
+    (admin, (bo, bo_id)) = (signed_in("admin"), invited("bo"))
+    _ = worlds.secretly_either(
+      owner: admin,
+      outsiders: [bo, anonymous()],
+      () => admin.post_call(Server.people.invite("bo", "ann@example.com", :agent)),
+      () => admin.post_call(Server.people.invite("bo", "amy@example.com", :agent)),
+    )
+    namesake = admin.send(Server.people.list()).first_where(it => it.is_invited)?.id
+    id = admin.send(Server.ships.add(aurora(copy namesake)))
+    quay = Quay { foreman: admin, agent: bo, agent_id: bo_id, id }
+    quay.record_hatch()
+    _ = admin.send(quay.handover(bo_id))
+    _ = (bo.send(Server.statement.get(id)), bo.send(Server.history.lines(id)))
+    try_forms([bo, anonymous()], id)
+  })
+}
+
 // Makes the calls whose arguments two_worlds can't make up.
 fn try_forms(outsiders: [TestClient], id: Str) {
   hatch = written(:closed_hatch, "10:00", "11:00")

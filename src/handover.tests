@@ -7,6 +7,7 @@ import ./answers
 import ./closing
 import ./history
 import ./main { play }
+import ./overview
 import ./people { invited }
 import ./quay { Quay, written }
 import ./statement
@@ -39,6 +40,34 @@ test "a foreman can't take a disputed sheet from its agent, and can still change
 
     _ = foreman.send(quay.update(it => { it.berth = "Berth 5" }))
     expect quay.sheet().ship.berth == "Berth 5"
+  })
+}
+
+test "a manager's new agent answers afresh, and sees their own address and no other"
+    with test_tabs {
+  play(() => {
+    (quay, (bo, bo_id)) = (Quay.in_january(), invited("bo"))
+    Quay { agent, id, .. } = quay
+    quay.record_hatch()
+    quay.accept(1)
+    _ = signed_in("admin").send(quay.handover(bo_id))
+
+    tab = bo.open_tab("/ships/{id}")
+    expect tab.texts(css(".amount")) == ["$0.00", "$0.00", "$600.00", "$600.00"]
+    expect tab.is_visible("bo (bo@example.com)")
+    tab.set_printing(true)
+    expect tab.is_visible("bo (bo@example.com)") and not tab.is_visible("Print")
+    sent = [
+      bo.post_call(Server.statement.get(id)),
+      bo.post_call(Server.history.lines(id)),
+      bo.post_call(Server.overview.open_ships()),
+      bo.post_call(Server.overview.closed_ships()),
+      bo.post_call(Server.account.me()),
+    ]
+    expect sent.all(it => it.status() == 200 and not it.contains("ann@"))
+
+    expect agent.send(Server.statement.get(id)) fails e and e.kind is :not_found
+    expect agent.send(Server.overview.open_ships()).is_empty()
   })
 }
 

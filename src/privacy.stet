@@ -2,6 +2,7 @@
 import calls { CallError }
 import error
 import server/backend { Now, User }
+import server/members { Members }
 import server/private_rows { Private }
 import ./access
 import ./history
@@ -24,6 +25,7 @@ fn outcome<T>(ask: fn() -> T fails CallError | error.Error) -> Outcome<T> {
 // history that they're sent, or to how they're refused.
 pub fn hidden_sheet_changes_no_reply(
   edit db: State,
+  accounts: Members,
   agent: User,
   now: Now,
   asked_id: Text,
@@ -36,10 +38,10 @@ pub fn hidden_sheet_changes_no_reply(
   is_theirs = db.sheets.get(hidden_id)?.owner == agent.id or replacement?.owner == agent.id
   if agent.role > 0 or is_theirs { return proof_only(true) }
 
-  sheet_before = outcome(() => statement.get(agent, db, now, asked_id))
+  sheet_before = outcome(() => statement.of(agent, db, accounts, now, asked_id))
   history_before = outcome(() => history.lines(agent, db, asked_id))
   if replacement is some(row) { db.sheets.put(hidden_id, row) } else { db.sheets.remove(hidden_id) }
-  sheet_after = outcome(() => statement.get(agent, db, now, asked_id))
+  sheet_after = outcome(() => statement.of(agent, db, accounts, now, asked_id))
   history_after = outcome(() => history.lines(agent, db, asked_id))
   prove access.may_see(db, agent, asked_id) == access.may_see(old db, agent, asked_id)
   prove if access.may_see(db, agent, asked_id) {

@@ -57,8 +57,13 @@ test "a ship that's given to another agent leaves the first one's screen" with t
   play(() => {
     (quay, (bo, _)) = (Quay(), invited("bo"))
     (pier, office) = (quay.foremans_tab(), quay.agents_tab())
-    expect office.texts(css(".particulars span"))
-      == ["Mar 1, 2027", "Berth 2", "ann", "$600.00 per idle hour", "Asia/Singapore time"]
+    expect office.texts(css(".particulars span")) == [
+      "Mar 1, 2027",
+      "Berth 2",
+      "ann (ann@example.com)",
+      "$600.00 per idle hour",
+      "Asia/Singapore time",
+    ]
     pier.click("Ship's details")
     pier.type("Ship's agent", "bo (bo@example.com)")
     pier.click("Save")

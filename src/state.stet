@@ -38,7 +38,7 @@ pub SheetIndexes is store.Indexes<Text, Private<Sheet>> {
 }
 
 pub type State {
-  // By user id. Show these to others, and not email addresses.
+  // By user id. Show these to others, since only staff may see someone else's email address.
   pub names: store.Table<Text, UserName> = store.Table(),
 
   // By id. A sheet's owner is its ship's agent, or "" while it has none.

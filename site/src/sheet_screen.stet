@@ -1,6 +1,7 @@
 // One ship's sheet. Both sides get the same screen, and only its buttons differ.
 import icons { Icon }
 import locale
+import ../../src/agent { Agent }
 import ../../src/history
 import ../../src/statement { Statement }
 import ./charge_panel { ChargePanel }
@@ -45,7 +46,7 @@ view Heading(sheet: Statement) {
         if not sheet.ship.berth.is_blank() {
           <span><Icon name={icons.map_pin}/>{sheet.ship.berth}</span>
         }
-        <span><Icon name={icons.user}/>{sheet.agent else "No agent yet"}</span>
+        <span class="agent"><Icon name={icons.user}/>{agent_in_words(sheet.agent)}</span>
         <span>
           <Icon name={icons.banknote}/>"{money(sheet.ship.rate, sheet.ship.currency)} per idle hour"
         </span>
@@ -71,6 +72,11 @@ view Heading(sheet: Statement) {
       on.close={@is_editing = false}
     />
   }
+}
+
+fn agent_in_words(agent: Agent?) -> Text {
+  Agent { name, email, .. } = agent else return "No agent yet"
+  if email is some(address) { "{name} ({address})" } else { name }
 }
 
 view Stoppages(sheet: Statement) {
