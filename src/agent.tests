@@ -1,12 +1,14 @@
 // A sheet whose agent can't answer.
 import calls { Seen }
 import test_tabs { BrowserTab, css }
-import server/scenarios { wait }
+import server/scenarios { anonymous, wait }
 import ./account { signed_in }
+import ./answers
 import ./closing
 import ./main { play }
 import ./people { invited }
 import ./quay { Quay }
+import ./roles { Role }
 
 with scenarios
 
@@ -59,5 +61,43 @@ test "before the first stoppage, a foreman can replace an agent who can't answer
 
     _ = quay.foreman.send(quay.handover(each(some(bo_id), none)))
     expect warnings(sheet, list) == (false, false)
+  })
+}
+
+type Change = disable(Bool) | give_role(Role) | hand_over | close | reopen
+
+// This asks the server, and doesn't look at the account.
+fn is_able_to_accept(quay: Quay, name: Str) -> Bool {
+  reply = anonymous().post_call(Server.account.sign_in("{name}@example.com", "a-password"))
+  reply.status() < 300
+    and signed_in(name).post_call(Server.answers.accept(quay.seen(1))).status() == 200
+}
+
+test "an open sheet and its row warn just when the agent's answer wouldn't get through" (
+  changes: [(Change, Bool); 20],
+) with test_tabs {
+  set_time_limit(3m)
+  play(() => {
+    (quay, manager) = (Quay(), signed_in("admin"))
+    bo_id = invited("bo").1
+    quay.record_hatch()
+    (sheet, list) = (quay.foremans_tab(), quay.foreman.open_tab("/", browser: "office"))
+    for (change, is_about_bo) in changes {
+      (who, version) =
+        (if is_about_bo { bo_id } else { quay.agent_id }, Seen.of(quay.sheet().version))
+      _ = match change {
+        :disable(is_disabled) => manager.post_call(Server.people.set_disabled(who, is_disabled))
+        :give_role(role) => manager.post_call(Server.people.set_role(who, role))
+        :hand_over => manager.post_call(quay.handover(who))
+        :close => manager.post_call(Server.closing.close(version))
+        :reopen => manager.post_call(Server.closing.reopen(version))
+      }
+
+      now = quay.sheet()
+      list.click(if now.is_closed { "Closed" } else { "Open" })
+      name = if now.ship.agent_id == bo_id { "bo" } else { "ann" }
+      is_stuck = not now.is_closed and not is_able_to_accept(quay, name)
+      expect warnings(sheet, list) == (is_stuck, is_stuck)
+    }
   })
 }
