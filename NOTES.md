@@ -1,8 +1,7 @@
 # Notes
 
 ## Open questions
-The brief is silent on these, so the app takes the answer that follows each.
-- **What if an agent is disabled or joins the staff?** Their ships wait for them until a foreman names another, and nothing says so. A closed sheet can only pass to a new agent by being reopened and accepted again.
+There are none.
 
 ## Rules that always hold
 Who may do what:
@@ -52,5 +51,6 @@ What can change:
 - If a foreman's edit changes an agent that only a manager may change, they're told so, and none of it is saved. The form shows that beforehand.
 - A sheet shows its agent's email address beside their name, on screen and in print.
 - A ship may have no agent yet. One who is named later sees its whole history, and one who is replaced no longer sees the sheet. An invitation can't be deleted while it's for a ship's agent.
+- While an open sheet's agent is disabled or on the staff, the sheet and its row in the list say that they can't answer. The sheet adds that another has to be named, and that it takes a manager where it does. Their answers and the figures stand, and a settled sheet can still be closed. Someone who has only been invited counts as able to answer.
 - Both sides can add a remark, even to a closed sheet.
 - Once an agent has 500 lines in a sheet's history, they can only answer a stoppage that awaits an answer, or accept a disputed one. Staff have no such limit.

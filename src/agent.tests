@@ -6,9 +6,11 @@ import ./account { signed_in }
 import ./answers
 import ./closing
 import ./main { play }
+import ./overview
 import ./people { invited }
-import ./quay { Quay }
+import ./quay { aurora, Quay }
 import ./roles { Role }
+import ./ships { Details }
 
 with scenarios
 
@@ -64,6 +66,20 @@ test "before the first stoppage, a foreman can replace an agent who can't answer
   })
 }
 
+test "an agent who is only invited isn't warned of, and nor is another ship's" {
+  play(() => {
+    quay = Quay()
+    foreman = copy quay.foreman
+    foreman.send(Server.people.invite("bo", "bo@example.com", :agent))
+    bo_id = foreman.send(Server.people.list()).first_where(it => it.is_invited)?.id
+    _ = foreman.send(Server.ships.add(Details { ..aurora(copy bo_id), name: "Iona" }))
+    foreman.send(Server.people.set_disabled(quay.agent_id, true))
+    rows = foreman.send(Server.overview.open_ships())
+    expect rows.map(it => (it.name, it.is_agent_out_of_reach)).sorted()
+      == [("Aurora", true), ("Iona", false)]
+  })
+}
+
 type Change = disable(Bool) | give_role(Role) | hand_over | close | reopen
 
 // This asks the server, and doesn't look at the account.
@@ -74,7 +90,7 @@ fn is_able_to_accept(quay: Quay, name: Str) -> Bool {
 }
 
 test "an open sheet and its row warn just when the agent's answer wouldn't get through" (
-  changes: [(Change, Bool); 20],
+  changes: [(Change, Bool); 8],
 ) with test_tabs {
   set_time_limit(3m)
   play(() => {

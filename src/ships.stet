@@ -5,8 +5,8 @@ import tzdata
 import server/backend { Staff, Tx, User }
 import ./access
 import ./account
+import ./agent
 import ./history
-import ./roles
 import ./sheet { Sheet }
 import ./ship { Berth, Currency, HourlyRate, Ship, ShipName }
 import ./state { State }
@@ -110,12 +110,7 @@ fn in_words(db: State, saved: Ship) -> List<(Text, Text)> {
 
 fn check_agent(tx: Tx, agent_id: Text?) {
   id = agent_id else return
-  if tx.members.get(id) is some(member)
-      and not roles.is_staff(member.role)
-      and not member.disabled {
-    return
-  }
-
+  if agent.can_answer(tx.members, id) { return }
   fail calls.invalid("That person isn't one of the agents now. Choose another.", field: "agent_id")
 }
 

@@ -20,6 +20,8 @@ pub data Statement {
   version: Version,
   ship: Details,
   agent: Agent?,
+  is_agent_fixed: Bool,
+  is_agent_out_of_reach: Bool,
   allowed: List<Action>,
   is_settled: Bool,
   is_closed: Bool,
@@ -73,6 +75,8 @@ pub fn of(user: User, db: State, accounts: Members, now: Now, id: Text) -> State
     version: Version(db, id),
     ship: Details(sheet.ship),
     agent: agent.of(db, accounts, sheet),
+    is_agent_fixed: sheet.is_agent_fixed(),
+    is_agent_out_of_reach: agent.is_out_of_reach(accounts, sheet),
     allowed: access.allowed(user, sheet),
     is_settled: sheet.is_settled(),
     is_closed: sheet.is_closed,

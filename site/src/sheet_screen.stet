@@ -23,6 +23,7 @@ view SheetScreen(id: Text) at "/ships/{id}" in Shell {
   <title>"{@sheet.ship.name}, {locale.date(@sheet.ship.day)}"</title>
   <main class="flow">
     <Heading sheet={@sheet}/>
+    if @sheet.is_agent_out_of_reach { <AgentWarning takes_a_manager={@sheet.is_agent_fixed}/> }
     <ChargePanel charge={@sheet.charge} currency={@sheet.ship.currency}/>
     <NextStep sheet={@sheet}/>
     if @sheet.allowed.has(:keep) { <StopwatchPad sheet={@sheet}/> }
@@ -77,6 +78,14 @@ view Heading(sheet: Statement) {
 fn agent_in_words(agent: Agent?) -> Text {
   Agent { name, email, .. } = agent else return "No agent yet"
   if email is some(address) { "{name} ({address})" } else { name }
+}
+
+view AgentWarning(takes_a_manager: Bool) {
+  ending = if takes_a_manager { ", and that takes a manager." } else { "." }
+
+  <p class="alert warning" role="status">
+    "This ship's agent can't answer. Another has to be named{ending}"
+  </p>
 }
 
 view Stoppages(sheet: Statement) {

@@ -83,6 +83,7 @@ view ShipTable(ships: List<ShipRow>?, empty: Str) {
       match field {
         "name" => <ShipLink ship={ship}/>
         "day" => "{locale.date(ship.day)}"
+        "agent" => <AgentName ship={ship}/>
         "state" => <Badges counts={ship.outstanding}/>
         "agreed" => <b>{money(ship.agreed, ship.currency)}</b>
         "disputed" => <OpenAmount amount={ship.disputed} currency={ship.currency}/>
@@ -96,6 +97,13 @@ view ShipTable(ships: List<ShipRow>?, empty: Str) {
 view ShipLink(ship: ShipRow) {
   <a class="row-link" href="/ships/{ship.id}"><b>{ship.name}</b></a>
   <div><small class="muted">{ship.berth}</small></div>
+}
+
+view AgentName(ship: ShipRow) {
+  {ship.agent}
+  if ship.is_agent_out_of_reach {
+    <div><span class="badge danger">"Agent can't answer"</span></div>
+  }
 }
 
 view OpenAmount(amount: Money, currency: Currency) {
