@@ -1,12 +1,15 @@
 // What a foreman is told of a stoppage that overlaps one on another of the ship's sheets.
 import test_tabs { css }
 import time
-import server/scenarios
+import server/scenarios { Call }
+import ../share/causes { Cause }
 import ./entry { Entry }
 import ./main { play }
-import ./quay { aurora, clock_time, january, Quay, written }
+import ./quay { aurora, clock_time, january, march, Quay, written }
+import ./ship { ShipName }
 import ./ships { Details }
 import ./stoppages
+import ./stopwatch
 
 with scenarios
 
@@ -70,5 +73,107 @@ test "of two that overlap, a refusal names the lower number, and doesn't call it
           + " Keep them on one sheet, so that each minute is counted once."
     quay.foreman.send(next.recording(:broken_belt, "01:00", "01:20"))
     expect next.sheet().rows.map(it => it.times) == ["01:00–01:20"]
+  })
+}
+
+// A slow model, in whole hours of 1 March by the quay's clock. It's 17:00 there.
+data Held { cause: Cause, start: Int, end: Int?, is_withdrawn: Bool = false }
+data Model { quay: Quay, name: Text, day: Int, held: List<Held> = [] }
+
+fn Held.covers(self, hour: Int) -> Bool { not @is_withdrawn and @start <= hour < (@end else 24) }
+
+fn Held.entry(self) -> Entry {
+  written(@cause, "{@start}:00", if @end is some(end) { "{end}:00" } else { "" })
+}
+
+// The words for each stoppage that shares an hour with a sheet, in the order of day and number.
+fn overlapped(sheets: [Model], changed: Model) -> List<Text> {
+  var found = List<Text>()
+  for other in sheets.sorted_by(it => it.day) {
+    if other.day == changed.day or other.name != changed.name { continue }
+    for i, held in other.held {
+      if any hour in 0..24 {
+        held.covers(hour) and changed.held.any(it => it.covers(hour))
+      } {
+        place: Text = "{other.name}'s sheet for {other.day} March 2027"
+        advice = if held.end is none { "It's still running" } else { "Keep them" }
+        found.push("#{i + 1} {held.cause.label} on {place}. {advice}")
+      }
+    }
+  }
+
+  found
+}
+
+type Pick = Int where 0 <= it <= 2
+type Hour = Int where 10 <= it <= 14
+data Drawn { is_belt: Bool, start: Hour, length: Pick, is_running: (Bool, Bool) }
+
+fn Drawn.held(self) -> Held {
+  Held {
+    cause: if @is_belt { :broken_belt } else { :closed_hatch },
+    start: @start,
+    end: if @is_running == (true, true) { none } else { @start + @length + 1 },
+  }
+}
+
+type Change = record(Drawn) | correct(Pick, Drawn) | withdraw(Pick) | start_weather | rename
+
+// Makes a change to the model, and returns the call that does the same, if it applies.
+fn Model.change(edit self, change: Change) -> Call? {
+  Quay { foreman, id, .. } = copy @quay
+  if change is :correct(at, _) | :withdraw(at) and @held.get(at)?.is_withdrawn != false {
+    return none
+  }
+
+  match change {
+    :record(drawn) => {
+      @held.push(drawn.held())
+      foreman.new_call(Server.stoppages.record(id, drawn.held().entry()))
+    }
+    :correct(at, drawn) => {
+      @held[at] = drawn.held()
+      foreman.new_call(@quay.correction(at + 1, drawn.held().entry()))
+    }
+    :withdraw(at) => {
+      @held[at].is_withdrawn = true
+      foreman.new_call(Server.stoppages.withdraw(@quay.seen(at + 1)))
+    }
+    :start_weather => {
+      if @held.any(it => it.cause == :weather and not it.is_withdrawn) { return none }
+      @held.push(Held { cause: :weather, start: 17, end: none })
+      foreman.new_call(Server.stopwatch.start(id, :weather))
+    }
+    :rename => {
+      name: ShipName = if @name == "Aurora" { "Iona" } else { "Aurora" }
+      @name = name
+      foreman.new_call(@quay.update(it => { it.name = name }))
+    }
+  }
+}
+
+test "however an overlap comes about, the refusal names the earliest day's lowest number" (
+  changes: [(Pick, Change); 40],
+) {
+  set_time_limit(3m)
+  play(() => {
+    // The sheets aren't added in the order of their days.
+    quay = Quay(day: march(3))
+    var sheets: List<Model> = [Model { quay, name: "Aurora", day: 3 }]
+    for (name, day) in [("Aurora", 1), ("Iona", 2)] {
+      id = quay.foreman.send(Server.ships.add(Details { ..aurora(none), name, day: march(day) }))
+      sheets.push(Model { quay: Quay { ..quay, id }, name, day })
+    }
+
+    for (at, change) in changes {
+      var changed = copy sheets[at]
+      reply = (changed.change(change) else continue).send()
+      if overlapped(sheets, changed).first() is some(words) {
+        expect reply.status() != 200 and reply.contains(words)
+      } else {
+        expect reply.status() == 200
+        sheets[at] = changed
+      }
+    }
   })
 }
