@@ -40,7 +40,7 @@ What can change:
 - A time that the clocks skip is refused. One that they repeat is the first that fits, except that an edit stays on the same side of the change as the saved time. So a new stoppage in the second hour is saved an hour early, unless it's timed by the stopwatch.
 - Correcting a ship's time zone or loading day moves no stoppage, since each keeps its instant. So 10:00 that was typed under the wrong zone shows as another hour, and a stoppage may be left more than two days from the new loading day, until the foreman edits it.
 - When it's recorded or edited, a stoppage has to start within two days of the loading day. A sheet holds at most 100, counting withdrawn ones.
-- A stoppage, an edit or a new name is refused if it would overlap a stoppage on another day's sheet for that ship. For this, a running stoppage has no end.
+- A stoppage, an edit or a new name is refused if it would overlap a stoppage on another day's sheet for that ship. For this, a running stoppage has no end. The refusal names that sheet's loading day and the stoppage's number and cause, and if it's still running, says to give it its end or withdraw it. Of several, it names the earliest day's lowest number.
 - A running stoppage counts as unanswered up to the present minute, so "at most" grows with it. If the server's clock has been set back, it still counts up to the latest end on its sheet.
 - The stopwatch won't start a cause that's already running, or end a stoppage in the minute that it began.
 - The timeline shows the sheet as recorded, with unanswered and disputed stoppages standing.

@@ -6,6 +6,7 @@ import server/private_rows { Private }
 import server/store
 import ./roles { Role }
 import ./sheet { Sheet }
+import ./ship { Ship }
 import ./state { Event, State }
 
 // To `keep` a sheet is to do the foreman's part, such as recording a stoppage.
@@ -131,5 +132,15 @@ pub fn sheets(db: State, user: User, is_closed: Bool) -> List<(Text, Sheet)> {
     if may_see(db, user, id) and db.saved_sheet(id)?.is_closed == is_closed { ids.has(id) }
   }
 
+  ids.filter_map(id => (id, try read_sheet(user, try db.sheets.get(id))))
+}
+
+// The sheets for one ship that the user may see, with their ids, in order of loading day.
+pub fn sheets_of_ship(db: State, user: User, ship: Ship) -> List<(Text, Sheet)> {
+  claim every (id, found) in result {
+    may_see(db, user, id) and identical(db.saved_sheet(id), some(found))
+  }
+
+  ids = db.sheets.all_by(it => it.call).under(ship.name_key()).keys()
   ids.filter_map(id => (id, try read_sheet(user, try db.sheets.get(id))))
 }

@@ -76,6 +76,20 @@ test "of two that overlap, a refusal names the lower number, and doesn't call it
   })
 }
 
+test "a sheet that's renamed and moved to another day doesn't overlap itself" {
+  play(() => {
+    quay = Quay.in_january()
+    quay.record_hatch()
+    name: ShipName = each("Aurora", " AURORA", "Iona")
+    moved = quay.foreman.send(quay.update(it => {
+      it.name = name
+      it.day = january(3)
+    }))
+
+    expect quay.sheet().ship == moved and moved.day == january(3)
+  })
+}
+
 // A slow model, in whole hours of 1 March by the quay's clock. It's 17:00 there.
 data Held { cause: Cause, start: Int, end: Int?, is_withdrawn: Bool = false }
 data Model { quay: Quay, name: Text, day: Int, held: List<Held> = [] }

@@ -85,7 +85,7 @@ test "of two stopwatches that start at once on one ship's two sheets, exactly on
     (on_first, on_next) = race(
       () => quay.foreman.post_call(Server.stopwatch.start(quay.id, :closed_hatch)),
       () => manager.post_call(Server.stopwatch.start(next_id, :closed_hatch)),
-      refusals: ["another day's sheet"],
+      refusals: ["overlaps #1 Closed hatch on Aurora's sheet"],
     )
     expect on_first != on_next and quay.sheet().rows.size == Int(on_first)
     expect Quay { ..quay, id: next_id }.sheet().rows.size == Int(on_next)

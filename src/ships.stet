@@ -7,6 +7,7 @@ import ./access
 import ./account
 import ./agent
 import ./history
+import ./overlap
 import ./sheet { Sheet }
 import ./ship { Berth, Currency, HourlyRate, Ship, ShipName }
 import ./state { State }
@@ -74,6 +75,7 @@ export mutation update(
     check_not_listed(db, id, edited)
     var sheet = copy saved
     sheet.set_ship(edited)
+    overlap.check(db, user, id, saved, sheet)
     description = describe_change(db, saved.ship, edited) + history.cancellations(saved, sheet)
     history.save(edit db, tx, id, sheet, description)
   }

@@ -118,7 +118,11 @@ test "a ship that stays overnight can't have the same minute on both days' sheet
         name: "AURORA",
       }))),
     ]
-    expect replies.map(it => it.contains("another day's sheet")) == [true, true, true, true]
+    (hatch, rain) = ("#1 Closed hatch", "#2 Weather")
+    for i, title in [hatch, hatch, rain, hatch] {
+      expect replies[i].contains("overlaps {title} on Aurora's sheet for 1 March 2027.")
+    }
+
     expect next.sheet().rows.map(it => it.times) == ["1 Mar 11:00–12:00"]
   })
 }

@@ -194,13 +194,13 @@ pub State is saved_state.Stored {
     kept_stays_covered = tx.keeps_rule("an accepted stoppage's stake never grows", stays_covered)
     proved require kept_stays_covered
 
-    // An honest request can break these two, so they have a message and no proof.
+    // This has no proof. A mutation that could break it calls `overlap.check` first.
     tx.guard_rule(
       "a ship's minute is on only one of its sheets",
       all_sheets(before, after, (was, now) => keeps_clear_of_other_days(after, was, now)),
-      message: "That overlaps a stoppage, perhaps still running, on another day's sheet for this ship. Keep them on one sheet, so that each minute is counted once.",
     )
 
+    // An honest request can break this, so it has a message and no proof.
     tx.guard_rule(
       "an agent can't fill a sheet's history",
       is_staff

@@ -5,15 +5,18 @@ import ./access
 import ./decision { Shown }
 import ./entry { Entry }
 import ./history
+import ./overlap
 import ./quay_clock { current_minute, QuayClock }
 import ./state { State }
 import ./stoppage { Facts, Stoppage }
 
 export mutation record(user: User, edit db: State, edit tx: Tx, id: Text, entry: Entry) {
-  var sheet = access.sheet(db, user, id, :keep)
-  clock = QuayClock(sheet.ship)
+  saved = access.sheet(db, user, id, :keep)
+  clock = QuayClock(saved.ship)
   facts = entry.facts(clock, current_minute(tx.now))
+  var sheet = copy saved
   number = sheet.record(facts)
+  overlap.check(db, user, id, saved, sheet)
   history.save(edit db, tx, id, sheet, "recorded #{number}: {describe(facts, clock)}.")
 }
 
@@ -32,6 +35,7 @@ export mutation correct(
   if facts != was {
     var sheet = copy saved
     sheet.correct(number, facts)
+    overlap.check(db, user, id, saved, sheet)
     description: Text = "changed #{number} from {describe(was, clock)} to {describe(facts, clock)}."
     history.save(edit db, tx, id, sheet, description + history.cancellations(saved, sheet))
   }
