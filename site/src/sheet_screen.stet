@@ -83,9 +83,9 @@ fn agent_in_words(agent: Agent?) -> Text {
 view AgentWarning(takes_a_manager: Bool) {
   ending = if takes_a_manager { ", and that takes a manager." } else { "." }
 
-  <p class="alert warning" role="status">
+  <div class="alert warning" role="status">
     "This ship's agent can't answer. Another has to be named{ending}"
-  </p>
+  </div>
 }
 
 view Stoppages(sheet: Statement) {
