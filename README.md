@@ -19,7 +19,8 @@ Anyone else can join with a code that's mailed to them, and is an agent with no 
 - The minutes of the ship, the terminal and nobody follow the brief's rule, and add up to the idle time, with none counted twice or left out. A withdrawn stoppage counts for nothing, and a running one counts up to the present minute, or to the latest end on its sheet if the clock is behind that.
 - A minute is agreed if it's the ship's however the open stoppages stand or fall, as they're now written. It hangs on disputes if it would still be in doubt once the unanswered ones were accepted. Any other minute that's in doubt awaits an answer.
 - The three amounts price those minutes to within a cent, and add up exactly to "at most". Every outcome's bill is between the agreed charge and that. The agreed charge is the same whatever the server's clock says.
-- The sheet and the lists of ships have those figures, whoever asks. The closing line has the price of all the ship's minutes.
+- The sheet and the lists of ships have those figures, whoever asks. The queries for a sheet and for the open list first fetch the saved data and the accounts. That this step gets the right data, and adds no refusal of its own, is only tested.
+- The closing line has the price of all the ship's minutes.
 - "Counted" and "Minute by minute" give each idle minute to one stoppage, and add up to each party's share. The wording of the reasons is only tested.
 - "Up to … for the ship" prices the minutes that a stoppage would make the ship's by itself. Accepting it adds no more than that to the agreed charge. No change adds to those minutes while it stays accepted.
 
@@ -36,11 +37,12 @@ Anyone else can join with a code that's mailed to them, and is an agent with no 
 - A call that accepts, disputes, withdraws, closes or reopens does that if it succeeds, and only if what the person saw is still what's saved. For a stoppage, that includes the ship's name, day, zone, rate and currency.
 - src/access.stet gives a sheet or its history only to staff, or to the agent that it's filed under. It lets each do their own part, and no other. Apart from the store's rules and indexes, no other code can look inside those rows.
 - The lists have just the ships that the person may see. Adding, changing or removing someone else's sheet changes no sheet or history that an agent asks for, nor the refusal. That nothing leaks from another's history, through a list's order or through a write's reply is only tested.
+- The address in a sheet's heading is that of its own agent's account. That no other address reaches an agent is only tested, and the app doesn't look for one in what people type, such as a remark.
 - The two mutations that give a role refuse anyone but a manager, except that a foreman may invite an agent.
 
-**Checked on every save,** by the rows' types, an index and the rules that have a message: a stoppage ends after it starts, a dispute has a reason, a ship has one sheet for a day, no change puts a minute on two of a ship's sheets, and an agent can't fill a sheet's history. That these rules are written right is only tested.
+**Checked on every save,** by the rows' types, an index and two rules that have no proof: a stoppage ends after it starts, a dispute has a reason, a ship has one sheet for a day, no change puts a minute on two of a ship's sheets, and an agent can't fill a sheet's history. That these rules are written right is only tested.
 
-**Only tested:** which causes are the ship's, reading and writing times by the quay's clock, that a form or the stopwatch saves what was entered, that a whole valid request is accepted, an edit from an out-of-date form, calls that cross, lost replies and crashes, that no request panics, and all that the page shows.
+**Only tested:** which causes are the ship's, reading and writing times by the quay's clock, that a form or the stopwatch saves what was entered, that a whole valid request is accepted, the warning that an agent can't answer, which stoppage a refused overlap names, an edit from an out-of-date form, calls that cross, lost replies and crashes, that no request panics, and all that the page shows.
 
 ## The code
 Start at src/division.stet, which divides the minutes, and src/charge.stet, which prices them. src/stake.stet works out what one stoppage can cost. src/sheet.stet has the changes to a sheet, src/state.stet the saved data and its rules, and src/access.stet who may do what. src/sheet_promises.stet, src/privacy.stet and the files of lemmas hold only proofs. The page starts at site/src/app.stet.
