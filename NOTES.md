@@ -1,14 +1,16 @@
 # Notes
 
 ## Open questions
-There are none.
+- Should a report fix a sheet's agent, as a stoppage does? For now it doesn't. So on a sheet that has reports and no stoppage yet, a foreman can name an address of their own, and take the reports back from it. The history shows that.
+- Is a recorded stoppage cover for its own version, as when the agent calls a broken belt a closed hatch? For now it isn't, since only one of the two can stand. So that version lapses if rain over it is withdrawn.
 
 ## Rules that always hold
 Who may do what:
 - An agent sees only their own ships, and can't tell what's on anyone else's.
 - No agent is shown another agent's address, in the history or anywhere else.
 - Foremen and managers see every ship. Only they add or change a ship, record, edit or withdraw a stoppage, and close a sheet.
-- Only a ship's own agent accepts or disputes its stoppages. No foreman's or manager's account can.
+- Only a ship's own agent accepts or disputes its stoppages, gives a version or a report, or takes a report back. No foreman's or manager's account can.
+- Only foremen and managers adopt a version or a report.
 - Once a sheet has an agent and a stoppage, even a withdrawn one, only a manager can change which account is its agent, or set it to nobody.
 - Only a manager gives out roles, or reopens a closed sheet.
 
@@ -17,20 +19,26 @@ Who pays:
 - A minute with any weather in it is free.
 - Any other idle minute belongs to the stoppage that began earliest, of those still running. If the ship's and the terminal's began together, it's the terminal's.
 - Each ship has an hourly rate for the whole crew, and only the ship's minutes are charged.
-- A minute is agreed only if it's the ship's whether each open stoppage stands or falls. An accepted closed hatch under disputed rain isn't agreed yet.
+- A stoppage with the agent's version turns out wholly as recorded or wholly as in the version, whatever the others do. Any other open stoppage, and each report, may stand or fall.
+- A minute is agreed only if it's the ship's however all of those turn out. An accepted closed hatch under disputed rain isn't agreed yet.
 - A minute hangs on disputes if it would still be in doubt once every unanswered stoppage was accepted. Any other that's in doubt is shown apart, as awaiting an answer.
-- However the open stoppages stand or fall, the ship pays at least the agreed charge, and at most that plus what's shown as open.
+- However the stoppages, versions and reports turn out, the ship pays at least the agreed charge, and at most that plus what's shown as open.
 
 What can change:
-- Editing a stoppage cancels its acceptance.
+- A version or a report changes nothing that's recorded until the terminal adopts it.
+- Adopting one is refused where that edit or recording would be. Otherwise the stoppage awaits the agent's answer.
+- Editing a stoppage cancels its acceptance. Editing or withdrawing one drops its version, with its dispute.
 - A dispute stands until the agent changes their answer, or the stoppage is edited or withdrawn.
 - Changing any of a ship's details, apart from its berth, cancels every acceptance on its sheet.
 - Nobody but the ship's agent can make the agreed charge go up.
-- An accepted stoppage of the ship's that loses cover goes back to the agent, even if another of the ship's already makes those minutes agreed. Cover is weather, or a terminal stoppage that began no later. A stoppage that keeps some for each minute that had it stays accepted.
+- An accepted stoppage of the ship's that loses cover goes back to the agent, even if another of the ship's already makes those minutes agreed. Cover is weather, or a terminal stoppage that began no later. It's judged twice: by the record alone, and with the versions and reports counted as cover too. A stoppage that keeps some for each minute that had it, both ways, stays accepted.
+- A version with a ship's cause lapses if it or its recorded stoppage loses cover in either way, or if any of the ship's details but its berth changes. The dispute and its reason stand. Other versions and reports stay.
+- Only the terminal's changes take cover away in that sense. The agent's own cancel no other answer.
 - While a stoppage stays accepted, it never costs the ship more than the "Up to" amount that the agent was shown.
-- Nobody accepts, disputes, withdraws or closes something that has changed since they saw it.
+- Nobody accepts, disputes, withdraws, adopts or closes something that has changed since they saw it.
 - A stoppage ends after it starts, and neither time is in the future. It can't be answered until it has ended.
-- A sheet closes only when every stoppage is accepted or withdrawn, and a closed sheet doesn't change.
+- A version or a report has an end, and keeps the rules for a stoppage's times, except that the ship's other sheets are checked only on adoption.
+- A sheet closes only when every stoppage is accepted or withdrawn and there's no report, and a closed sheet doesn't change.
 - A ship has one sheet for a day. No sheet or stoppage is ever deleted, and a withdrawal can't be undone.
 - Every change to a sheet is in its history, and the history is never rewritten.
 
@@ -43,14 +51,19 @@ What can change:
 - A stoppage, an edit or a new name is refused if it would overlap a stoppage on another day's sheet for that ship. For this, a running stoppage has no end. The refusal names that sheet's loading day and the stoppage's number and cause, and if it's still running, says to give it its end or withdraw it. Of several, it names the earliest day's lowest number.
 - A running stoppage counts as unanswered up to the present minute, so "at most" grows with it. If the server's clock has been set back, it still counts up to the latest end on its sheet.
 - The stopwatch won't start a cause that's already running, or end a stoppage in the minute that it began.
-- The timeline shows the sheet as recorded, with unanswered and disputed stoppages standing.
+- The timeline shows the sheet as recorded, with unanswered and disputed stoppages standing. Each version is under its record, and each report has a lane, marked as the agent's. The table of stoppages has them too.
+- "Up to", "Counted" and each party's minutes go by what's recorded. "Minute by minute" also has the minutes that only a version or a report could make the ship's.
 - Minutes are priced on their total, and half a cent rounds up.
 - "Up to … for the ship" is what a stoppage would cost if the ship had no others, and all the weather and terminal stoppages stood. Any part of a cent in it rounds up.
 - A dispute needs a reason. Editing a disputed stoppage sends it back for a new answer, and saving one unchanged does nothing.
-- An agent can change an answer until the sheet is closed.
+- An agent can change an answer until the sheet is closed. A later answer replaces their version or drops it.
+- A version comes with a dispute, and differs from the record in its cause, start or end. Its form begins with the recorded ones, even if there's an earlier version, and warns that minutes which are the ship's either way become agreed.
+- A report is of weather or a terminal's cause, and needs a reason. A sheet holds ten at a time, apart from its 100 stoppages. They belong to the sheet, so an agent who is named later can take them back.
+- Adopting a version keeps the stoppage's note. An adopted report becomes the next stoppage, with no note, and its reason stays in the history.
+- The history gives the cause and times of a version or a report when it's given, dropped, taken back or adopted, and when it lapses.
 - If a foreman's edit changes an agent that only a manager may change, they're told so, and none of it is saved. The form shows that beforehand.
 - A sheet shows its agent's email address beside their name, on screen and in print.
 - A ship may have no agent yet. One who is named later sees its whole history, and one who is replaced no longer sees the sheet. An invitation can't be deleted while it's for a ship's agent.
 - While an open sheet's agent is disabled or on the staff, the sheet and its row in the list say that they can't answer. The sheet adds that another has to be named, and that it takes a manager where it does. Their answers and the figures stand, and a settled sheet can still be closed. Someone who has only been invited counts as able to answer.
 - Both sides can add a remark, even to a closed sheet.
-- Once an agent has 500 lines in a sheet's history, they can only answer a stoppage that awaits an answer, or accept a disputed one. Staff have no such limit.
+- Once an agent has 500 lines in a sheet's history, they can only answer a stoppage that awaits an answer, accept a disputed one, or take back a report. Staff have no such limit.
