@@ -19,7 +19,7 @@ Anyone else can join with a code that's mailed to them, and is an agent with no 
 - The minutes of the ship, the terminal and nobody follow the brief's rule, and add up to the idle time, with none counted twice or left out. A withdrawn stoppage counts for nothing, and a running one counts up to the present minute, or to the latest end on its sheet if the clock is behind that.
 - A minute is agreed if it's the ship's however the open stoppages stand or fall, as they're now written. It hangs on disputes if it would still be in doubt once the unanswered ones were accepted. Any other minute that's in doubt awaits an answer.
 - The three amounts price those minutes to within a cent, and add up exactly to "at most". Every outcome's bill is between the agreed charge and that. The agreed charge is the same whatever the server's clock says.
-- The sheet and the lists of ships have those figures, whoever asks. The queries for a sheet and for the open list first fetch the saved data and the accounts. That this step gets the right data, and adds no refusal of its own, is only tested.
+- The sheet and the lists of ships have those figures, whoever asks. They come from the saved data, and nobody who may see them is refused.
 - The closing line has the price of all the ship's minutes.
 - "Counted" and "Minute by minute" give each idle minute to one stoppage, and add up to each party's share. The wording of the reasons is only tested.
 - "Up to … for the ship" prices the minutes that a stoppage would make the ship's by itself. Accepting it adds no more than that to the agreed charge. No change adds to those minutes while it stays accepted.

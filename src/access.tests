@@ -14,6 +14,7 @@ import ./stoppages
 import ./statement
 import ./stopwatch
 import ./history
+import ./agent
 
 // This fails if a user can see or change what's another's, or use what's only for staff. It finds
 // each export by itself.
@@ -86,6 +87,7 @@ test "an agent can't tell the address of the one whom they replaced" with scenar
     quay.record_hatch()
     _ = admin.send(quay.handover(bo_id))
     _ = (bo.send(Server.statement.get(id)), bo.send(Server.history.lines(id)))
+    _ = bo.send(Server.agent.get(id))
     try_forms([bo, anonymous()], id)
   })
 }

@@ -6,7 +6,6 @@ import ./account { signed_in }
 import ./answers
 import ./closing
 import ./main { play }
-import ./overview
 import ./people { invited }
 import ./quay { aurora, Quay }
 import ./roles { Role }
@@ -74,9 +73,8 @@ test "an agent who is only invited isn't warned of, and nor is another ship's" {
     bo_id = foreman.send(Server.people.list()).first_where(it => it.is_invited)?.id
     _ = foreman.send(Server.ships.add(Details { ..aurora(copy bo_id), name: "Iona" }))
     foreman.send(Server.people.set_disabled(quay.agent_id, true))
-    rows = foreman.send(Server.overview.open_ships())
-    expect rows.map(it => (it.name, it.is_agent_out_of_reach)).sorted()
-      == [("Aurora", true), ("Iona", false)]
+    expect foreman.send(Server.agent.stranded_sheets()) == [quay.id]
+    expect invited("cy").0.send(Server.agent.stranded_sheets()).is_empty()
   })
 }
 

@@ -1,17 +1,15 @@
 // The list of ships, with where each one's sheet stands.
 import fields
 import time
-import server/backend { Now, Request, User }
-import server/members { Members }
+import server/backend { Now, User }
 import ../share/minutes { last_minute, Minute }
 import ./access
 import ./account
-import ./agent
 import ./charge
 import ./quay_clock { current_minute }
 import ./sheet { Sheet }
 import ./ship { Currency, Money }
-import ./state { database, State }
+import ./state { State }
 
 // How many of a sheet's stoppages are still open, by what each is waiting for.
 pub data Outstanding { running: Int = 0, waiting: Int = 0, disputed: Int = 0 }
@@ -22,7 +20,6 @@ pub data ShipRow {
   berth: Text,
   day: time.Date,
   agent: Text,
-  is_agent_out_of_reach: Bool = false,
   outstanding: Outstanding,
   currency: Currency,
   agreed: Money,
@@ -42,19 +39,7 @@ spec fn ShipRow.shows(self, saved: Sheet, now: Minute) -> Bool {
     and @waiting == owed.waiting.amount
 }
 
-// A query that takes `db` can't read the accounts.
-export query open_ships(user: User, request: Request, now: Now) -> List<ShipRow> {
-  claim if succeeds {
-    any open_rows(asker, _, _, moment) returned rows {
-      identical((asker, moment, rows), (user, now, result))
-    }
-  }
-
-  accounts = database.members()
-  database.read(request, db => open_rows(user, db, accounts, now))
-}
-
-fn open_rows(user: User, db: State, accounts: Members, now: Now) -> List<ShipRow> {
+export query open_ships(user: User, db: State, now: Now) -> List<ShipRow> {
   claim succeeds
     and result.map(row => row.id) == access.sheets(db, user, is_closed: false).map(it => it.0)
   claim succeeds and every row in result {
@@ -62,14 +47,11 @@ fn open_rows(user: User, db: State, accounts: Members, now: Now) -> List<ShipRow
   }
 
   minute = current_minute(now)
-  access.sheets(db, user, is_closed: false).map(((id, sheet)) => ShipRow {
-    ..summarize(db, id, sheet, minute),
-    is_agent_out_of_reach: agent.is_out_of_reach(accounts, sheet),
-  })
+  access.sheets(db, user, is_closed: false).map(((id, sheet)) => summarize(db, id, sheet, minute))
 }
 
-// Nothing is running on a closed sheet or waits for its agent, so the time and the accounts make no
-// difference. Without them, this long list is only worked out again when something changes.
+// Nothing is running on a closed sheet, so the time makes no difference. Without `now`, this long
+// list is only worked out again when something changes.
 export query closed_ships(user: User, db: State) -> List<ShipRow> {
   claim succeeds
     and result.map(row => row.id) == access.sheets(db, user, is_closed: true).map(it => it.0)

@@ -1,9 +1,7 @@
 // A sheet as both sides are shown it.
-import server/backend { Now, Request, User }
-import server/members { Members }
+import server/backend { Now, User }
 import ../share/minutes { Minute }
 import ./access { Action }
-import ./agent { Agent }
 import ./axis { Axis }
 import ./charge { Charge }
 import ./closing { Version }
@@ -12,16 +10,14 @@ import ./quay_clock { current_minute, QuayClock }
 import ./sheet { Sheet }
 import ./ships { Details }
 import ./slices { IdleSlice }
-import ./state { database, State }
+import ./state { State }
 import ./stoppage_rows { StoppageRow }
 
 pub data Statement {
   id: Text,
   version: Version,
   ship: Details,
-  agent: Agent?,
   is_agent_fixed: Bool,
-  is_agent_out_of_reach: Bool,
   allowed: List<Action>,
   is_settled: Bool,
   is_closed: Bool,
@@ -44,26 +40,10 @@ spec fn Statement.shows(self, id: Str, saved: Sheet, now: Minute) -> Bool {
     and @slices == slices.of(saved.spans(now), QuayClock(saved.ship))
 }
 
-// A query that takes `db` can't read the accounts.
-export query get(user: User, request: Request, now: Now, id: Text) -> Statement {
-  claim if succeeds {
-    any of(asker, _, _, moment, asked_id) returned made {
-      identical((asker, moment, asked_id, made), (user, now, id, result))
-    }
-  }
-
-  accounts = database.members()
-  database.read(request, db => of(user, db, accounts, now, id))
-}
-
-pub fn of(user: User, db: State, accounts: Members, now: Now, id: Text) -> Statement {
+export query get(user: User, db: State, now: Now, id: Text) -> Statement {
   claim succeeds == access.may_see(db, user, id)
   claim if succeeds {
     db.saved_sheet(id) is some(saved) and result.shows(id, saved, current_minute(now))
-  }
-
-  claim if succeeds and result.agent?.email is some(shown) {
-    db.saved_sheet(id)?.ship.agent_id is some(agent_id) and accounts.get(agent_id)?.name == shown
   }
 
   sheet = access.sheet(db, user, id, :read)
@@ -74,9 +54,7 @@ pub fn of(user: User, db: State, accounts: Members, now: Now, id: Text) -> State
     id,
     version: Version(db, id),
     ship: Details(sheet.ship),
-    agent: agent.of(db, accounts, sheet),
     is_agent_fixed: sheet.is_agent_fixed(),
-    is_agent_out_of_reach: agent.is_out_of_reach(accounts, sheet),
     allowed: access.allowed(user, sheet),
     is_settled: sheet.is_settled(),
     is_closed: sheet.is_closed,

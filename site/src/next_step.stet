@@ -36,7 +36,7 @@ pub view NextStep(sheet: Statement) {
 
 fn advice(sheet: Statement) -> Text {
   if sheet.is_closed { return "This sheet is closed, and its charge is final." }
-  if sheet.agent is none {
+  if sheet.ship.agent_id is none {
     return "Nobody can answer for this ship yet. Name its agent in the ship's details."
   }
 

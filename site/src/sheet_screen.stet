@@ -18,12 +18,13 @@ import ./words { money }
 
 view SheetScreen(id: Text) at "/ships/{id}" in Shell {
   live sheet = await Server.statement.get(id)
+  live agent = await Server.agent.get(id)
   live lines = await Server.history.lines(id)
 
   <title>"{@sheet.ship.name}, {locale.date(@sheet.ship.day)}"</title>
   <main class="flow">
-    <Heading sheet={@sheet}/>
-    if @sheet.is_agent_out_of_reach { <AgentWarning takes_a_manager={@sheet.is_agent_fixed}/> }
+    <Heading sheet={@sheet} agent={@agent}/>
+    if @agent?.is_out_of_reach == true { <AgentWarning takes_a_manager={@sheet.is_agent_fixed}/> }
     <ChargePanel charge={@sheet.charge} currency={@sheet.ship.currency}/>
     <NextStep sheet={@sheet}/>
     if @sheet.allowed.has(:keep) { <StopwatchPad sheet={@sheet}/> }
@@ -36,7 +37,7 @@ view SheetScreen(id: Text) at "/ships/{id}" in Shell {
   </main>
 }
 
-view Heading(sheet: Statement) {
+view Heading(sheet: Statement, agent: Agent?) {
   var is_editing = false
 
   <header>
@@ -47,7 +48,7 @@ view Heading(sheet: Statement) {
         if not sheet.ship.berth.is_blank() {
           <span><Icon name={icons.map_pin}/>{sheet.ship.berth}</span>
         }
-        <span class="agent"><Icon name={icons.user}/>{agent_in_words(sheet.agent)}</span>
+        <span class="agent"><Icon name={icons.user}/>{agent_in_words(agent)}</span>
         <span>
           <Icon name={icons.banknote}/>"{money(sheet.ship.rate, sheet.ship.currency)} per idle hour"
         </span>

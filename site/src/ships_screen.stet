@@ -4,6 +4,7 @@ import locale
 import extra/data_table { column, DataTable }
 import widgets/tabs
 import ../../src/account
+import ../../src/agent
 import ../../src/overview { Outstanding, ShipRow }
 import ../../src/ship { Currency, Money }
 import ./layout { Shell }
@@ -18,6 +19,7 @@ table Shelf | label: Str {
 view ShipsScreen(edit sheets: Shelf = :open) at "/" in Shell {
   live me = await Server.account.me()
   live ships = await Server.overview.open_ships()
+  live stranded = Server.agent.stranded_sheets()
   live empty = if @me.is_staff {
     "Add a ship to start its stoppage sheet."
   } else {
@@ -52,7 +54,7 @@ view ShipsScreen(edit sheets: Shelf = :open) at "/" in Shell {
     </tabs.Tabs>
     <tabs.Panel id="sheets">
       match @sheets {
-        :open => <ShipTable ships={@ships} empty={@empty}/>
+        :open => <ShipTable ships={@ships} empty={@empty} stranded={@stranded else []}/>
         :closed => <ClosedShips/>
       }
     </tabs.Panel>
@@ -66,7 +68,8 @@ view ClosedShips() {
   <ShipTable ships={@ships} empty="No sheet has been closed yet."/>
 }
 
-view ShipTable(ships: List<ShipRow>?, empty: Str) {
+// `stranded` has the ids of those whose agent can't answer.
+view ShipTable(ships: List<ShipRow>?, empty: Str, stranded: List<Text> = []) {
   live columns = [
     column("name", "Ship", cell_class: "wrap", also_shows: ["berth"]),
     column("day", "Loading day"),
@@ -83,7 +86,7 @@ view ShipTable(ships: List<ShipRow>?, empty: Str) {
       match field {
         "name" => <ShipLink ship={ship}/>
         "day" => "{locale.date(ship.day)}"
-        "agent" => <AgentName ship={ship}/>
+        "agent" => <AgentName name={ship.agent} is_out_of_reach={stranded.has(ship.id)}/>
         "state" => <Badges counts={ship.outstanding}/>
         "agreed" => <b>{money(ship.agreed, ship.currency)}</b>
         "disputed" => <OpenAmount amount={ship.disputed} currency={ship.currency}/>
@@ -99,9 +102,9 @@ view ShipLink(ship: ShipRow) {
   <div><small class="muted">{ship.berth}</small></div>
 }
 
-view AgentName(ship: ShipRow) {
-  {ship.agent}
-  if ship.is_agent_out_of_reach {
+view AgentName(name: Str, is_out_of_reach: Bool) {
+  {name}
+  if is_out_of_reach {
     <div><span class="badge danger">"Agent can't answer"</span></div>
   }
 }
