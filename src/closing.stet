@@ -46,7 +46,7 @@ export mutation close(user: User, edit db: State, edit tx: Tx, seen: Seen<Versio
   seen.check_unchanged(Version(db, id))
   sheet.close()
   proof settled_charge_is_final(sheet, current_minute(tx.now), 0)
-  owed = charge.of(sheet.spans(current_minute(tx.now)), sheet.ship.rate).agreed.amount
+  owed = charge.of(sheet.forks(current_minute(tx.now)), sheet.ship.rate).agreed.amount
   description: Text = "closed the sheet at {owed} {sheet.ship.currency.name.upper_ascii()}."
   history.save(edit db, tx, id, sheet, description)
 }

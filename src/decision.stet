@@ -47,8 +47,8 @@ pub proof fn up_to_is_true(id: Str, before: Sheet, after: Sheet, at: Int, now: M
     == before.stoppages.with_item_at(at, Stoppage { ..stoppage, status: :accepted })
 
   claim up_to == stake.of(before.spans(now), stoppage.span(now), rate)
-    and charge.of(after.spans(now), rate).agreed.amount.units
-      <= charge.of(before.spans(now), rate).agreed.amount.units + up_to.units
+    and charge.of(after.forks(now), rate).agreed.amount.units
+      <= charge.of(before.forks(now), rate).agreed.amount.units + up_to.units
 
   ended = stoppage.facts.end else return
   prove every minute: Int {
@@ -56,7 +56,7 @@ pub proof fn up_to_is_true(id: Str, before: Sheet, after: Sheet, at: Int, now: M
       == stake.is_at_stake(before.spans(ended), stoppage.span(ended), minute)
   }
 
-  stake.accepting_adds_no_more(before.spans(now), after.spans(now), at, rate)
+  stake.answering_adds_no_more(before.forks(now), after.forks(now), before.spans(now), at, rate)
 }
 
 // Whether what someone saw is what they'd be shown of the saved sheet.

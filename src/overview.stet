@@ -31,7 +31,7 @@ pub ShipRow is fields.Fields
 
 // Whether a row has the figures that its sheet has.
 spec fn ShipRow.shows(self, saved: Sheet, now: Minute) -> Bool {
-  owed = charge.of(saved.spans(now), saved.ship.rate)
+  owed = charge.of(saved.forks(now), saved.ship.rate)
   @name == saved.ship.name
     and @currency == saved.ship.currency
     and @agreed == owed.agreed.amount
@@ -66,7 +66,7 @@ export query closed_ships(user: User, db: State) -> List<ShipRow> {
 fn summarize(db: State, id: Str, sheet: Sheet, now: Minute) -> ShipRow {
   claim result.id == id and result.shows(sheet, now)
 
-  owed = charge.of(sheet.spans(now), sheet.ship.rate)
+  owed = charge.of(sheet.forks(now), sheet.ship.rate)
   ShipRow {
     id,
     name: sheet.ship.name,

@@ -5,6 +5,7 @@ import calls
 import ../share/minutes { last_minute, Minute }
 import ./charge { agrees_nothing_new }
 import ./division { Span }
+import ./fork { Fork }
 import ./ship { Ship }
 import ./sheet_rules { agrees_no_more, uncovers_no_acceptance }
 import ./stake
@@ -40,6 +41,9 @@ pub fn Sheet.spans(self, now: Minute) -> List<Span> {
   present = @present(now)
   @stoppages.map(it => it.span(present))
 }
+
+// All that the charge depends on.
+pub fn Sheet.forks(self, now: Minute) -> List<Fork> { @spans(now).map(span => Fork { span }) }
 
 pub fn Sheet.is_numbered(self) -> Bool {
   every i, stoppage in @stoppages { stoppage.number == i + 1 }
@@ -86,7 +90,11 @@ pub fn Sheet.record(edit self, facts: Facts) -> Int {
   }
 
   claim agrees_no_more(old self, self) by {
-    charge.same_cover_costs_no_more((old self).spans(last_minute), @spans(last_minute), @ship.rate)
+    stake.no_new_risk_is_no_new_charge(
+      (old self).forks(last_minute),
+      @forks(last_minute),
+      @ship.rate,
+    )
   }
 
   claim uncovers_no_acceptance(old self, self)
@@ -160,7 +168,7 @@ pub fn Sheet.correct(edit self, number: Int, facts: Facts) {
     identical(self, old self)
   }
 
-  claim agrees_nothing_new((old self).spans(last_minute), @spans(last_minute))
+  claim agrees_nothing_new((old self).forks(last_minute), @forks(last_minute))
   claim agrees_no_more(old self, self)
   claim uncovers_no_acceptance(old self, self)
   claim if succeeds { @stoppages[number - 1].facts == facts }
@@ -184,7 +192,7 @@ pub fn Sheet.withdraw(edit self, number: Int) {
     identical(self, old self)
   }
 
-  claim agrees_nothing_new((old self).spans(last_minute), @spans(last_minute))
+  claim agrees_nothing_new((old self).forks(last_minute), @forks(last_minute))
   claim agrees_no_more(old self, self)
   claim uncovers_no_acceptance(old self, self)
 
@@ -196,7 +204,7 @@ pub fn Sheet.withdraw(edit self, number: Int) {
 fn Sheet.replace(edit self, changed: Stoppage) {
   require changed.status != :accepted
   claim is_replaced(old self, self, changed)
-  claim agrees_nothing_new((old self).spans(last_minute), @spans(last_minute))
+  claim agrees_nothing_new((old self).forks(last_minute), @forks(last_minute))
   claim agrees_no_more(old self, self)
   claim uncovers_no_acceptance(old self, self)
 
@@ -209,8 +217,11 @@ fn Sheet.replace(edit self, changed: Stoppage) {
 
   spec after = @spans(last_minute)
   proof stake.same_cover_adds_no_stake(edited, after)
-  proof stake.no_new_risk_is_no_new_charge(before, after)
-  proof charge.costs_no_more(before, after, @ship.rate)
+  proof stake.no_new_risk_is_no_new_charge(
+    (old self).forks(last_minute),
+    @forks(last_minute),
+    @ship.rate,
+  )
 }
 
 // An acceptance is one agent's word on certain times of one ship's call, at a certain price, so it

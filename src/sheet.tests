@@ -34,8 +34,8 @@ fn accepted(all: [Facts]) -> Sheet {
 }
 
 fn Sheet.statuses(self) -> List<Status> { @stoppages.map(it => it.status) }
-fn Sheet.agreed_minutes(self) -> Int { charge.of(@spans(now), @ship.rate).agreed.minutes }
-fn Sheet.agreed(self) -> Money { charge.of(@spans(now), @ship.rate).agreed.amount }
+fn Sheet.agreed_minutes(self) -> Int { charge.of(@forks(now), @ship.rate).agreed.minutes }
+fn Sheet.agreed(self) -> Money { charge.of(@forks(now), @ship.rate).agreed.amount }
 fn Sheet.up_to(self, number: Int) -> Money { Shown("", self, @stoppages[number - 1]).at_stake }
 
 test "shorter rain sends back only the ship's stoppage that it uncovers" {

@@ -12,40 +12,38 @@ pub proof fn idle_time_is_counted_once(sheet: Sheet, now: Minute) {
 
 // Each minute goes just as it would if the withdrawn stoppages had never been recorded.
 pub proof fn withdrawn_stoppages_count_for_nothing(sheet: Sheet, now: Minute, minute: Minute) {
-  spec spans = sheet.spans(now)
-  spec others =
-    sheet.stoppages.filter(it => it.status != :withdrawn).map(it => it.span(sheet.present(now)))
-  claim division.payer(spans, minute) == division.payer(others, minute)
-  claim charge.standing(spans, minute) == charge.standing(others, minute)
+  spec rest = Sheet { ..sheet, stoppages: sheet.stoppages.filter(it => it.status != :withdrawn) }
+  claim division.payer(sheet.spans(now), minute) == division.payer(rest.spans(now), minute)
+  claim charge.standing(sheet.forks(now), minute) == charge.standing(rest.forks(now), minute)
 
-  charge.only_what_covers_it_matters(spans, others, minute)
+  prove rest.present(now) == sheet.present(now)
+  charge.only_what_covers_it_matters(sheet.forks(now), rest.forks(now), minute)
 }
 
 // The agreed charge is the same whatever the server's clock says, even if that's been set back.
 pub proof fn the_clock_agrees_nothing(sheet: Sheet, now: Minute, other_time: Minute) {
-  claim charge.of(sheet.spans(other_time), sheet.ship.rate).agreed.amount
-    == charge.of(sheet.spans(now), sheet.ship.rate).agreed.amount
+  claim charge.of(sheet.forks(other_time), sheet.ship.rate).agreed.amount
+    == charge.of(sheet.forks(now), sheet.ship.rate).agreed.amount
 
   agreed_by_no_clock(sheet, now, other_time)
   agreed_by_no_clock(sheet, other_time, now)
 }
 
 proof fn agreed_by_no_clock(sheet: Sheet, now: Minute, other_time: Minute) {
-  claim charge.of(sheet.spans(other_time), sheet.ship.rate).agreed.amount
-    <= charge.of(sheet.spans(now), sheet.ship.rate).agreed.amount
+  claim charge.of(sheet.forks(other_time), sheet.ship.rate).agreed.amount
+    <= charge.of(sheet.forks(now), sheet.ship.rate).agreed.amount
 
-  stake.no_new_risk_is_no_new_charge(sheet.spans(now), sheet.spans(other_time))
-  charge.costs_no_more(sheet.spans(now), sheet.spans(other_time), sheet.ship.rate)
+  stake.no_new_risk_is_no_new_charge(sheet.forks(now), sheet.forks(other_time), sheet.ship.rate)
 }
 
 // Once nothing is open, the agreed charge is the price of all the ship's minutes, at any time.
 pub proof fn settled_charge_is_final(sheet: Sheet, now: Minute, other_time: Minute) {
   require sheet.is_settled()
 
-  spec owed = charge.of(sheet.spans(now), sheet.ship.rate)
-  claim sheet.spans(now) == sheet.spans(other_time)
+  spec owed = charge.of(sheet.forks(now), sheet.ship.rate)
+  claim sheet.spans(now) == sheet.spans(other_time) and sheet.forks(now) == sheet.forks(other_time)
   claim owed.agreed.amount == charge.price(division.shares(sheet.spans(now)).ship, sheet.ship.rate)
   claim owed.at_most.amount == owed.agreed.amount
 
-  charge.nothing_open_leaves_one_bill(sheet.spans(now), sheet.ship.rate)
+  charge.nothing_open_leaves_one_bill(sheet.forks(now), sheet.spans(now), sheet.ship.rate)
 }

@@ -85,8 +85,8 @@ pub fn uncovers_no_acceptance(before: Sheet, after: Sheet) -> Bool {
 
 // Any minute would do, since the clock makes no difference to what's agreed.
 pub fn agrees_no_more(before: Sheet, after: Sheet) -> Bool {
-  charge.of(after.spans(last_minute), after.ship.rate).agreed.amount
-    <= charge.of(before.spans(last_minute), before.ship.rate).agreed.amount
+  charge.of(after.forks(last_minute), after.ship.rate).agreed.amount
+    <= charge.of(before.forks(last_minute), before.ship.rate).agreed.amount
 }
 
 // The times of the stoppages that are new to this ship, or have grown or moved.

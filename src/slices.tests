@@ -81,8 +81,8 @@ test "one stoppage's minutes are split where they stop being agreed" {
 
 test "each reason is true of its run" (sample: List<Drawn>) {
   spans = List.filled_by(sample.size, i => Span { ..sample[i].span(), number: i + 1 })
-  for run in runs(spans) {
-    (reason, holder) = (explain(run, spans), run.holder)
+  for run in runs(spans, spans.map(span => Fork { span })) {
+    (reason, holder) = (explain(run, spans), run.holder else panic("each of these is recorded"))
     running = spans.filter(
       it => it.start < it.end and it.start < run.period.to and run.period.from < it.end
     )

@@ -1,39 +1,62 @@
 // How stakes bear on the agreed charge. Nothing here runs.
 part of stake
 
-// Whether every acceptance is an old one, with no minute at stake that it didn't have before.
-spec fn risks_nothing_new(before: [Span], after: [Span]) -> Bool {
+// Whether all that's conceded was so before, with no minute at stake that it didn't have then.
+pub spec fn risks_nothing_new(before: [Fork], after: [Fork]) -> Bool {
   every own in after {
-    if own.answer == :accepted { before.has(own) and not grows(before, after, own) }
+    if own.is_conceded() and own.span.party == :ship {
+      before.has(own)
+        and not grows(readings(before), readings(after), own.span)
+        and not grows(readings(before), readings(after), own.otherwise())
+    }
   }
 }
 
-pub proof fn no_new_risk_is_no_new_charge(before: [Span], after: [Span]) {
+pub proof fn no_new_risk_is_no_new_charge(before: [Fork], after: [Fork], rate: HourlyRate) {
   require risks_nothing_new(before, after)
   claim charge.agrees_nothing_new(before, after)
+  claim charge.of(after, rate).agreed.amount <= charge.of(before, rate).agreed.amount
 
   prove every minute in 0..last_minute {
     if charge.standing(after, minute) == :agreed { charge.standing(before, minute) == :agreed }
   } by {
     agreed_minutes_were_at_stake(before, minute)
+    agreed_minutes_were_at_stake(after, minute)
+  }
+
+  charge.costs_no_more(before, after, rate)
+}
+
+proof fn agreed_minutes_were_at_stake(forks: [Fork], minute: Int) {
+  claim (charge.standing(forks, minute) == :agreed) == any own in forks {
+    is_at_stake(readings(forks), own.span, minute)
+      and is_at_stake(readings(forks), own.otherwise(), minute)
   }
 }
 
-proof fn agreed_minutes_were_at_stake(spans: [Span], minute: Int) {
-  claim (charge.standing(spans, minute) == :agreed)
-    == any own in spans { own.answer == :accepted and is_at_stake(spans, own, minute) }
-}
+// An answer never adds more than its stoppage's stake to the agreed charge, unless it drops a
+// version that was cover. `recorded` is some of what's said, and the stake goes by that.
+pub proof fn answering_adds_no_more(
+  before: [Fork],
+  after: [Fork],
+  recorded: [Span],
+  at: Int,
+  rate: HourlyRate,
+) {
+  require 0 <= at < before.size and after.size == before.size
+  require every i, it in before { i == at or after[i] == it }
+  require after[at].span == Span { ..before[at].span, answer: after[at].span.answer }
+  require (before[at].version?.party else :ship) == :ship
+  require every span in recorded {
+    any it in before { it.span == span }
+  }
 
-// Accepting a stoppage never adds more than its stake to the agreed charge.
-pub proof fn accepting_adds_no_more(before: [Span], after: [Span], at: Int, rate: HourlyRate) {
-  require 0 <= at < before.size
-  require after == before.with_item_at(at, Span { ..before[at], answer: :accepted })
   claim charge.of(after, rate).agreed.amount.units
-    <= charge.of(before, rate).agreed.amount.units + of(before, before[at], rate).units
+    <= charge.of(before, rate).agreed.amount.units + of(recorded, before[at].span, rate).units
 
   prove every minute in 0..last_minute {
     if charge.standing(after, minute) == :agreed {
-      charge.standing(before, minute) == :agreed or is_at_stake(before, before[at], minute)
+      charge.standing(before, minute) == :agreed or is_at_stake(recorded, before[at].span, minute)
     }
   } by {
     agreed_minutes_were_at_stake(before, minute)
@@ -42,7 +65,7 @@ pub proof fn accepting_adds_no_more(before: [Span], after: [Span], at: Int, rate
 
   prove charge.of(after, rate).agreed.minutes
     <= charge.of(before, rate).agreed.minutes
-      + count_minutes(minute => is_at_stake(before, before[at], minute))
+      + count_minutes(minute => is_at_stake(recorded, before[at].span, minute))
 }
 
 // Neither an answer nor a new stoppage puts more minutes at stake.

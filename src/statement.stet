@@ -34,10 +34,10 @@ spec fn Statement.shows(self, id: Str, saved: Sheet, now: Minute) -> Bool {
   @id == id
     and @ship.rate == saved.ship.rate
     and @ship.currency == saved.ship.currency
-    and @charge == charge.of(saved.spans(now), saved.ship.rate)
+    and @charge == charge.of(saved.forks(now), saved.ship.rate)
     and @shares == division.shares(saved.spans(now))
     and @rows == stoppage_rows.of(id, saved, QuayClock(saved.ship), now)
-    and @slices == slices.of(saved.spans(now), QuayClock(saved.ship))
+    and @slices == slices.of(saved.spans(now), saved.forks(now), QuayClock(saved.ship))
 }
 
 export query get(user: User, db: State, now: Now, id: Text) -> Statement {
@@ -48,7 +48,7 @@ export query get(user: User, db: State, now: Now, id: Text) -> Statement {
 
   sheet = access.sheet(db, user, id, :read)
   (clock, minute) = (QuayClock(sheet.ship), current_minute(now))
-  spans = sheet.spans(minute)
+  (spans, forks) = (sheet.spans(minute), sheet.forks(minute))
   standing = sheet.stoppages.filter(it => it.status != :withdrawn)
   Statement {
     id,
@@ -60,9 +60,9 @@ export query get(user: User, db: State, now: Now, id: Text) -> Statement {
     is_closed: sheet.is_closed,
     is_near_loading_day: clock.is_near_loading_day(clock.local(minute).date),
     rows: stoppage_rows.of(id, sheet, clock, minute),
-    charge: charge.of(spans, sheet.ship.rate),
+    charge: charge.of(forks, sheet.ship.rate),
     shares: division.shares(spans),
-    slices: slices.of(spans, clock),
+    slices: slices.of(spans, forks, clock),
     axis: axis.around(standing.map(it => it.facts.period(sheet.present(minute))), clock),
   }
 }

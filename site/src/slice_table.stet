@@ -1,10 +1,11 @@
 // The working behind the charge, which either side can check line by line.
 import extra/data_table { column, Query }
+import ../../share/causes { Party }
 import ../../src/charge { Standing }
 import ../../src/slices { IdleSlice }
 
 pub view SliceTable(slices: List<IdleSlice>) {
-  var query = Query { page_size: 200 }  // A full sheet fits on one page.
+  var query = Query { page_size: 500 }  // A full sheet fits on one page.
   live columns = [
     column("times", "When", sortable: false),
     column("minutes", "Min", numeric: true, has_data: false),
@@ -26,13 +27,21 @@ pub view SliceTable(slices: List<IdleSlice>) {
       view cell(slice, field) {
         match field {
           "minutes" => "{slice.period.length()}"
-          "party" => <span class="keyed party-{slice.party.name}">{slice.party.label}</span>
+          "party" => <PartyLabel party={slice.party}/>
           "standing" => <StandingLabel standing={slice.standing}/>
           else => "{@table.cell_text(slice, field)}"
         }
       }
     </data_table.Table>
   </section>
+}
+
+view PartyLabel(party: Party?) {
+  if party is some(payer) {
+    <span class="keyed party-{payer.name}">{payer.label}</span>
+  } else {
+    <span class="muted">"Not recorded"</span>
+  }
 }
 
 view StandingLabel(standing: Standing) {

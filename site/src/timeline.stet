@@ -83,9 +83,9 @@ view VerdictLane(slices: List<IdleSlice>, axis: Axis) {
         <Bar
           period={slice.period}
           axis={axis}
-          class="party-{slice.party.name}"
+          class="party-{(slice.party else Party.ship).name}"
           class.striped={slice.standing is :disputed | :waiting}
-          data-tip="{slice.party.label}, {slice.times}. {slice.reason}"
+          data-tip="{slice.party?.label else "Not recorded"}, {slice.times}. {slice.reason}"
         />
       }
     </div>
