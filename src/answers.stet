@@ -10,7 +10,11 @@ import ./stoppage { Reason, Stoppage }
 
 export mutation accept(user: User, edit db: State, edit tx: Tx, seen: Seen<Shown>) {
   claim if succeeds {
-    seen.value.became(Stoppage { ..seen.value.stoppage, status: :accepted }, old db, db)
+    seen.value.became(
+      Stoppage { ..seen.value.stoppage, status: :accepted, version: none },
+      old db,
+      db,
+    )
   }
 
   id = seen.value.id
@@ -28,7 +32,11 @@ export mutation dispute(
   reason: Reason,
 ) {
   claim if succeeds {
-    seen.value.became(Stoppage { ..seen.value.stoppage, status: :disputed(reason) }, old db, db)
+    seen.value.became(
+      Stoppage { ..seen.value.stoppage, status: :disputed(reason), version: none },
+      old db,
+      db,
+    )
   }
 
   id = seen.value.id

@@ -33,8 +33,8 @@ fn at_stake(sheet: Sheet, stoppage: Stoppage) -> Money {
   stake.of(sheet.spans(end), stoppage.span(end), sheet.ship.rate)
 }
 
-// The amount beside a stoppage is its stake whatever the clock says, and accepting it never adds
-// more than that to the agreed charge.
+// The amount beside a stoppage is its stake whatever the clock says. No answer to it adds more than
+// that to the agreed charge, unless it drops a version that was cover for other stoppages.
 pub proof fn up_to_is_true(id: Str, before: Sheet, after: Sheet, at: Int, now: Minute) {
   require 0 <= at < before.stoppages.size and before.stoppages[at].status != :withdrawn
 
@@ -43,12 +43,21 @@ pub proof fn up_to_is_true(id: Str, before: Sheet, after: Sheet, at: Int, now: M
   spec up_to = Shown(id, before, stoppage).at_stake
 
   require stoppage.facts.end is not none
-  require after.stoppages
-    == before.stoppages.with_item_at(at, Stoppage { ..stoppage, status: :accepted })
+  require after.stoppages.size == before.stoppages.size
+
+  spec answered = after.stoppages[at]
+
+  require answered.status.is_answer()
+    and answered.number == stoppage.number
+    and answered.facts == stoppage.facts
+  require after == Sheet { ..before, stoppages: after.stoppages }
+  require after.stoppages == before.stoppages.with_item_at(at, answered)
 
   claim up_to == stake.of(before.spans(now), stoppage.span(now), rate)
-    and charge.of(after.forks(now), rate).agreed.amount.units
+  claim if (stoppage.version?.cause.party else :ship) == :ship {
+    charge.of(after.forks(now), rate).agreed.amount.units
       <= charge.of(before.forks(now), rate).agreed.amount.units + up_to.units
+  }
 
   ended = stoppage.facts.end else return
   prove every minute: Int {
@@ -56,6 +65,7 @@ pub proof fn up_to_is_true(id: Str, before: Sheet, after: Sheet, at: Int, now: M
       == stake.is_at_stake(before.spans(ended), stoppage.span(ended), minute)
   }
 
+  if (stoppage.version?.cause.party else :ship) != :ship { return }
   stake.answering_adds_no_more(before.forks(now), after.forks(now), before.spans(now), at, rate)
 }
 

@@ -4,12 +4,13 @@ part sheet_promises
 import calls
 import ../share/minutes { last_minute, Minute }
 import ./charge { agrees_nothing_new }
+import ./cover { Cover }
 import ./division { Span }
 import ./fork { Fork }
 import ./ship { Ship }
-import ./sheet_rules { agrees_no_more, uncovers_no_acceptance }
+import ./sheet_rules { agrees_no_more, uncovers_no_acceptance, uncovers_no_concession }
 import ./stake
-import ./stoppage { Facts, Status, Stoppage }
+import ./stoppage { Facts, Status, Stoppage, Testimony }
 
 // A bad day has a dozen. The limit keeps a sheet quick to work out.
 const max_stoppages = 100
@@ -43,7 +44,10 @@ pub fn Sheet.spans(self, now: Minute) -> List<Span> {
 }
 
 // All that the charge depends on.
-pub fn Sheet.forks(self, now: Minute) -> List<Fork> { @spans(now).map(span => Fork { span }) }
+pub fn Sheet.forks(self, now: Minute) -> List<Fork> {
+  present = @present(now)
+  @stoppages.map(it => it.fork(present))
+}
 
 pub fn Sheet.is_numbered(self) -> Bool {
   every i, stoppage in @stoppages { stoppage.number == i + 1 }
@@ -97,7 +101,7 @@ pub fn Sheet.record(edit self, facts: Facts) -> Int {
     )
   }
 
-  claim uncovers_no_acceptance(old self, self)
+  claim uncovers_no_acceptance(old self, self) and uncovers_no_concession(old self, self)
 
   if @stoppages.size >= max_stoppages {
     fail calls.invalid("This sheet is full, since it has {max_stoppages} stoppages.")
@@ -108,23 +112,42 @@ pub fn Sheet.record(edit self, facts: Facts) -> Int {
   number
 }
 
-pub fn Sheet.answer(edit self, number: Int, answer: Status) {
-  require answer.is_answer()
+// An answer replaces the agent's version or drops it, and cancels no other answer.
+pub fn Sheet.answer(edit self, number: Int, answer: Status, version: Testimony? = none) {
+  require answer.is_answer() and (version is none or answer != :accepted)
   claim succeeds
-    == ((old self).has_live(number) and (old @stoppages)[number - 1].facts.end is not none)
+    == ((old self).has_live(number)
+      and (old @stoppages)[number - 1].facts.end is not none
+      and not repeats(version, (old @stoppages)[number - 1].facts))
   claim keeps_all_but_stoppages(old self, self)
   claim every i, was in old @stoppages {
-    @stoppages[i].facts == was.facts
-      and @stoppages[i].status == (if succeeds and i == number - 1 { answer } else { was.status })
+    @stoppages[i]
+      == if succeeds and i == number - 1 {
+        Stoppage { ..was, status: answer, version }
+      } else {
+        was
+      }
   }
 
   claim uncovers_no_acceptance(old self, self)
 
-  if @stoppage(number).facts.end is none {
+  saved = @stoppage(number)
+  if saved.facts.end is none {
     fail calls.invalid("That stoppage is still running. Answer it once it has ended.")
   }
 
-  @stoppages[number - 1].status = answer
+  if version?.facts(saved.facts.note) == saved.facts {
+    fail calls.invalid("Your version is the same as the record. Change its cause or a time.")
+  }
+
+  @stoppages[number - 1] = Stoppage { ..saved, status: answer, version }
+}
+
+spec fn repeats(version: Testimony?, facts: Facts) -> Bool {
+  version is some(it)
+    and it.cause == facts.cause
+    and it.start == facts.start
+    and it.end == facts.end
 }
 
 spec fn keeps_all_but_stoppages(before: Sheet, after: Sheet) -> Bool {
@@ -133,26 +156,16 @@ spec fn keeps_all_but_stoppages(before: Sheet, after: Sheet) -> Bool {
     and after.stoppages.size == before.stoppages.size
 }
 
-// Whether `changed` would put more of a stoppage's minutes at stake.
-spec fn is_uncovered(before: Sheet, stoppage: Stoppage, changed: Stoppage) -> Bool {
-  spans = before.spans(last_minute)
-  stake.grows(
-    spans,
-    spans.with_item_at(changed.number - 1, changed.span(last_minute)),
-    stoppage.span(last_minute),
-  )
-}
-
-// Whether `changed` has taken the place of the stoppage with its number, the acceptances that it
-// uncovers have been canceled, and nothing else is different.
+// Whether `changed` has taken the place of the stoppage with its number, those that it uncovers
+// have been sent back, and nothing else is different.
 spec fn is_replaced(before: Sheet, after: Sheet, changed: Stoppage) -> Bool {
   1 <= changed.number <= before.stoppages.size
     and keeps_all_but_stoppages(before, after)
     and every i, was in before.stoppages {
       if i == changed.number - 1 {
         after.stoppages[i] == changed
-      } else if was.status == :accepted and is_uncovered(before, was, changed) {
-        after.stoppages[i] == Stoppage { ..was, status: :waiting }
+      } else if was.is_conceded() and cover.is_lost(Cover(before), Cover(after), was) {
+        after.stoppages[i] == was.sent_back()
       } else {
         after.stoppages[i] == was
       }
@@ -170,7 +183,7 @@ pub fn Sheet.correct(edit self, number: Int, facts: Facts) {
 
   claim agrees_nothing_new((old self).forks(last_minute), @forks(last_minute))
   claim agrees_no_more(old self, self)
-  claim uncovers_no_acceptance(old self, self)
+  claim uncovers_no_acceptance(old self, self) and uncovers_no_concession(old self, self)
   claim if succeeds { @stoppages[number - 1].facts == facts }
   claim keeps_all_but_stoppages(old self, self)
   claim every i, stoppage in @stoppages {
@@ -187,6 +200,7 @@ pub fn Sheet.withdraw(edit self, number: Int) {
       ..(old @stoppages)[number - 1],
       number,
       status: :withdrawn,
+      version: none,
     })
   } else {
     identical(self, old self)
@@ -194,29 +208,25 @@ pub fn Sheet.withdraw(edit self, number: Int) {
 
   claim agrees_nothing_new((old self).forks(last_minute), @forks(last_minute))
   claim agrees_no_more(old self, self)
-  claim uncovers_no_acceptance(old self, self)
+  claim uncovers_no_acceptance(old self, self) and uncovers_no_concession(old self, self)
 
-  @replace(Stoppage { number, facts: @stoppage(number).facts, status: :withdrawn })
+  @replace(Stoppage { number, facts: @stoppage(number).facts, status: :withdrawn, version: none })
 }
 
 // An agent may have accepted a closed hatch because rain made it free. If the rain is then cut
 // short, the hatch goes back to them, and doesn't become a charge that they never agreed to.
 fn Sheet.replace(edit self, changed: Stoppage) {
-  require changed.status != :accepted
+  require not changed.is_conceded()
   claim is_replaced(old self, self, changed)
   claim agrees_nothing_new((old self).forks(last_minute), @forks(last_minute))
   claim agrees_no_more(old self, self)
-  claim uncovers_no_acceptance(old self, self)
+  claim uncovers_no_acceptance(old self, self) and uncovers_no_concession(old self, self)
 
-  before = @spans(last_minute)
+  before = Cover(self)
   @stoppages[changed.number - 1] = changed
-  edited = @spans(last_minute)
-  prove edited == before.with_item_at(changed.number - 1, changed.span(last_minute))
-  uncovered = stake.uncovered(before, edited)
-  @cancel_acceptances(it => uncovered.has(it.span(last_minute)))
+  edited = Cover(self)
+  @send_back(it => cover.is_lost(before, edited, it))
 
-  spec after = @spans(last_minute)
-  proof stake.same_cover_adds_no_stake(edited, after)
   proof stake.no_new_risk_is_no_new_charge(
     (old self).forks(last_minute),
     @forks(last_minute),
@@ -225,43 +235,28 @@ fn Sheet.replace(edit self, changed: Stoppage) {
 }
 
 // An acceptance is one agent's word on certain times of one ship's call, at a certain price, so it
-// lapses if any of those change.
+// lapses if any of those change. So does a version with a cause of the ship's.
 pub fn Sheet.set_ship(edit self, ship: Ship) {
   spec has_new_terms = ship != Ship { ..old @ship, berth: ship.berth }
   claim @ship == ship and @is_closed == old @is_closed and @stoppages.size == old @stoppages.size
   claim every i, was in old @stoppages {
-    @stoppages[i]
-      == if has_new_terms and was.status == :accepted {
-        Stoppage { ..was, status: :waiting }
-      } else {
-        was
-      }
+    @stoppages[i] == if has_new_terms { was.sent_back() } else { was }
   }
 
   claim agrees_no_more(old self, self)
 
-  if ship.terms() != @ship.terms() { @cancel_acceptances(_ => true) }
+  if ship.terms() != @ship.terms() { @send_back(_ => true) }
   @ship = ship
 }
 
-fn Sheet.cancel_acceptances(edit self, is_affected: fn(Stoppage) -> Bool) {
+fn Sheet.send_back(edit self, is_affected: fn(Stoppage) -> Bool) {
   claim keeps_all_but_stoppages(old self, self)
   claim every i, was in old @stoppages {
-    identical(
-      @stoppages[i],
-      if was.status == :accepted and is_affected(was) {
-        Stoppage { ..was, status: :waiting }
-      } else {
-        was
-      },
-    )
+    @stoppages[i] == if was.is_conceded() and is_affected(was) { was.sent_back() } else { was }
   }
 
-  @stoppages = @stoppages.map(it => if it.status == :accepted and is_affected(it) {
-    Stoppage { ..it, status: :waiting }
-  } else {
-    it
-  })
+  @stoppages =
+    @stoppages.map(it => if it.is_conceded() and is_affected(it) { it.sent_back() } else { it })
 }
 
 pub fn Sheet.close(edit self) {

@@ -91,6 +91,60 @@ test "rounding doesn't make an acceptance cost a cent more than was shown" {
   expect sheet.agreed() == 6.67
 }
 
+fn said(cause: Cause, start: Minute, end: Minute) -> Testimony { Testimony { cause, start, end } }
+
+fn Sheet.give(edit self, number: Int, version: Testimony) {
+  @answer(number, :disputed("No"), version)
+}
+
+fn Sheet.has_versions(self) -> List<Bool> { @stoppages.map(it => it.version is not none) }
+
+test "a version lapses when its record loses cover, or it does, and its dispute stands" {
+  rain = each(facts(:weather, 10, 20), facts(:weather, 70, 80))
+  var sheet = accepted([facts(:closed_hatch, 0, 60), rain, facts(:weather, 95, 99)])
+  sheet.give(1, said(:closed_hatch, 30, 90))
+  sheet.withdraw(3)
+  expect sheet.has_versions()[0] and sheet.agreed() == 30
+  sheet.withdraw(2)
+  expect sheet.stoppages[0]
+    == Stoppage { number: 1, facts: facts(:closed_hatch, 0, 60), status: :disputed("No") }
+}
+
+test "a belt that covers only the version's later start is cover too" {
+  var sheet = accepted([facts(:closed_hatch, 0, 60), facts(:broken_belt, 3, 30)])
+  sheet.give(1, said(:closed_hatch, 5, 60))
+  sheet.withdraw(2)
+  expect sheet.has_versions() == [false, false] and sheet.agreed() == 0
+}
+
+test "cover that's lost by the record is lost, even if a version still gives it" {
+  var sheet =
+    accepted([facts(:closed_hatch, 0, 60), facts(:weather, 10, 20), facts(:weather, 70, 80)])
+  sheet.give(3, said(:weather, 0, 80))
+  sheet.withdraw(2)
+  expect sheet.statuses()[0] == :waiting and sheet.has_versions()[2]
+}
+
+test "a stoppage is no cover for its own version" {
+  var sheet = accepted([facts(:broken_belt, 0, 60), facts(:weather, 10, 20)])
+  sheet.give(1, said(:closed_hatch, 0, 60))
+  sheet.withdraw(2)
+  expect sheet.has_versions() == [false, false]
+}
+
+test "new terms end only the versions with a cause of the ship's" {
+  var sheet =
+    accepted([facts(:closed_hatch, 0, 60), facts(:closed_hatch, 0, 60), facts(:weather, 70, 80)])
+  sheet.give(1, said(:closed_hatch, 5, 60))
+  sheet.give(2, said(:broken_belt, 0, 60))
+  sheet.give(3, said(:no_ship_crew, 70, 80))
+  sheet.set_ship(Ship { ..sheet.ship, berth: "9" })
+  expect sheet.has_versions() == [true, true, true]
+  sheet.set_ship(Ship { ..sheet.ship, currency: :eur })
+  expect sheet.has_versions() == [false, true, false]
+  expect sheet.statuses() == List.filled(3, Status.disputed("No"))
+}
+
 test "a full sheet takes no more" {
   var sheet = accepted(List.filled(100, facts(:weather, 0, 1)))
   expect sheet.record(facts(:weather, 0, 1)) fails e and e.message.contains("full")
@@ -103,11 +157,16 @@ pub type Step =
   | correct(u8, DrawnFacts)
   | withdraw(u8)
   | dispute(u8)
+  | give_version(u8, DrawnFacts)
   | accept_all
+
+pub fn Step.is_agents(self) -> Bool { self is :dispute(_) | :give_version(_, _) | :accept_all }
 
 fn DrawnFacts.facts(self) -> Facts {
   facts(@cause, @start, @length.map(length => Minute(@start + length + 1)))
 }
+
+fn DrawnFacts.testimony(self) -> Testimony { said(@cause, @start, @start + (@length else 0) + 1) }
 
 pub fn apply(edit sheet: Sheet, step: Step) {
   count = max(sheet.stoppages.size, 1)
@@ -116,21 +175,26 @@ pub fn apply(edit sheet: Sheet, step: Step) {
     :correct(pick, drawn) => sheet.correct(Int(pick) % count + 1, drawn.facts())
     :withdraw(pick) => sheet.withdraw(Int(pick) % count + 1)
     :dispute(pick) => sheet.answer(Int(pick) % count + 1, :disputed("No"))
+    :give_version(pick, drawn) => sheet.give(Int(pick) % count + 1, drawn.testimony())
     :accept_all => for number in 1..=count {
       sheet.answer(number, :accepted) catch _ {}
     }
   }
 }
 
-test "nothing but an acceptance raises the agreed charge" (steps: List<Step>) {
+test "nothing but the agent's own word raises the agreed charge" (steps: List<Step>) {
   var sheet = accepted([])
   for step in steps {
     before = copy sheet
     apply(edit sheet, step) catch _ { expect sheet == before }
-    expect step is :accept_all or sheet.agreed_minutes() <= before.agreed_minutes()
+    drops_a_version = step is :dispute(_) and sheet.has_versions() != before.has_versions()
+    expect step is :accept_all | :give_version(_, _)
+      or drops_a_version
+      or sheet.agreed_minutes() <= before.agreed_minutes()
     expect sheet_rules.edits_cancel_acceptance(before, sheet)
     still_accepted = sheet.stoppages.filter(it => it.status == :accepted)
     expect still_accepted.all(it => sheet.up_to(it.number) <= before.up_to(it.number))
-    expect sheet.agreed().units <= still_accepted.sum(it => sheet.up_to(it.number).units)
+    conceded = sheet.stoppages.filter(it => it.is_conceded())
+    expect sheet.agreed().units <= conceded.sum(it => sheet.up_to(it.number).units)
   }
 }

@@ -1,6 +1,7 @@
 // Comparisons of a sheet before and after a change, for `State.rules`.
 import ../share/minutes { last_minute, Minute, Period }
 import ./charge
+import ./cover { Cover }
 import ./sheet { Sheet }
 import ./ship { Ship }
 import ./stake
@@ -33,7 +34,8 @@ pub fn gives_no_answer(before: Sheet, after: Sheet) -> Bool {
   all_stoppages(
     before,
     after,
-    (was, now) => not now.status.is_answer() or was?.status == now.status,
+    (was, now) => (not now.status.is_answer() or was?.status == now.status)
+      and (now.version is none or was?.version == now.version),
   )
 }
 
@@ -47,12 +49,21 @@ pub fn edits_cancel_acceptance(before: Sheet, after: Sheet) -> Bool {
   all_stoppages(before, after, (was, now) => now.status != :accepted or was?.facts == now.facts)
 }
 
+pub fn edits_drop_versions(before: Sheet, after: Sheet) -> Bool {
+  all_stoppages(before, after, (was, now) => now.version is none or was?.facts == now.facts)
+}
+
+// A version stays too, unless it has a cause of the ship's and a reason to lapse.
 pub fn keeps_disputes(before: Sheet, after: Sheet) -> Bool {
+  (old_cover, new_cover) = (Cover(before), Cover(after))
   all_stoppages(before, after, (was, now) => {
     was?.status is not some(:disputed(_))
       or was == now
       or was?.facts != now.facts
       or now.status == :withdrawn
+      or (was is some(it)
+        and now == it.sent_back()
+        and (has_new_terms(before, after) or cover.is_lost(old_cover, new_cover, it)))
   })
 }
 
@@ -61,16 +72,20 @@ pub fn keeps_withdrawals(before: Sheet, after: Sheet) -> Bool {
 }
 
 // This names the one detail that's harmless, so that any that's added later counts as a term.
-pub fn new_terms_cancel_acceptances(before: Sheet, after: Sheet) -> Bool {
-  after.ship == Ship { ..before.ship, berth: after.ship.berth }
-    or after.stoppages.all(it => it.status != :accepted)
+fn has_new_terms(before: Sheet, after: Sheet) -> Bool {
+  after.ship != Ship { ..before.ship, berth: after.ship.berth }
+}
+
+pub fn new_terms_cancel_concessions(before: Sheet, after: Sheet) -> Bool {
+  not has_new_terms(before, after) or after.stoppages.all(it => not it.is_conceded())
 }
 
 pub fn has_no_future_times(before: Sheet, after: Sheet, minute: Minute) -> Bool {
   all_stoppages(
     before,
     after,
-    (was, now) => was?.facts == now.facts or (now.facts.end else now.facts.start) <= minute,
+    (was, now) => (was?.facts == now.facts or (now.facts.end else now.facts.start) <= minute)
+      and (was?.version == now.version or (now.version?.end else 0) <= minute),
   )
 }
 
@@ -80,7 +95,13 @@ pub fn uncovers_no_acceptance(before: Sheet, after: Sheet) -> Bool {
       or not stake.grows(before.spans(last_minute), after.spans(last_minute), own)
   }
 
-  stake.uncovered(before.spans(last_minute), after.spans(last_minute)).is_empty()
+  (earlier, later) = (before.spans(last_minute), after.spans(last_minute))
+  not later.any(own => own.answer == :accepted and stake.loses_cover(earlier, later, own))
+}
+
+pub fn uncovers_no_concession(before: Sheet, after: Sheet) -> Bool {
+  (old_cover, new_cover) = (Cover(before), Cover(after))
+  not after.stoppages.any(it => it.is_conceded() and cover.is_lost(old_cover, new_cover, it))
 }
 
 // Any minute would do, since the clock makes no difference to what's agreed.

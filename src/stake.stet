@@ -37,20 +37,19 @@ pub spec fn grows(before: [Span], after: [Span], own: Span) -> Bool {
   }
 }
 
-// The accepted stoppages that have lost some of their cover, from weather or from the terminal.
-pub fn uncovered(before: List<Span>, after: List<Span>) -> List<Span> {
-  claim every own in result { after.has(own) }
-  claim every own in after {
-    result.has(own) == (own.answer == :accepted and grows(before, after, own))
-  }
+// Whether `own` has lost some of its cover, from weather or from the terminal. If it has, that
+// shows where it begins, where some old cover began, or where some that's left ends.
+pub fn loses_cover(before: [Span], after: [Span], own: Span) -> Bool {
+  claim result == grows(before, after, own)
 
-  periods = division.cut(before + after)
-  after.filter(
-    own => own.answer == :accepted
-      and periods.any(
-        period => is_exposed(after, own, period.from) and not is_exposed(before, own, period.from)
-      )
-  )
+  own.party == :ship
+    and (is_newly_exposed(before, after, own, own.start)
+      or before.any(it => it.party != :ship and is_newly_exposed(before, after, own, it.start))
+      or after.any(it => it.party != :ship and is_newly_exposed(before, after, own, it.end)))
+}
+
+fn is_newly_exposed(before: [Span], after: [Span], own: Span, minute: Int) -> Bool {
+  is_exposed(after, own, minute) and not is_exposed(before, own, minute)
 }
 
 fn is_exposed(spans: [Span], own: Span, minute: Int) -> Bool {

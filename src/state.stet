@@ -158,12 +158,16 @@ pub State is saved_state.Stored {
     kept_edits_cancel = tx.keeps_rule("editing a stoppage cancels its acceptance", edits_cancel)
     proved require kept_edits_cancel
 
+    edits_drop = all_sheets(before, after, sheet_rules.edits_drop_versions)
+    kept_edits_drop = tx.keeps_rule("editing a stoppage drops its version", edits_drop)
+    proved require kept_edits_drop
+
     stays_withdrawn = all_sheets(before, after, sheet_rules.keeps_withdrawals)
     kept_stays_withdrawn = tx.keeps_rule("a withdrawn stoppage never changes", stays_withdrawn)
     proved require kept_stays_withdrawn
 
-    terms_cancel = all_sheets(before, after, sheet_rules.new_terms_cancel_acceptances)
-    kept_terms_cancel = tx.keeps_rule("new terms cancel every acceptance", terms_cancel)
+    terms_cancel = all_sheets(before, after, sheet_rules.new_terms_cancel_concessions)
+    kept_terms_cancel = tx.keeps_rule("new terms cancel all that the agent conceded", terms_cancel)
     proved require kept_terms_cancel
 
     closes_settled = all_sheets(before, after, (_, now) => not now.is_closed or now.is_settled())
@@ -193,6 +197,12 @@ pub State is saved_state.Stored {
     stays_covered = all_sheets(before, after, sheet_rules.uncovers_no_acceptance)
     kept_stays_covered = tx.keeps_rule("an accepted stoppage's stake never grows", stays_covered)
     proved require kept_stays_covered
+
+    // The agent may take away cover that was only their own word.
+    keeps_cover = not is_staff or all_sheets(before, after, sheet_rules.uncovers_no_concession)
+    kept_keeps_cover =
+      tx.keeps_rule("what the terminal uncovers goes back to the agent", keeps_cover)
+    proved require kept_keeps_cover
 
     // This has no proof. A mutation that could break it calls `overlap.check` first.
     tx.guard_rule(

@@ -4,7 +4,7 @@ import ../share/causes { Cause }
 import ./quay { march }
 import ./sheet { apply, Step }
 import ./ship { Ship }
-import ./stoppage { Facts, Status, Stoppage }
+import ./stoppage { Facts, Status, Stoppage, Testimony }
 
 fn stoppage(number: Int, cause: Cause, start: Minute, status: Status) -> Stoppage {
   Stoppage { number, facts: Facts { cause, start, end: start + 30, note: "" }, status }
@@ -198,6 +198,49 @@ test "an accepted stoppage's stake can't grow, even if the agreed charge doesn't
   }) == ""
 }
 
+// Ann says that the hatch was closed five minutes later, and the rain went on ten minutes longer.
+fn with_versions() -> Sheet {
+  var sheet = sample_sheet()
+  sheet.answer(1, :disputed("No"), Testimony { cause: :closed_hatch, start: 105, end: 130 })
+  sheet.answer(2, :disputed("No"), Testimony { cause: :weather, start: 110, end: 150 })
+  sheet
+}
+
+test "only the ship's agent gives a version, and not one from the future" {
+  (sheet, rain) = (with_versions(), Testimony { cause: :weather, start: 0, end: 1000 })
+  expect broken_by("ann", sheet, it => { it.stoppages[1].version = rain }) == ""
+  expect broken_by(each("bo", "fay", "max"), sheet, it => { it.stoppages[1].version = rain })
+    .contains("only the ship's agent")
+  expect broken_by("ann", sheet, it => {
+    it.stoppages[1].version = Testimony { ..rain, end: 1001 }
+  }).contains("future")
+}
+
+test "the terminal ends a version only by an edit, a withdrawal or a lapse that's due" {
+  (sheet, at) = (with_versions(), each(0, 1))
+  expect broken_by("fay", sheet, it => { it.stoppages[at].version = none })
+    .contains("drop a dispute")
+  expect broken_by("fay", sheet, it => { it.stoppages[at].facts.note = "Aft" })
+    .contains("drops its version")
+  expect broken_by("fay", sheet, it => { it.ship.rate = 59 }).contains("new terms")
+  expect broken_by("fay", sheet, it => it.set_ship(Ship { ..sheet.ship, rate: 59 })) == ""
+  expect broken_by("fay", sheet, it => it.withdraw(at + 1)) == ""
+}
+
+test "only the agent may take away cover that a version gave" {
+  var sheet = sample_sheet()
+  sheet.answer(3, :disputed("No"), Testimony { cause: :weather, start: 100, end: 105 })
+
+  // Those five minutes are in doubt anyway, so losing their cover leaves the agreed charge as it
+  // is.
+  sheet.stoppages[0].status = :disputed("No")
+  sheet.stoppages[0].version = Testimony { cause: :closed_hatch, start: 105, end: 130 }
+  expect broken_by("ann", sheet, it => it.answer(3, :accepted)) == ""
+  expect broken_by("fay", sheet, it => {
+    it.stoppages[2] = stoppage(3, :broken_belt, 200, :withdrawn)
+  }).contains("what the terminal uncovers")
+}
+
 test "a sheet closes when it's settled, and then stays as it is" {
   var sheet = sample_sheet()
   expect broken_by("fay", sheet, it => { it.is_closed = true }).contains("nothing on it is open")
@@ -246,7 +289,7 @@ test "a change is refused just when it would put a ship's minute on two sheets" 
       }
     }
 
-    user_id = if change is :step(:dispute(_) | :accept_all) { "ann" } else { "fay" }
+    user_id = if change is :step(step) and step.is_agents() { "ann" } else { "fay" }
     expect (broken_in(db, user_id, it => put(edit it, "{at}", after[at])) != "") == counts_twice
     if not counts_twice {
       put(edit db, "{at}", after[at])

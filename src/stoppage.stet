@@ -2,6 +2,7 @@
 import ../share/causes { Cause }
 import ../share/minutes { Minute, Period }
 import ./division { Answer, Span }
+import ./fork { Fork }
 
 pub type Note = Text where it.char_count() <= 300, "Keep the note to 300 characters."
 
@@ -17,13 +18,49 @@ pub fn Facts.period(self, now: Minute) -> Period {
   Period { from: @start, to: @end else max(@start, now) }
 }
 
+// What the agent says happened.
+pub data Testimony { cause: Cause, start: Minute, end: Minute } where start < end
+
+pub fn Testimony.facts(self, note: Note) -> Facts {
+  Facts { cause: @cause, start: @start, end: @end, note }
+}
+
+pub fn Testimony.span(self, number: Int) -> Span {
+  claim result.start == @start and result.end == @end and result.party == @cause.party
+
+  Span { number, start: @start, end: @end, party: @cause.party, answer: :disputed }
+}
+
 // A withdrawn stoppage stays on the sheet, and counts for nothing.
 pub type Status = waiting | accepted | disputed(Reason) | withdrawn
 
 pub fn Status.is_answer(self) -> Bool { self is :accepted | :disputed(_) }
 
-pub data Stoppage { number: Int, facts: Facts, status: Status = :waiting }
-  where facts.end is not none or status is :waiting | :withdrawn
+// `version` is the agent's. It comes with a dispute, and differs from the facts.
+pub data Stoppage {
+  number: Int,
+  facts: Facts,
+  status: Status = :waiting,
+  version: Testimony? = none,
+}
+  where (facts.end is not none or status is :waiting | :withdrawn)
+    and (version is none or status is :disputed(_))
+    and (version?.cause != facts.cause
+      or version?.start != facts.start
+      or version?.end != facts.end)
+
+// Whether the agent has granted it, by accepting it or by giving it a cause of the ship's.
+pub fn Stoppage.is_conceded(self) -> Bool { @status == :accepted or @version?.cause.party == :ship }
+
+// What's left of it once what the agent conceded is canceled. A dispute stands.
+pub fn Stoppage.sent_back(self) -> Stoppage {
+  claim not result.is_conceded() and result.number == @number and result.facts == @facts
+  claim result.status == if @status == :accepted { :waiting } else { @status }
+  claim result.version == if @version?.cause.party == :ship { none } else { @version }
+
+  if @status == :accepted { return Stoppage { ..self, status: :waiting } }
+  if @is_conceded() { Stoppage { ..self, version: none } } else { self }
+}
 
 pub fn Stoppage.is_running(self) -> Bool { @facts.end is none and @status != :withdrawn }
 
@@ -64,4 +101,8 @@ pub fn Stoppage.span(self, now: Minute) -> Span {
     party: @facts.cause.party,
     answer,
   }
+}
+
+pub fn Stoppage.fork(self, now: Minute) -> Fork {
+  Fork { span: @span(now), version: @version.map(it => it.span(@number)) }
 }

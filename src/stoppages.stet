@@ -45,7 +45,11 @@ export mutation correct(
 
 export mutation withdraw(user: User, edit db: State, edit tx: Tx, seen: Seen<Shown>) {
   claim if succeeds {
-    seen.value.became(Stoppage { ..seen.value.stoppage, status: :withdrawn }, old db, db)
+    seen.value.became(
+      Stoppage { ..seen.value.stoppage, status: :withdrawn, version: none },
+      old db,
+      db,
+    )
   }
 
   id = seen.value.id
