@@ -4,9 +4,11 @@ import calls { Seen }
 import server/backend { Tx, User }
 import ./access
 import ./decision { Shown }
+import ./entry { Entry }
 import ./history
+import ./quay_clock { current_minute, QuayClock }
 import ./state { State }
-import ./stoppage { Reason, Stoppage }
+import ./stoppage { Reason, Status, Stoppage }
 
 export mutation accept(user: User, edit db: State, edit tx: Tx, seen: Seen<Shown>) {
   claim if succeeds {
@@ -21,7 +23,13 @@ export mutation accept(user: User, edit db: State, edit tx: Tx, seen: Seen<Shown
   var sheet = access.sheet(db, user, id, :answer)
   saved = decision.confirm(seen, sheet)
   sheet.answer(saved.number, :accepted)
-  history.save(edit db, tx, id, sheet, "accepted {saved.title()}.")
+  history.save(
+    edit db,
+    tx,
+    id,
+    sheet,
+    "accepted {saved.title()}.{history.dropped_version(saved, sheet.ship)}",
+  )
 }
 
 export mutation dispute(
@@ -30,18 +38,24 @@ export mutation dispute(
   edit tx: Tx,
   seen: Seen<Shown>,
   reason: Reason,
+  version: Entry? = none,
 ) {
+  spec shown = seen.value.stoppage
   claim if succeeds {
-    seen.value.became(
-      Stoppage { ..seen.value.stoppage, status: :disputed(reason), version: none },
-      old db,
-      db,
-    )
+    db.saved_sheet(seen.value.id)?.stoppages.get(shown.number - 1) is some(now)
+      and seen.value.became(now, old db, db)
+      and (now.number, now.facts, now.status)
+        == (shown.number, shown.facts, Status.disputed(reason))
+      and now.version?.cause == version?.cause
   }
 
   id = seen.value.id
   var sheet = access.sheet(db, user, id, :answer)
   saved = decision.confirm(seen, sheet)
-  sheet.answer(saved.number, :disputed(reason))
-  history.save(edit db, tx, id, sheet, "disputed {saved.title()}: “{reason}”")
+  clock = QuayClock(sheet.ship)
+  given = version.map(it => it.testimony(clock, current_minute(tx.now), saved.facts))
+  sheet.answer(saved.number, :disputed(reason), given)
+  addition = given.map(it => ", and gave their version ({it.in_words(clock)})") else ""
+  dropped = if given == saved.version { "" } else { history.dropped_version(saved, sheet.ship) }
+  history.save(edit db, tx, id, sheet, "disputed {saved.title()}{addition}: “{reason}”{dropped}")
 }

@@ -1,11 +1,11 @@
-// A stoppage as the foreman writes it down, by the quay's clock.
+// A stoppage as the foreman or the agent writes it down, by the quay's clock.
 import calls
 import time { Date, TimeOfDay }
 import zone { LocalTime }
 import ../share/causes { Cause }
 import ../share/minutes { Minute }
 import ./quay_clock { QuayClock }
-import ./stoppage { Facts, Note }
+import ./stoppage { Facts, Note, Testimony }
 
 // `end_day` is only for a stoppage that ran past midnight.
 pub data Entry {
@@ -55,6 +55,15 @@ pub fn Entry.facts(self, clock: QuayClock, now: Minute, saved: Facts? = none) ->
   end = choose(clock, ends.filter(it => start < it <= now), saved?.end)
     else fail calls.invalid(not_yet(clock, now), field: "end")
   Facts { cause: @cause, start, end, note: @note }
+}
+
+// The agent gives a reason in place of a note. `recorded` is what this is a version of, if anything.
+pub fn Entry.testimony(self, clock: QuayClock, now: Minute, recorded: Facts? = none) -> Testimony {
+  claim if succeeds { result.cause == @cause and result.end <= now }
+
+  facts = @facts(clock, now, recorded)
+  end = facts.end else fail calls.invalid("Enter the time that it ended.", field: "end")
+  Testimony { cause: facts.cause, start: facts.start, end }
 }
 
 fn readings(clock: QuayClock, written: LocalTime, field: Str) -> List<Minute> {

@@ -6,7 +6,9 @@ import ./access
 import ./account
 import ./quay_clock { current_minute, QuayClock }
 import ./sheet { Sheet }
+import ./ship { Ship }
 import ./state { Event, State, UserName }
+import ./stoppage { Stoppage }
 
 // Mutations save a sheet only through this, so each change gets its line in the history.
 pub fn save(edit db: State, tx: Tx, id: Str, take changed: Sheet, description: Str) {
@@ -28,16 +30,26 @@ pub spec fn has_new_line(before: State, after: State, tx: Tx, id: Str, text: [u8
     and event.minute == current_minute(tx.now)
 }
 
-// A sentence to follow a change's description, if the change canceled any acceptances.
+// Sentences to follow a change's description, if it canceled acceptances or made versions lapse.
 pub fn cancellations(before: Sheet, after: Sheet) -> Text {
-  var titles = List<Text>()
+  var titles = List<Text>(), lapses = ""
   for i, now in after.stoppages {
-    if before.stoppages.get(i)?.status == :accepted and now.status == :waiting {
-      titles.push(now.title())
+    was = before.stoppages.get(i) else continue
+    if was.status == :accepted and now.status == :waiting { titles.push(now.title()) }
+    if was.version is some(version) and now.version is none and now.status == was.status {
+      words = version.in_words(QuayClock(after.ship))
+      lapses.add(" The agent's version of #{now.number} ({words}) lapsed.")
     }
   }
 
-  if titles.is_empty() { "" } else { " That canceled the acceptance of {titles.join(", ")}." }
+  if titles.is_empty() { return lapses }
+  " That canceled the acceptance of {titles.join(", ")}.{lapses}"
+}
+
+// A sentence to follow an answer, an edit or a withdrawal, if the stoppage had a version.
+pub fn dropped_version(was: Stoppage, ship: Ship) -> Text {
+  version = was.version else return ""
+  " That dropped the agent's version ({version.in_words(QuayClock(ship))})."
 }
 
 fn add_event(edit db: State, tx: Tx, id: Str, description: Str) {

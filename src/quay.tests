@@ -6,13 +6,18 @@ import time
 import server/scenarios { TestClient }
 import ../share/causes { Cause }
 import ./answers
+import ./charge { Charge }
 import ./decision { Shown }
 import ./entry { Entry }
 import ./people { invited }
+import ./ship { Money }
 import ./ships { Details }
 import ./statement { Statement }
 import ./stoppage { Status }
 import ./stoppages
+import ./overview
+import ./closing
+import ./history
 
 pub data Quay { foreman: TestClient, agent: TestClient, agent_id: Text, id: Text }
 
@@ -74,9 +79,13 @@ pub fn Quay.record(self, cause: Cause, start: Str, end: Str) {
   @foreman.send(Server.stoppages.record(@id, written(cause, start, end)))
 }
 
+pub fn Quay.entry(self, cause: Cause, start: Str, end: Str) -> Entry {
+  Entry { ..written(cause, start, end), day: @sheet().ship.day }
+}
+
 // The call that records a stoppage on the sheet's own loading day.
 pub fn Quay.recording(self, cause: Cause, start: Str, end: Str) -> ExportCall<()> {
-  Server.stoppages.record(@id, Entry { ..written(cause, start, end), day: @sheet().ship.day })
+  Server.stoppages.record(@id, @entry(cause, start, end))
 }
 
 pub fn Quay.record_hatch(self) { @foreman.send(@recording(:closed_hatch, "10:00", "11:00")) }
@@ -89,6 +98,26 @@ pub fn Quay.accept(self, number: Int) { @agent.send(Server.answers.accept(@seen(
 pub fn Quay.dispute(self, number: Int) {
   @agent.send(Server.answers.dispute(@seen(number), "Not so"))
 }
+
+// The call that disputes a stoppage with the agent's version of it.
+pub fn Quay.version(self, number: Int, cause: Cause, start: Str, end: Str) -> ExportCall<()> {
+  Server.answers.dispute(@seen(number), "Not so", @entry(cause, start, end))
+}
+
+// What's agreed, on disputes, awaiting an answer and at most. The list has to say the same.
+pub fn Quay.figures(self) -> List<Money> {
+  Charge { agreed, disputed, waiting, at_most } = @sheet().charge
+  listed = @foreman.send(Server.overview.open_ships()).first_where(it => it.id == @id)
+  expect listed.map(it => (it.agreed, it.disputed, it.waiting))
+    == (agreed.amount, disputed.amount, waiting.amount)
+  [agreed.amount, disputed.amount, waiting.amount, at_most.amount]
+}
+
+pub fn Quay.close(self) {
+  @foreman.send(Server.closing.close(Seen.of(@sheet().version)))
+}
+
+pub fn Quay.last_line(self) -> Text { @foreman.send(Server.history.lines(@id))[0].description }
 
 // The call that edits a stoppage, beginning from what it is now.
 pub fn Quay.correction(self, number: Int, changed: Entry) -> ExportCall<Entry> {

@@ -3,6 +3,7 @@ import ../share/causes { Cause }
 import ../share/minutes { Minute, Period }
 import ./division { Answer, Span }
 import ./fork { Fork }
+import ./quay_clock { QuayClock }
 
 pub type Note = Text where it.char_count() <= 300, "Keep the note to 300 characters."
 
@@ -23,6 +24,10 @@ pub data Testimony { cause: Cause, start: Minute, end: Minute } where start < en
 
 pub fn Testimony.facts(self, note: Note) -> Facts {
   Facts { cause: @cause, start: @start, end: @end, note }
+}
+
+pub fn Testimony.in_words(self, clock: QuayClock) -> Text {
+  "{@cause.label}, {clock.range(@start, @end)}"
 }
 
 pub fn Testimony.span(self, number: Int) -> Span {

@@ -37,7 +37,8 @@ export mutation correct(
     sheet.correct(number, facts)
     overlap.check(db, user, id, saved, sheet)
     description: Text = "changed #{number} from {describe(was, clock)} to {describe(facts, clock)}."
-    history.save(edit db, tx, id, sheet, description + history.cancellations(saved, sheet))
+    dropped = history.dropped_version(saved.stoppage(number), saved.ship)
+    history.save(edit db, tx, id, sheet, description + dropped + history.cancellations(saved, sheet))
   }
 
   Entry(facts, clock)
@@ -57,12 +58,13 @@ export mutation withdraw(user: User, edit db: State, edit tx: Tx, seen: Seen<Sho
   withdrawn = decision.confirm(seen, saved)
   var sheet = copy saved
   sheet.withdraw(withdrawn.number)
+  dropped = history.dropped_version(withdrawn, saved.ship)
   history.save(
     edit db,
     tx,
     id,
     sheet,
-    "withdrew {withdrawn.title()}.{history.cancellations(saved, sheet)}",
+    "withdrew {withdrawn.title()}.{dropped}{history.cancellations(saved, sheet)}",
   )
 }
 
