@@ -9,7 +9,8 @@ import ./sheet { Sheet }
 import ./ship { Ship }
 import ./state { Event, State }
 
-// To `keep` a sheet is to do the foreman's part, such as recording a stoppage.
+// To `keep` a sheet is to do the foreman's part, such as recording a stoppage. To `answer` is to do
+// the agent's, which includes their reports.
 pub type Action = read | remark | keep | name_agent | answer | reopen
 
 // Why someone who can see a sheet may not do this to it, or none if they may.

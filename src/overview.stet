@@ -11,8 +11,9 @@ import ./sheet { Sheet }
 import ./ship { Currency, Money }
 import ./state { State }
 
-// How many of a sheet's stoppages are still open, by what each is waiting for.
-pub data Outstanding { running: Int = 0, waiting: Int = 0, disputed: Int = 0 }
+// How many of a sheet's stoppages are still open, by what each is waiting for, and how many
+// reports it has.
+pub data Outstanding { running: Int = 0, waiting: Int = 0, disputed: Int = 0, reported: Int = 0 }
 
 pub data ShipRow {
   id: Text,
@@ -87,8 +88,9 @@ fn outstanding(sheet: Sheet) -> Outstanding {
   claim result.waiting
     == sheet.stoppages.count(it => it.status is :waiting and it.facts.end is not none)
   claim result.disputed == sheet.stoppages.count(it => it.status is :disputed(_))
+  claim result.reported == sheet.reports.size
 
-  var counts = Outstanding {}
+  var counts = Outstanding { reported: sheet.reports.size }
   for stoppage in sheet.stoppages {
     match stoppage.status {
       :waiting if stoppage.is_running() => counts.running += 1

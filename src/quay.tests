@@ -18,6 +18,7 @@ import ./stoppages
 import ./overview
 import ./closing
 import ./history
+import ./reports
 
 pub data Quay { foreman: TestClient, agent: TestClient, agent_id: Text, id: Text }
 
@@ -102,6 +103,14 @@ pub fn Quay.dispute(self, number: Int) {
 // The call that disputes a stoppage with the agent's version of it.
 pub fn Quay.version(self, number: Int, cause: Cause, start: Str, end: Str) -> ExportCall<()> {
   Server.answers.dispute(@seen(number), "Not so", @entry(cause, start, end))
+}
+
+pub fn Quay.report(self, cause: Cause, start: Str, end: Str) -> ExportCall<()> {
+  Server.reports.give(@id, @entry(cause, start, end), "We saw it")
+}
+
+pub fn Quay.taking_back(self, at: Int = 0) -> ExportCall<()> {
+  Server.reports.take_back(@id, @sheet().reports[at].id)
 }
 
 // What's agreed, on disputes, awaiting an answer and at most. The list has to say the same.

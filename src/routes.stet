@@ -9,6 +9,7 @@ import ./closing
 import ./history
 import ./overview
 import ./people
+import ./reports
 import ./reset
 import ./ships
 import ./state { database }
@@ -31,6 +32,7 @@ pub fn add(edit router: backend.Router) {
   history.add_routes(edit router)
   overview.add_routes(edit router)
   people.add_routes(edit router)
+  reports.add_routes(edit router)
   reset.add_routes(edit router)
   ships.add_routes(edit router)
   statement.add_routes(edit router)

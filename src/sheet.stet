@@ -7,6 +7,7 @@ import ./charge { agrees_nothing_new }
 import ./cover { Cover }
 import ./division { Span }
 import ./fork { Fork }
+import ./report { Report }
 import ./ship { Ship }
 import ./sheet_rules { agrees_no_more, uncovers_no_acceptance, uncovers_no_concession }
 import ./stake
@@ -14,9 +15,10 @@ import ./stoppage { Facts, Status, Stoppage, Testimony }
 
 // A bad day has a dozen. The limit keeps a sheet quick to work out.
 const max_stoppages = 100
+const max_reports = 10
 
 // The stoppages are in the order that they were recorded, and are numbered from 1.
-pub data Sheet { ship: Ship, stoppages: List<Stoppage> = [], is_closed: Bool = false }
+pub data Sheet { ship: Ship, stoppages: List<Stoppage> = [], is_closed: Bool = false, reports: List<Report> = [] }
 
 // The minute that running stoppages count up to. A clock that has been set back doesn't take it
 // before the end of any other, or running rain would stop covering what the agent has accepted.
@@ -46,7 +48,7 @@ pub fn Sheet.spans(self, now: Minute) -> List<Span> {
 // All that the charge depends on.
 pub fn Sheet.forks(self, now: Minute) -> List<Fork> {
   present = @present(now)
-  @stoppages.map(it => it.fork(present))
+  @stoppages.map(it => it.fork(present)) + @reports.map(it => it.fork())
 }
 
 pub fn Sheet.is_numbered(self) -> Bool {
@@ -54,9 +56,9 @@ pub fn Sheet.is_numbered(self) -> Bool {
 }
 
 pub fn Sheet.is_settled(self) -> Bool {
-  claim result == every stoppage in @stoppages { stoppage.status is :accepted | :withdrawn }
+  claim result == (@reports.size == 0 and every stoppage in @stoppages { stoppage.status is :accepted | :withdrawn })
 
-  @stoppages.all(it => it.status is :accepted | :withdrawn)
+  @reports.is_empty() and @stoppages.all(it => it.status is :accepted | :withdrawn)
 }
 
 // Whether it takes a manager to replace the agent. A foreman could otherwise name an address of
@@ -87,7 +89,7 @@ pub fn Sheet.stoppage(self, number: Int) -> Stoppage {
 // Returns the new stoppage's number.
 pub fn Sheet.record(edit self, facts: Facts) -> Int {
   claim succeeds == (old @stoppages.size < 100)
-  claim @ship == old @ship and @is_closed == old @is_closed
+  claim @ship == old @ship and @is_closed == old @is_closed and identical(@reports, old @reports)
   claim if succeeds { result == @stoppages.size }
   claim if succeeds {
     identical(@stoppages, old @stoppages + [Stoppage { number: result, facts, status: :waiting }])
@@ -153,6 +155,7 @@ spec fn repeats(version: Testimony?, facts: Facts) -> Bool {
 spec fn keeps_all_but_stoppages(before: Sheet, after: Sheet) -> Bool {
   identical(after.ship, before.ship)
     and after.is_closed == before.is_closed
+    and identical(after.reports, before.reports)
     and after.stoppages.size == before.stoppages.size
 }
 
@@ -239,6 +242,7 @@ fn Sheet.replace(edit self, changed: Stoppage) {
 pub fn Sheet.set_ship(edit self, ship: Ship) {
   spec has_new_terms = ship != Ship { ..old @ship, berth: ship.berth }
   claim @ship == ship and @is_closed == old @is_closed and @stoppages.size == old @stoppages.size
+  claim identical(@reports, old @reports)
   claim every i, was in old @stoppages {
     @stoppages[i] == if has_new_terms { was.sent_back() } else { was }
   }
@@ -259,9 +263,43 @@ fn Sheet.send_back(edit self, is_affected: fn(Stoppage) -> Bool) {
     @stoppages.map(it => if it.is_conceded() and is_affected(it) { it.sent_back() } else { it })
 }
 
+pub fn Sheet.add_report(edit self, report: Report) {
+  claim succeeds == (old @reports.size < 10)
+  claim identical(self, Sheet { ..old self, reports: @reports })
+  claim if succeeds { identical(@reports, old @reports + [report]) }
+
+  if @reports.size >= max_reports {
+    fail calls.invalid("This sheet already has {max_reports} reports. Take one back first.")
+  }
+
+  @reports.push(report)
+}
+
+pub fn Sheet.remove_report(edit self, id: Str) -> Report {
+  claim succeeds == any it in old @reports { it.id == id }
+  claim identical(self, Sheet { ..old self, reports: @reports })
+  claim if succeeds { result.id == id and is_removed(old @reports, @reports, result) }
+
+  at = @reports.find_where(it => it.id == id)
+    else fail calls.invalid("That report has been taken back or adopted.")
+  @reports.remove(at)
+}
+
+// Whether `gone` has left the list, and all the others are still there.
+pub spec fn is_removed(before: [Report], after: [Report], gone: Report) -> Bool {
+  before.has(gone)
+    and after.size == before.size - 1
+    and (every it in after { before.has(it) })
+    and (every it in before { it == gone or after.has(it) })
+}
+
 pub fn Sheet.close(edit self) {
   claim succeeds == (old self).is_settled()
   claim if succeeds { identical(self, Sheet { ..old self, is_closed: true }) }
+
+  if not @reports.is_empty() {
+    fail calls.invalid("Every report has to be adopted or taken back first.")
+  }
 
   if not @is_settled() {
     fail calls.invalid("Every stoppage has to be accepted or withdrawn first.")

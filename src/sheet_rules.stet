@@ -18,6 +18,7 @@ fn all_stoppages(before: Sheet, after: Sheet, test: fn(Stoppage?, Stoppage) -> B
   true
 }
 
+// A version is part of an answer, and the reports are the agent's too.
 pub fn changes_only_answers(before: Sheet, after: Sheet) -> Bool {
   after.ship == before.ship
     and after.is_closed == before.is_closed
@@ -37,6 +38,14 @@ pub fn gives_no_answer(before: Sheet, after: Sheet) -> Bool {
     (was, now) => (not now.status.is_answer() or was?.status == now.status)
       and (now.version is none or was?.version == now.version),
   )
+}
+
+pub fn gives_no_report(before: Sheet, after: Sheet) -> Bool {
+  after.reports.size <= before.reports.size and after.reports.all(it => before.reports.has(it))
+}
+
+pub fn keeps_reports(before: Sheet, after: Sheet) -> Bool {
+  before.reports.all(it => after.reports.has(it))
 }
 
 pub fn keeps_agent(before: Sheet, after: Sheet) -> Bool {
@@ -81,7 +90,7 @@ pub fn new_terms_cancel_concessions(before: Sheet, after: Sheet) -> Bool {
 }
 
 pub fn has_no_future_times(before: Sheet, after: Sheet, minute: Minute) -> Bool {
-  all_stoppages(
+  after.reports.all(it => it.says.end <= minute or before.reports.has(it)) and all_stoppages(
     before,
     after,
     (was, now) => (was?.facts == now.facts or (now.facts.end else now.facts.start) <= minute)

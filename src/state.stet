@@ -135,6 +135,15 @@ pub State is saved_state.Stored {
     kept_agent_answers = tx.keeps_rule("only the ship's agent accepts or disputes", agent_answers)
     proved require kept_agent_answers
 
+    agent_reports = all_sheets(before, after, (was, now) => {
+      (was.ship.agent_id == tx.user_id and not is_staff)
+        or (sheet_rules.gives_no_report(was, now) and sheet_rules.keeps_reports(was, now))
+    })
+
+    kept_agent_reports =
+      tx.keeps_rule("only the ship's agent gives a report or takes it back", agent_reports)
+    proved require kept_agent_reports
+
     agent_is_fixed = roles.is_manager(tx.role) or all_sheets(before, after, sheet_rules.keeps_agent)
     kept_agent_is_fixed =
       tx.keeps_rule("only a manager replaces the agent of a sheet with a stoppage", agent_is_fixed)
@@ -218,7 +227,7 @@ pub State is saved_state.Stored {
           before.events,
           ((id, _), _, _) => has_room(before, after, id, tx.user_id),
         ),
-      message: "You've added 500 lines to this sheet's history. You can still answer a stoppage that awaits it, or accept a disputed one.",
+      message: "You've added 500 lines to this sheet's history. You can still answer a stoppage that awaits it, accept a disputed one, or take back a report.",
     )
   }
 
@@ -254,7 +263,8 @@ fn keeps_clear_of_other_days(db: State, was: Sheet, now: Sheet) -> Bool {
 }
 
 // The history is never pruned, and is all sent with its sheet. Past the limit, an agent can only
-// bring the sheet nearer to settled, which takes at most two lines for each stoppage.
+// bring the sheet nearer to settled, which takes at most two lines for each stoppage, and one
+// for each report.
 fn has_room(before: State, after: State, id: Str, agent_id: Str) -> Bool {
   lines = before.events.all().under(id).values().count(it => unwrap(it).user_id == agent_id)
   lines < max_lines_by_agent or answers_left(after, id) < answers_left(before, id)
@@ -262,7 +272,8 @@ fn has_room(before: State, after: State, id: Str, agent_id: Str) -> Bool {
 
 fn answers_left(db: State, id: Str) -> Int {
   stored = db.sheets.get(id) else return 0
-  unwrap(stored).stoppages.sum(it => match it.status {
+  saved = unwrap(stored)
+  saved.reports.size + saved.stoppages.sum(it => match it.status {
     :waiting => 2
     :disputed(_) => 1
     :accepted | :withdrawn => 0

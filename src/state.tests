@@ -2,6 +2,7 @@
 // would notice if a rule were weakened or removed.
 import ../share/causes { Cause }
 import ./quay { march }
+import ./report { Report }
 import ./sheet { apply, Step }
 import ./ship { Ship }
 import ./stoppage { Facts, Status, Stoppage, Testimony }
@@ -239,6 +240,26 @@ test "only the agent may take away cover that a version gave" {
   expect broken_by("fay", sheet, it => {
     it.stoppages[2] = stoppage(3, :broken_belt, 200, :withdrawn)
   }).contains("what the terminal uncovers")
+}
+
+fn rain_report(end: Minute) -> Report {
+  Report { id: "1", says: Testimony { cause: :weather, start: 300, end }, reason: "Wet" }
+}
+
+test "only the ship's agent gives a report or takes it back" {
+  (rule, other) = ("gives a report or takes it back", each("bo", "fay", "max"))
+  expect broken_by("ann", it => it.reports.push(rain_report(1000))) == ""
+  expect broken_by("ann", it => it.reports.push(rain_report(1001))).contains("future")
+  expect broken_by(other, it => it.reports.push(rain_report(310))).contains(rule)
+
+  sheet = Sheet { ..sample_sheet(), reports: [rain_report(310)] }
+  expect broken_by("ann", sheet, it => it.reports.clear()) == ""
+  expect broken_by(other, sheet, it => it.reports.clear()).contains(rule)
+  expect broken_by(other, sheet, it => { it.reports[0] = rain_report(305) }).contains(rule)
+  expect broken_by("fay", sheet, it => {
+    it.stoppages[2].status = :withdrawn
+    it.is_closed = true
+  }).contains("nothing on it is open")
 }
 
 test "a sheet closes when it's settled, and then stays as it is" {

@@ -7,6 +7,7 @@ import ./charge { Charge }
 import ./closing { Version }
 import ./division { Shares }
 import ./quay_clock { current_minute, QuayClock }
+import ./report_rows { ReportRow }
 import ./sheet { Sheet }
 import ./ships { Details }
 import ./slices { IdleSlice }
@@ -23,6 +24,7 @@ pub data Statement {
   is_closed: Bool,
   is_near_loading_day: Bool,
   rows: List<StoppageRow>,
+  reports: List<ReportRow>,
   charge: Charge,
   shares: Shares,
   slices: List<IdleSlice>,
@@ -37,6 +39,7 @@ spec fn Statement.shows(self, id: Str, saved: Sheet, now: Minute) -> Bool {
     and @charge == charge.of(saved.forks(now), saved.ship.rate)
     and @shares == division.shares(saved.spans(now))
     and @rows == stoppage_rows.of(id, saved, QuayClock(saved.ship), now)
+    and @reports == report_rows.of(saved.reports, QuayClock(saved.ship))
     and @slices == slices.of(saved.spans(now), saved.forks(now), QuayClock(saved.ship))
 }
 
@@ -60,6 +63,7 @@ export query get(user: User, db: State, now: Now, id: Text) -> Statement {
     is_closed: sheet.is_closed,
     is_near_loading_day: clock.is_near_loading_day(clock.local(minute).date),
     rows: stoppage_rows.of(id, sheet, clock, minute),
+    reports: report_rows.of(sheet.reports, clock),
     charge: charge.of(forks, sheet.ship.rate),
     shares: division.shares(spans),
     slices: slices.of(spans, forks, clock),

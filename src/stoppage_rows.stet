@@ -1,13 +1,21 @@
 // The lines of a sheet's table of stoppages.
 import fields
-import ../share/causes { Party }
+import ../share/causes { Cause, Party }
 import ../share/minutes { last_minute, Minute, Period }
 import ./decision { Shown }
 import ./division { belongs_to, count_minutes, Span }
 import ./entry { Entry }
 import ./quay_clock { QuayClock }
 import ./sheet { Sheet }
-import ./stoppage { Status }
+import ./stoppage { Status, Testimony }
+
+// The agent's version or report.
+pub data Said { cause: Cause, period: Period, times: Text }
+
+pub fn Said.new(testimony: Testimony, clock: QuayClock) -> Said {
+  Testimony { cause, start, end } = testimony
+  Said { cause, period: Period { from: start, to: end }, times: clock.range(start, end) }
+}
 
 // `counted` is how many of its minutes belong to it, and not to another that overlaps it.
 pub data StoppageRow {
@@ -20,6 +28,7 @@ pub data StoppageRow {
   times: Text,
   lasted: Int,
   counted: Int,
+  version: Said?,
 }
 
 pub StoppageRow is fields.Fields
@@ -60,6 +69,7 @@ pub fn of(id: Str, sheet: Sheet, clock: QuayClock, now: Minute) -> List<Stoppage
     times: clock.range(it.facts.start, it.facts.end),
     lasted: it.facts.period(present).length(),
     counted: counted.get(it.number) else 0,
+    version: it.version.map(version => Said(version, clock)),
   })
 }
 
