@@ -1,20 +1,24 @@
-import calls { Edit, Seen }
+import calls { Edit, ExportCall, Seen }
 import server/access_test { Customer }
 import server/scenarios { TestClient, anonymous }
 import server/two_worlds
 import ../share/causes { Cause }
 import ./account { joined, signed_in }
 import ./closing { Version }
+import ./decision { Shown }
 import ./entry { Entry }
 import ./main { play }
 import ./people { invited }
-import ./quay { aurora, clock_time, Quay, written }
+import ./quay { aurora, clock_time, march, Quay, written }
 import ./ships { Details }
+import ./stoppage { Facts, Stoppage }
 import ./stoppages
 import ./statement
 import ./stopwatch
 import ./history
 import ./agent
+import ./reports
+import ./answers
 
 // This fails if a user can see or change what's another's, or use what's only for staff. It finds
 // each export by itself.
@@ -92,12 +96,46 @@ test "an agent can't tell the address of the one whom they replaced" with scenar
   })
 }
 
+test "a version or a report tells an agent nothing of the ship's other sheets" with scenarios {
+  set_time_limit(5m)
+  two_worlds.run(play, worlds => {
+    (quay, (_, bo_id)) = (Quay(), invited("bo"))
+    bos_id = quay.foreman.send(Server.ships.add(Details { ..aurora(bo_id), day: march(2) }))
+    quay.record_hatch()
+    belt = Server.stoppages.record(bos_id, written(:broken_belt, "12:00", "13:00"))
+    _ = worlds.secretly(
+      owner: quay.foreman,
+      outsiders: [copy quay.agent],
+      () => quay.foreman.post_call(belt),
+    )
+    quay.agent.send(quay.version(1, :closed_hatch, "10:00", "12:30"))
+    quay.agent.send(quay.report(:weather, "12:15", "12:45"))
+    try_forms([copy quay.agent], quay.id)
+  })
+}
+
 // Makes the calls whose arguments two_worlds can't make up.
 fn try_forms(outsiders: [TestClient], id: Str) {
   hatch = written(:closed_hatch, "10:00", "11:00")
+  facts = Facts { cause: :closed_hatch, start: 0, end: 60, note: "" }
+  Details { name, day, rate, currency, .. } = aurora(none)
+  guess = Shown {
+    id,
+    stoppage: Stoppage { number: 1, facts },
+    name,
+    day,
+    zone: "UTC",
+    rate,
+    currency,
+    at_stake: 600,
+  }
+
   for outsider in outsiders {
+    _ = outsider.post_call(Server.answers.dispute(Seen.of(guess), "No", copy hatch))
+    _ = outsider.post_call(Server.reports.take_back(id, 1))
     _ = outsider.post_call(Server.ships.add(aurora(none)))
     _ = outsider.post_call(Server.stoppages.record(id, hatch))
+    _ = outsider.post_call(Server.reports.give(id, Entry { ..hatch, cause: :weather }, "Wet"))
     _ = outsider.post_call(Server.stoppages.correct(id, 1, Edit.of(hatch, hatch)))
   }
 }
@@ -115,13 +153,15 @@ fn set_up_users(name: Str) -> Customer {
   ((foreman, _), (leaver, leaver_id)) =
     (invited("foreman-{name}", :foreman), invited("left-{name}", :foreman))
   add_closed_sheet(admin, agent_id, name)
+  adoptions = add_contested_sheet(admin, agent, agent_id, name)
   add_open_sheet(admin, agent_id, name)
+  for adoption in adoptions { admin.send(adoption) }
   Customer {
     people: [agent],
     staff: [copy admin, copy foreman],  // They may see every agent's ships.
     staff_only: [
       "/_calls/people/*", "/_calls/ships/*", "/_calls/stoppages/*", "/_calls/stopwatch/*",
-      "/_calls/closing/*",
+      "/_calls/closing/*", "/_calls/adoption/*",
     ],
     refused: [(signed_out, "/_calls/account/me"), (foreman, only_for_managers)],
     leavers: [(leaver, admin.new_call(Server.people.set_disabled(leaver_id, true)))],
@@ -149,6 +189,22 @@ fn add_open_sheet(staff: TestClient, agent_id: Text, name: Str) {
 
   staff.send(Server.stoppages.withdraw(Seen.of(rows[1].shown)))
   staff.send(Server.stopwatch.end(Seen.of(rows[2].shown)))
+}
+
+// Returns the calls that adopt what the agent said. They only work once, so they're sent last.
+fn add_contested_sheet(
+  staff: TestClient,
+  agent: TestClient,
+  agent_id: Text,
+  name: Str,
+) -> List<ExportCall<()>> {
+  id = staff.send(Server.ships.add(Details { ..aurora(agent_id), name: "MV {name}" }))
+  quay = Quay { foreman: copy staff, agent: copy agent, agent_id, id }
+  quay.record_hatch()
+  agent.send(quay.version(1, :closed_hatch, "10:05", "11:00"))
+  for _ in 0..3 { agent.send(quay.report(:weather, "10:15", "10:45")) }
+  agent.send(quay.taking_back())
+  [quay.adopting_report(), quay.adopting_version(1)]
 }
 
 fn add_closed_sheet(manager: TestClient, agent_id: Text, name: Str) {

@@ -39,7 +39,7 @@ pub fn Entry.facts(self, clock: QuayClock, now: Minute, saved: Facts? = none) ->
   }
 
   if not clock.is_near_loading_day(@day) {
-    fail calls.invalid("That's more than two days from this ship's loading day.", field: "day")
+    fail calls.invalid(too_far, field: "day")
   }
 
   starts = readings(clock, LocalTime { date: @day, time: @start }, "start")
@@ -65,6 +65,17 @@ pub fn Entry.testimony(self, clock: QuayClock, now: Minute, recorded: Facts? = n
   end = facts.end else fail calls.invalid("Enter the time that it ended.", field: "end")
   Testimony { cause: facts.cause, start: facts.start, end }
 }
+
+// The loading day, the zone or the server's clock may have changed since the agent spoke, so
+// adopting what they said tests its times again. It keeps their instants.
+pub fn check_times(testimony: Testimony, clock: QuayClock, now: Minute) {
+  claim succeeds == (clock.is_near_loading_day(clock.local(testimony.start).date) and testimony.end <= now)
+
+  if not clock.is_near_loading_day(clock.local(testimony.start).date) { fail calls.invalid(too_far) }
+  if testimony.end > now { fail calls.invalid(not_yet(clock, now)) }
+}
+
+const too_far = "That's more than two days from this ship's loading day."
 
 fn readings(clock: QuayClock, written: LocalTime, field: Str) -> List<Minute> {
   found = clock.minutes_showing(written)

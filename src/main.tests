@@ -89,7 +89,7 @@ test "a full sheet of overlapping stoppages adds up, and is all shown" with scen
   })
 }
 
-// A proof says nothing of a call that panics, so this looks for one. Each seed takes some 20 s.
+// A proof says nothing of a call that panics, so this looks for one. A seed takes over a minute.
 test "no request about a sheet gets a 500" with scenarios {
   set_time_limit(10m)
   request_search.run(play, request_search.Seed(each(0..8)), take_a_sheet_through_its_life, except: [
@@ -108,6 +108,12 @@ fn take_a_sheet_through_its_life(name: Str) -> Customer {
   quay.accept(1)
   manager.send(Server.stopwatch.end(quay.seen(2)))
   quay.dispute(2)
+  agent.send(quay.version(1, :closed_hatch, "15:35", "16:30"))
+  manager.send(quay.adopting_version(1))
+  for _ in 0..2 { agent.send(quay.report(:weather, "15:00", "15:40")) }
+  agent.send(quay.taking_back())
+  manager.send(quay.adopting_report())
+  quay.accept(3)
   _ = manager.send(quay.correction(2, written(:weather, "16:00", "16:10")))
   manager.send(Server.stoppages.withdraw(quay.seen(2)))
   quay.accept(1)

@@ -19,6 +19,7 @@ import ./overview
 import ./closing
 import ./history
 import ./reports
+import ./adoption { Contested }
 
 pub data Quay { foreman: TestClient, agent: TestClient, agent_id: Text, id: Text }
 
@@ -111,6 +112,14 @@ pub fn Quay.report(self, cause: Cause, start: Str, end: Str) -> ExportCall<()> {
 
 pub fn Quay.taking_back(self, at: Int = 0) -> ExportCall<()> {
   Server.reports.take_back(@id, @sheet().reports[at].id)
+}
+
+pub fn Quay.adopting_version(self, number: Int) -> ExportCall<()> {
+  Server.adoption.adopt_version(Seen.of(Contested { id: @id, stoppage: @seen(number).value.stoppage }))
+}
+
+pub fn Quay.adopting_report(self) -> ExportCall<()> {
+  Server.adoption.adopt_report(@id, @sheet().reports[0].id)
 }
 
 // What's agreed, on disputes, awaiting an answer and at most. The list has to say the same.

@@ -142,3 +142,51 @@ test "three foremen who start the same cause at once make one stoppage" {
     expect quay.statuses() == [:waiting]
   })
 }
+
+test "of an adoption and the agent's change of mind that cross, exactly one is saved" {
+  set_time_limit(3m)
+  play(() => {
+    quay = with_a_closed_hatch()
+    quay.agent.send(quay.version(1, :closed_hatch, "10:30", "11:00"))
+    (adopt, replace) = (quay.adopting_version(1), quay.version(1, :broken_belt, "10:00", "11:00"))
+    (is_adopted, is_replaced) =
+      race(() => quay.foreman.post_call(adopt), () => quay.agent.post_call(replace))
+    expect is_adopted != is_replaced
+    expect quay.figures() == if is_adopted { [0, 0, 300, 300] } else { [0, 600, 0, 600] }
+  })
+}
+
+test "a report is adopted at most once, and never after it's taken back" {
+  set_time_limit(3m)
+  play(() => {
+    quay = with_a_closed_hatch()
+    for _ in 0..2 { quay.agent.send(quay.report(:weather, "10:15", "10:45")) }
+    adopt = quay.adopting_report()
+    is_agent = each(true, false)
+    rival = if is_agent {
+      quay.agent.new_call(quay.taking_back())
+    } else {
+      signed_in("admin").new_call(adopt)
+    }
+
+    (is_adopted, rival_won) = race(
+      () => quay.foreman.post_call(adopt),
+      () => rival.send(),
+      refusals: ["taken back or adopted"],
+    )
+    expect is_adopted != rival_won and quay.sheet().reports.size == 1
+    expect quay.sheet().rows.size == if rival_won and is_agent { 1 } else { 2 }
+  })
+}
+
+test "of a close and a report that cross, exactly one is saved" {
+  play(() => {
+    quay = Quay()
+    (close, report) =
+      (Server.closing.close(Seen.of(quay.sheet().version)), quay.report(:weather, "10:15", "10:45"))
+    (is_closed, is_reported) =
+      race(() => quay.foreman.post_call(close), () => quay.agent.post_call(report))
+    expect is_closed != is_reported and quay.sheet().is_closed == is_closed
+    expect quay.sheet().reports.size == Int(is_reported)
+  })
+}

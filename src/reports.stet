@@ -36,7 +36,7 @@ export mutation give(
 
   clock = QuayClock(sheet.ship)
   says = entry.testimony(clock, current_minute(tx.now))
-  sheet.add_report(Report { id: tx.new_id(), says, reason })
+  sheet.add_report(Report { id: db.events.count_under(id), says, reason })
   history.save(
     edit db,
     tx,
@@ -47,7 +47,7 @@ export mutation give(
 }
 
 // A report never changes, so its id says all that the agent saw.
-export mutation take_back(user: User, edit db: State, edit tx: Tx, id: Text, report_id: Text) {
+export mutation take_back(user: User, edit db: State, edit tx: Tx, id: Text, report_id: Int) {
   claim if succeeds {
     (old db).saved_sheet(id) is some(was)
       and db.saved_sheet(id) is some(now)

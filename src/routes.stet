@@ -3,6 +3,7 @@ import server/backend
 import server/http
 import ./account
 import ./account_mail
+import ./adoption
 import ./agent
 import ./answers
 import ./closing
@@ -26,6 +27,7 @@ pub fn config() -> http.Config {
 // A file's add_routes serves its queries and mutations.
 pub fn add(edit router: backend.Router) {
   account.add_routes(edit router)
+  adoption.add_routes(edit router)
   agent.add_routes(edit router)
   answers.add_routes(edit router)
   closing.add_routes(edit router)

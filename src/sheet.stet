@@ -275,7 +275,7 @@ pub fn Sheet.add_report(edit self, report: Report) {
   @reports.push(report)
 }
 
-pub fn Sheet.remove_report(edit self, id: Str) -> Report {
+pub fn Sheet.remove_report(edit self, id: Int) -> Report {
   claim succeeds == any it in old @reports { it.id == id }
   claim identical(self, Sheet { ..old self, reports: @reports })
   claim if succeeds { result.id == id and is_removed(old @reports, @reports, result) }
@@ -283,6 +283,28 @@ pub fn Sheet.remove_report(edit self, id: Str) -> Report {
   at = @reports.find_where(it => it.id == id)
     else fail calls.invalid("That report has been taken back or adopted.")
   @reports.remove(at)
+}
+
+// Turns a report into the next stoppage, and returns what the agent said in it. The reason is left
+// out, since a note is the foreman's word.
+pub fn Sheet.adopt_report(edit self, id: Int) -> Testimony {
+  claim succeeds == (old @stoppages.size < 100 and any it in old @reports { it.id == id })
+  claim @ship == old @ship and @is_closed == old @is_closed
+  claim if succeeds {
+    any gone in old @reports { gone.id == id and gone.says == result and is_removed(old @reports, @reports, gone) }
+  }
+
+  claim if succeeds {
+    identical(@stoppages, old @stoppages + [Stoppage { number: @stoppages.size, facts: result.facts(""), status: :waiting }])
+  }
+
+  claim if succeeds {
+    agrees_no_more(old self, self) and uncovers_no_acceptance(old self, self) and uncovers_no_concession(old self, self)
+  }
+
+  says = @remove_report(id).says
+  _ = @record(says.facts(""))
+  says
 }
 
 // Whether `gone` has left the list, and all the others are still there.

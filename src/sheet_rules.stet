@@ -44,8 +44,10 @@ pub fn gives_no_report(before: Sheet, after: Sheet) -> Bool {
   after.reports.size <= before.reports.size and after.reports.all(it => before.reports.has(it))
 }
 
+// Whether each report is still there, or has become the next stoppage.
 pub fn keeps_reports(before: Sheet, after: Sheet) -> Bool {
-  before.reports.all(it => after.reports.has(it))
+  next = after.stoppages.get(before.stoppages.size)
+  before.reports.all(it => after.reports.has(it) or next?.facts == it.says.facts(""))
 }
 
 pub fn keeps_agent(before: Sheet, after: Sheet) -> Bool {

@@ -243,7 +243,7 @@ test "only the agent may take away cover that a version gave" {
 }
 
 fn rain_report(end: Minute) -> Report {
-  Report { id: "1", says: Testimony { cause: :weather, start: 300, end }, reason: "Wet" }
+  Report { id: 1, says: Testimony { cause: :weather, start: 300, end }, reason: "Wet" }
 }
 
 test "only the ship's agent gives a report or takes it back" {
@@ -255,6 +255,12 @@ test "only the ship's agent gives a report or takes it back" {
   sheet = Sheet { ..sample_sheet(), reports: [rain_report(310)] }
   expect broken_by("ann", sheet, it => it.reports.clear()) == ""
   expect broken_by(other, sheet, it => it.reports.clear()).contains(rule)
+  expect broken_by("fay", sheet, it => { _ = it.adopt_report(1) }) == ""
+  expect broken_by("fay", sheet, it => {
+    _ = it.adopt_report(1)
+    it.stoppages[3].facts.end = 305
+  }).contains(rule)
+
   expect broken_by(other, sheet, it => { it.reports[0] = rain_report(305) }).contains(rule)
   expect broken_by("fay", sheet, it => {
     it.stoppages[2].status = :withdrawn

@@ -1,0 +1,70 @@
+// How a foreman makes the agent's version or report part of the record. It then awaits the agent's
+// answer, as any edited or new stoppage does.
+import calls { Seen }
+import server/backend { Tx, User }
+import ./access
+import ./entry
+import ./history
+import ./overlap
+import ./quay_clock { current_minute, QuayClock }
+import ./sheet { is_removed }
+import ./state { State }
+import ./stoppage { Stoppage }
+
+// A stoppage with the agent's version, as a foreman saw it. Adopting agrees no charge, so what
+// happens to the rest of the sheet meanwhile doesn't matter.
+pub data Contested { id: Text, stoppage: Stoppage }
+
+export mutation adopt_version(user: User, edit db: State, edit tx: Tx, seen: Seen<Contested>) {
+  spec shown = seen.value.stoppage
+  claim if succeeds {
+    (old db).saved_sheet(seen.value.id)?.stoppages.get(shown.number - 1) == shown
+      and shown.version is some(said)
+      and db.saved_sheet(seen.value.id)?.stoppages.get(shown.number - 1) == Stoppage {
+        number: shown.number,
+        facts: said.facts(shown.facts.note),
+        status: :waiting,
+        version: none,
+      }
+  }
+
+  id = seen.value.id
+  saved = access.sheet(db, user, id, :keep)
+  was = saved.stoppage(seen.value.stoppage.number)
+  seen.check_unchanged(Contested { id, stoppage: was })
+  version = was.version else fail calls.invalid("The agent has no version of {was.title()}.")
+  clock = QuayClock(saved.ship)
+  entry.check_times(version, clock, current_minute(tx.now))
+  var sheet = copy saved
+  sheet.correct(was.number, version.facts(was.facts.note))
+  overlap.check(db, user, id, saved, sheet)
+  recorded: Text = "{was.facts.cause.label}, {clock.range(was.facts.start, was.facts.end)}"
+  description: Text = "adopted the agent's version of #{was.number} ({version.in_words(clock)}), in place of {recorded}."
+  history.save(edit db, tx, id, sheet, description + history.cancellations(saved, sheet))
+}
+
+// A report never changes, so its id says all that the foreman saw.
+export mutation adopt_report(user: User, edit db: State, edit tx: Tx, id: Text, report_id: Int) {
+  claim if succeeds {
+    (old db).saved_sheet(id) is some(was)
+      and db.saved_sheet(id) is some(now)
+      and any gone in was.reports {
+        gone.id == report_id
+          and is_removed(was.reports, now.reports, gone)
+          and now.stoppages
+            == was.stoppages + [
+              Stoppage { number: now.stoppages.size, facts: gone.says.facts(""), status: :waiting },
+            ]
+      }
+  }
+
+  saved = access.sheet(db, user, id, :keep)
+  clock = QuayClock(saved.ship)
+  var sheet = copy saved
+  says = sheet.adopt_report(report_id)
+  entry.check_times(says, clock, current_minute(tx.now))
+  overlap.check(db, user, id, saved, sheet)
+  description: Text =
+    "adopted the agent's report ({says.in_words(clock)}) as #{sheet.stoppages.size}."
+  history.save(edit db, tx, id, sheet, description)
+}
