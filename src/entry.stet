@@ -38,9 +38,7 @@ pub fn Entry.facts(self, clock: QuayClock, now: Minute, saved: Facts? = none) ->
     result.cause == @cause and (result.end else result.start) <= now
   }
 
-  if not clock.is_near_loading_day(@day) {
-    fail calls.invalid(too_far, field: "day")
-  }
+  if not clock.is_near_loading_day(@day) { fail calls.invalid(too_far, field: "day") }
 
   starts = readings(clock, LocalTime { date: @day, time: @start }, "start")
   start = choose(clock, starts.filter(it => it <= now), saved?.start)
@@ -57,7 +55,8 @@ pub fn Entry.facts(self, clock: QuayClock, now: Minute, saved: Facts? = none) ->
   Facts { cause: @cause, start, end, note: @note }
 }
 
-// The agent gives a reason in place of a note. `recorded` is what this is a version of, if anything.
+// The agent gives a reason in place of a note. `recorded` is what this is a version of, if
+// anything.
 pub fn Entry.testimony(self, clock: QuayClock, now: Minute, recorded: Facts? = none) -> Testimony {
   claim if succeeds { result.cause == @cause and result.end <= now }
 
@@ -69,9 +68,13 @@ pub fn Entry.testimony(self, clock: QuayClock, now: Minute, recorded: Facts? = n
 // The loading day, the zone or the server's clock may have changed since the agent spoke, so
 // adopting what they said tests its times again. It keeps their instants.
 pub fn check_times(testimony: Testimony, clock: QuayClock, now: Minute) {
-  claim succeeds == (clock.is_near_loading_day(clock.local(testimony.start).date) and testimony.end <= now)
+  claim succeeds
+    == (clock.is_near_loading_day(clock.local(testimony.start).date) and testimony.end <= now)
 
-  if not clock.is_near_loading_day(clock.local(testimony.start).date) { fail calls.invalid(too_far) }
+  if not clock.is_near_loading_day(clock.local(testimony.start).date) {
+    fail calls.invalid(too_far)
+  }
+
   if testimony.end > now { fail calls.invalid(not_yet(clock, now)) }
 }
 

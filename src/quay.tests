@@ -115,7 +115,10 @@ pub fn Quay.taking_back(self, at: Int = 0) -> ExportCall<()> {
 }
 
 pub fn Quay.adopting_version(self, number: Int) -> ExportCall<()> {
-  Server.adoption.adopt_version(Seen.of(Contested { id: @id, stoppage: @seen(number).value.stoppage }))
+  Server.adoption.adopt_version(Seen.of(Contested {
+    id: @id,
+    stoppage: @seen(number).value.stoppage,
+  }))
 }
 
 pub fn Quay.adopting_report(self) -> ExportCall<()> {

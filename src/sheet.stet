@@ -18,7 +18,12 @@ const max_stoppages = 100
 const max_reports = 10
 
 // The stoppages are in the order that they were recorded, and are numbered from 1.
-pub data Sheet { ship: Ship, stoppages: List<Stoppage> = [], is_closed: Bool = false, reports: List<Report> = [] }
+pub data Sheet {
+  ship: Ship,
+  stoppages: List<Stoppage> = [],
+  is_closed: Bool = false,
+  reports: List<Report> = [],
+}
 
 // The minute that running stoppages count up to. A clock that has been set back doesn't take it
 // before the end of any other, or running rain would stop covering what the agent has accepted.
@@ -56,7 +61,9 @@ pub fn Sheet.is_numbered(self) -> Bool {
 }
 
 pub fn Sheet.is_settled(self) -> Bool {
-  claim result == (@reports.size == 0 and every stoppage in @stoppages { stoppage.status is :accepted | :withdrawn })
+  claim result
+    == (@reports.size == 0
+      and every stoppage in @stoppages { stoppage.status is :accepted | :withdrawn })
 
   @reports.is_empty() and @stoppages.all(it => it.status is :accepted | :withdrawn)
 }
@@ -278,7 +285,9 @@ pub fn Sheet.add_report(edit self, report: Report) {
 pub fn Sheet.remove_report(edit self, id: Int) -> Report {
   claim succeeds == any it in old @reports { it.id == id }
   claim identical(self, Sheet { ..old self, reports: @reports })
-  claim if succeeds { result.id == id and is_removed(old @reports, @reports, result) }
+  claim if succeeds {
+    result.id == id and is_removed(old @reports, @reports, result)
+  }
 
   at = @reports.find_where(it => it.id == id)
     else fail calls.invalid("That report has been taken back or adopted.")
@@ -291,15 +300,23 @@ pub fn Sheet.adopt_report(edit self, id: Int) -> Testimony {
   claim succeeds == (old @stoppages.size < 100 and any it in old @reports { it.id == id })
   claim @ship == old @ship and @is_closed == old @is_closed
   claim if succeeds {
-    any gone in old @reports { gone.id == id and gone.says == result and is_removed(old @reports, @reports, gone) }
+    any gone in old @reports {
+      gone.id == id and gone.says == result and is_removed(old @reports, @reports, gone)
+    }
   }
 
   claim if succeeds {
-    identical(@stoppages, old @stoppages + [Stoppage { number: @stoppages.size, facts: result.facts(""), status: :waiting }])
+    identical(
+      @stoppages,
+      old @stoppages
+        + [Stoppage { number: @stoppages.size, facts: result.facts(""), status: :waiting }],
+    )
   }
 
   claim if succeeds {
-    agrees_no_more(old self, self) and uncovers_no_acceptance(old self, self) and uncovers_no_concession(old self, self)
+    agrees_no_more(old self, self)
+      and uncovers_no_acceptance(old self, self)
+      and uncovers_no_concession(old self, self)
   }
 
   says = @remove_report(id).says

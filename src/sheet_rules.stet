@@ -92,12 +92,13 @@ pub fn new_terms_cancel_concessions(before: Sheet, after: Sheet) -> Bool {
 }
 
 pub fn has_no_future_times(before: Sheet, after: Sheet, minute: Minute) -> Bool {
-  after.reports.all(it => it.says.end <= minute or before.reports.has(it)) and all_stoppages(
-    before,
-    after,
-    (was, now) => (was?.facts == now.facts or (now.facts.end else now.facts.start) <= minute)
-      and (was?.version == now.version or (now.version?.end else 0) <= minute),
-  )
+  after.reports.all(it => it.says.end <= minute or before.reports.has(it))
+    and all_stoppages(
+      before,
+      after,
+      (was, now) => (was?.facts == now.facts or (now.facts.end else now.facts.start) <= minute)
+        and (was?.version == now.version or (now.version?.end else 0) <= minute),
+    )
 }
 
 pub fn uncovers_no_acceptance(before: Sheet, after: Sheet) -> Bool {

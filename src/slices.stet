@@ -84,7 +84,7 @@ pub fn of(spans: [Span], forks: [Fork], clock: QuayClock) -> List<IdleSlice> {
     party: run.holder?.party,
     standing: run.standing,
     times: clock.range(run.period.from, run.period.to),
-    reason: explain(run, spans),
+    reason: explain(run, spans) + other_side(run, forks[spans.size..], forks),
   })
 }
 
@@ -144,7 +144,7 @@ fn runs(spans: [Span], forks: [Fork]) -> List<Run> {
 }
 
 fn explain(run: Run, spans: [Span]) -> Text {
-  holder = run.holder else return "No stoppage is recorded, but the agent's version has one."
+  holder = run.holder else return "Nothing is recorded."
   if holder.party == :nobody { return "Weather (#{holder.number}) makes it free." }
 
   others = spans.filter(it => it.number != holder.number and it.overlaps(run.period))
@@ -155,6 +155,27 @@ fn explain(run: Run, spans: [Span]) -> Text {
   }
 
   "#{holder.number} was the earliest still running."
+}
+
+// Sentences that point to what the agent says of a run's minutes, if those hang on disputes.
+fn other_side(run: Run, reports: [Fork], forks: [Fork]) -> Text {
+  if run.standing != :disputed { return "" }
+
+  var words = ""
+  contested = forks.filter(
+    it => it.version is some(version)
+      and (version.overlaps(run.period) or it.span.overlaps(run.period))
+  )
+  if not contested.is_empty() {
+    numbers = contested.map(it => "#{it.span.number}")
+    words.add(" See the agent's version of {numbers.join(", ")}.")
+  }
+
+  if reports.any(it => it.span.overlaps(run.period)) {
+    words.add(" The agent reports a missing stoppage.")
+  }
+
+  words
 }
 
 proof fn slices_add_up(

@@ -24,7 +24,7 @@ test "the sheet says whom each run of minutes fell to, and why" with test_tabs {
 }
 
 // Measures each bar in the browser, in minutes along an axis of two hours.
-fn drawn(tab: BrowserTab, selector: Str) -> List<(Int, Int)> {
+pub fn drawn(tab: BrowserTab, selector: Str) -> List<(Int, Int)> {
   track = tab.bounding_box(css(".ticks"))
   tab.bounding_boxes(css(selector)).map(bar => {
     (along(bar.x - track.x, track.width), along(bar.x + bar.width - track.x, track.width))

@@ -1,6 +1,6 @@
 // A sheet as both sides are shown it.
 import server/backend { Now, User }
-import ../share/minutes { Minute }
+import ../share/minutes { Minute, Period }
 import ./access { Action }
 import ./axis { Axis }
 import ./charge { Charge }
@@ -52,7 +52,6 @@ export query get(user: User, db: State, now: Now, id: Text) -> Statement {
   sheet = access.sheet(db, user, id, :read)
   (clock, minute) = (QuayClock(sheet.ship), current_minute(now))
   (spans, forks) = (sheet.spans(minute), sheet.forks(minute))
-  standing = sheet.stoppages.filter(it => it.status != :withdrawn)
   Statement {
     id,
     version: Version(db, id),
@@ -67,6 +66,14 @@ export query get(user: User, db: State, now: Now, id: Text) -> Statement {
     charge: charge.of(forks, sheet.ship.rate),
     shares: division.shares(spans),
     slices: slices.of(spans, forks, clock),
-    axis: axis.around(standing.map(it => it.facts.period(sheet.present(minute))), clock),
+    axis: axis.around(drawn_periods(sheet, minute), clock),
   }
+}
+
+// All that the timeline draws.
+fn drawn_periods(sheet: Sheet, now: Minute) -> List<Period> {
+  present = sheet.present(now)
+  standing = sheet.stoppages.filter(it => it.status != :withdrawn)
+  said = standing.filter_map(it => it.version) + sheet.reports.map(it => it.says)
+  standing.map(it => it.facts.period(present)) + said.map(it => it.period())
 }

@@ -26,6 +26,8 @@ pub fn Testimony.facts(self, note: Note) -> Facts {
   Facts { cause: @cause, start: @start, end: @end, note }
 }
 
+pub fn Testimony.period(self) -> Period { Period { from: @start, to: @end } }
+
 pub fn Testimony.in_words(self, clock: QuayClock) -> Text {
   "{@cause.label}, {clock.range(@start, @end)}"
 }

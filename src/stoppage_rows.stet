@@ -13,8 +13,11 @@ import ./stoppage { Status, Testimony }
 pub data Said { cause: Cause, period: Period, times: Text }
 
 pub fn Said.new(testimony: Testimony, clock: QuayClock) -> Said {
-  Testimony { cause, start, end } = testimony
-  Said { cause, period: Period { from: start, to: end }, times: clock.range(start, end) }
+  Said {
+    cause: testimony.cause,
+    period: testimony.period(),
+    times: clock.range(testimony.start, testimony.end),
+  }
 }
 
 // `counted` is how many of its minutes belong to it, and not to another that overlaps it.

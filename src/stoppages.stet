@@ -38,7 +38,13 @@ export mutation correct(
     overlap.check(db, user, id, saved, sheet)
     description: Text = "changed #{number} from {describe(was, clock)} to {describe(facts, clock)}."
     dropped = history.dropped_version(saved.stoppage(number), saved.ship)
-    history.save(edit db, tx, id, sheet, description + dropped + history.cancellations(saved, sheet))
+    history.save(
+      edit db,
+      tx,
+      id,
+      sheet,
+      description + dropped + history.cancellations(saved, sheet),
+    )
   }
 
   Entry(facts, clock)

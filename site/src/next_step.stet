@@ -50,7 +50,11 @@ fn advice(sheet: Statement) -> Text {
     return "{waiting.with_noun("stoppage awaits", "stoppages await")} {whose} answer."
   }
 
-  if sheet.rows.any(row => row.status is :disputed(_)) {
+  if not sheet.reports.is_empty() {
+    "A report keeps the sheet open until the foreman adopts it, or the agent takes it back."
+  } else if sheet.rows.any(row => row.version is not none) {
+    "A dispute lasts until the foreman adopts the agent's version, edits or withdraws the stoppage, or the agent accepts it."
+  } else if sheet.rows.any(row => row.status is :disputed(_)) {
     "A dispute lasts until the foreman edits or withdraws the stoppage, or the agent accepts it."
   } else {
     "A running stoppage can be answered once it has ended."

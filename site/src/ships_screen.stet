@@ -119,7 +119,9 @@ view Badges(counts: Outstanding) {
     if counts.disputed > 0 {
       <span class="badge danger">"{counts.disputed} disputed"</span>
     }
-    if counts.reported > 0 { <span class="badge danger">"{counts.reported} reported"</span> }
+    if counts.reported > 0 {
+      <span class="badge danger">"{counts.reported} reported"</span>
+    }
     if counts.waiting > 0 { <span class="badge">"{counts.waiting} to answer"</span> }
     if counts == Outstanding {} { <span class="badge success">"Nothing open"</span> }
   </div>

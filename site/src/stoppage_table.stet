@@ -1,41 +1,102 @@
-// The table of a sheet's stoppages.
+// The table of a sheet's stoppages, with the agent's versions and reports.
+import fields
 import extra/data_table { column, Query }
+import ../../src/report_rows { ReportRow }
 import ../../src/statement { Statement }
-import ../../src/stoppage_rows { StoppageRow }
+import ../../src/stoppage_rows { Said, StoppageRow }
 import ./answer_buttons { AnswerButtons }
 import ./foreman_buttons { ForemanButtons }
 import ./words { money }
 
+// A version has a line of its own, under its stoppage's.
+type Kind = recorded(StoppageRow) | version(row: StoppageRow, said: Said) | report(ReportRow)
+
+data Line { id: Text, kind: Kind }
+
+Line is fields.Fields
+
+fn lines_of(sheet: Statement) -> List<Line> {
+  var lines = List<(Int, Line)>()
+  for row in sheet.rows {
+    lines.push((row.period.from, Line { id: "{row.number}", kind: :recorded(row) }))
+    if row.version is some(said) {
+      lines.push((row.period.from, Line { id: "version-{row.number}", kind: :version(row, said) }))
+    }
+  }
+
+  for report in sheet.reports {
+    lines.push((report.says.period.from, Line { id: "report-{report.id}", kind: :report(report) }))
+  }
+
+  lines.sorted_by(it => it.0).map(it => it.1)
+}
+
 pub view StoppageTable(sheet: Statement) {
-  var query = Query { page_size: 100 }  // A full sheet fits on one page.
+  var query = Query { page_size: 210 }  // A full sheet fits on one page.
   live columns = [
-    column("entry.cause", "Stoppage", sortable: false, cell_class: "wrap"),
-    column("times", "When", sortable: false),
-    column("lasted", "Lasted", sortable: false),
+    column("title", "Stoppage", cell_class: "wrap", has_data: false),
+    column("times", "When", has_data: false),
+    column("lasted", "Lasted", has_data: false),
     column("share", "Counted", has_data: false),
-    column("status", "Agent's answer", sortable: false, cell_class: "wrap"),
+    column("status", "Agent's answer", cell_class: "wrap", has_data: false),
     data_table.actions_column("Actions", width: 216),
   ]
-  live table = data_table.table(
-    sheet.rows.sorted_by(row => row.period.from),
-    row => "{row.number}",
-    @columns,
-    @query,
-    on.query: @query = value,
-  )
+  live table =
+    data_table.table(lines_of(sheet), line => line.id, @columns, @query, on.query: @query = value)
 
   <data_table.Table table={@table} label="Stoppages" empty="Nothing has held up this ship.">
-    view cell(row, field) {
-      match field {
-        "entry.cause" => <Title row={row}/>
-        "times" => <span class="times">{row.times}</span>
-        "lasted" => <span class="lasted">"{row.lasted} min"</span>
-        "share" => <Counted row={row}/>
-        "status" => <Answer row={row}/>
-        else => <Buttons sheet={sheet} row={row}/>
+    view cell(line, field) {
+      match line.kind {
+        :recorded(row) => <RecordedCell sheet={sheet} row={row} field={field}/>
+        :version(row, said) => <VersionCell sheet={sheet} row={row} said={said} field={field}/>
+        :report(report) => <ReportCell sheet={sheet} report={report} field={field}/>
       }
     }
   </data_table.Table>
+}
+
+view RecordedCell(sheet: Statement, row: StoppageRow, field: Str) {
+  match field {
+    "title" => <Title row={row}/>
+    "times" => <span class="times">{row.times}</span>
+    "lasted" => <span class="lasted">"{row.lasted} min"</span>
+    "share" => <Counted row={row}/>
+    "status" => <Answer row={row}/>
+    else => <Buttons sheet={sheet} row={row}/>
+  }
+}
+
+view VersionCell(sheet: Statement, row: StoppageRow, said: Said, field: Str) {
+  match field {
+    "title" => <AgentsTitle label="Agent's version of #{row.number}" said={said}/>
+    "times" | "lasted" | "share" => <AgentsFigure said={said} field={field}/>
+    "status" => <span class="badge danger">"Agent's version"</span>
+    else => {}
+  }
+}
+
+view ReportCell(sheet: Statement, report: ReportRow, field: Str) {
+  match field {
+    "title" => <AgentsTitle label="Agent's report" said={report.says}/>
+    "times" | "lasted" | "share" => <AgentsFigure said={report.says} field={field}/>
+    "status" => <div class="cell">
+      <span class="badge danger">"Reported missing"</span>
+      <small>"“{report.reason}”"</small>
+    </div>
+    else => {}
+  }
+}
+
+view AgentsTitle(label: Str, said: Said) {
+  <div class="cell agents"><small class="muted">{label}</small><span>{said.cause.label}</span></div>
+}
+
+view AgentsFigure(said: Said, field: Str) {
+  match field {
+    "times" => <i class="said-times">{said.times}</i>
+    "lasted" => <i>"{said.period.length()} min"</i>
+    else => <span class="muted">"Not recorded"</span>
+  }
 }
 
 view Title(row: StoppageRow) {

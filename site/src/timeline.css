@@ -29,6 +29,11 @@ header { display: flex; flex-wrap: wrap; align-items: baseline; justify-content:
 .held { pointer-events: none }
 .pale { --fill: color-mix(in srgb, var(--tone) 14%, var(--card)) }
 .striped { --fill: repeating-linear-gradient(135deg, var(--tone) 0 3px, var(--card) 3px 6px) }
+.said { --fill: transparent }
+.said.striped { --fill: repeating-linear-gradient(135deg, color-mix(in srgb, var(--tone) 35%, var(--card)) 0 3px, var(--card) 3px 6px) }
+.bar.said, .keyed.said::before { box-shadow: none; outline: 2px dashed var(--tone); outline-offset: -2px }
+.agents .name { line-height: 1.2; font-style: italic }
+.agents .name small { display: block }
 
 /* An arrowhead says that the bar is still growing. */
 .running::after {
@@ -48,5 +53,6 @@ header { display: flex; flex-wrap: wrap; align-items: baseline; justify-content:
   .timeline { --names: 0rem }
   .chart { margin-inline: 0.5rem }
   .lane { grid-template-columns: 1fr }
+  .agents .name small { display: inline }
   .tick:nth-child(even) span { display: none }
 }

@@ -1,11 +1,12 @@
-// The timeline has a lane for each stoppage, and a last one that shows whom each minute falls to.
+// The timeline has a lane for each stoppage, version and report, and a last one that shows whom
+// each minute falls to.
 import ../../share/causes { Party }
 import ../../share/minutes { Period }
 import ../../src/axis { Axis }
 import ../../src/division { Shares }
 import ../../src/slices { IdleSlice }
 import ../../src/statement { Statement }
-import ../../src/stoppage_rows { StoppageRow }
+import ../../src/stoppage_rows { Said, StoppageRow }
 
 pub view Timeline(sheet: Statement, axis: Axis) {
   live lanes = sheet.rows.filter(row => row.status != :withdrawn).sorted_by(row => row.period.from)
@@ -23,6 +24,12 @@ pub view Timeline(sheet: Statement, axis: Axis) {
           counted={sheet.slices.filter(it => it.number == row.number)}
           axis={axis}
         />
+        if row.version is some(version) {
+          <AgentLane label="Agent's version of #{row.number}" said={version} axis={axis}/>
+        }
+      }
+      for report in sheet.reports.sorted_by(it => it.says.period.from) {
+        <AgentLane label="Agent's report" said={report.says} axis={axis}/>
       }
       <VerdictLane slices={sheet.slices} axis={axis}/>
     </div>
@@ -30,6 +37,9 @@ pub view Timeline(sheet: Statement, axis: Axis) {
       <li class="keyed">"Counted"</li>
       <li class="keyed pale">"Counted under another stoppage"</li>
       <li class="keyed striped">"The ship's charge depends on an open stoppage"</li>
+      if not sheet.reports.is_empty() or sheet.rows.any(row => row.version is not none) {
+        <li class="keyed said">"The agent's word, and not recorded"</li>
+      }
     </ul>
   </section>
 }
@@ -75,6 +85,20 @@ view StoppageLane(row: StoppageRow, counted: List<IdleSlice>, axis: Axis) {
   </div>
 }
 
+view AgentLane(label: Str, said: Said, axis: Axis) {
+  <div class="lane agents party-{said.cause.party.name}">
+    <div class="name"><small class="muted">"{label}: "</small>{said.cause.label}</div>
+    <div class="track">
+      <Bar
+        period={said.period}
+        axis={axis}
+        class="said"
+        data-tip="{label}: {said.cause.label}, {said.times}"
+      />
+    </div>
+  </div>
+}
+
 view VerdictLane(slices: List<IdleSlice>, axis: Axis) {
   <div class="lane verdict">
     <div class="name">"Falls to"</div>
@@ -84,6 +108,7 @@ view VerdictLane(slices: List<IdleSlice>, axis: Axis) {
           period={slice.period}
           axis={axis}
           class="party-{(slice.party else Party.ship).name}"
+          class.said={slice.party is none}
           class.striped={slice.standing is :disputed | :waiting}
           data-tip="{slice.party?.label else "Not recorded"}, {slice.times}. {slice.reason}"
         />
