@@ -1,6 +1,6 @@
-// What both sides are shown of versions and reports.
+// Versions and reports on the page.
 import test_tabs { css }
-import server/scenarios
+import server/scenarios { wait }
 import ./main { play }
 import ./quay { Quay }
 import ./slices { drawn }
@@ -69,5 +69,113 @@ test "a sheet with nothing but a report shows it" with test_tabs {
     expect tab.texts(css(".lane .name")) == ["Agent's report: Weather", "Falls to"]
     expect tab.texts(css(".said-times")) == ["10:40–10:45"]
       and not tab.is_visible("Close the sheet")
+  })
+}
+
+test "the agent gives a version from a form that begins with the record, and it's adopted"
+    with test_tabs {
+  play(() => {
+    quay = Quay.in_january()
+    quay.foreman.send(quay.recording(:closed_hatch, "10:00", "11:30"))
+    (pier, office) = (quay.foremans_tab(), quay.agents_tab())
+    office.click("Dispute #1")
+    office.type("What's wrong with it?", "It was open until five past")
+    office.click("Give my version of it")
+    expect ["What stopped the work", "Start", "End"].map(it => office.value(it))
+      == ["closed_hatch", "10:00", "11:30"]
+    expect office.screen().contains("Minutes that are the ship's either way")
+    office.click("Send the dispute")
+    expect office.screen().contains("same as the record")
+
+    office.type("Start", "12:05")
+    office.click("Send the dispute")
+    expect office.screen().contains("The end has to be after the start.")
+
+    office.type("Start", "10:05")
+    office.click("Send the dispute")
+    wait(5s)
+    expect pier.texts(css(".amount")) == ["$850.00", "$50.00", "$0.00", "$900.00"]
+    expect not office.is_visible("Adopt the version of #1")
+
+    pier.click("Adopt the version of #1")
+    wait(5s)
+    expect office.texts(css(".times, .said-times")) == ["10:05–11:30"]
+    expect office.texts(css(".amount")) == ["$0.00", "$0.00", "$850.00", "$850.00"]
+  })
+}
+
+test "the agent replaces their version, which stops a foreman's next tap, and then drops it"
+    with test_tabs {
+  play(() => {
+    quay = Quay.in_january()
+    quay.record_hatch()
+    quay.agent.send(quay.version(1, :closed_hatch, "10:30", "11:30"))
+    (pier, office) = (quay.foremans_tab(), quay.agents_tab())
+    office.click("Change the dispute of #1")
+    expect office.is_visible("This replaces your version: Closed hatch, 10:30–11:30.")
+    expect office.value("Start") == "10:00" and office.value("What's wrong with it?") == "Not so"
+    office.type("What stopped the work", "Broken belt")
+    office.click("Send the dispute")
+    wait(5s)
+    pier.click("Adopt the version of #1")
+    expect pier.screen().contains("has changed since") and quay.figures() == [0, 600, 0, 600]
+
+    // Times that have been put away again don't stop a plain dispute.
+    office.click("Change the dispute of #1")
+    office.type("Start", "")
+    office.click("Give my version of it")
+    expect office.is_visible("This drops your version: Broken belt, 10:00–11:00.")
+    office.click("Send the dispute")
+    expect quay.sheet().rows[0].version is none and quay.statuses() == [:disputed("Not so")]
+  })
+}
+
+test "the agent reports rain from a form, and it's taken back or adopted with one tap"
+    with test_tabs {
+  play(() => {
+    quay = Quay.in_january()
+    quay.record_hatch()
+    quay.accept(1)
+    (pier, office) = (quay.foremans_tab(), quay.agents_tab())
+    expect not pier.is_visible("Report a missing stoppage")
+    office.click("Report a missing stoppage")
+    expect office.count(css("option", text: "Closed hatch")) == 0
+    office.type("What stopped the work", "Weather")
+    office.type("Start", "10:15")
+    office.type("End", "10:45")
+    office.type("Why should it be on the sheet?", "It poured")
+    office.click("Send the report")
+    wait(5s)
+    expect pier.texts(css(".amount")) == ["$300.00", "$300.00", "$0.00", "$600.00"]
+
+    report = "the report of Weather, 10:15–10:45"
+    expect not pier.is_visible("Take back {report}") and not office.is_visible("Adopt {report}")
+    if each(true, false) {
+      office.click("Take back {report}")
+      expect office.texts(css(".amount")) == ["$600.00", "$0.00", "$0.00", "$600.00"]
+    } else {
+      pier.click("Adopt {report}")
+      expect pier.texts(css(".cause")) == ["#1 Closed hatch", "#2 Weather"]
+      expect pier.texts(css(".amount")) == ["$300.00", "$0.00", "$300.00", "$600.00"]
+    }
+  })
+}
+
+test "a phone and a printout have the versions and reports too" with test_tabs {
+  set_time_limit(2m)
+  play(() => {
+    tab = contested().foremans_tab()
+    if each(true, false) { tab.resize(390, 800) } else { tab.set_printing(true) }
+    expect tab.is_visible(css(".agents .name", text: "Agent's version of #1: Closed hatch"))
+    expect tab.bounding_boxes(css(".agents .bar")).count(it => it.width > 0.0) == 3
+    for words in [
+      "Agent's version of #1",
+      "10:30–11:30",
+      "Agent's report",
+      "10:40–10:45",
+      "“We saw it”",
+    ] {
+      expect tab.is_visible(words)
+    }
   })
 }

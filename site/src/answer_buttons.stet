@@ -1,14 +1,16 @@
-// The agent's buttons for one stoppage.
+// The agent's buttons for one stoppage or report.
 import calls
 import icons { Icon }
-import widgets/dialog
 import ../../src/answers
-import ../../src/decision { Shown }
+import ../../src/report_rows { ReportRow }
+import ../../src/reports
+import ../../src/stoppage_rows { StoppageRow }
+import ./agent_forms { DisputeDialog }
 
-pub view AnswerButtons(shown: Shown, times: Str) {
-  live number = shown.stoppage.number
-  live status = shown.stoppage.status
-  live choice = calls.deciding_on(shown)
+pub view AnswerButtons(row: StoppageRow) {
+  live number = row.number
+  live status = row.status
+  live choice = calls.deciding_on(row.shown)
   var is_disputing = false
 
   if @status is not :accepted {
@@ -20,7 +22,15 @@ pub view AnswerButtons(shown: Shown, times: Str) {
       <Icon name={icons.check}/>"Accept"
     </button>
   }
-  if @status is not :disputed(_) {
+  if @status is :disputed(_) {
+    <button
+      class="small ghost"
+      aria-label="Change the dispute of #{@number}"
+      on.click={@is_disputing = true}
+    >
+      <Icon name={icons.pencil}/>"Change"
+    </button>
+  } else {
     <button
       class="small"
       class.ghost={@status is :accepted}
@@ -31,27 +41,16 @@ pub view AnswerButtons(shown: Shown, times: Str) {
     </button>
   }
   if @is_disputing {
-    <dialog.AlertDialog aria-label="Your dispute" on.close={@is_disputing = false}>
-      <form
-        on.submit={
-          await Server.answers.dispute(@choice.seen, form)
-          @is_disputing = false
-        }
-      >
-        <hgroup>
-          <h2>"Dispute #{@number} {shown.stoppage.facts.cause.label}"</h2>
-          <p>{times}</p>
-        </hgroup>
-        <div>
-          <label>
-            "What's wrong with it?" <textarea name="reason" required autofocus></textarea>
-          </label>
-        </div>
-        <footer>
-          <button class="primary">"Send the dispute"</button>
-          <button type="button" on.click={@is_disputing = false}>"Cancel"</button>
-        </footer>
-      </form>
-    </dialog.AlertDialog>
+    <DisputeDialog row={row} on.close={@is_disputing = false}/>
   }
+}
+
+pub view TakeBackButton(id: Text, report: ReportRow) {
+  <button
+    class="small"
+    aria-label="Take back the report of {report.says.cause.label}, {report.says.times}"
+    on.click={await Server.reports.take_back(id, report.id)}
+  >
+    <Icon name={icons.undo_2}/>"Take back"
+  </button>
 }

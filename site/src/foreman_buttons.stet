@@ -1,7 +1,9 @@
-// The foreman's buttons for one stoppage.
+// The foreman's buttons for one stoppage, version or report.
 import calls
 import icons { Icon }
 import widgets/dialog
+import ../../src/adoption { Contested }
+import ../../src/report_rows { ReportRow }
 import ../../src/stoppage_rows { StoppageRow }
 import ../../src/stoppages
 import ./stoppage_forms { EditDialog }
@@ -29,4 +31,26 @@ pub view ForemanButtons(row: StoppageRow) {
     <Icon name={icons.undo_2}/>"Withdraw"
   </button>
   if @is_editing { <EditDialog row={row} on.close={@is_editing = false}/> }
+}
+
+pub view AdoptVersionButton(row: StoppageRow) {
+  live choice = calls.deciding_on(Contested { id: row.shown.id, stoppage: row.shown.stoppage })
+
+  <button
+    class="small"
+    aria-label="Adopt the version of #{row.number}"
+    on.click={await Server.adoption.adopt_version(@choice.seen)}
+  >
+    <Icon name={icons.check}/>"Adopt"
+  </button>
+}
+
+pub view AdoptReportButton(id: Text, report: ReportRow) {
+  <button
+    class="small"
+    aria-label="Adopt the report of {report.says.cause.label}, {report.says.times}"
+    on.click={await Server.adoption.adopt_report(id, report.id)}
+  >
+    <Icon name={icons.check}/>"Adopt"
+  </button>
 }

@@ -4,6 +4,7 @@ import locale
 import ../../src/agent { Agent }
 import ../../src/history
 import ../../src/statement { Statement }
+import ./agent_forms { ReportDialog }
 import ./charge_panel { ChargePanel }
 import ./history_list { History }
 import ./layout { Shell }
@@ -91,6 +92,7 @@ view AgentWarning(takes_a_manager: Bool) {
 
 view Stoppages(sheet: Statement) {
   var is_recording = false
+  var is_reporting = false
 
   <section class="stoppages">
     <header>
@@ -100,10 +102,18 @@ view Stoppages(sheet: Statement) {
           <Icon name={icons.plus}/>"Record a stoppage"
         </button>
       }
+      if sheet.allowed.has(:answer) {
+        <button class="no-print" on.click={@is_reporting = true}>
+          <Icon name={icons.plus}/>"Report a missing stoppage"
+        </button>
+      }
     </header>
     <StoppageTable sheet={sheet}/>
   </section>
   if @is_recording {
     <RecordDialog id={sheet.id} day={sheet.ship.day} on.close={@is_recording = false}/>
+  }
+  if @is_reporting {
+    <ReportDialog id={sheet.id} day={sheet.ship.day} on.close={@is_reporting = false}/>
   }
 }

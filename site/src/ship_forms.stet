@@ -50,7 +50,9 @@ pub view EditShipDialog(id: Text, details: Details, may_name_agent: Bool, on.clo
       }
     >
       <h2>"Edit the ship"</h2>
-      <p class="alert">"Changing anything but the berth cancels every acceptance."</p>
+      <p class="alert">
+        "Changing anything but the berth cancels every acceptance, and the agent's versions that have a cause of the ship's."
+      </p>
       <ShipFields
         details={edit @draft}
         fixed_agent_id={if may_name_agent { none } else { details.agent_id }}

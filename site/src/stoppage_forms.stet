@@ -51,6 +51,11 @@ pub view EditDialog(row: StoppageRow, on.close) {
         :disputed(reason) => <p class="alert">"The agent says: “{reason}”"</p>
         else => {}
       }
+      if row.version is some(version) {
+        <p class="alert warning">
+          "Any change drops the agent's version: {version.cause.label}, {version.times}."
+        </p>
+      }
       <EntryFields entry={edit @draft}/>
       <footer>
         <button class="primary">"Save"</button>
@@ -61,12 +66,18 @@ pub view EditDialog(row: StoppageRow, on.close) {
 }
 
 view EntryFields(edit entry: Draft<Entry>) {
+  <CauseAndTimes entry={edit @entry} parties={Party.all} needs_end={false}/>
+  <Field label="Note" value={edit @entry.note} autocomplete="off"/>
+}
+
+// Only the causes of `parties` are offered.
+pub view CauseAndTimes(edit entry: Draft<Entry>, parties: [Party], needs_end: Bool) {
   <div>
     <label>
       "What stopped the work"
       <select value={edit @entry.cause} required>
         <option value="">"Choose a cause"</option>
-        for party in Party.all {
+        for party in parties {
           <optgroup label={words.whose(party)}>
             for cause in Cause.all if cause.party == party {
               <option value={cause.name}>{cause.label}</option>
@@ -78,12 +89,12 @@ view EntryFields(edit entry: Draft<Entry>) {
   </div>
   <div class="pair">
     <Field label="Start" type="time" value={edit @entry.start} required/>
-    <Field label="End" type="time" value={edit @entry.end}/>
+    <Field label="End" type="time" value={edit @entry.end} required={needs_end}/>
     <Field label="Day" type="date" value={edit @entry.day} required/>
     <Field label="End day, if later" type="date" value={edit @entry.end_day}/>
   </div>
   <small class="muted">
-    "Go by the quay's clock. Leave the end blank if the crew is still stopped."
+    "Go by the quay's clock."
+    if not needs_end { " Leave the end blank if the crew is still stopped." }
   </small>
-  <Field label="Note" value={edit @entry.note} autocomplete="off"/>
 }

@@ -4,8 +4,8 @@ import extra/data_table { column, Query }
 import ../../src/report_rows { ReportRow }
 import ../../src/statement { Statement }
 import ../../src/stoppage_rows { Said, StoppageRow }
-import ./answer_buttons { AnswerButtons }
-import ./foreman_buttons { ForemanButtons }
+import ./answer_buttons { AnswerButtons, TakeBackButton }
+import ./foreman_buttons { AdoptReportButton, AdoptVersionButton, ForemanButtons }
 import ./words { money }
 
 // A version has a line of its own, under its stoppage's.
@@ -70,8 +70,10 @@ view VersionCell(sheet: Statement, row: StoppageRow, said: Said, field: Str) {
   match field {
     "title" => <AgentsTitle label="Agent's version of #{row.number}" said={said}/>
     "times" | "lasted" | "share" => <AgentsFigure said={said} field={field}/>
-    "status" => <span class="badge danger">"Agent's version"</span>
-    else => {}
+    "status" => <div class="cell"><span class="badge danger">"Agent's version"</span></div>
+    else => <div class="buttons no-print">
+      if sheet.allowed.has(:keep) { <AdoptVersionButton row={row}/> }
+    </div>
   }
 }
 
@@ -83,7 +85,10 @@ view ReportCell(sheet: Statement, report: ReportRow, field: Str) {
       <span class="badge danger">"Reported missing"</span>
       <small>"“{report.reason}”"</small>
     </div>
-    else => {}
+    else => <div class="buttons no-print">
+      if sheet.allowed.has(:keep) { <AdoptReportButton id={sheet.id} report={report}/> }
+      if sheet.allowed.has(:answer) { <TakeBackButton id={sheet.id} report={report}/> }
+    </div>
   }
 }
 
@@ -143,7 +148,7 @@ view Buttons(sheet: Statement, row: StoppageRow) {
   <div class="buttons no-print">
     if sheet.allowed.has(:keep) { <ForemanButtons row={row}/> }
     if sheet.allowed.has(:answer) and not row.is_running {
-      <AnswerButtons shown={row.shown} times={row.times}/>
+      <AnswerButtons row={row}/>
     }
   </div>
 }
