@@ -1,7 +1,8 @@
 #!/bin/sh
-# Fills one sheet on the built server with the most stoppages that it takes, all overlapping.
+# Fills one sheet on the built server with the most stoppages that it takes, all overlapping. Its
+# agent then gives a version of each and ten reports, and the terminal adopts one and withdraws one.
 exec python3 - <<'END'
-import datetime, http.client, json, os, socket, subprocess, tempfile, time
+import datetime, http.client, json, os, re, socket, subprocess, tempfile, time
 
 with socket.socket() as probe:
     probe.bind(("127.0.0.1", 0))
@@ -9,7 +10,7 @@ with socket.socket() as probe:
 headers = {"Content-Type": "application/json", "Origin": f"http://127.0.0.1:{port}"}
 
 
-def call(name, **arguments):
+def call(name, /, **arguments):
     connection = http.client.HTTPConnection("127.0.0.1", port, timeout=30)
     connection.request("POST", f"/_calls/{name}", json.dumps(arguments), headers)
     reply = connection.getresponse()
@@ -20,37 +21,83 @@ def call(name, **arguments):
     return json.loads(body or "null")
 
 
-def sign_in():
+def timed(name, **arguments):
+    began = time.monotonic()
+    reply = call(name, **arguments)
+    print(f"{name} took {time.monotonic() - began:.3f} s.")
+    return reply
+
+
+def sign_in(name):
     for _ in range(300):
         try:
-            return call("account/sign_in", email="admin@example.com", password="a-password")
+            return call("account/sign_in", email=f"{name}@example.com", password="a-password")
         except ConnectionRefusedError:
             time.sleep(0.1)
     raise SystemExit("The server didn't start.")
 
 
-def fill_a_sheet():
-    day = str(datetime.date.today() - datetime.timedelta(days=7))
-    ship = dict(name="Aurora", berth="", day=day, zone="UTC", rate=600, currency="usd")
+def invite_ann(log):
+    call("people/invite", name="Ann", email="ann@example.com", role="agent")
+    for _ in range(300):
+        if link := re.search(r"/reset#([\w.~-]+)", open(log).read()):
+            call("reset/set_password", code=link[1], password="a-password")
+            return next(it["id"] for it in call("people/list") if it["name"] == "Ann")
+        time.sleep(0.1)
+    raise SystemExit("No invitation was sent.")
+
+
+day = str(datetime.date.today() - datetime.timedelta(days=7))
+causes = ["closed_hatch", "broken_belt"] * 50
+
+
+# `start` and `end` are minutes after 10:00.
+def entry(cause, start, end):
+    start, end = (f"{10 + it // 60}:{it % 60:02}" for it in (start, end))
+    return dict(cause=cause, day=day, start=start, end=end)
+
+
+def fill_a_sheet(agent_id):
+    ship = dict(name="Aurora", berth="", day=day, zone="UTC", agent_id=agent_id, rate=600, currency="usd")
     sheet_id = call("ships/add", details=ship)
-    for i in range(100):
-        hour, minute = 10 + i // 60, i % 60
-        cause = "broken_belt" if i % 2 else "closed_hatch"
-        entry = dict(cause=cause, day=day, start=f"{hour}:{minute:02}", end=f"{hour + 2}:{minute:02}")
-        call("stoppages/record", id=sheet_id, entry=entry)
+    for i, cause in enumerate(causes):
+        call("stoppages/record", id=sheet_id, entry=entry(cause, i, i + 120))
 
-    began = time.monotonic()
-    shares = call("statement/get", id=sheet_id)["shares"]
-    print(f"A full sheet took {time.monotonic() - began:.3f} s.")
+    shares = timed("statement/get", id=sheet_id)["shares"]
     assert shares == dict(ship=169, terminal=50, nobody=0), shares
+    return sheet_id
 
 
-with tempfile.TemporaryDirectory() as folder:
-    settings = dict(PORT=str(port), DATA=f"{folder}/data", ADMIN_EMAIL="admin@example.com", ADMIN_PASSWORD="a-password")
-    server = subprocess.Popen([os.environ["PROGRAM"]], env=os.environ | settings, stderr=subprocess.DEVNULL)
+def contest_it(sheet_id):
+    sign_in("ann")
+    for i, row in enumerate(call("statement/get", id=sheet_id)["rows"]):
+        version = entry(causes[i], 240 + 2 * i, 481 + 2 * i)
+        call("answers/dispute", seen=row["shown"], reason="Later", version=version)
+    for i in range(10):
+        call("reports/give", id=sheet_id, entry=entry("weather", 700 + i, 720 + i), reason="Wet")
+
+    # No version meets its record, so nothing is agreed. The hatches span 218 and 437 minutes.
+    sheet = timed("statement/get", id=sheet_id)
+    minutes = {name: part["minutes"] for name, part in sheet["charge"].items()}
+    assert minutes == dict(agreed=0, disputed=655, waiting=0, at_most=655), minutes
+    assert sheet["shares"] == dict(ship=169, terminal=50, nobody=0), sheet["shares"]
+    assert timed("overview/open_ships")[0]["disputed"] == 6550
+
+    sign_in("admin")
+    timed("adoption/adopt_version", seen=dict(id=sheet_id, stoppage=sheet["rows"][0]["shown"]["stoppage"]))
+    timed("stoppages/withdraw", seen=call("statement/get", id=sheet_id)["rows"][1]["shown"])
+
+    # That belt was the only cover for the next hatch's version, which lapses.
+    has_version = ["version" in row for row in call("statement/get", id=sheet_id)["rows"]]
+    assert has_version == [False] * 3 + [True] * 97, has_version
+
+
+with tempfile.TemporaryDirectory() as folder, open(f"{folder}/log", "w") as log:
+    settings = dict(PORT=str(port), DATA=f"{folder}/data", SMTP="log", ADMIN_EMAIL="admin@example.com", ADMIN_PASSWORD="a-password")
+    server = subprocess.Popen([os.environ["PROGRAM"]], env=os.environ | settings, stdout=log, stderr=log)
     try:
-        sign_in()
-        fill_a_sheet()
+        sign_in("admin")
+        contest_it(fill_a_sheet(invite_ann(log.name)))
     finally:
         server.kill()
         server.wait()
