@@ -6,25 +6,39 @@
 part charge_lemmas
 
 import ../share/minutes { last_minute, Period }
-import ./division { Answer, belongs_to, count_minutes, payer, Span }
+import ./division { Answer, belongs_to, count_minutes, Span }
 import ./fork { Fork }
 import ./ship { HourlyRate, Money }
 
 pub type Standing = agreed | disputed | waiting | not_charged
 
-fn best_case(forks: [Fork], minute: Int) -> List<Span> { forks.map(it => it.best(minute)) }
-fn worst_case(forks: [Fork], minute: Int) -> List<Span> { forks.map(it => it.worst(minute)) }
+// Whether the hardest pull onto the ship's bill beats the hardest pull off it.
+fn ship_pays(forks: [Fork], pull: fn(Fork) -> Int) -> Bool {
+  claim result == any own in forks {
+    every it in forks { pull(own) + pull(it) > 0 }
+  }
+
+  var onto = 0, off = 0
+  for at, next in forks {
+    invariant off <= 0 <= onto and every i in 0..at { off <= pull(forks[i]) <= onto }
+    invariant onto == 0 or any it in forks { pull(it) == onto }
+    invariant off == 0 or any it in forks { pull(it) == off }
+
+    strength = pull(next)
+    onto = max(onto, strength)
+    off = min(off, strength)
+  }
+
+  onto + off > 0
+}
 
 // Whether the disputes would decide this minute if every unanswered stoppage were accepted.
 fn turns_on_disputes(forks: [Fork], minute: Int) -> Bool {
-  answered = forks.map(it => it.once_answered())
-  payer(best_case(answered, minute), minute) != :ship
-    and payer(worst_case(answered, minute), minute) == :ship
+  not ship_pays(forks, it => it.once_answered().least_pull(minute))
+    and ship_pays(forks, it => it.once_answered().most_pull(minute))
 }
 
 pub fn standing(forks: [Fork], minute: Int) -> Standing {
-  claim (result == :agreed) == belongs_to(best_case(forks, minute), minute, :ship)
-  claim (result != :not_charged) == belongs_to(worst_case(forks, minute), minute, :ship)
   claim if result == :agreed {
     any it in forks { it.is_conceded() }
   }
@@ -37,18 +51,18 @@ pub fn standing(forks: [Fork], minute: Int) -> Standing {
     any it in forks { it.span.answer == :waiting }
   }
 
-  if payer(best_case(forks, minute), minute) == :ship { return :agreed }
-  if payer(worst_case(forks, minute), minute) != :ship { return :not_charged }
+  if ship_pays(forks, it => it.least_pull(minute)) { return :agreed }
+  if not ship_pays(forks, it => it.most_pull(minute)) { return :not_charged }
   if turns_on_disputes(forks, minute) { :disputed } else { :waiting }
 }
 
 // Whether the stoppages and reports can turn out so that the ship pays for a minute, or so that it
 // doesn't. Only those whose answer is in `open` are in doubt.
-spec fn can_turn_out(forks: [Fork], open: [Answer], minute: Int, ship_pays: Bool) -> Bool {
+spec fn can_turn_out(forks: [Fork], open: [Answer], minute: Int, is_charged: Bool) -> Bool {
   opaque
 
   any outcome: List<Span> {
-    is_outcome(forks, open, outcome) and belongs_to(outcome, minute, :ship) == ship_pays
+    is_outcome(forks, open, outcome) and belongs_to(outcome, minute, :ship) == is_charged
   }
 }
 
@@ -72,8 +86,8 @@ pub proof fn standing_follows_the_outcomes(forks: [Fork], minute: Int) {
   claim (standing(forks, minute) == :waiting)
     == (may_pay and may_be_spared and not hangs_on_disputes)
 
-  extremes_decide(forks, forks, [:disputed, :waiting], minute)
-  extremes_decide(forks, forks.map(it => it.once_answered()), [:disputed], minute)
+  extremes_decide(forks, [:disputed, :waiting], minute, it => it)
+  extremes_decide(forks, [:disputed], minute, it => it.once_answered())
 }
 
 fn minutes_that_are(forks: [Fork], wanted: Standing) -> Int {

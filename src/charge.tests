@@ -96,7 +96,7 @@ fn verdicts(forks: [Fork], open: [Answer], minute: Int) -> List<Bool> {
       }
     }
 
-    payer(outcome, minute) == :ship
+    division.payer(outcome, minute) == :ship
   })
 }
 

@@ -28,15 +28,13 @@ pub fn Fork.once_answered(self) -> Fork {
   if @span.answer == :waiting { Fork { span: Span { ..@span, answer: :accepted } } } else { self }
 }
 
-// Of its two ways, the one that does more to spare the ship this minute.
-pub fn Fork.best(self, minute: Int) -> Span {
-  other = @otherwise()
-  if pull(other, minute) < pull(@span, minute) { other } else { @span }
+// The pull of whichever of its two ways does more to spare the ship this minute.
+pub fn Fork.least_pull(self, minute: Int) -> Int {
+  min(pull(@span, minute), pull(@otherwise(), minute))
 }
 
-pub fn Fork.worst(self, minute: Int) -> Span {
-  other = @otherwise()
-  if pull(other, minute) > pull(@span, minute) { other } else { @span }
+pub fn Fork.most_pull(self, minute: Int) -> Int {
+  max(pull(@span, minute), pull(@otherwise(), minute))
 }
 
 // How hard a span pulls a minute onto the ship's bill, or off it if that's below 0. An earlier
