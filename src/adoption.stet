@@ -36,7 +36,7 @@ export mutation adopt_version(user: User, edit db: State, edit tx: Tx, seen: See
   clock = QuayClock(saved.ship)
   entry.check_times(version, clock, current_minute(tx.now))
   var sheet = copy saved
-  sheet.correct(was.number, version.facts(was.facts.note))
+  sheet.correct(seen.value.stoppage.number, version.facts(was.facts.note))
   overlap.check(db, user, id, saved, sheet)
   recorded: Text = "{was.facts.cause.label}, {clock.range(was.facts.start, was.facts.end)}"
   description: Text = "adopted the agent's version of #{was.number} ({version.in_words(clock)}), in place of {recorded}."

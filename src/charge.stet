@@ -39,6 +39,10 @@ fn turns_on_disputes(forks: [Fork], minute: Int) -> Bool {
 }
 
 pub fn standing(forks: [Fork], minute: Int) -> Standing {
+  claim (result == :agreed) == any own in forks {
+    every it in forks { own.least_pull(minute) + it.least_pull(minute) > 0 }
+  }
+
   claim if result == :agreed {
     any it in forks { it.is_conceded() }
   }

@@ -1,8 +1,12 @@
 // What spares the ship its own stoppages' minutes, and whether a change takes any of that away.
-import ../share/minutes { last_minute }
+part cover_lemmas
+
+import ../share/minutes { last_minute, Minute }
+import ./charge
 import ./division { Span }
 import ./fork
 import ./sheet { Sheet }
+import ./sheet_rules
 import ./stake
 import ./stoppage { Stoppage }
 
@@ -10,7 +14,25 @@ import ./stoppage { Stoppage }
 pub data Cover { recorded: List<Span>, said: List<Span> }
 
 pub fn Cover.new(sheet: Sheet) -> Cover {
+  claim result.is_of(sheet)
+
   Cover { recorded: sheet.spans(last_minute), said: fork.readings(sheet.forks(last_minute)) }
+}
+
+// Whether it has just the sheet's stoppages, and then those with its versions and reports.
+pub spec fn Cover.is_of(self, sheet: Sheet) -> Bool {
+  @recorded.size == sheet.stoppages.size
+    and (every i, it in sheet.stoppages { @recorded[i] == it.span(last_minute) })
+    and (every it in sheet.stoppages {
+      @said.has(it.span(last_minute))
+        and if it.version is some(version) { @said.has(version.span(it.number)) }
+    })
+    and (every it in sheet.reports { @said.has(it.says.span(0)) })
+    and every span in @said {
+      (any it in sheet.stoppages {
+        span == it.span(last_minute) or span == it.version?.span(it.number)
+      }) or any it in sheet.reports { span == it.says.span(0) }
+    }
 }
 
 // Whether a stoppage or its version loses cover in either way. Only the ship's have any to lose.

@@ -1,8 +1,10 @@
 // A stoppage as someone saw it when they chose to accept, dispute or withdraw it.
 import calls { Seen }
 import time
-import ../share/minutes { Minute }
+import ../share/minutes { last_minute, Minute }
 import ./charge
+import ./cover
+import ./division { Span }
 import ./sheet { Sheet }
 import ./ship { Currency, HourlyRate, Money, Ship }
 import ./stake
@@ -54,10 +56,10 @@ pub proof fn up_to_is_true(id: Str, before: Sheet, after: Sheet, at: Int, now: M
   require after.stoppages == before.stoppages.with_item_at(at, answered)
 
   claim up_to == stake.of(before.spans(now), stoppage.span(now), rate)
-  claim if (stoppage.version?.cause.party else :ship) == :ship {
-    charge.of(after.forks(now), rate).agreed.amount.units
-      <= charge.of(before.forks(now), rate).agreed.amount.units + up_to.units
-  }
+    and if (stoppage.version?.cause.party else :ship) == :ship {
+      charge.of(after.forks(now), rate).agreed.amount.units
+        <= charge.of(before.forks(now), rate).agreed.amount.units + up_to.units
+    }
 
   ended = stoppage.facts.end else return
   prove every minute: Int {
@@ -66,7 +68,29 @@ pub proof fn up_to_is_true(id: Str, before: Sheet, after: Sheet, at: Int, now: M
   }
 
   if (stoppage.version?.cause.party else :ship) != :ship { return }
-  stake.answering_adds_no_more(before.forks(now), after.forks(now), before.spans(now), at, rate)
+  prove after.present(now) == before.present(now)
+  prove every minute in 0..last_minute {
+    if charge.standing(after.forks(now), minute) == :agreed {
+      charge.standing(before.forks(now), minute) == :agreed
+        or stake.is_at_stake(before.spans(now), stoppage.span(now), minute)
+    }
+  } by {
+    cover.agreed_minutes_are_settled(before, now, minute)
+    cover.agreed_minutes_are_settled(after, now, minute)
+    prove every own: Span {
+      if cover.is_bare(after, before.present(now), own, minute) {
+        cover.is_bare(before, before.present(now), own, minute)
+      }
+    }
+  }
+
+  stake.adds_no_more(
+    before.forks(now),
+    after.forks(now),
+    before.spans(now),
+    stoppage.span(now),
+    rate,
+  )
 }
 
 // Whether what someone saw is what they'd be shown of the saved sheet.

@@ -16,6 +16,7 @@ pub fn save(edit db: State, tx: Tx, id: Str, take changed: Sheet, description: S
   claim db.sheets.row(id)?.owner == (old changed.ship.agent_id else "")
   claim db.sheets.differs_only_at(old db.sheets, id)
   claim has_new_line(old db, db, tx, id, description)
+  claim db.events.count_under(id) > (old db).events.count_under(id)
 
   owner: Text = changed.ship.agent_id else ""
   db.sheets.put(id, Private(owner, changed))

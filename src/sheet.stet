@@ -9,7 +9,9 @@ import ./division { Span }
 import ./fork { Fork }
 import ./report { Report }
 import ./ship { Ship }
-import ./sheet_rules { agrees_no_more, uncovers_no_acceptance, uncovers_no_concession }
+import ./sheet_rules {
+  agrees_no_more, keeps_disputes, uncovers_no_acceptance, uncovers_no_concession,
+}
 import ./stake
 import ./stoppage { Facts, Status, Stoppage, Testimony }
 
@@ -52,8 +54,23 @@ pub fn Sheet.spans(self, now: Minute) -> List<Span> {
 
 // All that the charge depends on.
 pub fn Sheet.forks(self, now: Minute) -> List<Fork> {
+  claim result.size == @stoppages.size + @reports.size
+  claim every i, it in @stoppages { result[i] == it.fork(@present(now)) }
+  claim every i, it in @reports { result[@stoppages.size + i] == it.fork() }
+  claim @has_forks(result, @present(now))
+
   present = @present(now)
   @stoppages.map(it => it.fork(present)) + @reports.map(it => it.fork())
+}
+
+// Whether these are just its stoppages, each with its version, and its reports.
+pub spec fn Sheet.has_forks(self, forks: [Fork], present: Minute) -> Bool {
+  (every it in @stoppages { forks.has(it.fork(present)) })
+    and (every it in @reports { forks.has(it.fork()) })
+    and every found in forks {
+      (any it in @stoppages { found == it.fork(present) })
+        or any it in @reports { found == it.fork() }
+    }
 }
 
 pub fn Sheet.is_numbered(self) -> Bool {
@@ -102,15 +119,9 @@ pub fn Sheet.record(edit self, facts: Facts) -> Int {
     identical(@stoppages, old @stoppages + [Stoppage { number: result, facts, status: :waiting }])
   }
 
-  claim agrees_no_more(old self, self) by {
-    stake.no_new_risk_is_no_new_charge(
-      (old self).forks(last_minute),
-      @forks(last_minute),
-      @ship.rate,
-    )
-  }
-
-  claim uncovers_no_acceptance(old self, self) and uncovers_no_concession(old self, self)
+  claim agrees_no_more(old self, self)
+  claim uncovers_no_acceptance(old self, self)
+  claim uncovers_no_concession(old self, self)
 
   if @stoppages.size >= max_stoppages {
     fail calls.invalid("This sheet is full, since it has {max_stoppages} stoppages.")
@@ -118,6 +129,7 @@ pub fn Sheet.record(edit self, facts: Facts) -> Int {
 
   number = @stoppages.size + 1
   @stoppages.push(Stoppage { number, facts })
+  proof cover.recording_risks_nothing(old self, self)
   number
 }
 
@@ -166,6 +178,12 @@ spec fn keeps_all_but_stoppages(before: Sheet, after: Sheet) -> Bool {
     and after.stoppages.size == before.stoppages.size
 }
 
+// Whether `changed` would take cover from a stoppage or its version.
+spec fn is_uncovered(before: Sheet, stoppage: Stoppage, changed: Stoppage) -> Bool {
+  edited = Sheet { ..before, stoppages: before.stoppages.with_item_at(changed.number - 1, changed) }
+  cover.is_lost(Cover(before), Cover(edited), stoppage)
+}
+
 // Whether `changed` has taken the place of the stoppage with its number, those that it uncovers
 // have been sent back, and nothing else is different.
 spec fn is_replaced(before: Sheet, after: Sheet, changed: Stoppage) -> Bool {
@@ -174,7 +192,7 @@ spec fn is_replaced(before: Sheet, after: Sheet, changed: Stoppage) -> Bool {
     and every i, was in before.stoppages {
       if i == changed.number - 1 {
         after.stoppages[i] == changed
-      } else if was.is_conceded() and cover.is_lost(Cover(before), Cover(after), was) {
+      } else if was.is_conceded() and is_uncovered(before, was, changed) {
         after.stoppages[i] == was.sent_back()
       } else {
         after.stoppages[i] == was
@@ -192,9 +210,12 @@ pub fn Sheet.correct(edit self, number: Int, facts: Facts) {
   }
 
   claim agrees_nothing_new((old self).forks(last_minute), @forks(last_minute))
+  claim keeps_disputes(old self, self)
   claim agrees_no_more(old self, self)
-  claim uncovers_no_acceptance(old self, self) and uncovers_no_concession(old self, self)
+  claim uncovers_no_acceptance(old self, self)
+  claim uncovers_no_concession(old self, self)
   claim if succeeds { @stoppages[number - 1].facts == facts }
+  claim @is_numbered() or not (old self).is_numbered()
   claim keeps_all_but_stoppages(old self, self)
   claim every i, stoppage in @stoppages {
     stoppage.status != :accepted or stoppage.facts == (old @stoppages)[i].facts
@@ -217,8 +238,10 @@ pub fn Sheet.withdraw(edit self, number: Int) {
   }
 
   claim agrees_nothing_new((old self).forks(last_minute), @forks(last_minute))
+  claim keeps_disputes(old self, self)
   claim agrees_no_more(old self, self)
-  claim uncovers_no_acceptance(old self, self) and uncovers_no_concession(old self, self)
+  claim uncovers_no_acceptance(old self, self)
+  claim uncovers_no_concession(old self, self)
 
   @replace(Stoppage { number, facts: @stoppage(number).facts, status: :withdrawn, version: none })
 }
@@ -227,21 +250,29 @@ pub fn Sheet.withdraw(edit self, number: Int) {
 // short, the hatch goes back to them, and doesn't become a charge that they never agreed to.
 fn Sheet.replace(edit self, changed: Stoppage) {
   require not changed.is_conceded()
+  require changed.status == :withdrawn or changed.facts != @stoppages[changed.number - 1].facts
   claim is_replaced(old self, self, changed)
   claim agrees_nothing_new((old self).forks(last_minute), @forks(last_minute))
+  claim keeps_disputes(old self, self)
   claim agrees_no_more(old self, self)
-  claim uncovers_no_acceptance(old self, self) and uncovers_no_concession(old self, self)
+  claim uncovers_no_acceptance(old self, self)
+  claim uncovers_no_concession(old self, self)
 
-  before = Cover(self)
+  had = Cover(self)
   @stoppages[changed.number - 1] = changed
-  edited = Cover(self)
-  @send_back(it => cover.is_lost(before, edited, it))
+  spec edited = self
+  prove identical(edited, Sheet {
+    ..old self,
+    stoppages: (old @stoppages).with_item_at(changed.number - 1, changed),
+  })
 
-  proof stake.no_new_risk_is_no_new_charge(
-    (old self).forks(last_minute),
-    @forks(last_minute),
-    @ship.rate,
-  )
+  left = Cover(self)
+  @send_back(it => cover.is_lost(had, left, it))
+
+  prove cover.is_sent_back(edited, self)
+  proof cover.sending_back_loses_none(edited, self, had, left)
+  proof cover.kept_cover_risks_nothing(old self, edited, self, had, left)
+  proof charge.costs_no_more((old self).forks(last_minute), @forks(last_minute), @ship.rate)
 }
 
 // An acceptance is one agent's word on certain times of one ship's call, at a certain price, so it
@@ -313,14 +344,13 @@ pub fn Sheet.adopt_report(edit self, id: Int) -> Testimony {
     )
   }
 
-  claim if succeeds {
-    agrees_no_more(old self, self)
-      and uncovers_no_acceptance(old self, self)
-      and uncovers_no_concession(old self, self)
-  }
+  claim if succeeds { agrees_no_more(old self, self) }
+  claim if succeeds { uncovers_no_acceptance(old self, self) }
+  claim if succeeds { uncovers_no_concession(old self, self) }
 
   says = @remove_report(id).says
   _ = @record(says.facts(""))
+  proof cover.recording_risks_nothing(old self, self)
   says
 }
 

@@ -20,6 +20,37 @@ pub proof fn withdrawn_stoppages_count_for_nothing(sheet: Sheet, now: Minute, mi
   charge.only_what_covers_it_matters(sheet.forks(now), rest.forks(now), minute)
 }
 
+// Whether `turned` is what the agent says.
+spec fn is_as_said(turned: Span, says: Testimony, number: Int) -> Bool {
+  turned
+    == Span { number, start: says.start, end: says.end, party: says.cause.party, answer: :disputed }
+}
+
+// `outcome` has a span for each stoppage, and then for each report. An empty one has fallen.
+pub proof fn no_outcome_is_a_surprise(sheet: Sheet, now: Minute, outcome: [Span]) {
+  require outcome.size == sheet.stoppages.size + sheet.reports.size
+  require every i, it in sheet.stoppages {
+    outcome[i] == it.span(sheet.present(now))
+      or if it.version is some(version) {
+        is_as_said(outcome[i], version, it.number)
+      } else {
+        it.status != :accepted and outcome[i].end <= outcome[i].start
+      }
+  }
+
+  require every i, it in sheet.reports {
+    turned = outcome[sheet.stoppages.size + i]
+    is_as_said(turned, it.says, 0) or turned.end <= turned.start
+  }
+
+  spec owed = charge.of(sheet.forks(now), sheet.ship.rate)
+  claim owed.agreed.amount
+    <= charge.price(division.shares(outcome).ship, sheet.ship.rate)
+    <= owed.at_most.amount
+
+  charge.every_outcome_is_in_range(sheet.forks(now), outcome, sheet.ship.rate)
+}
+
 // The agreed charge is the same whatever the server's clock says, even if that's been set back.
 pub proof fn the_clock_agrees_nothing(sheet: Sheet, now: Minute, other_time: Minute) {
   claim charge.of(sheet.forks(other_time), sheet.ship.rate).agreed.amount
@@ -33,7 +64,21 @@ proof fn agreed_by_no_clock(sheet: Sheet, now: Minute, other_time: Minute) {
   claim charge.of(sheet.forks(other_time), sheet.ship.rate).agreed.amount
     <= charge.of(sheet.forks(now), sheet.ship.rate).agreed.amount
 
-  stake.no_new_risk_is_no_new_charge(sheet.forks(now), sheet.forks(other_time), sheet.ship.rate)
+  prove every minute in 0..last_minute {
+    if charge.standing(sheet.forks(other_time), minute) == :agreed {
+      charge.standing(sheet.forks(now), minute) == :agreed
+    }
+  } by {
+    cover.agreed_minutes_are_settled(sheet, now, minute)
+    cover.agreed_minutes_are_settled(sheet, other_time, minute)
+    prove every own in sheet.stoppages {
+      if cover.settles(sheet, sheet.present(other_time), own, minute) {
+        cover.settles(sheet, sheet.present(now), own, minute)
+      }
+    }
+  }
+
+  charge.costs_no_more(sheet.forks(now), sheet.forks(other_time), sheet.ship.rate)
 }
 
 // Once nothing is open, the agreed charge is the price of all the ship's minutes, at any time.

@@ -4,7 +4,7 @@ part stake_lemmas
 import ../share/minutes { last_minute }
 import ./charge
 import ./division { count_minutes, Span }
-import ./fork { Fork, readings }
+import ./fork { Fork }
 import ./ship { HourlyRate, Money }
 
 // Whether `own` would make a minute the ship's, if the ship had no other stoppages.
