@@ -12,7 +12,6 @@ import ./ship { Ship }
 import ./sheet_rules {
   agrees_no_more, keeps_disputes, uncovers_no_acceptance, uncovers_no_concession,
 }
-import ./stake
 import ./stoppage { Facts, Status, Stoppage, Testimony }
 
 // A bad day has a dozen. The limit keeps a sheet quick to work out.
