@@ -92,6 +92,13 @@ pub proof fn standing_follows_the_outcomes(forks: [Fork], minute: Int) {
 
   extremes_decide(forks, [:disputed, :waiting], minute, it => it)
   extremes_decide(forks, [:disputed], minute, it => it.once_answered())
+  prove turns_on_disputes(forks, minute) == hangs_on_disputes
+  prove if hangs_on_disputes { may_pay and may_be_spared } by {
+    prove every it in forks {
+      it.least_pull(minute) <= it.once_answered().least_pull(minute)
+        and it.once_answered().most_pull(minute) <= it.most_pull(minute)
+    }
+  }
 }
 
 fn minutes_that_are(forks: [Fork], wanted: Standing) -> Int {
