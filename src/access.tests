@@ -92,6 +92,9 @@ test "an agent can't tell the address of the one whom they replaced" with scenar
     _ = admin.send(quay.handover(bo_id))
     _ = (bo.send(Server.statement.get(id)), bo.send(Server.history.lines(id)))
     _ = bo.send(Server.agent.get(id))
+    bo.send(quay.version(1, :closed_hatch, "10:05", "11:00"))
+    bo.send(quay.report(:weather, "10:15", "10:45"))
+    bo.send(quay.taking_back())
     try_forms([bo, anonymous()], id)
   })
 }
@@ -110,6 +113,7 @@ test "a version or a report tells an agent nothing of the ship's other sheets" w
     )
     quay.agent.send(quay.version(1, :closed_hatch, "10:00", "12:30"))
     quay.agent.send(quay.report(:weather, "12:15", "12:45"))
+    quay.accept(1)
     try_forms([copy quay.agent], quay.id)
   })
 }
