@@ -1,17 +1,16 @@
 # Notes
 
 ## Open questions
-- Should a report fix a sheet's agent, as a stoppage does? For now it doesn't. So on a sheet that has reports and no stoppage yet, a foreman can name an address of their own, and take the reports back from it. The history shows that.
-- Is a recorded stoppage cover for its own version, as when the agent calls a broken belt a closed hatch? For now it isn't, since only one of the two can stand. So that version lapses if rain over it is withdrawn.
+- What may an agent read of a move to or from a sheet that isn't theirs? The ticket has each history name the other sheet, but an agent mustn't be able to tell what's on anyone else's. So for now that agent reads "another sheet" in place of its ship, day and number. They still learn that the stoppage was moved, and with only two ships in, they could guess where. If that's too much, their line could read as a plain withdrawal or recording.
 
 ## Rules that always hold
 Who may do what:
-- An agent sees only their own ships, and can't tell what's on anyone else's.
+- An agent sees only their own ships, and can't tell what's on anyone else's. So a move's line in the history names the other sheet only to someone who may see that sheet when they read it.
 - No agent is shown another agent's address, in the history or anywhere else.
-- Foremen and managers see every ship. Only they add or change a ship, record, edit or withdraw a stoppage, and close a sheet.
+- Foremen and managers see every ship. Only they add or change a ship, record, edit, move or withdraw a stoppage, and close a sheet.
 - Only a ship's own agent accepts or disputes its stoppages, gives a version or a report, or takes a report back. No foreman's or manager's account can.
 - Only foremen and managers adopt a version or a report.
-- Once a sheet has an agent and a stoppage, even a withdrawn one, only a manager can change which account is its agent, or set it to nobody.
+- While a sheet has an agent, and either a report or a stoppage, even a withdrawn one, only a manager can change which account is its agent, or set it to nobody.
 - Only a manager gives out roles, or reopens a closed sheet.
 
 Who pays:
@@ -27,15 +26,18 @@ Who pays:
 What can change:
 - A version or a report changes nothing that's recorded until the terminal adopts it.
 - Adopting one is refused where that edit or recording would be. Otherwise the stoppage awaits the agent's answer.
+- A move changes both sheets or neither. It withdraws the stoppage from one, and makes it the next on another open sheet, awaiting an answer, with the same cause, note and instants.
+- A moved stoppage counts on just one sheet, and no answer or version moves with it.
+- A move is refused where that withdrawal would be, or recording those times on the second sheet once the stoppage had left the first.
 - Editing a stoppage cancels its acceptance. Editing or withdrawing one drops its version, with its dispute.
 - A dispute stands until the agent changes their answer, or the stoppage is edited or withdrawn.
 - Changing any of a ship's details, apart from its berth, cancels every acceptance on its sheet.
 - Nobody but the ship's agent can make the agreed charge go up.
-- An accepted stoppage of the ship's that loses cover goes back to the agent, even if another of the ship's already makes those minutes agreed. Cover is weather, or a terminal stoppage that began no later. It's judged twice: by the record alone, and with the versions and reports counted as cover too. A stoppage that keeps some for each minute that had it, both ways, stays accepted.
+- An accepted stoppage of the ship's that loses cover goes back to the agent, even if another of the ship's already makes those minutes agreed. Cover is weather, or a terminal stoppage that began no later. It's judged twice: by the record alone, and with the versions and reports counted as cover too. A stoppage that keeps some for each minute that had it, both ways, stays accepted. A stoppage is no cover for its own version.
 - A version with a ship's cause lapses if it or its recorded stoppage loses cover in either way, or if any of the ship's details but its berth changes. The dispute and its reason stand. Other versions and reports stay.
 - Only the terminal's changes take cover away in that sense. The agent's own cancel no other answer.
 - While a stoppage stays accepted, it never costs the ship more than the "Up to" amount that the agent was shown.
-- Nobody accepts, disputes, withdraws, adopts or closes something that has changed since they saw it.
+- Nobody accepts, disputes, withdraws, moves, adopts or closes something that has changed since they saw it.
 - A stoppage ends after it starts, and neither time is in the future. It can't be answered until it has ended.
 - A version or a report has an end, and keeps the rules for a stoppage's times, except that the ship's other sheets are checked only on adoption.
 - A sheet closes only when every stoppage is accepted or withdrawn and there's no report, and a closed sheet doesn't change.
@@ -47,10 +49,10 @@ What can change:
 - Times are whole minutes by the quay's clock, whose zone is set for each ship. A stoppage includes its first minute, and not the one that it ends at.
 - A time that the clocks skip is refused. One that they repeat is the first that fits, except that an edit stays on the same side of the change as the saved time. So a new stoppage in the second hour is saved an hour early, unless it's timed by the stopwatch.
 - Correcting a ship's time zone or loading day moves no stoppage, since each keeps its instant. So 10:00 that was typed under the wrong zone shows as another hour, and a stoppage may be left more than two days from the new loading day, until the foreman edits it.
-- When it's recorded or edited, a stoppage has to start within two days of the loading day. A sheet holds at most 100, counting withdrawn ones.
+- When it's recorded, edited or moved, a stoppage has to start within two days of the loading day. A sheet holds at most 100, counting withdrawn ones.
 - A stoppage, an edit or a new name is refused if it would overlap a stoppage on another day's sheet for that ship. For this, a running stoppage has no end. The refusal names that sheet's loading day and the stoppage's number and cause, and if it's still running, says to give it its end or withdraw it. Of several, it names the earliest day's lowest number.
 - A running stoppage counts as unanswered up to the present minute, so "at most" grows with it. If the server's clock has been set back, it still counts up to the latest end on its sheet.
-- The stopwatch won't start a cause that's already running, or end a stoppage in the minute that it began.
+- The stopwatch won't start a cause that's already running, or end a stoppage in the minute that it began. A running stoppage can still be moved to a sheet where its cause is running, as it can be typed there.
 - The timeline shows the sheet as recorded, with unanswered and disputed stoppages standing. Each version is under its record, and each report has a lane, marked as the agent's. The table of stoppages has them too.
 - "Up to", "Counted" and each party's minutes go by what's recorded. "Minute by minute" also has the minutes that only a version or a report could make the ship's.
 - Minutes are priced on their total, and half a cent rounds up.
@@ -61,6 +63,8 @@ What can change:
 - A report is of weather or a terminal's cause, and needs a reason. A sheet holds ten at a time, apart from its 100 stoppages. They belong to the sheet, so an agent who is named later can take them back.
 - Adopting a version keeps the stoppage's note. An adopted report becomes the next stoppage, with no note, and its reason stays in the history.
 - The history gives the cause and times of a version or a report when it's given, dropped, taken back or adopted, and when it lapses.
+- "Move" offers every other open sheet, with the nearest loading days first. A refusal that comes from the second sheet names it.
+- A move adds one line to each sheet's history, with the cause, note and times by that sheet's clock, and the other sheet's ship, loading day and stoppage number as they were then. It links to that sheet, which may have been renamed since. The first sheet's line also says what the withdrawal canceled or dropped.
 - If a foreman's edit changes an agent that only a manager may change, they're told so, and none of it is saved. The form shows that beforehand.
 - A sheet shows its agent's email address beside their name, on screen and in print.
 - A ship may have no agent yet. One who is named later sees its whole history, and one who is replaced no longer sees the sheet. An invitation can't be deleted while it's for a ship's agent.
