@@ -10,12 +10,14 @@ import ./main { play }
 import ./overview
 import ./people { invited }
 import ./quay { Quay, written }
+import ./reports
 import ./statement
 import ./stoppages
 
 with scenarios
 
-const takes_a_manager = "This sheet has a stoppage, so it takes a manager to change its agent."
+const takes_a_manager =
+  "This sheet has a stoppage or a report, so it takes a manager to change its agent."
 
 test "a foreman can't take a disputed sheet from its agent, and can still change its berth" {
   play(() => {
@@ -82,6 +84,48 @@ test "a foreman chooses the agent until there's one and a stoppage, even a withd
     foreman.send(Server.stoppages.withdraw(quay.seen(1)))
     expect foreman.send(quay.handover(bo_id)) fails e and e.message == takes_a_manager
     expect quay.sheet().ship.agent_id == agent_id
+  })
+}
+
+test "a report keeps a foreman from changing the agent, until the last one is taken back" {
+  play(() => {
+    (quay, (_, bo_id)) = (Quay.in_january(), invited("bo"))
+    Quay { foreman, agent, .. } = quay
+    other: Text? = each(bo_id, none)
+    for _ in 0..2 { agent.send(quay.report(:weather, "10:00", "10:30")) }
+    for _ in 0..2 {
+      expect foreman.send(quay.handover(other)) fails e
+        and e.kind is :forbidden
+        and e.message == takes_a_manager
+      agent.send(quay.taking_back())
+    }
+
+    expect foreman.send(quay.handover(other)).agent_id == other
+  })
+}
+
+test "a manager can change the agent of a sheet with a report" {
+  play(() => {
+    (quay, (_, bo_id)) = (Quay.in_january(), invited("bo"))
+    other: Text? = each(bo_id, none)
+    quay.agent.send(quay.report(:weather, "10:00", "10:30"))
+    _ = signed_in("admin").send(quay.handover(other))
+    expect quay.sheet().ship.agent_id == other and quay.sheet().reports.size == 1
+  })
+}
+
+test "the form and the warning tell a foreman that a report fixes the agent" with test_tabs {
+  play(() => {
+    quay = Quay.in_january()
+    quay.agent.send(quay.report(:weather, "10:00", "10:30"))
+    quay.foreman.send(Server.people.set_disabled(quay.agent_id, true))
+    tab = quay.foremans_tab()
+    expect tab.has_text(css("main"), "Another has to be named, and that takes a manager.")
+    tab.click("Ship's details")
+    expect tab.is_disabled("Ship's agent")
+    expect tab.is_visible(
+      "Only a manager can change the agent while there's a stoppage or a report."
+    )
   })
 }
 

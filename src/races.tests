@@ -127,6 +127,20 @@ test "a foreman's change of agent is never saved after the first stoppage that i
   })
 }
 
+test "of a foreman's change of agent and a first report that cross, exactly one is saved" {
+  play(() => {
+    (quay, (_, bo_id)) = (Quay(), invited("bo"))
+    (handover, report) = (quay.handover(bo_id), quay.report(:weather, "10:00", "10:30"))
+    (is_changed, is_reported) = race(
+      () => quay.foreman.post_call(handover),
+      () => quay.agent.post_call(report),
+      refusals: ["takes a manager", "isn't on your list"],
+    )
+    expect is_changed != is_reported and quay.sheet().reports.size == Int(is_reported)
+    expect quay.sheet().ship.agent_id == if is_changed { bo_id } else { quay.agent_id }
+  })
+}
+
 test "three foremen who start the same cause at once make one stoppage" {
   play(() => {
     quay = Quay()

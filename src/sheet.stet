@@ -87,7 +87,7 @@ pub fn Sheet.is_settled(self) -> Bool {
 // Whether it takes a manager to replace the agent. A foreman could otherwise name an address of
 // their own, and answer for the ship. A withdrawn stoppage counts, since they can withdraw any.
 pub fn Sheet.is_agent_fixed(self) -> Bool {
-  @ship.agent_id is not none and not @stoppages.is_empty()
+  @ship.agent_id is not none and not (@stoppages.is_empty() and @reports.is_empty())
 }
 
 // Whether it has this stoppage, and that hasn't been withdrawn.

@@ -52,7 +52,7 @@ pub fn keeps_reports(before: Sheet, after: Sheet) -> Bool {
 
 pub fn keeps_agent(before: Sheet, after: Sheet) -> Bool {
   before.ship.agent_id is none
-    or before.stoppages.is_empty()
+    or (before.stoppages.is_empty() and before.reports.is_empty())
     or after.ship.agent_id == before.ship.agent_id
 }
 

@@ -145,8 +145,10 @@ pub State is saved_state.Stored {
     proved require kept_agent_reports
 
     agent_is_fixed = roles.is_manager(tx.role) or all_sheets(before, after, sheet_rules.keeps_agent)
-    kept_agent_is_fixed =
-      tx.keeps_rule("only a manager replaces the agent of a sheet with a stoppage", agent_is_fixed)
+    kept_agent_is_fixed = tx.keeps_rule(
+      "only a manager replaces the agent of a sheet with a stoppage or a report",
+      agent_is_fixed,
+    )
     proved require kept_agent_is_fixed
 
     // Every change to a sheet adds to its history, so this covers the sheet too.

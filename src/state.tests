@@ -116,6 +116,16 @@ test "only a manager replaces the agent of a sheet with a stoppage" {
   expect broken_by("fay", sheet, it => { it.ship.agent_id = other }) == ""
 }
 
+test "only a manager replaces the agent of a sheet with a report" {
+  var sheet = Sheet { ship: sample_sheet().ship, reports: [rain_report(310)] }
+  other: Text? = each("bo", none)
+  expect broken_by("fay", sheet, it => { it.ship.agent_id = other }).contains("only a manager")
+  expect broken_by("max", sheet, it => { it.ship.agent_id = other }) == ""
+
+  sheet.ship.agent_id = none
+  expect broken_by("fay", sheet, it => { it.ship.agent_id = other }) == ""
+}
+
 test "another agent can't clear an answer, or add to the history" {
   expect broken_by("bo", it => { it.stoppages[0].status = :waiting }).contains("their own ships")
   expect broken_by("bo", _ => {}).contains("their own ships")

@@ -79,7 +79,7 @@ view ShipFields(edit details: Draft<Details>, fixed_agent_id: Text? = none) {
     )
     .map(person => Option { value: person.id, label: "{person.name} ({person.email})" })
 
-  // Someone who chose another agent just before the first stoppage can put the saved one back.
+  // Someone who chose another agent just before it became fixed can put the saved one back.
   live is_agent_locked = fixed_agent_id == @details.agent_id.text()
 
   <Field label="Ship's name" value={edit @details.name} required autofocus autocomplete="off"/>
@@ -96,7 +96,7 @@ view ShipFields(edit details: Draft<Details>, fixed_agent_id: Text? = none) {
     />
     if fixed_agent_id is not none {
       <small class="muted">
-        "Only a manager can change the agent, now that there's a stoppage."
+        "Only a manager can change the agent while there's a stoppage or a report."
       </small>
     }
   </fieldset>
