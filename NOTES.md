@@ -63,7 +63,7 @@ What can change:
 - A report is of weather or a terminal's cause, and needs a reason. A sheet holds ten at a time, apart from its 100 stoppages. They belong to the sheet, so an agent who is named later can take them back.
 - Adopting a version keeps the stoppage's note. An adopted report becomes the next stoppage, with no note, and its reason stays in the history.
 - The history gives the cause and times of a version or a report when it's given, dropped, taken back or adopted, and when it lapses.
-- "Move" offers every other open sheet, with the nearest loading days first. A refusal that comes from the second sheet names it.
+- "Move" offers every other open sheet, with the nearest loading days first. If the one that's chosen is closed, full or too far off, the refusal names it.
 - A move adds one line to each sheet's history, with the cause, note and times by that sheet's clock, and the other sheet's ship, loading day and stoppage number as they were then. It links to that sheet, which may have been renamed since. The first sheet's line also says what the withdrawal canceled or dropped.
 - If a foreman's edit changes an agent that only a manager may change, they're told so, and none of it is saved. The form shows that beforehand.
 - A sheet shows its agent's email address beside their name, on screen and in print.

@@ -26,7 +26,8 @@ table refusal(action: Action, role: Role, is_closed: Bool, is_agent_fixed: Bool)
   :keep or :name_agent or :answer | _                    | false | _    => none
 }
 
-const takes_a_manager = "This sheet has a stoppage or a report, so it takes a manager to change its agent."
+const takes_a_manager =
+  "This sheet has a stoppage or a report, so it takes a manager to change its agent."
 
 // The page offers only these, so it doesn't test roles itself.
 pub fn allowed(user: User, seen: Sheet) -> List<Action> {
@@ -57,7 +58,8 @@ pub fn sheet(db: State, user: User, id: Str, action: Action) -> Sheet {
       :read | :remark => true
       :keep => user.role >= Role.foreman.rank() and not saved.is_closed
       :name_agent => {
-        is_free = saved.ship.agent_id is none or (saved.stoppages.is_empty() and saved.reports.is_empty())
+        is_free =
+          saved.ship.agent_id is none or (saved.stoppages.is_empty() and saved.reports.is_empty())
         user.role >= (if is_free { Role.foreman } else { Role.manager }).rank()
           and not saved.is_closed
       }

@@ -19,6 +19,7 @@ import ./history
 import ./agent
 import ./reports
 import ./answers
+import ./moves
 
 // This fails if a user can see or change what's another's, or use what's only for staff. It finds
 // each export by itself.
@@ -137,6 +138,7 @@ fn try_forms(outsiders: [TestClient], id: Str) {
   for outsider in outsiders {
     _ = outsider.post_call(Server.answers.dispute(Seen.of(guess), "No", copy hatch))
     _ = outsider.post_call(Server.reports.take_back(id, 1))
+    _ = outsider.post_call(Server.moves.move(Seen.of(guess), id))
     _ = outsider.post_call(Server.ships.add(aurora(none)))
     _ = outsider.post_call(Server.stoppages.record(id, hatch))
     _ = outsider.post_call(Server.reports.give(id, Entry { ..hatch, cause: :weather }, "Wet"))
@@ -158,14 +160,15 @@ fn set_up_users(name: Str) -> Customer {
     (invited("foreman-{name}", :foreman), invited("left-{name}", :foreman))
   add_closed_sheet(admin, agent_id, name)
   adoptions = add_contested_sheet(admin, agent, agent_id, name)
+  moving = add_misplaced_stoppage(admin, agent, agent_id, name)
   add_open_sheet(admin, agent_id, name)
-  for adoption in adoptions { admin.send(adoption) }
+  for call in adoptions + [moving] { admin.send(call) }
   Customer {
     people: [agent],
     staff: [copy admin, copy foreman],  // They may see every agent's ships.
     staff_only: [
       "/_calls/people/*", "/_calls/ships/*", "/_calls/stoppages/*", "/_calls/stopwatch/*",
-      "/_calls/closing/*", "/_calls/adoption/*",
+      "/_calls/closing/*", "/_calls/adoption/*", "/_calls/moves/*",
     ],
     refused: [(signed_out, "/_calls/account/me"), (foreman, only_for_managers)],
     leavers: [(leaver, admin.new_call(Server.people.set_disabled(leaver_id, true)))],
@@ -209,6 +212,19 @@ fn add_contested_sheet(
   for _ in 0..3 { agent.send(quay.report(:weather, "10:15", "10:45")) }
   agent.send(quay.taking_back())
   [quay.adopting_report(), quay.adopting_version(1)]
+}
+
+// Returns the call that moves it, which only works once too.
+fn add_misplaced_stoppage(
+  staff: TestClient,
+  agent: TestClient,
+  agent_id: Text,
+  name: Str,
+) -> ExportCall<()> {
+  id = staff.send(Server.ships.add(Details { ..aurora(agent_id), name: "MY {name}" }))
+  quay = Quay { foreman: copy staff, agent: copy agent, agent_id, id }
+  quay.record_hatch()
+  quay.moving(1, quay.beside(it => { it.name = "RMS {name}" }))
 }
 
 fn add_closed_sheet(manager: TestClient, agent_id: Text, name: Str) {

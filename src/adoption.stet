@@ -34,9 +34,10 @@ export mutation adopt_version(user: User, edit db: State, edit tx: Tx, seen: See
   seen.check_unchanged(Contested { id, stoppage: was })
   version = was.version else fail calls.invalid("The agent has no version of {was.title()}.")
   clock = QuayClock(saved.ship)
-  entry.check_times(version, clock, current_minute(tx.now))
+  facts = version.facts(was.facts.note)
+  entry.check_times(facts, clock, current_minute(tx.now))
   var sheet = copy saved
-  sheet.correct(seen.value.stoppage.number, version.facts(was.facts.note))
+  sheet.correct(seen.value.stoppage.number, facts)
   overlap.check(db, user, id, saved, sheet)
   recorded: Text = "{was.facts.cause.label}, {clock.range(was.facts.start, was.facts.end)}"
   description: Text = "adopted the agent's version of #{was.number} ({version.in_words(clock)}), in place of {recorded}."
@@ -62,7 +63,7 @@ export mutation adopt_report(user: User, edit db: State, edit tx: Tx, id: Text, 
   clock = QuayClock(saved.ship)
   var sheet = copy saved
   says = sheet.adopt_report(report_id)
-  entry.check_times(says, clock, current_minute(tx.now))
+  entry.check_times(says.facts(""), clock, current_minute(tx.now))
   overlap.check(db, user, id, saved, sheet)
   description: Text =
     "adopted the agent's report ({says.in_words(clock)}) as #{sheet.stoppages.size}."

@@ -65,17 +65,15 @@ pub fn Entry.testimony(self, clock: QuayClock, now: Minute, recorded: Facts? = n
   Testimony { cause: facts.cause, start: facts.start, end }
 }
 
-// The loading day, the zone or the server's clock may have changed since the agent spoke, so
-// adopting what they said tests its times again. It keeps their instants.
-pub fn check_times(testimony: Testimony, clock: QuayClock, now: Minute) {
+// Adopting and moving keep a stoppage's instants, and test them as `Entry.facts` would. They may
+// have been given under another loading day or zone, or before the server's clock was set back.
+pub fn check_times(facts: Facts, clock: QuayClock, now: Minute) {
   claim succeeds
-    == (clock.is_near_loading_day(clock.local(testimony.start).date) and testimony.end <= now)
+    == (clock.is_near_loading_day(clock.local(facts.start).date)
+      and (facts.end else facts.start) <= now)
 
-  if not clock.is_near_loading_day(clock.local(testimony.start).date) {
-    fail calls.invalid(too_far)
-  }
-
-  if testimony.end > now { fail calls.invalid(not_yet(clock, now)) }
+  if not clock.is_near_loading_day(clock.local(facts.start).date) { fail calls.invalid(too_far) }
+  if (facts.end else facts.start) > now { fail calls.invalid(not_yet(clock, now)) }
 }
 
 const too_far = "That's more than two days from this ship's loading day."

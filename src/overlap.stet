@@ -1,6 +1,5 @@
 // Tells a foreman what's in the way, when a change would put a minute on two of a ship's sheets.
 import calls
-import time
 import server/backend { User }
 import ../share/minutes { last_minute }
 import ./access
@@ -28,13 +27,11 @@ pub fn check(db: State, user: User, id: Str, was: Sheet, now: Sheet) {
 }
 
 fn refusal(other: Ship, stoppage: Stoppage) -> Text {
-  time.Date { year, month, day } = other.day
-  place: Text = "{other.name}'s sheet for {day} {time.month_names[month - 1]} {year}"
   advice = if stoppage.is_running() {
     "It's still running, and has to be given its end or withdrawn first."
   } else {
     "Keep them on one sheet, so that each minute is counted once."
   }
 
-  "That overlaps {stoppage.title()} on {place}. {advice}"
+  "That overlaps {stoppage.title()} on {other.sheet_title()}. {advice}"
 }

@@ -17,7 +17,8 @@ import ./stoppage { Status }
 import ./stoppages
 import ./overview
 import ./closing
-import ./history
+import ./history { Line }
+import ./moves
 import ./reports
 import ./adoption { Contested }
 
@@ -63,6 +64,13 @@ pub fn Quay.after_a_bad_day() -> Quay {
   for number in [1, 2, 5] { quay.accept(number) }
   quay.dispute(3)
   quay
+}
+
+// Adds another sheet, with the same people and whichever details aren't changed.
+pub fn Quay.beside(self, change: fn(edit Details)) -> Quay {
+  var details = @sheet().ship
+  change(edit details)
+  Quay { ..self, id: @foreman.send(Server.ships.add(details)) }
 }
 
 pub fn Quay.foremans_tab(self) -> BrowserTab { @foreman.open_tab("/ships/{@id}") }
@@ -125,6 +133,10 @@ pub fn Quay.adopting_report(self) -> ExportCall<()> {
   Server.adoption.adopt_report(@id, @sheet().reports[0].id)
 }
 
+pub fn Quay.moving(self, number: Int, to: Quay) -> ExportCall<()> {
+  Server.moves.move(@seen(number), to.id)
+}
+
 // What's agreed, on disputes, awaiting an answer and at most. The list has to say the same.
 pub fn Quay.figures(self) -> List<Money> {
   Charge { agreed, disputed, waiting, at_most } = @sheet().charge
@@ -138,7 +150,8 @@ pub fn Quay.close(self) {
   @foreman.send(Server.closing.close(Seen.of(@sheet().version)))
 }
 
-pub fn Quay.last_line(self) -> Text { @foreman.send(Server.history.lines(@id))[0].description }
+pub fn Quay.lines(self) -> List<Line> { @foreman.send(Server.history.lines(@id)) }
+pub fn Quay.last_line(self) -> Text { @lines()[0].description }
 
 // The call that edits a stoppage, beginning from what it is now.
 pub fn Quay.correction(self, number: Int, changed: Entry) -> ExportCall<Entry> {

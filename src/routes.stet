@@ -8,6 +8,7 @@ import ./agent
 import ./answers
 import ./closing
 import ./history
+import ./moves
 import ./overview
 import ./people
 import ./reports
@@ -32,6 +33,7 @@ pub fn add(edit router: backend.Router) {
   answers.add_routes(edit router)
   closing.add_routes(edit router)
   history.add_routes(edit router)
+  moves.add_routes(edit router)
   overview.add_routes(edit router)
   people.add_routes(edit router)
   reports.add_routes(edit router)

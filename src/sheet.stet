@@ -245,6 +245,13 @@ pub fn Sheet.withdraw(edit self, number: Int) {
   @replace(Stoppage { number, facts: @stoppage(number).facts, status: :withdrawn, version: none })
 }
 
+// Withdraws a stoppage, records it on `other`, and returns its number there.
+pub fn Sheet.move(edit self, number: Int, edit other: Sheet) -> Int {
+  new_number = other.record(@stoppage(number).facts)
+  @withdraw(number)
+  new_number
+}
+
 // An agent may have accepted a closed hatch because rain made it free. If the rain is then cut
 // short, the hatch goes back to them, and doesn't become a charge that they never agreed to.
 fn Sheet.replace(edit self, changed: Stoppage) {

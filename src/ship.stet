@@ -25,6 +25,11 @@ pub data Ship {
 // Sheets with the same key are one ship's.
 pub fn Ship.name_key(self) -> Text { unicode.name_key(@name) }
 
+pub fn Ship.sheet_title(self) -> Text {
+  time.Date { year, month, day } = @day
+  "{@name}'s sheet for {day} {time.month_names[month - 1]} {year}"
+}
+
 // Which call an acceptance is for, who gave it, by what clock and at what price.
 pub fn Ship.terms(self) -> (Text, time.Date, Text?, Text, HourlyRate, Currency) {
   (@name, @day, @agent_id, @zone, @rate, @currency)

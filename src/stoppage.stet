@@ -19,6 +19,11 @@ pub fn Facts.period(self, now: Minute) -> Period {
   Period { from: @start, to: @end else max(@start, now) }
 }
 
+pub fn Facts.in_words(self, clock: QuayClock) -> Text {
+  words: Text = "{@cause.label}, {clock.range(@start, @end)}"
+  if @note.is_blank() { words } else { "{words}, “{@note}”" }
+}
+
 // What the agent says happened.
 pub data Testimony { cause: Cause, start: Minute, end: Minute } where start < end
 

@@ -8,7 +8,7 @@ import ./history
 import ./overlap
 import ./quay_clock { current_minute, QuayClock }
 import ./state { State }
-import ./stoppage { Facts, Stoppage }
+import ./stoppage { Stoppage }
 
 export mutation record(user: User, edit db: State, edit tx: Tx, id: Text, entry: Entry) {
   saved = access.sheet(db, user, id, :keep)
@@ -17,7 +17,7 @@ export mutation record(user: User, edit db: State, edit tx: Tx, id: Text, entry:
   var sheet = copy saved
   number = sheet.record(facts)
   overlap.check(db, user, id, saved, sheet)
-  history.save(edit db, tx, id, sheet, "recorded #{number}: {describe(facts, clock)}.")
+  history.save(edit db, tx, id, sheet, "recorded #{number}: {facts.in_words(clock)}.")
 }
 
 export mutation correct(
@@ -36,7 +36,7 @@ export mutation correct(
     var sheet = copy saved
     sheet.correct(number, facts)
     overlap.check(db, user, id, saved, sheet)
-    description: Text = "changed #{number} from {describe(was, clock)} to {describe(facts, clock)}."
+    description: Text = "changed #{number} from {was.in_words(clock)} to {facts.in_words(clock)}."
     dropped = history.dropped_version(saved.stoppage(number), saved.ship)
     history.save(
       edit db,
@@ -72,9 +72,4 @@ export mutation withdraw(user: User, edit db: State, edit tx: Tx, seen: Seen<Sho
     sheet,
     "withdrew {withdrawn.title()}.{dropped}{history.cancellations(saved, sheet)}",
   )
-}
-
-fn describe(facts: Facts, clock: QuayClock) -> Text {
-  words: Text = "{facts.cause.label}, {clock.range(facts.start, facts.end)}"
-  if facts.note.is_blank() { words } else { "{words}, “{facts.note}”" }
 }
