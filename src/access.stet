@@ -84,10 +84,35 @@ pub fn sheet(db: State, user: User, id: Str, action: Action) -> Sheet {
 // A sheet's history, oldest first.
 pub fn events(db: State, user: User, id: Str) -> List<Event> {
   claim if succeeds { may_see(db, user, id) }
-  claim if succeeds { identical(result, events_in(db.events, id)) }
+  claim if succeeds {
+    identical(result, events_in(db.events, id).map(event => as_told(db, user, event)))
+  }
+
+  claim if succeeds {
+    every event in result {
+      if event.trace is some(trace) { may_see(db, user, trace.sheet_id) }
+    }
+  }
 
   _ = sheet(db, user, id, :read)
-  events_in(db.events, id)
+  events_in(db.events, id).map(event => as_told(db, user, event))
+}
+
+// Leaves out a move's trace if the user may not see its other sheet.
+fn as_told(db: State, user: User, event: Event) -> Event {
+  claim identical(
+    result,
+    if event.trace is some(trace) and may_see(db, user, trace.sheet_id) {
+      event
+    } else {
+      Event { ..event, trace: none }
+    },
+  )
+
+  trace = event.trace else return event
+  is_visible =
+    db.sheets.get(trace.sheet_id) is some(stored) and read_sheet(user, stored) is not none
+  if is_visible { event } else { Event { ..event, trace: none } }
 }
 
 fn events_in(table: store.Table<(Text, Int), Private<Event>>, id: Str) -> List<Event> {

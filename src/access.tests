@@ -119,6 +119,37 @@ test "a version or a report tells an agent nothing of the ship's other sheets" w
   })
 }
 
+test "an agent can't tell which of another's sheets a stoppage went to, or came from"
+    with scenarios {
+  set_time_limit(5m)
+  is_leaving = each(true, false)
+  two_worlds.run(play, worlds => {
+    (quay, (_, bo_id)) = (Quay(), invited("bo"))
+    iona = quay.beside(it => { it = Details { ..aurora(bo_id), name: "Iona" } })
+    vega = quay.beside(it => {
+      it = Details { ..aurora(bo_id), name: "Vega", day: march(2) }
+    })
+
+    vega.record(:weather, "08:00", "09:00")
+    for it in [quay, iona, vega] { it.record(:closed_hatch, "10:00", "11:00") }
+    quay.record(:no_ship_crew, "12:00", "13:00")
+    first = if is_leaving { quay.moving(1, iona) } else { iona.moving(1, quay) }
+    second = if is_leaving { quay.moving(1, vega) } else { vega.moving(2, quay) }
+    _ = worlds.secretly_either(
+      owner: quay.foreman,
+      outsiders: [copy quay.agent],
+      () => quay.foreman.post_call(first),
+      () => quay.foreman.post_call(second),
+    )
+    _ = quay.agent.send(Server.history.lines(quay.id))
+    quay.dispute(2)
+    quay.accept(2)
+    quay.agent.send(quay.report(:weather, "12:15", "12:45"))
+    quay.agent.send(quay.taking_back())
+    try_forms([copy quay.agent], quay.id)
+  })
+}
+
 // Makes the calls whose arguments two_worlds can't make up.
 fn try_forms(outsiders: [TestClient], id: Str) {
   hatch = written(:closed_hatch, "10:00", "11:00")

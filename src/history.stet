@@ -7,11 +7,18 @@ import ./account
 import ./quay_clock { current_minute, QuayClock }
 import ./sheet { Sheet }
 import ./ship { Ship }
-import ./state { Event, State, UserName }
+import ./state { Event, State, Trace, UserName }
 import ./stoppage { Stoppage }
 
 // Mutations save a sheet only through this, so each change gets its line in the history.
-pub fn save(edit db: State, tx: Tx, id: Str, take changed: Sheet, description: Str) {
+pub fn save(
+  edit db: State,
+  tx: Tx,
+  id: Str,
+  take changed: Sheet,
+  description: Str,
+  trace: Trace? = none,
+) {
   claim identical(db.saved_sheet(id), some(old changed))
   claim db.sheets.row(id)?.owner == (old changed.ship.agent_id else "")
   claim db.sheets.differs_only_at(old db.sheets, id)
@@ -20,7 +27,7 @@ pub fn save(edit db: State, tx: Tx, id: Str, take changed: Sheet, description: S
 
   owner: Text = changed.ship.agent_id else ""
   db.sheets.put(id, Private(owner, changed))
-  add_event(edit db, tx, id, description)
+  add_event(edit db, tx, id, description, trace)
 }
 
 // Whether the next line of a sheet's history has this text, and the author and time of the change.
@@ -53,12 +60,19 @@ pub fn dropped_version(was: Stoppage, ship: Ship) -> Text {
   " That dropped the agent's version ({version.in_words(QuayClock(ship))})."
 }
 
-fn add_event(edit db: State, tx: Tx, id: Str, description: Str) {
-  event = Event { minute: current_minute(tx.now), user_id: tx.user_id, description }
+fn add_event(edit db: State, tx: Tx, id: Str, description: Str, trace: Trace? = none) {
+  event = Event { minute: current_minute(tx.now), user_id: tx.user_id, description, trace }
   db.events.insert((id, db.events.count_under(id)), Private(id, event))
 }
 
-pub data Line { key number: Int, time: Text, person: Text, description: Text }
+// `other_sheet_id` is where a stoppage was moved to or from, if the reader may see that sheet.
+pub data Line {
+  key number: Int,
+  time: Text,
+  person: Text,
+  description: Text,
+  other_sheet_id: Text?,
+}
 
 // Gives the newest first.
 export query lines(user: User, db: State, id: Text) -> List<Line> {
@@ -75,7 +89,8 @@ fn in_words(events: [Event], names: store.Table<Text, UserName>, clock: QuayCloc
       number,
       time: clock.label(event.minute),
       person,
-      description: event.description,
+      description: event.trace?.description else event.description,
+      other_sheet_id: event.trace?.sheet_id,
     })
   }
 

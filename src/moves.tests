@@ -1,10 +1,12 @@
 import calls { ExportCall }
+import test_tabs { css }
 import time
 import server/scenarios { TestClient, wait }
 import ./account { signed_in }
 import ./entry { Entry }
 import ./history { Line }
 import ./main { play }
+import ./people { invited }
 import ./quay { clock_time, january, march, Quay }
 import ./statement { Statement }
 import ./stoppages
@@ -36,9 +38,12 @@ test "a moved stoppage is withdrawn, and awaits an answer on the other sheet wit
     expect aurora.statuses() == [:withdrawn] and aurora.figures() == [0, 0, 0, 0]
     expect borealis.statuses() == [:accepted, :waiting] and borealis.figures() == [0, 0, 800, 800]
     expect borealis.sheet().rows[1].entry == hatch
-    expect aurora.last_line() == "moved #1 (Closed hatch, 10:00–11:00, “aft”) to another sheet."
+    expect aurora.last_line()
+      == "moved #1 (Closed hatch, 10:00–11:00, “aft”)"
+        + " to Borealis's sheet for 2 January 2027, where it's #2."
     expect borealis.last_line()
-      == "moved #2 (Closed hatch, 10:00–11:00, “aft”) here from another sheet."
+      == "moved #2 (Closed hatch, 10:00–11:00, “aft”)"
+        + " here from Aurora's sheet for 2 January 2027, where it was #1."
     expect [aurora, borealis].map(it => it.lines().size) == [4, 4]
   })
 }
@@ -157,6 +162,50 @@ test "the two days from the loading day go by the second sheet's clock" {
       and e.message.contains("two days")
     aurora.foreman.send(aurora.moving(2, borealis))
     expect borealis.sheet().rows[0].times == "3 Jan 00:00–01:00"
+  })
+}
+
+test "an agent is told the other sheet only while it's theirs too" {
+  play(() => {
+    ((aurora, borealis), (bo, bo_id), manager) = (two_ships(), invited("bo"), signed_in("admin"))
+    ann = copy aurora.agent
+    aurora.record_hatch()
+    aurora.accept(1)
+    aurora.foreman.send(aurora.moving(1, borealis))
+    for quay in [aurora, borealis] {
+      expect ann.send(Server.history.lines(quay.id)) == quay.lines()
+    }
+
+    _ = manager.send(borealis.handover(bo_id))
+    anns = ann.send(Server.history.lines(aurora.id))[0]
+    expect anns.description == "moved #1 (Closed hatch, 10:00–11:00) to another sheet."
+    bos = bo.send(Server.history.lines(borealis.id))[1]
+    expect bos.description == "moved #1 (Closed hatch, 10:00–11:00) here from another sheet."
+    expect anns.other_sheet_id is none and bos.other_sheet_id is none
+    expect aurora.lines()[0].other_sheet_id == borealis.id
+
+    _ = manager.send(aurora.handover(bo_id))
+    for quay in [aurora, borealis] {
+      expect bo.send(Server.history.lines(quay.id)) == quay.lines()
+    }
+  })
+}
+
+test "a foreman follows a move from either end, even after a new name and a close" with test_tabs {
+  play(() => {
+    (aurora, borealis) = two_ships()
+    aurora.record_hatch()
+    aurora.foreman.send(aurora.moving(1, borealis))
+    _ = aurora.foreman.send(borealis.update(it => { it.name = "Iona" }))
+    aurora.close()
+
+    tab = aurora.foremans_tab()
+    expect tab.has_text(css(".history"), "to Borealis's sheet for 2 January 2027, where it's #1.")
+    tab.click("Open that sheet")
+    expect tab.texts(css("h1")) == ["Iona"]
+    expect tab.has_text(css(".history"), "from Aurora's sheet for 2 January 2027, where it was #1.")
+    tab.click("Open that sheet")
+    expect tab.texts(css("h1")) == ["Aurora"]
   })
 }
 

@@ -16,7 +16,11 @@ pub type UserName = Text
   where not it.is_blank() and it.char_count() <= 100, "Enter a name of up to 100 characters."
 
 // `description` follows the user's name, as in "opened the sheet."
-pub data Event { minute: Minute, user_id: Text, description: Text }
+pub data Event { minute: Minute, user_id: Text, description: Text, trace: Trace? = none }
+
+// A move's other sheet, and a description that names it. The two sheets may have different agents,
+// now or later, so src/access.stet gives this only to someone who may see that one too.
+pub data Trace { sheet_id: Text, description: Text }
 
 // Disputing and then accepting every stoppage on a full sheet takes 200.
 const max_lines_by_agent = 500

@@ -28,7 +28,11 @@ pub view History(id: Text, lines: List<Line>) {
     </form>
     <ol>
       for i, line in lines if @shows_all or i < recent_count {
-        <li><time>{line.time}</time><p><b>{line.person}</b>" {line.description}"</p></li>
+        <li>
+          <time>{line.time}</time>
+          <p><b>{line.person}</b>" {line.description}"</p>
+          if line.other_sheet_id is some(other_id) { <a href="/ships/{other_id}">"Open that sheet"</a> }
+        </li>
       }
     </ol>
     if lines.size > recent_count and not @shows_all {
