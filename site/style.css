@@ -27,10 +27,13 @@ fieldset[name=code] { display: contents }
   .columns.two-to-one { grid-template-columns: minmax(0, 2fr) minmax(0, 1fr) }
 }
 
-/* On a tablet, a stoppage's buttons are stacked and its length is hidden, so that nothing is cut off. */
-@media screen and (48rem < width < 60rem) {
+/* On a tablet, a stoppage's buttons are stacked, so that nothing is cut off. A narrow one also hides its length. */
+@media screen and (48rem < width < 66rem) {
   .stoppages tr > :last-child { width: 7.5rem !important; min-width: 7.5rem !important }
   .stoppages tr .buttons { flex-direction: column; align-items: start; gap: 0.125rem; padding-block: 0.375rem }
+}
+
+@media screen and (48rem < width < 60rem) {
   .stoppages tr > :nth-child(3) { display: none }
 }
 

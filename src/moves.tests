@@ -281,3 +281,95 @@ test "a stoppage isn't moved once it has been edited or moved, or its sheet is c
     }
   })
 }
+
+test "a foreman chooses among the other open sheets and confirms, on a phone too" with test_tabs {
+  play(() => {
+    (aurora, _) = two_ships()
+    for day in [30, 3] {
+      _ = aurora.beside(it => { it.day = january(day) })
+    }
+
+    aurora.beside(it => { it.name = "Iona" }).close()
+    aurora.record_hatch()
+    tab = aurora.foremans_tab()
+    tab.resize(each(1280, 390), 800)
+    tab.click("Move #1")
+    tab.click("To the sheet for")
+    expect tab.texts(css("[role=option]"))
+      == ["Borealis, Jan 2, 2027", "Aurora, Jan 3, 2027", "Aurora, Jan 30, 2027"]
+    tab.click("Borealis, Jan 2, 2027")
+    expect aurora.statuses() == [:waiting]
+
+    tab.click("Move it")
+    expect tab.texts(css(".answer")) == ["Withdrawn"] and not tab.is_visible("Move #1")
+    expect tab.count(css("dialog")) == 0
+    tab.click("Open that sheet")
+    expect tab.texts(css("h1, .cause, .times")) == ["Borealis", "#1 Closed hatch", "10:00–11:00"]
+    expect tab.texts(css(".amount")) == ["$0.00", "$0.00", "$1,200.00", "$1,200.00"]
+  })
+}
+
+test "an agent isn't offered a move, and nobody is on a closed sheet" with test_tabs {
+  play(() => {
+    (aurora, _) = two_ships()
+    aurora.record_hatch()
+    expect not aurora.agent.open_tab("/ships/{aurora.id}", browser: "office").is_visible("Move #1")
+    aurora.accept(1)
+    tab = aurora.foremans_tab()
+    expect tab.is_visible("Move #1")
+    aurora.close()
+    wait(5s)
+    expect not tab.is_visible("Move #1")
+  })
+}
+
+test "the dialog says when there's nowhere to go, and shows a refusal" with test_tabs {
+  play(() => {
+    aurora = Quay.in_january()
+    aurora.record_hatch()
+    tab = aurora.foremans_tab()
+    tab.click("Move #1")
+    expect tab.is_visible("No other sheet is open.")
+
+    _ = aurora.beside(it => { it.day = january(5) })
+    wait(5s)
+    tab.type("To the sheet for", "Iona")
+    expect tab.is_visible("No other open sheet matches.")
+    tab.type("To the sheet for", "Aurora, Jan 5, 2027")
+    tab.click("Move it")
+    expect tab.has_text(css("dialog"), "It can't go to Aurora's sheet for 5 January 2027.")
+    tab.click("Cancel")
+    expect tab.count(css("dialog")) == 0 and aurora.statuses() == [:waiting]
+  })
+}
+
+test "a stoppage that's edited while the dialog is open takes a second press" with test_tabs {
+  play(() => {
+    (aurora, borealis) = two_ships()
+    aurora.record_hatch()
+    tab = aurora.foremans_tab()
+    tab.click("Move #1")
+    tab.type("To the sheet for", "Borealis, Jan 2, 2027")
+    _ = signed_in("admin").send(aurora.correction(1, aurora.entry(:closed_hatch, "10:00", "11:30")))
+    wait(5s)
+    tab.click("Move it")
+    expect borealis.sheet().rows.is_empty() and tab.has_text(css("dialog"), "10:00–11:30")
+    tab.click("Move it")
+    expect borealis.sheet().rows.map(it => it.times) == ["10:00–11:30"]
+  })
+}
+
+test "a stoppage is moved once, whatever the network does" with test_tabs {
+  play(() => {
+    (aurora, borealis) = two_ships()
+    aurora.record_hatch()
+    tab = aurora.foremans_tab()
+    tab.click("Move #1")
+    tab.type("To the sheet for", "Borealis, Jan 2, 2027")
+    tab.set_network(each(:lost_request(1), :lost_reply(1), :repeat(5s)))
+    tab.click("Move it")
+    wait(45s)
+    expect aurora.statuses() == [:withdrawn] and borealis.statuses() == [:waiting]
+    expect tab.count(css("dialog")) == 0
+  })
+}

@@ -3,14 +3,17 @@ import calls
 import icons { Icon }
 import widgets/dialog
 import ../../src/adoption { Contested }
+import ../../src/moves
 import ../../src/report_rows { ReportRow }
 import ../../src/stoppage_rows { StoppageRow }
 import ../../src/stoppages
+import ./move_form { MoveDialog }
 import ./stoppage_forms { EditDialog }
 
 pub view ForemanButtons(row: StoppageRow) {
   live choice = calls.deciding_on(row.shown)
   var is_editing = false
+  var is_moving = false
 
   action withdraw() {
     skip if running
@@ -27,10 +30,16 @@ pub view ForemanButtons(row: StoppageRow) {
   <button class="small ghost" aria-label="Edit #{row.number}" on.click={@is_editing = true}>
     <Icon name={icons.pencil}/>"Edit"
   </button>
+  <button class="small ghost" aria-label="Move #{row.number}" on.click={@is_moving = true}>
+    <Icon name={icons.arrow_right_left}/>"Move"
+  </button>
   <button class="small ghost" aria-label="Withdraw #{row.number}" on.click={withdraw()}>
     <Icon name={icons.undo_2}/>"Withdraw"
   </button>
   if @is_editing { <EditDialog row={row} on.close={@is_editing = false}/> }
+  if @is_moving {
+    <MoveDialog row={row} on.move={await Server.moves.move(@choice.seen, value)} on.close={@is_moving = false}/>
+  }
 }
 
 pub view AdoptVersionButton(row: StoppageRow) {

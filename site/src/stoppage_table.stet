@@ -39,7 +39,7 @@ pub view StoppageTable(sheet: Statement) {
     column("lasted", "Lasted", has_data: false),
     column("share", "Counted", has_data: false),
     column("status", "Agent's answer", cell_class: "wrap", has_data: false),
-    data_table.actions_column("Actions", width: 216),
+    data_table.actions_column("Actions", width: 288),
   ]
   live table =
     data_table.table(lines_of(sheet), line => line.id, @columns, @query, on.query: @query = value)
