@@ -68,6 +68,22 @@ test "a crash never leaves an edit accepted, or out of the history" with scenari
   })
 }
 
+test "a crash leaves a move on both sheets and in both histories, or in neither" with scenarios {
+  set_time_limit(3m)
+  play(() => {
+    source = Quay()
+    target = source.beside(it => { it.name = "Borealis" })
+    source.record_hatch()
+    source.accept(1)
+    moving = source.moving(1, target)
+    reply = simulate(() => source.foreman.post_call(moving))
+
+    saved = (source.statuses()[0], source.lines().size, target.statuses().size, target.lines().size)
+    expect saved == (:withdrawn, 4, 1, 2)
+      or (reply.end is not :status(200) and saved == (:accepted, 3, 0, 1))
+  })
+}
+
 test "a full sheet of overlapping stoppages adds up, and is all shown" with scenarios, test_tabs {
   set_time_limit(3m)
   play(() => {
@@ -122,5 +138,6 @@ fn take_a_sheet_through_its_life(name: Str) -> Customer {
   was = quay.sheet().ship
   _ = manager.send(Server.ships.update(id, Edit.of(was, Details { ..was, rate: 100 })))
   manager.send(Server.stopwatch.start(id, :broken_belt))
+  manager.send(quay.moving(3, quay.beside(it => { it.name = "MV {name}" })))
   Customer { people: [agent], staff: [manager] }
 }

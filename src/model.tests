@@ -186,10 +186,7 @@ fn correct(edit sheet: Sheet, edit model: Model, at: Int, record: Testimony) {
 }
 
 // Each stoppage begins as accepted, or with a version.
-test "answers, versions and figures follow the slow model, and only the agent raises the charge" (
-  first: [(Drawn, Drawn?); 4],
-  steps: [Step; 6],
-) {
+fn play_out(first: [(Drawn, Drawn?)], steps: [Step]) -> (Sheet, Model) {
   ship = Ship {
     name: "Aurora",
     berth: "",
@@ -215,13 +212,53 @@ test "answers, versions and figures follow the slow model, and only the agent ra
       expect e.message.contains("withdrawn") or e.message.contains("same as the record")
     }
 
-    expect sheet.stoppages.map(it => (it.facts, it.status, it.version))
-      == model.lines.map(it => (it.record.facts(""), it.status, it.version))
-    expect sheet.reports.map(it => it.says) == model.reports
+    expect_to_follow(model, before, sheet, step.is_agents())
+  }
 
-    Charge { agreed, disputed, waiting, at_most } = charge.of(sheet.forks(minutes), sheet.ship.rate)
-    expect [agreed.minutes, disputed.minutes, waiting.minutes, at_most.minutes] == model.figures()
-    expect step.is_agents()
-      or agreed.amount <= charge.of(before.forks(minutes), before.ship.rate).agreed.amount
+  (sheet, model)
+}
+
+fn expect_to_follow(model: Model, before: Sheet, sheet: Sheet, is_by_agent: Bool) {
+  expect sheet.stoppages.map(it => (it.facts, it.status, it.version))
+    == model.lines.map(it => (it.record.facts(""), it.status, it.version))
+  expect sheet.reports.map(it => it.says) == model.reports
+
+  Charge { agreed, disputed, waiting, at_most } = charge.of(sheet.forks(minutes), sheet.ship.rate)
+  expect [agreed.minutes, disputed.minutes, waiting.minutes, at_most.minutes] == model.figures()
+  expect is_by_agent
+    or agreed.amount <= charge.of(before.forks(minutes), before.ship.rate).agreed.amount
+}
+
+test "answers, versions and figures follow the slow model, and only the agent raises the charge" (
+  first: [(Drawn, Drawn?); 4],
+  steps: [Step; 6],
+) {
+  _ = play_out(first, steps)
+}
+
+// A pick counts from the end of the sheet, so that a stoppage is sometimes moved back.
+test "moves between two sheets follow the slow model, and raise neither's agreed charge" (
+  first: [[(Drawn, Drawn?); 4]; 2],
+  steps: [[Step; 2]; 2],
+  moves: [(Bool, Pick); 3],
+) {
+  var sides = [play_out(first[0], steps[0]), play_out(first[1], steps[1])]
+  for (is_turned, pick) in moves {
+    if is_turned { sides.reverse() }
+    var (source, source_model) = copy sides[0]
+    var (target, target_model) = copy sides[1]
+    at = source.stoppages.size - 1 - pick
+    Line { record, status, .. } = copy source_model.lines[at]
+    if status == :withdrawn {
+      expect source.move(at + 1, edit target) fails e and e.message.contains("withdrawn")
+    } else {
+      source_model.replace(at, Line { record, status: :withdrawn })
+      target_model.lines.push(Line { record, status: :waiting })
+      expect source.move(at + 1, edit target) == target_model.lines.size
+    }
+
+    expect_to_follow(source_model, sides[0].0, source, is_by_agent: false)
+    expect_to_follow(target_model, sides[1].0, target, is_by_agent: false)
+    sides = [(source, source_model), (target, target_model)]
   }
 }

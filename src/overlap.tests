@@ -166,19 +166,24 @@ fn Model.change(edit self, change: Change) -> Call? {
   }
 }
 
+// The sheets aren't added in the order of their days.
+fn three_sheets() -> List<Model> {
+  quay = Quay(day: march(3))
+  var sheets: List<Model> = [Model { quay, name: "Aurora", day: 3 }]
+  for (name, day) in [("Aurora", 1), ("Iona", 2)] {
+    id = quay.foreman.send(Server.ships.add(Details { ..aurora(none), name, day: march(day) }))
+    sheets.push(Model { quay: Quay { ..quay, id }, name, day })
+  }
+
+  sheets
+}
+
 test "however an overlap comes about, the refusal names the earliest day's lowest number" (
   changes: [(Pick, Change); 40],
 ) {
   set_time_limit(3m)
   play(() => {
-    // The sheets aren't added in the order of their days.
-    quay = Quay(day: march(3))
-    var sheets: List<Model> = [Model { quay, name: "Aurora", day: 3 }]
-    for (name, day) in [("Aurora", 1), ("Iona", 2)] {
-      id = quay.foreman.send(Server.ships.add(Details { ..aurora(none), name, day: march(day) }))
-      sheets.push(Model { quay: Quay { ..quay, id }, name, day })
-    }
-
+    var sheets = three_sheets()
     for (at, change) in changes {
       var changed = copy sheets[at]
       reply = (changed.change(change) else continue).send()
@@ -187,6 +192,47 @@ test "however an overlap comes about, the refusal names the earliest day's lowes
       } else {
         expect reply.status() == 200
         sheets[at] = changed
+      }
+    }
+  })
+}
+
+test "a move is refused just when it overlaps once it has left, and is then on one sheet" (
+  first: [Drawn; 4],
+  moves: [(Int, Bool); 30],
+) {
+  set_time_limit(3m)
+  play(() => {
+    var sheets = three_sheets()
+    foreman = copy sheets[0].quay.foreman
+
+    // Each stoppage's sheet and its place there.
+    var places = List<(Int, Int)>()
+    for i, drawn in first {
+      at = if i < 2 { 0 } else { 2 }
+      places.push((at, sheets[at].held.size))
+      expect sheets[at].change(:record(drawn))?.send().status() == 200
+    }
+
+    for (pick, goes_on) in moves {
+      which = pick.floor_mod(places.size)
+      (from, at) = copy places[which]
+      to = (from + if goes_on { 1 } else { 2 }) % 3
+      var after = copy sheets
+      after[to].held.push(sheets[from].held[at])
+      after[from].held[at].is_withdrawn = true
+      reply = foreman.post_call(sheets[from].quay.moving(at + 1, sheets[to].quay))
+      if overlapped(after, after[to]).first() is some(words) {
+        expect reply.status() != 200 and reply.contains(words)
+      } else {
+        expect reply.status() == 200
+        places[which] = (to, sheets[to].held.size)
+        sheets = after
+      }
+
+      for sheet in sheets {
+        expect sheet.quay.sheet().rows.map(it => (it.entry, it.status == :withdrawn))
+          == sheet.held.map(it => (it.entry(), it.is_withdrawn))
       }
     }
   })

@@ -8,6 +8,7 @@ import ./answers
 import ./closing
 import ./history
 import ./main { play }
+import ./moves { two_ships }
 import ./people { invited }
 import ./quay { aurora, march, Quay, written }
 import ./ships { Details }
@@ -202,5 +203,47 @@ test "of a close and a report that cross, exactly one is saved" {
       race(() => quay.foreman.post_call(close), () => quay.agent.post_call(report))
     expect is_closed != is_reported and quay.sheet().is_closed == is_closed
     expect quay.sheet().reports.size == Int(is_reported)
+  })
+}
+
+test "a stoppage that two foremen move at once ends up on just one sheet" {
+  set_time_limit(3m)
+  play(() => {
+    ((source, borealis), manager) = (two_ships(), signed_in("admin"))
+    iona = source.beside(it => { it.name = "Iona" })
+    source.record_hatch()
+    (first, second) = (source.moving(1, borealis), source.moving(1, iona))
+    (to_borealis, to_iona) = race(
+      () => source.foreman.post_call(first),
+      () => manager.post_call(second),
+      refusals: ["has been withdrawn"],
+    )
+    expect to_borealis != to_iona and source.statuses() == [:withdrawn]
+    expect [borealis, iona].map(it => it.statuses().size) == [Int(to_borealis), Int(to_iona)]
+  })
+}
+
+test "of a move and an acceptance, or a close of its target, that cross, exactly one is saved" {
+  set_time_limit(3m)
+  play(() => {
+    (source, target) = two_ships()
+    source.record_hatch()
+    moving = source.moving(1, target)
+    is_close = each(true, false)
+    rival = if is_close {
+      signed_in("admin").new_call(Server.closing.close(Seen.of(target.sheet().version)))
+    } else {
+      source.agent.new_call(Server.answers.accept(source.seen(1)))
+    }
+
+    (is_moved, rival_won) = race(
+      () => source.foreman.post_call(moving),
+      () => rival.send(),
+      refusals: ["changed_elsewhere", "has been closed", "has been withdrawn"],
+    )
+    expect is_moved != rival_won and target.sheet().is_closed == (is_close and rival_won)
+    expect source.statuses()
+      == [if is_moved { :withdrawn } else if is_close { :waiting } else { :accepted }]
+    expect target.statuses().size == Int(is_moved) and target.statuses().all(it => it == :waiting)
   })
 }

@@ -1,6 +1,7 @@
 #!/bin/sh
 # Fills one sheet on the built server with the most stoppages that it takes, all overlapping. Its
 # agent then gives a version of each and ten reports, and the terminal adopts one and withdraws one.
+# It then moves all the rest to another ship.
 exec python3 - <<'END'
 import datetime, http.client, json, os, re, socket, subprocess, tempfile, time
 
@@ -57,9 +58,13 @@ def entry(cause, start, end):
     return dict(cause=cause, day=day, start=start, end=end)
 
 
+def add_ship(name, agent_id):
+    ship = dict(name=name, berth="", day=day, zone="UTC", agent_id=agent_id, rate=600, currency="usd")
+    return call("ships/add", details=ship)
+
+
 def fill_a_sheet(agent_id):
-    ship = dict(name="Aurora", berth="", day=day, zone="UTC", agent_id=agent_id, rate=600, currency="usd")
-    sheet_id = call("ships/add", details=ship)
+    sheet_id = add_ship("Aurora", agent_id)
     for i, cause in enumerate(causes):
         call("stoppages/record", id=sheet_id, entry=entry(cause, i, i + 120))
 
@@ -92,12 +97,31 @@ def contest_it(sheet_id):
     assert has_version == [False] * 3 + [True] * 97, has_version
 
 
+def empty_it(sheet_id):
+    other_id = add_ship("Borealis", None)
+    for i in [0, *range(2, 100)]:
+        seen = call("statement/get", id=sheet_id)["rows"][i]["shown"]
+        (timed if i in (0, 99) else call)("moves/move", seen=seen, to_id=other_id)
+
+    assert call("statement/get", id=sheet_id)["charge"]["at_most"]["minutes"] == 0
+    assert [row["status"] for row in call("statement/get", id=other_id)["rows"]] == ["waiting"] * 99
+
+    # Borealis isn't Ann's.
+    for name, named in [("admin", 99), ("ann", 0)]:
+        sign_in(name)
+        lines = timed("history/lines", id=sheet_id)
+        assert sum("Borealis" in line["description"] for line in lines) == named
+        assert json.dumps(lines).count(other_id) == named
+
+
 with tempfile.TemporaryDirectory() as folder, open(f"{folder}/log", "w") as log:
     settings = dict(PORT=str(port), DATA=f"{folder}/data", SMTP="log", ADMIN_EMAIL="admin@example.com", ADMIN_PASSWORD="a-password")
     server = subprocess.Popen([os.environ["PROGRAM"]], env=os.environ | settings, stdout=log, stderr=log)
     try:
         sign_in("admin")
-        contest_it(fill_a_sheet(invite_ann(log.name)))
+        sheet_id = fill_a_sheet(invite_ann(log.name))
+        contest_it(sheet_id)
+        empty_it(sheet_id)
     finally:
         server.kill()
         server.wait()
