@@ -10,7 +10,6 @@ import ./main { play }
 import ./overview
 import ./people { invited }
 import ./quay { Quay, written }
-import ./reports
 import ./statement
 import ./stoppages
 

@@ -38,7 +38,11 @@ pub view ForemanButtons(row: StoppageRow) {
   </button>
   if @is_editing { <EditDialog row={row} on.close={@is_editing = false}/> }
   if @is_moving {
-    <MoveDialog row={row} on.move={await Server.moves.move(@choice.seen, value)} on.close={@is_moving = false}/>
+    <MoveDialog
+      row={row}
+      on.move={await Server.moves.move(@choice.seen, value)}
+      on.close={@is_moving = false}
+    />
   }
 }
 

@@ -31,7 +31,9 @@ pub view History(id: Text, lines: List<Line>) {
         <li>
           <time>{line.time}</time>
           <p><b>{line.person}</b>" {line.description}"</p>
-          if line.other_sheet_id is some(other_id) { <a href="/ships/{other_id}">"Open that sheet"</a> }
+          if line.other_sheet_id is some(other_id) {
+            <a href="/ships/{other_id}">"Open that sheet"</a>
+          }
         </li>
       }
     </ol>

@@ -16,6 +16,7 @@ pub view MoveDialog(row: StoppageRow, on.move: Text, on.close) {
   fn send(to_id: Text) { await on.move(to_id) }
 
   <dialog.AlertDialog aria-label="Move a stoppage" on.close={on.close()}>
+    // allow(unchecked-edit): Its one field begins blank, and the call's Seen has the stoppage.
     <form
       on.submit={
         await send(form)
