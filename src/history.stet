@@ -23,7 +23,10 @@ pub fn save(
   claim db.sheets.row(id)?.owner == (old changed.ship.agent_id else "")
   claim db.sheets.differs_only_at(old db.sheets, id)
   claim has_new_line(old db, db, tx, id, description)
-  claim db.events.count_under(id) > (old db).events.count_under(id)
+  spec length = (old db).events.count_under(id)
+  claim db.events.count_under(id) == length + 1
+  claim db.events.differs_only_at(old db.events, (id, length))
+  claim identical(db.saved_event(id, length)?.trace, trace)
 
   owner: Text = changed.ship.agent_id else ""
   db.sheets.put(id, Private(owner, changed))

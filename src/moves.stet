@@ -11,7 +11,41 @@ import ./sheet { Sheet }
 import ./state { State, Trace }
 import ./stoppage { Stoppage }
 
+// It's one change to the store, so a refusal or a crash leaves both sheets as they were.
 export mutation move(user: User, edit db: State, edit tx: Tx, seen: Seen<Shown>, to_id: Text) {
+  spec shown = seen.value.stoppage
+  claim if succeeds {
+    seen.value.became(Stoppage { ..shown, status: :withdrawn, version: none }, old db, db)
+  }
+
+  claim if succeeds {
+    (old db).saved_sheet(to_id) is some(was)
+      and not was.is_closed
+      and db.saved_sheet(to_id) is some(now)
+      and now == Sheet { ..was, stoppages: now.stoppages }
+      and now.stoppages
+        == was.stoppages + [
+          Stoppage {
+            number: now.stoppages.size,
+            facts: shown.facts,
+            status: :waiting,
+            version: none,
+          },
+        ]
+  }
+
+  // No third sheet gets it, or changes at all.
+  claim if succeeds {
+    every id: Text {
+      id == seen.value.id or id == to_id or identical(db.saved_sheet(id), (old db).saved_sheet(id))
+    }
+  }
+
+  claim if succeeds {
+    has_one_line_to(to_id, old db, db, seen.value.id)
+      and has_one_line_to(seen.value.id, old db, db, to_id)
+  }
+
   from_id = seen.value.id
   source = access.sheet(db, user, from_id, :keep)
   moved = decision.confirm(seen, source)
@@ -43,6 +77,13 @@ export mutation move(user: User, edit db: State, edit tx: Tx, seen: Seen<Shown>,
   history.save(edit db, tx, from_id, left, departure(moved, source, left, unnamed), onward)
   overlap.check(db, user, to_id, target, joined)
   history.save(edit db, tx, to_id, joined, arrival(moved, target, unnamed), back)
+}
+
+// Whether the history of the sheet `id` has just one new line, and that leads to `other_id`.
+spec fn has_one_line_to(other_id: Str, before: State, after: State, id: Str) -> Bool {
+  length = before.events.count_under(id)
+  after.events.count_under(id) == length + 1
+    and after.saved_event(id, length)?.trace?.sheet_id == other_id
 }
 
 // What an agent reads, if the other sheet isn't theirs.

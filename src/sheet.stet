@@ -247,6 +247,8 @@ pub fn Sheet.withdraw(edit self, number: Int) {
 
 // Withdraws a stoppage, records it on `other`, and returns its number there.
 pub fn Sheet.move(edit self, number: Int, edit other: Sheet) -> Int {
+  claim succeeds == ((old self).has_live(number) and old other.stoppages.size < 100)
+
   new_number = other.record(@stoppage(number).facts)
   @withdraw(number)
   new_number
