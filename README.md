@@ -13,38 +13,57 @@ Anyone else can join with a code that's mailed to them, and is an agent with no 
 - **Ships are matched by name alone,** apart from capitals and spaces at the ends. "MS Aurora" and "Aurora" are two ships to it, so both can be charged for the same minute.
 
 ## What's proved and what's tested
-`stet prove --thorough` proves these for all inputs, and `stet test --thorough --scripts` runs the tests, some of which need Chromium or Python 3. The proofs stop at the server's replies. They trust Stet's store and sign-in, and say nothing of a call that panics.
+`stet prove --thorough` proves these for all inputs, and `stet test --thorough --scripts` runs the tests, some of which need Chromium or Python 3. The proofs stop at the server's replies, so they say nothing of what's on the screen or on paper. They trust Stet's store and sign-in, and leave out a call that panics. They go by accounts, so they don't stop a foreman who also has an agent's address.
+
+Below, "staff" are foremen and managers. A stoppage's "cover" is what spares the ship its minutes: weather, or a stoppage of the terminal's that began no later. An "outcome" is one way for the open stoppages and reports to turn out. In it, a stoppage with the agent's version is wholly as recorded or wholly as in the version, and each of the others stands or falls.
 
 **The figures,** from the saved stoppages to the replies:
-- The minutes of the ship, the terminal and nobody follow the brief's rule, and add up to the idle time, with none counted twice or left out. A withdrawn stoppage counts for nothing, and a running one counts up to the present minute, or to the latest end on its sheet if the clock is behind that.
-- A minute is agreed if it's the ship's however things turn out, as they're now written. A stoppage with a version is wholly as recorded or wholly as in the version, and any other open one, or a report, stands or falls. A minute hangs on disputes if it would still be in doubt once the unanswered ones were accepted. Any other minute that's in doubt awaits an answer.
-- The three amounts price those minutes to within a cent, and add up exactly to "at most". Every outcome's bill is between the agreed charge and that. The agreed charge is the same whatever the server's clock says.
-- The sheet and the lists of ships have those figures, whoever asks. They come from the saved data, and nobody who may see them is refused.
-- The closing line has the price of all the ship's minutes.
-- "Counted" and "Minute by minute" give each idle minute to one stoppage, and add up to each party's share. Like the shares, they go by what's recorded. "Minute by minute" also has every minute that the ship may pay for, and adds up to the minutes of each amount. The wording of the reasons is only tested.
-- "Up to … for the ship" prices the minutes that a stoppage would make the ship's by itself. Accepting it, or giving a version of it, adds no more than that to the agreed charge, unless that drops a version with weather or a terminal's cause, which may have covered other stoppages. No change adds to those minutes while it stays accepted.
+- The minutes of the ship, the terminal and nobody follow SPEC.md's rule, and add up to the idle time, with none counted twice or left out.
+- A withdrawn stoppage counts for nothing. A running one counts up to the present minute, or to the latest end on its sheet if the clock is behind that.
+- A minute is agreed if it's the ship's in every outcome. It hangs on disputes if it would still be in doubt once the unanswered stoppages were accepted. Any other minute that's in doubt awaits an answer.
+- The three amounts price those minutes to within a cent, and add up exactly to "at most". Every outcome's bill is between the agreed charge and "at most", though a new, edited or running stoppage can raise "at most". The server's clock makes no difference to the agreed charge.
+- Everyone who may see a sheet gets those same figures, on the sheet and in the lists of ships. The history's line for closing it has the price of all the ship's minutes.
+- "Counted" and "Minute by minute" give each recorded idle minute to one stoppage, and add up to each party's share. "Minute by minute" also has every minute that the ship may pay for, and adds up to the minutes of each amount.
+- "Up to … for the ship" is what a stoppage would cost if the ship had no others, and all its recorded cover stood. It can't grow while the stoppage stays accepted.
+- Accepting a stoppage, or giving a version of it, adds no more than its "Up to" amount to the agreed charge. The exception is an answer that drops the agent's earlier version with weather or a terminal's cause, since that may have covered other stoppages.
 
-**Every mutation,** including any that's added later, keeps these rules from src/state.stet. None skips its proof. They're also checked on every save, and tests break each on purpose.
-- Editing a stoppage cancels its acceptance and drops its version. Changing any of the ship's details but its berth cancels every acceptance, and every version with a cause of the ship's. So does a change of the terminal's that takes away their cover, by the record alone or with the versions and reports counted.
-- Only the ship's agent accepts, disputes, gives a version or a report, or takes a report back. Only staff change anything else on a sheet, so the agent's word changes nothing that's recorded. An agent writes to no other ship's sheet or history. The terminal can't raise the agreed charge, or end a dispute except by an edit or a withdrawal. It ends a version only by those or by one of the lapses above, and removes a report only by recording a stoppage with its cause and times.
+**Every change,** including any that's added later, is proved to keep these rules from src/state.stet. They're also checked on every save, and tests break each on purpose.
+- Editing a stoppage cancels its acceptance and drops its version.
+- Changing any of a ship's details but its berth cancels every acceptance, and every version with a cause of the ship's.
+- Staff can't raise the agreed charge, and an accepted stoppage that loses recorded cover goes back to the agent. The rest of NOTES.md's rule on lost cover is only tested, including that nothing goes back needlessly, since the claims use the same code to decide what has lost it.
+- Only the ship's agent accepts, disputes, gives a version or a report, or takes a report back. Only staff change anything else on a sheet. An agent writes to no other ship's sheet or history.
+- Staff end a dispute only by editing or withdrawing its stoppage. They end a version only in those ways, or by changing the ship's details or taking away cover. They remove a report only by recording a stoppage with its cause and times.
 - While a sheet has an agent, and either a report or a stoppage, even a withdrawn one, only a manager changes which account is its agent.
-- A sheet closes only when nothing is open and it has no report. After that, a manager can reopen it, and nothing else can change it.
-- No time is saved that's in the future, no sheet or stoppage is removed, and a withdrawal is final. A ship's agent keeps a name, though that their account stays too is only tested. A sheet is filed under its own agent, and its stoppages stay numbered in order.
-- Each change to a sheet adds to its history, and none rewrites that. What the lines say is only tested, apart from the closing line and which sheet a move's line leads to.
+- A sheet closes only when every stoppage is accepted or withdrawn, and it has no report. After that, it can't change until a manager reopens it.
+- No time in the future is saved. No sheet or stoppage is removed, a withdrawal is final, and stoppages stay numbered in order.
+- Each change to a sheet adds to its history, and none rewrites that.
 
 **Each action:**
-- The methods in src/sheet.stet record, answer, edit or withdraw just the stoppage that they're given. An edit or a withdrawal also cancels just the acceptances and the ship's versions that lose their cover, and an answer or a report cancels nothing else. They refuse only a full sheet, an eleventh report, a missing or withdrawn stoppage, a missing report, an answer to a running stoppage, or a version that's the same as the record.
-- A call that accepts, disputes, withdraws, closes or reopens does that if it succeeds, and only if what the person saw is still what's saved. For a stoppage, that includes the ship's name, day, zone, rate and currency.
-- Adopting a version succeeds only if the stoppage and its version are as the foreman saw them, and leaves it with that cause and those times, awaiting an answer. Adopting a report removes it, and adds it as the next stoppage. That they're refused for a day that's too far off or an overlap is only tested.
-- A move that succeeds withdraws the stoppage as the foreman saw it, and adds it to the end of one other open sheet, with the same cause, note and instants, and no answer or version. Nothing else on that sheet changes, and no third sheet does. Each of the two histories gets one line, which leads to the other sheet. That a refused or crashed move changes neither sheet rests on the store, and is tested. That it's refused for a day that's too far off or an overlap is only tested.
-- src/access.stet gives a sheet or its history only to staff, or to the agent that it's filed under. It gives the wording of a move's line that names the other sheet just to those who may see that one too. That the wording for anyone else names nothing is only tested. It lets each do their own part, and no other. Apart from the store's rules and indexes, no other code can look inside those rows.
-- The lists have just the ships that the person may see. Adding, changing or removing someone else's sheet changes no sheet, agent or history that an agent asks for, nor the refusal. That nothing leaks from another's history, through a list's order or through a write's reply is only tested.
-- The address in a sheet's heading is that of its own agent's account, and nobody who may see the sheet is refused it. That no other address reaches an agent is only tested, and the app doesn't look for one in what people type, such as a remark.
-- The two mutations that give a role refuse anyone but a manager, except that a foreman may invite an agent.
+- Accepting, disputing, withdrawing, closing and reopening each do that when they succeed. They succeed only if what the person saw is still what's saved. For a stoppage, that includes the ship's name, day, zone, rate and currency.
+- Adopting a version succeeds only if the stoppage and its version are as the foreman saw them. The stoppage then has the version's cause and times, and awaits an answer. Adopting a report removes it, and adds it as the next stoppage.
+- A move that succeeds withdraws the stoppage as the foreman saw it. It adds it to the end of one other open sheet, with the same cause, note and instants, and no answer or version. Nothing else on the second sheet changes, and no third sheet does. Each of the two histories gets one line, which leads to the other sheet.
+- The steps in src/sheet.stet that record, answer, edit or withdraw a stoppage change no other, except to cancel an acceptance or a version for lost cover. That the calls which use them, including a move, leave the rest of that sheet alone is only tested.
+- Those steps, and the ones for reports, refuse only a full sheet, an eleventh report, a missing report, a missing or withdrawn stoppage, an answer to a running one, or a version that's the same as the record.
 
-**Checked on every save,** by the rows' types, an index and two rules that have no proof: a stoppage ends after it starts, a dispute has a reason, a version comes with a dispute and differs from its record, a report has a reason and isn't of a ship's cause, a ship has one sheet for a day, no change puts a minute on two of a ship's sheets, and an agent can't fill a sheet's history. That these rules are written right is only tested.
+**Who sees and does what:**
+- A sheet and its history go only to staff and to that sheet's agent, and the lists have just the ships that the person may see. Apart from the store's own rules and indexes, only src/access.stet can open a saved sheet or history.
+- What's on someone else's sheet makes no difference to the sheet or history that an agent is sent, or to how they're refused it. A move does bring a stoppage's times and note across.
+- The wording of a move that names the other sheet goes only to those who may see that one too.
+- The address in a sheet's heading is that of its own agent's account.
+- The check of who may act on a sheet lets each person do their own part, and no other.
+- Only a manager gives a role, except that a foreman may invite an agent.
 
-**Only tested:** which causes are the ship's, reading and writing times by the quay's clock, that a form or the stopwatch saves what was entered, that a whole valid request is accepted, the warning that an agent can't answer and the query that marks it in the list, which stoppage a refused overlap names, an edit from an out-of-date form, calls that cross, lost replies and crashes, that no request panics, and all that the page shows.
+**Checked on every save, but not proved:** a stoppage ends after it starts, a dispute has a reason, a version comes with a dispute and differs from its record, a report has a reason and isn't of a ship's cause, a ship has one sheet for a day, no change puts a minute on two of a ship's sheets, and an agent can't fill a sheet's history.
+
+**Only tested:**
+- Which causes are the ship's, and reading and writing times by the quay's clock.
+- That a form or the stopwatch saves what was entered, that a valid request is accepted, and that an edit from an out-of-date form isn't.
+- Refusing a day that's too far off, and which stoppage a refused overlap names.
+- Calls that cross, lost replies and crashes, and that no request panics.
+- That a refused or crashed move changes neither sheet, which rests on the store.
+- That an agent learns nothing of another's sheet through its history, a move's shorter wording, a list's order or the reply to a change, and that no other address reaches them. The app doesn't look for an address in what people type, such as a remark.
+- That a ship's agent can't be deleted, and the warning that one can't answer.
+- The wording of the history and of the reasons in "Minute by minute", and all that the page shows.
 
 ## The code
 Start at src/division.stet, which divides the minutes, and src/charge.stet, which prices them over the two ways that src/fork.stet gives each stoppage or report. src/stake.stet works out what one stoppage can cost, and src/cover.stet whether a change uncovers it. src/sheet.stet has the changes to a sheet, src/moves.stet the one that takes two, src/state.stet the saved data and its rules, and src/access.stet who may do what. src/sheet_promises.stet, src/privacy.stet and the files of lemmas hold only proofs, and src/model.tests is a slow model of a sheet. The page starts at site/src/app.stet.
