@@ -31,3 +31,30 @@ README.md, NOTES.md or the ticket allows each of these. I tried them, and each c
 - **Strangers:** a visitor and another agent got the same refusals for a real sheet and a missing one. A foreman couldn't take over an account or a manager's invitation by inviting its address.
 - **Edges:** all 598 zones, loading days from the year 0 to 9999, a 57-year stoppage at the top rate, and odd rates and names. A full sheet with the longest notes and an agent's 500 lines was sent in 20 ms.
 - **The page:** double taps, the stopwatch while offline, Back between two sheets with a dialog open, and a change by someone else during an edit, a dispute, a move or a close.
+
+## 8 January 2027, second review, at cf42e22
+The code is the same as above, so that bug still stands. I looked where that review didn't, and found one more, which is small. I found no wrong charge, lost data, leak or panic.
+
+### Bug: a stoppage that's withdrawn or moved while running goes on getting longer, even on a closed sheet
+**Input.** On Aurora's sheet for 2 January, in UTC, record a broken belt from 15:00 with no end. Move it to Borealis, as in the ticket's case 4, and give it the end 15:20 there. Close Aurora's sheet, and look at it or print it on 8 January.
+
+**The right answer.** Aurora's withdrawn #1 shows no length, or one that stays the same. The ticket says that nothing is running on Aurora, and NOTES.md says that a closed sheet doesn't change.
+
+**What it did.** Under "Lasted", the closed sheet read **"8748 min"** at 16:48, and "8751 min" three minutes later, for a belt that stopped for 20. The agent sees that, and it's on the printout.
+
+A slip on the stopwatch does it too. Tap "Closed hatch", withdraw it at once as the app advises, and close the sheet. It has lasted 0 minutes then, and 10,080 a week later by a scene's clock. In both cases the row says "Withdrawn", and none of it is charged.
+
+### For the owner to decide
+README.md or NOTES.md allows each of these. I tried them, and each could hurt someone.
+1. **"Accept" can add far more than the "Up to" amount beside it.** Ann disputes #2, no ship's crew at 12:00–12:10, with the version weather at 10:00–12:10. She accepts #1, a hatch at 10:00–12:00, and $0 is agreed. Then she presses "Accept" beside "Up to $100.00 for the ship" on #2. That drops her weather with no warning, **$1,300** is agreed, and the foreman can close the sheet. README.md gives this exception, but the page doesn't.
+2. **Shortening an overnight stoppage can make it a day long.** A hatch is recorded from 23:30 on 2 January to 00:30 on the 3rd. Some days later, Ann gives her version, and changes only the end, to 23:45. "End day" still has the 3rd, so her version lasts over 24 hours, and nothing asks if she means that. $600 was agreed where she meant $150, and "at most" became $14,550.
+3. **An agent whose invitation has expired still counts as able to answer.** Ten days after Bo was invited and named, his link was refused. His sheet had no warning, and People still had him as invited. So a foreman can wait for an answer that can't come.
+
+### What else I tried
+- **Upgrades:** data from the builds at a3b2bff and 546e035, each killed and then opened by this one. The figures, histories and sessions were the same, and moves and reports worked. Going back was refused, and lost nothing. A minute that a3b2bff had let onto two of a ship's sheets stays charged on both, with no warning.
+- **The data folder:** a log cut in half, one with a flipped bit, and a second server on the same folder. Each refused to start, and said why.
+- **Accounts and mail:** joining with an invited or a taken address, and ADMIN_EMAIL set to an agent's. An invitation made while the relay was down arrived after a kill and a restart.
+- **Open tabs:** an agent who is replaced or disabled, and a foreman who is demoted, lost the sheet within seconds. The next person on that browser saw none of it, by signing in or by pressing Back after a sign-out. Nine tabs in one browser all kept up, and a tab caught up after a restart.
+- **Forms:** rates typed the American, German, French, Spanish and Italian ways, half-typed times and days, and an agent or zone that was typed and not picked. None saved a wrong value.
+- **Size:** 3,000 sheets, with the closed list sent in 54 ms, and sorted and searched on the page. A full sheet drew all its 210 lines, and all 300 of "Minute by minute". An ordinary sheet's tables printed whole on A4, in dark mode too.
+- **Not tried:** a backup and its restore, since this machine lacks the tool that `stet deploy` needs.
