@@ -47,7 +47,7 @@ What can change:
 ## Other rules
 - The cause decides whose a stoppage is. A closed hatch, a backed-up hold, no ship's crew and "Other, on board" are the ship's. A broken belt, a forklift, screening and "Other, ashore" are the terminal's.
 - Times are whole minutes by the quay's clock, whose zone is set for each ship. A stoppage includes its first minute, and not the one that it ends at.
-- A time that the clocks skip is refused. One that they repeat is the first that fits, except that an edit stays on the same side of the change as the saved time. So a new stoppage in the second hour is saved an hour early, unless it's timed by the stopwatch.
+- A time that the clocks skip is refused. One that they repeat is the first that fits, except that an edit, or a change to a version, stays on the same side of the change as the saved time. So a new stoppage in the second hour is saved an hour early, unless it's timed by the stopwatch.
 - Correcting a ship's time zone or loading day moves no stoppage, since each keeps its instant. So 10:00 that was typed under the wrong zone shows as another hour, and a stoppage may be left more than two days from the new loading day, until the foreman edits it.
 - When it's recorded, edited or moved, a stoppage has to start within two days of the loading day. A sheet holds at most 100, counting withdrawn ones.
 - A stoppage, an edit or a new name is refused if it would overlap a stoppage on another day's sheet for that ship. For this, a running stoppage has no end. The refusal names that sheet's loading day and the stoppage's number and cause, and if it's still running, says to give it its end or withdraw it. Of several, it names the earliest day's lowest number.
@@ -59,7 +59,7 @@ What can change:
 - "Up to … for the ship" is what a stoppage would cost if the ship had no others, and all the weather and terminal stoppages stood. Any part of a cent in it rounds up.
 - A dispute needs a reason. Editing a disputed stoppage sends it back for a new answer, and saving one unchanged does nothing.
 - An agent can change an answer until the sheet is closed. A later answer replaces their version or drops it.
-- A version comes with a dispute, and differs from the record in its cause, start or end. Its form begins with the recorded ones, even if there's an earlier version, and warns that minutes which are the ship's either way become agreed.
+- A version comes with a dispute, and differs from the record in its cause, start or end. Its form begins with the stoppage's version if it has one, and otherwise with the record. It warns that minutes which are the ship's either way become agreed.
 - A report is of weather or a terminal's cause, and needs a reason. A sheet holds ten at a time, apart from its 100 stoppages. They belong to the sheet, so an agent who is named later can take them back.
 - Adopting a version keeps the stoppage's note. An adopted report becomes the next stoppage, with no note, and its reason stays in the history.
 - The history gives the cause and times of a version or a report when it's given, dropped, taken back or adopted, and when it lapses.

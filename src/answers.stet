@@ -53,7 +53,8 @@ export mutation dispute(
   var sheet = access.sheet(db, user, id, :answer)
   saved = decision.confirm(seen, sheet)
   clock = QuayClock(sheet.ship)
-  given = version.map(it => it.testimony(clock, current_minute(tx.now), saved.facts))
+  begun_with = saved.version?.facts("") else saved.facts
+  given = version.map(it => it.testimony(clock, current_minute(tx.now), begun_with))
   sheet.answer(saved.number, :disputed(reason), given)
   addition = given.map(it => ", and gave their version ({it.in_words(clock)})") else ""
   dropped = if given == saved.version { "" } else { history.dropped_version(saved, sheet.ship) }

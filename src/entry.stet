@@ -55,12 +55,11 @@ pub fn Entry.facts(self, clock: QuayClock, now: Minute, saved: Facts? = none) ->
   Facts { cause: @cause, start, end, note: @note }
 }
 
-// The agent gives a reason in place of a note. `recorded` is what this is a version of, if
-// anything.
-pub fn Entry.testimony(self, clock: QuayClock, now: Minute, recorded: Facts? = none) -> Testimony {
+// The agent gives a reason in place of a note. `saved` is what their form began with, if anything.
+pub fn Entry.testimony(self, clock: QuayClock, now: Minute, saved: Facts? = none) -> Testimony {
   claim if succeeds { result.cause == @cause and result.end <= now }
 
-  facts = @facts(clock, now, recorded)
+  facts = @facts(clock, now, saved)
   end = facts.end else fail calls.invalid("Enter the time that it ended.", field: "end")
   Testimony { cause: facts.cause, start: facts.start, end }
 }

@@ -113,7 +113,7 @@ test "the agent replaces their version, which stops a foreman's next tap, and th
     (pier, office) = (quay.foremans_tab(), quay.agents_tab())
     office.click("Change the dispute of #1")
     expect office.is_visible("This replaces your version: Closed hatch, 10:30–11:30.")
-    expect office.value("Start") == "10:00" and office.value("What's wrong with it?") == "Not so"
+    expect office.value("Start") == "10:30" and office.value("What's wrong with it?") == "Not so"
     office.type("What stopped the work", "Broken belt")
     office.click("Send the dispute")
     wait(5s)
@@ -124,7 +124,7 @@ test "the agent replaces their version, which stops a foreman's next tap, and th
     office.click("Change the dispute of #1")
     office.type("Start", "")
     office.click("Give my version of it")
-    expect office.is_visible("This drops your version: Broken belt, 10:00–11:00.")
+    expect office.is_visible("This drops your version: Broken belt, 10:30–11:30.")
     office.click("Send the dispute")
     expect quay.sheet().rows[0].version is none and quay.statuses() == [:disputed("Not so")]
   })

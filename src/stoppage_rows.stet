@@ -10,13 +10,14 @@ import ./sheet { Sheet }
 import ./stoppage { Status, Testimony }
 
 // The agent's version or report.
-pub data Said { cause: Cause, period: Period, times: Text }
+pub data Said { cause: Cause, period: Period, times: Text, entry: Entry }
 
 pub fn Said.new(testimony: Testimony, clock: QuayClock) -> Said {
   Said {
     cause: testimony.cause,
     period: testimony.period(),
     times: clock.range(testimony.start, testimony.end),
+    entry: Entry(testimony.facts(""), clock),
   }
 }
 

@@ -14,7 +14,7 @@ import ./stoppage_forms { CauseAndTimes }
 pub view DisputeDialog(row: StoppageRow, on.close) {
   live choice = calls.deciding_on(row.shown)
   live earlier_reason = if row.status is :disputed(reason) { Text(reason) } else { "" }
-  var draft = Draft<Entry>.blank().preset((edit new) => new.set(row.entry))
+  var draft = Draft<Entry>.blank().preset((edit new) => new.set(row.version?.entry else row.entry))
   var has_version = row.version is not none
 
   fn send(reason: Reason) { await Server.answers.dispute(@choice.seen, reason) }
