@@ -3,10 +3,13 @@
 import calls { Seen }
 import server/backend { Tx, User }
 import ./access
+import ./charge
 import ./decision { Shown }
 import ./entry { Entry }
 import ./history
 import ./quay_clock { current_minute, QuayClock }
+import ./sheet { Sheet }
+import ./ship { Money }
 import ./state { State }
 import ./stoppage { Reason, Status, Stoppage }
 
@@ -19,10 +22,25 @@ export mutation accept(user: User, edit db: State, edit tx: Tx, seen: Seen<Shown
     )
   }
 
+  // It never adds more to the agreed charge than the agent was shown.
+  claim if succeeds {
+    (old db).saved_sheet(seen.value.id) is some(before)
+      and db.saved_sheet(seen.value.id) is some(after)
+      and agreed(after, tx.now).units <= agreed(before, tx.now).units + seen.value.at_stake.units
+  }
+
   id = seen.value.id
   var sheet = access.sheet(db, user, id, :answer)
   saved = decision.confirm(seen, sheet)
+  spec was = sheet
   sheet.answer(saved.number, :accepted)
+  proof decision.up_to_is_true(
+    id,
+    was,
+    sheet,
+    seen.value.stoppage.number - 1,
+    current_minute(tx.now),
+  )
   history.save(
     edit db,
     tx,
@@ -30,6 +48,10 @@ export mutation accept(user: User, edit db: State, edit tx: Tx, seen: Seen<Shown
     sheet,
     "accepted {saved.title()}.{history.dropped_version(saved, sheet.ship)}",
   )
+}
+
+fn agreed(sheet: Sheet, now: Moment) -> Money {
+  charge.of(sheet.forks(current_minute(now)), sheet.ship.rate).agreed.amount
 }
 
 export mutation dispute(
