@@ -37,6 +37,7 @@ What can change:
 - A version with a ship's cause lapses if it or its recorded stoppage loses cover in either way, or if any of the ship's details but its berth changes. The dispute and its reason stand. Other versions and reports stay.
 - Only the terminal's changes take cover away in that sense. The agent's own cancel no other answer.
 - While a stoppage stays accepted, it never costs the ship more than the "Up to" amount that the agent was shown.
+- An acceptance never adds more to the agreed charge than the agent was shown. That's its "Up to" amount, unless it drops a version with weather or a terminal's cause. Then the agent first confirms the agreed charge that will result.
 - Nobody accepts, disputes, withdraws, moves, adopts or closes something that has changed since they saw it.
 - A stoppage ends after it starts, and neither time is in the future. It can't be answered until it has ended.
 - A version or a report has an end, and keeps the rules for a stoppage's times, except that the ship's other sheets are checked only on adoption.
@@ -59,6 +60,7 @@ What can change:
 - "Up to … for the ship" is what a stoppage would cost if the ship had no others, and all the weather and terminal stoppages stood. Any part of a cent in it rounds up.
 - A dispute needs a reason. Editing a disputed stoppage sends it back for a new answer, and saving one unchanged does nothing.
 - An agent can change an answer until the sheet is closed. A later answer replaces their version or drops it.
+- "Accept" is one tap, unless it drops a version with weather or a terminal's cause. Its question names that version, and if the resulting charge is any different by the time that it's confirmed, nothing is accepted and the agent has to press again. "Change" on such a version warns that the minutes it covers may become agreed.
 - A version comes with a dispute, and differs from the record in its cause, start or end. Its form begins with the stoppage's version if it has one, and otherwise with the record. It warns that minutes which are the ship's either way become agreed.
 - A report is of weather or a terminal's cause, and needs a reason. A sheet holds ten at a time, apart from its 100 stoppages. They belong to the sheet, so an agent who is named later can take them back.
 - Adopting a version keeps the stoppage's note. An adopted report becomes the next stoppage, with no note, and its reason stays in the history.

@@ -25,7 +25,8 @@ Below, "staff" are foremen and managers. A stoppage's "cover" is what spares the
 - Everyone who may see a sheet gets those same figures, on the sheet and in the lists of ships. The history's line for closing it has the price of all the ship's minutes.
 - "Counted" and "Minute by minute" give each recorded idle minute to one stoppage, and add up to each party's share. "Minute by minute" also has every minute that the ship may pay for, and adds up to the minutes of each amount.
 - "Up to … for the ship" is what a stoppage would cost if the ship had no others, and all its recorded cover stood. It can't grow while the stoppage stays accepted.
-- Accepting a stoppage, or giving a version of it, adds no more than its "Up to" amount to the agreed charge. The exception is an answer that drops the agent's earlier version with weather or a terminal's cause, since that may have covered other stoppages.
+- An acceptance adds no more than its "Up to" amount to the agreed charge, or else leaves that charge at just the amount that the agent confirmed. The second holds because each call checks it. That the page asks, and shows the amount that it sends, is only tested.
+- A dispute adds no more than "Up to" either, unless it drops or alters the agent's version with weather or a terminal's cause, which may have covered other stoppages. The form warns of that.
 
 **Every change,** including any that's added later, is proved to keep these rules from src/state.stet. They're also checked on every save, and tests break each on purpose.
 - Editing a stoppage cancels its acceptance and drops its version.

@@ -18,6 +18,9 @@ pub table Cause   | label: Str        | party: Party {
   other_terminal  | "Other, ashore"   | :terminal
 }
 
+// Whether it can spare the ship minutes that one of its own stoppages would cost it.
+pub fn Cause.can_cover(self) -> Bool { @party != :ship }
+
 // Weather is free, and nothing else is.
 claim every cause: Cause { (cause.party == :nobody) == (cause == :weather) }
 

@@ -168,6 +168,7 @@ fn try_forms(outsiders: [TestClient], id: Str) {
 
   for outsider in outsiders {
     _ = outsider.post_call(Server.answers.dispute(Seen.of(guess), "No", copy hatch))
+    _ = outsider.post_call(Server.answers.agreed_if_accepted(id, 1))
     _ = outsider.post_call(Server.reports.take_back(id, 1))
     _ = outsider.post_call(Server.moves.move(Seen.of(guess), id))
     _ = outsider.post_call(Server.ships.add(aurora(none)))
@@ -242,6 +243,9 @@ fn add_contested_sheet(
   agent.send(quay.version(1, :closed_hatch, "10:05", "11:00"))
   for _ in 0..3 { agent.send(quay.report(:weather, "10:15", "10:45")) }
   agent.send(quay.taking_back())
+  quay.record(:no_ship_crew, "12:00", "13:00")
+  agent.send(quay.version(2, :weather, "12:00", "13:00"))
+  quay.accept_once_asked(2)
   [quay.adopting_report(), quay.adopting_version(1)]
 }
 

@@ -1,7 +1,8 @@
 // What an agent does to their ship's stoppages. They can change an answer until the sheet is
 // closed.
 import calls { Seen }
-import server/backend { Tx, User }
+import server/backend { Now, Tx, User }
+import ../share/minutes { Minute }
 import ./access
 import ./charge
 import ./decision { Shown }
@@ -13,7 +14,15 @@ import ./ship { Money }
 import ./state { State }
 import ./stoppage { Reason, Status, Stoppage }
 
-export mutation accept(user: User, edit db: State, edit tx: Tx, seen: Seen<Shown>) {
+// `confirmed` is the agreed charge that the agent was told would result. It's needed to drop a
+// version that may cover other stoppages, since the "Up to" amount leaves those out.
+export mutation accept(
+  user: User,
+  edit db: State,
+  edit tx: Tx,
+  seen: Seen<Shown>,
+  confirmed: Money? = none,
+) {
   claim if succeeds {
     seen.value.became(
       Stoppage { ..seen.value.stoppage, status: :accepted, version: none },
@@ -23,24 +32,32 @@ export mutation accept(user: User, edit db: State, edit tx: Tx, seen: Seen<Shown
   }
 
   // It never adds more to the agreed charge than the agent was shown.
+  spec minute = current_minute((old tx).now)
   claim if succeeds {
     (old db).saved_sheet(seen.value.id) is some(before)
       and db.saved_sheet(seen.value.id) is some(after)
-      and agreed(after, tx.now).units <= agreed(before, tx.now).units + seen.value.at_stake.units
+      and if agreed(before, minute) returns earlier and agreed(after, minute) returns later {
+        if confirmed is some(amount) {
+          later == amount
+        } else {
+          later.units <= earlier.units + seen.value.at_stake.units
+        }
+      }
   }
 
-  id = seen.value.id
+  (id, now) = (seen.value.id, current_minute(tx.now))
   var sheet = access.sheet(db, user, id, :answer)
   saved = decision.confirm(seen, sheet)
   spec was = sheet
   sheet.answer(saved.number, :accepted)
-  proof decision.up_to_is_true(
-    id,
-    was,
-    sheet,
-    seen.value.stoppage.number - 1,
-    current_minute(tx.now),
-  )
+  drops_cover = saved.version?.cause.can_cover() == true
+  if (drops_cover or confirmed is not none) and confirmed != agreed(sheet, now) {
+    fail calls.invalid(
+      "Nothing was accepted, since the agreed charge wouldn't be what you were shown. Press Accept again to see it."
+    )
+  }
+
+  proof decision.up_to_is_true(id, was, sheet, saved.number - 1, now)
   history.save(
     edit db,
     tx,
@@ -50,8 +67,15 @@ export mutation accept(user: User, edit db: State, edit tx: Tx, seen: Seen<Shown
   )
 }
 
-fn agreed(sheet: Sheet, now: Moment) -> Money {
-  charge.of(sheet.forks(current_minute(now)), sheet.ship.rate).agreed.amount
+// This isn't sent with the sheet, which would then have to be priced again for each version.
+export query agreed_if_accepted(user: User, db: State, now: Now, id: Text, number: Int) -> Money {
+  var sheet = access.sheet(db, user, id, :answer)
+  sheet.answer(number, :accepted)
+  agreed(sheet, current_minute(now))
+}
+
+fn agreed(sheet: Sheet, now: Minute) -> Money {
+  charge.of(sheet.forks(now), sheet.ship.rate).agreed.amount
 }
 
 export mutation dispute(

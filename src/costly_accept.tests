@@ -2,13 +2,16 @@
 import test_tabs
 import server/scenarios { wait }
 import ../share/causes { Cause }
+import ./account { joined }
+import ./answers
 import ./main { play }
 import ./quay { Quay }
+import ./ship { Money }
 
 with scenarios
 
 // #2 is worth $100, but Ann's version of it is weather over all of #1 too.
-fn with_weather_over_a_hatch() -> Quay {
+pub fn with_weather_over_a_hatch() -> Quay {
   quay = Quay.in_january()
   quay.foreman.send(quay.recording(:closed_hatch, "10:00", "12:00"))
   quay.foreman.send(quay.recording(:no_ship_crew, "12:00", "12:10"))
@@ -87,5 +90,27 @@ test "Change warns, and Accept asks, just when the version's cause isn't the shi
 
     tab.click("Accept #2")
     expect tab.is_visible("Accept it") == asks and (quay.statuses()[1] == :accepted) != asks
+  })
+}
+
+test "a call that would drop the weather is refused unless it has the very charge that results" {
+  play(() => {
+    quay = with_weather_over_a_hatch()
+    quay.accept(1)
+    before = quay.sheet()
+    confirmed: Money? = each(none, 100, 1299.99, 1300.01)
+    expect quay.agent.send(Server.answers.accept(quay.seen(2), confirmed)) fails e
+      and e.message.contains("Nothing was accepted")
+    expect quay.sheet() == before
+  })
+}
+
+test "only the ship's agent is told what accepting would agree" {
+  play(() => {
+    quay = with_weather_over_a_hatch()
+    asking = Server.answers.agreed_if_accepted(quay.id, 2)
+    expect quay.agent.send(asking) == 100
+    expect quay.foreman.send(asking) fails e and e.kind is :forbidden
+    expect joined("mal").send(asking) fails e and e.kind is :not_found
   })
 }

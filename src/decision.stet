@@ -56,10 +56,10 @@ pub proof fn up_to_is_true(id: Str, before: Sheet, after: Sheet, at: Int, now: M
   require after.stoppages == before.stoppages.with_item_at(at, answered)
 
   claim up_to == stake.of(before.spans(now), stoppage.span(now), rate)
-    and if (stoppage.version?.cause.party else :ship) == :ship {
-      charge.of(after.forks(now), rate).agreed.amount.units
-        <= charge.of(before.forks(now), rate).agreed.amount.units + up_to.units
-    }
+  claim if (stoppage.version?.cause.party else :ship) == :ship {
+    charge.of(after.forks(now), rate).agreed.amount.units
+      <= charge.of(before.forks(now), rate).agreed.amount.units + up_to.units
+  }
 
   ended = stoppage.facts.end else return
   prove every minute: Int {
@@ -87,8 +87,8 @@ pub proof fn up_to_is_true(id: Str, before: Sheet, after: Sheet, at: Int, now: M
   stake.adds_no_more(
     before.forks(now),
     after.forks(now),
-    before.spans(now),
-    stoppage.span(now),
+    before.spans(ended),
+    stoppage.span(ended),
     rate,
   )
 }

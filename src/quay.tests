@@ -105,6 +105,12 @@ pub fn Quay.statuses(self) -> List<Status> { @sheet().rows.map(row => row.status
 pub fn Quay.seen(self, number: Int) -> Seen<Shown> { Seen.of(@sheet().rows[number - 1].shown) }
 pub fn Quay.accept(self, number: Int) { @agent.send(Server.answers.accept(@seen(number))) }
 
+// Accepts it at the agreed charge that the page would ask about.
+pub fn Quay.accept_once_asked(self, number: Int) {
+  agreed = @agent.send(Server.answers.agreed_if_accepted(@id, number))
+  @agent.send(Server.answers.accept(@seen(number), agreed))
+}
+
 pub fn Quay.dispute(self, number: Int) {
   @agent.send(Server.answers.dispute(@seen(number), "Not so"))
 }

@@ -6,6 +6,7 @@ import server/scenarios { Reply, wait }
 import ./account { signed_in }
 import ./answers
 import ./closing
+import ./costly_accept { with_weather_over_a_hatch }
 import ./history
 import ./main { play }
 import ./moves { two_ships }
@@ -245,5 +246,19 @@ test "of a move and an acceptance, or a close of its target, that cross, exactly
     expect source.statuses()
       == [if is_moved { :withdrawn } else if is_close { :waiting } else { :accepted }]
     expect target.statuses().size == Int(is_moved) and target.statuses().all(it => it == :waiting)
+  })
+}
+
+test "weather is only dropped at $100 if that comes before the hatch under it is accepted" {
+  play(() => {
+    quay = with_weather_over_a_hatch()
+    (hatch, crew) = (Server.answers.accept(quay.seen(1)), Server.answers.accept(quay.seen(2), 100))
+    (has_hatch, has_crew) = race(
+      () => quay.agent.post_call(hatch),
+      () => quay.agent.post_call(crew),
+      refusals: ["Nothing was accepted"],
+    )
+    expect has_hatch and quay.last_line() == "accepted #1 Closed hatch."
+    expect quay.figures() == if has_crew { [1300, 0, 0, 1300] } else { [0, 1300, 0, 1300] }
   })
 }

@@ -25,7 +25,7 @@ test "a version that would be a tie goes when the agent accepts, and cancels not
     expect quay.last_line()
       == "disputed #2 Broken belt, and gave their version (Broken belt, 10:00–11:30): “Not so”"
 
-    quay.accept(2)
+    quay.accept_once_asked(2)
     expect not has_version(quay, 2) and quay.statuses() == [:accepted, :accepted]
     expect quay.figures() == [600, 0, 0, 600]
     expect quay.last_line()

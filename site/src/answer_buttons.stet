@@ -1,11 +1,13 @@
 // The agent's buttons for one stoppage or report.
 import calls
 import icons { Icon }
+import widgets/dialog
 import ../../src/answers
 import ../../src/report_rows { ReportRow }
 import ../../src/reports
-import ../../src/stoppage_rows { StoppageRow }
+import ../../src/stoppage_rows { Said, StoppageRow }
 import ./agent_forms { DisputeDialog }
+import ./words { money }
 
 pub view AnswerButtons(row: StoppageRow) {
   live number = row.number
@@ -13,11 +15,28 @@ pub view AnswerButtons(row: StoppageRow) {
   live choice = calls.deciding_on(row.shown)
   var is_disputing = false
 
+  fn ask_and_accept(version: Said) {
+    agreed = await Server.answers.agreed_if_accepted(row.shown.id, @number)
+    is_sure = await dialog.confirm(
+      "Accept #{@number} {row.entry.cause.label}?",
+      detail: "That drops your version: {version.cause.label}, {version.times}."
+        + " The agreed charge will be {money(agreed, row.shown.currency)}.",
+      accept: "Accept it",
+    )
+    if is_sure { await Server.answers.accept(@choice.seen, agreed) }
+  }
+
   if @status is not :accepted {
     <button
       class="small"
       aria-label="Accept #{@number}"
-      on.click={await Server.answers.accept(@choice.seen)}
+      on.click={
+        if row.version is some(version) and version.cause.can_cover() {
+          await ask_and_accept(version)
+        } else {
+          await Server.answers.accept(@choice.seen)
+        }
+      }
     >
       <Icon name={icons.check}/>"Accept"
     </button>
