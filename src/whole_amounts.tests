@@ -1,0 +1,76 @@
+// Whether a sheet's amounts can be read whole, on screens and on paper.
+import test_tabs { BrowserTab, css }
+import server/scenarios
+import ./main { play }
+import ./quay { Quay }
+import ./ship { HourlyRate }
+
+with scenarios
+
+// Ann has accepted the first hatch, and disputed the second.
+fn three_hatches(rate: HourlyRate) -> Quay {
+  quay = Quay.in_january()
+  _ = quay.foreman.send(quay.update(it => {
+    it.rate = rate
+    it.currency = :sgd
+  }))
+
+  for hour in [10, 12, 14] {
+    quay.foreman.send(quay.recording(:closed_hatch, "{hour}:00", "{hour + 1}:00"))
+  }
+
+  quay.accept(1)
+  quay.dispute(2)
+  quay
+}
+
+// A width in pixels. Paper's is what's between the margins.
+type Medium = screen(Int) | paper(Int)
+
+const a4: Medium = :paper(718)
+const letter: Medium = :paper(739)
+
+fn expect_whole_amounts(tab: BrowserTab, medium: Medium) {
+  width = match medium {
+    :screen(pixels) | :paper(pixels) => pixels
+  }
+
+  tab.resize(width, 900)
+  tab.set_printing(medium is :paper(_))
+  expect not tab.overflows_horizontally(css("html, .charge, .charge > div, .charge > div > *"))
+
+  // An amount that had been broken across lines would be taller.
+  amounts = tab.bounding_boxes(css(".amount"))
+  expect amounts.size == 4 and amounts.all(it => it.height < 45.0 and it.x + it.width <= F64(width))
+}
+
+test "the four amounts are whole on paper, phones, tablets and desks" with test_tabs {
+  set_time_limit(3m)
+  play(() => {
+    (rate, one, all) = each((1200, "1,200", "3,600"), (1_000_000, "1,000,000", "3,000,000"))
+    quay = three_hatches(HourlyRate(rate))
+    tab = quay.agents_tab()
+    media: List<Medium> = [
+      a4,
+      letter,
+      :screen(320),
+      :screen(360),
+      :screen(769),
+      :screen(820),
+      :screen(1280),
+    ]
+    expect tab.texts(css(".charge > div")) == [
+      "Agreed charge SGD {one}.00 60 min",
+      "Hangs on disputes SGD {one}.00 60 min",
+      "Awaits an answer SGD {one}.00 60 min",
+      "Ship pays at most SGD {all}.00 180 min",
+    ]
+    for medium in media { expect_whole_amounts(tab, medium) }
+
+    for number in [2, 3] { quay.accept(number) }
+    quay.close()
+    tab.reload()
+    expect tab.texts(css(".amount")) == ["SGD {all}.00", "SGD 0.00", "SGD 0.00", "SGD {all}.00"]
+    for medium in media { expect_whole_amounts(tab, medium) }
+  })
+}
