@@ -22,6 +22,7 @@ Who pays:
 - A minute is agreed only if it's the ship's however all of those turn out. An accepted closed hatch under disputed rain isn't agreed yet.
 - A minute hangs on disputes if it would still be in doubt once every unanswered stoppage was accepted. Any other that's in doubt is shown apart, as awaiting an answer.
 - However the stoppages, versions and reports turn out, the ship pays at least the agreed charge, and at most that plus what's shown as open.
+- Every amount on a sheet can be read whole, on A4 or Letter and on any screen from 320 pixels wide, with no sideways scrolling.
 
 What can change:
 - A version or a report changes nothing that's recorded until the terminal adopts it.

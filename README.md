@@ -64,7 +64,7 @@ Below, "staff" are foremen and managers. A stoppage's "cover" is what spares the
 - That a refused or crashed move changes neither sheet, which rests on the store.
 - That an agent learns nothing of another's sheet through its history, a move's shorter wording, a list's order or the reply to a change, and that no other address reaches them. The app doesn't look for an address in what people type, such as a remark.
 - That a ship's agent can't be deleted, and the warning that one can't answer.
-- The wording of the history and of the reasons in "Minute by minute", and all that the page shows.
+- The wording of the history and of the reasons in "Minute by minute", and all that the page shows. That amounts are whole is measured in Chromium, with paper as its print styles at the width of A4 and of Letter.
 
 ## The code
 Start at src/division.stet, which divides the minutes, and src/charge.stet, which prices them over the two ways that src/fork.stet gives each stoppage or report. src/stake.stet works out what one stoppage can cost, and src/cover.stet whether a change uncovers it. src/sheet.stet has the changes to a sheet, src/moves.stet the one that takes two, src/state.stet the saved data and its rules, and src/access.stet who may do what. src/sheet_promises.stet, src/privacy.stet and the files of lemmas hold only proofs, and src/model.tests is a slow model of a sheet. The page starts at site/src/app.stet.

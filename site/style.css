@@ -19,7 +19,7 @@ fieldset[name=code] { display: contents }
 .badges { display: flex; flex-wrap: wrap; gap: 0.25rem }
 .particulars { display: flex; flex-wrap: wrap; gap: 0.25rem 1.25rem; max-width: none }
 .particulars span { display: inline-flex; align-items: center; gap: 0.375rem }
-.particulars .agent { overflow-wrap: anywhere }
+hgroup { overflow-wrap: anywhere }
 
 .columns.two-to-one { display: grid; grid-template-columns: minmax(0, 1fr) }
 

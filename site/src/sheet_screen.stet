@@ -49,7 +49,7 @@ view Heading(sheet: Statement, agent: Agent?) {
         if not sheet.ship.berth.is_blank() {
           <span><Icon name={icons.map_pin}/>{sheet.ship.berth}</span>
         }
-        <span class="agent"><Icon name={icons.user}/>{agent_in_words(agent)}</span>
+        <span><Icon name={icons.user}/>{agent_in_words(agent)}</span>
         <span>
           <Icon name={icons.banknote}/>"{money(sheet.ship.rate, sheet.ship.currency)} per idle hour"
         </span>
