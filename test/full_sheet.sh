@@ -2,51 +2,10 @@
 # Fills one sheet on the built server with the most stoppages that it takes, all overlapping. Its
 # agent then gives a version of each and ten reports, and the terminal adopts one and withdraws one.
 # It then moves all the rest to another ship.
-exec python3 - <<'END'
-import datetime, http.client, json, os, re, socket, subprocess, tempfile, time
-
-with socket.socket() as probe:
-    probe.bind(("127.0.0.1", 0))
-    port = probe.getsockname()[1]
-headers = {"Content-Type": "application/json", "Origin": f"http://127.0.0.1:{port}"}
-
-
-def call(name, /, **arguments):
-    connection = http.client.HTTPConnection("127.0.0.1", port, timeout=30)
-    connection.request("POST", f"/_calls/{name}", json.dumps(arguments), headers)
-    reply = connection.getresponse()
-    body = reply.read()
-    assert reply.status < 300, (name, reply.status, body)
-    if cookies := reply.headers.get_all("Set-Cookie"):
-        headers["Cookie"] = "; ".join(cookie.split(";")[0] for cookie in cookies)
-    return json.loads(body or "null")
-
-
-def timed(name, **arguments):
-    began = time.monotonic()
-    reply = call(name, **arguments)
-    print(f"{name} took {time.monotonic() - began:.3f} s.")
-    return reply
-
-
-def sign_in(name):
-    for _ in range(300):
-        try:
-            return call("account/sign_in", email=f"{name}@example.com", password="a-password")
-        except ConnectionRefusedError:
-            time.sleep(0.1)
-    raise SystemExit("The server didn't start.")
-
-
-def invite_ann(log):
-    call("people/invite", name="Ann", email="ann@example.com", role="agent")
-    for _ in range(300):
-        if link := re.search(r"/reset#([\w.~-]+)", open(log).read()):
-            call("reset/set_password", code=link[1], password="a-password")
-            return next(it["id"] for it in call("people/list") if it["name"] == "Ann")
-        time.sleep(0.1)
-    raise SystemExit("No invitation was sent.")
-
+export PYTHONPATH="$(dirname "$0")"
+exec python3 -B - <<'END'
+import datetime, json, tempfile
+from built_server import call, invite_ann, running, sign_in, timed
 
 day = str(datetime.date.today() - datetime.timedelta(days=7))
 causes = ["closed_hatch", "broken_belt"] * 50
@@ -114,15 +73,8 @@ def empty_it(sheet_id):
         assert json.dumps(lines).count(other_id) == named
 
 
-with tempfile.TemporaryDirectory() as folder, open(f"{folder}/log", "w") as log:
-    settings = dict(PORT=str(port), DATA=f"{folder}/data", SMTP="log", ADMIN_EMAIL="admin@example.com", ADMIN_PASSWORD="a-password")
-    server = subprocess.Popen([os.environ["PROGRAM"]], env=os.environ | settings, stdout=log, stderr=log)
-    try:
-        sign_in("admin")
-        sheet_id = fill_a_sheet(invite_ann(log.name))
-        contest_it(sheet_id)
-        empty_it(sheet_id)
-    finally:
-        server.kill()
-        server.wait()
+with tempfile.TemporaryDirectory() as folder, running(folder) as log:
+    sheet_id = fill_a_sheet(invite_ann(log))
+    contest_it(sheet_id)
+    empty_it(sheet_id)
 END

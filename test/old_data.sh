@@ -1,0 +1,39 @@
+#!/bin/sh
+# Opens a store that the build at b2e051b saved, and settles its sheets. All are Ann's, for
+# 2 January 2027 at $600 an hour:
+# - "Queen Mary 2", and the same with two spaces after "Queen", each with an unanswered closed hatch
+#   at 10:00–11:00.
+# - "Aurora", which is closed, with a broken belt that was withdrawn while it was running.
+export PYTHONPATH="$(dirname "$0")"
+exec python3 -B - "$(dirname "$0")/old_data.tar.gz" <<'END'
+import subprocess, sys, tempfile
+from built_server import call, running, sign_in
+
+
+def sheet(id):
+    return call("statement/get", id=id)
+
+
+def figures(id):
+    return [sheet(id)["charge"][part]["amount"] for part in ("agreed", "disputed", "waiting", "at_most")]
+
+
+def settle_the_twins():
+    ids = {ship["name"]: ship["id"] for ship in call("overview/open_ships")}
+    first, second = ids["Queen Mary 2"], ids["Queen  Mary 2"]
+    assert figures(first) == figures(second) == [0, 0, 600, 600]
+
+    sign_in("ann")
+    call("answers/accept", seen=sheet(first)["rows"][0]["shown"])
+    sign_in("admin")
+    call("stoppages/withdraw", seen=sheet(second)["rows"][0]["shown"])
+    for id, amount in [(first, 600), (second, 0)]:
+        call("closing/close", seen=sheet(id)["version"])
+        assert sheet(id)["is_closed"] and figures(id) == [amount, 0, 0, amount]
+
+
+with tempfile.TemporaryDirectory() as folder:
+    subprocess.run(["tar", "-xzf", sys.argv[1], "-C", folder], check=True)
+    with running(folder):
+        settle_the_twins()
+END
