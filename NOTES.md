@@ -14,7 +14,7 @@ Who may do what:
 - Only a manager gives out roles, or reopens a closed sheet.
 
 Who pays:
-- Each idle minute is counted once, however many stoppages cover it. No minute is on two of one ship's sheets.
+- Each idle minute is counted once, however many stoppages cover it. No change puts a minute on two of one ship's sheets.
 - A minute with any weather in it is free.
 - Any other idle minute belongs to the stoppage that began earliest, of those still running. If the ship's and the terminal's began together, it's the terminal's.
 - Each ship has an hourly rate for the whole crew, and only the ship's minutes are charged.
@@ -43,7 +43,8 @@ What can change:
 - A stoppage ends after it starts, and neither time is in the future. It can't be answered until it has ended.
 - A version or a report has an end, and keeps the rules for a stoppage's times, except that the ship's other sheets are checked only on adoption.
 - A sheet closes only when every stoppage is accepted or withdrawn and there's no report, and a closed sheet doesn't change.
-- A ship has one sheet for a day. No sheet or stoppage is ever deleted, and a withdrawal can't be undone.
+- A ship has one sheet for a day, apart from twins that an earlier release saved. Those keep their figures, and can be settled and closed.
+- No sheet or stoppage is ever deleted, and a withdrawal can't be undone.
 - Every change to a sheet is in its history, and the history is never rewritten.
 
 ## Other rules
@@ -52,7 +53,8 @@ What can change:
 - A time that the clocks skip is refused. One that they repeat is the first that fits, except that an edit, or a change to a version, stays on the same side of the change as the saved time. So a new stoppage in the second hour is saved an hour early, unless it's timed by the stopwatch.
 - Correcting a ship's time zone or loading day moves no stoppage, since each keeps its instant. So 10:00 that was typed under the wrong zone shows as another hour, and a stoppage may be left more than two days from the new loading day, until the foreman edits it.
 - When it's recorded, edited or moved, a stoppage has to start within two days of the loading day. A sheet holds at most 100, counting withdrawn ones.
-- A stoppage, an edit or a new name is refused if it would overlap a stoppage on another day's sheet for that ship. For this, a running stoppage has no end. The refusal names that sheet's loading day and the stoppage's number and cause, and if it's still running, says to give it its end or withdraw it. Of several, it names the earliest day's lowest number.
+- A stoppage, an edit or a new name is refused if it would overlap a stoppage on another of that ship's sheets. For this, a running stoppage has no end. The refusal names that sheet's loading day and the stoppage's number and cause, and if it's still running, says to give it its end or withdraw it. Of several, it names the earliest day's lowest number.
+- Saved twins count as one ship's sheets. Either can have its other details changed, but a new name or loading day has to be one that has no sheet.
 - A running stoppage counts as unanswered up to the present minute, so "at most" grows with it. If the server's clock has been set back, it still counts up to the latest end on its sheet.
 - The stopwatch won't start a cause that's already running, or end a stoppage in the minute that it began. A running stoppage can still be moved to a sheet where its cause is running, as it can be typed there.
 - The timeline shows the sheet as recorded, with unanswered and disputed stoppages standing. Each version is under its record, and each report has a lane, marked as the agent's. The table of stoppages has them too.

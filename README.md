@@ -10,7 +10,8 @@ Anyone else can join with a code that's mailed to them, and is an agent with no 
 
 ## What it can't tell
 - **Who is behind an address.** It takes a manager to replace the agent of a sheet that has a stoppage or a report. But a foreman could still name an address of their own on a new sheet, or on any that has no agent, or neither of those, and answer from it, even for a stoppage that they've moved there.
-- **Ships are matched by name alone,** apart from capitals and spaces at the ends. "MS Aurora" and "Aurora" are two ships to it, so both can be charged for the same minute.
+- **Ships are matched by name alone.** It ignores capitals, all spaces of any kind, whether an apostrophe is straight or curly, and whether an accent was typed with its letter or after it. So "Queen Mary 2" and "QueenMary 2" are one ship, and each is shown as typed. Any other difference makes two ships, as with "MS Aurora" and "Aurora", or "Ocean's" and "Oceans", and both can be charged for the same minute.
+- **Whether sheets from an earlier release overlap.** That release let a stray space or a curly apostrophe make a second ship. Such sheets keep their figures, with no warning, so a minute that's on both is charged twice unless a foreman withdraws one of its stoppages.
 
 ## What's proved and what's tested
 `stet prove --thorough` proves these for all inputs, and `stet test --thorough --scripts` runs the tests, some of which need Chromium or Python 3. The proofs stop at the server's replies, so they say nothing of what's on the screen or on paper. They trust Stet's store and sign-in, and leave out a call that panics. They go by accounts, so they don't stop a foreman who also has an agent's address.
@@ -54,9 +55,10 @@ Below, "staff" are foremen and managers. A stoppage's "cover" is what spares the
 - The check of who may act on a sheet lets each person do their own part, and no other.
 - Only a manager gives a role, except that a foreman may invite an agent.
 
-**Checked on every save, but not proved:** a stoppage ends after it starts, a dispute has a reason, a version comes with a dispute and differs from its record, a report has a reason and isn't of a ship's cause, a ship has one sheet for a day, no change puts a minute on two of a ship's sheets, and an agent can't fill a sheet's history.
+**Checked on every save, but not proved:** a stoppage ends after it starts, a dispute has a reason, a version comes with a dispute and differs from its record, a report has a reason and isn't of a ship's cause, no change gives a ship a second sheet for a day, no change puts a minute on two of a ship's sheets, and an agent can't fill a sheet's history.
 
 **Only tested:**
+- Which names are one ship's, and that sheets saved under twin names open and can be settled.
 - Which causes are the ship's, and reading and writing times by the quay's clock.
 - That a form or the stopwatch saves what was entered, that a valid request is accepted, and that an edit from an out-of-date form isn't.
 - Refusing a day that's too far off, and which stoppage a refused overlap names.

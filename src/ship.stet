@@ -22,8 +22,23 @@ pub data Ship {
   currency: Currency,
 }
 
-// Sheets with the same key are one ship's.
-pub fn Ship.name_key(self) -> Text { unicode.name_key(@name) }
+// Sheets with the same key are one ship's. It ignores capitals, spaces and an apostrophe's shape.
+pub fn Ship.name_key(self) -> Text {
+  var key = ""
+  for letter in unicode.name_key(@name).chars {
+    match letter {
+      '‘' | '’' | 'ʼ' => key.push('\'')
+      '\u{180e}' | '\u{200b}' | '\u{2060}' | '\u{feff}' => {}  // These spaces have no width.
+      else => if not letter.is_space() { key.push_char(letter) }
+    }
+  }
+
+  key
+}
+
+pub fn Ship.has_name_and_day_of(self, other: Ship) -> Bool {
+  @name == other.name and @day == other.day
+}
 
 pub fn Ship.sheet_title(self) -> Text {
   time.Date { year, month, day } = @day

@@ -72,7 +72,8 @@ export mutation update(
       check_agent(tx, edited.agent_id)
     }
 
-    check_not_listed(db, id, edited)
+    // Twins that an earlier release saved can still have their other details changed.
+    if not edited.has_name_and_day_of(saved.ship) { check_not_listed(db, id, edited) }
     var sheet = copy saved
     sheet.set_ship(edited)
     overlap.check(db, user, id, saved, sheet)
@@ -117,8 +118,8 @@ fn check_agent(tx: Tx, agent_id: Text?) {
 }
 
 fn check_not_listed(db: State, id: Str, wanted: Ship) {
-  (other_id, _) = db.sheets.find(it => it.call, (wanted.name_key(), wanted.day)) else return
-  if other_id != id {
+  listed = db.sheets.all_with_key(it => it.call, (wanted.name_key(), wanted.day)).keys()
+  if listed.any(other_id => other_id != id) {
     fail calls.invalid("That ship already has a sheet for that day.", field: "name")
   }
 }

@@ -37,7 +37,9 @@ pub SheetIndexes is store.Indexes<Text, Private<Sheet>> {
     saved = stored.read_for_index(@call)
     @closed.add(Int(saved.is_closed))
     @agent.add((stored.owner, Int(saved.is_closed)))
-    @call.add_unique((saved.ship.name_key(), saved.ship.day))
+
+    // This isn't unique, since earlier releases told apart names that now have one key.
+    @call.add((saved.ship.name_key(), saved.ship.day))
   }
 }
 
@@ -219,10 +221,16 @@ pub State is saved_state.Stored {
       tx.keeps_rule("what the terminal uncovers goes back to the agent", keeps_cover)
     proved require kept_keeps_cover
 
+    // This has no proof. A mutation that could break it looks first, and says why.
+    tx.guard_rule(
+      "a ship gets only one sheet for a day",
+      sheets.all_changes(before.sheets, (_, was, now) => makes_no_twin(after, was, now)),
+    )
+
     // This has no proof. A mutation that could break it calls `overlap.check` first.
     tx.guard_rule(
       "a ship's minute is on only one of its sheets",
-      all_sheets(before, after, (was, now) => keeps_clear_of_other_days(after, was, now)),
+      all_sheets(before, after, (was, now) => keeps_clear_of_other_sheets(after, was, now)),
     )
 
     // An honest request can break this, so it has a message and no proof.
@@ -256,14 +264,21 @@ fn all_sheets(before: State, after: State, test: fn(Sheet, Sheet) -> Bool) -> Bo
   })
 }
 
+// Twins that an earlier release saved may keep their names and their day.
+fn makes_no_twin(db: State, was: Private<Sheet>?, now: Private<Sheet>?) -> Bool {
+  ship = unwrap(now else return true).ship
+  (was is some(stored) and ship.has_name_and_day_of(unwrap(stored).ship))
+    or db.sheets.count_by(it => it.call, (ship.name_key(), ship.day)) == 1
+}
+
 // Each sheet divides its minutes by itself, and a ship that stays overnight has two.
-fn keeps_clear_of_other_days(db: State, was: Sheet, now: Sheet) -> Bool {
+fn keeps_clear_of_other_sheets(db: State, was: Sheet, now: Sheet) -> Bool {
   added = sheet_rules.added_periods(was, now)
   if added.is_empty() { return true }
 
   db.sheets.all_by(it => it.call).under(now.ship.name_key()).values().all(stored => {
     other = unwrap(stored)
-    other.ship.day == now.ship.day
+    other.ship.has_name_and_day_of(now.ship)
       or not other.spans(last_minute).any(span => added.any(period => span.overlaps(period)))
   })
 }

@@ -295,6 +295,33 @@ fn blank_sheet(name: Str, day: Int) -> Sheet {
   Sheet { ship: Ship { ..sample_sheet().ship, name, day: march(day) } }
 }
 
+test "a ship gets no second sheet for a day, whether that's added, renamed or given the day" {
+  var db = State {}
+  put(edit db, "1", blank_sheet("Queen Mary 2", 1))
+  put(edit db, "2", blank_sheet("Iona", 1))
+  put(edit db, "3", blank_sheet("QueenMary 2", 2))
+  expect broken_in(db, "fay", it => put(edit it, "1", blank_sheet("QueenMary 2", 1))) == ""
+  expect broken_in(
+    db,
+    "fay",
+    it => put(edit it, each("2", "3", "4"), blank_sheet("QueenMary 2", 1)),
+  ).contains("only one sheet for a day")
+}
+
+test "twins that are already saved can be changed, but share no more minutes" {
+  var db = State {}, twin = sample_sheet()
+  twin.ship.name = "Au rora"
+  put(edit db, "1", sample_sheet())
+  put(edit db, "2", twin)
+  twin.ship.berth = "9"
+  twin.withdraw(3)
+  expect broken_in(db, "fay", it => put(edit it, "2", twin)) == ""
+
+  put(edit db, "2", twin)
+  _ = twin.record(sample_sheet().stoppages[2].facts)
+  expect broken_in(db, "fay", it => put(edit it, "2", twin)).contains("only one of its sheets")
+}
+
 fn is_idle(sheet: Sheet, minute: Int) -> Bool {
   sheet.stoppages.any(
     it => it.status != :withdrawn and it.facts.start <= minute < (it.facts.end else 30)

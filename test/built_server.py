@@ -21,12 +21,17 @@ def running(folder):
             server.wait()
 
 
+class Refused(Exception):
+    pass
+
+
 def call(name, /, **arguments):
     connection = http.client.HTTPConnection("127.0.0.1", port, timeout=30)
     connection.request("POST", f"/_calls/{name}", json.dumps(arguments), headers)
     reply = connection.getresponse()
     body = reply.read()
-    assert reply.status < 300, (name, reply.status, body)
+    if reply.status >= 300:
+        raise Refused(name, reply.status, body)
     if cookies := reply.headers.get_all("Set-Cookie"):
         headers["Cookie"] = "; ".join(cookie.split(";")[0] for cookie in cookies)
     return json.loads(body or "null")
