@@ -1,0 +1,40 @@
+// How long a stoppage is shown to have lasted once it's off the sheet.
+import test_tabs { css }
+import server/scenarios { wait }
+import ./main { play }
+import ./quay { Quay }
+import ./stoppages
+
+with scenarios
+
+test "a stoppage that's moved or withdrawn with no end has no length, even a week later"
+    with test_tabs {
+  set_time_limit(2m)
+  play(() => {
+    aurora = Quay.in_january()
+    aurora.foreman.send(aurora.recording(:broken_belt, "15:00", ""))
+    aurora.record_hatch()
+    aurora.foreman.send(Server.stoppages.withdraw(aurora.seen(2)))
+    if each(true, false) {
+      borealis = aurora.beside(it => { it.name = "Borealis" })
+      aurora.foreman.send(aurora.moving(1, borealis))
+      _ = aurora.foreman.send(
+        borealis.correction(1, borealis.entry(:broken_belt, "15:00", "15:20"))
+      )
+      tab = borealis.agents_tab()
+      expect tab.texts(css(".lasted")) == ["20 min"]
+      tab.close()
+    } else {
+      aurora.foreman.send(Server.stoppages.withdraw(aurora.seen(1)))
+    }
+
+    aurora.close()
+    first = aurora.agents_tab()
+    expect first.texts(css(".cause, .lasted"))
+      == ["#2 Closed hatch", "60 min", "#1 Broken belt", "None"]
+    shown = first.screen()
+    first.close()
+    wait(168h)
+    expect aurora.agents_tab().screen() == shown
+  })
+}
