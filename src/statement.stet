@@ -8,7 +8,7 @@ import ./closing { Version }
 import ./division { Shares }
 import ./quay_clock { current_minute, QuayClock }
 import ./report_rows { ReportRow }
-import ./sheet { Sheet }
+import ./sheet { settled_charge_is_final, Sheet }
 import ./ships { Details }
 import ./slices { IdleSlice }
 import ./state { State }
@@ -68,6 +68,17 @@ export query get(user: User, db: State, now: Now, id: Text) -> Statement {
     slices: slices.of(spans, forks, clock),
     axis: axis.around(drawn_periods(sheet, minute), clock),
   }
+}
+
+// Nothing in a closed sheet's reply depends on the clock. `State.rules` closes only a settled one.
+pub proof fn closed_sheet_stands_still(user: User, db: State, id: Text, now: Now, later: Now) {
+  require db.saved_sheet(id) is some(saved) and saved.is_closed and saved.is_settled()
+  claim if get(user, db, now, id) returns first and get(user, db, later, id) returns second {
+    first == second
+  }
+
+  closed = db.saved_sheet(id) else return
+  settled_charge_is_final(closed, current_minute(now), current_minute(later))
 }
 
 // All that the timeline draws.
