@@ -42,7 +42,7 @@ What can change:
 - Nobody accepts, disputes, withdraws, moves, adopts or closes something that has changed since they saw it.
 - A stoppage ends after it starts, and neither time is in the future. It can't be answered until it has ended.
 - A version or a report has an end, and keeps the rules for a stoppage's times, except that the ship's other sheets are checked only on adoption.
-- A sheet closes only when every stoppage is accepted or withdrawn and there's no report, and a closed sheet doesn't change.
+- A sheet closes only when every stoppage is accepted or withdrawn and there's no report, and a closed sheet doesn't change, even in what it shows as time passes.
 - A ship has one sheet for a day, apart from twins that an earlier release saved. Those keep their figures, and can be settled and closed.
 - No sheet or stoppage is ever deleted, and a withdrawal can't be undone.
 - Every change to a sheet is in its history, and the history is never rewritten.
@@ -56,6 +56,7 @@ What can change:
 - A stoppage, an edit or a new name is refused if it would overlap a stoppage on another of that ship's sheets. For this, a running stoppage has no end. The refusal names that sheet's loading day and the stoppage's number and cause, and if it's still running, says to give it its end or withdraw it. Of several, it names the earliest day's lowest number.
 - Saved twins count as one ship's sheets. Either can have its other details changed, but a new name or loading day has to be one that has no sheet.
 - A running stoppage counts as unanswered up to the present minute, so "at most" grows with it. If the server's clock has been set back, it still counts up to the latest end on its sheet.
+- A stoppage that was withdrawn or moved away with no end has "None" under "Lasted". One that had an end keeps its length.
 - The stopwatch won't start a cause that's already running, or end a stoppage in the minute that it began. A running stoppage can still be moved to a sheet where its cause is running, as it can be typed there.
 - The timeline shows the sheet as recorded, with unanswered and disputed stoppages standing. Each version is under its record, and each report has a lane, marked as the agent's. The table of stoppages has them too.
 - "Up to", "Counted" and each party's minutes go by what's recorded. "Minute by minute" also has the minutes that only a version or a report could make the ship's.

@@ -24,6 +24,7 @@ Below, "staff" are foremen and managers. A stoppage's "cover" is what spares the
 - A minute is agreed if it's the ship's in every outcome. It hangs on disputes if it would still be in doubt once the unanswered stoppages were accepted. Any other minute that's in doubt awaits an answer.
 - The three amounts price those minutes to within a cent, and add up exactly to "at most". Every outcome's bill is between the agreed charge and "at most", though a new, edited or running stoppage can raise "at most". The server's clock makes no difference to the agreed charge.
 - Everyone who may see a sheet gets those same figures, on the sheet and in the lists of ships. The history's line for closing it has the price of all the ship's minutes.
+- A closed sheet's reply is the same at any time. That's its details, amounts, timeline and tables, but not its agent's name or its history. A stoppage with an end lasted from its start to that end, and one that was withdrawn without an end has no length.
 - "Counted" and "Minute by minute" give each recorded idle minute to one stoppage, and add up to each party's share. "Minute by minute" also has every minute that the ship may pay for, and adds up to the minutes of each amount.
 - "Up to … for the ship" is what a stoppage would cost if the ship had no others, and all its recorded cover stood. It can't grow while the stoppage stays accepted.
 - An acceptance adds no more than its "Up to" amount to the agreed charge, or else leaves that charge at just the amount that the agent confirmed. The second holds because each call checks it. That the page asks, and shows the amount that it sends, is only tested.

@@ -22,7 +22,7 @@ pub data Statement {
   allowed: List<Action>,
   is_settled: Bool,
   is_closed: Bool,
-  is_near_loading_day: Bool,
+  can_start_stopwatch: Bool,
   rows: List<StoppageRow>,
   reports: List<ReportRow>,
   charge: Charge,
@@ -60,7 +60,8 @@ export query get(user: User, db: State, now: Now, id: Text) -> Statement {
     allowed: access.allowed(user, sheet),
     is_settled: sheet.is_settled(),
     is_closed: sheet.is_closed,
-    is_near_loading_day: clock.is_near_loading_day(clock.local(minute).date),
+    can_start_stopwatch: not sheet.is_closed
+      and clock.is_near_loading_day(clock.local(minute).date),
     rows: stoppage_rows.of(id, sheet, clock, minute),
     reports: report_rows.of(sheet.reports, clock),
     charge: charge.of(forks, sheet.ship.rate),
@@ -79,6 +80,19 @@ pub proof fn closed_sheet_stands_still(user: User, db: State, id: Text, now: Now
 
   closed = db.saved_sheet(id) else return
   settled_charge_is_final(closed, current_minute(now), current_minute(later))
+  stoppage_rows.stand_still(
+    id,
+    closed,
+    QuayClock(closed.ship),
+    current_minute(now),
+    current_minute(later),
+  )
+  timeline_stands_still(closed, current_minute(now), current_minute(later))
+}
+
+proof fn timeline_stands_still(sheet: Sheet, now: Minute, later: Minute) {
+  require sheet.is_settled()
+  claim identical(drawn_periods(sheet, now), drawn_periods(sheet, later))
 }
 
 // All that the timeline draws.

@@ -76,6 +76,11 @@ pub fn Stoppage.sent_back(self) -> Stoppage {
 
 pub fn Stoppage.is_running(self) -> Bool { @facts.end is none and @status != :withdrawn }
 
+// Gives none if it was withdrawn before it had an end.
+pub fn Stoppage.period(self, now: Minute) -> Period? {
+  if @facts.end is none and @status == :withdrawn { none } else { @facts.period(now) }
+}
+
 pub fn Stoppage.title(self) -> Text { "#{@number} {@facts.cause.label}" }
 
 // Whether it has kept the crew idle in a minute. A running one has, up to `now`.

@@ -6,8 +6,8 @@ import ./decision { Shown }
 import ./division { belongs_to, count_minutes, Span }
 import ./entry { Entry }
 import ./quay_clock { QuayClock }
-import ./sheet { Sheet }
-import ./stoppage { Status, Testimony }
+import ./sheet { settled_charge_is_final, Sheet }
+import ./stoppage { Facts, Status, Testimony }
 
 // The agent's version or report.
 pub data Said { cause: Cause, period: Period, times: Text, entry: Entry }
@@ -21,7 +21,8 @@ pub fn Said.new(testimony: Testimony, clock: QuayClock) -> Said {
   }
 }
 
-// `counted` is how many of its minutes belong to it, and not to another that overlaps it.
+// `counted` is how many of its minutes belong to it, and not to another that overlaps it. One
+// that was withdrawn with no end has no `lasted`, and an empty `period`.
 pub data StoppageRow {
   key number: Int,
   shown: Shown,
@@ -30,7 +31,7 @@ pub data StoppageRow {
   is_running: Bool,
   period: Period,
   times: Text,
-  lasted: Int,
+  lasted: Int?,
   counted: Int,
   version: Said?,
 }
@@ -52,6 +53,15 @@ pub fn of(id: Str, sheet: Sheet, clock: QuayClock, now: Minute) -> List<Stoppage
       and row.counted == minutes_held(sheet.spans(now), saved.number)
   }
 
+  claim every i, row in result {
+    Facts { start, end, .. } = sheet.stoppages[i].facts
+    if end is some(ended) {
+      row.lasted == ended - start
+    } else {
+      (row.lasted is none) == (row.status == :withdrawn)
+    }
+  }
+
   // Each party's rows add up to its share.
   claim every party: Party {
     if sheet.is_numbered() {
@@ -69,12 +79,22 @@ pub fn of(id: Str, sheet: Sheet, clock: QuayClock, now: Minute) -> List<Stoppage
     entry: Entry(it.facts, clock),
     status: it.status,
     is_running: it.is_running(),
-    period: it.facts.period(present),
+    period: it.period(present) else Period { from: it.facts.start, to: it.facts.start },
     times: clock.range(it.facts.start, it.facts.end),
-    lasted: it.facts.period(present).length(),
+    lasted: it.period(present)?.length(),
     counted: counted.get(it.number) else 0,
     version: it.version.map(version => Said(version, clock)),
   })
+}
+
+pub proof fn stand_still(id: Str, sheet: Sheet, clock: QuayClock, now: Minute, later: Minute) {
+  require sheet.is_settled()
+  claim of(id, sheet, clock, now) == of(id, sheet, clock, later)
+
+  settled_charge_is_final(sheet, now, later)
+  prove every it in sheet.stoppages {
+    it.period(sheet.present(now)) == it.period(sheet.present(later))
+  }
 }
 
 fn minutes_by_number(spans: [Span]) -> Map<Int, Int> {

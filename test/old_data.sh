@@ -56,5 +56,8 @@ def settle_the_twins():
 with tempfile.TemporaryDirectory() as folder:
     subprocess.run(["tar", "-xzf", sys.argv[1], "-C", folder], check=True)
     with running(folder):
+        [aurora] = call("overview/closed_ships")
+        [belt] = sheet(aurora["id"])["rows"]
+        assert belt["status"] == "withdrawn" and belt.get("lasted") is None, belt
         settle_the_twins()
 END

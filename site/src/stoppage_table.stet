@@ -59,7 +59,7 @@ view RecordedCell(sheet: Statement, row: StoppageRow, field: Str) {
   match field {
     "title" => <Title row={row}/>
     "times" => <span class="times">{row.times}</span>
-    "lasted" => <span class="lasted">"{row.lasted} min"</span>
+    "lasted" => <Lasted minutes={row.lasted}/>
     "share" => <Counted row={row}/>
     "status" => <Answer row={row}/>
     else => <Buttons sheet={sheet} row={row}/>
@@ -111,6 +111,14 @@ view Title(row: StoppageRow) {
     </b>
     if not row.entry.note.is_blank() { <small class="muted">{row.entry.note}</small> }
   </div>
+}
+
+view Lasted(minutes: Int?) {
+  if minutes is some(length) {
+    <span class="lasted">"{length} min"</span>
+  } else {
+    <span class="lasted muted">"None"</span>
+  }
 }
 
 view Counted(row: StoppageRow) {

@@ -10,7 +10,7 @@ import ./words
 pub view StopwatchPad(sheet: Statement) {
   live running = sheet.rows.filter(row => row.is_running)
 
-  if not sheet.is_near_loading_day and @running.is_empty() { return }
+  if not sheet.can_start_stopwatch and @running.is_empty() { return }
   <div class="pad no-print" role="group" aria-label="Stopwatch">
     <p role="status">
       if @running.is_empty() {
@@ -54,7 +54,7 @@ view RunningTile(row: StoppageRow) {
   >
     <Icon name={icons.circle_stop}/>
     <b>{@cause.label}</b>
-    <small>"{row.lasted} min so far"</small>
+    <small>"{row.period.length()} min so far"</small>
   </button>
 }
 
