@@ -1,7 +1,7 @@
 #!/bin/sh
 # Fills one sheet on the built server with the most stoppages that it takes, all overlapping. Its
 # agent then gives a version of each and ten reports, and the terminal adopts one and withdraws one.
-# It then moves all the rest to another ship.
+# The agent accepts one whose version is of a belt, and the terminal moves them all to another ship.
 export PYTHONPATH="$(dirname "$0")"
 exec python3 -B - <<'END'
 import datetime, json, tempfile
@@ -56,6 +56,16 @@ def contest_it(sheet_id):
     assert has_version == [False] * 3 + [True] * 97, has_version
 
 
+def accept_a_belt(sheet_id):
+    sign_in("ann")
+    seen = call("statement/get", id=sheet_id)["rows"][99]["shown"]
+    agreed = timed("answers/agreed_if_accepted", id=sheet_id, number=100)
+    timed("answers/accept", seen=seen, confirmed=agreed)
+    sheet = call("statement/get", id=sheet_id)
+    assert sheet["rows"][99]["status"] == "accepted" and sheet["charge"]["agreed"]["amount"] == agreed
+    sign_in("admin")
+
+
 def empty_it(sheet_id):
     other_id = add_ship("Borealis", None)
     for i in [0, *range(2, 100)]:
@@ -76,5 +86,6 @@ def empty_it(sheet_id):
 with tempfile.TemporaryDirectory() as folder, running(folder) as log:
     sheet_id = fill_a_sheet(invite_ann(log))
     contest_it(sheet_id)
+    accept_a_belt(sheet_id)
     empty_it(sheet_id)
 END
