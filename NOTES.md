@@ -1,11 +1,11 @@
 # Notes
 
 ## Open questions
-- What may an agent read of a move to or from a sheet that isn't theirs? The ticket has each history name the other sheet, but an agent mustn't be able to tell what's on anyone else's. So for now that agent reads "another sheet" in place of its ship, day and number. They still learn that the stoppage was moved, and with only two ships in, they could guess where. If that's too much, their line could read as a plain withdrawal or recording.
+- Should "Take back" ask first too? Taking back a report of weather can raise the agreed charge in one tap, with no amount shown. It isn't an acceptance, so for now it doesn't ask.
 
 ## Rules that always hold
 Who may do what:
-- An agent sees only their own ships, and can't tell what's on anyone else's. So a move's line in the history names the other sheet only to someone who may see that sheet when they read it.
+- An agent sees only their own ships, and can't tell what's on anyone else's. So a move's line in the history names the other sheet only to someone who may see that sheet when they read it. Anyone else reads "another sheet".
 - No agent is shown another agent's address, in the history or anywhere else.
 - Foremen and managers see every ship. Only they add or change a ship, record, edit, move or withdraw a stoppage, and close a sheet.
 - Only a ship's own agent accepts or disputes its stoppages, gives a version or a report, or takes a report back. No foreman's or manager's account can.
