@@ -57,4 +57,5 @@ hgroup { overflow-wrap: anywhere }
 
 @media print {
   .no-print, .stoppages tr > :last-child:not(:only-child) { display: none !important }
+  .stoppages tr { break-inside: avoid }
 }
