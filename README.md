@@ -11,7 +11,7 @@ Anyone else can join with a code that's mailed to them, and is an agent with no 
 ## What it can't tell
 - **Who is behind an address.** It takes a manager to replace the agent of a sheet that has a stoppage or a report. But a foreman could still name an address of their own on a new sheet, or on any that has no agent, or neither of those, and answer from it, even for a stoppage that they've moved there.
 - **Ships are matched by name alone.** It ignores capitals, all spaces of any kind, whether an apostrophe is straight or curly, and whether an accent was typed with its letter or after it. So "Queen Mary 2" and "QueenMary 2" are one ship, and each is shown as typed. Any other difference makes two ships, as with "MS Aurora" and "Aurora", or "Ocean's" and "Oceans", and both can be charged for the same minute.
-- **Whether sheets from an earlier release overlap.** That release let a stray space or a curly apostrophe make a second ship. Such sheets keep their figures, with no warning, so a minute that's on both is charged twice unless a foreman withdraws one of its stoppages.
+- **Whether old sheets overlap.** Earlier releases let a stray space or a curly apostrophe make a second ship. Such sheets keep their figures, with no warning, so a minute that's on both is charged twice unless a foreman withdraws one of its stoppages.
 
 ## What's proved and what's tested
 `stet prove --thorough` proves these for all inputs, and `stet test --thorough --scripts` runs the tests, some of which need Chromium or Python 3. The proofs stop at the server's replies, so they say nothing of what's on the screen or on paper. They trust Stet's store and sign-in, and leave out a call that panics. They go by accounts, so they don't stop a foreman who also has an agent's address.
@@ -24,10 +24,11 @@ Below, "staff" are foremen and managers. A stoppage's "cover" is what spares the
 - A minute is agreed if it's the ship's in every outcome. It hangs on disputes if it would still be in doubt once the unanswered stoppages were accepted. Any other minute that's in doubt awaits an answer.
 - The three amounts price those minutes to within a cent, and add up exactly to "at most". Every outcome's bill is between the agreed charge and "at most", though a new, edited or running stoppage can raise "at most". The server's clock makes no difference to the agreed charge.
 - Everyone who may see a sheet gets those same figures, on the sheet and in the lists of ships. The history's line for closing it has the price of all the ship's minutes.
-- A closed sheet's reply is the same at any time. That's its details, amounts, timeline and tables, but not its agent's name or its history. A stoppage with an end lasted from its start to that end, and one that was withdrawn without an end has no length.
+- A closed sheet's details, amounts, timeline and tables are the same whatever the clock says. That its history and its agent's line are too is only tested.
+- A stoppage with an end lasted from its start to that end, and one that was withdrawn without an end has no length.
 - "Counted" and "Minute by minute" give each recorded idle minute to one stoppage, and add up to each party's share. "Minute by minute" also has every minute that the ship may pay for, and adds up to the minutes of each amount.
 - "Up to … for the ship" is what a stoppage would cost if the ship had no others, and all its recorded cover stood. It can't grow while the stoppage stays accepted.
-- An acceptance adds no more than its "Up to" amount to the agreed charge, or else leaves that charge at just the amount that the agent confirmed. The second holds because each call checks it. That the page asks, and shows the amount that it sends, is only tested.
+- An acceptance adds no more than its "Up to" amount to the agreed charge, or else leaves that charge at just the amount that the agent confirmed. The confirmed amount is checked on every call. That the page asks, and shows the amount that it sends, is only tested.
 - A dispute adds no more than "Up to" either, unless it drops or alters the agent's version with weather or a terminal's cause, which may have covered other stoppages. The form warns of that.
 
 **Every change,** including any that's added later, is proved to keep these rules from src/state.stet. They're also checked on every save, and tests break each on purpose.
