@@ -8,10 +8,15 @@ Open http://127.0.0.1:8081 and sign in with those, as the terminal's manager. In
 
 Anyone else can join with a code that's mailed to them, and is an agent with no ships until the terminal gives them one. Foremen can invite and disable agents. Managers give roles, and can demote or disable each other.
 
-## What it can't tell
-- **Who is behind an address.** It takes a manager to replace the agent of a sheet that has a stoppage or a report. But a foreman could still name an address of their own on a new sheet, or on any that has no agent, or neither of those, and answer from it, even for a stoppage that they've moved there.
+## Limits
+- **It can't tell who is behind an address.** It takes a manager to replace the agent of a sheet that has a stoppage or a report. But a foreman could still name an address of their own on a new sheet, or on any that has no agent, or neither of those, and answer from it, even for a stoppage that they've moved there.
 - **Ships are matched by name alone.** It ignores capitals, all spaces of any kind, whether an apostrophe is straight or curly, and whether an accent was typed with its letter or after it. So "Queen Mary 2" and "QueenMary 2" are one ship, and each is shown as typed. Any other difference makes two ships, as with "MS Aurora" and "Aurora", or "Ocean's" and "Oceans", and both can be charged for the same minute.
-- **Whether old sheets overlap.** Earlier releases let a stray space or a curly apostrophe make a second ship. Such sheets keep their figures, with no warning, so a minute that's on both is charged twice unless a foreman withdraws one of its stoppages.
+- **It can't tell whether old sheets overlap.** Earlier releases let a stray space or a curly apostrophe make a second ship. Such sheets keep their figures, with no warning, so a minute that's on both is charged twice unless a foreman withdraws one of its stoppages.
+- **Shortening an overnight stoppage or version keeps its "End day"** until that's cleared. If 23:30–00:30 is given the end 23:45 and nothing else, it lasts more than a day.
+- **A typed time in the hour that the clocks repeat is the first that fits.** So a new stoppage in the second of those hours is saved an hour early, unless it's timed by the stopwatch.
+- **Two overlapping stoppages can't move to another day of their ship** until one is withdrawn, since each would overlap the one that stayed behind.
+- **An expired invitation brings no "can't answer" warning.** Anyone who has been invited counts as able to answer.
+- **"Take back" doesn't ask first,** and taking back a report can raise the agreed charge. The agent can report it again while the sheet is open.
 
 ## What's proved and what's tested
 `stet prove --thorough` proves these for all inputs, and `stet test --thorough --scripts` runs the tests, some of which need Chromium or Python 3. The proofs stop at the server's replies, so they say nothing of what's on the screen or on paper. They trust Stet's store and sign-in, and leave out a call that panics. They go by accounts, so they don't stop a foreman who also has an agent's address.
