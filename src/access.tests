@@ -1,6 +1,6 @@
 import calls { Edit, ExportCall, Seen }
 import server/access_test { Customer }
-import server/scenarios { TestClient, anonymous }
+import server/scenarios { anonymous, TestClient }
 import server/two_worlds
 import ../share/causes { Cause }
 import ./account { joined, signed_in }
@@ -9,7 +9,7 @@ import ./decision { Shown }
 import ./entry { Entry }
 import ./main { play }
 import ./people { invited }
-import ./quay { aurora, clock_time, march, Quay, written }
+import ./quay { aurora, clock_time, entry_on, march, Quay }
 import ./ships { Details }
 import ./stoppage { Facts, Stoppage }
 import ./stoppages
@@ -51,8 +51,8 @@ test "another agent can't tell what's on a sheet" with scenarios {
   set_time_limit(5m)
   two_worlds.run(play, worlds => {
     (quay, (rival, rival_id)) = (Quay(), invited("bo"))
-    _ = quay.foreman.send(Server.ships.add(Details { ..aurora(rival_id), name: "Iona" }))
-    recording = Server.stoppages.record(quay.id, written(:closed_hatch, "10:00", "11:00"))
+    _ = quay.beside(it => { it = Details { ..aurora(rival_id), name: "Iona" } })
+    recording = quay.recording(:closed_hatch, "10:00", "11:00")
     _ = worlds.secretly(
       owner: quay.foreman,
       outsiders: [rival, anonymous()],
@@ -66,10 +66,10 @@ test "another agent can't tell what's been said about a sheet, or that it's clos
   set_time_limit(5m)
   two_worlds.run(play, worlds => {
     (quay, (rival, rival_id)) = (Quay(), invited("bo"))
-    _ = quay.foreman.send(Server.ships.add(Details { ..aurora(rival_id), name: "Iona" }))
+    _ = quay.beside(it => { it = Details { ..aurora(rival_id), name: "Iona" } })
     _ = worlds.secretly(owner: quay.foreman, outsiders: [rival, anonymous()], () => {
       quay.foreman.send(Server.history.remark(quay.id, "We sail early"))
-      quay.foreman.post_call(Server.closing.close(Seen.of(quay.sheet().version)))
+      quay.foreman.post_call(quay.closing())
     })
 
     try_forms([rival, anonymous()], quay.id)
@@ -91,7 +91,7 @@ test "an agent can't tell the address of the one whom they replaced" with scenar
     quay = Quay { foreman: admin, agent: bo, agent_id: bo_id, id }
     quay.record_hatch()
     _ = admin.send(quay.handover(bo_id))
-    _ = (bo.send(Server.statement.get(id)), bo.send(Server.history.lines(id)))
+    _ = (bo.send(Server.statement.get(id)), quay.lines_for(bo))
     _ = bo.send(Server.agent.get(id))
     bo.send(quay.version(1, :closed_hatch, "10:05", "11:00"))
     bo.send(quay.report(:weather, "10:15", "10:45"))
@@ -104,9 +104,9 @@ test "a version or a report tells an agent nothing of the ship's other sheets" w
   set_time_limit(5m)
   two_worlds.run(play, worlds => {
     (quay, (_, bo_id)) = (Quay(), invited("bo"))
-    bos_id = quay.foreman.send(Server.ships.add(Details { ..aurora(bo_id), day: march(2) }))
+    bos = quay.beside(it => { it = Details { ..aurora(bo_id), day: march(2) } })
     quay.record_hatch()
-    belt = Server.stoppages.record(bos_id, written(:broken_belt, "12:00", "13:00"))
+    belt = Server.stoppages.record(bos.id, quay.entry(:broken_belt, "12:00", "13:00"))
     _ = worlds.secretly(
       owner: quay.foreman,
       outsiders: [copy quay.agent],
@@ -130,8 +130,8 @@ test "an agent can't tell which of another's sheets a stoppage went to, or came 
       it = Details { ..aurora(bo_id), name: "Vega", day: march(2) }
     })
 
-    vega.record(:weather, "08:00", "09:00")
-    for it in [quay, iona, vega] { it.record(:closed_hatch, "10:00", "11:00") }
+    vega.record_entry(quay.entry(:weather, "08:00", "09:00"))
+    for it in [quay, iona, vega] { it.record_entry(quay.entry(:closed_hatch, "10:00", "11:00")) }
     quay.record(:no_ship_crew, "12:00", "13:00")
     first = if is_leaving { quay.moving(1, iona) } else { iona.moving(1, quay) }
     second = if is_leaving { quay.moving(1, vega) } else { vega.moving(2, quay) }
@@ -141,7 +141,7 @@ test "an agent can't tell which of another's sheets a stoppage went to, or came 
       () => quay.foreman.post_call(first),
       () => quay.foreman.post_call(second),
     )
-    _ = quay.agent.send(Server.history.lines(quay.id))
+    _ = quay.lines_for(quay.agent)
     quay.dispute(2)
     quay.accept(2)
     quay.agent.send(quay.report(:weather, "12:15", "12:45"))
@@ -152,7 +152,7 @@ test "an agent can't tell which of another's sheets a stoppage went to, or came 
 
 // Makes the calls whose arguments two_worlds can't make up.
 fn try_forms(outsiders: [TestClient], id: Str) {
-  hatch = written(:closed_hatch, "10:00", "11:00")
+  hatch = entry_on(march(1), :closed_hatch, "10:00", "11:00")
   facts = Facts { cause: :closed_hatch, start: 0, end: 60, note: "" }
   Details { name, day, rate, currency, .. } = aurora(none)
   guess = Shown {
@@ -209,12 +209,12 @@ fn set_up_users(name: Str) -> Customer {
 
 fn add_open_sheet(staff: TestClient, agent_id: Text, name: Str) {
   id = staff.send(Server.ships.add(Details { ..aurora(agent_id), name: "MS {name}" }))
-  hatch = Entry { ..written(:closed_hatch, "10:00", "11:00"), note: "Seen by {name}" }
+  hatch = Entry { ..entry_on(march(1), :closed_hatch, "10:00", "11:00"), note: "Seen by {name}" }
   staff.send(Server.stoppages.record(id, hatch))
-  staff.send(Server.stoppages.record(id, written(:broken_belt, "15:00", "15:30")))
-  staff.send(Server.stoppages.record(id, written(:weather, "16:00", "")))
+  staff.send(Server.stoppages.record(id, entry_on(march(1), :broken_belt, "15:00", "15:30")))
+  staff.send(Server.stoppages.record(id, entry_on(march(1), :weather, "16:00", "")))
   for cause in Cause.all {
-    staff.send(Server.stoppages.record(id, written(cause, "12:00", "13:00")))
+    staff.send(Server.stoppages.record(id, entry_on(march(1), cause, "12:00", "13:00")))
   }
 
   rows = staff.send(Server.statement.get(id)).rows

@@ -6,9 +6,7 @@ import ./main { play }
 import ./people { invited }
 import ./quay { clock_time, january, Quay }
 import ./reports { with_missing_rain }
-import ./ships { Details }
 import ./versions { with_longer_rain }
-import ./stoppages
 import ./answers
 
 with scenarios
@@ -17,7 +15,7 @@ test "an adopted version becomes the record, keeps the note, and awaits an answe
   play(() => {
     quay = Quay.in_january()
     hatch = Entry { ..quay.entry(:closed_hatch, "10:00", "11:30"), note: "Aft" }
-    quay.foreman.send(Server.stoppages.record(quay.id, copy hatch))
+    quay.record_entry(hatch)
     quay.agent.send(quay.version(1, :closed_hatch, "10:05", "11:30"))
     expect quay.figures() == [850, 50, 0, 900] and quay.sheet().shares.ship == 90
     expect quay.agent.send(quay.adopting_version(1)) fails e and e.kind is :forbidden
@@ -97,10 +95,13 @@ test "a change to another stoppage doesn't stop a version from being adopted" {
 test "only adoption is checked against the ship's other sheets" {
   play(() => {
     (quay, (_, bo_id)) = (Quay.in_january(), invited("bo"))
-    next_day = Details { ..quay.sheet().ship, day: january(3), agent_id: bo_id }
-    bos = Quay { ..quay, id: quay.foreman.send(Server.ships.add(next_day)) }
-    quay.foreman.send(bos.recording(:broken_belt, "00:15", "00:45"))
-    quay.foreman.send(quay.recording(:closed_hatch, "23:00", "23:50"))
+    bos = quay.beside(it => {
+      it.day = january(3)
+      it.agent_id = bo_id
+    })
+
+    bos.record(:broken_belt, "00:15", "00:45")
+    quay.record(:closed_hatch, "23:00", "23:50")
     quay.accept(1)
 
     rain = Entry { ..quay.entry(:weather, "23:30", "00:30"), end_day: january(3) }

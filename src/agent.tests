@@ -1,10 +1,8 @@
 // A sheet whose agent can't answer.
-import calls { Seen }
 import test_tabs { BrowserTab, css }
 import server/scenarios { anonymous, wait }
 import ./account { signed_in }
 import ./answers
-import ./closing
 import ./main { play }
 import ./people { invited }
 import ./quay { aurora, Quay }
@@ -46,7 +44,7 @@ test "an open sheet and its row say so while the agent is disabled or on the sta
     list.click("Closed")
     expect warnings(sheet, list) == (false, false) and list.has_text(css("tbody"), "$600.00")
 
-    manager.send(Server.closing.reopen(Seen.of(quay.sheet().version)))
+    manager.send(quay.reopening())
     list.click("Open")
     expect warnings(sheet, list) == (true, true)
   })
@@ -71,7 +69,7 @@ test "an agent who is only invited isn't warned of, and nor is another ship's" {
     foreman = copy quay.foreman
     foreman.send(Server.people.invite("bo", "bo@example.com", :agent))
     bo_id = foreman.send(Server.people.list()).first_where(it => it.is_invited)?.id
-    _ = foreman.send(Server.ships.add(Details { ..aurora(copy bo_id), name: "Iona" }))
+    _ = quay.beside(it => { it = Details { ..aurora(copy bo_id), name: "Iona" } })
     foreman.send(Server.people.set_disabled(quay.agent_id, true))
     expect foreman.send(Server.agent.stranded_sheets()) == [quay.id]
     expect invited("cy").0.send(Server.agent.stranded_sheets()).is_empty()
@@ -97,14 +95,13 @@ test "an open sheet and its row warn just when the agent's answer wouldn't get t
     quay.record_hatch()
     (sheet, list) = (quay.foremans_tab(), quay.foreman.open_tab("/", browser: "office"))
     for (change, is_about_bo) in changes {
-      (who, version) =
-        (if is_about_bo { bo_id } else { quay.agent_id }, Seen.of(quay.sheet().version))
+      who = if is_about_bo { bo_id } else { quay.agent_id }
       _ = match change {
         :disable(is_disabled) => manager.post_call(Server.people.set_disabled(who, is_disabled))
         :give_role(role) => manager.post_call(Server.people.set_role(who, role))
         :hand_over => manager.post_call(quay.handover(who))
-        :close => manager.post_call(Server.closing.close(version))
-        :reopen => manager.post_call(Server.closing.reopen(version))
+        :close => manager.post_call(quay.closing())
+        :reopen => manager.post_call(quay.reopening())
       }
 
       now = quay.sheet()

@@ -1,10 +1,9 @@
-import calls { Edit }
 import test_tabs { css }
 import server/scenarios { wait }
 import ./account { joined, signed_in }
 import ./main { play }
 import ./people { invited }
-import ./quay { aurora, march, Quay }
+import ./quay { march, Quay }
 import ./ships { Details }
 
 with scenarios
@@ -12,7 +11,7 @@ with scenarios
 test "an agent disputes a stoppage and then accepts it, as the foreman watches" with test_tabs {
   play(() => {
     quay = Quay()
-    quay.record(:closed_hatch, "10:00", "11:00")
+    quay.record_hatch()
     quay.record(:weather, "10:40", "11:30")
     (pier, office) = (quay.foremans_tab(), quay.agents_tab())
     expect office.texts(css(".stake")) == ["Up to $400.00 for the ship"]
@@ -38,7 +37,7 @@ test "an agent disputes a stoppage and then accepts it, as the foreman watches" 
 test "nobody but the ship's agent can answer" {
   play(() => {
     quay = Quay()
-    quay.record(:closed_hatch, "10:00", "11:00")
+    quay.record_hatch()
     answer = each(Server.answers.accept(quay.seen(1)), Server.answers.dispute(quay.seen(1), "No"))
     for staff in [copy quay.foreman, signed_in("admin")] {
       expect staff.send(answer) fails e and e.message.contains("Only the ship's agent")
@@ -62,12 +61,11 @@ test "a running stoppage can't be answered" with test_tabs {
 test "new terms cancel acceptances but not disputes, and a new berth cancels neither" {
   play(() => {
     quay = Quay()
-    quay.record(:closed_hatch, "10:00", "11:00")
+    quay.record_hatch()
     quay.record(:closed_hatch, "12:00", "13:00")
     quay.accept(1)
     quay.dispute(2)
-    moved = Details { ..aurora(quay.agent_id), berth: "Berth 5" }
-    _ = quay.foreman.send(Server.ships.update(quay.id, Edit.of(aurora(quay.agent_id), moved)))
+    moved = quay.foreman.send(quay.update(it => { it.berth = "Berth 5" }))
     expect quay.statuses() == [:accepted, :disputed("Not so")]
 
     changed = each(
@@ -77,22 +75,22 @@ test "new terms cancel acceptances but not disputes, and a new berth cancels nei
       Details { ..moved, agent_id: invited("bo").1 },
     )
     editor = signed_in(if changed.agent_id == moved.agent_id { "fay" } else { "admin" })
-    _ = editor.send(Server.ships.update(quay.id, Edit.of(moved, changed)))
+    _ = editor.send(quay.update(it => { it = changed }))
     expect quay.statuses() == [:waiting, :disputed("Not so")]
-    lines = quay.foreman.send(Server.history.lines(quay.id))
-    expect lines[0].description.ends_with("That canceled the acceptance of #1 Closed hatch.")
+    expect quay.last_line().ends_with("That canceled the acceptance of #1 Closed hatch.")
   })
 }
 
 test "an acceptance doesn't follow its sheet to another ship or another day" {
   play(() => {
     quay = Quay()
-    quay.record(:closed_hatch, "10:00", "11:00")
+    quay.record_hatch()
     quay.record(:closed_hatch, "12:00", "13:00")
     quay.accept(1)
-    (was, late) = (aurora(quay.agent_id), Server.answers.accept(quay.seen(2)))
-    other_call = each(Details { ..was, name: "Iona" }, Details { ..was, day: march(2) })
-    _ = quay.foreman.send(Server.ships.update(quay.id, Edit.of(was, other_call)))
+    late = Server.answers.accept(quay.seen(2))
+    _ = quay.foreman.send(
+      each(quay.update(it => { it.name = "Iona" }), quay.update(it => { it.day = march(2) }))
+    )
     expect quay.statuses() == [:waiting, :waiting] and quay.sheet().charge.agreed.amount == 0
     expect quay.agent.send(late) fails e and e.code == "changed_elsewhere"
   })
@@ -101,11 +99,10 @@ test "an acceptance doesn't follow its sheet to another ship or another day" {
 test "an agent who is looking at one rate doesn't accept another" with test_tabs {
   play(() => {
     quay = Quay()
-    quay.record(:closed_hatch, "10:00", "11:00")
+    quay.record_hatch()
     (seen, tab) = (quay.seen(1), quay.agents_tab())
     tab.hide()
-    dearer = Edit.of(aurora(quay.agent_id), Details { ..aurora(quay.agent_id), rate: 6000 })
-    _ = quay.foreman.send(Server.ships.update(quay.id, dearer))
+    _ = quay.foreman.send(quay.update(it => { it.rate = 6000 }))
     expect quay.agent.send(Server.answers.accept(seen)) fails e and e.code == "changed_elsewhere"
 
     tab.show()

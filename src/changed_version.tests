@@ -7,7 +7,6 @@ import ./answers
 import ./entry { Entry }
 import ./main { play }
 import ./quay { clock_time, january, Quay }
-import ./stoppages
 
 with scenarios
 
@@ -42,7 +41,7 @@ test "the form has a version's cause and both its days, and the record's once th
     with test_tabs {
   play(() => {
     quay = Quay.in_january()
-    quay.foreman.send(quay.recording(:closed_hatch, "23:00", "23:50"))
+    quay.record(:closed_hatch, "23:00", "23:50")
     overnight = Entry { ..quay.entry(:broken_belt, "23:10", "00:20"), end_day: january(3) }
     quay.agent.send(Server.answers.dispute(quay.seen(1), "Not so", overnight))
     tab = quay.agents_tab()
@@ -67,7 +66,7 @@ test "a version's end stays in the hour that the clocks repeat when only its sta
     with test_tabs {
   play(() => {
     quay = as_clocks_go_back()
-    quay.foreman.send(quay.recording(:closed_hatch, "00:30", "00:50"))
+    quay.record(:closed_hatch, "00:30", "00:50")
     quay.agent.send(quay.version(1, :closed_hatch, "01:50", "01:10"))
     tab = quay.agents_tab()
     tab.click("Change the dispute of #1")
@@ -112,7 +111,7 @@ test "whatever the record and the version are, Change alters just what the agent
   set_time_limit(3m)
   play(() => {
     quay = as_clocks_go_back()
-    quay.foreman.send(Server.stoppages.record(quay.id, record.entry(extra_minutes: 1)))
+    quay.record_entry(record.entry(extra_minutes: 1))
 
     // The version ends a minute later than any record, so it's never refused as the same.
     quay.agent.send(Server.answers.dispute(quay.seen(1), "No", version.entry(extra_minutes: 2)))

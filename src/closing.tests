@@ -4,8 +4,7 @@ import test_tabs { css }
 import server/scenarios
 import ./account { joined, signed_in }
 import ./main { play }
-import ./quay { aurora, Quay, written }
-import ./ships { Details }
+import ./quay { Quay }
 import ./overview
 import ./stoppages
 import ./stopwatch
@@ -19,8 +18,6 @@ fn settled() -> Quay {
   quay.accept(1)
   quay
 }
-
-fn version(quay: Quay) -> Seen<Version> { Seen.of(quay.sheet().version) }
 
 test "a foreman closes a settled sheet, and a manager finds it and reopens it" with test_tabs {
   play(() => {
@@ -58,20 +55,19 @@ test "a sheet with an unanswered, disputed or running stoppage can't be closed" 
     if end == "16:40" { quay.dispute(2) }
     tab = quay.foremans_tab()
     expect tab.has_text(css(".next-step"), advice) and not tab.is_visible("Close the sheet")
-    expect quay.foreman.send(Server.closing.close(version(quay))) fails e
-      and e.message.contains("accepted or withdrawn")
+    expect quay.close() fails e and e.message.contains("accepted or withdrawn")
   })
 }
 
 test "only staff close a sheet, and only a manager reopens it" {
   play(() => {
     (quay, stranger) = (settled(), joined("mal"))
-    closing = Server.closing.close(version(quay))
+    closing = quay.closing()
     expect quay.agent.send(closing) fails e and e.kind is :forbidden
     quay.foreman.send(closing)
     expect stranger.send(Server.overview.closed_ships()).is_empty()
 
-    reopening = Server.closing.reopen(version(quay))
+    reopening = quay.reopening()
     expect quay.agent.send(reopening) fails e and e.kind is :forbidden
     expect quay.foreman.send(reopening) fails e
       and e.message == "Only a manager can reopen a sheet."
@@ -86,15 +82,14 @@ test "only staff close a sheet, and only a manager reopens it" {
 test "a closed sheet takes remarks, and refuses every change" {
   play(() => {
     quay = settled()
-    Quay { foreman, agent, agent_id, id } = quay
-    foreman.send(Server.closing.close(version(quay)))
-    dearer = Edit.of(aurora(agent_id), Details { ..aurora(agent_id), rate: 700 })
+    Quay { foreman, agent, id, .. } = quay
+    quay.close()
     replies = [
-      foreman.post_call(Server.stoppages.record(id, written(:weather, "10:00", "10:10"))),
-      foreman.post_call(quay.correction(1, written(:weather, "10:00", "10:10"))),
+      foreman.post_call(quay.recording(:weather, "10:00", "10:10")),
+      foreman.post_call(quay.correction(1, quay.entry(:weather, "10:00", "10:10"))),
       foreman.post_call(Server.stoppages.withdraw(quay.seen(1))),
       foreman.post_call(Server.stopwatch.start(id, :weather)),
-      foreman.post_call(Server.ships.update(id, dearer)),
+      foreman.post_call(quay.update(it => { it.rate = 700 })),
       agent.post_call(Server.answers.dispute(quay.seen(1), "Too late")),
     ]
     expect replies.all(reply => reply.contains("This sheet has been closed."))

@@ -13,8 +13,8 @@ with scenarios
 // #2 is worth $100, but Ann's version of it is weather over all of #1 too.
 pub fn with_weather_over_a_hatch() -> Quay {
   quay = Quay.in_january()
-  quay.foreman.send(quay.recording(:closed_hatch, "10:00", "12:00"))
-  quay.foreman.send(quay.recording(:no_ship_crew, "12:00", "12:10"))
+  quay.record(:closed_hatch, "10:00", "12:00")
+  quay.record(:no_ship_crew, "12:00", "12:10")
   quay.agent.send(quay.version(2, :weather, "10:00", "12:10"))
   quay
 }

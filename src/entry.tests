@@ -1,4 +1,4 @@
-import ./quay { clock_time }
+import ./quay { entry_on, sample_ship }
 import ./quay_clock { minute_of }
 import ./ship { Ship }
 
@@ -6,24 +6,13 @@ const end_of_2027: Minute = 30_504_960
 
 fn london(day: Str) -> (QuayClock, Date) {
   date = Date.parse(day) else panic("not a date")
-  ship = Ship {
-    name: "Aurora",
-    berth: "",
-    day: date,
-    zone: "Europe/London",
-    agent_id: none,
-    rate: 1,
-    currency: :gbp,
-  }
-
-  (QuayClock(ship), date)
+  (QuayClock(Ship { ..sample_ship(), day: date, zone: "Europe/London" }), date)
 }
 
 // Reads two times in London, at the end of 2027.
 fn in_london(day: Str, start: Str, end: Str, saved: Facts? = none) -> Facts {
   (clock, date) = london(day)
-  written = Entry { cause: :weather, day: date, start: clock_time(start), end: clock_time(end) }
-  written.facts(clock, end_of_2027, saved)
+  entry_on(date, :weather, start, end).facts(clock, end_of_2027, saved)
 }
 
 fn length(facts: Facts) -> Int? { facts.end.map(end => end - facts.start) }

@@ -1,15 +1,13 @@
 // Who may change a sheet's agent.
-import calls { Seen }
 import test_tabs { css }
 import server/scenarios { wait }
 import ./account { signed_in }
 import ./answers
-import ./closing
 import ./history
 import ./main { play }
 import ./overview
 import ./people { invited }
-import ./quay { Quay, written }
+import ./quay { Quay }
 import ./statement
 import ./stoppages
 
@@ -24,7 +22,7 @@ test "a foreman can't take a disputed sheet from its agent, and can still change
     Quay { foreman, agent, id, .. } = quay
     quay.record_hatch()
     quay.dispute(1)
-    (before, lines) = (quay.sheet(), agent.send(Server.history.lines(id)))
+    (before, lines) = (quay.sheet(), quay.lines_for(agent))
     with_berth = quay.update(it => {
       it.agent_id = bo_id
       it.berth = "Berth 5"
@@ -34,7 +32,7 @@ test "a foreman can't take a disputed sheet from its agent, and can still change
       expect foreman.send(call) fails e and e.kind is :forbidden and e.message == takes_a_manager
     }
 
-    expect quay.sheet() == before and agent.send(Server.history.lines(id)) == lines
+    expect quay.sheet() == before and quay.lines_for(agent) == lines
     owed = agent.send(Server.statement.get(id)).charge
     expect owed.agreed.amount == 0 and owed.disputed.amount == 600
     expect bo.send(Server.statement.get(id)) fails e and e.kind is :not_found
@@ -80,7 +78,7 @@ test "a foreman chooses the agent until there's one and a stoppage, even a withd
     expect foreman.send(quay.handover(none)).agent_id is none
     quay.record_hatch()
     _ = foreman.send(quay.handover(agent_id))
-    foreman.send(Server.stoppages.withdraw(quay.seen(1)))
+    quay.withdraw(1)
     expect foreman.send(quay.handover(bo_id)) fails e and e.message == takes_a_manager
     expect quay.sheet().ship.agent_id == agent_id
   })
@@ -189,10 +187,10 @@ test "whatever a foreman does with a second address, the agent keeps the sheet a
         :withdraw => foreman.post_call(Server.stoppages.withdraw(quay.seen(last)))
         :record => foreman.post_call(quay.recording(:closed_hatch, "10:00", "11:00"))
         :edit_hatch =>
-          foreman.post_call(quay.correction(last, written(:closed_hatch, "09:00", "11:00")))
+          foreman.post_call(quay.correction(last, quay.entry(:closed_hatch, "09:00", "11:00")))
         :change_rate => foreman.post_call(quay.update(it => { it.rate += 1 }))
         :accept => second.post_call(Server.answers.accept(quay.seen(last)))
-        :close => foreman.post_call(Server.closing.close(Seen.of(quay.sheet().version)))
+        :close => foreman.post_call(quay.closing())
       }
 
       expect agent.send(Server.statement.get(id)).charge.agreed.amount == 0

@@ -1,14 +1,10 @@
-import calls { Edit, Seen }
 import test_tabs { css, open_blank_tab }
 import server/scenarios { wait }
 import ./account { joined, sign_in_by_form, signed_in }
 import ./main { play }
 import ./people { invited }
-import ./quay { aurora, Quay, written }
-import ./ships { Details }
+import ./quay { Quay }
 import ./stopwatch
-import ./stoppages
-import ./closing
 import ./answers
 
 with scenarios
@@ -47,45 +43,46 @@ test "a long history shows its newest lines until the rest are asked for" with t
 
 test "another agent can't read the history or add to it" {
   play(() => {
-    (id, stranger) = (Quay().id, joined("mal"))
-    expect stranger.send(Server.history.lines(id)) fails e and e.kind is :not_found
-    expect stranger.send(Server.history.remark(id, "Hello")) fails e and e.kind is :not_found
+    (quay, stranger) = (Quay(), joined("mal"))
+    expect quay.lines_for(stranger) fails e and e.kind is :not_found
+    expect stranger.send(Server.history.remark(quay.id, "Hello")) fails e and e.kind is :not_found
   })
 }
 
 test "an agent who is named later reads who made each kind of change" {
   play(() => {
     (quay, (bo, bo_id)) = (Quay(), invited("bo"))
-    Quay { foreman, agent, agent_id, id } = quay
+    Quay { foreman, agent, id, .. } = quay
     foreman.send(Server.stopwatch.start(id, :closed_hatch))
     wait(2m)
     foreman.send(Server.stopwatch.end(quay.seen(1)))
     quay.dispute(1)
-    _ = foreman.send(quay.correction(1, written(:no_ship_crew, "16:50", "17:01")))
+    _ = foreman.send(quay.correction(1, quay.entry(:no_ship_crew, "16:50", "17:01")))
     quay.record(:weather, "16:55", "")
-    foreman.send(Server.stoppages.withdraw(quay.seen(2)))
+    quay.withdraw(2)
     quay.accept(1)
-    foreman.send(Server.closing.close(Seen.of(quay.sheet().version)))
-    signed_in("admin").send(Server.closing.reopen(Seen.of(quay.sheet().version)))
-    handover = Edit.of(aurora(agent_id), Details { ..aurora(bo_id), rate: 700 })
-    _ = signed_in("admin").send(Server.ships.update(id, handover))
+    quay.close()
+    signed_in("admin").send(quay.reopening())
+    _ = signed_in("admin").send(quay.update(it => {
+      it.agent_id = bo_id
+      it.rate = 700
+    }))
 
-    expect agent.send(Server.history.lines(id)) fails e and e.kind is :not_found
-    expect bo.send(Server.history.lines(id)).reversed().map(it => "{it.person} {it.description}")
-      == [
-        "fay opened the sheet.",
-        "fay started #1 Closed hatch.",
-        "fay ended #1 Closed hatch.",
-        "ann disputed #1 Closed hatch: “Not so”",
-        "fay changed #1 from Closed hatch, 17:00–17:02 to No ship's crew, 16:50–17:01.",
-        "fay recorded #2: Weather, since 16:55.",
-        "fay withdrew #2 Weather.",
-        "ann accepted #1 No ship's crew.",
-        "fay closed the sheet at 110.00 USD.",
-        "Terminal manager reopened the sheet.",
-        "Terminal manager changed the agent from ann to bo, and the hourly rate from 600.00 USD to"
-          + " 700.00 USD. That canceled the acceptance of #1 No ship's crew.",
-      ]
+    expect quay.lines_for(agent) fails e and e.kind is :not_found
+    expect quay.lines_for(bo).reversed().map(it => "{it.person} {it.description}") == [
+      "fay opened the sheet.",
+      "fay started #1 Closed hatch.",
+      "fay ended #1 Closed hatch.",
+      "ann disputed #1 Closed hatch: “Not so”",
+      "fay changed #1 from Closed hatch, 17:00–17:02 to No ship's crew, 16:50–17:01.",
+      "fay recorded #2: Weather, since 16:55.",
+      "fay withdrew #2 Weather.",
+      "ann accepted #1 No ship's crew.",
+      "fay closed the sheet at 110.00 USD.",
+      "Terminal manager reopened the sheet.",
+      "Terminal manager changed the agent from ann to bo, and the hourly rate from 600.00 USD to"
+        + " 700.00 USD. That canceled the acceptance of #1 No ship's crew.",
+    ]
   })
 }
 
@@ -94,7 +91,7 @@ test "an agent can't fill a sheet's history, and can still settle the sheet afte
   play(() => {
     quay = Quay()
     Quay { foreman, agent, id, .. } = quay
-    quay.record(:closed_hatch, "10:00", "11:00")
+    quay.record_hatch()
     quay.record(:weather, "10:30", "11:00")
     quay.accept(1)
     (remark, again) = (Server.history.remark(id, "Hello"), Server.answers.accept(quay.seen(1)))
@@ -106,6 +103,6 @@ test "an agent can't fill a sheet's history, and can still settle the sheet afte
     foreman.send(remark)
     quay.dispute(2)
     quay.accept(2)
-    foreman.send(Server.closing.close(Seen.of(quay.sheet().version)))
+    quay.close()
   })
 }

@@ -3,7 +3,6 @@ import test_tabs { css }
 import server/scenarios { wait }
 import ./main { play }
 import ./quay { Quay }
-import ./stoppages
 
 with scenarios
 
@@ -12,9 +11,9 @@ test "a stoppage that's moved or withdrawn with no end has no length, even a wee
   set_time_limit(2m)
   play(() => {
     aurora = Quay.in_january()
-    aurora.foreman.send(aurora.recording(:broken_belt, "15:00", ""))
+    aurora.record(:broken_belt, "15:00", "")
     aurora.record_hatch()
-    aurora.foreman.send(Server.stoppages.withdraw(aurora.seen(2)))
+    aurora.withdraw(2)
     if each(true, false) {
       borealis = aurora.beside(it => { it.name = "Borealis" })
       aurora.foreman.send(aurora.moving(1, borealis))
@@ -25,7 +24,7 @@ test "a stoppage that's moved or withdrawn with no end has no length, even a wee
       expect tab.texts(css(".lasted")) == ["20 min"]
       tab.close()
     } else {
-      aurora.foreman.send(Server.stoppages.withdraw(aurora.seen(1)))
+      aurora.withdraw(1)
     }
 
     aurora.close()

@@ -1,16 +1,13 @@
 // Scenes run the real main on a simulated network, disk and clock.
-import calls { Edit, Seen }
 import test_tabs { css }
 import server/access_test { Customer }
 import server/request_search
 import server/scenarios { kill, start, wait }
+import ../share/causes { Cause }
 import ./account { signed_in }
-import ./closing
-import ./history
 import ./people { invited }
-import ./quay { aurora, Quay, written }
+import ./quay { aurora, entry_on, march, Quay }
 import ./ships { Details }
-import ./stoppages
 import ./stopwatch
 
 // Starts the server and runs a scene.
@@ -55,14 +52,10 @@ test "a crash never leaves an edit accepted, or out of the history" with scenari
     quay = Quay()
     quay.record(:closed_hatch, "10:00", "10:10")
     quay.accept(1)
-    longer = quay.correction(1, written(:closed_hatch, "10:00", "11:00"))
+    longer = quay.correction(1, quay.entry(:closed_hatch, "10:00", "11:00"))
     reply = simulate(() => quay.foreman.post_call(longer))
 
-    saved = (
-      quay.sheet().rows[0].lasted,
-      quay.statuses()[0],
-      quay.agent.send(Server.history.lines(quay.id)).size,
-    )
+    saved = (quay.sheet().rows[0].lasted, quay.statuses()[0], quay.lines_for(quay.agent).size)
     expect saved == (60, :waiting, 4)
       or (reply.end is not :status(200) and saved == (10, :accepted, 3))
   })
@@ -92,11 +85,8 @@ test "a full sheet of overlapping stoppages adds up, and is all shown" with scen
     // Each lasts two hours and starts a minute after the last, so all but the first get one minute.
     for i in 0..100 {
       (hour, minute) = (10 + i / 60, (i % 60).zero_pad(2))
-      quay.record(
-        if i % 2 == 0 { :closed_hatch } else { :broken_belt },
-        "{hour}:{minute}",
-        "{hour + 2}:{minute}",
-      )
+      cause: Cause = if i % 2 == 0 { :closed_hatch } else { :broken_belt }
+      quay.record_entry(entry_on(march(1), cause, "{hour}:{minute}", "{hour + 2}:{minute}"))
     }
 
     tab = quay.agents_tab()
@@ -130,13 +120,12 @@ fn take_a_sheet_through_its_life(name: Str) -> Customer {
   agent.send(quay.taking_back())
   manager.send(quay.adopting_report())
   quay.accept(3)
-  _ = manager.send(quay.correction(2, written(:weather, "16:00", "16:10")))
-  manager.send(Server.stoppages.withdraw(quay.seen(2)))
+  _ = manager.send(quay.correction(2, quay.entry(:weather, "16:00", "16:10")))
+  quay.withdraw(2)
   quay.accept(1)
-  manager.send(Server.closing.close(Seen.of(quay.sheet().version)))
-  manager.send(Server.closing.reopen(Seen.of(quay.sheet().version)))
-  was = quay.sheet().ship
-  _ = manager.send(Server.ships.update(id, Edit.of(was, Details { ..was, rate: 100 })))
+  quay.close()
+  manager.send(quay.reopening())
+  _ = manager.send(quay.update(it => { it.rate = 100 }))
   manager.send(Server.stopwatch.start(id, :broken_belt))
   manager.send(quay.moving(3, quay.beside(it => { it.name = "MV {name}" })))
   Customer { people: [agent], staff: [manager] }

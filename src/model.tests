@@ -2,11 +2,11 @@
 // and shares no code with the sheet.
 import ../share/causes { Cause }
 import ./charge { Charge }
-import ./quay { march }
+import ./quay { sample_ship }
 import ./report { Report }
 import ./sheet { Sheet }
 import ./ship { Ship }
-import ./stoppage { Facts, Status, Stoppage, Testimony }
+import ./stoppage { Status, Testimony }
 
 // Times are few, so that stoppages often overlap, touch and tie.
 type Few = Int where 0 <= it <= 4
@@ -187,17 +187,7 @@ fn correct(edit sheet: Sheet, edit model: Model, at: Int, record: Testimony) {
 
 // Each stoppage begins as accepted, or with a version.
 fn play_out(first: [(Drawn, Drawn?)], steps: [Step]) -> (Sheet, Model) {
-  ship = Ship {
-    name: "Aurora",
-    berth: "",
-    day: march(1),
-    zone: "UTC",
-    agent_id: "ann",
-    rate: 60,
-    currency: :usd,
-  }
-
-  var sheet = Sheet { ship }, model = Model {}, all = List<Step>()
+  var sheet = Sheet { ship: sample_ship() }, model = Model {}, all = List<Step>()
   for at, (drawn, version) in first {
     _ = sheet.record(drawn.said().facts(""))
     model.lines.push(Line { record: drawn.said(), status: :waiting })

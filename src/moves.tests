@@ -9,7 +9,6 @@ import ./main { play }
 import ./people { invited }
 import ./quay { clock_time, january, march, Quay }
 import ./statement { Statement }
-import ./stoppages
 import ./stopwatch
 
 with scenarios
@@ -30,8 +29,8 @@ test "a moved stoppage is withdrawn, and awaits an answer on the other sheet wit
   play(() => {
     (aurora, borealis) = two_ships()
     hatch = Entry { ..aurora.entry(:closed_hatch, "10:00", "11:00"), note: "aft" }
-    aurora.foreman.send(Server.stoppages.record(aurora.id, copy hatch))
-    aurora.foreman.send(borealis.recording(:broken_belt, "09:50", "10:20"))
+    aurora.record_entry(hatch)
+    borealis.record(:broken_belt, "09:50", "10:20")
     for quay in [aurora, borealis] { quay.accept(1) }
 
     signed_in(each("fay", "admin")).send(aurora.moving(1, borealis))
@@ -51,7 +50,7 @@ test "a moved stoppage is withdrawn, and awaits an answer on the other sheet wit
 test "a dispute and its version stay behind, and don't keep the first sheet open" {
   play(() => {
     (aurora, borealis) = two_ships()
-    aurora.foreman.send(aurora.recording(:closed_hatch, "10:00", "11:30"))
+    aurora.record(:closed_hatch, "10:00", "11:30")
     aurora.agent.send(aurora.version(1, :closed_hatch, "10:05", "11:30"))
 
     aurora.foreman.send(aurora.moving(1, borealis))
@@ -70,8 +69,8 @@ test "moving rain sends back what it covered, and cancels nothing where it goes"
   play(() => {
     (aurora, borealis) = two_ships()
     aurora.record_hatch()
-    aurora.foreman.send(aurora.recording(:weather, "10:20", "10:40"))
-    aurora.foreman.send(borealis.recording(:no_ship_crew, "10:00", "11:00"))
+    aurora.record(:weather, "10:20", "10:40")
+    borealis.record(:no_ship_crew, "10:00", "11:00")
     for number in [1, 2] { aurora.accept(number) }
     borealis.accept(1)
 
@@ -110,10 +109,10 @@ test "it can go to another day of the same ship, unless that overlaps what stays
     second = Quay.in_january()
     third = second.beside(it => { it.day = january(3) })
     belt = third.entry(:broken_belt, "00:15", "00:45")
-    second.foreman.send(Server.stoppages.record(second.id, copy belt))
+    second.record_entry(belt)
     if each(false, true) {
       hatch = Entry { ..second.entry(:closed_hatch, "23:30", "00:30"), end_day: january(3) }
-      second.foreman.send(Server.stoppages.record(second.id, hatch))
+      second.record_entry(hatch)
       expect refusal(second.foreman, second.moving(1, third), [second, third])
         .starts_with("That overlaps #2 Closed hatch on Aurora's sheet for 2 January 2027.")
     } else {
@@ -143,7 +142,7 @@ test "it keeps its instants in an hour that the other quay's clock repeats" {
       it.zone = "America/New_York"
     })
 
-    aurora.foreman.send(aurora.recording(:weather, "06:10", "06:40"))
+    aurora.record(:weather, "06:10", "06:40")
     aurora.foreman.send(aurora.moving(1, borealis))
     row = borealis.sheet().rows[0]
     expect row.times == "01:10–01:40" and row.period == aurora.sheet().rows[0].period
@@ -154,9 +153,7 @@ test "the two days from the loading day go by the second sheet's clock" {
   play(() => {
     (aurora, borealis) = two_ships("Asia/Singapore")
     _ = aurora.foreman.send(borealis.update(it => { it.day = january(5) }))
-    for start in ["15:59", "16:00"] {
-      aurora.foreman.send(aurora.recording(:weather, start, "17:00"))
-    }
+    for start in ["15:59", "16:00"] { aurora.record(:weather, start, "17:00") }
 
     expect aurora.foreman.send(aurora.moving(1, borealis)) fails e
       and e.message.contains("two days")
@@ -172,22 +169,18 @@ test "an agent is told the other sheet only while it's theirs too" {
     aurora.record_hatch()
     aurora.accept(1)
     aurora.foreman.send(aurora.moving(1, borealis))
-    for quay in [aurora, borealis] {
-      expect ann.send(Server.history.lines(quay.id)) == quay.lines()
-    }
+    for quay in [aurora, borealis] { expect quay.lines_for(ann) == quay.lines() }
 
     _ = manager.send(borealis.handover(bo_id))
-    anns = ann.send(Server.history.lines(aurora.id))[0]
+    anns = aurora.lines_for(ann)[0]
     expect anns.description == "moved #1 (Closed hatch, 10:00–11:00) to another sheet."
-    bos = bo.send(Server.history.lines(borealis.id))[1]
+    bos = borealis.lines_for(bo)[1]
     expect bos.description == "moved #1 (Closed hatch, 10:00–11:00) here from another sheet."
     expect anns.other_sheet_id is none and bos.other_sheet_id is none
     expect aurora.lines()[0].other_sheet_id == borealis.id
 
     _ = manager.send(aurora.handover(bo_id))
-    for quay in [aurora, borealis] {
-      expect bo.send(Server.history.lines(quay.id)) == quay.lines()
-    }
+    for quay in [aurora, borealis] { expect quay.lines_for(bo) == quay.lines() }
   })
 }
 

@@ -1,11 +1,10 @@
 // What a foreman is told of a stoppage that overlaps one on another of the ship's sheets.
 import test_tabs { css }
-import time
 import server/scenarios { Call }
 import ../share/causes { Cause }
 import ./entry { Entry }
 import ./main { play }
-import ./quay { aurora, clock_time, january, march, Quay, written }
+import ./quay { aurora, clock_time, entry_on, january, march, Quay }
 import ./ship { ShipName }
 import ./ships { Details }
 import ./stoppages
@@ -13,15 +12,14 @@ import ./stopwatch
 
 with scenarios
 
-fn Quay.other_sheet(self, day: time.Date, name: Str = "Aurora") -> Quay {
-  details = Details { ..aurora(@agent_id), name, day, zone: "UTC" }
-  Quay { ..self, id: @foreman.send(Server.ships.add(details)) }
-}
-
 // Returns the sheet for 26 December 2026, on which a broken belt has been left running.
 fn with_a_forgotten_belt(quay: Quay) -> Quay {
-  earlier = quay.other_sheet(january(2).plus_days(-7) else never)
-  quay.foreman.send(earlier.recording(:broken_belt, "15:00", ""))
+  earlier = quay.beside(it => {
+    it.day = january(2).plus_days(-7) else never
+    it.zone = "UTC"
+  })
+
+  earlier.record(:broken_belt, "15:00", "")
   earlier
 }
 
@@ -61,17 +59,19 @@ test "the stopwatch's refusal names it too" with test_tabs {
 test "of two that overlap, a refusal names the lower number, and doesn't call it running" {
   play(() => {
     quay = Quay.in_january()
-    for entry in [written(:weather, "23:30", "00:30"), written(:closed_hatch, "23:00", "01:00")] {
-      overnight = Entry { ..entry, day: january(2), end_day: january(3) }
-      quay.foreman.send(Server.stoppages.record(quay.id, overnight))
+    for entry in [
+      quay.entry(:weather, "23:30", "00:30"),
+      quay.entry(:closed_hatch, "23:00", "01:00"),
+    ] {
+      quay.record_entry(Entry { ..entry, end_day: january(3) })
     }
 
-    next = quay.other_sheet(january(3))
-    expect quay.foreman.send(next.recording(:broken_belt, "00:15", "00:45")) fails e
+    next = quay.beside(it => { it.day = january(3) })
+    expect next.record(:broken_belt, "00:15", "00:45") fails e
       and e.message
         == "That overlaps #1 Weather on Aurora's sheet for 2 January 2027."
           + " Keep them on one sheet, so that each minute is counted once."
-    quay.foreman.send(next.recording(:broken_belt, "01:00", "01:20"))
+    next.record(:broken_belt, "01:00", "01:20")
     expect next.sheet().rows.map(it => it.times) == ["01:00–01:20"]
   })
 }
@@ -97,7 +97,7 @@ data Model { quay: Quay, name: Text, day: Int, held: List<Held> = [] }
 fn Held.covers(self, hour: Int) -> Bool { not @is_withdrawn and @start <= hour < (@end else 24) }
 
 fn Held.entry(self) -> Entry {
-  written(@cause, "{@start}:00", if @end is some(end) { "{end}:00" } else { "" })
+  entry_on(march(1), @cause, "{@start}:00", if @end is some(end) { "{end}:00" } else { "" })
 }
 
 // The words for each stoppage that shares an hour with a sheet, in the order of day and number.
@@ -171,8 +171,8 @@ fn three_sheets() -> List<Model> {
   quay = Quay(day: march(3))
   var sheets: List<Model> = [Model { quay, name: "Aurora", day: 3 }]
   for (name, day) in [("Aurora", 1), ("Iona", 2)] {
-    id = quay.foreman.send(Server.ships.add(Details { ..aurora(none), name, day: march(day) }))
-    sheets.push(Model { quay: Quay { ..quay, id }, name, day })
+    other = quay.beside(it => { it = Details { ..aurora(none), name, day: march(day) } })
+    sheets.push(Model { quay: other, name, day })
   }
 
   sheets

@@ -23,7 +23,7 @@ test "the list has each ship's figures, in its own currency, newest first"
     quay = Quay.after_a_bad_day()
     quay.record(:weather, "16:00", "")
     iona = Details { ..aurora(none), name: "Iona", berth: "", day: march(2), currency: :eur }
-    _ = quay.foreman.send(Server.ships.add(iona))
+    _ = quay.beside(it => { it = iona })
 
     auroras: List<Text> = [
       "Aurora Berth 2",

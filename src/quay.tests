@@ -10,7 +10,7 @@ import ./charge { Charge }
 import ./decision { Shown }
 import ./entry { Entry }
 import ./people { invited }
-import ./ship { Money }
+import ./ship { Money, Ship }
 import ./ships { Details }
 import ./statement { Statement }
 import ./stoppage { Status }
@@ -36,6 +36,19 @@ pub fn aurora(agent_id: Text?) -> Details {
     zone: "Asia/Singapore",
     agent_id,
     rate: 600,
+  }
+}
+
+// For tests that have no server. Its idle time costs $1 a minute.
+pub fn sample_ship() -> Ship {
+  Ship {
+    name: "Aurora",
+    berth: "",
+    day: march(1),
+    zone: "UTC",
+    agent_id: "ann",
+    rate: 60,
+    currency: :usd,
   }
 }
 
@@ -81,24 +94,26 @@ pub fn clock_time(text: Str) -> time.TimeOfDay {
 }
 
 // With "" for its end, it's still running.
-pub fn written(cause: Cause, start: Str, end: Str) -> Entry {
-  Entry { cause, day: march(1), start: clock_time(start), end: time.TimeOfDay.parse(end) }
+pub fn entry_on(day: time.Date, cause: Cause, start: Str, end: Str) -> Entry {
+  Entry { cause, day, start: clock_time(start), end: time.TimeOfDay.parse(end) }
 }
 
-pub fn Quay.record(self, cause: Cause, start: Str, end: Str) {
-  @foreman.send(Server.stoppages.record(@id, written(cause, start, end)))
-}
-
+// Every helper that takes a cause and times puts them on the sheet's own loading day.
 pub fn Quay.entry(self, cause: Cause, start: Str, end: Str) -> Entry {
-  Entry { ..written(cause, start, end), day: @sheet().ship.day }
+  entry_on(@sheet().ship.day, cause, start, end)
 }
 
-// The call that records a stoppage on the sheet's own loading day.
 pub fn Quay.recording(self, cause: Cause, start: Str, end: Str) -> ExportCall<()> {
   Server.stoppages.record(@id, @entry(cause, start, end))
 }
 
-pub fn Quay.record_hatch(self) { @foreman.send(@recording(:closed_hatch, "10:00", "11:00")) }
+pub fn Quay.record(self, cause: Cause, start: Str, end: Str) {
+  @record_entry(@entry(cause, start, end))
+}
+
+pub fn Quay.record_entry(self, entry: Entry) { @foreman.send(Server.stoppages.record(@id, entry)) }
+pub fn Quay.record_hatch(self) { @record(:closed_hatch, "10:00", "11:00") }
+pub fn Quay.withdraw(self, number: Int) { @foreman.send(Server.stoppages.withdraw(@seen(number))) }
 
 pub fn Quay.sheet(self) -> Statement { @foreman.send(Server.statement.get(@id)) }
 pub fn Quay.statuses(self) -> List<Status> { @sheet().rows.map(row => row.status) }
@@ -152,11 +167,15 @@ pub fn Quay.figures(self) -> List<Money> {
   [agreed.amount, disputed.amount, waiting.amount, at_most.amount]
 }
 
-pub fn Quay.close(self) {
-  @foreman.send(Server.closing.close(Seen.of(@sheet().version)))
+pub fn Quay.closing(self) -> ExportCall<()> { Server.closing.close(Seen.of(@sheet().version)) }
+pub fn Quay.reopening(self) -> ExportCall<()> { Server.closing.reopen(Seen.of(@sheet().version)) }
+pub fn Quay.close(self) { @foreman.send(@closing()) }
+
+pub fn Quay.lines_for(self, reader: TestClient) -> List<Line> {
+  reader.send(Server.history.lines(@id))
 }
 
-pub fn Quay.lines(self) -> List<Line> { @foreman.send(Server.history.lines(@id)) }
+pub fn Quay.lines(self) -> List<Line> { @lines_for(@foreman) }
 pub fn Quay.last_line(self) -> Text { @lines()[0].description }
 
 // The call that edits a stoppage, beginning from what it is now.

@@ -1,18 +1,14 @@
 // Calls that cross. A simulation of a whole scene only gets about ten orders, so each race is
 // simulated again for each of many head starts.
-import calls { Edit, Seen }
 import tasks
 import server/scenarios { Reply, wait }
 import ./account { signed_in }
 import ./answers
-import ./closing
 import ./costly_accept { with_weather_over_a_hatch }
-import ./history
 import ./main { play }
 import ./moves { two_ships }
 import ./people { invited }
-import ./quay { aurora, march, Quay, written }
-import ./ships { Details }
+import ./quay { march, Quay }
 import ./stoppages
 import ./stopwatch
 
@@ -49,17 +45,12 @@ fn race(
   (a.status() == 200, b.status() == 200)
 }
 
-fn with_a_closed_hatch() -> Quay {
-  quay = Quay()
-  quay.record(:closed_hatch, "10:00", "11:00")
-  quay
-}
-
 test "of a close and a dispute that cross, exactly one is saved" {
   play(() => {
-    quay = with_a_closed_hatch()
+    quay = Quay()
+    quay.record_hatch()
     quay.accept(1)
-    close = Server.closing.close(Seen.of(quay.sheet().version))
+    close = quay.closing()
     dispute = Server.answers.dispute(quay.seen(1), "No")
     (is_closed, is_disputed) =
       race(() => quay.foreman.post_call(close), () => quay.agent.post_call(dispute))
@@ -71,7 +62,7 @@ test "of a close and a dispute that cross, exactly one is saved" {
 test "of a close and a new stoppage that cross, exactly one is saved" {
   play(() => {
     (quay, manager) = (Quay(), signed_in("admin"))
-    close = Server.closing.close(Seen.of(quay.sheet().version))
+    close = quay.closing()
     start = Server.stopwatch.start(quay.id, :closed_hatch)
     (is_closed, is_started) =
       race(() => manager.post_call(close), () => quay.foreman.post_call(start))
@@ -83,29 +74,29 @@ test "of a close and a new stoppage that cross, exactly one is saved" {
 test "of two stopwatches that start at once on one ship's two sheets, exactly one is saved" {
   play(() => {
     (quay, manager) = (Quay(), signed_in("admin"))
-    next_id = manager.send(Server.ships.add(Details { ..aurora(quay.agent_id), day: march(2) }))
+    next = quay.beside(it => { it.day = march(2) })
     (on_first, on_next) = race(
       () => quay.foreman.post_call(Server.stopwatch.start(quay.id, :closed_hatch)),
-      () => manager.post_call(Server.stopwatch.start(next_id, :closed_hatch)),
+      () => manager.post_call(Server.stopwatch.start(next.id, :closed_hatch)),
       refusals: ["overlaps #1 Closed hatch on Aurora's sheet"],
     )
     expect on_first != on_next and quay.sheet().rows.size == Int(on_first)
-    expect Quay { ..quay, id: next_id }.sheet().rows.size == Int(on_next)
+    expect next.sheet().rows.size == Int(on_next)
   })
 }
 
 test "an acceptance never outlasts a change that it crosses" {
   set_time_limit(3m)
   play(() => {
-    quay = with_a_closed_hatch()
+    quay = Quay()
+    quay.record_hatch()
     quay.record(:weather, "10:30", "11:00")
-    Quay { foreman, agent, agent_id, id } = quay
-    terms = aurora(agent_id)
+    Quay { foreman, agent, .. } = quay
     change = each(
-      foreman.new_call(quay.correction(1, written(:closed_hatch, "09:00", "11:00"))),
+      foreman.new_call(quay.correction(1, quay.entry(:closed_hatch, "09:00", "11:00"))),
       foreman.new_call(Server.stoppages.withdraw(quay.seen(2))),
-      foreman.new_call(Server.ships.update(id, Edit.of(terms, Details { ..terms, rate: 900 }))),
-      signed_in("admin").new_call(Server.ships.update(id, Edit.of(terms, aurora(none)))),
+      foreman.new_call(quay.update(it => { it.rate = 900 })),
+      signed_in("admin").new_call(quay.handover(none)),
     )
     accept = Server.answers.accept(quay.seen(1))
     (is_changed, _) = race(() => change.send(), () => agent.post_call(accept))
@@ -124,7 +115,7 @@ test "a foreman's change of agent is never saved after the first stoppage that i
     )
     expect is_recorded
       and quay.sheet().ship.agent_id == if is_changed { bo_id } else { quay.agent_id }
-    lines = flo.send(Server.history.lines(quay.id))
+    lines = quay.lines_for(flo)
     expect lines[0].description.starts_with("recorded #1") and lines.size == 2 + Int(is_changed)
   })
 }
@@ -162,7 +153,8 @@ test "three foremen who start the same cause at once make one stoppage" {
 test "of an adoption and the agent's change of mind that cross, exactly one is saved" {
   set_time_limit(3m)
   play(() => {
-    quay = with_a_closed_hatch()
+    quay = Quay()
+    quay.record_hatch()
     quay.agent.send(quay.version(1, :closed_hatch, "10:30", "11:00"))
     (adopt, replace) = (quay.adopting_version(1), quay.version(1, :broken_belt, "10:00", "11:00"))
     (is_adopted, is_replaced) =
@@ -175,7 +167,8 @@ test "of an adoption and the agent's change of mind that cross, exactly one is s
 test "a report is adopted at most once, and never after it's taken back" {
   set_time_limit(3m)
   play(() => {
-    quay = with_a_closed_hatch()
+    quay = Quay()
+    quay.record_hatch()
     for _ in 0..2 { quay.agent.send(quay.report(:weather, "10:15", "10:45")) }
     adopt = quay.adopting_report()
     is_agent = each(true, false)
@@ -198,8 +191,7 @@ test "a report is adopted at most once, and never after it's taken back" {
 test "of a close and a report that cross, exactly one is saved" {
   play(() => {
     quay = Quay()
-    (close, report) =
-      (Server.closing.close(Seen.of(quay.sheet().version)), quay.report(:weather, "10:15", "10:45"))
+    (close, report) = (quay.closing(), quay.report(:weather, "10:15", "10:45"))
     (is_closed, is_reported) =
       race(() => quay.foreman.post_call(close), () => quay.agent.post_call(report))
     expect is_closed != is_reported and quay.sheet().is_closed == is_closed
@@ -232,7 +224,7 @@ test "of a move and an acceptance, or a close of its target, that cross, exactly
     moving = source.moving(1, target)
     is_close = each(true, false)
     rival = if is_close {
-      signed_in("admin").new_call(Server.closing.close(Seen.of(target.sheet().version)))
+      signed_in("admin").new_call(target.closing())
     } else {
       source.agent.new_call(Server.answers.accept(source.seen(1)))
     }

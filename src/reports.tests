@@ -5,7 +5,6 @@ import ./account { signed_in }
 import ./main { play }
 import ./people { invited }
 import ./quay { january, march, Quay }
-import ./stoppages
 
 with scenarios
 
@@ -87,7 +86,7 @@ test "a report outlasts the terminal's changes, and a later agent can take it ba
   play(() => {
     (quay, (bo, bo_id)) = (with_missing_rain(), invited("bo"))
     _ = signed_in("admin").send(quay.handover(bo_id))
-    quay.foreman.send(Server.stoppages.withdraw(quay.seen(1)))
+    quay.withdraw(1)
     expect quay.agent.send(quay.taking_back()) fails e and e.kind is :not_found
     bo.send(quay.taking_back())
     expect quay.sheet().is_settled

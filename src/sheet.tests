@@ -1,7 +1,7 @@
 import ../share/causes { Cause }
 import ./decision { Shown }
 import ./division { Few }
-import ./quay { march }
+import ./quay { sample_ship }
 import ./sheet_rules
 import ./ship { Money }
 
@@ -13,17 +13,7 @@ fn facts(cause: Cause, start: Minute, end: Minute?) -> Facts {
 
 // A sheet at $1 a minute, on which the agent has accepted everything.
 fn accepted(all: [Facts]) -> Sheet {
-  var sheet = Sheet {
-    ship: Ship {
-      name: "Aurora",
-      berth: "",
-      day: march(1),
-      zone: "UTC",
-      agent_id: "ann",
-      rate: 60,
-      currency: :usd,
-    },
-  }
+  var sheet = Sheet { ship: sample_ship() }
 
   for each_one in all {
     number = sheet.record(each_one)

@@ -1,17 +1,7 @@
-import ./quay { march }
+import ./quay { sample_ship }
 
 fn key_of(name: Str) -> Text {
-  ship = Ship {
-    name: ShipName.of(name) else panic("not a name"),
-    berth: "",
-    day: march(1),
-    zone: "UTC",
-    agent_id: none,
-    rate: 600,
-    currency: :usd,
-  }
-
-  ship.name_key()
+  Ship { ..sample_ship(), name: ShipName.of(name) else panic("not a name") }.name_key()
 }
 
 // Each row has the ways to type one character.

@@ -1,10 +1,9 @@
 import test_tabs { css }
 import server/scenarios { wait }
-import ./history
 import ./main { play }
 import ./overview
 import ./people { invited }
-import ./quay { aurora, march, Quay, written }
+import ./quay { aurora, march, Quay }
 import ./stoppages
 import ./stopwatch
 
@@ -78,18 +77,19 @@ test "a ship that's given to another agent leaves the first one's screen" with t
 test "an agent can't change their ship's rate" with test_tabs {
   play(() => {
     quay = Quay()
-    free = Edit.of(aurora(quay.agent_id), Details { ..aurora(quay.agent_id), rate: 0 })
-    expect quay.agent.send(Server.ships.update(quay.id, free)) fails e and e.kind is :forbidden
+    expect quay.agent.send(quay.update(it => { it.rate = 0 })) fails e and e.kind is :forbidden
     expect not quay.agents_tab().is_visible("Ship's details")
   })
 }
 
 test "a ship can't be moved onto a day that it already has a sheet for" {
   play(() => {
-    foreman = Quay().foreman
-    next = Details { ..aurora(none), day: march(8) }
-    id = foreman.send(Server.ships.add(next))
-    expect foreman.send(Server.ships.update(id, Edit.of(next, aurora(none)))) fails e
+    next = Quay().beside(it => {
+      it.day = march(8)
+      it.agent_id = none
+    })
+
+    expect next.foreman.send(next.update(it => { it.day = march(1) })) fails e
       and e.message == "That ship already has a sheet for that day."
   })
 }
@@ -97,29 +97,29 @@ test "a ship can't be moved onto a day that it already has a sheet for" {
 test "a ship that stays overnight can't have the same minute on both days' sheets" {
   play(() => {
     quay = Quay()
-    Quay { foreman, agent_id, .. } = quay
-    quay.record(:closed_hatch, "10:00", "11:00")
+    foreman = copy quay.foreman
+    hatch = quay.entry(:closed_hatch, "10:00", "11:00")
+    quay.record_entry(hatch)
     quay.record(:weather, "16:00", "")
-    next_day = foreman.send(Server.ships.add(Details { ..aurora(agent_id), day: march(2) }))
-    next = Quay { ..quay, id: next_day }
-    next.record(:closed_hatch, "11:00", "12:00")
+    next = quay.beside(it => { it.day = march(2) })
+    next.record_entry(quay.entry(:closed_hatch, "11:00", "12:00"))
 
     // Another ship may be held up at the same time.
-    iona = Details { ..aurora(agent_id), name: "Iona", day: march(3) }
-    other = Quay { ..quay, id: foreman.send(Server.ships.add(iona)) }
-    other.record(:closed_hatch, "10:00", "11:00")
+    iona = quay.beside(it => {
+      it.name = "Iona"
+      it.day = march(3)
+    })
+
+    iona.record_entry(hatch)
 
     replies = [
-      foreman.post_call(Server.stoppages.record(next.id, written(:closed_hatch, "10:00", "11:00"))),
-      foreman.post_call(next.correction(1, written(:closed_hatch, "10:59", "12:00"))),
+      foreman.post_call(Server.stoppages.record(next.id, hatch)),
+      foreman.post_call(next.correction(1, quay.entry(:closed_hatch, "10:59", "12:00"))),
       foreman.post_call(Server.stopwatch.start(next.id, :closed_hatch)),
-      foreman.post_call(Server.ships.update(other.id, Edit.of(iona, Details {
-        ..iona,
-        name: "AURORA",
-      }))),
+      foreman.post_call(iona.update(it => { it.name = "AURORA" })),
     ]
-    (hatch, rain) = ("#1 Closed hatch", "#2 Weather")
-    for i, title in [hatch, hatch, rain, hatch] {
+    (first, second) = ("#1 Closed hatch", "#2 Weather")
+    for i, title in [first, first, second, first] {
       expect replies[i].contains("overlaps {title} on Aurora's sheet for 1 March 2027.")
     }
 
@@ -129,12 +129,16 @@ test "a ship that stays overnight can't have the same minute on both days' sheet
 
 test "the history shows a change of agent, even to one with the same name" {
   play(() => {
-    Quay { foreman, agent_id, id, .. } = Quay()
+    quay = Quay()
+    foreman = copy quay.foreman
     foreman.send(Server.people.invite("ann", "fay-at-home@example.com", :agent))
     namesake = foreman.send(Server.people.list()).first_where(it => it.is_invited)?.id
-    handover = Edit.of(aurora(agent_id), Details { ..aurora(copy namesake), berth: "Berth 3" })
-    _ = foreman.send(Server.ships.update(id, handover))
-    expect foreman.send(Server.history.lines(id))[0].description
+    _ = foreman.send(quay.update(it => {
+      it.agent_id = namesake
+      it.berth = "Berth 3"
+    }))
+
+    expect quay.last_line()
       == "changed the berth from “Berth 2” to “Berth 3”, and the agent from ann to ann (a different account)."
   })
 }

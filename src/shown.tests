@@ -76,7 +76,7 @@ test "the agent gives a version from a form that begins with the record, and it'
     with test_tabs {
   play(() => {
     quay = Quay.in_january()
-    quay.foreman.send(quay.recording(:closed_hatch, "10:00", "11:30"))
+    quay.record(:closed_hatch, "10:00", "11:30")
     (pier, office) = (quay.foremans_tab(), quay.agents_tab())
     office.click("Dispute #1")
     office.type("What's wrong with it?", "It was open until five past")

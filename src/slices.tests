@@ -3,7 +3,6 @@ import server/scenarios
 import ./division { Drawn }
 import ./main { play }
 import ./quay { Quay }
-import ./stoppages
 
 with scenarios
 
@@ -54,7 +53,7 @@ test "a withdrawn stoppage is left off the timeline, and out of the reasons" wit
   play(() => {
     quay = Quay()
     quay.record(:weather, "10:20", "10:30")
-    quay.foreman.send(Server.stoppages.withdraw(quay.seen(1)))
+    quay.withdraw(1)
     expect quay.agents_tab().count(css(".timeline")) == 0
     quay.record(:closed_hatch, "10:02", "10:41")
     tab = quay.agents_tab()
@@ -68,7 +67,7 @@ test "a withdrawn stoppage is left off the timeline, and out of the reasons" wit
 test "one stoppage's minutes are split where they stop being agreed" {
   play(() => {
     quay = Quay()
-    quay.record(:closed_hatch, "10:00", "11:00")
+    quay.record_hatch()
     quay.record(:no_ship_crew, "10:00", "10:20")
     quay.accept(2)
     found = quay.sheet().slices.map(it => "{it.times} {it.standing.name}: {it.reason}")

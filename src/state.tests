@@ -1,7 +1,7 @@
 // These tests break each rule in `State.rules` on purpose. The mutations never do, so nothing else
 // would notice if a rule were weakened or removed.
 import ../share/causes { Cause }
-import ./quay { march }
+import ./quay { march, sample_ship }
 import ./report { Report }
 import ./sheet { apply, Step }
 import ./ship { Ship }
@@ -14,15 +14,7 @@ fn stoppage(number: Int, cause: Cause, start: Minute, status: Status) -> Stoppag
 // Ann has accepted a closed hatch and the rain that overlaps it, and hasn't answered a broken belt.
 fn sample_sheet() -> Sheet {
   Sheet {
-    ship: Ship {
-      name: "Aurora",
-      berth: "",
-      day: march(1),
-      zone: "UTC",
-      agent_id: "ann",
-      rate: 60,
-      currency: :usd,
-    },
+    ship: sample_ship(),
     stoppages: [
       stoppage(1, :closed_hatch, 100, :accepted),
       stoppage(2, :weather, 110, :accepted),
@@ -82,11 +74,11 @@ test "a ship's agent keeps a name, even once the sheet is closed" {
 test "only staff keep the sheets" {
   rule = "only staff"
   expect broken_by_edit("fay", db => put(edit db, "2", Sheet {
-    ship: Ship { ..sample_sheet().ship, name: "Iona" },
+    ship: Ship { ..sample_ship(), name: "Iona" },
   })) == ""
 
   expect broken_by_edit("ann", db => put(edit db, "2", Sheet {
-    ship: Ship { ..sample_sheet().ship, name: "Iona" },
+    ship: Ship { ..sample_ship(), name: "Iona" },
   })).contains(rule)
 
   expect broken_by("ann", it => { it.ship.berth = "9" }).contains(rule)
@@ -104,7 +96,7 @@ test "only the ship's agent answers" {
 }
 
 test "only a manager replaces the agent of a sheet with a stoppage" {
-  var sheet = Sheet { ship: sample_sheet().ship }
+  var sheet = Sheet { ship: sample_ship() }
   other: Text? = each("bo", none)
   expect broken_by("fay", sheet, it => { it.ship.agent_id = other }) == ""
 
@@ -117,7 +109,7 @@ test "only a manager replaces the agent of a sheet with a stoppage" {
 }
 
 test "only a manager replaces the agent of a sheet with a report" {
-  var sheet = Sheet { ship: sample_sheet().ship, reports: [rain_report(310)] }
+  var sheet = Sheet { ship: sample_ship(), reports: [rain_report(310)] }
   other: Text? = each("bo", none)
   expect broken_by("fay", sheet, it => { it.ship.agent_id = other }).contains("only a manager")
   expect broken_by("max", sheet, it => { it.ship.agent_id = other }) == ""
@@ -164,7 +156,7 @@ test "a sheet is filed under its own agent" {
 }
 
 test "nothing goes without a trace" {
-  moved = Sheet { ..sample_sheet(), ship: Ship { ..sample_sheet().ship, berth: "9" } }
+  moved = Sheet { ..sample_sheet(), ship: Ship { ..sample_ship(), berth: "9" } }
   expect broken_by_edit("max", db => db.sheets.put("1", Private("ann", moved)))
     .contains("in its history")
   expect broken_by_edit("max", db => db.events.remove(("1", 0))).contains("never rewritten")
@@ -292,7 +284,7 @@ test "a sheet closes when it's settled, and then stays as it is" {
 }
 
 fn blank_sheet(name: Str, day: Int) -> Sheet {
-  Sheet { ship: Ship { ..sample_sheet().ship, name, day: march(day) } }
+  Sheet { ship: Ship { ..sample_ship(), name, day: march(day) } }
 }
 
 test "a ship gets no second sheet for a day, whether that's added, renamed or given the day" {

@@ -2,7 +2,7 @@ import test_tabs { css }
 import server/scenarios { wait }
 import ./account { joined, signed_in }
 import ./main { play }
-import ./quay { aurora, march, Quay, written }
+import ./quay { aurora, entry_on, march, Quay }
 import ./ships { Details }
 import ./stopwatch
 import ./statement
@@ -35,7 +35,7 @@ test "the table is in order of time, and shows what's counted of each stoppage" 
     quay = Quay()
     quay.record(:weather, "10:20", "10:35")
     quay.record(:broken_belt, "10:10", "11:20")
-    quay.record(:closed_hatch, "10:00", "11:00")
+    quay.record_hatch()
     quay.record(:no_ship_crew, "11:05", "11:10")
     tab = quay.agents_tab()
     expect tab.texts(css(".cause"))
@@ -50,13 +50,12 @@ test "a stoppage can run past midnight, but can't be in another week" with test_
   play(() => {
     quay = Quay()
     eve = march(1).plus_days(-1) else never
-    overnight = Entry { ..written(:weather, "23:40", "00:25"), day: eve, end_day: march(1) }
-    quay.foreman.send(Server.stoppages.record(quay.id, overnight))
+    overnight = Entry { ..entry_on(eve, :weather, "23:40", "00:25"), end_day: march(1) }
+    quay.record_entry(overnight)
     expect quay.agents_tab().texts(css(".times, .lasted")) == ["28 Feb 23:40–1 Mar 00:25", "45 min"]
 
     long_ago = Entry { ..overnight, day: march(1).plus_days(-3) else never }
-    expect quay.foreman.send(Server.stoppages.record(quay.id, long_ago)) fails e
-      and e.message.contains("more than two days")
+    expect quay.record_entry(long_ago) fails e and e.message.contains("more than two days")
   })
 }
 
@@ -67,7 +66,9 @@ test "a stoppage may start two days either side of the loading day, and not thre
     loading_day = march(1).plus_days(days) else never
     id = foreman.send(Server.ships.add(Details { ..aurora(none), day: loading_day }))
     replies = [
-      foreman.post_call(Server.stoppages.record(id, written(:weather, "10:00", "11:00"))),
+      foreman.post_call(
+        Server.stoppages.record(id, entry_on(march(1), :weather, "10:00", "11:00"))
+      ),
       foreman.post_call(Server.stopwatch.start(id, :closed_hatch)),
     ]
     expect replies.all(it => it.contains("more than two days") == (days.abs() == 3))
@@ -78,7 +79,7 @@ test "a stoppage may start two days either side of the loading day, and not thre
 test "no agent can record a stoppage" with test_tabs {
   play(() => {
     quay = Quay()
-    rain = Server.stoppages.record(quay.id, written(:weather, "08:00", "16:00"))
+    rain = quay.recording(:weather, "08:00", "16:00")
     expect quay.agent.send(rain) fails e and e.message == "Only the terminal's foremen can do that."
     expect joined("mal").send(rain) fails e and e.kind is :not_found
     expect not quay.agents_tab().is_visible("Record a stoppage")
@@ -88,7 +89,7 @@ test "no agent can record a stoppage" with test_tabs {
 test "editing a stoppage cancels its acceptance, and saving it unchanged doesn't" with test_tabs {
   play(() => {
     quay = Quay()
-    quay.record(:closed_hatch, "10:00", "11:00")
+    quay.record_hatch()
     quay.accept(1)
     tab = quay.foremans_tab()
     tab.click("Edit #1")
@@ -109,7 +110,7 @@ test "editing a stoppage cancels its acceptance, and saving it unchanged doesn't
 test "withdrawing the rain sends the hatch that it covered back to the agent" with test_tabs {
   play(() => {
     quay = Quay()
-    quay.record(:closed_hatch, "10:00", "11:00")
+    quay.record_hatch()
     quay.record(:weather, "10:20", "11:00")
     quay.accept(1)
     tab = quay.foremans_tab()
@@ -130,7 +131,7 @@ test "an acceptance that an edit overtakes is refused" with test_tabs {
     tab = quay.agents_tab()
     tab.set_network(:late_request(2s))
     tab.click("Accept #1")
-    _ = quay.foreman.send(quay.correction(1, written(:closed_hatch, "10:00", "16:00")))
+    _ = quay.foreman.send(quay.correction(1, quay.entry(:closed_hatch, "10:00", "16:00")))
     wait(10s)
     expect tab.screen().contains("changed since") and quay.statuses() == [:waiting]
   })
@@ -140,8 +141,8 @@ test "one foreman's edit doesn't undo another's" {
   play(() => {
     quay = Quay()
     quay.record(:closed_hatch, "10:00", "10:10")
-    late = quay.correction(1, written(:closed_hatch, "10:00", "10:30"))
-    _ = signed_in("admin").send(quay.correction(1, written(:closed_hatch, "10:00", "10:20")))
+    late = quay.correction(1, quay.entry(:closed_hatch, "10:00", "10:30"))
+    _ = signed_in("admin").send(quay.correction(1, quay.entry(:closed_hatch, "10:00", "10:20")))
     expect quay.foreman.send(late) fails e and e.code == "changed_elsewhere"
     expect quay.sheet().rows[0].lasted == 20
   })
@@ -150,8 +151,8 @@ test "one foreman's edit doesn't undo another's" {
 test "an agent can't edit or withdraw a stoppage" with test_tabs {
   play(() => {
     quay = Quay()
-    quay.record(:closed_hatch, "10:00", "11:00")
-    expect quay.agent.send(quay.correction(1, written(:weather, "10:00", "11:00"))) fails e
+    quay.record_hatch()
+    expect quay.agent.send(quay.correction(1, quay.entry(:weather, "10:00", "11:00"))) fails e
       and e.kind is :forbidden
     expect quay.agent.send(Server.stoppages.withdraw(quay.seen(1))) fails e and e.kind is :forbidden
     tab = quay.agents_tab()

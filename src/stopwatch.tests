@@ -1,7 +1,6 @@
 import tasks
 import test_tabs { css }
 import server/scenarios { move_clock, wait }
-import ./history
 import ./main { play }
 import ./quay { Quay }
 
@@ -62,7 +61,7 @@ test "rain that's ended by a clock that was set back sends back the hatch that i
     quay = after_the_clock_is_set_back()
     quay.foreman.send(Server.stopwatch.end(quay.seen(1)))
     expect quay.statuses() == [:waiting, :waiting] and quay.sheet().charge.agreed.amount == 0
-    expect quay.agent.send(Server.history.lines(quay.id))[0].description
+    expect quay.lines_for(quay.agent)[0].description
       == "ended #1 Weather. That canceled the acceptance of #2 Closed hatch."
   })
 }

@@ -5,7 +5,6 @@ import ./entry { Entry }
 import ./main { play }
 import ./people { invited }
 import ./quay { january, march, Quay }
-import ./stoppages
 import ./answers
 
 with scenarios
@@ -19,7 +18,7 @@ test "a version that would be a tie goes when the agent accepts, and cancels not
     quay = Quay.in_january()
     quay.record_hatch()
     quay.accept(1)
-    quay.foreman.send(quay.recording(:broken_belt, "10:10", "11:30"))
+    quay.record(:broken_belt, "10:10", "11:30")
     quay.agent.send(quay.version(2, :broken_belt, "10:00", "11:30"))
     expect quay.figures() == [0, 600, 0, 600]
     expect quay.last_line()
@@ -38,7 +37,7 @@ pub fn with_longer_rain() -> Quay {
   quay = Quay.in_january()
   quay.record_hatch()
   quay.accept(1)
-  quay.foreman.send(quay.recording(:weather, "10:20", "10:30"))
+  quay.record(:weather, "10:20", "10:30")
   quay.agent.send(quay.version(2, :weather, "10:20", "10:50"))
   expect quay.figures() == [300, 200, 0, 500]
   quay
@@ -64,7 +63,7 @@ test "a withdrawal drops a version, and so does a dispute that has none" {
   play(() => {
     quay = with_longer_rain()
     if each(true, false) {
-      quay.foreman.send(Server.stoppages.withdraw(quay.seen(2)))
+      quay.withdraw(2)
       expect quay.figures() == [0, 0, 600, 600]
     } else {
       quay.dispute(2)
@@ -79,14 +78,14 @@ test "a withdrawal drops a version, and so does a dispute that has none" {
 test "a version of the ship's lapses with its cover or the rate, and not with the berth" {
   play(() => {
     quay = Quay.in_january()
-    quay.foreman.send(quay.recording(:closed_hatch, "10:00", "11:30"))
-    quay.foreman.send(quay.recording(:weather, "10:20", "10:40"))
+    quay.record(:closed_hatch, "10:00", "11:30")
+    quay.record(:weather, "10:20", "10:40")
     quay.accept(2)
     quay.agent.send(quay.version(1, :closed_hatch, "10:05", "11:30"))
     expect quay.figures() == [650, 50, 0, 700]
 
     lapse = "The agent's version of #1 (Closed hatch, 10:05–11:30) lapsed."
-    quay.foreman.send(Server.stoppages.withdraw(quay.seen(2)))
+    quay.withdraw(2)
     expect quay.last_line() == "withdrew #2 Weather. {lapse}"
     expect quay.statuses()[0] == :disputed("Not so") and quay.figures() == [0, 900, 0, 900]
 

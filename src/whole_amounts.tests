@@ -6,7 +6,6 @@ import ./entry { Entry }
 import ./main { play }
 import ./quay { Quay }
 import ./ship { Currency, HourlyRate }
-import ./stoppages
 
 with scenarios
 
@@ -18,9 +17,7 @@ fn three_hatches(rate: HourlyRate) -> Quay {
     it.currency = :sgd
   }))
 
-  for hour in [10, 12, 14] {
-    quay.foreman.send(quay.recording(:closed_hatch, "{hour}:00", "{hour + 1}:00"))
-  }
+  for hour in [10, 12, 14] { quay.record(:closed_hatch, "{hour}:00", "{hour + 1}:00") }
 
   quay.accept(1)
   quay.dispute(2)
@@ -102,7 +99,7 @@ fn crowded(rate: HourlyRate, year: Int) -> Quay {
       note: "W".repeat(300),
     }
 
-    quay.foreman.send(Server.stoppages.record(quay.id, entry))
+    quay.record_entry(entry)
   }
 
   quay.dispute(2)
