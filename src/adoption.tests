@@ -5,9 +5,9 @@ import ./entry { Entry }
 import ./main { play }
 import ./people { invited }
 import ./quay { clock_time, january, Quay }
-import ./reports { with_missing_rain }
-import ./versions { with_longer_rain }
+import ./scenes { with_longer_rain, with_missing_rain }
 import ./answers
+import ./reports
 
 with scenarios
 

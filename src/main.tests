@@ -7,6 +7,7 @@ import ../share/causes { Cause }
 import ./account { signed_in }
 import ./people { invited }
 import ./quay { aurora, entry_on, march, Quay }
+import ./scenes { after_a_bad_day }
 import ./ships { Details }
 import ./stopwatch
 
@@ -38,7 +39,7 @@ test "a stoppage is recorded once, whatever the network does" with scenarios, te
 
 test "a sheet is the same after a restart" with scenarios {
   play(() => {
-    quay = Quay.after_a_bad_day()
+    quay = after_a_bad_day()
     before = quay.sheet()
     kill()
     start([])

@@ -8,22 +8,11 @@ import ./history { Line }
 import ./main { play }
 import ./people { invited }
 import ./quay { clock_time, january, march, Quay }
+import ./scenes { two_ships }
 import ./statement { Statement }
 import ./stopwatch
 
 with scenarios
-
-// Ann is the agent of both. Idle time costs Aurora $10 a minute, and Borealis $20.
-pub fn two_ships(zone: Str = "UTC") -> (Quay, Quay) {
-  aurora = Quay.in_january()
-  borealis = aurora.beside(it => {
-    it.name = "Borealis"
-    it.rate = 1200
-    it.zone = Text(zone)
-  })
-
-  (aurora, borealis)
-}
 
 test "a moved stoppage is withdrawn, and awaits an answer on the other sheet with its note" {
   play(() => {

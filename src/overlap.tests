@@ -76,6 +76,39 @@ test "of two that overlap, a refusal names the lower number, and doesn't call it
   })
 }
 
+test "a ship that stays overnight can't have the same minute on both days' sheets" {
+  play(() => {
+    quay = Quay()
+    foreman = copy quay.foreman
+    hatch = quay.entry(:closed_hatch, "10:00", "11:00")
+    quay.record_entry(hatch)
+    quay.record(:weather, "16:00", "")
+    next = quay.beside(it => { it.day = march(2) })
+    next.record_entry(quay.entry(:closed_hatch, "11:00", "12:00"))
+
+    // Another ship may be held up at the same time.
+    iona = quay.beside(it => {
+      it.name = "Iona"
+      it.day = march(3)
+    })
+
+    iona.record_entry(hatch)
+
+    replies = [
+      foreman.post_call(Server.stoppages.record(next.id, hatch)),
+      foreman.post_call(next.correction(1, quay.entry(:closed_hatch, "10:59", "12:00"))),
+      foreman.post_call(Server.stopwatch.start(next.id, :closed_hatch)),
+      foreman.post_call(iona.update(it => { it.name = "AURORA" })),
+    ]
+    (first, second) = ("#1 Closed hatch", "#2 Weather")
+    for i, title in [first, first, second, first] {
+      expect replies[i].contains("overlaps {title} on Aurora's sheet for 1 March 2027.")
+    }
+
+    expect next.sheet().rows.map(it => it.times) == ["1 Mar 11:00–12:00"]
+  })
+}
+
 test "a sheet that's renamed and moved to another day doesn't overlap itself" {
   play(() => {
     quay = Quay.in_january()

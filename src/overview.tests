@@ -2,7 +2,8 @@ import test_tabs { css, open_tab }
 import server/scenarios
 import ./account { join_by_form }
 import ./main { play }
-import ./quay { aurora, march, Quay }
+import ./quay { aurora, march }
+import ./scenes { after_a_bad_day }
 import ./ships { Details }
 
 test "someone who joins has no ships, and a sign-out clears every tab" with scenarios, test_tabs {
@@ -20,7 +21,7 @@ test "someone who joins has no ships, and a sign-out clears every tab" with scen
 test "the list has each ship's figures, in its own currency, newest first"
     with scenarios, test_tabs {
   play(() => {
-    quay = Quay.after_a_bad_day()
+    quay = after_a_bad_day()
     quay.record(:weather, "16:00", "")
     iona = Details { ..aurora(none), name: "Iona", berth: "", day: march(2), currency: :eur }
     _ = quay.beside(it => { it = iona })

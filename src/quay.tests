@@ -1,5 +1,5 @@
 // The people and the ship that most scenes begin with. A scene starts on 2027-03-01, just after
-// 09:00 UTC, which is 17:00 on this quay.
+// 09:00 UTC, which is 17:00 on this quay. scenes.tests has sheets that are further along.
 import calls { Edit, ExportCall, Seen }
 import test_tabs { BrowserTab }
 import time
@@ -59,25 +59,6 @@ pub fn Quay.new(day: time.Date = march(1), zone: Str = "Asia/Singapore") -> Quay
 }
 
 pub fn Quay.in_january() -> Quay { Quay(day: january(2), zone: "UTC") }
-
-// By hand, with everything standing:
-//   10:00–10:20  the ship's (#1), and agreed
-//   10:20–10:35  free, but the ship's if the disputed rain (#3) falls
-//   10:35–10:40  the ship's (#1), and agreed
-//   10:40–11:00  the terminal's (#2)
-//   11:30–11:40  the terminal's (#5), by a tie
-//   11:40–12:00  the ship's (#4), and unanswered
-pub fn Quay.after_a_bad_day() -> Quay {
-  quay = Quay()
-  quay.record(:closed_hatch, "10:00", "10:40")
-  quay.record(:broken_belt, "10:10", "11:00")
-  quay.record(:weather, "10:20", "10:35")
-  quay.record(:hold_backed_up, "11:30", "12:00")
-  quay.record(:forklift_down, "11:30", "11:40")
-  for number in [1, 2, 5] { quay.accept(number) }
-  quay.dispute(3)
-  quay
-}
 
 // Adds another sheet, with the same people and whichever details aren't changed.
 pub fn Quay.beside(self, change: fn(edit Details)) -> Quay {

@@ -4,11 +4,10 @@ import tasks
 import server/scenarios { Reply, wait }
 import ./account { signed_in }
 import ./answers
-import ./costly_accept { with_weather_over_a_hatch }
 import ./main { play }
-import ./moves { two_ships }
 import ./people { invited }
 import ./quay { march, Quay }
+import ./scenes { two_ships, with_weather_over_a_hatch }
 import ./stoppages
 import ./stopwatch
 

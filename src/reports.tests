@@ -1,22 +1,13 @@
 import json
 import test_tabs { css }
-import server/scenarios
+import server/scenarios { wait }
 import ./account { signed_in }
 import ./main { play }
 import ./people { invited }
 import ./quay { january, march, Quay }
+import ./scenes { with_missing_rain }
 
 with scenarios
-
-// Ann has accepted a hatch, and says that it rained for half of it.
-pub fn with_missing_rain() -> Quay {
-  quay = Quay.in_january()
-  quay.record_hatch()
-  quay.accept(1)
-  quay.agent.send(quay.report(:weather, "10:15", "10:45"))
-  expect quay.figures() == [300, 300, 0, 600]
-  quay
-}
 
 test "a report keeps a sheet open until the agent takes it back" with test_tabs {
   play(() => {
@@ -110,5 +101,47 @@ test "past 500 lines, an agent can take a report back, but can't give one or cha
     quay.agent.send(quay.taking_back())
     quay.accept(1)
     quay.close()
+  })
+}
+
+test "a sheet with nothing but a report shows it" with test_tabs {
+  play(() => {
+    quay = Quay.in_january()
+    quay.agent.send(quay.report(:weather, "10:40", "10:45"))
+    tab = quay.foremans_tab()
+    expect tab.texts(css(".lane .name")) == ["Agent's report: Weather", "Falls to"]
+    expect tab.texts(css(".said-times")) == ["10:40–10:45"]
+      and not tab.is_visible("Close the sheet")
+  })
+}
+
+test "the agent reports rain from a form, and it's taken back or adopted with one tap"
+    with test_tabs {
+  play(() => {
+    quay = Quay.in_january()
+    quay.record_hatch()
+    quay.accept(1)
+    (pier, office) = (quay.foremans_tab(), quay.agents_tab())
+    expect not pier.is_visible("Report a missing stoppage")
+    office.click("Report a missing stoppage")
+    expect office.count(css("option", text: "Closed hatch")) == 0
+    office.type("What stopped the work", "Weather")
+    office.type("Start", "10:15")
+    office.type("End", "10:45")
+    office.type("Why should it be on the sheet?", "It poured")
+    office.click("Send the report")
+    wait(5s)
+    expect pier.texts(css(".amount")) == ["$300.00", "$300.00", "$0.00", "$600.00"]
+
+    report = "the report of Weather, 10:15–10:45"
+    expect not pier.is_visible("Take back {report}") and not office.is_visible("Adopt {report}")
+    if each(true, false) {
+      office.click("Take back {report}")
+      expect office.texts(css(".amount")) == ["$600.00", "$0.00", "$0.00", "$600.00"]
+    } else {
+      pier.click("Adopt {report}")
+      expect pier.texts(css(".cause")) == ["#1 Closed hatch", "#2 Weather"]
+      expect pier.texts(css(".amount")) == ["$300.00", "$0.00", "$300.00", "$600.00"]
+    }
   })
 }

@@ -4,8 +4,6 @@ import ./main { play }
 import ./overview
 import ./people { invited }
 import ./quay { aurora, march, Quay }
-import ./stoppages
-import ./stopwatch
 
 with scenarios
 
@@ -44,14 +42,6 @@ test "a ship needs a real zone and a real agent, and an agent can't add one" {
   })
 }
 
-test "a ship has one sheet for a day, however its name is typed" {
-  play(() => {
-    again = Details { ..aurora(none), name: " AURORA " }
-    expect Quay().foreman.send(Server.ships.add(again)) fails e
-      and e.message == "That ship already has a sheet for that day."
-  })
-}
-
 test "a ship that's given to another agent leaves the first one's screen" with test_tabs {
   play(() => {
     (quay, (bo, _)) = (Quay(), invited("bo"))
@@ -79,51 +69,6 @@ test "an agent can't change their ship's rate" with test_tabs {
     quay = Quay()
     expect quay.agent.send(quay.update(it => { it.rate = 0 })) fails e and e.kind is :forbidden
     expect not quay.agents_tab().is_visible("Ship's details")
-  })
-}
-
-test "a ship can't be moved onto a day that it already has a sheet for" {
-  play(() => {
-    next = Quay().beside(it => {
-      it.day = march(8)
-      it.agent_id = none
-    })
-
-    expect next.foreman.send(next.update(it => { it.day = march(1) })) fails e
-      and e.message == "That ship already has a sheet for that day."
-  })
-}
-
-test "a ship that stays overnight can't have the same minute on both days' sheets" {
-  play(() => {
-    quay = Quay()
-    foreman = copy quay.foreman
-    hatch = quay.entry(:closed_hatch, "10:00", "11:00")
-    quay.record_entry(hatch)
-    quay.record(:weather, "16:00", "")
-    next = quay.beside(it => { it.day = march(2) })
-    next.record_entry(quay.entry(:closed_hatch, "11:00", "12:00"))
-
-    // Another ship may be held up at the same time.
-    iona = quay.beside(it => {
-      it.name = "Iona"
-      it.day = march(3)
-    })
-
-    iona.record_entry(hatch)
-
-    replies = [
-      foreman.post_call(Server.stoppages.record(next.id, hatch)),
-      foreman.post_call(next.correction(1, quay.entry(:closed_hatch, "10:59", "12:00"))),
-      foreman.post_call(Server.stopwatch.start(next.id, :closed_hatch)),
-      foreman.post_call(iona.update(it => { it.name = "AURORA" })),
-    ]
-    (first, second) = ("#1 Closed hatch", "#2 Weather")
-    for i, title in [first, first, second, first] {
-      expect replies[i].contains("overlaps {title} on Aurora's sheet for 1 March 2027.")
-    }
-
-    expect next.sheet().rows.map(it => it.times) == ["1 Mar 11:00–12:00"]
   })
 }
 

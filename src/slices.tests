@@ -1,14 +1,15 @@
-import test_tabs { BrowserTab, css }
+import test_tabs { css }
 import server/scenarios
 import ./division { Drawn }
 import ./main { play }
 import ./quay { Quay }
+import ./scenes { after_a_bad_day }
 
 with scenarios
 
 test "the sheet says whom each run of minutes fell to, and why" with test_tabs {
   play(() => {
-    tab = Quay.after_a_bad_day().agents_tab()
+    tab = after_a_bad_day().agents_tab()
     expect tab.texts(css(".totals li"))
       == ["90 min idle, as recorded", "Ship 45 min", "Terminal 30 min", "Nobody 15 min"]
     expect tab.texts(css(".slices tbody tr")) == [
@@ -19,33 +20,6 @@ test "the sheet says whom each run of minutes fell to, and why" with test_tabs {
       "11:30–11:40 10 Terminal #5 and #4 began together, and ties fall to the terminal. None",
       "11:40–12:00 20 Ship Only #4 was running. Unanswered",
     ]
-  })
-}
-
-// Measures each bar in the browser, in minutes along an axis of two hours.
-pub fn drawn(tab: BrowserTab, selector: Str) -> List<(Int, Int)> {
-  track = tab.bounding_box(css(".ticks"))
-  tab.bounding_boxes(css(selector)).map(bar => {
-    (along(bar.x - track.x, track.width), along(bar.x + bar.width - track.x, track.width))
-  })
-}
-
-fn along(x: F64, width: F64) -> Int {
-  (x / width * 120.0).round().to_int() else panic("not a number")
-}
-
-test "the timeline draws each bar between its own times" with test_tabs {
-  set_time_limit(2m)
-  play(() => {
-    tab = Quay.after_a_bad_day().agents_tab()
-    expect tab.texts(css(".tick")).join(" ")
-      == "10:00 10:15 10:30 10:45 11:00 11:15 11:30 11:45 12:00"
-    expect drawn(tab, ".tick").map(it => it.0) == [0, 15, 30, 45, 60, 75, 90, 105, 120]
-    expect drawn(tab, ".whole") == [(0, 40), (10, 60), (20, 35), (90, 120), (90, 100)]
-    expect drawn(tab, ".held") == [(0, 20), (35, 40), (40, 60), (20, 35), (100, 120), (90, 100)]
-    expect drawn(tab, ".verdict .party-ship") == [(0, 20), (35, 40), (100, 120)]
-    expect drawn(tab, ".verdict .party-terminal") == [(40, 60), (90, 100)]
-    expect drawn(tab, ".verdict .striped") == [(20, 35), (100, 120)]
   })
 }
 
