@@ -63,6 +63,18 @@ test "before the first stoppage, a foreman can replace an agent who can't answer
   })
 }
 
+test "an invitation that has expired brings no warning" {
+  play(() => {
+    quay = Quay()
+    quay.foreman.send(Server.people.invite("bo", "bo@example.com", :agent))
+    bo_id = quay.foreman.send(Server.people.list()).first_where(it => it.is_invited)?.id
+    _ = quay.foreman.send(quay.handover(bo_id))
+    wait(240h)  // An invitation lasts a week.
+    expect quay.foreman.send(Server.agent.get(quay.id))?.is_out_of_reach == false
+    expect quay.foreman.send(Server.agent.stranded_sheets()).is_empty()
+  })
+}
+
 test "an agent who is only invited isn't warned of, and nor is another ship's" {
   play(() => {
     quay = Quay()

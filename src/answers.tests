@@ -112,3 +112,18 @@ test "an agent who is looking at one rate doesn't accept another" with test_tabs
     expect quay.statuses() == [:accepted]
   })
 }
+
+test "half a cent shows as up to a cent, and two such stoppages cost one" with test_tabs {
+  play(() => {
+    quay = Quay.in_january()
+    _ = quay.foreman.send(quay.update(it => { it.rate = 0.30 }))
+    quay.record(:closed_hatch, "10:00", "10:01")
+    quay.record(:closed_hatch, "11:00", "11:01")
+    expect quay.agents_tab().texts(css(".stake"))
+      == ["Up to $0.01 for the ship", "Up to $0.01 for the ship"]
+    for number in [1, 2] {
+      quay.accept(number)
+      expect quay.figures() == [0.01, 0, 0, 0.01]
+    }
+  })
+}

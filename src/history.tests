@@ -4,6 +4,8 @@ import ./account { joined, sign_in_by_form, signed_in }
 import ./main { play }
 import ./people { invited }
 import ./quay { Quay }
+import ./scenes { two_ships, with_longer_rain }
+import ./stoppages
 import ./stopwatch
 import ./answers
 
@@ -83,6 +85,91 @@ test "an agent who is named later reads who made each kind of change" {
       "Terminal manager changed the agent from ann to bo, and the hourly rate from 600.00 USD to"
         + " 700.00 USD. That canceled the acceptance of #1 No ship's crew.",
     ]
+  })
+}
+
+test "a line ends with the version that it dropped, the acceptances and then the lapses" {
+  play(() => {
+    (quay, borealis) = two_ships()
+    quay.record_hatch()
+    quay.accept(1)
+    quay.record(:no_ship_crew, "12:00", "13:00")
+    quay.agent.send(quay.version(2, :no_ship_crew, "12:10", "13:00"))
+    quay.record(:weather, "10:30", "12:30")
+    quay.agent.send(quay.version(3, :weather, "10:30", "12:40"))
+    expect quay.figures() == [500, 100, 0, 600]
+
+    fay = copy quay.foreman
+    (call, beginning) = each(
+      (fay.new_call(Server.stoppages.withdraw(quay.seen(3))), "withdrew #3 Weather."),
+      (
+        fay.new_call(quay.moving(3, borealis)),
+        "moved #3 (Weather, 10:30–12:30) to Borealis's sheet for 2 January 2027, where it's #1.",
+      ),
+      (
+        fay.new_call(quay.correction(3, quay.entry(:weather, "11:10", "11:20"))),
+        "changed #3 from Weather, 10:30–12:30 to Weather, 11:10–11:20.",
+      ),
+    )
+    expect call.send().status() == 200 and quay.figures() == [0, 600, 600, 1200]
+    expect quay.last_line()
+      == "{beginning} That dropped the agent's version (Weather, 10:30–12:40)."
+        + " That canceled the acceptance of #1 Closed hatch."
+        + " The agent's version of #2 (No ship's crew, 12:10–13:00) lapsed."
+  })
+}
+
+test "the agent's line says that a version was dropped just when they alter it or leave it out" {
+  play(() => {
+    quay = Quay.in_january()
+    quay.record_hatch()
+    quay.agent.send(quay.version(1, :closed_hatch, "10:30", "11:00"))
+    same = quay.entry(:closed_hatch, "10:30", "11:00")
+    quay.agent.send(Server.answers.dispute(quay.seen(1), "See our log", same))
+    expect quay.last_line()
+      == "disputed #1 Closed hatch, and gave their version (Closed hatch, 10:30–11:00): “See our log”"
+
+    shorter = quay.entry(:closed_hatch, "10:30", "10:50")
+    quay.agent.send(Server.answers.dispute(quay.seen(1), "See our log", shorter))
+    expect quay.last_line()
+      == "disputed #1 Closed hatch, and gave their version (Closed hatch, 10:30–10:50): “See our log”"
+        + " That dropped the agent's version (Closed hatch, 10:30–11:00)."
+
+    // This leaves the stoppage just as a lapse would.
+    quay.agent.send(Server.answers.dispute(quay.seen(1), "See our log"))
+    expect quay.last_line()
+      == "disputed #1 Closed hatch: “See our log”"
+        + " That dropped the agent's version (Closed hatch, 10:30–10:50)."
+  })
+}
+
+test "an edit to the version's own times drops it, though adopting it doesn't" {
+  play(() => {
+    quay = with_longer_rain()
+    is_edit = each(true, false)
+    if is_edit {
+      _ = quay.foreman.send(quay.correction(2, quay.entry(:weather, "10:20", "10:50")))
+    } else {
+      quay.foreman.send(quay.adopting_version(2))
+    }
+
+    expect quay.last_line().contains("dropped") == is_edit
+  })
+}
+
+test "a move's line has the same ending for an agent who isn't told the other sheet" {
+  play(() => {
+    quay = with_longer_rain()
+    iona = quay.beside(it => {
+      it.name = "Iona"
+      it.agent_id = none
+    })
+
+    quay.foreman.send(quay.moving(2, iona))
+    expect quay.lines_for(quay.agent)[0].description
+      == "moved #2 (Weather, 10:20–10:30) to another sheet."
+        + " That dropped the agent's version (Weather, 10:20–10:50)."
+        + " That canceled the acceptance of #1 Closed hatch."
   })
 }
 

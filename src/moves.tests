@@ -112,6 +112,24 @@ test "it can go to another day of the same ship, unless that overlaps what stays
   })
 }
 
+test "neither of two that overlap can go to another day of the same ship until one is withdrawn" {
+  play(() => {
+    second = Quay.in_january()
+    third = second.beside(it => { it.day = january(3) })
+    second.record_hatch()
+    second.record(:weather, "10:20", "10:40")
+    for (number, other) in [(1, "#2 Weather"), (2, "#1 Closed hatch")] {
+      expect refusal(second.foreman, second.moving(number, third), [second, third])
+        .starts_with("That overlaps {other} on Aurora's sheet for 2 January 2027.")
+    }
+
+    second.withdraw(2)
+    second.foreman.send(second.moving(1, third))
+    expect third.sheet().rows.map(it => it.times) == ["2 Jan 10:00–11:00"]
+    expect third.figures() == [0, 0, 600, 600]
+  })
+}
+
 test "it keeps its instants, and each sheet tells of it by its own clock" {
   play(() => {
     (aurora, borealis) = two_ships("Asia/Singapore")

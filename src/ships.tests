@@ -72,6 +72,16 @@ test "an agent can't change their ship's rate" with test_tabs {
   })
 }
 
+test "a corrected zone shows a stoppage at another hour, and sends it back to the agent" {
+  play(() => {
+    quay = Quay.in_january()
+    quay.record_hatch()
+    quay.accept(1)
+    _ = quay.foreman.send(quay.update(it => { it.zone = "Asia/Singapore" }))
+    expect quay.sheet().rows[0].times == "18:00–19:00" and quay.figures() == [0, 0, 600, 600]
+  })
+}
+
 test "the history shows a change of agent, even to one with the same name" {
   play(() => {
     quay = Quay()

@@ -1,8 +1,9 @@
 import test_tabs { css }
+import time
 import server/scenarios { wait }
 import ./account { joined, signed_in }
 import ./main { play }
-import ./quay { aurora, entry_on, march, Quay }
+import ./quay { aurora, entry_on, january, march, Quay }
 import ./ships { Details }
 import ./stopwatch
 import ./statement
@@ -40,6 +41,32 @@ test "a stoppage can run past midnight, but can't be in another week" with test_
 
     long_ago = Entry { ..overnight, day: march(1).plus_days(-3) else never }
     expect quay.record_entry(long_ago) fails e and e.message.contains("more than two days")
+  })
+}
+
+test "an overnight stoppage that's shortened keeps its end day until that's cleared"
+    with test_tabs {
+  play(() => {
+    quay = Quay.in_january()
+    quay.record_entry(Entry { ..quay.entry(:closed_hatch, "23:30", "00:30"), end_day: january(3) })
+    tab = quay.foremans_tab()
+    tab.click("Edit #1")
+    tab.type("End", "23:45")
+    tab.click("Save")
+    expect tab.texts(css(".lasted")) == ["1455 min"] and quay.figures() == [0, 0, 14_550, 14_550]
+
+    tab.click("Edit #1")
+    tab.type("End day, if later", "")
+    tab.click("Save")
+    expect tab.texts(css(".lasted")) == ["15 min"] and quay.figures() == [0, 0, 150, 150]
+  })
+}
+
+test "a typed time in the hour that the clocks repeat is the first that fits" {
+  play(() => {
+    quay = Quay(day: time.Date.of(2026, 11, 1) else panic("not a date"), zone: "America/New_York")
+    quay.record(:closed_hatch, "01:30", "02:10")
+    expect quay.sheet().rows[0].lasted == 100 and quay.figures() == [0, 0, 1000, 1000]
   })
 }
 
