@@ -4,7 +4,7 @@ import server/scenarios { anonymous, TestClient }
 import server/two_worlds
 import ../share/causes { Cause }
 import ./account { joined, signed_in }
-import ./closing { Version }
+import ./closing { HistoryMark }
 import ./decision { Shown }
 import ./entry { Entry }
 import ./main { play }
@@ -264,7 +264,7 @@ fn add_misplaced_stoppage(
 
 fn add_closed_sheet(manager: TestClient, agent_id: Text, name: Str) {
   id = manager.send(Server.ships.add(Details { ..aurora(agent_id), name: "SS {name}" }))
-  manager.send(Server.closing.close(Seen.of(Version { id, history_length: 1 })))
-  manager.send(Server.closing.reopen(Seen.of(Version { id, history_length: 2 })))
-  manager.send(Server.closing.close(Seen.of(Version { id, history_length: 3 })))
+  manager.send(Server.closing.close(Seen.of(HistoryMark { id, history_length: 1 })))
+  manager.send(Server.closing.reopen(Seen.of(HistoryMark { id, history_length: 2 })))
+  manager.send(Server.closing.close(Seen.of(HistoryMark { id, history_length: 3 })))
 }

@@ -48,13 +48,17 @@ export mutation adopt_version(user: User, edit db: State, edit tx: Tx, seen: See
 export mutation adopt_report(user: User, edit db: State, edit tx: Tx, id: Text, report_id: Int) {
   claim if succeeds {
     (old db).saved_sheet(id) is some(was)
-      and db.saved_sheet(id) is some(now)
+      and db.saved_sheet(id) is some(changed)
       and any gone in was.reports {
         gone.id == report_id
-          and is_removed(was.reports, now.reports, gone)
-          and now.stoppages
+          and is_removed(was.reports, changed.reports, gone)
+          and changed.stoppages
             == was.stoppages + [
-              Stoppage { number: now.stoppages.size, facts: gone.says.facts(""), status: :waiting },
+              Stoppage {
+                number: changed.stoppages.size,
+                facts: gone.says.facts(""),
+                status: :waiting,
+              },
             ]
       }
   }

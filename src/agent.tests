@@ -116,10 +116,10 @@ test "an open sheet and its row warn just when the agent's answer wouldn't get t
         :reopen => manager.post_call(quay.reopening())
       }
 
-      now = quay.sheet()
-      list.click(if now.is_closed { "Closed" } else { "Open" })
-      name = if now.ship.agent_id == bo_id { "bo" } else { "ann" }
-      is_stuck = not now.is_closed and not is_able_to_accept(quay, name)
+      shown = quay.sheet()
+      list.click(if shown.is_closed { "Closed" } else { "Open" })
+      name = if shown.ship.agent_id == bo_id { "bo" } else { "ann" }
+      is_stuck = not shown.is_closed and not is_able_to_accept(quay, name)
       expect warnings(sheet, list) == (is_stuck, is_stuck)
     }
   })

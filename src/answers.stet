@@ -88,11 +88,11 @@ export mutation dispute(
 ) {
   spec shown = seen.value.stoppage
   claim if succeeds {
-    db.saved_sheet(seen.value.id)?.stoppages.get(shown.number - 1) is some(now)
-      and seen.value.became(now, old db, db)
-      and (now.number, now.facts, now.status)
+    db.saved_sheet(seen.value.id)?.stoppages.get(shown.number - 1) is some(changed)
+      and seen.value.became(changed, old db, db)
+      and (changed.number, changed.facts, changed.status)
         == (shown.number, shown.facts, Status.disputed(reason))
-      and now.version?.cause == version?.cause
+      and changed.version?.cause == version?.cause
   }
 
   id = seen.value.id

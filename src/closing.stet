@@ -10,12 +10,12 @@ import ./quay_clock { current_minute }
 import ./sheet { settled_charge_is_final, Sheet }
 import ./state { State }
 
-// Every change and every remark adds to a sheet's history, so its length shows whether someone has
-// seen them all.
-pub data Version { id: Text, history_length: Int }
+// How far someone has seen into a sheet's history. Every change and every remark adds a line, so
+// this shows whether they've seen them all.
+pub data HistoryMark { id: Text, history_length: Int }
 
-pub fn Version.new(db: State, id: Str) -> Version {
-  Version { id, history_length: db.events.count_under(id) }
+pub fn HistoryMark.new(db: State, id: Str) -> HistoryMark {
+  HistoryMark { id, history_length: db.events.count_under(id) }
 }
 
 // The price of all the minutes that are the ship's by the brief's rule.
@@ -24,7 +24,7 @@ spec fn closing_line(saved: Sheet, now: Minute) -> [u8] {
   "closed the sheet at {bill} {saved.ship.currency.name.upper_ascii()}."
 }
 
-export mutation close(user: User, edit db: State, edit tx: Tx, seen: Seen<Version>) {
+export mutation close(user: User, edit db: State, edit tx: Tx, seen: Seen<HistoryMark>) {
   claim if succeeds {
     seen.value.history_length == (old db).events.count_under(seen.value.id)
   }
@@ -43,7 +43,7 @@ export mutation close(user: User, edit db: State, edit tx: Tx, seen: Seen<Versio
 
   id = seen.value.id
   var sheet = access.sheet(db, user, id, :keep)
-  seen.check_unchanged(Version(db, id))
+  seen.check_unchanged(HistoryMark(db, id))
   sheet.close()
   proof settled_charge_is_final(sheet, current_minute(tx.now), 0)
   owed = charge.of(sheet.forks(current_minute(tx.now)), sheet.ship.rate).agreed.amount
@@ -51,7 +51,7 @@ export mutation close(user: User, edit db: State, edit tx: Tx, seen: Seen<Versio
   history.save(edit db, tx, id, sheet, description)
 }
 
-export mutation reopen(user: User, edit db: State, edit tx: Tx, seen: Seen<Version>) {
+export mutation reopen(user: User, edit db: State, edit tx: Tx, seen: Seen<HistoryMark>) {
   claim if succeeds {
     seen.value.history_length == (old db).events.count_under(seen.value.id)
   }
@@ -60,7 +60,7 @@ export mutation reopen(user: User, edit db: State, edit tx: Tx, seen: Seen<Versi
 
   id = seen.value.id
   var sheet = access.sheet(db, user, id, :reopen)
-  seen.check_unchanged(Version(db, id))
+  seen.check_unchanged(HistoryMark(db, id))
   sheet.is_closed = false
   history.save(edit db, tx, id, sheet, "reopened the sheet.")
 }

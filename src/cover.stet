@@ -16,7 +16,7 @@ pub data Cover { recorded: List<Span>, said: List<Span> }
 pub fn Cover.new(sheet: Sheet) -> Cover {
   claim result.is_of(sheet)
 
-  Cover { recorded: sheet.spans(last_minute), said: fork.readings(sheet.forks(last_minute)) }
+  Cover { recorded: sheet.spans(last_minute), said: fork.all_spans(sheet.forks(last_minute)) }
 }
 
 // Whether it has just the sheet's stoppages, and then those with its versions and reports.

@@ -1,4 +1,4 @@
-// A stoppage as someone saw it when they chose to accept, dispute or withdraw it.
+// A stoppage as someone saw it when they chose to accept, dispute, withdraw, move or end it.
 import calls { Seen }
 import time
 import ../share/minutes { last_minute, Minute }
@@ -112,8 +112,8 @@ pub proof fn is_for_one_set_of_terms(shown: Shown, seen: Sheet, saved: Sheet) {
 pub spec fn Shown.became(self, decided: Stoppage, before: State, after: State) -> Bool {
   before.saved_sheet(@id) is some(was)
     and @is_current(was)
-    and after.saved_sheet(@id) is some(now)
-    and now.stoppages.get(@stoppage.number - 1) == decided
+    and after.saved_sheet(@id) is some(changed)
+    and changed.stoppages.get(@stoppage.number - 1) == decided
 }
 
 // Returns the saved stoppage, and refuses if it isn't as it was seen.

@@ -40,12 +40,12 @@ pub fn Entry.facts(self, clock: QuayClock, now: Minute, saved: Facts? = none) ->
 
   if not clock.is_near_loading_day(@day) { fail calls.invalid(too_far, field: "day") }
 
-  starts = readings(clock, LocalTime { date: @day, time: @start }, "start")
+  starts = possible_minutes(clock, LocalTime { date: @day, time: @start }, "start")
   start = choose(clock, starts.filter(it => it <= now), saved?.start)
     else fail calls.invalid(not_yet(clock, now), field: "start")
   end_time = @end else return Facts { cause: @cause, start, end: none, note: @note }
 
-  ends = readings(clock, LocalTime { date: @end_day else @day, time: end_time }, "end")
+  ends = possible_minutes(clock, LocalTime { date: @end_day else @day, time: end_time }, "end")
   if ends.all(it => it <= start) {
     fail calls.invalid("The end has to be after the start.", field: "end")
   }
@@ -77,7 +77,7 @@ pub fn check_times(facts: Facts, clock: QuayClock, now: Minute) {
 
 const too_far = "That's more than two days from this ship's loading day."
 
-fn readings(clock: QuayClock, written: LocalTime, field: Str) -> List<Minute> {
+fn possible_minutes(clock: QuayClock, written: LocalTime, field: Str) -> List<Minute> {
   found = clock.minutes_showing(written)
   if found.is_empty() {
     fail calls.invalid("The quay's clock skipped that time.", field: field)

@@ -52,7 +52,7 @@ fn on_the_side_of(saved: Minute, change: Minute, distance: Near) -> Minute {
 
 test "an edit is saved as it was meant, if neither time is moved across a change of the clocks" (
   was: (Near, Near),
-  now: (Near, Near),
+  edited: (Near, Near),
 ) {
   (day, moment) =
     each(("2027-03-28", "2027-03-28T01:00:00Z"), ("2027-10-31", "2027-10-31T01:00:00Z"))
@@ -65,8 +65,8 @@ test "an edit is saved as it was meant, if neither time is moved across a change
     note: "",
   }
 
-  start = on_the_side_of(saved.start, change, now.0)
-  end = on_the_side_of(saved.end else never, change, now.1)
+  start = on_the_side_of(saved.start, change, edited.0)
+  end = on_the_side_of(saved.end else never, change, edited.1)
   if start >= end { return }
 
   meant = Facts { ..saved, start, end }

@@ -50,7 +50,7 @@ pub fn pull(span: Span, minute: Int) -> Int {
 }
 
 // All that either side says happened.
-pub fn readings(forks: [Fork]) -> List<Span> {
+pub fn all_spans(forks: [Fork]) -> List<Span> {
   claim every span in result {
     any fork in forks { fork.span == span or fork.version == span }
   }
@@ -67,7 +67,7 @@ pub fn cut(forks: [Fork]) -> List<Period> {
   claim division.are_end_to_end(result, last_minute)
   claim every period in result { is_unbroken(forks, period) }
 
-  division.cut(readings(forks))
+  division.cut(all_spans(forks))
 }
 
 pub spec fn is_unbroken(forks: [Fork], period: Period) -> Bool {

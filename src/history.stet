@@ -44,12 +44,12 @@ pub spec fn has_new_line(before: State, after: State, tx: Tx, id: Str, text: [u8
 // Sentences to follow a change's description, if it canceled acceptances or made versions lapse.
 pub fn cancellations(before: Sheet, after: Sheet) -> Text {
   var titles = List<Text>(), lapses = ""
-  for i, now in after.stoppages {
+  for i, changed in after.stoppages {
     was = before.stoppages.get(i) else continue
-    if was.status == :accepted and now.status == :waiting { titles.push(now.title()) }
-    if was.version is some(version) and now.version is none and now.status == was.status {
+    if was.status == :accepted and changed.status == :waiting { titles.push(changed.title()) }
+    if was.version is some(version) and changed.version is none and changed.status == was.status {
       words = version.in_words(QuayClock(after.ship))
-      lapses.add(" The agent's version of #{now.number} ({words}) lapsed.")
+      lapses.add(" The agent's version of #{changed.number} ({words}) lapsed.")
     }
   }
 

@@ -21,12 +21,12 @@ export mutation move(user: User, edit db: State, edit tx: Tx, seen: Seen<Shown>,
   claim if succeeds {
     (old db).saved_sheet(to_id) is some(was)
       and not was.is_closed
-      and db.saved_sheet(to_id) is some(now)
-      and now == Sheet { ..was, stoppages: now.stoppages }
-      and now.stoppages
+      and db.saved_sheet(to_id) is some(changed)
+      and changed == Sheet { ..was, stoppages: changed.stoppages }
+      and changed.stoppages
         == was.stoppages + [
           Stoppage {
-            number: now.stoppages.size,
+            number: changed.stoppages.size,
             facts: shown.facts,
             status: :waiting,
             version: none,

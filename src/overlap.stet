@@ -11,11 +11,11 @@ import ./stoppage { Stoppage }
 
 // Call this before saving a new stoppage, new times or a new name. `State.rules` would refuse the
 // same changes, but can't say why. Of several, it names the earliest day's lowest number.
-pub fn check(db: State, user: User, id: Str, was: Sheet, now: Sheet) {
-  added = sheet_rules.added_periods(was, now)
+pub fn check(db: State, user: User, id: Str, was: Sheet, changed: Sheet) {
+  added = sheet_rules.added_periods(was, changed)
   if added.is_empty() { return }
 
-  for (other_id, other) in access.sheets_of_ship(db, user, now.ship) {
+  for (other_id, other) in access.sheets_of_ship(db, user, changed.ship) {
     if other_id == id { continue }
     for stoppage in other.stoppages {
       span = stoppage.span(last_minute)

@@ -148,8 +148,12 @@ pub fn Quay.figures(self) -> List<Money> {
   [agreed.amount, disputed.amount, waiting.amount, at_most.amount]
 }
 
-pub fn Quay.closing(self) -> ExportCall<()> { Server.closing.close(Seen.of(@sheet().version)) }
-pub fn Quay.reopening(self) -> ExportCall<()> { Server.closing.reopen(Seen.of(@sheet().version)) }
+pub fn Quay.closing(self) -> ExportCall<()> { Server.closing.close(Seen.of(@sheet().history_mark)) }
+
+pub fn Quay.reopening(self) -> ExportCall<()> {
+  Server.closing.reopen(Seen.of(@sheet().history_mark))
+}
+
 pub fn Quay.close(self) { @foreman.send(@closing()) }
 
 pub fn Quay.lines_for(self, reader: TestClient) -> List<Line> {

@@ -50,10 +50,10 @@ export mutation give(
 export mutation take_back(user: User, edit db: State, edit tx: Tx, id: Text, report_id: Int) {
   claim if succeeds {
     (old db).saved_sheet(id) is some(was)
-      and db.saved_sheet(id) is some(now)
-      and now == Sheet { ..was, reports: now.reports }
+      and db.saved_sheet(id) is some(changed)
+      and changed == Sheet { ..was, reports: changed.reports }
       and any gone in was.reports {
-        gone.id == report_id and is_removed(was.reports, now.reports, gone)
+        gone.id == report_id and is_removed(was.reports, changed.reports, gone)
       }
   }
 

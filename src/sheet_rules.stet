@@ -26,8 +26,8 @@ pub fn changes_only_answers(before: Sheet, after: Sheet) -> Bool {
     and all_stoppages(
       before,
       after,
-      (was, now) => was?.facts == now.facts
-        and (was?.status == :withdrawn) == (now.status == :withdrawn),
+      (was, changed) => was?.facts == changed.facts
+        and (was?.status == :withdrawn) == (changed.status == :withdrawn),
     )
 }
 
@@ -35,8 +35,8 @@ pub fn gives_no_answer(before: Sheet, after: Sheet) -> Bool {
   all_stoppages(
     before,
     after,
-    (was, now) => (not now.status.is_answer() or was?.status == now.status)
-      and (now.version is none or was?.version == now.version),
+    (was, changed) => (not changed.status.is_answer() or was?.status == changed.status)
+      and (changed.version is none or was?.version == changed.version),
   )
 }
 
@@ -57,29 +57,37 @@ pub fn keeps_agent(before: Sheet, after: Sheet) -> Bool {
 }
 
 pub fn edits_cancel_acceptance(before: Sheet, after: Sheet) -> Bool {
-  all_stoppages(before, after, (was, now) => now.status != :accepted or was?.facts == now.facts)
+  all_stoppages(
+    before,
+    after,
+    (was, changed) => changed.status != :accepted or was?.facts == changed.facts,
+  )
 }
 
 pub fn edits_drop_versions(before: Sheet, after: Sheet) -> Bool {
-  all_stoppages(before, after, (was, now) => now.version is none or was?.facts == now.facts)
+  all_stoppages(
+    before,
+    after,
+    (was, changed) => changed.version is none or was?.facts == changed.facts,
+  )
 }
 
 // A version stays too, unless it has a cause of the ship's and a reason to lapse.
 pub fn keeps_disputes(before: Sheet, after: Sheet) -> Bool {
   (old_cover, new_cover) = (Cover(before), Cover(after))
-  all_stoppages(before, after, (was, now) => {
+  all_stoppages(before, after, (was, changed) => {
     was?.status is not some(:disputed(_))
-      or was == now
-      or was?.facts != now.facts
-      or now.status == :withdrawn
+      or was == changed
+      or was?.facts != changed.facts
+      or changed.status == :withdrawn
       or (was is some(it)
-        and now == it.sent_back()
+        and changed == it.sent_back()
         and (has_new_terms(before, after) or cover.is_lost(old_cover, new_cover, it)))
   })
 }
 
 pub fn keeps_withdrawals(before: Sheet, after: Sheet) -> Bool {
-  all_stoppages(before, after, (was, now) => was?.status != :withdrawn or was == now)
+  all_stoppages(before, after, (was, changed) => was?.status != :withdrawn or was == changed)
 }
 
 // This names the one detail that's harmless, so that any that's added later counts as a term.
@@ -91,13 +99,14 @@ pub fn new_terms_cancel_concessions(before: Sheet, after: Sheet) -> Bool {
   not has_new_terms(before, after) or after.stoppages.all(it => not it.is_conceded())
 }
 
-pub fn has_no_future_times(before: Sheet, after: Sheet, minute: Minute) -> Bool {
-  after.reports.all(it => it.says.end <= minute or before.reports.has(it))
+pub fn has_no_future_times(before: Sheet, after: Sheet, now: Minute) -> Bool {
+  after.reports.all(it => it.says.end <= now or before.reports.has(it))
     and all_stoppages(
       before,
       after,
-      (was, now) => (was?.facts == now.facts or (now.facts.end else now.facts.start) <= minute)
-        and (was?.version == now.version or (now.version?.end else 0) <= minute),
+      (was, changed) => (was?.facts == changed.facts
+          or (changed.facts.end else changed.facts.start) <= now)
+        and (was?.version == changed.version or (changed.version?.end else 0) <= now),
     )
 }
 

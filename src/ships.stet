@@ -84,14 +84,14 @@ export mutation update(
   Details(edited)
 }
 
-fn describe_change(db: State, was: Ship, now: Ship) -> Text {
-  (before, after) = (in_words(db, was), in_words(db, now))
+fn describe_change(db: State, was: Ship, changed: Ship) -> Text {
+  (before, after) = (in_words(db, was), in_words(db, changed))
   var changes = List<Text>()
   for i, (label, old_value) in before {
     new_value = after[i].1
     if new_value != old_value {
       changes.push("the {label} from {old_value} to {new_value}")
-    } else if label == "agent" and now.agent_id != was.agent_id {
+    } else if label == "agent" and changed.agent_id != was.agent_id {
       // Anyone can join under any name.
       changes.push("the agent from {old_value} to {new_value} (a different account)")
     }

@@ -123,22 +123,22 @@ fn DrawnShip.ship(self) -> Ship {
 
 test "the history names just the details that changed, whatever the agents are called" (
   was: DrawnShip,
-  now: DrawnShip,
+  changed: DrawnShip,
 ) {
-  if was == now { return }  // That saves nothing, and has no line.
+  if was == changed { return }  // That saves nothing, and has no line.
   var db = State {}
   name = each("ann", "nobody")
   for id in ["true", "false"] { db.names.put(id, name) }
-  line = describe_change(db, was.ship(), now.ship())
+  line = describe_change(db, was.ship(), changed.ship())
   expect ["name", "berth", "loading day", "time zone", "agent", "hourly rate"].map(
     it => line.contains("the {it}")
   )
     == [
-      was.name != now.name,
-      was.berth != now.berth,
-      was.day != now.day,
-      was.zone != now.zone,
-      was.agent != now.agent,
-      was.rate != now.rate or was.currency != now.currency,
+      was.name != changed.name,
+      was.berth != changed.berth,
+      was.day != changed.day,
+      was.zone != changed.zone,
+      was.agent != changed.agent,
+      was.rate != changed.rate or was.currency != changed.currency,
     ]
 }

@@ -104,7 +104,7 @@ pub State is saved_state.Stored {
     proved require kept_agents_stay
 
     none_removed = sheets.all_changes(before.sheets, (_, _, stored) => stored is not none)
-      and all_sheets(before, after, (was, now) => now.stoppages.size >= was.stoppages.size)
+      and all_sheets(before, after, (was, changed) => changed.stoppages.size >= was.stoppages.size)
     kept_none_removed = tx.keeps_rule("a sheet or a stoppage is never removed", none_removed)
     proved require kept_none_removed
 
@@ -134,16 +134,17 @@ pub State is saved_state.Stored {
       tx.keeps_rule("only staff change anything but an answer", staff_keep_sheets)
     proved require kept_staff_keep_sheets
 
-    agent_answers = all_sheets(before, after, (was, now) => {
-      (was.ship.agent_id == tx.user_id and not is_staff) or sheet_rules.gives_no_answer(was, now)
+    agent_answers = all_sheets(before, after, (was, changed) => {
+      (was.ship.agent_id == tx.user_id and not is_staff)
+        or sheet_rules.gives_no_answer(was, changed)
     })
 
     kept_agent_answers = tx.keeps_rule("only the ship's agent accepts or disputes", agent_answers)
     proved require kept_agent_answers
 
-    agent_reports = all_sheets(before, after, (was, now) => {
+    agent_reports = all_sheets(before, after, (was, changed) => {
       (was.ship.agent_id == tx.user_id and not is_staff)
-        or (sheet_rules.gives_no_report(was, now) and sheet_rules.keeps_reports(was, now))
+        or (sheet_rules.gives_no_report(was, changed) and sheet_rules.keeps_reports(was, changed))
     })
 
     kept_agent_reports =
@@ -187,22 +188,27 @@ pub State is saved_state.Stored {
     kept_terms_cancel = tx.keeps_rule("new terms cancel all that the agent conceded", terms_cancel)
     proved require kept_terms_cancel
 
-    closes_settled = all_sheets(before, after, (_, now) => not now.is_closed or now.is_settled())
+    closes_settled =
+      all_sheets(before, after, (_, changed) => not changed.is_closed or changed.is_settled())
     kept_closes_settled =
       tx.keeps_rule("a sheet closes only when nothing on it is open", closes_settled)
     proved require kept_closes_settled
 
-    stays_closed = all_sheets(before, after, (was, now) => {
-      not was.is_closed or (roles.is_manager(tx.role) and now == Sheet { ..was, is_closed: false })
+    stays_closed = all_sheets(before, after, (was, changed) => {
+      not was.is_closed
+        or (roles.is_manager(tx.role) and changed == Sheet { ..was, is_closed: false })
     })
 
     kept_stays_closed =
       tx.keeps_rule("a closed sheet can only be reopened, and by a manager", stays_closed)
     proved require kept_stays_closed
 
-    minute = current_minute(tx.now)
-    times_are_past =
-      all_sheets(before, after, (was, now) => sheet_rules.has_no_future_times(was, now, minute))
+    now = current_minute(tx.now)
+    times_are_past = all_sheets(
+      before,
+      after,
+      (was, changed) => sheet_rules.has_no_future_times(was, changed, now),
+    )
     kept_times_are_past = tx.keeps_rule("no time is in the future", times_are_past)
     proved require kept_times_are_past
 
@@ -224,13 +230,13 @@ pub State is saved_state.Stored {
     // This has no proof. A mutation that could break it looks first, and says why.
     tx.guard_rule(
       "a ship gets only one sheet for a day",
-      sheets.all_changes(before.sheets, (_, was, now) => makes_no_twin(after, was, now)),
+      sheets.all_changes(before.sheets, (_, was, changed) => makes_no_twin(after, was, changed)),
     )
 
     // This has no proof. A mutation that could break it calls `overlap.check` first.
     tx.guard_rule(
       "a ship's minute is on only one of its sheets",
-      all_sheets(before, after, (was, now) => keeps_clear_of_other_sheets(after, was, now)),
+      all_sheets(before, after, (was, changed) => keeps_clear_of_other_sheets(after, was, changed)),
     )
 
     // An honest request can break this, so it has a message and no proof.
@@ -249,7 +255,7 @@ pub State is saved_state.Stored {
   // and a count of minutes find their stoppage by its number.
   fn invariants(before: State, after: State, edit checks: saved_state.Checks) {
     is_numbered =
-      all_sheets(before, after, (was, now) => now.is_numbered() or not was.is_numbered())
+      all_sheets(before, after, (was, changed) => changed.is_numbered() or not was.is_numbered())
     kept_is_numbered = checks.keeps_rule("a sheet's stoppages are numbered in order", is_numbered)
     proved require kept_is_numbered
   }
@@ -258,27 +264,27 @@ pub State is saved_state.Stored {
 // Tests each sheet that has changed, as it was and as it is. A new one is compared with a blank.
 fn all_sheets(before: State, after: State, test: fn(Sheet, Sheet) -> Bool) -> Bool {
   after.sheets.all_changes(before.sheets, (_, old_row, new_row) => {
-    now = unwrap(new_row else return true)
-    was = if old_row is some(stored) { unwrap(stored) } else { Sheet { ship: now.ship } }
-    test(was, now)
+    changed = unwrap(new_row else return true)
+    was = if old_row is some(stored) { unwrap(stored) } else { Sheet { ship: changed.ship } }
+    test(was, changed)
   })
 }
 
 // Twins that an earlier release saved may keep their names and their day.
-fn makes_no_twin(db: State, was: Private<Sheet>?, now: Private<Sheet>?) -> Bool {
-  ship = unwrap(now else return true).ship
+fn makes_no_twin(db: State, was: Private<Sheet>?, changed: Private<Sheet>?) -> Bool {
+  ship = unwrap(changed else return true).ship
   (was is some(stored) and ship.has_name_and_day_of(unwrap(stored).ship))
     or db.sheets.count_by(it => it.call, (ship.name_key(), ship.day)) == 1
 }
 
 // Each sheet divides its minutes by itself, and a ship that stays overnight has two.
-fn keeps_clear_of_other_sheets(db: State, was: Sheet, now: Sheet) -> Bool {
-  added = sheet_rules.added_periods(was, now)
+fn keeps_clear_of_other_sheets(db: State, was: Sheet, changed: Sheet) -> Bool {
+  added = sheet_rules.added_periods(was, changed)
   if added.is_empty() { return true }
 
-  db.sheets.all_by(it => it.call).under(now.ship.name_key()).values().all(stored => {
+  db.sheets.all_by(it => it.call).under(changed.ship.name_key()).values().all(stored => {
     other = unwrap(stored)
-    other.ship.has_name_and_day_of(now.ship)
+    other.ship.has_name_and_day_of(changed.ship)
       or not other.spans(last_minute).any(span => added.any(period => span.overlaps(period)))
   })
 }

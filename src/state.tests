@@ -383,8 +383,8 @@ test "past 500 lines, whatever an agent adds brings the sheet nearer to settled"
   for (at, answer) in answers {
     var next = copy sheet
     if answer is some(status) and status.is_answer() { next.answer(at + 1, status) }
-    (was, now) = (sheet.stoppages[at].status, next.stoppages[at].status)
-    is_needed = was != now and (was == :waiting or now == :accepted)
+    (was, changed) = (sheet.stoppages[at].status, next.stoppages[at].status)
+    is_needed = was != changed and (was == :waiting or changed == :accepted)
     expect (broken_in(db, "ann", it => put(edit it, "1", next)) == "") == is_needed
     if is_needed {
       put(edit db, "1", next)

@@ -4,7 +4,7 @@ import ../share/minutes { Minute, Period }
 import ./access { Action }
 import ./axis { Axis }
 import ./charge { Charge }
-import ./closing { Version }
+import ./closing { HistoryMark }
 import ./division { Shares }
 import ./quay_clock { current_minute, QuayClock }
 import ./report_rows { ReportRow }
@@ -16,7 +16,7 @@ import ./stoppage_rows { StoppageRow }
 
 pub data Statement {
   id: Text,
-  version: Version,
+  history_mark: HistoryMark,
   ship: Details,
   is_agent_fixed: Bool,
   allowed: List<Action>,
@@ -54,7 +54,7 @@ export query get(user: User, db: State, now: Now, id: Text) -> Statement {
   (spans, forks) = (sheet.spans(minute), sheet.forks(minute))
   Statement {
     id,
-    version: Version(db, id),
+    history_mark: HistoryMark(db, id),
     ship: Details(sheet.ship),
     is_agent_fixed: sheet.is_agent_fixed(),
     allowed: access.allowed(user, sheet),

@@ -49,7 +49,7 @@ def settle_the_twins():
     sign_in("admin")
     call("stoppages/withdraw", seen=sheet(second)["rows"][0]["shown"])
     for id, amount in [(first, 600), (second, 0)]:
-        call("closing/close", seen=sheet(id)["version"])
+        call("closing/close", seen=sheet(id)["history_mark"])
         assert sheet(id)["is_closed"] and figures(id) == [amount, 0, 0, amount]
 
 

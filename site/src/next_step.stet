@@ -7,7 +7,7 @@ import ../../src/statement { Statement }
 import ./words { money }
 
 pub view NextStep(sheet: Statement) {
-  live choice = calls.deciding_on(sheet.version)
+  live choice = calls.deciding_on(sheet.history_mark)
 
   action close() {
     skip if running
