@@ -19,10 +19,10 @@ export mutation adopt_version(user: User, edit db: State, edit tx: Tx, seen: See
   spec shown = seen.value.stoppage
   claim if succeeds {
     (old db).saved_sheet(seen.value.id)?.stoppages.get(shown.number - 1) == shown
-      and shown.version is some(said)
+      and shown.version is some(version)
       and db.saved_sheet(seen.value.id)?.stoppages.get(shown.number - 1) == Stoppage {
         number: shown.number,
-        facts: said.facts(shown.facts.note),
+        facts: version.facts(shown.facts.note),
         status: :waiting,
         version: none,
       }
@@ -56,7 +56,7 @@ export mutation adopt_report(user: User, edit db: State, edit tx: Tx, id: Text, 
             == was.stoppages + [
               Stoppage {
                 number: changed.stoppages.size,
-                facts: gone.says.facts(""),
+                facts: gone.testimony.facts(""),
                 status: :waiting,
               },
             ]
@@ -66,10 +66,10 @@ export mutation adopt_report(user: User, edit db: State, edit tx: Tx, id: Text, 
   saved = access.sheet(db, user, id, :keep)
   clock = QuayClock(saved.ship)
   var sheet = copy saved
-  says = sheet.adopt_report(report_id)
-  entry.check_times(says.facts(""), clock, current_minute(tx.now))
+  testimony = sheet.adopt_report(report_id)
+  entry.check_times(testimony.facts(""), clock, current_minute(tx.now))
   overlap.check(db, user, id, saved, sheet)
   description: Text =
-    "adopted the agent's report ({says.in_words(clock)}) as #{sheet.stoppages.size}."
+    "adopted the agent's report ({testimony.in_words(clock)}) as #{sheet.stoppages.size}."
   history.save(edit db, tx, id, sheet, description)
 }

@@ -148,7 +148,7 @@ test "adopting keeps the agent's instants, even in an hour that the clocks now r
     quay = Quay(day: day, zone: "UTC")
     quay.agent.send(quay.report(:weather, "06:10", "06:40"))
     _ = quay.foreman.send(quay.update(it => { it.zone = "America/New_York" }))
-    reported = quay.sheet().reports[0].says
+    reported = quay.sheet().reports[0].testimony
     quay.foreman.send(quay.adopting_report())
     expect reported.times == "01:10–01:40" and quay.sheet().rows[0].period == reported.period
   })

@@ -10,13 +10,16 @@ import ./sheet_rules
 import ./stake
 import ./stoppage { Stoppage }
 
-// Cover is judged twice: by the record alone, and by all that either side has said.
-pub data Cover { recorded: List<Span>, said: List<Span> }
+// Cover is judged twice: by the record alone, and with the agent's testimony too.
+pub data Cover { recorded: List<Span>, with_testimony: List<Span> }
 
 pub fn Cover.new(sheet: Sheet) -> Cover {
   claim result.is_of(sheet)
 
-  Cover { recorded: sheet.spans(last_minute), said: fork.all_spans(sheet.forks(last_minute)) }
+  Cover {
+    recorded: sheet.spans(last_minute),
+    with_testimony: fork.all_spans(sheet.forks(last_minute)),
+  }
 }
 
 // Whether it has just the sheet's stoppages, and then those with its versions and reports.
@@ -24,14 +27,14 @@ pub spec fn Cover.is_of(self, sheet: Sheet) -> Bool {
   @recorded.size == sheet.stoppages.size
     and (every i, it in sheet.stoppages { @recorded[i] == it.span(last_minute) })
     and (every it in sheet.stoppages {
-      @said.has(it.span(last_minute))
-        and if it.version is some(version) { @said.has(version.span(it.number)) }
+      @with_testimony.has(it.span(last_minute))
+        and if it.version is some(version) { @with_testimony.has(version.span(it.number)) }
     })
-    and (every it in sheet.reports { @said.has(it.says.span(0)) })
-    and every span in @said {
+    and (every it in sheet.reports { @with_testimony.has(it.testimony.span(0)) })
+    and every span in @with_testimony {
       (any it in sheet.stoppages {
         span == it.span(last_minute) or span == it.version?.span(it.number)
-      }) or any it in sheet.reports { span == it.says.span(0) }
+      }) or any it in sheet.reports { span == it.testimony.span(0) }
     }
 }
 
@@ -47,9 +50,12 @@ pub fn is_lost(before: Cover, after: Cover, stoppage: Stoppage) -> Bool {
 
 fn shrinks(before: Cover, after: Cover, own: Span) -> Bool {
   stake.loses_cover(before.recorded, after.recorded, own)
-    or stake.loses_cover(before.said, after.said, own)
+    or stake.loses_cover(before.with_testimony, after.with_testimony, own)
 }
 
 fn Cover.without(self, own: Span) -> Cover {
-  Cover { recorded: @recorded.filter(it => it != own), said: @said.filter(it => it != own) }
+  Cover {
+    recorded: @recorded.filter(it => it != own),
+    with_testimony: @with_testimony.filter(it => it != own),
+  }
 }

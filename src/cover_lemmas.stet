@@ -15,7 +15,7 @@ pub spec fn is_bare(sheet: Sheet, present: Minute, own: Span, minute: Int) -> Bo
       not spares(it.span(present), own, minute)
         and if it.version is some(version) { not spares(version.span(it.number), own, minute) }
     })
-    and every it in sheet.reports { not spares(it.says.span(0), own, minute) }
+    and every it in sheet.reports { not spares(it.testimony.span(0), own, minute) }
 }
 
 // Whether a stoppage makes a minute the ship's, however anything turns out.
@@ -77,13 +77,14 @@ proof fn wins_if_bare(sheet: Sheet, present: Minute, forks: [fork.Fork], own: Sp
 
   prove every it in sheet.reports {
     (fork.pull(own, minute) + it.fork().least_pull(minute) > 0)
-      == not spares(it.says.span(0), own, minute)
+      == not spares(it.testimony.span(0), own, minute)
   }
 }
 
 proof fn bare_is_at_stake(sheet: Sheet, cover: Cover, own: Span, minute: Int) {
   require cover.is_of(sheet)
-  claim is_bare(sheet, last_minute, own, minute) == stake.is_at_stake(cover.said, own, minute)
+  claim is_bare(sheet, last_minute, own, minute)
+    == stake.is_at_stake(cover.with_testimony, own, minute)
 }
 
 proof fn settling_nothing_agrees_nothing(before: Sheet, after: Sheet) {
@@ -179,12 +180,12 @@ proof fn settled_it_before(
   bare_is_at_stake(after, has, recorded, minute)
   prove is_bare(before, last_minute, recorded, minute)
   version = own.version else return
-  spec said = version.span(own.number)
-  bare_is_at_stake(before, had, said, minute)
-  bare_is_at_stake(after, has, said, minute)
-  prove stake.is_at_stake(has.without(recorded).said, said, minute)
-  prove stake.is_at_stake(had.without(recorded).said, said, minute)
-  prove stake.is_at_stake(had.said, said, minute)
+  spec testified = version.span(own.number)
+  bare_is_at_stake(before, had, testified, minute)
+  bare_is_at_stake(after, has, testified, minute)
+  prove stake.is_at_stake(has.without(recorded).with_testimony, testified, minute)
+  prove stake.is_at_stake(had.without(recorded).with_testimony, testified, minute)
+  prove stake.is_at_stake(had.with_testimony, testified, minute)
 }
 
 // Whether each span that's cover is still there, though it may have been sent back or adopted.
@@ -200,7 +201,7 @@ spec fn is_kept(before: [Span], after: [Span]) -> Bool {
 }
 
 spec fn Cover.is_within(self, other: Cover) -> Bool {
-  is_kept(@recorded, other.recorded) and is_kept(@said, other.said)
+  is_kept(@recorded, other.recorded) and is_kept(@with_testimony, other.with_testimony)
 }
 
 proof fn more_cover_loses_less(before: Cover, less: Cover, more: Cover, stoppage: Stoppage) {
@@ -209,9 +210,9 @@ proof fn more_cover_loses_less(before: Cover, less: Cover, more: Cover, stoppage
 
   spec own = stoppage.span(last_minute)
   grows_less(before.recorded, less.recorded, more.recorded, own)
-  grows_less(before.said, less.said, more.said, own)
+  grows_less(before.with_testimony, less.with_testimony, more.with_testimony, own)
   version = stoppage.version else return
-  spec said = version.span(stoppage.number)
+  spec testified = version.span(stoppage.number)
   is_kept_without(
     less.recorded,
     more.recorded,
@@ -219,14 +220,25 @@ proof fn more_cover_loses_less(before: Cover, less: Cover, more: Cover, stoppage
     more.without(own).recorded,
     own,
   )
-  is_kept_without(less.said, more.said, less.without(own).said, more.without(own).said, own)
+  is_kept_without(
+    less.with_testimony,
+    more.with_testimony,
+    less.without(own).with_testimony,
+    more.without(own).with_testimony,
+    own,
+  )
   grows_less(
     before.without(own).recorded,
     less.without(own).recorded,
     more.without(own).recorded,
-    said,
+    testified,
   )
-  grows_less(before.without(own).said, less.without(own).said, more.without(own).said, said)
+  grows_less(
+    before.without(own).with_testimony,
+    less.without(own).with_testimony,
+    more.without(own).with_testimony,
+    testified,
+  )
 }
 
 proof fn grows_less(before: [Span], less: [Span], more: [Span], own: Span) {
@@ -274,7 +286,7 @@ pub spec fn is_recording(before: Sheet, after: Sheet) -> Bool {
     and (every i, it in before.stoppages { after.stoppages[i] == it })
     and after.stoppages[count].status == :waiting
     and every it in before.reports {
-      after.reports.has(it) or after.stoppages[count].facts == it.says.facts("")
+      after.reports.has(it) or after.stoppages[count].facts == it.testimony.facts("")
     }
 }
 
@@ -309,7 +321,7 @@ proof fn recording_loses_none(before: Sheet, after: Sheet, had: Cover, has: Cove
   require is_recording(before, after) and had.is_of(before) and has.is_of(after)
   claim every it in after.stoppages { not is_lost(had, has, it) } by {
     prove is_kept(had.recorded, has.recorded)
-    prove is_kept(had.said, has.said)
+    prove is_kept(had.with_testimony, has.with_testimony)
     more_cover_loses_less(had, had, has, it)
   }
 }

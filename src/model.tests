@@ -15,7 +15,7 @@ data Drawn { kind: Kind, start: Few, length: Few }
 
 const minutes = 10
 
-fn Drawn.said(self) -> Testimony {
+fn Drawn.testimony(self) -> Testimony {
   cause: Cause = match @kind {
     :hatch => :closed_hatch
     :crew => :no_ship_crew
@@ -145,19 +145,20 @@ fn take_step(edit sheet: Sheet, edit model: Model, step: Step, id: Int) {
       model.lines[at] = Line { record: model.lines[at].record, status: :accepted }
     }
     :dispute(at, drawn) => {
-      version = drawn.map(it => it.said())
+      version = drawn.map(it => it.testimony())
       sheet.answer(at + 1, :disputed("No"), version)
       model.lines[at] = Line { record: model.lines[at].record, status: :disputed("No"), version }
     }
-    :report(drawn) => if not is_ships(drawn.said()) and model.lines.size + model.reports.size < 6 {
-      sheet.add_report(Report { id, says: drawn.said(), reason: "Missed" })
-      model.reports.push(drawn.said())
+    :report(drawn) => if not is_ships(drawn.testimony())
+        and model.lines.size + model.reports.size < 6 {
+      sheet.add_report(Report { id, testimony: drawn.testimony(), reason: "Missed" })
+      model.reports.push(drawn.testimony())
     }
     :take_back => if sheet.reports.last()?.id is some(last) {
       _ = sheet.remove_report(last)
       _ = model.reports.pop()
     }
-    :correct(at, drawn) => correct(edit sheet, edit model, at, drawn.said())
+    :correct(at, drawn) => correct(edit sheet, edit model, at, drawn.testimony())
     :withdraw(at) => {
       sheet.withdraw(at + 1)
       model.replace(at, Line { record: model.lines[at].record, status: :withdrawn })
@@ -189,8 +190,8 @@ fn correct(edit sheet: Sheet, edit model: Model, at: Int, record: Testimony) {
 fn play_out(first: [(Drawn, Drawn?)], steps: [Step]) -> (Sheet, Model) {
   var sheet = Sheet { ship: sample_ship() }, model = Model {}, all = List<Step>()
   for at, (drawn, version) in first {
-    _ = sheet.record(drawn.said().facts(""))
-    model.lines.push(Line { record: drawn.said(), status: :waiting })
+    _ = sheet.record(drawn.testimony().facts(""))
+    model.lines.push(Line { record: drawn.testimony(), status: :waiting })
     all.push(if version is none { :accept(at) } else { :dispute(at, version) })
   }
 
@@ -211,7 +212,7 @@ fn play_out(first: [(Drawn, Drawn?)], steps: [Step]) -> (Sheet, Model) {
 fn expect_to_follow(model: Model, before: Sheet, sheet: Sheet, is_by_agent: Bool) {
   expect sheet.stoppages.map(it => (it.facts, it.status, it.version))
     == model.lines.map(it => (it.record.facts(""), it.status, it.version))
-  expect sheet.reports.map(it => it.says) == model.reports
+  expect sheet.reports.map(it => it.testimony) == model.reports
 
   Charge { agreed, disputed, waiting, at_most } = charge.of(sheet.forks(minutes), sheet.ship.rate)
   expect [agreed.minutes, disputed.minutes, waiting.minutes, at_most.minutes] == model.figures()

@@ -23,7 +23,7 @@ export mutation give(
     (old db).saved_sheet(id) is some(was)
       and db.saved_sheet(id)?.reports.last() is some(given)
       and db.saved_sheet(id) == Sheet { ..was, reports: was.reports + [given] }
-      and (given.says.cause, given.reason) == (entry.cause, reason)
+      and (given.testimony.cause, given.reason) == (entry.cause, reason)
   }
 
   var sheet = access.sheet(db, user, id, :answer)
@@ -35,14 +35,14 @@ export mutation give(
   }
 
   clock = QuayClock(sheet.ship)
-  says = entry.testimony(clock, current_minute(tx.now))
-  sheet.add_report(Report { id: db.events.count_under(id), says, reason })
+  testimony = entry.testimony(clock, current_minute(tx.now))
+  sheet.add_report(Report { id: db.events.count_under(id), testimony, reason })
   history.save(
     edit db,
     tx,
     id,
     sheet,
-    "reported a missing stoppage ({says.in_words(clock)}): “{reason}”",
+    "reported a missing stoppage ({testimony.in_words(clock)}): “{reason}”",
   )
 }
 
@@ -58,6 +58,6 @@ export mutation take_back(user: User, edit db: State, edit tx: Tx, id: Text, rep
   }
 
   var sheet = access.sheet(db, user, id, :answer)
-  words = sheet.remove_report(report_id).says.in_words(QuayClock(sheet.ship))
+  words = sheet.remove_report(report_id).testimony.in_words(QuayClock(sheet.ship))
   history.save(edit db, tx, id, sheet, "took back the report ({words}).")
 }

@@ -110,7 +110,7 @@ test "a sheet with nothing but a report shows it" with test_tabs {
     quay.agent.send(quay.report(:weather, "10:40", "10:45"))
     tab = quay.foremans_tab()
     expect tab.texts(css(".lane .name")) == ["Agent's report: Weather", "Falls to"]
-    expect tab.texts(css(".said-times")) == ["10:40–10:45"]
+    expect tab.texts(css(".testimony-times")) == ["10:40–10:45"]
       and not tab.is_visible("Close the sheet")
   })
 }

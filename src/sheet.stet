@@ -340,7 +340,7 @@ pub fn Sheet.adopt_report(edit self, id: Int) -> Testimony {
   claim @ship == old @ship and @is_closed == old @is_closed
   claim if succeeds {
     any gone in old @reports {
-      gone.id == id and gone.says == result and is_removed(old @reports, @reports, gone)
+      gone.id == id and gone.testimony == result and is_removed(old @reports, @reports, gone)
     }
   }
 
@@ -356,10 +356,10 @@ pub fn Sheet.adopt_report(edit self, id: Int) -> Testimony {
   claim if succeeds { uncovers_no_acceptance(old self, self) }
   claim if succeeds { uncovers_no_concession(old self, self) }
 
-  says = @remove_report(id).says
-  _ = @record(says.facts(""))
+  testimony = @remove_report(id).testimony
+  _ = @record(testimony.facts(""))
   proof cover.recording_risks_nothing(old self, self)
-  says
+  testimony
 }
 
 // Whether `gone` has left the list, and all the others are still there.

@@ -81,7 +81,9 @@ test "rounding doesn't make an acceptance cost a cent more than was shown" {
   expect sheet.agreed() == 6.67
 }
 
-fn said(cause: Cause, start: Minute, end: Minute) -> Testimony { Testimony { cause, start, end } }
+fn testimony(cause: Cause, start: Minute, end: Minute) -> Testimony {
+  Testimony { cause, start, end }
+}
 
 fn Sheet.give(edit self, number: Int, version: Testimony) {
   @answer(number, :disputed("No"), version)
@@ -92,7 +94,7 @@ fn Sheet.has_versions(self) -> List<Bool> { @stoppages.map(it => it.version is n
 test "a version lapses when its record loses cover, or it does, and its dispute stands" {
   rain = each(facts(:weather, 10, 20), facts(:weather, 70, 80))
   var sheet = accepted([facts(:closed_hatch, 0, 60), rain, facts(:weather, 95, 99)])
-  sheet.give(1, said(:closed_hatch, 30, 90))
+  sheet.give(1, testimony(:closed_hatch, 30, 90))
   sheet.withdraw(3)
   expect sheet.has_versions()[0] and sheet.agreed() == 30
   sheet.withdraw(2)
@@ -102,7 +104,7 @@ test "a version lapses when its record loses cover, or it does, and its dispute 
 
 test "a belt that covers only the version's later start is cover too" {
   var sheet = accepted([facts(:closed_hatch, 0, 60), facts(:broken_belt, 3, 30)])
-  sheet.give(1, said(:closed_hatch, 5, 60))
+  sheet.give(1, testimony(:closed_hatch, 5, 60))
   sheet.withdraw(2)
   expect sheet.has_versions() == [false, false] and sheet.agreed() == 0
 }
@@ -110,14 +112,14 @@ test "a belt that covers only the version's later start is cover too" {
 test "cover that's lost by the record is lost, even if a version still gives it" {
   var sheet =
     accepted([facts(:closed_hatch, 0, 60), facts(:weather, 10, 20), facts(:weather, 70, 80)])
-  sheet.give(3, said(:weather, 0, 80))
+  sheet.give(3, testimony(:weather, 0, 80))
   sheet.withdraw(2)
   expect sheet.statuses()[0] == :waiting and sheet.has_versions()[2]
 }
 
 test "a stoppage is no cover for its own version" {
   var sheet = accepted([facts(:broken_belt, 0, 60), facts(:weather, 10, 20)])
-  sheet.give(1, said(:closed_hatch, 0, 60))
+  sheet.give(1, testimony(:closed_hatch, 0, 60))
   sheet.withdraw(2)
   expect sheet.has_versions() == [false, false]
 }
@@ -125,9 +127,9 @@ test "a stoppage is no cover for its own version" {
 test "new terms end only the versions with a cause of the ship's" {
   var sheet =
     accepted([facts(:closed_hatch, 0, 60), facts(:closed_hatch, 0, 60), facts(:weather, 70, 80)])
-  sheet.give(1, said(:closed_hatch, 5, 60))
-  sheet.give(2, said(:broken_belt, 0, 60))
-  sheet.give(3, said(:no_ship_crew, 70, 80))
+  sheet.give(1, testimony(:closed_hatch, 5, 60))
+  sheet.give(2, testimony(:broken_belt, 0, 60))
+  sheet.give(3, testimony(:no_ship_crew, 70, 80))
   sheet.set_ship(Ship { ..sheet.ship, berth: "9" })
   expect sheet.has_versions() == [true, true, true]
   sheet.set_ship(Ship { ..sheet.ship, currency: :eur })
@@ -156,7 +158,9 @@ fn DrawnFacts.facts(self) -> Facts {
   facts(@cause, @start, @length.map(length => Minute(@start + length + 1)))
 }
 
-fn DrawnFacts.testimony(self) -> Testimony { said(@cause, @start, @start + (@length else 0) + 1) }
+fn DrawnFacts.testimony(self) -> Testimony {
+  testimony(@cause, @start, @start + (@length else 0) + 1)
+}
 
 pub fn apply(edit sheet: Sheet, step: Step) {
   count = max(sheet.stoppages.size, 1)

@@ -21,9 +21,14 @@ pub proof fn withdrawn_stoppages_count_for_nothing(sheet: Sheet, now: Minute, mi
 }
 
 // Whether `turned` is what the agent says.
-spec fn is_as_said(turned: Span, says: Testimony, number: Int) -> Bool {
-  turned
-    == Span { number, start: says.start, end: says.end, party: says.cause.party, answer: :disputed }
+spec fn is_as_testified(turned: Span, testimony: Testimony, number: Int) -> Bool {
+  turned == Span {
+    number,
+    start: testimony.start,
+    end: testimony.end,
+    party: testimony.cause.party,
+    answer: :disputed,
+  }
 }
 
 // `outcome` has a span for each stoppage, and then for each report. An empty one has fallen.
@@ -32,7 +37,7 @@ pub proof fn no_outcome_is_a_surprise(sheet: Sheet, now: Minute, outcome: [Span]
   require every i, it in sheet.stoppages {
     outcome[i] == it.span(sheet.present(now))
       or if it.version is some(version) {
-        is_as_said(outcome[i], version, it.number)
+        is_as_testified(outcome[i], version, it.number)
       } else {
         it.status != :accepted and outcome[i].end <= outcome[i].start
       }
@@ -40,7 +45,7 @@ pub proof fn no_outcome_is_a_surprise(sheet: Sheet, now: Minute, outcome: [Span]
 
   require every i, it in sheet.reports {
     turned = outcome[sheet.stoppages.size + i]
-    is_as_said(turned, it.says, 0) or turned.end <= turned.start
+    is_as_testified(turned, it.testimony, 0) or turned.end <= turned.start
   }
 
   spec owed = charge.of(sheet.forks(now), sheet.ship.rate)

@@ -47,7 +47,7 @@ pub fn gives_no_report(before: Sheet, after: Sheet) -> Bool {
 // Whether each report is still there, or has become the next stoppage.
 pub fn keeps_reports(before: Sheet, after: Sheet) -> Bool {
   next = after.stoppages.get(before.stoppages.size)
-  before.reports.all(it => after.reports.has(it) or next?.facts == it.says.facts(""))
+  before.reports.all(it => after.reports.has(it) or next?.facts == it.testimony.facts(""))
 }
 
 pub fn keeps_agent(before: Sheet, after: Sheet) -> Bool {
@@ -100,7 +100,7 @@ pub fn new_terms_cancel_concessions(before: Sheet, after: Sheet) -> Bool {
 }
 
 pub fn has_no_future_times(before: Sheet, after: Sheet, now: Minute) -> Bool {
-  after.reports.all(it => it.says.end <= now or before.reports.has(it))
+  after.reports.all(it => it.testimony.end <= now or before.reports.has(it))
     and all_stoppages(
       before,
       after,

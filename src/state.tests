@@ -245,7 +245,7 @@ test "only the agent may take away cover that a version gave" {
 }
 
 fn rain_report(end: Minute) -> Report {
-  Report { id: 1, says: Testimony { cause: :weather, start: 300, end }, reason: "Wet" }
+  Report { id: 1, testimony: Testimony { cause: :weather, start: 300, end }, reason: "Wet" }
 }
 
 test "only the ship's agent gives a report or takes it back" {

@@ -7,12 +7,12 @@ import ./charge { Charge }
 import ./closing { HistoryMark }
 import ./division { Shares }
 import ./quay_clock { current_minute, QuayClock }
-import ./report_rows { ReportRow }
 import ./sheet { settled_charge_is_final, Sheet }
 import ./ships { Details }
 import ./slices { IdleSlice }
 import ./state { State }
 import ./stoppage_rows { StoppageRow }
+import ./testimony_rows { ReportRow }
 
 pub data Statement {
   id: Text,
@@ -39,7 +39,7 @@ spec fn Statement.shows(self, id: Str, saved: Sheet, now: Minute) -> Bool {
     and @charge == charge.of(saved.forks(now), saved.ship.rate)
     and @shares == division.shares(saved.spans(now))
     and @rows == stoppage_rows.of(id, saved, QuayClock(saved.ship), now)
-    and @reports == report_rows.of(saved.reports, QuayClock(saved.ship))
+    and @reports == testimony_rows.of_reports(saved.reports, QuayClock(saved.ship))
     and @slices == slices.of(saved.spans(now), saved.forks(now), QuayClock(saved.ship))
 }
 
@@ -63,7 +63,7 @@ export query get(user: User, db: State, now: Now, id: Text) -> Statement {
     can_start_stopwatch: not sheet.is_closed
       and clock.is_near_loading_day(clock.local(minute).date),
     rows: stoppage_rows.of(id, sheet, clock, minute),
-    reports: report_rows.of(sheet.reports, clock),
+    reports: testimony_rows.of_reports(sheet.reports, clock),
     charge: charge.of(forks, sheet.ship.rate),
     shares: division.shares(spans),
     slices: slices.of(spans, forks, clock),
@@ -98,7 +98,7 @@ proof fn timeline_stands_still(sheet: Sheet, now: Minute, later: Minute) {
 // All that the timeline draws.
 fn drawn_periods(sheet: Sheet, now: Minute) -> List<Period> {
   present = sheet.present(now)
-  standing = sheet.stoppages.filter(it => it.status != :withdrawn)
-  said = standing.filter_map(it => it.version) + sheet.reports.map(it => it.says)
-  standing.map(it => it.facts.period(present)) + said.map(it => it.period())
+  drawn = sheet.stoppages.filter(it => it.status != :withdrawn)
+  testimony = drawn.filter_map(it => it.version) + sheet.reports.map(it => it.testimony)
+  drawn.map(it => it.facts.period(present)) + testimony.map(it => it.period())
 }

@@ -24,7 +24,7 @@ pub fn Facts.in_words(self, clock: QuayClock) -> Text {
   if @note.is_blank() { words } else { "{words}, “{@note}”" }
 }
 
-// What the agent says happened.
+// What the agent says happened, in a version of a stoppage or in a report of a missing one.
 pub data Testimony { cause: Cause, start: Minute, end: Minute } where start < end
 
 pub fn Testimony.facts(self, note: Note) -> Facts {

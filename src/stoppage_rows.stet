@@ -1,25 +1,14 @@
 // The lines of a sheet's table of stoppages.
 import fields
-import ../share/causes { Cause, Party }
+import ../share/causes { Party }
 import ../share/minutes { last_minute, Minute, Period }
 import ./decision { Shown }
 import ./division { belongs_to, count_minutes, Span }
 import ./entry { Entry }
 import ./quay_clock { QuayClock }
 import ./sheet { settled_charge_is_final, Sheet }
-import ./stoppage { Facts, Status, Testimony }
-
-// The agent's version or report.
-pub data Said { cause: Cause, period: Period, times: Text, entry: Entry }
-
-pub fn Said.new(testimony: Testimony, clock: QuayClock) -> Said {
-  Said {
-    cause: testimony.cause,
-    period: testimony.period(),
-    times: clock.range(testimony.start, testimony.end),
-    entry: Entry(testimony.facts(""), clock),
-  }
-}
+import ./stoppage { Facts, Status }
+import ./testimony_rows { TestimonyRow }
 
 // `counted` is how many of its minutes belong to it, and not to another that overlaps it. One
 // that was withdrawn with no end has no `lasted`, and an empty `period`.
@@ -33,7 +22,7 @@ pub data StoppageRow {
   times: Text,
   lasted: Int?,
   counted: Int,
-  version: Said?,
+  version: TestimonyRow?,
 }
 
 pub StoppageRow is fields.Fields
@@ -83,7 +72,7 @@ pub fn of(id: Str, sheet: Sheet, clock: QuayClock, now: Minute) -> List<Stoppage
     times: clock.range(it.facts.start, it.facts.end),
     lasted: it.period(present)?.length(),
     counted: counted.get(it.number) else 0,
-    version: it.version.map(version => Said(version, clock)),
+    version: it.version.map(version => TestimonyRow(version, clock)),
   })
 }
 

@@ -44,6 +44,6 @@ test "the timeline draws each version and report between its own times" with tes
     expect drawn(tab, ".whole") == [(0, 60)]
     expect drawn(tab, ".agents .bar") == [(30, 90), (40, 45), (100, 120)]
     expect drawn(tab, ".verdict .striped") == [(0, 30), (40, 45), (60, 90)]
-    expect drawn(tab, ".verdict .said") == [(60, 90)]
+    expect drawn(tab, ".verdict .testimony") == [(60, 90)]
   })
 }

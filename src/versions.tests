@@ -44,7 +44,7 @@ test "the agent gives a version from a form that begins with the record, and it'
 
     pier.click("Adopt the version of #1")
     wait(5s)
-    expect office.texts(css(".times, .said-times")) == ["10:05–11:30"]
+    expect office.texts(css(".times, .testimony-times")) == ["10:05–11:30"]
     expect office.texts(css(".amount")) == ["$0.00", "$0.00", "$850.00", "$850.00"]
   })
 }

@@ -1,12 +1,14 @@
 #!/bin/sh
-# Opens a store that the build at b2e051b saved, and settles its sheets. All are Ann's, for
-# 2 January 2027 at $600 an hour:
+# Opens stores that earlier builds saved. Every sheet is Ann's, for 2 January 2027 at $600 an hour.
+# old_data.tar.gz is from b2e051b, and has:
 # - "Queen Mary 2", and the same with two spaces after "Queen", each with an unanswered closed hatch
 #   at 10:00–11:00.
 # - "Aurora", which is closed, with a broken belt that was withdrawn while it was running.
+# old_report.tar.gz is from b5b6c52, and has a closed hatch at 10:00–11:00, Ann's version of it from
+# 10:10, and her report of weather at 10:15–10:45.
 export PYTHONPATH="$(dirname "$0")"
-exec python3 -B - "$(dirname "$0")/old_data.tar.gz" <<'END'
-import subprocess, sys, tempfile
+exec python3 -B - "$(dirname "$0")" <<'END'
+import contextlib, subprocess, sys, tempfile
 from built_server import call, Refused, running, sign_in
 
 
@@ -53,11 +55,23 @@ def settle_the_twins():
         assert sheet(id)["is_closed"] and figures(id) == [amount, 0, 0, amount]
 
 
-with tempfile.TemporaryDirectory() as folder:
-    subprocess.run(["tar", "-xzf", sys.argv[1], "-C", folder], check=True)
-    with running(folder):
-        [aurora] = call("overview/closed_ships")
-        [belt] = sheet(aurora["id"])["rows"]
-        assert belt["status"] == "withdrawn" and belt.get("lasted") is None, belt
-        settle_the_twins()
+@contextlib.contextmanager
+def running_on(archive):
+    with tempfile.TemporaryDirectory() as folder:
+        subprocess.run(["tar", "-xzf", f"{sys.argv[1]}/{archive}", "-C", folder], check=True)
+        with running(folder):
+            yield
+
+
+with running_on("old_data.tar.gz"):
+    [aurora] = call("overview/closed_ships")
+    [belt] = sheet(aurora["id"])["rows"]
+    assert belt["status"] == "withdrawn" and belt.get("lasted") is None, belt
+    settle_the_twins()
+
+with running_on("old_report.tar.gz"):
+    [aurora] = call("overview/open_ships")
+    [report] = sheet(aurora["id"])["reports"]
+    assert (report["testimony"]["times"], report["reason"]) == ("10:15–10:45", "It poured"), report
+    assert figures(aurora["id"]) == [200, 400, 0, 600]
 END

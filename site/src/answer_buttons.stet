@@ -3,9 +3,9 @@ import calls
 import icons { Icon }
 import widgets/dialog
 import ../../src/answers
-import ../../src/report_rows { ReportRow }
 import ../../src/reports
-import ../../src/stoppage_rows { Said, StoppageRow }
+import ../../src/stoppage_rows { StoppageRow }
+import ../../src/testimony_rows { ReportRow, TestimonyRow }
 import ./agent_forms { DisputeDialog }
 import ./words { money }
 
@@ -15,7 +15,7 @@ pub view AnswerButtons(row: StoppageRow) {
   live choice = calls.deciding_on(row.shown)
   var is_disputing = false
 
-  fn ask_and_accept(version: Said) {
+  fn ask_and_accept(version: TestimonyRow) {
     agreed = await Server.answers.agreed_if_accepted(row.shown.id, @number)
     is_sure = await dialog.confirm(
       "Accept #{@number} {row.entry.cause.label}?",
@@ -67,7 +67,7 @@ pub view AnswerButtons(row: StoppageRow) {
 pub view TakeBackButton(id: Text, report: ReportRow) {
   <button
     class="small"
-    aria-label="Take back the report of {report.says.cause.label}, {report.says.times}"
+    aria-label="Take back the report of {report.testimony.cause.label}, {report.testimony.times}"
     on.click={await Server.reports.take_back(id, report.id)}
   >
     <Icon name={icons.undo_2}/>"Take back"

@@ -4,9 +4,9 @@ import icons { Icon }
 import widgets/dialog
 import ../../src/adoption { Contested }
 import ../../src/moves
-import ../../src/report_rows { ReportRow }
 import ../../src/stoppage_rows { StoppageRow }
 import ../../src/stoppages
+import ../../src/testimony_rows { ReportRow }
 import ./move_form { MoveDialog }
 import ./stoppage_forms { EditDialog }
 
@@ -61,7 +61,7 @@ pub view AdoptVersionButton(row: StoppageRow) {
 pub view AdoptReportButton(id: Text, report: ReportRow) {
   <button
     class="small"
-    aria-label="Adopt the report of {report.says.cause.label}, {report.says.times}"
+    aria-label="Adopt the report of {report.testimony.cause.label}, {report.testimony.times}"
     on.click={await Server.adoption.adopt_report(id, report.id)}
   >
     <Icon name={icons.check}/>"Adopt"

@@ -1,15 +1,15 @@
 // The table of a sheet's stoppages, with the agent's versions and reports.
 import fields
 import extra/data_table { column, Query }
-import ../../src/report_rows { ReportRow }
 import ../../src/statement { Statement }
-import ../../src/stoppage_rows { Said, StoppageRow }
+import ../../src/stoppage_rows { StoppageRow }
+import ../../src/testimony_rows { ReportRow, TestimonyRow }
 import ./answer_buttons { AnswerButtons, TakeBackButton }
 import ./foreman_buttons { AdoptReportButton, AdoptVersionButton, ForemanButtons }
 import ./words { money }
 
 // A version has a line of its own, under its stoppage's.
-type Kind = recorded(StoppageRow) | version(row: StoppageRow, said: Said) | report(ReportRow)
+type Kind = recorded(StoppageRow) | version(StoppageRow, TestimonyRow) | report(ReportRow)
 
 data Line { id: Text, kind: Kind }
 
@@ -19,13 +19,17 @@ fn lines_of(sheet: Statement) -> List<Line> {
   var lines = List<(Int, Line)>()
   for row in sheet.rows {
     lines.push((row.period.from, Line { id: "{row.number}", kind: :recorded(row) }))
-    if row.version is some(said) {
-      lines.push((row.period.from, Line { id: "version-{row.number}", kind: :version(row, said) }))
+    if row.version is some(version) {
+      lines.push(
+        (row.period.from, Line { id: "version-{row.number}", kind: :version(row, version) })
+      )
     }
   }
 
   for report in sheet.reports {
-    lines.push((report.says.period.from, Line { id: "report-{report.id}", kind: :report(report) }))
+    lines.push(
+      (report.testimony.period.from, Line { id: "report-{report.id}", kind: :report(report) })
+    )
   }
 
   lines.sorted_by(it => it.0).map(it => it.1)
@@ -48,7 +52,12 @@ pub view StoppageTable(sheet: Statement) {
     view cell(line, field) {
       match line.kind {
         :recorded(row) => <RecordedCell sheet={sheet} row={row} field={field}/>
-        :version(row, said) => <VersionCell sheet={sheet} row={row} said={said} field={field}/>
+        :version(row, version) => <VersionCell
+          sheet={sheet}
+          row={row}
+          version={version}
+          field={field}
+        />
         :report(report) => <ReportCell sheet={sheet} report={report} field={field}/>
       }
     }
@@ -66,10 +75,10 @@ view RecordedCell(sheet: Statement, row: StoppageRow, field: Str) {
   }
 }
 
-view VersionCell(sheet: Statement, row: StoppageRow, said: Said, field: Str) {
+view VersionCell(sheet: Statement, row: StoppageRow, version: TestimonyRow, field: Str) {
   match field {
-    "title" => <AgentsTitle label="Agent's version of #{row.number}" said={said}/>
-    "times" | "lasted" | "share" => <AgentsFigure said={said} field={field}/>
+    "title" => <TestimonyTitle label="Agent's version of #{row.number}" testimony={version}/>
+    "times" | "lasted" | "share" => <TestimonyFigure testimony={version} field={field}/>
     "status" => <div class="cell"><span class="badge danger">"Agent's version"</span></div>
     else => <div class="buttons no-print">
       if sheet.allowed.has(:keep) { <AdoptVersionButton row={row}/> }
@@ -79,8 +88,8 @@ view VersionCell(sheet: Statement, row: StoppageRow, said: Said, field: Str) {
 
 view ReportCell(sheet: Statement, report: ReportRow, field: Str) {
   match field {
-    "title" => <AgentsTitle label="Agent's report" said={report.says}/>
-    "times" | "lasted" | "share" => <AgentsFigure said={report.says} field={field}/>
+    "title" => <TestimonyTitle label="Agent's report" testimony={report.testimony}/>
+    "times" | "lasted" | "share" => <TestimonyFigure testimony={report.testimony} field={field}/>
     "status" => <div class="cell">
       <span class="badge danger">"Reported missing"</span>
       <small>"“{report.reason}”"</small>
@@ -92,14 +101,16 @@ view ReportCell(sheet: Statement, report: ReportRow, field: Str) {
   }
 }
 
-view AgentsTitle(label: Str, said: Said) {
-  <div class="cell agents"><small class="muted">{label}</small><span>{said.cause.label}</span></div>
+view TestimonyTitle(label: Str, testimony: TestimonyRow) {
+  <div class="cell agents">
+    <small class="muted">{label}</small><span>{testimony.cause.label}</span>
+  </div>
 }
 
-view AgentsFigure(said: Said, field: Str) {
+view TestimonyFigure(testimony: TestimonyRow, field: Str) {
   match field {
-    "times" => <i class="said-times">{said.times}</i>
-    "lasted" => <i>"{said.period.length()} min"</i>
+    "times" => <i class="testimony-times">{testimony.times}</i>
+    "lasted" => <i>"{testimony.period.length()} min"</i>
     else => <span class="muted">"Not recorded"</span>
   }
 }

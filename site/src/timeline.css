@@ -29,9 +29,9 @@ header { display: flex; flex-wrap: wrap; align-items: baseline; justify-content:
 .held { pointer-events: none }
 .pale { --fill: color-mix(in srgb, var(--tone) 14%, var(--card)) }
 .striped { --fill: repeating-linear-gradient(135deg, var(--tone) 0 3px, var(--card) 3px 6px) }
-.said { --fill: transparent }
-.said.striped { --fill: repeating-linear-gradient(135deg, color-mix(in srgb, var(--tone) 35%, var(--card)) 0 3px, var(--card) 3px 6px) }
-.bar.said, .keyed.said::before { box-shadow: none; outline: 2px dashed var(--tone); outline-offset: -2px }
+.testimony { --fill: transparent }
+.testimony.striped { --fill: repeating-linear-gradient(135deg, color-mix(in srgb, var(--tone) 35%, var(--card)) 0 3px, var(--card) 3px 6px) }
+.bar.testimony, .keyed.testimony::before { box-shadow: none; outline: 2px dashed var(--tone); outline-offset: -2px }
 .agents .name { line-height: 1.2; font-style: italic }
 .agents .name small { display: block }
 

@@ -6,7 +6,8 @@ import ../../src/axis { Axis }
 import ../../src/division { Shares }
 import ../../src/slices { IdleSlice }
 import ../../src/statement { Statement }
-import ../../src/stoppage_rows { Said, StoppageRow }
+import ../../src/stoppage_rows { StoppageRow }
+import ../../src/testimony_rows { TestimonyRow }
 
 pub view Timeline(sheet: Statement, axis: Axis) {
   live lanes = sheet.rows.filter(row => row.status != :withdrawn).sorted_by(row => row.period.from)
@@ -25,11 +26,11 @@ pub view Timeline(sheet: Statement, axis: Axis) {
           axis={axis}
         />
         if row.version is some(version) {
-          <AgentLane label="Agent's version of #{row.number}" said={version} axis={axis}/>
+          <TestimonyLane label="Agent's version of #{row.number}" testimony={version} axis={axis}/>
         }
       }
-      for report in sheet.reports.sorted_by(it => it.says.period.from) {
-        <AgentLane label="Agent's report" said={report.says} axis={axis}/>
+      for report in sheet.reports.sorted_by(it => it.testimony.period.from) {
+        <TestimonyLane label="Agent's report" testimony={report.testimony} axis={axis}/>
       }
       <VerdictLane slices={sheet.slices} axis={axis}/>
     </div>
@@ -38,7 +39,7 @@ pub view Timeline(sheet: Statement, axis: Axis) {
       <li class="keyed pale">"Counted under another stoppage"</li>
       <li class="keyed striped">"The ship's charge depends on an open stoppage"</li>
       if not sheet.reports.is_empty() or sheet.rows.any(row => row.version is not none) {
-        <li class="keyed said">"The agent's word, and not recorded"</li>
+        <li class="keyed testimony">"The agent's word, and not recorded"</li>
       }
     </ul>
   </section>
@@ -85,15 +86,15 @@ view StoppageLane(row: StoppageRow, counted: List<IdleSlice>, axis: Axis) {
   </div>
 }
 
-view AgentLane(label: Str, said: Said, axis: Axis) {
-  <div class="lane agents party-{said.cause.party.name}">
-    <div class="name"><small class="muted">"{label}: "</small>{said.cause.label}</div>
+view TestimonyLane(label: Str, testimony: TestimonyRow, axis: Axis) {
+  <div class="lane agents party-{testimony.cause.party.name}">
+    <div class="name"><small class="muted">"{label}: "</small>{testimony.cause.label}</div>
     <div class="track">
       <Bar
-        period={said.period}
+        period={testimony.period}
         axis={axis}
-        class="said"
-        data-tip="{label}: {said.cause.label}, {said.times}"
+        class="testimony"
+        data-tip="{label}: {testimony.cause.label}, {testimony.times}"
       />
     </div>
   </div>
@@ -108,7 +109,7 @@ view VerdictLane(slices: List<IdleSlice>, axis: Axis) {
           period={slice.period}
           axis={axis}
           class="party-{(slice.party else Party.ship).name}"
-          class.said={slice.party is none}
+          class.testimony={slice.party is none}
           class.striped={slice.standing is :disputed | :waiting}
           data-tip="{slice.party?.label else "Not recorded"}, {slice.times}. {slice.reason}"
         />
