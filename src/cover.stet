@@ -30,11 +30,11 @@ pub spec fn Cover.is_of(self, sheet: Sheet) -> Bool {
       @with_testimony.has(it.span(last_minute))
         and if it.version is some(version) { @with_testimony.has(version.span(it.number)) }
     })
-    and (every it in sheet.reports { @with_testimony.has(it.testimony.span(0)) })
+    and (every it in sheet.reports { @with_testimony.has(it.span()) })
     and every span in @with_testimony {
       (any it in sheet.stoppages {
         span == it.span(last_minute) or span == it.version?.span(it.number)
-      }) or any it in sheet.reports { span == it.testimony.span(0) }
+      }) or any it in sheet.reports { span == it.span() }
     }
 }
 

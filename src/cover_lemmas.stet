@@ -15,7 +15,7 @@ pub spec fn is_bare(sheet: Sheet, present: Minute, own: Span, minute: Int) -> Bo
       not spares(it.span(present), own, minute)
         and if it.version is some(version) { not spares(version.span(it.number), own, minute) }
     })
-    and every it in sheet.reports { not spares(it.testimony.span(0), own, minute) }
+    and every it in sheet.reports { not spares(it.span(), own, minute) }
 }
 
 // Whether a stoppage makes a minute the ship's, however anything turns out.
@@ -77,7 +77,7 @@ proof fn wins_if_bare(sheet: Sheet, present: Minute, forks: [fork.Fork], own: Sp
 
   prove every it in sheet.reports {
     (fork.pull(own, minute) + it.fork().least_pull(minute) > 0)
-      == not spares(it.testimony.span(0), own, minute)
+      == not spares(it.span(), own, minute)
   }
 }
 

@@ -4,8 +4,9 @@ import ../share/minutes { last_minute, Minute, Period }
 
 pub type Answer = waiting | accepted | disputed
 
-// All that the sums need to know of a stoppage.
-pub data Span { number: Int, start: Minute, end: Minute, party: Party, answer: Answer }
+// All that the sums need to know of a stoppage, a version or a report. A version has its stoppage's
+// number, and a report has none.
+pub data Span { number: Int?, start: Minute, end: Minute, party: Party, answer: Answer }
 
 pub fn Span.covers(self, minute: Int) -> Bool { @start <= minute < @end }
 

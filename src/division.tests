@@ -1,5 +1,5 @@
 pub fn span(party: Party, start: Minute, end: Minute, answer: Answer = :accepted) -> Span {
-  Span { number: 0, start, end, party, answer }
+  Span { number: none, start, end, party, answer }
 }
 
 fn split(spans: [Span]) -> (Int, Int, Int) {

@@ -6,6 +6,8 @@ import ./division { Answer, Span }
 pub data Fork { span: Span, version: Span? = none }
   where version is none or span.answer == :disputed
 
+pub fn Fork.is_report(self) -> Bool { @span.number is none }
+
 // Whether it can turn out as `turned`, if only those whose answer is in `open` are in doubt. One
 // that has fallen covers no minutes.
 pub spec fn Fork.can_be(self, open: [Answer], turned: Span) -> Bool {

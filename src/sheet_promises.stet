@@ -21,7 +21,7 @@ pub proof fn withdrawn_stoppages_count_for_nothing(sheet: Sheet, now: Minute, mi
 }
 
 // Whether `turned` is what the agent says.
-spec fn is_as_testified(turned: Span, testimony: Testimony, number: Int) -> Bool {
+spec fn is_as_testified(turned: Span, testimony: Testimony, number: Int?) -> Bool {
   turned == Span {
     number,
     start: testimony.start,
@@ -45,7 +45,7 @@ pub proof fn no_outcome_is_a_surprise(sheet: Sheet, now: Minute, outcome: [Span]
 
   require every i, it in sheet.reports {
     turned = outcome[sheet.stoppages.size + i]
-    is_as_testified(turned, it.testimony, 0) or turned.end <= turned.start
+    is_as_testified(turned, it.testimony, none) or turned.end <= turned.start
   }
 
   spec owed = charge.of(sheet.forks(now), sheet.ship.rate)

@@ -84,7 +84,7 @@ pub fn of(spans: [Span], forks: [Fork], clock: QuayClock) -> List<IdleSlice> {
     party: run.holder?.party,
     standing: run.standing,
     times: clock.range(run.period.from, run.period.to),
-    reason: explain(run, spans) + other_side(run, forks[spans.size..], forks),
+    reason: explain(run, spans) + other_side(run, forks),
   })
 }
 
@@ -145,20 +145,24 @@ fn runs(spans: [Span], forks: [Fork]) -> List<Run> {
 
 fn explain(run: Run, spans: [Span]) -> Text {
   holder = run.holder else return "Nothing is recorded."
-  if holder.party == :nobody { return "Weather (#{holder.number}) makes it free." }
+  if holder.party == :nobody { return "Weather ({label(holder)}) makes it free." }
 
   others = spans.filter(it => it.number != holder.number and it.overlaps(run.period))
-  if others.is_empty() { return "Only #{holder.number} was running." }
+  if others.is_empty() { return "Only {label(holder)} was running." }
 
   if others.first_where(it => it.start == holder.start and it.party != holder.party) is some(tied) {
-    return "#{holder.number} and #{tied.number} began together, and ties fall to the terminal."
+    return "{label(holder)} and {label(tied)} began together, and ties fall to the terminal."
   }
 
-  "#{holder.number} was the earliest still running."
+  "{label(holder)} was the earliest still running."
+}
+
+fn label(recorded: Span) -> Text {
+  "#{recorded.number else panic("only a report has no number")}"
 }
 
 // Sentences that point to what the agent says of a run's minutes, if those hang on disputes.
-fn other_side(run: Run, reports: [Fork], forks: [Fork]) -> Text {
+fn other_side(run: Run, forks: [Fork]) -> Text {
   if run.standing != :disputed { return "" }
 
   var words = ""
@@ -167,11 +171,11 @@ fn other_side(run: Run, reports: [Fork], forks: [Fork]) -> Text {
       and (version.overlaps(run.period) or it.span.overlaps(run.period))
   )
   if not contested.is_empty() {
-    numbers = contested.map(it => "#{it.span.number}")
+    numbers = contested.map(it => label(it.span))
     words.add(" See the agent's version of {numbers.join(", ")}.")
   }
 
-  if reports.any(it => it.span.overlaps(run.period)) {
+  if forks.any(it => it.is_report() and it.span.overlaps(run.period)) {
     words.add(" The agent reports a missing stoppage.")
   }
 

@@ -62,7 +62,7 @@ test "each reason is true of its run" (sample: List<Drawn>) {
     is_free = running.any(it => it.party == :nobody)
     is_tie = holder.party == :terminal
       and running.any(it => it.party == :ship and it.start == holder.start)
-    expect reason.contains("#{holder.number}")
+    expect reason.contains("#{holder.number else never}")
     expect reason.contains("makes it free") == is_free
     expect reason.contains("Only") == (running.size == 1 and not is_free)
     expect reason.contains("began together") == is_tie

@@ -37,7 +37,7 @@ pub fn Testimony.in_words(self, clock: QuayClock) -> Text {
   "{@cause.label}, {clock.range(@start, @end)}"
 }
 
-pub fn Testimony.span(self, number: Int) -> Span {
+pub fn Testimony.span(self, number: Int?) -> Span {
   claim result.start == @start and result.end == @end and result.party == @cause.party
 
   Span { number, start: @start, end: @end, party: @cause.party, answer: :disputed }

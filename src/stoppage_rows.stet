@@ -98,8 +98,8 @@ fn minutes_by_number(spans: [Span]) -> Map<Int, Int> {
       (counted.get(number) else 0) == periods[..at].sum(it => length_held(spans, it, number))
     }
 
-    holder = division.holder(spans, period.from) else continue
-    counted.get_or_insert(holder.number, 0) += period.length()
+    holders_number = division.holder(spans, period.from)?.number else continue
+    counted.get_or_insert(holders_number, 0) += period.length()
   }
 
   counted
@@ -133,7 +133,8 @@ proof fn rows_add_up(spans: [Span], rows: [StoppageRow], party: Party) {
     == count_minutes(
       minute => division.holder(spans, minute) is some(it)
         and it.party == party
-        and it.number <= rows.size
+        and it.number is some(number)
+        and number <= rows.size
     )
 
   if rows.size > 0 { rows_add_up(spans, rows[..rows.size - 1], party) }
