@@ -35,6 +35,14 @@ pub fn allowed(user: User, seen: Sheet) -> List<Action> {
   Action.all.filter(action => refusal(action, role, seen.is_closed, seen.is_agent_fixed()) is none)
 }
 
+// Refuses an action on a sheet that the user has already been given to read.
+pub fn check(user: User, seen: Sheet, action: Action) {
+  role = roles.with_rank(user.role)
+  if refusal(action, role, seen.is_closed, seen.is_agent_fixed()) is some(reason) {
+    fail calls.forbidden(reason)
+  }
+}
+
 // Returns the sheet if the user may do `action` to it. Another agent's looks as if it isn't there.
 pub fn sheet(db: State, user: User, id: Str, action: Action) -> Sheet {
   claim if succeeds {
@@ -71,10 +79,7 @@ pub fn sheet(db: State, user: User, id: Str, action: Action) -> Sheet {
 
   stored = db.sheets.get(id) else fail no_such_ship()
   found = read_sheet(user, stored) else fail no_such_ship()
-  role = roles.with_rank(user.role)
-  if refusal(action, role, found.is_closed, found.is_agent_fixed()) is some(reason) {
-    fail calls.forbidden(reason)
-  }
+  check(user, found, action)
 
   // An answer binds the ship, so it doesn't rest on how the sheet was filed.
   if action == :answer and found.ship.agent_id != user.id { fail no_such_ship() }

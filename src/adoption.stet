@@ -41,7 +41,7 @@ export mutation adopt_version(user: User, edit db: State, edit tx: Tx, seen: See
   overlap.check(db, user, id, saved, sheet)
   recorded: Text = "{was.facts.cause.label}, {clock.range(was.facts.start, was.facts.end)}"
   description: Text = "adopted the agent's version of #{was.number} ({version.in_words(clock)}), in place of {recorded}."
-  history.save(edit db, tx, id, sheet, description + history.cancellations(saved, sheet))
+  history.save(edit db, tx, id, saved, sheet, description, adopted: was.number)
 }
 
 // A report never changes, so its id says all that the foreman saw.
@@ -71,5 +71,5 @@ export mutation adopt_report(user: User, edit db: State, edit tx: Tx, id: Text, 
   overlap.check(db, user, id, saved, sheet)
   description: Text =
     "adopted the agent's report ({testimony.in_words(clock)}) as #{sheet.stoppages.size}."
-  history.save(edit db, tx, id, sheet, description)
+  history.save(edit db, tx, id, saved, sheet, description)
 }

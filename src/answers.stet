@@ -46,25 +46,19 @@ export mutation accept(
   }
 
   (id, now) = (seen.value.id, current_minute(tx.now))
-  var sheet = access.sheet(db, user, id, :answer)
-  saved = decision.confirm(seen, sheet)
-  spec was = sheet
-  sheet.answer(saved.number, :accepted)
-  drops_cover = saved.version?.cause.can_cover() == true
+  saved = access.sheet(db, user, id, :answer)
+  accepted = decision.confirm(seen, saved)
+  var sheet = copy saved
+  sheet.answer(accepted.number, :accepted)
+  drops_cover = accepted.version?.cause.can_cover() == true
   if (drops_cover or confirmed is not none) and confirmed != agreed(sheet, now) {
     fail calls.invalid(
       "Nothing was accepted, since the agreed charge wouldn't be what you were shown. Press Accept again to see it."
     )
   }
 
-  proof decision.up_to_is_true(id, was, sheet, saved.number - 1, now)
-  history.save(
-    edit db,
-    tx,
-    id,
-    sheet,
-    "accepted {saved.title()}.{history.dropped_version(saved, sheet.ship)}",
-  )
+  proof decision.up_to_is_true(id, saved, sheet, accepted.number - 1, now)
+  history.save(edit db, tx, id, saved, sheet, "accepted {accepted.title()}.")
 }
 
 // This isn't sent with the sheet, which would then have to be priced again for each version.
@@ -96,13 +90,13 @@ export mutation dispute(
   }
 
   id = seen.value.id
-  var sheet = access.sheet(db, user, id, :answer)
-  saved = decision.confirm(seen, sheet)
-  clock = QuayClock(sheet.ship)
-  begun_with = saved.version?.facts("") else saved.facts
+  saved = access.sheet(db, user, id, :answer)
+  disputed = decision.confirm(seen, saved)
+  clock = QuayClock(saved.ship)
+  begun_with = disputed.version?.facts("") else disputed.facts
   given = version.map(it => it.testimony(clock, current_minute(tx.now), begun_with))
-  sheet.answer(saved.number, :disputed(reason), given)
+  var sheet = copy saved
+  sheet.answer(disputed.number, :disputed(reason), given)
   addition = given.map(it => ", and gave their version ({it.in_words(clock)})") else ""
-  dropped = if given == saved.version { "" } else { history.dropped_version(saved, sheet.ship) }
-  history.save(edit db, tx, id, sheet, "disputed {saved.title()}{addition}: “{reason}”{dropped}")
+  history.save(edit db, tx, id, saved, sheet, "disputed {disputed.title()}{addition}: “{reason}”")
 }

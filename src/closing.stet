@@ -42,13 +42,14 @@ export mutation close(user: User, edit db: State, edit tx: Tx, seen: Seen<Histor
   }
 
   id = seen.value.id
-  var sheet = access.sheet(db, user, id, :keep)
+  saved = access.sheet(db, user, id, :keep)
   seen.check_unchanged(HistoryMark(db, id))
+  var sheet = copy saved
   sheet.close()
   proof settled_charge_is_final(sheet, current_minute(tx.now), 0)
   owed = charge.of(sheet.forks(current_minute(tx.now)), sheet.ship.rate).agreed.amount
   description: Text = "closed the sheet at {owed} {sheet.ship.currency.name.upper_ascii()}."
-  history.save(edit db, tx, id, sheet, description)
+  history.save(edit db, tx, id, saved, sheet, description)
 }
 
 export mutation reopen(user: User, edit db: State, edit tx: Tx, seen: Seen<HistoryMark>) {
@@ -59,8 +60,7 @@ export mutation reopen(user: User, edit db: State, edit tx: Tx, seen: Seen<Histo
   claim if succeeds { db.saved_sheet(seen.value.id)?.is_closed == false }
 
   id = seen.value.id
-  var sheet = access.sheet(db, user, id, :reopen)
+  saved = access.sheet(db, user, id, :reopen)
   seen.check_unchanged(HistoryMark(db, id))
-  sheet.is_closed = false
-  history.save(edit db, tx, id, sheet, "reopened the sheet.")
+  history.save(edit db, tx, id, saved, Sheet { ..saved, is_closed: false }, "reopened the sheet.")
 }

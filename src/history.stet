@@ -5,32 +5,41 @@ import server/store
 import ./access
 import ./account
 import ./quay_clock { current_minute, QuayClock }
+import ./roles
 import ./sheet { Sheet }
-import ./ship { Ship }
 import ./state { Event, State, Trace, UserName }
-import ./stoppage { Stoppage }
 
 // Mutations save a sheet only through this, so each change gets its line in the history.
+// `description` says what was done, and this adds what that undid of the agent's answers. `adopted`
+// is the number of a stoppage whose version has become its record, and so wasn't dropped.
 pub fn save(
   edit db: State,
   tx: Tx,
   id: Str,
+  was: Sheet,
   take changed: Sheet,
   description: Str,
   trace: Trace? = none,
+  adopted: Int? = none,
 ) {
+  proved require if db.saved_sheet(id) is some(saved) { identical(saved, was) }
   claim identical(db.saved_sheet(id), some(old changed))
   claim db.sheets.row(id)?.owner == (old changed.ship.agent_id else "")
   claim db.sheets.differs_only_at(old db.sheets, id)
-  claim has_new_line(old db, db, tx, id, description)
+  spec undone = consequences(tx, was, old changed, adopted)
+  claim has_new_line(old db, db, tx, id, "{description}{undone}")
   spec length = (old db).events.count_under(id)
   claim db.events.count_under(id) == length + 1
   claim db.events.differs_only_at(old db.events, (id, length))
-  claim identical(db.saved_event(id, length)?.trace, trace)
+  claim db.saved_event(id, length)?.trace?.sheet_id == trace?.sheet_id
+  claim db.saved_event(id, length)?.trace?.description
+    == trace.map(it => "{it.description}{undone}")
 
+  ending = consequences(tx, was, changed, adopted)
   owner: Text = changed.ship.agent_id else ""
   db.sheets.put(id, Private(owner, changed))
-  add_event(edit db, tx, id, description, trace)
+  full_trace = trace.map(it => Trace { ..it, description: it.description + ending })
+  add_event(edit db, tx, id, "{description}{ending}", full_trace)
 }
 
 // Whether the next line of a sheet's history has this text, and the author and time of the change.
@@ -41,26 +50,30 @@ pub spec fn has_new_line(before: State, after: State, tx: Tx, id: Str, text: [u8
     and event.minute == current_minute(tx.now)
 }
 
-// Sentences to follow a change's description, if it canceled acceptances or made versions lapse.
-pub fn cancellations(before: Sheet, after: Sheet) -> Text {
-  var titles = List<Text>(), lapses = ""
+// Sentences on the version that a change dropped, the acceptances that it canceled and the versions
+// that it made lapse, in that order.
+fn consequences(tx: Tx, before: Sheet, after: Sheet, adopted: Int?) -> Text {
+  claim if after.stoppages == before.stoppages { result.is_empty() }
+
+  var drops = "", canceled = List<Text>(), lapses = ""
   for i, changed in after.stoppages {
     was = before.stoppages.get(i) else continue
-    if was.status == :accepted and changed.status == :waiting { titles.push(changed.title()) }
-    if was.version is some(version) and changed.version is none and changed.status == was.status {
-      words = version.in_words(QuayClock(after.ship))
+    if was.status == :accepted and changed.status == :waiting { canceled.push(changed.title()) }
+
+    version = was.version else continue
+    if changed.version == version or changed.number == adopted { continue }
+    words = version.in_words(QuayClock(after.ship))
+
+    // A lapse leaves the dispute standing. So can the agent, but they drop their version by choice.
+    if changed.status == was.status and roles.is_staff(tx.role) {
       lapses.add(" The agent's version of #{changed.number} ({words}) lapsed.")
+    } else {
+      drops.add(" That dropped the agent's version ({words}).")
     }
   }
 
-  if titles.is_empty() { return lapses }
-  " That canceled the acceptance of {titles.join(", ")}.{lapses}"
-}
-
-// A sentence to follow an answer, an edit or a withdrawal, if the stoppage had a version.
-pub fn dropped_version(was: Stoppage, ship: Ship) -> Text {
-  version = was.version else return ""
-  " That dropped the agent's version ({version.in_words(QuayClock(ship))})."
+  if canceled.is_empty() { return drops + lapses }
+  "{drops} That canceled the acceptance of {canceled.join(", ")}.{lapses}"
 }
 
 fn add_event(edit db: State, tx: Tx, id: Str, description: Str, trace: Trace? = none) {

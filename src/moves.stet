@@ -54,12 +54,13 @@ export mutation move(user: User, edit db: State, edit tx: Tx, seen: Seen<Shown>,
   }
 
   target = access.sheet(db, user, to_id, :read)
+  target_clock = QuayClock(target.ship)
   var left = copy source, joined = copy target
 
-  // The foreman is looking at the first sheet, and would take "this sheet" to mean that one.
+  // These refusals name the target, since the foreman would take "this sheet" to mean the source.
   number = {
-    _ = access.sheet(db, user, to_id, :keep)
-    entry.check_times(moved.facts, QuayClock(target.ship), current_minute(tx.now))
+    access.check(user, target, :keep)
+    entry.check_times(moved.facts, target_clock, current_minute(tx.now))
     left.move(moved.number, edit joined)
   } catch CallError(refusal) {
     fail CallError {
@@ -68,15 +69,23 @@ export mutation move(user: User, edit db: State, edit tx: Tx, seen: Seen<Shown>,
     }
   }
 
-  to_place: Text = "{target.ship.sheet_title()}, where it's #{number}"
-  from_place: Text = "{source.ship.sheet_title()}, where it was #{moved.number}"
-  onward = Trace { sheet_id: to_id, description: departure(moved, source, left, to_place) }
-  back = Trace { sheet_id: from_id, description: arrival(moved, target, from_place) }
+  departure: Text = "moved #{moved.number} ({moved.facts.in_words(QuayClock(source.ship))}) to"
+  arrival: Text = "moved #{number} ({moved.facts.in_words(target_clock)}) here from"
+  onward = Trace {
+    sheet_id: to_id,
+    description: "{departure} {target.ship.sheet_title()}, where it's #{number}.",
+  }
 
-  // It leaves first, so that it isn't in its own way on another day of the same ship.
-  history.save(edit db, tx, from_id, left, departure(moved, source, left, unnamed), onward)
+  back = Trace {
+    sheet_id: from_id,
+    description: "{arrival} {source.ship.sheet_title()}, where it was #{moved.number}.",
+  }
+
+  // It leaves first, so that it isn't in its own way on another day of the same ship. An agent who
+  // may not see the other sheet reads "another sheet" in place of the trace.
+  history.save(edit db, tx, from_id, source, left, "{departure} another sheet.", onward)
   overlap.check(db, user, to_id, target, joined)
-  history.save(edit db, tx, to_id, joined, arrival(moved, target, unnamed), back)
+  history.save(edit db, tx, to_id, target, joined, "{arrival} another sheet.", back)
 }
 
 // Whether the history of the sheet `id` has just one new line, and that leads to `other_id`.
@@ -84,18 +93,4 @@ spec fn has_one_line_to(other_id: Str, before: State, after: State, id: Str) -> 
   length = before.events.count_under(id)
   after.events.count_under(id) == length + 1
     and after.saved_event(id, length)?.trace?.sheet_id == other_id
-}
-
-// What an agent reads, if the other sheet isn't theirs.
-const unnamed = "another sheet"
-
-fn departure(moved: Stoppage, before: Sheet, after: Sheet, place: Str) -> Text {
-  words = moved.facts.in_words(QuayClock(before.ship))
-  effects = history.dropped_version(moved, before.ship) + history.cancellations(before, after)
-  "moved #{moved.number} ({words}) to {place}.{effects}"
-}
-
-fn arrival(moved: Stoppage, before: Sheet, place: Str) -> Text {
-  words = moved.facts.in_words(QuayClock(before.ship))
-  "moved #{before.stoppages.size + 1} ({words}) here from {place}."
 }

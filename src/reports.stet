@@ -26,7 +26,7 @@ export mutation give(
       and (given.testimony.cause, given.reason) == (entry.cause, reason)
   }
 
-  var sheet = access.sheet(db, user, id, :answer)
+  saved = access.sheet(db, user, id, :answer)
   if entry.cause.party == :ship {
     fail calls.invalid(
       "A report has to be of weather, or of one of the terminal's causes.",
@@ -34,16 +34,12 @@ export mutation give(
     )
   }
 
-  clock = QuayClock(sheet.ship)
+  clock = QuayClock(saved.ship)
   testimony = entry.testimony(clock, current_minute(tx.now))
+  var sheet = copy saved
   sheet.add_report(Report { id: db.events.count_under(id), testimony, reason })
-  history.save(
-    edit db,
-    tx,
-    id,
-    sheet,
-    "reported a missing stoppage ({testimony.in_words(clock)}): “{reason}”",
-  )
+  description: Text = "reported a missing stoppage ({testimony.in_words(clock)}): “{reason}”"
+  history.save(edit db, tx, id, saved, sheet, description)
 }
 
 // A report never changes, so its id says all that the agent saw.
@@ -57,7 +53,8 @@ export mutation take_back(user: User, edit db: State, edit tx: Tx, id: Text, rep
       }
   }
 
-  var sheet = access.sheet(db, user, id, :answer)
+  saved = access.sheet(db, user, id, :answer)
+  var sheet = copy saved
   words = sheet.remove_report(report_id).testimony.in_words(QuayClock(sheet.ship))
-  history.save(edit db, tx, id, sheet, "took back the report ({words}).")
+  history.save(edit db, tx, id, saved, sheet, "took back the report ({words}).")
 }

@@ -53,7 +53,8 @@ export mutation add(_: Staff, edit db: State, edit tx: Tx, details: Details) -> 
   if db.sheets.has(id) { panic("a new id is never in use") }
   check_agent(tx, added.agent_id)
   check_not_listed(db, id, added)
-  history.save(edit db, tx, id, Sheet { ship: added }, "opened the sheet.")
+  blank = Sheet { ship: added }
+  history.save(edit db, tx, id, blank, blank, "opened the sheet.")
   id
 }
 
@@ -77,8 +78,8 @@ export mutation update(
     var sheet = copy saved
     sheet.set_ship(edited)
     overlap.check(db, user, id, saved, sheet)
-    description = describe_change(db, saved.ship, edited) + history.cancellations(saved, sheet)
-    history.save(edit db, tx, id, sheet, description)
+    description = describe_change(db, saved.ship, edited)
+    history.save(edit db, tx, id, saved, sheet, description)
   }
 
   Details(edited)

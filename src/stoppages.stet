@@ -17,7 +17,7 @@ export mutation record(user: User, edit db: State, edit tx: Tx, id: Text, entry:
   var sheet = copy saved
   number = sheet.record(facts)
   overlap.check(db, user, id, saved, sheet)
-  history.save(edit db, tx, id, sheet, "recorded #{number}: {facts.in_words(clock)}.")
+  history.save(edit db, tx, id, saved, sheet, "recorded #{number}: {facts.in_words(clock)}.")
 }
 
 export mutation correct(
@@ -37,14 +37,7 @@ export mutation correct(
     sheet.correct(number, facts)
     overlap.check(db, user, id, saved, sheet)
     description: Text = "changed #{number} from {was.in_words(clock)} to {facts.in_words(clock)}."
-    dropped = history.dropped_version(saved.stoppage(number), saved.ship)
-    history.save(
-      edit db,
-      tx,
-      id,
-      sheet,
-      description + dropped + history.cancellations(saved, sheet),
-    )
+    history.save(edit db, tx, id, saved, sheet, description)
   }
 
   Entry(facts, clock)
@@ -64,12 +57,5 @@ export mutation withdraw(user: User, edit db: State, edit tx: Tx, seen: Seen<Sho
   withdrawn = decision.confirm(seen, saved)
   var sheet = copy saved
   sheet.withdraw(withdrawn.number)
-  dropped = history.dropped_version(withdrawn, saved.ship)
-  history.save(
-    edit db,
-    tx,
-    id,
-    sheet,
-    "withdrew {withdrawn.title()}.{dropped}{history.cancellations(saved, sheet)}",
-  )
+  history.save(edit db, tx, id, saved, sheet, "withdrew {withdrawn.title()}.")
 }

@@ -25,7 +25,7 @@ export mutation start(user: User, edit db: State, edit tx: Tx, id: Text, cause: 
   var sheet = copy saved
   number = sheet.record(Facts { cause, start: now, end: none, note: "" })
   overlap.check(db, user, id, saved, sheet)
-  history.save(edit db, tx, id, sheet, "started #{number} {cause.label}.")
+  history.save(edit db, tx, id, saved, sheet, "started #{number} {cause.label}.")
 }
 
 export mutation end(user: User, edit db: State, edit tx: Tx, seen: Seen<Shown>) {
@@ -39,11 +39,5 @@ export mutation end(user: User, edit db: State, edit tx: Tx, seen: Seen<Shown>) 
 
   var sheet = copy saved
   sheet.correct(ended.number, Facts { ..ended.facts, end: now })
-  history.save(
-    edit db,
-    tx,
-    id,
-    sheet,
-    "ended {ended.title()}.{history.cancellations(saved, sheet)}",
-  )
+  history.save(edit db, tx, id, saved, sheet, "ended {ended.title()}.")
 }
