@@ -18,6 +18,9 @@ pub table Cause   | label: Str        | party: Party {
   other_terminal  | "Other, ashore"   | :terminal
 }
 
+// How the history and the page name a stoppage, a version or a report: "Weather, 10:30–12:40".
+pub fn Cause.with_times(self, times: Str) -> Text { "{@label}, {times}" }
+
 // Whether it can spare the ship minutes that one of its own stoppages would cost it.
 pub fn Cause.can_cover(self) -> Bool { @party != :ship }
 

@@ -39,7 +39,7 @@ export mutation adopt_version(user: User, edit db: State, edit tx: Tx, seen: See
   var sheet = copy saved
   sheet.correct(seen.value.stoppage.number, facts)
   overlap.check(db, user, id, saved, sheet)
-  recorded: Text = "{was.facts.cause.label}, {clock.range(was.facts.start, was.facts.end)}"
+  recorded = was.facts.cause_and_times(clock)
   description: Text = "adopted the agent's version of #{was.number} ({version.in_words(clock)}), in place of {recorded}."
   history.save(edit db, tx, id, saved, sheet, description, adopted: was.number)
 }

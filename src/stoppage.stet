@@ -19,8 +19,12 @@ pub fn Facts.period(self, now: Minute) -> Period {
   Period { from: @start, to: @end else max(@start, now) }
 }
 
+pub fn Facts.cause_and_times(self, clock: QuayClock) -> Text {
+  @cause.with_times(clock.range(@start, @end))
+}
+
 pub fn Facts.in_words(self, clock: QuayClock) -> Text {
-  words: Text = "{@cause.label}, {clock.range(@start, @end)}"
+  words = @cause_and_times(clock)
   if @note.is_blank() { words } else { "{words}, “{@note}”" }
 }
 
@@ -34,7 +38,7 @@ pub fn Testimony.facts(self, note: Note) -> Facts {
 pub fn Testimony.period(self) -> Period { Period { from: @start, to: @end } }
 
 pub fn Testimony.in_words(self, clock: QuayClock) -> Text {
-  "{@cause.label}, {clock.range(@start, @end)}"
+  @cause.with_times(clock.range(@start, @end))
 }
 
 pub fn Testimony.span(self, number: Int?) -> Span {

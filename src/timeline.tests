@@ -41,6 +41,9 @@ test "the timeline draws each version and report between its own times" with tes
       "#1 Closed hatch", "Agent's version of #1: Closed hatch", "Agent's report: Weather",
       "Agent's report: Broken belt", "Falls to",
     ]
+    expect tab.attribute(css(".whole"), "data-tip") == "Closed hatch, 10:00–11:00"
+    expect tab.attribute(css(".party-nobody .testimony"), "data-tip")
+      == "Agent's report: Weather, 10:40–10:45"
     expect drawn(tab, ".whole") == [(0, 60)]
     expect drawn(tab, ".agents .bar") == [(30, 90), (40, 45), (100, 120)]
     expect drawn(tab, ".verdict .striped") == [(0, 30), (40, 45), (60, 90)]

@@ -10,6 +10,7 @@ import ../../src/reports
 import ../../src/stoppage { Reason }
 import ../../src/stoppage_rows { StoppageRow }
 import ./stoppage_forms { CauseAndTimes }
+import ./words { cause_and_times }
 
 pub view DisputeDialog(row: StoppageRow, on.close) {
   live choice = calls.deciding_on(row.shown)
@@ -39,7 +40,7 @@ pub view DisputeDialog(row: StoppageRow, on.close) {
       </hgroup>
       if row.version is some(version) {
         <p class="alert">
-          "This {if @has_version { "replaces" } else { "drops" }} your version: {version.cause.label}, {version.times}."
+          "This {if @has_version { "replaces" } else { "drops" }} your version: {cause_and_times(version)}."
         </p>
         if version.cause.can_cover() {
           <p class="alert warning">

@@ -7,7 +7,7 @@ import ../../src/reports
 import ../../src/stoppage_rows { StoppageRow }
 import ../../src/testimony_rows { ReportRow, TestimonyRow }
 import ./agent_forms { DisputeDialog }
-import ./words { money }
+import ./words { cause_and_times, money }
 
 pub view AnswerButtons(row: StoppageRow) {
   live number = row.number
@@ -19,7 +19,7 @@ pub view AnswerButtons(row: StoppageRow) {
     agreed = await Server.answers.agreed_if_accepted(row.shown.id, @number)
     is_sure = await dialog.confirm(
       "Accept #{@number} {row.entry.cause.label}?",
-      detail: "That drops your version: {version.cause.label}, {version.times}."
+      detail: "That drops your version: {cause_and_times(version)}."
         + " The agreed charge will be {money(agreed, row.shown.currency)}.",
       accept: "Accept it",
     )
@@ -67,7 +67,7 @@ pub view AnswerButtons(row: StoppageRow) {
 pub view TakeBackButton(id: Text, report: ReportRow) {
   <button
     class="small"
-    aria-label="Take back the report of {report.testimony.cause.label}, {report.testimony.times}"
+    aria-label="Take back the report of {cause_and_times(report.testimony)}"
     on.click={await Server.reports.take_back(id, report.id)}
   >
     <Icon name={icons.undo_2}/>"Take back"

@@ -9,6 +9,7 @@ import ../../src/stoppages
 import ../../src/testimony_rows { ReportRow }
 import ./move_form { MoveDialog }
 import ./stoppage_forms { EditDialog }
+import ./words { cause_and_times }
 
 pub view ForemanButtons(row: StoppageRow) {
   live choice = calls.deciding_on(row.shown)
@@ -61,7 +62,7 @@ pub view AdoptVersionButton(row: StoppageRow) {
 pub view AdoptReportButton(id: Text, report: ReportRow) {
   <button
     class="small"
-    aria-label="Adopt the report of {report.testimony.cause.label}, {report.testimony.times}"
+    aria-label="Adopt the report of {cause_and_times(report.testimony)}"
     on.click={await Server.adoption.adopt_report(id, report.id)}
   >
     <Icon name={icons.check}/>"Adopt"

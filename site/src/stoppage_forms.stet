@@ -7,7 +7,7 @@ import ../../src/entry { Entry }
 import ../../src/stoppage_rows { StoppageRow }
 import ../../src/stoppages
 import ./layout { Field }
-import ./words
+import ./words { cause_and_times }
 
 pub view RecordDialog(id: Text, day: time.Date, on.close) {
   var draft = Draft<Entry>.blank().preset((edit new) => new.day.set(day))
@@ -53,7 +53,7 @@ pub view EditDialog(row: StoppageRow, on.close) {
       }
       if row.version is some(version) {
         <p class="alert warning">
-          "Any change drops the agent's version: {version.cause.label}, {version.times}."
+          "Any change drops the agent's version: {cause_and_times(version)}."
         </p>
       }
       <EntryFields entry={edit @draft}/>

@@ -8,6 +8,7 @@ import ../../src/slices { IdleSlice }
 import ../../src/statement { Statement }
 import ../../src/stoppage_rows { StoppageRow }
 import ../../src/testimony_rows { TestimonyRow }
+import ./words { cause_and_times }
 
 pub view Timeline(sheet: Statement, axis: Axis) {
   live lanes = sheet.rows.filter(row => row.status != :withdrawn).sorted_by(row => row.period.from)
@@ -77,7 +78,7 @@ view StoppageLane(row: StoppageRow, counted: List<IdleSlice>, axis: Axis) {
         axis={axis}
         class="whole pale"
         class.running={row.is_running}
-        data-tip="{row.entry.cause.label}, {row.times}"
+        data-tip={row.entry.cause.with_times(row.times)}
       />
       for slice in counted key slice.period.from {
         <Bar period={slice.period} axis={axis} class="held"/>
@@ -94,7 +95,7 @@ view TestimonyLane(label: Str, testimony: TestimonyRow, axis: Axis) {
         period={testimony.period}
         axis={axis}
         class="testimony"
-        data-tip="{label}: {testimony.cause.label}, {testimony.times}"
+        data-tip="{label}: {cause_and_times(testimony)}"
       />
     </div>
   </div>
