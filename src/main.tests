@@ -56,7 +56,8 @@ test "a crash never leaves an edit accepted, or out of the history" with scenari
     longer = quay.correction(1, quay.entry(:closed_hatch, "10:00", "11:00"))
     reply = simulate(() => quay.foreman.post_call(longer))
 
-    saved = (quay.sheet().rows[0].lasted, quay.statuses()[0], quay.lines_for(quay.agent).size)
+    saved =
+      (quay.sheet().rows[0].period?.length(), quay.statuses()[0], quay.lines_for(quay.agent).size)
     expect saved == (60, :waiting, 4)
       or (reply.end is not :status(200) and saved == (10, :accepted, 3))
   })

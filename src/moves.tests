@@ -86,7 +86,7 @@ test "a running stoppage goes on running, and is ended on the other sheet" {
     expect aurora.sheet().rows.all(it => not it.is_running) and aurora.sheet().shares.terminal == 0
     wait(10m)
     row = other.sheet().rows[0]
-    expect row.is_running and row.entry.start == clock_time("15:00") and row.lasted == 130
+    expect row.is_running and row.entry.start == clock_time("15:00") and row.period?.length() == 130
 
     aurora.foreman.send(Server.stopwatch.end(other.seen(1)))
     expect other.sheet().rows[0].entry.end == clock_time("17:10")

@@ -11,16 +11,15 @@ import ./stoppage { Facts, Status }
 import ./testimony_rows { TestimonyRow }
 
 // `counted` is how many of its minutes belong to it, and not to another that overlaps it. One
-// that was withdrawn with no end has no `lasted`, and an empty `period`.
+// that was withdrawn with no end has no `period`.
 pub data StoppageRow {
   key number: Int,
   shown: Shown,
   entry: Entry,
   status: Status,
   is_running: Bool,
-  period: Period,
+  period: Period?,
   times: Text,
-  lasted: Int?,
   counted: Int,
   version: TestimonyRow?,
 }
@@ -45,9 +44,9 @@ pub fn of(id: Str, sheet: Sheet, clock: QuayClock, now: Minute) -> List<Stoppage
   claim every i, row in result {
     Facts { start, end, .. } = sheet.stoppages[i].facts
     if end is some(ended) {
-      row.lasted == ended - start
+      row.period == Period { from: start, to: ended }
     } else {
-      (row.lasted is none) == (row.status == :withdrawn)
+      (row.period is none) == (row.status == :withdrawn)
     }
   }
 
@@ -68,9 +67,8 @@ pub fn of(id: Str, sheet: Sheet, clock: QuayClock, now: Minute) -> List<Stoppage
     entry: Entry(it.facts, clock),
     status: it.status,
     is_running: it.is_running(),
-    period: it.period(present) else Period { from: it.facts.start, to: it.facts.start },
+    period: it.period(present),
     times: clock.range(it.facts.start, it.facts.end),
-    lasted: it.period(present)?.length(),
     counted: counted.get(it.number) else 0,
     version: it.version.map(version => TestimonyRow(version, clock)),
   })

@@ -66,7 +66,7 @@ test "a typed time in the hour that the clocks repeat is the first that fits" {
   play(() => {
     quay = Quay(day: time.Date.of(2026, 11, 1) else panic("not a date"), zone: "America/New_York")
     quay.record(:closed_hatch, "01:30", "02:10")
-    expect quay.sheet().rows[0].lasted == 100 and quay.figures() == [0, 0, 1000, 1000]
+    expect quay.sheet().rows[0].period?.length() == 100 and quay.figures() == [0, 0, 1000, 1000]
   })
 }
 
@@ -155,7 +155,7 @@ test "one foreman's edit doesn't undo another's" {
     late = quay.correction(1, quay.entry(:closed_hatch, "10:00", "10:30"))
     _ = signed_in("admin").send(quay.correction(1, quay.entry(:closed_hatch, "10:00", "10:20")))
     expect quay.foreman.send(late) fails e and e.code == "changed_elsewhere"
-    expect quay.sheet().rows[0].lasted == 20
+    expect quay.sheet().rows[0].period?.length() == 20
   })
 }
 

@@ -52,7 +52,7 @@ test "a clock that's set back doesn't take away the cover of running rain" {
   play(() => {
     sheet = after_the_clock_is_set_back().sheet()
     expect sheet.charge.agreed.amount == 0
-    expect (sheet.rows[0].lasted, sheet.rows[0].counted) == (60, 60)
+    expect (sheet.rows[0].period?.length(), sheet.rows[0].counted) == (60, 60)
   })
 }
 

@@ -66,7 +66,7 @@ def running_on(archive):
 with running_on("old_data.tar.gz"):
     [aurora] = call("overview/closed_ships")
     [belt] = sheet(aurora["id"])["rows"]
-    assert belt["status"] == "withdrawn" and belt.get("lasted") is None, belt
+    assert belt["status"] == "withdrawn" and belt.get("period") is None, belt
     settle_the_twins()
 
 with running_on("old_report.tar.gz"):

@@ -11,28 +11,27 @@ import ./words { money }
 // A version has a line of its own, under its stoppage's.
 type Kind = recorded(StoppageRow) | version(StoppageRow, TestimonyRow) | report(ReportRow)
 
-data Line { id: Text, kind: Kind }
+// The lines are in order of `start`. A version's is its stoppage's, to keep the two together.
+data Line { id: Text, start: Int, kind: Kind }
 
 Line is fields.Fields
 
 fn lines_of(sheet: Statement) -> List<Line> {
-  var lines = List<(Int, Line)>()
+  var lines = List<Line>()
   for row in sheet.rows {
-    lines.push((row.period.from, Line { id: "{row.number}", kind: :recorded(row) }))
+    start = row.shown.stoppage.facts.start
+    lines.push(Line { id: "{row.number}", start, kind: :recorded(row) })
     if row.version is some(version) {
-      lines.push(
-        (row.period.from, Line { id: "version-{row.number}", kind: :version(row, version) })
-      )
+      lines.push(Line { id: "version-{row.number}", start, kind: :version(row, version) })
     }
   }
 
   for report in sheet.reports {
-    lines.push(
-      (report.testimony.period.from, Line { id: "report-{report.id}", kind: :report(report) })
-    )
+    start = report.testimony.period.from
+    lines.push(Line { id: "report-{report.id}", start, kind: :report(report) })
   }
 
-  lines.sorted_by(it => it.0).map(it => it.1)
+  lines.sorted_by(it => it.start)
 }
 
 pub view StoppageTable(sheet: Statement) {
@@ -68,7 +67,7 @@ view RecordedCell(sheet: Statement, row: StoppageRow, field: Str) {
   match field {
     "title" => <Title row={row}/>
     "times" => <span class="times">{row.times}</span>
-    "lasted" => <Lasted minutes={row.lasted}/>
+    "lasted" => <Lasted minutes={row.period?.length()}/>
     "share" => <Counted row={row}/>
     "status" => <Answer row={row}/>
     else => <Buttons sheet={sheet} row={row}/>

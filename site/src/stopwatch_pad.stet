@@ -54,7 +54,7 @@ view RunningTile(row: StoppageRow) {
   >
     <Icon name={icons.circle_stop}/>
     <b>{@cause.label}</b>
-    <small>"{row.period.length()} min so far"</small>
+    if row.period is some(period) { <small>"{period.length()} min so far"</small> }
   </button>
 }
 

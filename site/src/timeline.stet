@@ -11,7 +11,9 @@ import ../../src/testimony_rows { TestimonyRow }
 import ./words { cause_and_times }
 
 pub view Timeline(sheet: Statement, axis: Axis) {
-  live lanes = sheet.rows.filter(row => row.status != :withdrawn).sorted_by(row => row.period.from)
+  live lanes = sheet.rows
+    .filter(row => row.status != :withdrawn)
+    .sorted_by(row => row.shown.stoppage.facts.start)
 
   <section class="card timeline">
     <header>
@@ -73,13 +75,15 @@ view StoppageLane(row: StoppageRow, counted: List<IdleSlice>, axis: Axis) {
   <div class="lane party-{row.entry.cause.party.name}">
     <div class="name"><span class="muted">"#{row.number} "</span>{row.entry.cause.label}</div>
     <div class="track">
-      <Bar
-        period={row.period}
-        axis={axis}
-        class="whole pale"
-        class.running={row.is_running}
-        data-tip={row.entry.cause.with_times(row.times)}
-      />
+      if row.period is some(period) {
+        <Bar
+          period={period}
+          axis={axis}
+          class="whole pale"
+          class.running={row.is_running}
+          data-tip={row.entry.cause.with_times(row.times)}
+        />
+      }
       for slice in counted key slice.period.from {
         <Bar period={slice.period} axis={axis} class="held"/>
       }
