@@ -21,9 +21,6 @@ pub table Cause   | label: Str        | party: Party {
 // How the history and the page name a stoppage, a version or a report: "Weather, 10:30–12:40".
 pub fn Cause.with_times(self, times: Str) -> Text { "{@label}, {times}" }
 
-// Whether it can spare the ship minutes that one of its own stoppages would cost it.
-pub fn Cause.can_cover(self) -> Bool { @party != :ship }
-
 // Weather is free, and nothing else is.
 claim every cause: Cause { (cause.party == :nobody) == (cause == :weather) }
 

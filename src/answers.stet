@@ -50,8 +50,12 @@ export mutation accept(
   accepted = decision.confirm(seen, saved)
   var sheet = copy saved
   sheet.answer(accepted.number, :accepted)
-  drops_cover = accepted.version?.cause.can_cover() == true
-  if (drops_cover or confirmed is not none) and confirmed != agreed(sheet, now) {
+  is_as_shown = match confirmed {
+    some(amount) => amount == agreed(sheet, now)
+    none => not accepted.has_covering_version()  // They were shown only its "Up to" amount.
+  }
+
+  if not is_as_shown {
     fail calls.invalid(
       "Nothing was accepted, since the agreed charge wouldn't be what you were shown. Press Accept again to see it."
     )

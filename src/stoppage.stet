@@ -68,6 +68,12 @@ pub data Stoppage {
 // Whether the agent has granted it, by accepting it or by giving it a cause of the ship's.
 pub fn Stoppage.is_conceded(self) -> Bool { @status == :accepted or @version?.cause.party == :ship }
 
+// Whether its version may be sparing the ship other stoppages' minutes. An answer that drops such a
+// version can agree more than the "Up to" amount, so the agent is warned first.
+pub fn Stoppage.has_covering_version(self) -> Bool {
+  @version is some(version) and version.cause.party != :ship
+}
+
 // What's left of it once what the agent conceded is canceled. A dispute stands.
 pub fn Stoppage.sent_back(self) -> Stoppage {
   claim not result.is_conceded() and result.number == @number and result.facts == @facts

@@ -22,6 +22,7 @@ pub data StoppageRow {
   times: Text,
   counted: Int,
   version: TestimonyRow?,
+  has_covering_version: Bool,
 }
 
 pub StoppageRow is fields.Fields
@@ -71,6 +72,7 @@ pub fn of(id: Str, sheet: Sheet, clock: QuayClock, now: Minute) -> List<Stoppage
     times: clock.range(it.facts.start, it.facts.end),
     counted: counted.get(it.number) else 0,
     version: it.version.map(version => TestimonyRow(version, clock)),
+    has_covering_version: it.has_covering_version(),
   })
 }
 

@@ -42,11 +42,11 @@ pub view DisputeDialog(row: StoppageRow, on.close) {
         <p class="alert">
           "This {if @has_version { "replaces" } else { "drops" }} your version: {cause_and_times(version)}."
         </p>
-        if version.cause.can_cover() {
-          <p class="alert warning">
-            "If you drop or alter this version, the minutes that it covers may become agreed."
-          </p>
-        }
+      }
+      if row.has_covering_version {
+        <p class="alert warning">
+          "If you drop or alter this version, the minutes that it covers may become agreed."
+        </p>
       }
       <div>
         <label>

@@ -31,7 +31,7 @@ pub view AnswerButtons(row: StoppageRow) {
       class="small"
       aria-label="Accept #{@number}"
       on.click={
-        if row.version is some(version) and version.cause.can_cover() {
+        if row.has_covering_version and row.version is some(version) {
           await ask_and_accept(version)
         } else {
           await Server.answers.accept(@choice.seen)
