@@ -36,7 +36,9 @@ pub fn Ship.name_key(self) -> Text {
   key
 }
 
-pub fn Ship.has_name_and_day_of(self, other: Ship) -> Bool {
+// This tells whether an edit has left the name and day alone, so it doesn't go by `name_key`. Twins
+// share a key, and one that took the other's spelling would then pass as unchanged.
+pub fn Ship.has_exact_name_and_day_of(self, other: Ship) -> Bool {
   @name == other.name and @day == other.day
 }
 

@@ -74,7 +74,7 @@ export mutation update(
     }
 
     // Twins that an earlier release saved can still have their other details changed.
-    if not edited.has_name_and_day_of(saved.ship) { check_not_listed(db, id, edited) }
+    if not edited.has_exact_name_and_day_of(saved.ship) { check_not_listed(db, id, edited) }
     var sheet = copy saved
     sheet.set_ship(edited)
     overlap.check(db, user, id, saved, sheet)

@@ -230,13 +230,19 @@ pub State is saved_state.Stored {
     // This has no proof. A mutation that could break it looks first, and says why.
     tx.guard_rule(
       "a ship gets only one sheet for a day",
-      sheets.all_changes(before.sheets, (_, was, changed) => makes_no_twin(after, was, changed)),
+      sheets.all_changes(
+        before.sheets,
+        (_, old_row, new_row) => makes_no_twin(after, old_row, new_row),
+      ),
     )
 
     // This has no proof. A mutation that could break it calls `overlap.check` first.
     tx.guard_rule(
       "a ship's minute is on only one of its sheets",
-      all_sheets(before, after, (was, changed) => keeps_clear_of_other_sheets(after, was, changed)),
+      sheets.all_changes(
+        before.sheets,
+        (id, old_row, new_row) => keeps_clear_of_other_sheets(after, id, old_row, new_row),
+      ),
     )
 
     // An honest request can break this, so it has a message and no proof.
@@ -261,32 +267,44 @@ pub State is saved_state.Stored {
   }
 }
 
-// Tests each sheet that has changed, as it was and as it is. A new one is compared with a blank.
+// Tests each sheet that has changed, as it was and as it is.
 fn all_sheets(before: State, after: State, test: fn(Sheet, Sheet) -> Bool) -> Bool {
   after.sheets.all_changes(before.sheets, (_, old_row, new_row) => {
     changed = unwrap(new_row else return true)
-    was = if old_row is some(stored) { unwrap(stored) } else { Sheet { ship: changed.ship } }
-    test(was, changed)
+    test(as_it_was(old_row, changed), changed)
   })
 }
 
+// A new sheet is compared with a blank.
+fn as_it_was(old_row: Private<Sheet>?, changed: Sheet) -> Sheet {
+  if old_row is some(stored) { unwrap(stored) } else { Sheet { ship: changed.ship } }
+}
+
 // Twins that an earlier release saved may keep their names and their day.
-fn makes_no_twin(db: State, was: Private<Sheet>?, changed: Private<Sheet>?) -> Bool {
-  ship = unwrap(changed else return true).ship
-  (was is some(stored) and ship.has_name_and_day_of(unwrap(stored).ship))
+fn makes_no_twin(db: State, old_row: Private<Sheet>?, new_row: Private<Sheet>?) -> Bool {
+  ship = unwrap(new_row else return true).ship
+  (old_row is some(stored) and ship.has_exact_name_and_day_of(unwrap(stored).ship))
     or db.sheets.count_by(it => it.call, (ship.name_key(), ship.day)) == 1
 }
 
 // Each sheet divides its minutes by itself, and a ship that stays overnight has two.
-fn keeps_clear_of_other_sheets(db: State, was: Sheet, changed: Sheet) -> Bool {
-  added = sheet_rules.added_periods(was, changed)
+fn keeps_clear_of_other_sheets(
+  db: State,
+  id: Str,
+  old_row: Private<Sheet>?,
+  new_row: Private<Sheet>?,
+) -> Bool {
+  changed = unwrap(new_row else return true)
+  added = sheet_rules.added_periods(as_it_was(old_row, changed), changed)
   if added.is_empty() { return true }
 
-  db.sheets.all_by(it => it.call).under(changed.ship.name_key()).values().all(stored => {
-    other = unwrap(stored)
-    other.ship.has_name_and_day_of(changed.ship)
-      or not other.spans(last_minute).any(span => added.any(period => span.overlaps(period)))
-  })
+  for other in db.sheets.all_by(it => it.call).under(changed.ship.name_key()) {
+    if other.key() == id { continue }
+    spans = unwrap(other.value()).spans(last_minute)
+    if spans.any(span => added.any(period => span.overlaps(period))) { return false }
+  }
+
+  true
 }
 
 // The history is never pruned, and is all sent with its sheet. Past the limit, an agent can only
