@@ -1,5 +1,6 @@
-// A ship's stoppage sheet, and the changes that can be made to it.
-part sheet_promises
+// A ship's stoppage sheet, and the changes that can be made to it. sheet_specs.stet defines the
+// words in their claims.
+part sheet_promises, sheet_specs
 
 import calls
 import ../share/minutes { last_minute, Minute }
@@ -56,20 +57,12 @@ pub fn Sheet.forks(self, now: Minute) -> List<Fork> {
   claim result.size == @stoppages.size + @reports.size
   claim every i, it in @stoppages { result[i] == it.fork(@present(now)) }
   claim every i, it in @reports { result[@stoppages.size + i] == it.fork() }
+
+  // This follows from the above, and is here for the proofs about cover.
   claim @has_forks(result, @present(now))
 
   present = @present(now)
   @stoppages.map(it => it.fork(present)) + @reports.map(it => it.fork())
-}
-
-// Whether these are just its stoppages, each with its version, and its reports.
-pub spec fn Sheet.has_forks(self, forks: [Fork], present: Minute) -> Bool {
-  (every it in @stoppages { forks.has(it.fork(present)) })
-    and (every it in @reports { forks.has(it.fork()) })
-    and every found in forks {
-      (any it in @stoppages { found == it.fork(present) })
-        or any it in @reports { found == it.fork() }
-    }
 }
 
 pub fn Sheet.is_numbered(self) -> Bool {
@@ -90,11 +83,6 @@ pub fn Sheet.is_agent_fixed(self) -> Bool {
   @ship.agent_id is not none and not (@stoppages.is_empty() and @reports.is_empty())
 }
 
-// Whether it has this stoppage, and that hasn't been withdrawn.
-pub spec fn Sheet.has_live(self, number: Int) -> Bool {
-  1 <= number <= @stoppages.size and @stoppages[number - 1].status != :withdrawn
-}
-
 // Refuses a stoppage that has been withdrawn, since nothing more can be done to it.
 pub fn Sheet.stoppage(self, number: Int) -> Stoppage {
   claim succeeds == @has_live(number)
@@ -113,11 +101,10 @@ pub fn Sheet.stoppage(self, number: Int) -> Stoppage {
 pub fn Sheet.record(edit self, facts: Facts) -> Int {
   claim succeeds == (old @stoppages.size < 100)
   claim @ship == old @ship and @is_closed == old @is_closed and identical(@reports, old @reports)
+  claim if succeeds { is_added(old self, self, facts) }
   claim if succeeds { result == @stoppages.size }
-  claim if succeeds {
-    identical(@stoppages, old @stoppages + [Stoppage { number: result, facts, status: :waiting }])
-  }
 
+  // These follow from the above, and are here for the proof of `State.rules`.
   claim agrees_no_more(old self, self)
   claim uncovers_no_acceptance(old self, self)
   claim uncovers_no_concession(old self, self)
@@ -135,10 +122,7 @@ pub fn Sheet.record(edit self, facts: Facts) -> Int {
 // An answer replaces the agent's version or drops it, and cancels no other answer.
 pub fn Sheet.answer(edit self, number: Int, answer: Status, version: Testimony? = none) {
   require answer.is_answer() and (version is none or answer != :accepted)
-  claim succeeds
-    == ((old self).has_live(number)
-      and (old @stoppages)[number - 1].facts.end is not none
-      and not repeats(version, (old @stoppages)[number - 1].facts))
+  claim succeeds == can_be_answered(old self, number, version)
   claim keeps_all_but_stoppages(old self, self)
   claim every i, was in old @stoppages {
     @stoppages[i]
@@ -149,6 +133,7 @@ pub fn Sheet.answer(edit self, number: Int, answer: Status, version: Testimony? 
       }
   }
 
+  // This follows from the above, and is here for the proof of `State.rules`.
   claim uncovers_no_acceptance(old self, self)
 
   saved = @stoppage(number)
@@ -163,42 +148,6 @@ pub fn Sheet.answer(edit self, number: Int, answer: Status, version: Testimony? 
   @stoppages[number - 1] = Stoppage { ..saved, status: answer, version }
 }
 
-spec fn repeats(version: Testimony?, facts: Facts) -> Bool {
-  version is some(it)
-    and it.cause == facts.cause
-    and it.start == facts.start
-    and it.end == facts.end
-}
-
-spec fn keeps_all_but_stoppages(before: Sheet, after: Sheet) -> Bool {
-  identical(after.ship, before.ship)
-    and after.is_closed == before.is_closed
-    and identical(after.reports, before.reports)
-    and after.stoppages.size == before.stoppages.size
-}
-
-// Whether `changed` would take cover from a stoppage or its version.
-spec fn is_uncovered(before: Sheet, stoppage: Stoppage, changed: Stoppage) -> Bool {
-  edited = Sheet { ..before, stoppages: before.stoppages.with_item_at(changed.number - 1, changed) }
-  cover.is_lost(Cover(before), Cover(edited), stoppage)
-}
-
-// Whether `changed` has taken the place of the stoppage with its number, those that it uncovers
-// have been sent back, and nothing else is different.
-spec fn is_replaced(before: Sheet, after: Sheet, changed: Stoppage) -> Bool {
-  1 <= changed.number <= before.stoppages.size
-    and keeps_all_but_stoppages(before, after)
-    and every i, was in before.stoppages {
-      if i == changed.number - 1 {
-        after.stoppages[i] == changed
-      } else if was.is_conceded() and is_uncovered(before, was, changed) {
-        after.stoppages[i] == was.sent_back()
-      } else {
-        after.stoppages[i] == was
-      }
-    }
-}
-
 // A corrected stoppage goes back to the agent, whatever they'd answered.
 pub fn Sheet.correct(edit self, number: Int, facts: Facts) {
   claim succeeds == (old self).has_live(number)
@@ -208,50 +157,20 @@ pub fn Sheet.correct(edit self, number: Int, facts: Facts) {
     identical(self, old self)
   }
 
-  claim agrees_nothing_new((old self).forks(last_minute), @forks(last_minute))
-  claim keeps_disputes(old self, self)
-  claim agrees_no_more(old self, self)
-  claim uncovers_no_acceptance(old self, self)
-  claim uncovers_no_concession(old self, self)
-  claim if succeeds { @stoppages[number - 1].facts == facts }
-  claim @is_numbered() or not (old self).is_numbered()
-  claim keeps_all_but_stoppages(old self, self)
-  claim every i, stoppage in @stoppages {
-    stoppage.status != :accepted or stoppage.facts == (old @stoppages)[i].facts
-  }
-
   if facts != @stoppage(number).facts { @replace(Stoppage { number, facts, status: :waiting }) }
 }
 
+// A withdrawn stoppage keeps its number and its facts.
 pub fn Sheet.withdraw(edit self, number: Int) {
   claim succeeds == (old self).has_live(number)
   claim if succeeds {
-    is_replaced(old self, self, Stoppage {
-      ..(old @stoppages)[number - 1],
-      number,
-      status: :withdrawn,
-      version: none,
-    })
+    facts = (old @stoppages)[number - 1].facts
+    is_replaced(old self, self, Stoppage { number, facts, status: :withdrawn, version: none })
   } else {
     identical(self, old self)
   }
 
-  claim agrees_nothing_new((old self).forks(last_minute), @forks(last_minute))
-  claim keeps_disputes(old self, self)
-  claim agrees_no_more(old self, self)
-  claim uncovers_no_acceptance(old self, self)
-  claim uncovers_no_concession(old self, self)
-
   @replace(Stoppage { number, facts: @stoppage(number).facts, status: :withdrawn, version: none })
-}
-
-// Withdraws a stoppage, records it on `other`, and returns its number there.
-pub fn Sheet.move(edit self, number: Int, edit other: Sheet) -> Int {
-  claim succeeds == ((old self).has_live(number) and old other.stoppages.size < 100)
-
-  new_number = other.record(@stoppage(number).facts)
-  @withdraw(number)
-  new_number
 }
 
 // An agent may have accepted a closed hatch because rain made it free. If the rain is then cut
@@ -260,6 +179,9 @@ fn Sheet.replace(edit self, changed: Stoppage) {
   require not changed.is_conceded()
   require changed.status == :withdrawn or changed.facts != @stoppages[changed.number - 1].facts
   claim is_replaced(old self, self, changed)
+
+  // So an edit or a withdrawal agrees nothing, ends no other dispute, and leaves nothing uncovered
+  // that the agent has conceded.
   claim agrees_nothing_new((old self).forks(last_minute), @forks(last_minute))
   claim keeps_disputes(old self, self)
   claim agrees_no_more(old self, self)
@@ -277,10 +199,20 @@ fn Sheet.replace(edit self, changed: Stoppage) {
   left = Cover(self)
   @send_back(it => cover.is_lost(had, left, it))
 
+  // The rest only proves the claims.
   prove cover.is_sent_back(edited, self)
   proof cover.sending_back_loses_none(edited, self, had, left)
   proof cover.kept_cover_risks_nothing(old self, edited, self, had, left)
   proof charge.costs_no_more((old self).forks(last_minute), @forks(last_minute), @ship.rate)
+}
+
+// Withdraws a stoppage, records it on `other`, and returns its number there.
+pub fn Sheet.move(edit self, number: Int, edit other: Sheet) -> Int {
+  claim succeeds == ((old self).has_live(number) and old other.stoppages.size < 100)
+
+  new_number = other.record(@stoppage(number).facts)
+  @withdraw(number)
+  new_number
 }
 
 // An acceptance is one agent's word on certain times of one ship's call, at a certain price, so it
@@ -293,6 +225,7 @@ pub fn Sheet.set_ship(edit self, ship: Ship) {
     @stoppages[i] == if has_new_terms { was.sent_back() } else { was }
   }
 
+  // This follows from the above, and is here for the proof of `State.rules`.
   claim agrees_no_more(old self, self)
 
   if ship.terms() != @ship.terms() { @send_back(_ => true) }
@@ -344,14 +277,9 @@ pub fn Sheet.adopt_report(edit self, id: Int) -> Testimony {
     }
   }
 
-  claim if succeeds {
-    identical(
-      @stoppages,
-      old @stoppages
-        + [Stoppage { number: @stoppages.size, facts: result.facts(""), status: :waiting }],
-    )
-  }
+  claim if succeeds { is_added(old self, self, result.facts("")) }
 
+  // These follow from the above, and are here for the proof of `State.rules`.
   claim if succeeds { agrees_no_more(old self, self) }
   claim if succeeds { uncovers_no_acceptance(old self, self) }
   claim if succeeds { uncovers_no_concession(old self, self) }
@@ -360,14 +288,6 @@ pub fn Sheet.adopt_report(edit self, id: Int) -> Testimony {
   _ = @record(testimony.facts(""))
   proof cover.recording_risks_nothing(old self, self)
   testimony
-}
-
-// Whether `gone` has left the list, and all the others are still there.
-pub spec fn is_removed(before: [Report], after: [Report], gone: Report) -> Bool {
-  before.has(gone)
-    and after.size == before.size - 1
-    and (every it in after { before.has(it) })
-    and (every it in before { it == gone or after.has(it) })
 }
 
 pub fn Sheet.close(edit self) {
