@@ -101,10 +101,11 @@ pub proof fn standing_follows_the_outcomes(forks: [Fork], minute: Int) {
   }
 }
 
-fn minutes_that_are(forks: [Fork], wanted: Standing) -> Int {
+fn minutes_that_are(forks: [Fork], periods: [Period], wanted: Standing) -> Int {
+  proved require division.are_end_to_end(periods, last_minute)
+  proved require every period in periods { fork.is_unbroken(forks, period) }
   claim result == count_minutes(minute => standing(forks, minute) == wanted)
 
-  periods = fork.cut(forks)
   prove every period in periods {
     every minute in period.from..period.to {
       standing(forks, minute) == standing(forks, period.from)
@@ -154,9 +155,10 @@ pub fn of(forks: [Fork], rate: HourlyRate) -> Charge {
   claim -60 < result.disputed.amount.units * 60 - result.disputed.minutes * rate.units < 60
   claim -60 < result.waiting.amount.units * 60 - result.waiting.minutes * rate.units < 60
 
-  agreed = minutes_that_are(forks, :agreed)
-  disputed = minutes_that_are(forks, :disputed)
-  waiting = minutes_that_are(forks, :waiting)
+  periods = fork.cut(forks)
+  agreed = minutes_that_are(forks, periods, :agreed)
+  disputed = minutes_that_are(forks, periods, :disputed)
+  waiting = minutes_that_are(forks, periods, :waiting)
   Charge {
     agreed: priced(agreed, 0, rate),
     disputed: priced(disputed, agreed, rate),
