@@ -22,6 +22,7 @@ pub fn save(
   trace: Trace? = none,
   adopted: Int? = none,
 ) {
+  // `was` is what's saved, so nothing that the change undid can be left out.
   proved require if db.saved_sheet(id) is some(saved) { identical(saved, was) }
   claim identical(db.saved_sheet(id), some(old changed))
   claim db.sheets.row(id)?.owner == (old changed.ship.agent_id else "")
@@ -53,6 +54,7 @@ pub spec fn has_new_line(before: State, after: State, tx: Tx, id: Str, text: [u8
 // Sentences on the version that a change dropped, the acceptances that it canceled and the versions
 // that it made lapse, in that order.
 fn consequences(tx: Tx, before: Sheet, after: Sheet, adopted: Int?) -> Text {
+  // So the line that closes a sheet ends with its amount.
   claim if after.stoppages == before.stoppages { result.is_empty() }
 
   var drops = "", canceled = List<Text>(), lapses = ""
